@@ -1,0 +1,19 @@
+# Notes
+
+## Open questions about the spec
+- **May a special square belong to a color?** The spec doesn't say. Here it may, as Hex's sides do.
+  Such colors are only swapped by a symmetry that swaps their squares too, since a solver would
+  otherwise mistake a win for a loss. Links belong to no color.
+- **What if a board has too many symmetries to compile?** Twenty unlinked cells have 20! of them.
+  Using only some would break rule 1, so such a board is refused, by a memory limit that the caller
+  can raise.
+
+## Rules that must always hold
+1. Two positions get the same representative exactly when an allowed symmetry turns one into the
+   other.
+2. The transformation that comes with a representative always recovers my original position.
+3. A symmetry that would reverse a one-way link is never used. Nor is one that breaks a link, puts a
+   special square on a different sort of square, or swaps colors that I didn't call interchangeable.
+4. A move that I translate back does to my position what it did to the representative.
+5. Removing equivalent moves never costs me a real choice, and never leaves me the same choice twice.
+6. A board that can't be handled exactly is refused with a reason, and never handled in part.
