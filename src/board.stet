@@ -1,0 +1,114 @@
+// The caller's description of a board.
+
+// An arrow from one cell to another. A link that goes both ways is two of these.
+// The kind tells sorts of links apart, such as roads and rivers, and may be any number.
+pub data Link { from: Int, to: Int, kind: Int = 0 }
+
+// A special square. The kind tells sorts of squares apart, and may be any number. The owner is the
+// color that the square belongs to, as a home row does. A cell may be special in several ways.
+pub data Special { cell: Int, kind: Int = 0, owner: Int? = none }
+
+// Cells and colors are numbered from 0. The order of a list's items doesn't matter, and nor do
+// repeats.
+pub data Board {
+  cell_count: Size,
+  links: List<Link> = [],
+  specials: List<Special> = [],
+  // The colors in each list may trade places. Lists that share a color count as one list.
+  interchangeable: List<List<Int>> = [],
+}
+
+// Why a board was refused.
+pub type Problem = no_such_cell(Int) | no_such_color(Int)
+
+Problem is Shown {
+  fn text(self) -> Text {
+    match self {
+      :no_such_cell(cell) => "the board has no cell {cell}"
+      :no_such_color(color) => "the game has no color {color}"
+    }
+  }
+}
+
+// A rectangle whose cells are linked to their neighbors across and down, in both directions.
+// The cell in column x and row y is number y * width + x.
+pub fn Board.grid(width: Size, height: Size) -> Board {
+  var board = Board { cell_count: width * height }
+  for cell in 0..board.cell_count {
+    if cell % width + 1 < width { board.link(cell, cell + 1) }
+    if cell / width + 1 < height { board.link(cell, cell + width) }
+  }
+
+  board
+}
+
+// A grid whose opposite sides are joined.
+pub fn Board.torus(width: Size, height: Size) -> Board {
+  var board = Board.grid(width, height)
+
+  // In a line of one cell or two, the ends are already as close as they can be.
+  if width > 2 {
+    for y in 0..height { board.link(y * width, y * width + width - 1) }
+  }
+
+  if height > 2 {
+    for x in 0..width { board.link(x, (height - 1) * width + x) }
+  }
+
+  board
+}
+
+// A circle of cells, each linked to the next in both directions.
+pub fn Board.ring(cell_count: Size) -> Board { Board.torus(cell_count, 1) }
+
+// Links two cells in both directions.
+pub fn Board.link(edit self, a: Int, b: Int, kind: Int = 0) {
+  @link_one_way(a, b, kind)
+  @link_one_way(b, a, kind)
+}
+
+pub fn Board.link_one_way(edit self, from: Int, to: Int, kind: Int = 0) {
+  @links.push(Link { from, to, kind })
+}
+
+// Makes a cell a special square.
+pub fn Board.mark(edit self, cell: Int, kind: Int = 0, owner: Int? = none) {
+  @specials.push(Special { cell, kind, owner })
+}
+
+// Lets these colors trade places with one another.
+pub fn Board.interchange(edit self, colors: [Int]) { @interchangeable.push(copy colors) }
+
+// Fails if the description names a cell or a color that doesn't exist.
+pub fn validate(board: Board, color_count: Size) fails Problem {
+  claim succeeds == is_valid(board, color_count)
+
+  for link in board.links {
+    if not 0 <= link.from < board.cell_count { fail :no_such_cell(link.from) }
+    if not 0 <= link.to < board.cell_count { fail :no_such_cell(link.to) }
+  }
+
+  for special in board.specials {
+    if not 0 <= special.cell < board.cell_count { fail :no_such_cell(special.cell) }
+    if special.owner is some(color) and not 0 <= color < color_count { fail :no_such_color(color) }
+  }
+
+  for colors in board.interchangeable {
+    for color in colors {
+      if not 0 <= color < color_count { fail :no_such_color(color) }
+    }
+  }
+}
+
+pub spec fn is_valid(board: Board, color_count: Int) -> Bool {
+  (every link in board.links {
+    0 <= link.from < board.cell_count and 0 <= link.to < board.cell_count
+  })
+    and (every special in board.specials { 0 <= special.cell < board.cell_count })
+    and (every special in board.specials {
+      if special.owner is some(color) { 0 <= color < color_count }
+    })
+    and every colors in board.interchangeable {
+      every color in colors { 0 <= color < color_count }
+    }
+}
