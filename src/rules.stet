@@ -37,6 +37,24 @@ pub fn Rules.new(board: Board, color_count: Size) -> Rules fails Problem {
   }
 }
 
+// Twins are colors that may trade places while every cell stays where it is: they're
+// interchangeable and own the same squares. Returns each color's nearest twin among the colors
+// before it.
+pub fn Rules.previous_twins(self) -> List<Size?> {
+  var owned = List.filled(@teams.size, Set<(Int, Int)>())
+  for special in @board.specials {
+    if special.owner is some(color) { owned[color].add((special.cell, special.kind)) }
+  }
+
+  List.filled_by(@teams.size, color => {
+    for other in reverse 0..color {
+      if @teams[other] == @teams[color] and owned[other] == owned[color] { return other }
+    }
+
+    none
+  })
+}
+
 pub fn Rules.allows(self, symmetry: Symmetry) -> Bool {
   claim result == is_allowed(@board, @teams, symmetry)
   claim if result { reverses_no_one_way_link(@board, symmetry) }

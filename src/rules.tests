@@ -44,3 +44,10 @@ test "a color takes its squares with it" {
   expect allows(board, [2, 1, 0], [1, 0, 2])
   expect not allows(board, [2, 1, 0]) and not allows(board, [0, 1, 2], [1, 0, 2])
 }
+
+test "colors are twins if they're interchangeable and own the same squares" {
+  var board = Board.ring(2)
+  board.interchange([0, 1, 2, 3])
+  board.mark(0, owner: 1)
+  expect Rules.new(board, 5).previous_twins() == [none, none, 0, 2, none]
+}

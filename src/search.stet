@@ -1,0 +1,145 @@
+// Finds every symmetry of a board, by pinning cells and backtracking.
+//
+// Cells and colors are the vertices of one graph. The search pins vertices until all are told
+// apart, and then releases the pins, last first. For each pin it looks for one symmetry that takes
+// that vertex to each other place. Every symmetry is a product of those, so few are searched for,
+// and a board that has far too many is known long before they'd be listed.
+
+import splitmix
+
+import ./partition { Edge, Graph, Partition }
+import ./rules { Rules, Symmetry }
+
+// Says where each vertex goes. The cells come first, and the colors after them.
+type Mapping = List<Size>
+
+// The path has the partition before each pin, and then the one that tells every vertex apart.
+type Search { rules: read Rules, graph: Graph, path: List<Partition> }
+
+// Returns one symmetry for each way that the cells can be rearranged, starting with the one that
+// changes nothing, or none if there are more than `limit`. Each keeps twin colors in their order.
+pub fn find_symmetries(rules: Rules, limit: Size) -> List<Symmetry>? {
+  if limit == 0 { return none }
+  search = Search.new(rules)
+  var group: List<Mapping> = [identity(search.graph.size)], generators = List<Mapping>()
+  for level in reverse 0..search.path.size - 1 {
+    // So far, the group has the symmetries that leave this level's pin and the earlier ones alone.
+    carriers = try search.carriers(level, edit generators, limit / group.size)
+    group = carriers.flat_map(carrier => group.map(mapping => compose(mapping, carrier)))
+  }
+
+  group.map(mapping => search.symmetry_of(mapping))
+}
+
+fn Search.new(rules: Rules) -> Search {
+  graph = graph_of(rules)
+  var path = List<Partition>(), partition = Partition.new(graph, sorts_of(rules))
+  while partition.open_class().first() is some(pin) {
+    next = partition.pinning(graph, pin)
+    path.push(partition)
+    partition = next
+  }
+
+  path.push(partition)
+  Search { rules, graph, path }
+}
+
+// Returns a symmetry for each place that this level's pin can go to while the earlier pins stay, or
+// none if there are more than `limit`. Those that had to be searched for join the generators.
+fn Search.carriers(
+  self,
+  level: Size,
+  edit generators: List<Mapping>,
+  limit: Size,
+) -> List<Mapping>? {
+  partition = @path[level]
+  targets = partition.open_class()
+  pin = targets[0]
+  var carriers = Map.of_pairs([(pin, identity(@graph.size))])
+  for target in targets {
+    if carriers.has(target) { continue }
+    generators.push(@complete(level + 1, partition.pinning(@graph, target)) else continue)
+
+    // Products of the generators reach many more places, with no search.
+    var waiting = carriers.keys()
+    while waiting.pop() is some(place) {
+      for generator in generators {
+        if carriers.has(generator[place]) { continue }
+        if carriers.size >= limit { return none }
+        carriers[generator[place]] = compose(carriers[place], generator)
+        waiting.push(generator[place])
+      }
+    }
+  }
+
+  carriers.values()
+}
+
+// Returns a symmetry that takes the path's partition at this level to the given one, if any does.
+fn Search.complete(self, level: Size, partition: Partition) -> Mapping? {
+  decreases @path.size - level
+
+  if partition.trace != @path[level].trace { return none }
+  if level + 1 == @path.size {
+    mapping = @path[level].classes.map(class => partition.order[class])
+    return if @rules.allows(@symmetry_of(mapping)) { mapping } else { none }
+  }
+
+  for target in partition.open_class() {
+    if @complete(level + 1, partition.pinning(@graph, target)) is some(mapping) { return mapping }
+  }
+
+  none
+}
+
+fn Search.symmetry_of(self, mapping: Mapping) -> Symmetry {
+  cell_count = @rules.board.cell_count
+  Symmetry {
+    cells: copy mapping[..cell_count],
+    colors: mapping[cell_count..].map(vertex => vertex - cell_count),
+  }
+}
+
+fn identity(size: Size) -> Mapping { List.filled_by(size, vertex => vertex) }
+
+fn compose(first: Mapping, second: Mapping) -> Mapping { first.map(vertex => second[vertex]) }
+
+type Role = link_out | link_in | special_square | owned_square
+
+// A special square has an edge to the color that owns it, or else to itself.
+fn graph_of(rules: Rules) -> Graph {
+  board = rules.board
+  var graph = List.filled(board.cell_count + rules.teams.size, List<Edge>())
+
+  // The sets drop repeats, which would make a cell look unlike its equals.
+  for link in Set.of(board.links) {
+    graph[link.from].push(edge(:link_out, link.kind, link.to))
+    graph[link.to].push(edge(:link_in, link.kind, link.from))
+  }
+
+  for special in Set.of(board.specials) {
+    owner = if special.owner is some(color) { board.cell_count + color } else { special.cell }
+    graph[special.cell].push(edge(:special_square, special.kind, owner))
+    graph[owner].push(edge(:owned_square, special.kind, special.cell))
+  }
+
+  graph
+}
+
+fn edge(role: Role, kind: Int, neighbor: Size) -> Edge {
+  Edge { label: splitmix.mix(splitmix.mix(u64.wrap(kind)) +% u64(Int(role))), neighbor }
+}
+
+// All cells are of one sort. A color's sort is its team and its place among its twins, so the
+// search never swaps twins. That would multiply the symmetries by a factorial, and sorting a
+// position's twin colors does the same job.
+fn sorts_of(rules: Rules) -> List<u64> {
+  var places = List<Int>()
+  for twin in rules.previous_twins() {
+    places.push(if twin is some(color) { places[color] + 1 } else { 0 })
+  }
+
+  var sorts = List.filled(rules.board.cell_count, u64(0))
+  for color, team in rules.teams { sorts.push(u64(1 + team * places.size + places[color])) }
+  sorts
+}

@@ -1,0 +1,58 @@
+import random
+
+import ../tests/model { Renaming }
+import ../tests/samples
+import ./board { Board }
+
+fn count(board: Board, limit: Size = 100_000) -> Int? {
+  find_symmetries(Rules.new(board, 2), limit)?.size
+}
+
+test "it finds each rearrangement that trying every permutation does, once" (seed: u64) {
+  var rng = random.new(seed)
+  board = samples.random_board(edit rng, 6, 3)
+  expected = model.all_symmetries(board, 3)
+  found = find_symmetries(Rules.new(board, 3), 720) else panic("6 cells have 720 orders")
+  expect found.map(it => it.cells).sorted() == Set.of(expected.map(it => it.cells)).keys().sorted()
+  expect found.all(it => expected.has(Renaming { cells: it.cells, colors: it.colors }))
+  expect found[0] == Symmetry { cells: identity(board.cell_count), colors: [0, 1, 2] }
+}
+
+test "familiar boards have their known numbers of symmetries" {
+  expect count(Board { cell_count: 0 }) == 1
+  expect count(Board.grid(8, 8)) == 8
+  expect count(Board.grid(7, 6)) == 4
+  expect count(Board.ring(100)) == 200
+  expect count(samples.one_way_ring(100)) == 100
+  expect count(Board.torus(5, 7)) == 4 * 35
+  expect count(Board.torus(8, 8)) == 8 * 64
+  expect count(Board.torus(4, 4)) == 384  // Its links make it a four-dimensional cube.
+  expect count(samples.hex(5)) == 4
+  expect count(Board { ..samples.hex(5), interchangeable: [] }) == 2
+}
+
+test "it backtracks where refining can't tell cells apart" {
+  expect count(samples.beside(Board.ring(6), samples.beside(Board.ring(3), Board.ring(3)))) == 864
+
+  // These two look alike even after a cell is pinned. The first is Shrikhande's graph.
+  shrikhande = samples.stepped_torus(4, [(1, 0), (0, 1), (1, 1)])
+  var rooks = samples.stepped_torus(4, [(1, 0), (2, 0), (0, 1), (0, 2)])
+  expect count(shrikhande) == 192
+  expect count(rooks) == 1152
+  for cell in 0..4 { rooks.mark(cell, cell) }
+  expect count(samples.beside(rooks, shrikhande)) == 6 * 192
+}
+
+test "the numbering of the cells doesn't change how many there are" (seed: u64) {
+  var rng = random.new(seed)
+  board = samples.stepped_torus(4, [(1, 0), (0, 1), (1, 1)])
+  cells = samples.shuffled(edit rng, 16)
+  expect count(Board { ..board, links: board.links.map(it => model.moved_link(it, cells)) }) == 192
+}
+
+test "it gives up only when there are more than the limit" {
+  expect count(Board.torus(5, 5), 200) == 200
+  expect count(Board.torus(5, 5), 199) is none
+  expect count(Board.ring(1), 0) is none
+  expect count(Board { cell_count: 64 }) is none
+}

@@ -1,0 +1,54 @@
+// A plain version, written from the spec's words. It tries every permutation of the cells with
+// every permutation of the colors, and calls none of the package's code.
+
+import symmetry { Board, Link, Special }
+
+pub data Renaming { cells: List<Size>, colors: List<Size> }
+
+pub fn all_symmetries(board: Board, color_count: Size) -> List<Renaming> {
+  color_orders = permutations(color_count).filter(colors => {
+    every color, image in colors { can_become(board, color).has(image) }
+  })
+
+  var found = List<Renaming>()
+  for cells in permutations(board.cell_count) {
+    if not board.links.all(link => board.links.has(moved_link(link, cells))) { continue }
+    for colors in color_orders {
+      if board.specials.all(special => board.specials.has(moved_special(special, cells, colors))) {
+        found.push(Renaming { cells, colors })
+      }
+    }
+  }
+
+  found
+}
+
+pub fn moved_link(link: Link, cells: [Size]) -> Link {
+  Link { ..link, from: cells[link.from], to: cells[link.to] }
+}
+
+pub fn moved_special(special: Special, cells: [Size], colors: [Size]) -> Special {
+  Special { ..special, cell: cells[special.cell], owner: special.owner.map(color => colors[color]) }
+}
+
+fn can_become(board: Board, color: Int) -> Set<Int> {
+  var reached = Set.of([color])
+  for _ in board.interchangeable {
+    for colors in board.interchangeable {
+      if colors.any(other => reached.has(other)) { reached.extend(colors) }
+    }
+  }
+
+  reached
+}
+
+fn permutations(count: Size) -> List<List<Size>> {
+  if count == 0 { return [[]] }
+  permutations(count - 1).flat_map(shorter => {
+    List.filled_by(count, at => {
+      var longer = copy shorter
+      longer.insert(at, count - 1)
+      longer
+    })
+  })
+}

@@ -1,0 +1,94 @@
+// Boards for the tests.
+
+import random { Rng }
+import symmetry { Board, Link, Special }
+
+import ./model
+
+// A board that's drawn freely seldom has any symmetry. So this draws a permutation first, and
+// usually repeats each link and special square wherever that takes it.
+pub fn random_board(edit rng: Rng, max_cells: Size, color_count: Size) -> Board {
+  var board = Board { cell_count: 1 + rng.below(max_cells) }
+  cells = shuffled(edit rng, board.cell_count)
+  colors = shuffled(edit rng, color_count)
+  for _ in 0..rng.below(4) {
+    var link = Link { from: rng.below(cells.size), to: rng.below(cells.size), kind: rng.below(2) }
+    is_two_way = rng.chance(0.5)
+    for _ in 0..repeats(edit rng) {
+      board.links.push(link)
+      if is_two_way {
+        board.links.push(Link { ..link, from: link.to, to: link.from })
+      }
+
+      link = model.moved_link(link, cells)
+    }
+  }
+
+  for _ in 0..rng.below(3) {
+    owner = if rng.chance(0.7) { some(rng.below(color_count)) } else { none }
+    var special = Special { cell: rng.below(cells.size), kind: rng.below(2), owner }
+    for _ in 0..repeats(edit rng) {
+      board.specials.push(special)
+      special = model.moved_special(special, cells, colors)
+    }
+  }
+
+  for color, image in colors {
+    if rng.chance(0.7) { board.interchange([color, image]) }
+  }
+
+  board
+}
+
+fn repeats(edit rng: Rng) -> Int {
+  if rng.chance(0.85) { 12 } else { 1 }
+}
+
+pub fn shuffled(edit rng: Rng, count: Size) -> List<Size> {
+  var numbers: List<Size> = List.filled_by(count, n => n)
+  rng.shuffle(edit numbers)
+  numbers
+}
+
+// The first color joins the top to the bottom, and the second joins the left to the right.
+pub fn hex(side: Size) -> Board {
+  var board = Board.grid(side, side)
+  for y in 0..side - 1 {
+    for x in 1..side { board.link(y * side + x, (y + 1) * side + x - 1) }
+  }
+
+  for n in 0..side {
+    for cell in [n, (side - 1) * side + n] { board.mark(cell, owner: 0) }
+    for cell in [n * side, n * side + side - 1] { board.mark(cell, owner: 1) }
+  }
+
+  board.interchange([0, 1])
+  board
+}
+
+pub fn one_way_ring(cell_count: Size) -> Board {
+  var board = Board { cell_count }
+  for cell in 0..cell_count { board.link_one_way(cell, (cell + 1) % cell_count) }
+  board
+}
+
+// A square torus whose cells are linked both ways to those that are these steps away.
+pub fn stepped_torus(side: Size, steps: [(Int, Int)]) -> Board {
+  var board = Board { cell_count: side * side }
+  for cell in 0..board.cell_count {
+    for (across, down) in steps {
+      board.link(cell, (cell / side + down) % side * side + (cell + across) % side)
+    }
+  }
+
+  board
+}
+
+// Two boards side by side, with the second one's cells numbered after the first one's.
+pub fn beside(first: Board, second: Board) -> Board {
+  var board = copy first
+  board.cell_count += second.cell_count
+  cells: List<Size> = List.filled_by(second.cell_count, cell => first.cell_count + cell)
+  for link in second.links { board.links.push(model.moved_link(link, cells)) }
+  board
+}
