@@ -1,7 +1,7 @@
-// Boards for the tests.
+// Boards and positions for the tests.
 
 import random { Rng }
-import symmetry { Board, Link, Special }
+import symmetry { Board, Link, Position, Special }
 
 import ./model
 
@@ -91,4 +91,14 @@ pub fn beside(first: Board, second: Board) -> Board {
   cells: List<Size> = List.filled_by(second.cell_count, cell => first.cell_count + cell)
   for link in second.links { board.links.push(model.moved_link(link, cells)) }
   board
+}
+
+// Sets about half of the bits, including the spare ones.
+pub fn random_bits<colors, words>(edit rng: Rng) -> Position<colors, words> {
+  var position = Position<colors, words> {}
+  for edit bitboard in position.bits {
+    for edit word in bitboard { word = rng.next() }
+  }
+
+  position
 }
