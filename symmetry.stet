@@ -1,12 +1,120 @@
 // Finds a game board's symmetries, and reduces every position to a single representative.
+//
+// Describe the board once, as a Board, and compile it into a Symmetries. That never changes
+// afterward, so any number of tasks may read it.
 
 pub module
 
+import arrays
+
 import ./src/board as boards
 import ./src/position as positions
+import ./src/rules { Rules }
+import ./src/search { find_symmetries }
+import ./src/shuffles { Shuffles }
 
 pub type Board = boards.Board
 pub type Link = boards.Link
 pub type Special = boards.Special
 pub type Problem = boards.Problem
 pub type Position<colors, words> = positions.Position<colors, words>
+
+pub const default_max_bytes = 1 << 30
+
+// One of a board's symmetries. Use it only with the Symmetries that it came from.
+pub type Transform<colors> {
+  // The number of the rearrangement of the cells.
+  shuffle: Size,
+  // Says which color each color used to be.
+  origins: [Size; colors],
+}
+
+pub Transform is Equal
+
+// The compiled symmetries of a game that has this many colors, and at most 64 * words cells.
+pub type Symmetries<colors, words> {
+  pub readonly cell_count: Size,
+  // The lists have an item for each shuffle, and shuffle 0 changes nothing.
+  transforms: List<Transform<colors>>,
+  cell_images: List<List<Size>>,
+  inverses: List<Size>,
+  shuffles: Shuffles<words>,
+}
+
+// Finds the board's symmetries and builds their tables, which may take about max_bytes of memory.
+pub fn Symmetries.new(
+  board: Board,
+  max_bytes: Size = default_max_bytes,
+) -> Symmetries<colors, words> fails Problem {
+  cell_count = board.cell_count
+  if cell_count > 64 * words { fail :too_few_words(cell_count.ceil_div(64)) }
+  rules = Rules.new(board, colors)
+
+  // This leaves out the shuffles' tables, since it isn't known how many they'll share.
+  bytes_each = 24 * (cell_count + colors) + 128
+  found = find_symmetries(rules, max_bytes / bytes_each) else fail :tables_too_large(max_bytes)
+  var shuffles = Shuffles<words>.new()
+  for symmetry in found {
+    shuffles.add(symmetry.cells)
+    if found.size * bytes_each + shuffles.size_in_bytes() > max_bytes {
+      fail :tables_too_large(max_bytes)
+    }
+  }
+
+  transforms = List.filled_by(found.size, shuffle => {
+    origins = inverted(found[shuffle].colors)
+    Transform<colors> { shuffle, origins: arrays.filled_by(color => origins[color]) }
+  })
+
+  cell_images = found.map(symmetry => symmetry.cells)
+  Symmetries { cell_count, transforms, inverses: inverses_of(cell_images), cell_images, shuffles }
+}
+
+// Returns a transform for each way that the cells can be rearranged, starting with the one that
+// changes nothing. Swaps of colors that need no cell to move aren't listed, but they are used.
+pub fn Symmetries.transforms(self) -> [Transform<colors>] { @transforms }
+
+// Returns what a transform turns a position into.
+pub fn Symmetries.apply(
+  self,
+  transform: Transform<colors>,
+  position: Position<colors, words>,
+) -> Position<colors, words> {
+  transform.recolor(@shuffles.apply(transform.shuffle, position))
+}
+
+// Returns the position that a transform turns into this one.
+pub fn Symmetries.restore(
+  self,
+  transform: Transform<colors>,
+  position: Position<colors, words>,
+) -> Position<colors, words> {
+  @apply(@inverse(transform), position)
+}
+
+// Returns the transform that undoes this one.
+pub fn Symmetries.inverse(self, transform: Transform<colors>) -> Transform<colors> {
+  var inverse = Transform<colors> { shuffle: @inverses[transform.shuffle], origins: [0; colors] }
+  for color, origin in transform.origins { inverse.origins[origin] = color }
+  inverse
+}
+
+inline fn Transform.recolor<colors, words>(
+  self,
+  position: Position<colors, words>,
+) -> Position<colors, words> {
+  Position { bits: arrays.map(@origins, origin => position.bits[origin]) }
+}
+
+// Returns, for each permutation of a group, where its inverse is in the list.
+fn inverses_of(group: [List<Size>]) -> List<Size> {
+  var places = Map<List<Size>, Size>()
+  for place, images in group { places[inverted(images)] = place }
+  group.map(images => places.get(images) else panic("a symmetry's inverse is a symmetry"))
+}
+
+fn inverted(images: [Size]) -> List<Size> {
+  var origins = List.filled(images.size, Size(0))
+  for origin, image in images { origins[image] = origin }
+  origins
+}

@@ -19,13 +19,21 @@ pub data Board {
 }
 
 // Why a board was refused.
-pub type Problem = no_such_cell(Int) | no_such_color(Int)
+pub type Problem =
+  | no_such_cell(Int)
+  | no_such_color(Int)
+  // The board's cells don't fit in a position. This has the number of words that they need.
+  | too_few_words(Int)
+  // The tables would take more memory than was allowed. This has that limit, in bytes.
+  | tables_too_large(Int)
 
 Problem is Shown {
   fn text(self) -> Text {
     match self {
       :no_such_cell(cell) => "the board has no cell {cell}"
       :no_such_color(color) => "the game has no color {color}"
+      :too_few_words(needed) => "the board needs {needed} words for each color"
+      :tables_too_large(limit) => "the board's symmetries need more than max_bytes ({limit})"
     }
   }
 }

@@ -8,7 +8,7 @@
 import splitmix
 
 import ./partition { Edge, Graph, Partition }
-import ./rules { Rules, Symmetry }
+import ./rules { Rules, Symmetry, is_allowed, reverses_no_one_way_link }
 
 // Says where each vertex goes. The cells come first, and the colors after them.
 type Mapping = List<Size>
@@ -19,6 +19,13 @@ type Search { rules: read Rules, graph: Graph, path: List<Partition> }
 // Returns one symmetry for each way that the cells can be rearranged, starting with the one that
 // changes nothing, or none if there are more than `limit`. Each keeps twin colors in their order.
 pub fn find_symmetries(rules: Rules, limit: Size) -> List<Symmetry>? {
+  claim if result is some(found) {
+    every symmetry in found {
+      is_allowed(rules.board, rules.teams, symmetry)
+        and reverses_no_one_way_link(rules.board, symmetry)
+    }
+  }
+
   if limit == 0 { return none }
   search = Search.new(rules)
   var group: List<Mapping> = [identity(search.graph.size)], generators = List<Mapping>()
@@ -28,7 +35,12 @@ pub fn find_symmetries(rules: Rules, limit: Size) -> List<Symmetry>? {
     group = carriers.flat_map(carrier => group.map(mapping => compose(mapping, carrier)))
   }
 
-  group.map(mapping => search.symmetry_of(mapping))
+  symmetries = group.map(mapping => search.symmetry_of(mapping))
+  for symmetry in symmetries {
+    if not rules.allows(symmetry) { panic("a product of symmetries is a symmetry") }
+  }
+
+  symmetries
 }
 
 fn Search.new(rules: Rules) -> Search {
@@ -76,6 +88,7 @@ fn Search.carriers(
 }
 
 // Returns a symmetry that takes the path's partition at this level to the given one, if any does.
+// allow(deep-input): It goes one call deeper for each pin, and no vertex is pinned twice.
 fn Search.complete(self, level: Size, partition: Partition) -> Mapping? {
   decreases @path.size - level
 

@@ -1,7 +1,7 @@
 // A plain version, written from the spec's words. It tries every permutation of the cells with
 // every permutation of the colors, and calls none of the package's code.
 
-import symmetry { Board, Link, Special }
+import symmetry { Board, Link, Position, Special }
 
 pub data Renaming { cells: List<Size>, colors: List<Size> }
 
@@ -51,4 +51,24 @@ fn permutations(count: Size) -> List<List<Size>> {
       longer
     })
   })
+}
+
+pub fn Renaming.of_position<colors, words>(
+  self,
+  position: Position<colors, words>,
+) -> Position<colors, words> {
+  var image = Position<colors, words> {}
+  for color, bitboard in position.bits {
+    for word, bits in bitboard {
+      var left = bits
+      while left != 0 {
+        cell = 64 * word + left.trailing_zeros()
+        target = if cell < @cells.size { @cells[cell] } else { cell }
+        image.bits[@colors[color]][target / 64] |= u64(1) << (target % 64)
+        left &= left - 1
+      }
+    }
+  }
+
+  image
 }

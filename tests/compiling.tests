@@ -1,0 +1,60 @@
+import random
+import symmetry { Board, Position, Problem, Symmetries }
+
+import ./model
+import ./samples
+
+test "each transform is an allowed symmetry, and can be undone" (seed: u64) {
+  var rng = random.new(seed)
+  board = samples.random_board(edit rng, 5, 3)
+  symmetries = Symmetries<3, 1>.new(board)
+  position = samples.random_bits<3, 1>(edit rng)
+  allowed = model.all_symmetries(board, 3).map(renaming => renaming.of_position(position))
+  expect symmetries.apply(symmetries.transforms()[0], position) == position
+  for transform in symmetries.transforms() {
+    image = symmetries.apply(transform, position)
+    expect allowed.has(image)
+    expect symmetries.restore(transform, image) == position
+  }
+}
+
+test "a Go stone goes to its eight places" {
+  go = Symmetries<2, 6>.new(Board.grid(19, 19))
+  var position = Position<2, 6> {}
+  position.add(1, 2 * 19 + 3)
+  images = go.transforms().map(transform => go.apply(transform, position))
+  expect images.size == 8
+  for (x, y) in [(3, 2), (15, 2), (3, 16), (15, 16), (2, 3), (16, 3), (2, 15), (16, 15)] {
+    expect images.count(image => image.has(1, y * 19 + x)) == 1
+  }
+}
+
+test "a board has to fit in its positions" {
+  expect Symmetries<2, 1>.new(Board.grid(8, 8)).cell_count == 64
+  expect Symmetries<2, 1>.new(Board.grid(13, 5)) fails Problem.too_few_words(2)
+  expect Symmetries<2, 1>.new(Board { cell_count: 64_000_000_001 }) fails :too_few_words(
+    1_000_000_001
+  )
+}
+
+test "a faulty description is refused" {
+  expect Symmetries<1, 1>.new(samples.hex(3)) fails Problem.no_such_color(1)
+  expect Symmetries<2, 1>.new(Board { ..Board.ring(4), cell_count: 3 }) fails :no_such_cell(3)
+}
+
+test "a board whose tables would be too large is refused" {
+  expect Symmetries<2, 1>.new(Board { cell_count: 20 }) fails :tables_too_large(1_073_741_824)
+
+  // A chessboard takes about 80 KB. The first limit stops the search, and the second stops the
+  // building of the tables.
+  expect Symmetries<2, 1>.new(Board.grid(8, 8), 200_000) succeeds
+  limit = each(1_000, 50_000)
+  expect Symmetries<2, 1>.new(Board.grid(8, 8), limit) fails :tables_too_large(limit)
+}
+
+test "a problem says what's wrong" {
+  expect "{Problem.no_such_cell(9)}" == "the board has no cell 9"
+  expect "{Problem.no_such_color(2)}" == "the game has no color 2"
+  expect "{Problem.too_few_words(6)}" == "the board needs 6 words for each color"
+  expect "{Problem.tables_too_large(10)}" == "the board's symmetries need more than max_bytes (10)"
+}
