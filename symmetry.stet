@@ -31,6 +31,12 @@ pub type Transform<colors> {
 
 pub Transform is Equal
 
+// The transform turns the position that was reduced into the representative.
+pub data Reduced<colors, words> {
+  representative: Position<colors, words>,
+  transform: Transform<colors>,
+}
+
 // The compiled symmetries of a game that has this many colors, and at most 64 * words cells.
 pub type Symmetries<colors, words> {
   pub readonly cell_count: Size,
@@ -39,6 +45,8 @@ pub type Symmetries<colors, words> {
   cell_images: List<List<Size>>,
   inverses: List<Size>,
   shuffles: Shuffles<words>,
+  // Twins are the colors that may trade places while no cell moves.
+  previous_twins: [Size?; colors],
 }
 
 // Finds the board's symmetries and builds their tables, which may take about max_bytes of memory.
@@ -67,7 +75,54 @@ pub fn Symmetries.new(
   })
 
   cell_images = found.map(symmetry => symmetry.cells)
-  Symmetries { cell_count, transforms, inverses: inverses_of(cell_images), cell_images, shuffles }
+  previous_twins = rules.previous_twins()
+  Symmetries {
+    cell_count,
+    transforms,
+    inverses: inverses_of(cell_images),
+    cell_images,
+    shuffles,
+    previous_twins: arrays.filled_by(color => previous_twins[color]),
+  }
+}
+
+// Returns the one position that stands for this one and all that are symmetric to it, and the
+// transform that leads there. For a representative, that transform changes nothing.
+pub fn Symmetries.reduce(self, position: Position<colors, words>) -> Reduced<colors, words> {
+  var best = @candidate(0, position)
+  for shuffle in 1..@transforms.size {
+    other = @candidate(shuffle, position)
+    if other.representative.bits > best.representative.bits { best = other }
+  }
+
+  best
+}
+
+pub fn Symmetries.representative(
+  self,
+  position: Position<colors, words>,
+) -> Position<colors, words> {
+  @reduce(position).representative
+}
+
+// Returns the greatest image that a shuffle can give, by sorting each set of twin colors.
+inline fn Symmetries.candidate(
+  self,
+  shuffle: Size,
+  position: Position<colors, words>,
+) -> Reduced<colors, words> {
+  var transform = @transforms[shuffle]
+  var image = @apply(transform, position)
+  for color in 1..colors {
+    var at = color
+    while @previous_twins[at] is some(twin) and image.bits[at] > image.bits[twin] {
+      image.bits.swap(at, twin)
+      transform.origins.swap(at, twin)
+      at = twin
+    }
+  }
+
+  Reduced { representative: image, transform }
 }
 
 // Returns a transform for each way that the cells can be rearranged, starting with the one that

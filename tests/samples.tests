@@ -102,3 +102,16 @@ pub fn random_bits<colors, words>(edit rng: Rng) -> Position<colors, words> {
 
   position
 }
+
+// Puts each color on each cell with the same chance, so a cell may hold several.
+pub fn random_position<colors, words>(edit rng: Rng, cell_count: Size) -> Position<colors, words> {
+  chance = rng.choice([0.02, 0.2, 0.5, 0.98]) else panic("the list isn't empty")
+  var position = Position<colors, words> {}
+  for color in 0..colors {
+    for cell in 0..cell_count {
+      if rng.chance(chance) { position.add(color, cell) }
+    }
+  }
+
+  position
+}
