@@ -1,0 +1,66 @@
+// Times compiling and reducing on several boards, on one core.
+
+import random { Rng }
+import symmetry { Board, Position, Symmetries }
+
+// There are too many different positions for the processor to learn their branches.
+const batch_size = 100_000
+
+fn main() {
+  time<2, 1>("3x3", Board.grid(3, 3), 6)
+  time<2, 1>("8x8", Board.grid(8, 8), 32)
+  time<2, 1>("8x8, 3 stones", Board.grid(8, 8), 3)
+  time<2, 1>("8x8, 2 swapping colors", with_swaps(Board.grid(8, 8), [0, 1]), 32)
+  time<4, 1>("8x8, 4 swapping colors", with_swaps(Board.grid(8, 8), [0, 1, 2, 3]), 32)
+  time<2, 1>("ring of 24", Board.ring(24), 12)
+  time<2, 1>("6x6 torus", Board.torus(6, 6), 18)
+  time<2, 1>("8x8 torus", Board.torus(8, 8), 32)
+  time<2, 1>("8x8 torus, 3 stones", Board.torus(8, 8), 3)
+  time<2, 2>("9x9", Board.grid(9, 9), 40)
+  time<2, 6>("19x19", Board.grid(19, 19), 180)
+  time<2, 6>("19x19 torus", Board.torus(19, 19), 180)
+}
+
+fn with_swaps(board: Board, colors: [Int]) -> Board {
+  Board { ..board, interchangeable: [copy colors] }
+}
+
+fn time<colors, words>(name: Str, board: Board, stones: Size) {
+  var start = Clock.monotonic()
+  symmetries = Symmetries<colors, words>.new(board)
+  compile_time = Clock.monotonic() - start
+
+  var rng = random.new(1), count = 0, checksum: u64 = 0
+  positions = List.filled_by(batch_size, _ => scatter<colors, words>(edit rng, board, stones))
+  start = Clock.monotonic()
+  while Clock.monotonic() - start < 1s {
+    at = count % batch_size
+    for position in positions[at..at + 1000] {
+      for bitboard in symmetries.reduce(position).representative.bits {
+        for word in bitboard { checksum +%= word }
+      }
+    }
+
+    count += 1000
+  }
+
+  rate = count * 1_000_000 / (Clock.monotonic() - start).micros()
+  columns = [
+    "{symmetries.transforms().size} symmetries".pad_start(16),
+    "{compile_time.ms()} ms to compile".pad_start(19),
+    "{rate.with_commas()} a second".pad_start(22),
+    "  ({u8.wrap(checksum).hex(2)})",  // Printing this keeps the work from being optimized away.
+  ]
+
+  Console.print(name.pad_end(23) + columns.join(""))
+}
+
+// The colors take turns to put stones on different cells.
+fn scatter<colors, words>(edit rng: Rng, board: Board, stones: Size) -> Position<colors, words> {
+  var position = Position<colors, words> {}
+  for turn, cell in rng.sample(List.filled_by(board.cell_count, cell => cell), stones) {
+    position.add(turn % colors, cell)
+  }
+
+  position
+}
