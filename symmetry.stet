@@ -8,6 +8,7 @@ pub module
 import arrays
 
 import ./src/board as boards
+import ./src/fingerprints { Fingerprints, bytes_per_shuffle }
 import ./src/position as positions
 import ./src/rules { Rules }
 import ./src/search { find_symmetries }
@@ -45,6 +46,7 @@ pub type Symmetries<colors, words> {
   cell_images: List<List<Size>>,
   inverses: List<Size>,
   shuffles: Shuffles<words>,
+  fingerprints: Fingerprints,
   // Twins are the colors that may trade places while no cell moves.
   previous_twins: [Size?; colors],
 }
@@ -59,7 +61,7 @@ pub fn Symmetries.new(
   rules = Rules.new(board, colors)
 
   // This leaves out the shuffles' tables, since it isn't known how many they'll share.
-  bytes_each = 24 * (cell_count + colors) + 128
+  bytes_each = bytes_per_shuffle(cell_count) + 24 * (cell_count + colors) + 128
   found = find_symmetries(rules, max_bytes / bytes_each) else fail :tables_too_large(max_bytes)
   var shuffles = Shuffles<words>.new()
   for symmetry in found {
@@ -80,6 +82,7 @@ pub fn Symmetries.new(
     cell_count,
     transforms,
     inverses: inverses_of(cell_images),
+    fingerprints: Fingerprints.new(cell_count, cell_images),
     cell_images,
     shuffles,
     previous_twins: arrays.filled_by(color => previous_twins[color]),
@@ -88,12 +91,14 @@ pub fn Symmetries.new(
 
 // Returns the one position that stands for this one and all that are symmetric to it, and the
 // transform that leads there. For a representative, that transform changes nothing.
-pub fn Symmetries.reduce(self, position: Position<colors, words>) -> Reduced<colors, words> {
-  var best = @candidate(0, position)
-  for shuffle in 1..@transforms.size {
+pub simd fn Symmetries.reduce(self, position: Position<colors, words>) -> Reduced<colors, words> {
+  // The representative is the greatest of the images that have the least fingerprint.
+  var best = Reduced { representative: position, transform: @transforms[0] }, is_first = true
+  @fingerprints.each_finalist(position, shuffle => {
     other = @candidate(shuffle, position)
-    if other.representative.bits > best.representative.bits { best = other }
-  }
+    if is_first or other.representative.bits > best.representative.bits { best = other }
+    is_first = false
+  })
 
   best
 }
