@@ -14,20 +14,22 @@ import splitmix
 import ./position { Position }
 
 // Most boards have at most 8 symmetries, and narrow rows keep their table in the fastest cache.
-pub type Fingerprints = narrow(Table<8>) | wide(Table<32>)
+const narrow_lanes = 8
+
+pub type Fingerprints = narrow(Table<narrow_lanes>) | wide(Table<32>)
 
 type Table<lanes> {
   shuffle_count: Size,
   byte_count: Size,
   // The shuffles are taken in blocks, with one in each lane.
-  block_count: Size,
+  block_count: u32,
   // Is indexed by (256 * byte + value) * block_count + block.
   rows: List<[u16; lanes]>,
 }
 
 // Takes the cells' images under each shuffle.
 pub fn Fingerprints.new(cell_count: Size, shuffles: [List<Size>]) -> Fingerprints {
-  if shuffles.size <= 8 { return :narrow(Table.new(cell_count, shuffles)) }
+  if shuffles.size <= narrow_lanes { return :narrow(Table.new(cell_count, shuffles)) }
   :wide(Table.new(cell_count, shuffles))
 }
 
@@ -69,7 +71,7 @@ fn Table.new(cell_count: Size, shuffles: [List<Size>]) -> Table<lanes> {
     }
   }
 
-  Table { shuffle_count: shuffles.size, byte_count, block_count, rows }
+  Table { shuffle_count: shuffles.size, byte_count, block_count: u32(block_count), rows }
 }
 
 fn key_of(cell: Size) -> u16 { u16.wrap(splitmix.mix(u64(cell) + 1)) }
@@ -81,7 +83,7 @@ inline fn Table.each_finalist<lanes, colors, words>(
 ) {
   var prints = @block_prints(0, position)
   var least = least_of(prints), first_block = 0, last_block = 0
-  for block in 1..@block_count {
+  for block in 1..@blocks() {
     others = @block_prints(block, position)
     other_least = least_of(others)
     if other_least <= least {
@@ -109,16 +111,20 @@ inline fn Table.each_finalist<lanes, colors, words>(
 // Returns the fingerprint of the position's image under each shuffle of a block.
 inline fn Table.block_prints<lanes, colors, words>(
   self,
-  block: Int,
+  block: Size,
   position: Position<colors, words>,
 ) -> [u16; lanes] {
   var prints = [u16(0); lanes]
   for color in 0..colors {
     var hashes = [u16(0); lanes]
-    for byte in 0..@byte_count {
-      value = u8.wrap(position.bits[color][byte / 8] >> (byte % 8 * 8))
-      row = @rows[(256 * byte + value) * @block_count + block]
-      for lane in 0..lanes { hashes[lane] ^= row[lane] }
+    for word, bits in position.bits[color] {
+      // A loop of fixed length unrolls, which is up to twice as fast as one that stops at the end.
+      for place in 0..8 {
+        byte = 8 * word + place
+        if byte >= @byte_count { continue }
+        row = @rows[(256 * byte + u8.wrap(bits >> (8 * place))) * @blocks() + block]
+        for lane in 0..lanes { hashes[lane] ^= row[lane] }
+      }
     }
 
     // Without this scrambling, two colors that fill the board would cancel out half of the bits.
@@ -126,6 +132,11 @@ inline fn Table.block_prints<lanes, colors, words>(
   }
 
   prints
+}
+
+// Is a constant for a narrow table, so that its code has no loop over the blocks.
+inline fn Table.blocks(self) -> Int {
+  if lanes == narrow_lanes { 1 } else { @block_count }
 }
 
 inline fn least_of<lanes>(prints: [u16; lanes]) -> u16 {

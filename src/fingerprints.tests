@@ -1,0 +1,47 @@
+import random
+
+import ../tests/samples
+
+fn finalists(shuffles: [List<Size>], position: Position<2, 2>) -> List<Size> {
+  var found = List<Size>()
+  fingerprints = Fingerprints.new(shuffles[0].size, shuffles)
+  fingerprints.each_finalist(position, shuffle => found.push(shuffle))
+  found
+}
+
+fn plain_fingerprint(cells: [Size], position: Position<2, 2>) -> Int {
+  var sum = 0
+  for color in 0..2 {
+    var hash = 0
+    for cell, image in cells {
+      if position.has(color, cell) { hash ^= Int(key_of(image)) }
+    }
+
+    sum += hash * (2 * hash + 1)
+  }
+
+  sum % 65_536
+}
+
+test "the finalists are the shuffles with the least fingerprint" (seed: u64) {
+  var rng = random.new(seed)
+  count = rng.choice([1, 7, 8, 9, 32, 33, 100]) else panic("the list isn't empty")
+  cell_count = rng.choice([0, 3, 8, 9, 64, 65, 128]) else panic("the list isn't empty")
+  shuffles = List.filled_by(count, _ => samples.shuffled(edit rng, cell_count))
+  position = samples.random_position<2, 2>(edit rng, 128)
+  prints = shuffles.map(cells => plain_fingerprint(cells, position))
+  numbers: List<Size> = List.filled_by(count, shuffle => shuffle)
+  expect finalists(shuffles, position) == numbers.filter(shuffle => prints[shuffle] == prints.min())
+}
+
+test "a full board has as few finalists as any other" {
+  var rng = random.new(1)
+  shuffles = List.filled_by(512, _ => samples.shuffled(edit rng, 64))
+  var total = 0
+  for _ in 0..20 {
+    bits = rng.next()
+    total += finalists(shuffles, Position { bits: [[bits, 0], [~bits, 0]] }).size
+  }
+
+  expect total <= 22
+}
