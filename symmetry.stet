@@ -5,6 +5,8 @@
 
 pub module
 
+part moves
+
 import arrays
 
 import ./src/board as boards
