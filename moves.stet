@@ -1,4 +1,4 @@
-// Translates moves.
+// Translates moves, and removes those that a position's own symmetry makes equivalent.
 
 part of symmetry
 
@@ -32,3 +32,56 @@ pub fn Symmetries.apply_to_move(self, transform: Transform<colors>, move: Move) 
 pub fn Symmetries.restore_move(self, transform: Transform<colors>, move: Move) -> Move {
   @apply_to_move(@inverse(transform), move)
 }
+
+// Keeps the first of each set of equivalent moves, in their order. Two moves are equivalent if a
+// symmetry that leaves the position as it is turns one into the other.
+pub fn Symmetries.distinct_moves(
+  self,
+  position: Position<colors, words>,
+  moves: [Move],
+) -> List<Move> {
+  // The moves are compared as they'd be played in the representative. The transforms that lead
+  // there differ by the position's own symmetries, so together they give all of a move's equals.
+  reduced = @reduce(position)
+  routes = @routes(position, reduced.representative)
+  stand_ins = @stand_in_colors(reduced.representative)
+  var kept = List<Move>(), seen = Set<Move>()
+  for move in moves {
+    if not seen.add(key_of(@apply_to_move(routes[0], move), stand_ins)) { continue }
+    kept.push(move)
+    for route in routes[1..] { seen.add(key_of(@apply_to_move(route, move), stand_ins)) }
+  }
+
+  kept
+}
+
+// Returns a transform for each shuffle that can take a position to its representative.
+simd fn Symmetries.routes(
+  self,
+  position: Position<colors, words>,
+  representative: Position<colors, words>,
+) -> List<Transform<colors>> {
+  var routes = List<Transform<colors>>()
+  @fingerprints.each_finalist(position, shuffle => {
+    candidate = @candidate(shuffle, position)
+    if candidate.representative == representative { routes.push(candidate.transform) }
+  })
+
+  routes
+}
+
+// Twins that stand on the same cells, as two that haven't played yet do, can be swapped without
+// changing the position. So the first of them stands in for the rest. A representative's twins are
+// sorted, which puts the equal ones next to each other.
+fn Symmetries.stand_in_colors(self, representative: Position<colors, words>) -> [Size; colors] {
+  var stand_ins: [Size; colors] = arrays.filled_by(color => color)
+  for color, bitboard in representative.bits {
+    if @previous_twins[color] is some(twin) and representative.bits[twin] == bitboard {
+      stand_ins[color] = stand_ins[twin]
+    }
+  }
+
+  stand_ins
+}
+
+fn key_of(move: Move, stand_ins: [Size]) -> Move { Move { ..move, color: stand_ins[move.color] } }

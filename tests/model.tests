@@ -1,7 +1,7 @@
 // A plain version, written from the spec's words. It tries every permutation of the cells with
 // every permutation of the colors, and calls none of the package's code.
 
-import symmetry { Board, Link, Position, Special }
+import symmetry { Board, Link, Move, Position, Special }
 
 pub data Renaming { cells: List<Size>, colors: List<Size> }
 
@@ -71,4 +71,27 @@ pub fn Renaming.of_position<colors, words>(
   }
 
   image
+}
+
+pub fn Renaming.of_move(self, move: Move) -> Move {
+  Move {
+    color: @colors[move.color],
+    from: move.from.map(cell => Int(@cells[cell])),
+    to: move.to.map(cell => Int(@cells[cell])),
+  }
+}
+
+// Keeps each move unless a symmetry of the position turns it into an earlier one.
+pub fn distinct_moves<colors, words>(
+  allowed: [Renaming],
+  position: Position<colors, words>,
+  moves: [Move],
+) -> List<Move> {
+  own = allowed.filter(renaming => renaming.of_position(position) == position)
+  var kept = List<Move>()
+  for at, move in moves {
+    if not own.any(renaming => moves[..at].has(renaming.of_move(move))) { kept.push(move) }
+  }
+
+  kept
 }

@@ -1,6 +1,7 @@
 import random { Rng }
 import symmetry { Board, Move, Position, Symmetries }
 
+import ./model
 import ./samples
 
 fn random_move(edit rng: Rng, cell_count: Size, color_count: Size) -> Move {
@@ -38,4 +39,49 @@ test "a move in Hex changes color when the sides are swapped" {
   images = hex.transforms().map(transform => hex.apply_to_move(transform, Move { color: 0, to: 1 }))
   expect Set.of(images.map(move => (move.color, move.to else -1)))
     == Set.of([(0, 1), (0, 7), (1, 3), (1, 5)])
+}
+
+test "the first of each set of equivalent moves is kept, and no other" (seed: u64) {
+  var rng = random.new(seed)
+  board = samples.random_board(edit rng, 5, 4)
+  symmetries = Symmetries<4, 1>.new(board)
+  allowed = model.all_symmetries(board, 4)
+  for _ in 0..4 {
+    position = samples.random_position<4, 1>(edit rng, board.cell_count)
+    moves = List.filled_by(rng.below(30), _ => random_move(edit rng, board.cell_count, 4))
+    expect symmetries.distinct_moves(position, moves)
+      == model.distinct_moves(allowed, position, moves)
+  }
+}
+
+fn distinct_placements<words>(board: Board, position: Position<2, words>) -> List<Int> {
+  empty = List
+    .filled_by(board.cell_count, cell => cell)
+    .filter(cell => not position.has(0, cell) and not position.has(1, cell))
+  moves = empty.map(cell => Move { color: 1, to: cell })
+  Symmetries<2, words>.new(board).distinct_moves(position, moves).filter_map(move => move.to)
+}
+
+test "familiar openings have their known numbers of choices" {
+  square = Board.grid(3, 3)
+  expect distinct_placements(square, Position<2, 1> {}) == [0, 1, 4]
+  expect distinct_placements(square, Position { bits: [[0b1], [0]] }) == [1, 2, 4, 5, 8]
+  expect distinct_placements(square, Position { bits: [[0b1], [0b10]] }) == [2, 3, 4, 5, 6, 7, 8]
+  expect distinct_placements(Board.grid(19, 19), Position<2, 6> {}).size == 55
+  expect distinct_placements(Board.torus(8, 8), Position<2, 1> {}) == [0]
+  expect distinct_placements(Board.torus(8, 8), Position { bits: [[1], [0]] }).size == 14
+}
+
+test "the two ways around a ring are the same choice unless it's one-way" {
+  position = Position { bits: [[0b1], [0]] }
+  expect distinct_placements(Board.ring(5), position) == [1, 2]
+  expect distinct_placements(samples.one_way_ring(5), position) == [1, 2, 3, 4]
+}
+
+test "colors that haven't been played yet are one choice" {
+  var board = Board.grid(3, 1)
+  board.interchange([0, 1, 2])
+  position = Position<3, 1> { bits: [[0], [0b1], [0]] }
+  moves = List.filled_by(3, color => Move { color, to: 1 })
+  expect Symmetries<3, 1>.new(board).distinct_moves(position, moves) == moves[..2]
 }
