@@ -17,3 +17,15 @@
 4. A move that I translate back does to my position what it did to the representative.
 5. Removing equivalent moves never costs me a real choice, and never leaves me the same choice twice.
 6. A board that can't be handled exactly is refused with a reason, and never handled in part.
+
+## Other rules
+- A cell may hold several colors at once.
+- Repeating a link or a special square changes nothing, and a cell may be linked to itself.
+- A link is one-way unless a link of the same kind runs back.
+- Lists of interchangeable colors that share a color count as one list.
+- The same position has the same representative in every version, whatever the order of the board's
+  description.
+- Reducing a representative gives the transform that changes nothing.
+- Moves are equivalent only by a symmetry of the position that they're played in. The package doesn't
+  know what a move does, so it keeps two moves that just happen to lead to symmetric positions.
+- A move can't name a spare bit.

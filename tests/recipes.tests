@@ -1,0 +1,53 @@
+// The advice and the promises in README.md.
+
+import symmetry { Board, Position, Symmetries }
+
+import ./samples
+
+test "gravity keeps a Connect Four board upright" {
+  var board = Board.grid(7, 6)
+  for cell in 0..35 { board.link_one_way(cell, cell + 7, 1) }
+  expect Symmetries<2, 1>.new(board).transforms().size == 2
+}
+
+test "diagonals keep the rows of a small torus straight" {
+  var board = Board.torus(4, 4)
+  for link in samples.stepped_torus(4, [(1, 1), (3, 1)]).links { board.link(link.from, link.to, 1) }
+  symmetries = Symmetries<1, 1>.new(board)
+  expect symmetries.transforms().size == 128
+  for transform in symmetries.transforms() {
+    row = symmetries.apply(transform, Position { bits: [[0xf]] }).bits[0][0]
+    expect (row >> row.trailing_zeros()) is 0xf | 0x1111
+  }
+}
+
+test "a spare bit keeps the turn with its player" {
+  var board = Board.grid(3, 3)
+  board.interchange([0, 1])
+  symmetries = Symmetries<2, 1>.new(board)
+  turn: u64 = 1 << 9
+  own_corner = symmetries.representative(Position { bits: [[1 | turn], [0]] })
+  expect own_corner == symmetries.representative(Position { bits: [[0], [4 | turn]] })
+  expect own_corner != symmetries.representative(Position { bits: [[1], [turn]] })
+}
+
+test "copies of the cells keep kings apart from men" {
+  var board = samples.beside(Board.grid(3, 3), Board.grid(3, 3))
+  for cell in 0..9 { board.link_one_way(cell, cell + 9) }
+  symmetries = Symmetries<1, 1>.new(board)
+  expect symmetries.transforms().size == 8
+  king = symmetries.representative(Position { bits: [[1 << 9]] })
+  expect king == symmetries.representative(Position { bits: [[1 << 17]] })
+  expect king != symmetries.representative(Position { bits: [[1]] })
+}
+
+// If this fails, the tables that callers have saved no longer match.
+test "representatives stay the same from one version to the next" {
+  var board = Board.torus(8, 8)
+  board.interchange([0, 1])
+  position = Position<2, 1> { bits: [[0x0000_0018_2400_0100], [0x0040_0000_1a00_0003]] }
+  expect Symmetries<2, 1>.new(Board.grid(8, 8)).representative(position).bits
+    == [[0x0001_0024_1800_0000], [0x0300_001a_0000_4000]]
+  expect Symmetries<2, 1>.new(board).representative(position).bits
+    == [[0x8000_120c_0000_0000], [0x0000_0d00_0020_0081]]
+}
