@@ -74,10 +74,11 @@ simd fn Symmetries.routes(
 // changing the position. So the first of them stands in for the rest. A representative's twins are
 // sorted, which puts the equal ones next to each other.
 fn Symmetries.stand_in_colors(self, representative: Position<colors, words>) -> [Size; colors] {
-  var stand_ins: [Size; colors] = arrays.filled_by(color => color)
+  var stand_ins: [Size; colors] = [0; colors]
   for color, bitboard in representative.bits {
-    if @previous_twins[color] is some(twin) and representative.bits[twin] == bitboard {
-      stand_ins[color] = stand_ins[twin]
+    stand_ins[color] = match @previous_twins[color] {
+      some(twin) if representative.bits[twin] == bitboard => stand_ins[twin]
+      else => color
     }
   }
 

@@ -7,8 +7,6 @@ pub module
 
 part moves
 
-import arrays
-
 import ./src/board as boards
 import ./src/fingerprints { Fingerprints, bytes_per_shuffle }
 import ./src/position as positions
@@ -73,13 +71,12 @@ pub fn Symmetries.new(
     }
   }
 
-  transforms = List.filled_by(found.size, shuffle => {
-    origins = inverted(found[shuffle].colors)
-    Transform<colors> { shuffle, origins: arrays.filled_by(color => origins[color]) }
-  })
+  transforms =
+    List.filled_by(found.size, shuffle => { Transform<colors>.new(shuffle, found[shuffle].colors) })
 
   cell_images = found.map(symmetry => symmetry.cells)
-  previous_twins = rules.previous_twins()
+  var previous_twins: [Size?; colors] = [none; colors]
+  for color, twin in rules.previous_twins() { previous_twins[color] = twin }
   Symmetries {
     cell_count,
     transforms,
@@ -87,7 +84,7 @@ pub fn Symmetries.new(
     fingerprints: Fingerprints.new(cell_count, cell_images),
     cell_images,
     shuffles,
-    previous_twins: arrays.filled_by(color => previous_twins[color]),
+    previous_twins,
   }
 }
 
@@ -156,16 +153,23 @@ pub fn Symmetries.restore(
 
 // Returns the transform that undoes this one.
 pub fn Symmetries.inverse(self, transform: Transform<colors>) -> Transform<colors> {
-  var inverse = Transform<colors> { shuffle: @inverses[transform.shuffle], origins: [0; colors] }
-  for color, origin in transform.origins { inverse.origins[origin] = color }
-  inverse
+  Transform<colors>.new(@inverses[transform.shuffle], transform.origins)
+}
+
+// Takes what each color becomes.
+fn Transform.new(shuffle: Size, color_images: [Size]) -> Transform<colors> {
+  var transform = Transform<colors> { shuffle, origins: [0; colors] }
+  for origin, color in color_images { transform.origins[color] = origin }
+  transform
 }
 
 inline fn Transform.recolor<colors, words>(
   self,
   position: Position<colors, words>,
 ) -> Position<colors, words> {
-  Position { bits: arrays.map(@origins, origin => position.bits[origin]) }
+  var recolored = position
+  for color in 0..colors { recolored.bits[color] = position.bits[@origins[color]] }
+  recolored
 }
 
 // Returns, for each permutation of a group, where its inverse is in the list.

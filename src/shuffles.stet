@@ -4,8 +4,6 @@
 // symmetries scatter a byte in the same way, so they share tables. The 512 symmetries of an 8 by 8
 // torus need 256 tables, and not 4,096, which keeps them in the cache.
 
-import arrays
-
 import ./position { Position }
 
 type Table = [u64; 256]
@@ -36,12 +34,20 @@ pub fn Shuffles.add(edit self, cells: [Size]) {
   var steps_by_word = List.filled(words, List<Step>())
   for byte in 0..8 * words {
     // A spare bit stays where it is.
-    targets: [Int; 8] = arrays.filled_by(bit => cells.get(8 * byte + bit) else (8 * byte + bit))
+    var targets = [0; 8]
+    for bit in 0..8 {
+      targets[bit] = cells.get(8 * byte + bit) else (8 * byte + bit)
+    }
+
     for bit, target in targets {
       word = target / 64
       if targets[..bit].any(earlier => earlier / 64 == word) { continue }
-      masks = arrays.map(targets, cell => if cell / 64 == word { u64(1) << (cell % 64) } else { 0 })
-      step = Step { table: @table_for(masks), word: u32(byte / 8), shift: u8(byte % 8 * 8) }
+      step = Step {
+        table: @table_for(masks_in(word, targets)),
+        word: u32(byte / 8),
+        shift: u8(byte % 8 * 8),
+      }
+
       steps_by_word[word].push(step)
     }
   }
@@ -50,6 +56,16 @@ pub fn Shuffles.add(edit self, cells: [Size]) {
     @steps.extend(steps)
     @starts.push(@steps.size)
   }
+}
+
+// Returns the bit that each cell has in this word, or 0 if it's in another.
+fn masks_in(word: Int, cells: [Int; 8]) -> [u64; 8] {
+  var masks = [u64(0); 8]
+  for at, cell in cells {
+    if cell / 64 == word { masks[at] = u64(1) << (cell % 64) }
+  }
+
+  masks
 }
 
 fn Shuffles.table_for(edit self, masks: [u64; 8]) -> u32 {
