@@ -56,3 +56,18 @@ test "it gives up only when there are more than the limit" {
   expect count(Board.ring(1), 0) is none
   expect count(Board { cell_count: 64 }) is none
 }
+
+// The two graphs have 221,184 symmetries together, so this tries the search without listing them.
+test "a branch that looks right at first is abandoned, and the next is tried" (seed: u64) {
+  var rng = random.new(seed)
+  shrikhande = samples.stepped_torus(4, [(1, 0), (0, 1), (1, 1)])
+  both = samples.beside(shrikhande, samples.stepped_torus(4, [(1, 0), (2, 0), (0, 1), (0, 2)]))
+  cells = samples.shuffled(edit rng, 32)
+  rules = Rules.new(Board { ..both, links: both.links.map(it => model.moved_link(it, cells)) }, 0)
+  search = Search.new(rules)
+  pin = search.path[0].open_class()[0]
+  target = rng.below(32)
+  found = search.complete(1, search.path[0].pinning(search.graph, target))
+  is_in_same_graph = cells[..16].has(pin) == cells[..16].has(target)
+  expect found.map(mapping => mapping[pin]) == if is_in_same_graph { some(target) } else { none }
+}
