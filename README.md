@@ -57,8 +57,8 @@ that your rules can tell apart.
 `Symmetries<colors, words>.new(board)` fails with a `Problem` if the board names a cell or a color
 that doesn't exist, has more than 64 × `words` cells, or needs more memory than its second argument,
 `max_bytes`, which is 1 GiB unless you say otherwise. Each rearrangement of the cells takes about 100
-bytes a cell, so a 32 by 32 torus fits, and nine cells with no links at all don't. Colors that swap
-freely take no memory.
+bytes a cell, or more if it can't share tables with the others. A 32 by 32 torus fits, and nine cells
+with no links at all don't. Swaps of colors that need no cell to move take no memory.
 
 ## Using it
 | Call | What it returns |
@@ -85,7 +85,7 @@ These are from bench/main.stet, on one core of a Xeon server, with random positi
 | Ring of 24 | 48 | under 1 ms | 26 million |
 | 8 by 8 torus | 512 | 1 ms | 3.4 million |
 | 19 by 19 | 8 | 1 ms | 4.4 million |
-| 19 by 19 torus | 2,888 | 80 ms | 37 thousand |
+| 19 by 19 torus | 2,888 | 80 ms | 35 thousand |
 
 The time grows with cells × symmetries × colors. A position that's itself symmetric costs one more
 shuffle for each symmetry that it has, so an empty torus is the slowest case.

@@ -21,6 +21,8 @@ pub fn Symmetries.apply_to_color(self, transform: Transform<colors>, color: Int)
 
 // Translates a move in the original position into the same move in the transformed one.
 pub fn Symmetries.apply_to_move(self, transform: Transform<colors>, move: Move) -> Move {
+  require 0 <= move.color < colors
+
   Move {
     color: @apply_to_color(transform, move.color),
     from: move.from.map(cell => @apply_to_cell(transform, cell)),
@@ -30,6 +32,8 @@ pub fn Symmetries.apply_to_move(self, transform: Transform<colors>, move: Move) 
 
 // Translates a move in the transformed position, such as a representative, back to the original.
 pub fn Symmetries.restore_move(self, transform: Transform<colors>, move: Move) -> Move {
+  require 0 <= move.color < colors
+
   @apply_to_move(@inverse(transform), move)
 }
 
@@ -40,6 +44,8 @@ pub fn Symmetries.distinct_moves(
   position: Position<colors, words>,
   moves: [Move],
 ) -> List<Move> {
+  require every move in moves { 0 <= move.color < colors }
+
   // The moves are compared as they'd be played in the representative. The transforms that lead
   // there differ by the position's own symmetries, so together they give all of a move's equals.
   reduced = @reduce(position)

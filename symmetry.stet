@@ -72,11 +72,11 @@ pub fn Symmetries.new(
   }
 
   transforms =
-    List.filled_by(found.size, shuffle => { Transform<colors>.new(shuffle, found[shuffle].colors) })
+    List.filled_by(found.size, shuffle => Transform<colors>.new(shuffle, found[shuffle].colors))
 
   cell_images = found.map(symmetry => symmetry.cells)
   var previous_twins: [Size?; colors] = [none; colors]
-  for color, twin in rules.previous_twins() { previous_twins[color] = twin }
+  previous_twins[..].copy_from(rules.previous_twins())
   Symmetries {
     cell_count,
     transforms,
@@ -159,7 +159,7 @@ pub fn Symmetries.inverse(self, transform: Transform<colors>) -> Transform<color
 // Takes what each color becomes.
 fn Transform.new(shuffle: Size, color_images: [Size]) -> Transform<colors> {
   var transform = Transform<colors> { shuffle, origins: [0; colors] }
-  for origin, color in color_images { transform.origins[color] = origin }
+  for origin in 0..colors { transform.origins[color_images[origin]] = origin }
   transform
 }
 

@@ -22,6 +22,7 @@ data Verdict { score: Int, best_move: Move? = none }
 // It only has verdicts for representatives.
 type Solver { symmetries: Symmetries<2, 1>, verdicts: Map<Game, Verdict> = Map() }
 
+// allow(may-not-terminate): Each call fills another of the nine cells.
 fn Solver.solve(edit self, game: Game) -> Verdict {
   reduced = @symmetries.reduce(game)
   if not @verdicts.has(reduced.representative) {
