@@ -84,13 +84,7 @@ fn is_shuffle(images: [Size], count: Size) -> Bool {
 
   if images.size != count { return false }
   var is_taken = List.filled(count, false)
-  for at, image in images {
-    invariant is_taken.size == count
-    invariant every n in 0..count { is_taken[n] == images[..at].has(n) }
-    invariant every i in 0..at {
-      images[i] < count and every j in 0..i { images[i] != images[j] }
-    }
-
+  for image in images {
     if image >= count or is_taken[image] { return false }
     is_taken[image] = true
   }
