@@ -1,16 +1,8 @@
-import random { Rng }
+import random
 import symmetry { Board, Move, Position, Symmetries }
 
 import ./model
 import ./samples
-
-fn random_move(edit rng: Rng, cell_count: Size, color_count: Size) -> Move {
-  Move {
-    color: rng.below(color_count),
-    from: if rng.chance(0.4) { some(rng.below(cell_count)) } else { none },
-    to: if rng.chance(0.8) { some(rng.below(cell_count)) } else { none },
-  }
-}
 
 fn played<colors, words>(position: Position<colors, words>, move: Move) -> Position<colors, words> {
   var next = position
@@ -26,7 +18,7 @@ test "a move that's translated back does what it did to the representative" (see
   position = samples.random_position<4, 1>(edit rng, board.cell_count)
   reduced = symmetries.reduce(position)
   for _ in 0..10 {
-    move = random_move(edit rng, board.cell_count, 4)
+    move = samples.random_move(edit rng, board.cell_count, 4)
     original = symmetries.restore_move(reduced.transform, move)
     expect played(position, original)
       == symmetries.restore(reduced.transform, played(reduced.representative, move))
@@ -48,7 +40,7 @@ test "the first of each set of equivalent moves is kept, and no other" (seed: u6
   allowed = model.all_symmetries(board, 4)
   for _ in 0..4 {
     position = samples.random_position<4, 1>(edit rng, board.cell_count)
-    moves = List.filled_by(rng.below(30), _ => random_move(edit rng, board.cell_count, 4))
+    moves = List.filled_by(rng.below(30), _ => samples.random_move(edit rng, board.cell_count, 4))
     expect symmetries.distinct_moves(position, moves)
       == model.distinct_moves(allowed, position, moves)
   }

@@ -1,7 +1,7 @@
 // Boards and positions for the tests.
 
 import random { Rng }
-import symmetry { Board, Link, Position, Special }
+import symmetry { Board, Link, Move, Position, Special }
 
 import ./model
 
@@ -114,4 +114,12 @@ pub fn random_position<colors, words>(edit rng: Rng, cell_count: Size) -> Positi
   }
 
   position
+}
+
+pub fn random_move(edit rng: Rng, cell_count: Size, color_count: Size) -> Move {
+  Move {
+    color: rng.below(color_count),
+    from: if rng.chance(0.4) { some(rng.below(cell_count)) } else { none },
+    to: if rng.chance(0.8) { some(rng.below(cell_count)) } else { none },
+  }
 }
