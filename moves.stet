@@ -46,34 +46,63 @@ pub fn Symmetries.distinct_moves(
 ) -> List<Move> {
   require every move in moves { 0 <= move.color < colors }
 
+  if @are_ordered_placements(moves) and @is_surely_asymmetric(position) { return copy moves }
+
   // The moves are compared as they'd be played in the representative. The transforms that lead
   // there differ by the position's own symmetries, so together they give all of a move's equals.
-  reduced = @reduce(position)
-  routes = @routes(position, reduced.representative)
-  stand_ins = @stand_in_colors(reduced.representative)
-  var kept = List<Move>(), seen = Set<Move>()
+  (representative, routes) = @routes(position)
+  var seen = MoveSet<colors, words> { stand_ins: @stand_in_colors(representative) }
+  var kept = List<Move>()
+  kept.reserve(moves.size)
   for move in moves {
-    if not seen.add(key_of(@apply_to_move(routes[0], move), stand_ins)) { continue }
+    if not seen.add(@apply_to_move(routes[0], move)) { continue }
     kept.push(move)
-    for route in routes[1..] { seen.add(key_of(@apply_to_move(route, move), stand_ins)) }
+    for route in routes[1..] { _ = seen.add(@apply_to_move(route, move)) }
   }
 
   kept
 }
 
-// Returns a transform for each shuffle that can take a position to its representative.
+// Whether the moves place one color on cells of the board in rising order, as most solvers list
+// them. Such a list has no repeats.
+fn Symmetries.are_ordered_placements(self, moves: [Move]) -> Bool {
+  color = moves.first()?.color else return true
+  var previous = -1
+  for move in moves {
+    if move.color != color or move.from is not none { return false }
+    cell = move.to else return false
+    if cell <= previous { return false }
+    previous = cell
+  }
+
+  previous < @cell_count
+}
+
+// Is true only if no symmetry leaves the position as it is while it moves a cell. Any
+// that did would give a second shuffle the least fingerprint.
+simd fn Symmetries.is_surely_asymmetric(self, position: Position<colors, words>) -> Bool {
+  var finalists = 0
+  @fingerprints.each_finalist(position, _ => { finalists += 1 })
+  finalists == 1
+}
+
+// Returns the representative, and a transform for each shuffle that can take the position there.
 simd fn Symmetries.routes(
   self,
   position: Position<colors, words>,
-  representative: Position<colors, words>,
-) -> List<Transform<colors>> {
-  var routes = List<Transform<colors>>()
+) -> (Position<colors, words>, List<Transform<colors>>) {
+  var best = position, routes = List<Transform<colors>>()
   @fingerprints.each_finalist(position, shuffle => {
     candidate = @candidate(shuffle, position)
-    if candidate.representative == representative { routes.push(candidate.transform) }
+    if routes.is_empty() or candidate.representative.bits > best.bits {
+      best = candidate.representative
+      routes.clear()
+    }
+
+    if candidate.representative == best { routes.push(candidate.transform) }
   })
 
-  routes
+  (best, routes)
 }
 
 // Twins that stand on the same cells, as two that haven't played yet do, can be swapped without
@@ -91,4 +120,21 @@ fn Symmetries.stand_in_colors(self, representative: Position<colors, words>) -> 
   stand_ins
 }
 
-fn key_of(move: Move, stand_ins: [Size]) -> Move { Move { ..move, color: stand_ins[move.color] } }
+// A set in which a color counts as its stand-in. Placements don't need hashing.
+type MoveSet<colors, words> {
+  stand_ins: [Size; colors],
+  placements: Position<colors, words> = Position {},
+  others: Set<Move> = Set(),
+}
+
+// Returns whether the move is new.
+inline fn MoveSet.add(edit self, move: Move) -> Bool {
+  color = @stand_ins[move.color]
+  if move.from is none and move.to is some(cell) {
+    is_new = not @placements.has(color, cell)
+    @placements.add(color, cell)
+    return is_new
+  }
+
+  @others.add(Move { ..move, color })
+}

@@ -1,5 +1,7 @@
 import random
+import sim
 import symmetry { Board, Move, Position, Symmetries }
+import tasks
 
 import ./model
 import ./samples
@@ -76,4 +78,24 @@ test "colors that haven't been played yet are one choice" {
   position = Position<3, 1> { bits: [[0], [0b1], [0]] }
   moves = List.filled_by(3, color => Move { color, to: 1 })
   expect Symmetries<3, 1>.new(board).distinct_moves(position, moves) == moves[..2]
+}
+
+test "a repeat is removed even where the position has no symmetry" {
+  symmetries = Symmetries<2, 1>.new(Board.grid(3, 3))
+  position = Position { bits: [[0b1], [0b10]] }
+  moves = [3, 4, 4, 5].map(cell => Move { color: 0, to: cell })
+  expect symmetries.distinct_moves(position, moves).filter_map(move => move.to) == [3, 4, 5]
+  expect symmetries.distinct_moves(position, []).is_empty()
+}
+
+test "a list with a move that doesn't exist causes a panic" {
+  sim.allow_panics(1)
+  symmetries = Symmetries<2, 1>.new(Board.grid(3, 3))
+  position = Position { bits: [[0b1], [each(u64(0), 0b10)]] }
+  (color, cell) = each((0, 9), (0, -1), (2, 4), (-1, 4))
+  moves: List<Move> = [Move { color, to: cell }]
+  expect tasks.isolated(() => symmetries.distinct_moves(position, moves)) fails tasks.StopReport {
+    reason: :panic,
+    ..,
+  }
 }
