@@ -25,7 +25,7 @@ pub const default_max_bytes = 1 << 30
 // One of a board's symmetries. Use it only with the Symmetries that it came from.
 pub type Transform<colors> {
   // The number of the rearrangement of the cells.
-  shuffle: Size,
+  shuffle: u32,
   // Says which color each color used to be.
   origins: [Size; colors],
 }
@@ -63,13 +63,10 @@ pub fn Symmetries.new(
   // This leaves out the shuffles' tables, since it isn't known how many they'll share.
   bytes_each = bytes_per_shuffle(cell_count) + 24 * (cell_count + colors) + 128
   found = find_symmetries(rules, max_bytes / bytes_each) else fail :tables_too_large(max_bytes)
-  var shuffles = Shuffles<words>.new()
-  for symmetry in found {
-    shuffles.add(symmetry.cells)
-    if found.size * bytes_each + shuffles.size_in_bytes() > max_bytes {
-      fail :tables_too_large(max_bytes)
-    }
-  }
+  images = found.flat_map(symmetry => symmetry.cells.map(cell => u32(cell)))
+  room = max_bytes - found.size * bytes_each
+  shuffles =
+    Shuffles<words>.new(found.size, cell_count, images, room) else fail :tables_too_large(max_bytes)
 
   transforms =
     List.filled_by(found.size, shuffle => Transform<colors>.new(shuffle, found[shuffle].colors))
@@ -116,7 +113,7 @@ inline fn Symmetries.candidate(
   position: Position<colors, words>,
 ) -> Reduced<colors, words> {
   var transform = @transforms[shuffle]
-  var image = @apply(transform, position)
+  var image = @shuffles.apply(transform.shuffle, transform.recolor(position))
   for color in 1..colors {
     var at = color
     while @previous_twins[at] is some(twin) and image.bits[at] > image.bits[twin] {
@@ -134,12 +131,12 @@ inline fn Symmetries.candidate(
 pub fn Symmetries.transforms(self) -> [Transform<colors>] { @transforms }
 
 // Returns what a transform turns a position into.
-pub fn Symmetries.apply(
+pub simd fn Symmetries.apply(
   self,
   transform: Transform<colors>,
   position: Position<colors, words>,
 ) -> Position<colors, words> {
-  transform.recolor(@shuffles.apply(transform.shuffle, position))
+  @shuffles.apply(transform.shuffle, transform.recolor(position))
 }
 
 // Returns the position that a transform turns into this one.
@@ -158,7 +155,7 @@ pub fn Symmetries.inverse(self, transform: Transform<colors>) -> Transform<color
 
 // Takes what each color becomes.
 fn Transform.new(shuffle: Size, color_images: [Size]) -> Transform<colors> {
-  var transform = Transform<colors> { shuffle, origins: [0; colors] }
+  var transform = Transform<colors> { shuffle: u32(shuffle), origins: [0; colors] }
   for origin in 0..colors { transform.origins[color_images[origin]] = origin }
   transform
 }
