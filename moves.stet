@@ -16,7 +16,7 @@ pub fn Symmetries.apply_to_cell(self, transform: Transform<colors>, cell: Int) -
 pub fn Symmetries.apply_to_color(self, transform: Transform<colors>, color: Int) -> Size {
   require 0 <= color < colors
 
-  transform.origins.find(color) else panic("a transform loses no color")
+  transform.origins.find(u32(color)) else panic("a transform loses no color")
 }
 
 // Translates a move in the original position into the same move in the transformed one.
@@ -34,7 +34,12 @@ pub fn Symmetries.apply_to_move(self, transform: Transform<colors>, move: Move) 
 pub fn Symmetries.restore_move(self, transform: Transform<colors>, move: Move) -> Move {
   require 0 <= move.color < colors
 
-  @apply_to_move(@inverse(transform), move)
+  images = @cell_images[@inverses[transform.shuffle]]
+  Move {
+    color: transform.origins[move.color],
+    from: move.from.map(cell => images[cell]),
+    to: move.to.map(cell => images[cell]),
+  }
 }
 
 // Keeps the first of each set of equivalent moves, in their order. Two moves are equivalent if a

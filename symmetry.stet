@@ -27,7 +27,7 @@ pub type Transform<colors> {
   // The number of the rearrangement of the cells.
   shuffle: u32,
   // Says which color each color used to be.
-  origins: [Size; colors],
+  origins: [u32; colors],
 }
 
 pub Transform is Equal
@@ -49,6 +49,8 @@ pub type Symmetries<colors, words> {
   fingerprints: Fingerprints,
   // Twins are the colors that may trade places while no cell moves.
   previous_twins: [Size?; colors],
+  // Is false if every symmetry leaves the colors as they are.
+  swaps_colors: Bool,
 }
 
 // Finds the board's symmetries and builds their tables, which may take about max_bytes of memory.
@@ -74,6 +76,9 @@ pub fn Symmetries.new(
   cell_images = found.map(symmetry => symmetry.cells)
   var previous_twins: [Size?; colors] = [none; colors]
   previous_twins[..].copy_from(rules.previous_twins())
+  swaps_colors = previous_twins.any(twin => twin is not none)
+    or transforms.any(transform => transform.origins != transforms[0].origins)
+
   Symmetries {
     cell_count,
     transforms,
@@ -82,14 +87,26 @@ pub fn Symmetries.new(
     cell_images,
     shuffles,
     previous_twins,
+    swaps_colors,
   }
 }
 
 // Returns the one position that stands for this one and all that are symmetric to it, and the
 // transform that leads there. For a representative, that transform changes nothing.
 pub simd fn Symmetries.reduce(self, position: Position<colors, words>) -> Reduced<colors, words> {
-  // The representative is the greatest of the images that have the least fingerprint.
+  shuffle = @fingerprints.only_finalist(position) else return @best_finalist(position)
+  @candidate(shuffle, position)
+}
+
+// The representative is the greatest of the images that have the least fingerprint.
+simd fn Symmetries.best_finalist(
+  self,
+  position: Position<colors, words>,
+) -> Reduced<colors, words> {
   var best = Reduced { representative: position, transform: @transforms[0] }, is_first = true
+
+  // Every game starts from the empty board, where all of the shuffles would tie.
+  if position == Position {} { return best }
   @fingerprints.each_finalist(position, shuffle => {
     other = @candidate(shuffle, position)
     if is_first or other.representative.bits > best.representative.bits { best = other }
@@ -113,7 +130,9 @@ inline fn Symmetries.candidate(
   position: Position<colors, words>,
 ) -> Reduced<colors, words> {
   var transform = @transforms[shuffle]
-  var image = @shuffles.apply(transform.shuffle, transform.recolor(position))
+  moved = @shuffles.apply(u32(shuffle), position)
+  if not @swaps_colors { return Reduced { representative: moved, transform } }
+  var image = transform.recolor(moved)
   for color in 1..colors {
     var at = color
     while @previous_twins[at] is some(twin) and image.bits[at] > image.bits[twin] {
@@ -150,13 +169,19 @@ pub fn Symmetries.restore(
 
 // Returns the transform that undoes this one.
 pub fn Symmetries.inverse(self, transform: Transform<colors>) -> Transform<colors> {
-  Transform<colors>.new(@inverses[transform.shuffle], transform.origins)
+  var inverse = Transform<colors> {
+    shuffle: u32(@inverses[transform.shuffle]),
+    origins: [0; colors],
+  }
+
+  for color, origin in transform.origins { inverse.origins[origin] = u32(color) }
+  inverse
 }
 
 // Takes what each color becomes.
 fn Transform.new(shuffle: Size, color_images: [Size]) -> Transform<colors> {
   var transform = Transform<colors> { shuffle: u32(shuffle), origins: [0; colors] }
-  for origin in 0..colors { transform.origins[color_images[origin]] = origin }
+  for origin in 0..colors { transform.origins[color_images[origin]] = u32(origin) }
   transform
 }
 

@@ -1,11 +1,13 @@
 import random
 
 import ../tests/samples
+import ./keys { key_of }
 
 fn finalists(shuffles: [List<Size>], position: Position<2, 2>) -> List<Size> {
   var found = List<Size>()
   fingerprints = Fingerprints.new(shuffles[0].size, shuffles)
   fingerprints.each_finalist(position, shuffle => found.push(shuffle))
+  if fingerprints.only_finalist(position) is some(only) { expect found == [only] }
   found
 }
 
@@ -25,7 +27,7 @@ fn plain_fingerprint(cells: [Size], position: Position<2, 2>) -> Int {
 
 test "the finalists are the shuffles with the least fingerprint" (seed: u64) {
   var rng = random.new(seed)
-  count = rng.choice([1, 7, 8, 9, 32, 33, 100]) else panic("the list isn't empty")
+  count = rng.choice([1, 7, 8, 9, 32, 33, 64, 65, 100]) else panic("the list isn't empty")
   cell_count = rng.choice([0, 3, 8, 9, 64, 65, 128]) else panic("the list isn't empty")
   shuffles = List.filled_by(count, _ => samples.shuffled(edit rng, cell_count))
   position = samples.random_position<2, 2>(edit rng, 128)

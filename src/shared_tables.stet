@@ -4,7 +4,7 @@
 // in the same pattern, only further along, so the step shifts what it finds. The 512 symmetries of
 // an 8 by 8 torus then need 32 tables, and not 4,096.
 
-import ./byte_table { ByteTable, table_of }
+import ./byte_table { ByteTable, bytes_per_table, table_of }
 import ./position { Position }
 
 type Shift = u8 where it < 64
@@ -24,7 +24,7 @@ pub type SharedTables<words> {
 pub fn SharedTables.new() -> SharedTables<words> { SharedTables {} }
 
 pub fn SharedTables.size_in_bytes(self) -> Int {
-  @tables.size * (2048 + 80) + @steps.size * 12 + @starts.size * 8
+  @tables.size * (bytes_per_table + 80) + @steps.size * 12 + @starts.size * 8
 }
 
 // Adds a shuffle that sends each cell n to cells[n]. Shuffles are numbered from 0 as they're added.

@@ -1,0 +1,80 @@
+// Finds the finalists among at most 64 shuffles, whose fingerprints all fit in a few registers.
+
+import ./keys { key_of, least_of, scrambled }
+import ./position { Position }
+
+// `lanes` is a power of two. `table_size` is 256 times that, and 32 more for a cache line of
+// padding, which is there for the same reason as a ByteTable's.
+pub type NarrowPrints<lanes, table_size> {
+  // Each byte of a bitboard has a table, which is indexed by value * lanes + shuffle.
+  tables: List<[u16; table_size]>,
+  // Has a bit for each lane that holds a shuffle.
+  used_lanes: u64,
+}
+
+// Takes the cells' images under each shuffle.
+pub fn NarrowPrints.new(
+  cell_count: Size,
+  shuffles: [List<Size>],
+) -> NarrowPrints<lanes, table_size> {
+  require 1 <= shuffles.size <= lanes <= 64, table_size >= 256 * lanes
+
+  var tables = List.filled(cell_count.ceil_div(8), [u16(0); table_size])
+  for cell in 0..8 * tables.size {
+    // The lanes that are left over repeat the last shuffle, so they can't lower the least.
+    var keys = [u16(0); lanes]
+    if cell < cell_count {
+      for lane in 0..lanes {
+        keys[lane] = key_of(shuffles[min(lane, shuffles.size - 1)][cell])
+      }
+    }
+
+    edit table = tables[cell / 8]
+    filled = lanes << (cell % 8)
+    for at in 0..filled { table[filled + at] = table[at] ^ keys[at % lanes] }
+  }
+
+  NarrowPrints { tables, used_lanes: u64.max_value() >> (64 - shuffles.size) }
+}
+
+// Returns a bit for each shuffle whose image of the position has the least fingerprint.
+pub inline fn NarrowPrints.finalists<lanes, table_size, colors, words>(
+  self,
+  position: Position<colors, words>,
+) -> u64 {
+  var hashes = [[u16(0); lanes]; colors], prints = [u16(0); lanes]
+  @look_up(position, edit hashes)
+  for color in 0..colors {
+    for lane in 0..lanes { prints[lane] +%= scrambled(hashes[color][lane]) }
+  }
+
+  least = least_of(prints)
+  var finalists: u64 = 0
+  for lane in 0..lanes {
+    finalists |= if prints[lane] == least { u64(1) << lane } else { 0 }
+  }
+
+  finalists & @used_lanes
+}
+
+// The loops have fixed lengths so that they unroll, and leave early after the last table.
+inline fn NarrowPrints.look_up<lanes, table_size, colors, words>(
+  self,
+  position: Position<colors, words>,
+  edit hashes: [[u16; lanes]; colors],
+) {
+  for word in 0..words {
+    for place in 0..8 {
+      byte = 8 * word + place
+      if byte >= @tables.size { return }
+      for color in 0..colors {
+        // One rotation both finds the byte and multiplies it by `lanes`.
+        turn = (64 + 8 * place - lanes.trailing_zeros()) % 64
+        start = Int(position.bits[color][word].rotate_right(turn) & u64(255 * lanes))
+        var row = [u16(0); lanes]
+        for lane in 0..lanes { row[lane] = @tables[byte][start + lane] }
+        for lane in 0..lanes { hashes[color][lane] ^= row[lane] }
+      }
+    }
+  }
+}
