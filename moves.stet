@@ -9,7 +9,7 @@ pub data Move { color: Int, from: Int? = none, to: Int? = none }
 pub fn Symmetries.apply_to_cell(self, transform: Transform<colors>, cell: Int) -> Size {
   require 0 <= cell < @cell_count
 
-  @cell_images[transform.shuffle][cell]
+  @factored.image(transform.shuffle, cell)
 }
 
 // Returns what a transform turns a color into.
@@ -34,11 +34,11 @@ pub fn Symmetries.apply_to_move(self, transform: Transform<colors>, move: Move) 
 pub fn Symmetries.restore_move(self, transform: Transform<colors>, move: Move) -> Move {
   require 0 <= move.color < colors
 
-  images = @cell_images[@inverses[transform.shuffle]]
+  inverse = @factored.inverses[transform.shuffle]
   Move {
     color: transform.origins[move.color],
-    from: move.from.map(cell => images[cell]),
-    to: move.to.map(cell => images[cell]),
+    from: move.from.map(cell => @factored.image(inverse, cell)),
+    to: move.to.map(cell => @factored.image(inverse, cell)),
   }
 }
 

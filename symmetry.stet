@@ -8,10 +8,11 @@ pub module
 part moves
 
 import ./src/board as boards
-import ./src/fingerprints { Fingerprints, bytes_per_shuffle }
+import ./src/factors { Factored }
+import ./src/fingerprints { Fingerprints, bytes_per_shuffle, is_useful_stride }
 import ./src/position as positions
 import ./src/rules { Rules }
-import ./src/search { find_symmetries }
+import ./src/search { Group, find_symmetries }
 import ./src/shuffles { Shuffles }
 
 pub type Board = boards.Board
@@ -41,10 +42,9 @@ pub data Reduced<colors, words> {
 // The compiled symmetries of a game that has this many colors, and at most 64 * words cells.
 pub type Symmetries<colors, words> {
   pub readonly cell_count: Size,
-  // The lists have an item for each shuffle, and shuffle 0 changes nothing.
+  // Has an item for each shuffle, and shuffle 0 changes nothing.
   transforms: List<Transform<colors>>,
-  cell_images: List<List<Size>>,
-  inverses: List<Size>,
+  factored: Factored,
   shuffles: Shuffles<words>,
   fingerprints: Fingerprints,
   // Twins are the colors that may trade places while no cell moves.
@@ -64,16 +64,13 @@ pub fn Symmetries.new(
 
   // This leaves out the shuffles' tables, since it isn't known how many they'll share.
   bytes_each = bytes_per_shuffle(cell_count) + 24 * (cell_count + colors) + 128
-  found = find_symmetries(rules, max_bytes / bytes_each) else fail :tables_too_large(max_bytes)
-  images = found.flat_map(symmetry => symmetry.cells.map(cell => u32(cell)))
-  room = max_bytes - found.size * bytes_each
-  shuffles =
-    Shuffles<words>.new(found.size, cell_count, images, room) else fail :tables_too_large(max_bytes)
+  group = find_symmetries(rules, max_bytes / bytes_each) else fail :tables_too_large(max_bytes)
+  factored = Factored.new(rules, group, stride => is_useful_stride(stride, cell_count, group.size))
+  room = max_bytes - group.size * bytes_each
+  shuffles = Shuffles<words>.new(factored, room) else fail :tables_too_large(max_bytes)
 
   transforms =
-    List.filled_by(found.size, shuffle => Transform<colors>.new(shuffle, found[shuffle].colors))
-
-  cell_images = found.map(symmetry => symmetry.cells)
+    List.filled_by(group.size, shuffle => Transform<colors>.new(group, cell_count, shuffle))
   var previous_twins: [Size?; colors] = [none; colors]
   previous_twins[..].copy_from(rules.previous_twins())
   swaps_colors = previous_twins.any(twin => twin is not none)
@@ -82,9 +79,8 @@ pub fn Symmetries.new(
   Symmetries {
     cell_count,
     transforms,
-    inverses: inverses_of(cell_images),
-    fingerprints: Fingerprints.new(cell_count, cell_images),
-    cell_images,
+    fingerprints: Fingerprints.new(factored),
+    factored,
     shuffles,
     previous_twins,
     swaps_colors,
@@ -130,7 +126,7 @@ inline fn Symmetries.candidate(
   position: Position<colors, words>,
 ) -> Reduced<colors, words> {
   var transform = @transforms[shuffle]
-  moved = @shuffles.apply(u32(shuffle), position)
+  moved = @shuffles.apply(@factored, u32(shuffle), position)
   if not @swaps_colors { return Reduced { representative: moved, transform } }
   var image = transform.recolor(moved)
   for color in 1..colors {
@@ -155,7 +151,7 @@ pub simd fn Symmetries.apply(
   transform: Transform<colors>,
   position: Position<colors, words>,
 ) -> Position<colors, words> {
-  @shuffles.apply(transform.shuffle, transform.recolor(position))
+  @shuffles.apply(@factored, transform.shuffle, transform.recolor(position))
 }
 
 // Returns the position that a transform turns into this one.
@@ -170,7 +166,7 @@ pub fn Symmetries.restore(
 // Returns the transform that undoes this one.
 pub fn Symmetries.inverse(self, transform: Transform<colors>) -> Transform<colors> {
   var inverse = Transform<colors> {
-    shuffle: u32(@inverses[transform.shuffle]),
+    shuffle: @factored.inverses[transform.shuffle],
     origins: [0; colors],
   }
 
@@ -178,10 +174,12 @@ pub fn Symmetries.inverse(self, transform: Transform<colors>) -> Transform<color
   inverse
 }
 
-// Takes what each color becomes.
-fn Transform.new(shuffle: Size, color_images: [Size]) -> Transform<colors> {
+fn Transform.new(group: Group, cell_count: Size, shuffle: Size) -> Transform<colors> {
   var transform = Transform<colors> { shuffle: u32(shuffle), origins: [0; colors] }
-  for origin in 0..colors { transform.origins[color_images[origin]] = u32(origin) }
+  for origin in 0..colors {
+    transform.origins[Int(group.image(shuffle, cell_count + origin)) - cell_count] = u32(origin)
+  }
+
   transform
 }
 
@@ -192,17 +190,4 @@ inline fn Transform.recolor<colors, words>(
   var recolored = position
   for color in 0..colors { recolored.bits[color] = position.bits[@origins[color]] }
   recolored
-}
-
-// Returns, for each permutation of a group, where its inverse is in the list.
-fn inverses_of(group: [List<Size>]) -> List<Size> {
-  var places = Map<List<Size>, Size>()
-  for place, images in group { places[inverted(images)] = place }
-  group.map(images => places.get(images) else panic("a symmetry's inverse is a symmetry"))
-}
-
-fn inverted(images: [Size]) -> List<Size> {
-  var origins = List.filled(images.size, Size(0))
-  for origin, image in images { origins[image] = origin }
-  origins
 }

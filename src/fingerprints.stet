@@ -9,6 +9,7 @@
 // So symmetric positions have the same fingerprints, in another order. Changing how they're
 // computed changes the representatives, which callers may have saved.
 
+import ./factors { Factored }
 import ./narrow_prints { NarrowPrints }
 import ./position { Position }
 import ./wide_prints { WidePrints }
@@ -20,14 +21,21 @@ pub type Fingerprints =
   | up_to_64(NarrowPrints<64, 16_416>)
   | wide(WidePrints<32>)
 
-// Takes the cells' images under each shuffle.
-pub fn Fingerprints.new(cell_count: Size, shuffles: [List<Size>]) -> Fingerprints {
-  match shuffles.size {
-    0..=8 => :up_to_8(NarrowPrints.new(cell_count, shuffles))
-    9..=32 => :up_to_32(NarrowPrints.new(cell_count, shuffles))
-    33..=64 => :up_to_64(NarrowPrints.new(cell_count, shuffles))
-    else => :wide(WidePrints.new(cell_count, shuffles))
+pub fn Fingerprints.new(factored: Factored) -> Fingerprints {
+  match factored.factors.size {
+    0..=8 => :up_to_8(NarrowPrints.new(factored))
+    9..=32 => :up_to_32(NarrowPrints.new(factored))
+    33..=64 => :up_to_64(NarrowPrints.new(factored))
+    else => :wide(WidePrints.new(factored))
   }
+}
+
+// Whether turning a board by this many cells would be worth it. A few shuffles have small tables
+// anyway. Many would need too many lookups if a stride were much shorter than a byte, and their
+// bases should come close to filling whole vectors.
+pub fn is_useful_stride(stride: Size, cell_count: Size, shuffle_count: Size) -> Bool {
+  base_count = shuffle_count * stride / cell_count
+  shuffle_count > 64 and stride >= 6 and 4 * base_count.round_up(32) <= 5 * base_count
 }
 
 pub fn bytes_per_shuffle(cell_count: Size) -> Size { cell_count.ceil_div(8) * 256 * 2 }

@@ -5,7 +5,7 @@ import ./keys { key_of }
 
 fn finalists(shuffles: [List<Size>], position: Position<2, 2>) -> List<Size> {
   var found = List<Size>()
-  fingerprints = Fingerprints.new(shuffles[0].size, shuffles)
+  fingerprints = Fingerprints.new(samples.as_bases(shuffles))
   fingerprints.each_finalist(position, shuffle => found.push(shuffle))
   if fingerprints.only_finalist(position) is some(only) { expect found == [only] }
   found

@@ -1,5 +1,6 @@
 // Finds the finalists among at most 64 shuffles, whose fingerprints all fit in a few registers.
 
+import ./factors { Factored }
 import ./keys { key_of, least_of, scrambled }
 import ./position { Position }
 
@@ -12,20 +13,17 @@ pub type NarrowPrints<lanes, table_size> {
   used_lanes: u64,
 }
 
-// Takes the cells' images under each shuffle.
-pub fn NarrowPrints.new(
-  cell_count: Size,
-  shuffles: [List<Size>],
-) -> NarrowPrints<lanes, table_size> {
-  require 1 <= shuffles.size <= lanes <= 64, table_size >= 256 * lanes
+pub fn NarrowPrints.new(factored: Factored) -> NarrowPrints<lanes, table_size> {
+  require 1 <= factored.factors.size <= lanes <= 64, table_size >= 256 * lanes
 
+  (cell_count, shuffle_count) = (factored.cell_count, factored.factors.size)
   var tables = List.filled(cell_count.ceil_div(8), [u16(0); table_size])
   for cell in 0..8 * tables.size {
     // The lanes that are left over repeat the last shuffle, so they can't lower the least.
     var keys = [u16(0); lanes]
     if cell < cell_count {
       for lane in 0..lanes {
-        keys[lane] = key_of(shuffles[min(lane, shuffles.size - 1)][cell])
+        keys[lane] = key_of(factored.image(u32(min(lane, shuffle_count - 1)), cell))
       }
     }
 
@@ -34,7 +32,7 @@ pub fn NarrowPrints.new(
     for at in 0..filled { table[filled + at] = table[at] ^ keys[at % lanes] }
   }
 
-  NarrowPrints { tables, used_lanes: u64.max_value() >> (64 - shuffles.size) }
+  NarrowPrints { tables, used_lanes: u64.max_value() >> (64 - shuffle_count) }
 }
 
 // Returns a bit for each shuffle whose image of the position has the least fingerprint.

@@ -11,36 +11,55 @@ import ./partition { Edge, Graph, Partition }
 import ./rules { Rules, Symmetry, is_allowed, reverses_no_one_way_link }
 
 // Says where each vertex goes. The cells come first, and the colors after them.
-type Mapping = List<Size>
+type Mapping = List<u32>
 
 // The path has the partition before each pin, and then the one that tells every vertex apart.
 type Search { rules: read Rules, graph: Graph, path: List<Partition> }
 
-// Returns one symmetry for each way that the cells can be rearranged, starting with the one that
-// changes nothing, or none if there are more than `limit`. Each keeps twin colors in their order.
-pub fn find_symmetries(rules: Rules, limit: Size) -> List<Symmetry>? {
-  claim if result is some(found) {
-    every symmetry in found {
-      is_allowed(rules.board, rules.teams, symmetry)
-        and reverses_no_one_way_link(rules.board, symmetry)
-    }
-  }
+// Has one symmetry for each way that the cells can be rearranged, and each keeps twin colors in
+// their order. They're numbered from 0, which is the one that changes nothing.
+pub type Group {
+  rules: read Rules,
+  pub readonly size: Size,
+  // A symmetry applies one mapping from each of these in turn, and its number has a digit for each.
+  levels: List<List<Mapping>>,
+}
 
+// Returns none if there are more than `limit`.
+pub fn find_symmetries(rules: Rules, limit: Size) -> Group? {
   if limit == 0 { return none }
   search = Search.new(rules)
-  var group: List<Mapping> = [identity(search.graph.size)], generators = List<Mapping>()
+  var group = Group { rules, size: 1, levels: [] }, generators = List<Mapping>()
   for level in reverse 0..search.path.size - 1 {
     // So far, the group has the symmetries that leave this level's pin and the earlier ones alone.
     carriers = try search.carriers(level, edit generators, limit / group.size)
-    group = carriers.flat_map(carrier => group.map(mapping => compose(mapping, carrier)))
+    group.size *= carriers.size
+    if carriers.size > 1 { group.levels.push(carriers) }
   }
 
-  symmetries = group.map(mapping => search.symmetry_of(mapping))
-  for symmetry in symmetries {
-    if not rules.allows(symmetry) { panic("a product of symmetries is a symmetry") }
+  group
+}
+
+// Returns one of the symmetries, once it has passed the check.
+pub fn Group.symmetry(self, number: Size) -> Symmetry {
+  claim is_allowed(@rules.board, @rules.teams, result)
+  claim reverses_no_one_way_link(@rules.board, result)
+
+  vertex_count = @rules.board.cell_count + @rules.teams.size
+  symmetry = symmetry_of(@rules, List.filled_by(vertex_count, vertex => @image(number, vertex)))
+  if not @rules.allows(symmetry) { panic("a product of symmetries is a symmetry") }
+  symmetry
+}
+
+// Returns where one of the symmetries sends a vertex, without working out the others.
+pub fn Group.image(self, number: Size, vertex: Size) -> u32 {
+  var image = u32(vertex), digits = number
+  for carriers in @levels {
+    image = carriers[digits % carriers.size][image]
+    digits /= carriers.size
   }
 
-  symmetries
+  image
 }
 
 fn Search.new(rules: Rules) -> Search {
@@ -67,9 +86,9 @@ fn Search.carriers(
   partition = @path[level]
   targets = partition.open_class()
   pin = targets[0]
-  var carriers = Map.of_pairs([(pin, identity(@graph.size))])
+  var carriers = Map.of_pairs([(u32(pin), identity(@graph.size))])
   for target in targets {
-    if carriers.has(target) { continue }
+    if carriers.has(u32(target)) { continue }
     generators.push(@complete(level + 1, partition.pinning(@graph, target)) else continue)
 
     // Products of the generators reach many more places, with no search.
@@ -84,7 +103,9 @@ fn Search.carriers(
     }
   }
 
-  carriers.values()
+  var found = List<Mapping>()
+  for _, carrier in take carriers { found.push(carrier) }
+  found
 }
 
 // Returns a symmetry that takes the path's partition at this level to the given one, if any does.
@@ -94,8 +115,8 @@ fn Search.complete(self, level: Size, partition: Partition) -> Mapping? {
 
   if partition.trace != @path[level].trace { return none }
   if level + 1 == @path.size {
-    mapping = @path[level].classes.map(class => partition.order[class])
-    return if @rules.allows(@symmetry_of(mapping)) { mapping } else { none }
+    mapping = @path[level].classes.map(class => u32(partition.order[class]))
+    return if @rules.allows(symmetry_of(@rules, mapping)) { mapping } else { none }
   }
 
   for target in partition.open_class() {
@@ -105,15 +126,15 @@ fn Search.complete(self, level: Size, partition: Partition) -> Mapping? {
   none
 }
 
-fn Search.symmetry_of(self, mapping: Mapping) -> Symmetry {
-  cell_count = @rules.board.cell_count
+fn symmetry_of(rules: Rules, mapping: Mapping) -> Symmetry {
+  cell_count = rules.board.cell_count
   Symmetry {
-    cells: copy mapping[..cell_count],
-    colors: mapping[cell_count..].map(vertex => vertex - cell_count),
+    cells: mapping[..cell_count].map(cell => Size(cell)),
+    colors: mapping[cell_count..].map(vertex => Int(vertex) - cell_count),
   }
 }
 
-fn identity(size: Size) -> Mapping { List.filled_by(size, vertex => vertex) }
+fn identity(size: Size) -> Mapping { List.filled_by(size, vertex => u32(vertex)) }
 
 fn compose(first: Mapping, second: Mapping) -> Mapping { first.map(vertex => second[vertex]) }
 

@@ -4,18 +4,24 @@ import ../tests/model { Renaming }
 import ../tests/samples
 import ./board { Board }
 
+fn list_symmetries(rules: Rules, limit: Size) -> List<Symmetry>? {
+  group = try find_symmetries(rules, limit)
+  List.filled_by(group.size, number => group.symmetry(number))
+}
+
 fn count(board: Board, limit: Size = 100_000) -> Int? {
-  find_symmetries(Rules.new(board, 2), limit)?.size
+  list_symmetries(Rules.new(board, 2), limit)?.size
 }
 
 test "it finds each rearrangement that trying every permutation does, once" (seed: u64) {
   var rng = random.new(seed)
   board = samples.random_board(edit rng, 6, 3)
   expected = model.all_symmetries(board, 3)
-  found = find_symmetries(Rules.new(board, 3), 720) else panic("6 cells have 720 orders")
+  found = list_symmetries(Rules.new(board, 3), 720) else panic("6 cells have 720 orders")
   expect found.map(it => it.cells).sorted() == Set.of(expected.map(it => it.cells)).keys().sorted()
   expect found.all(it => expected.has(Renaming { cells: it.cells, colors: it.colors }))
-  expect found[0] == Symmetry { cells: identity(board.cell_count), colors: [0, 1, 2] }
+  expect found[0]
+    == Symmetry { cells: List.filled_by(board.cell_count, cell => cell), colors: [0, 1, 2] }
 }
 
 test "familiar boards have their known numbers of symmetries" {
@@ -69,5 +75,6 @@ test "a branch that looks right at first is abandoned, and the next is tried" (s
   target = rng.below(32)
   found = search.complete(1, search.path[0].pinning(search.graph, target))
   is_in_same_graph = cells[..16].has(pin) == cells[..16].has(target)
-  expect found.map(mapping => mapping[pin]) == if is_in_same_graph { some(target) } else { none }
+  expect found.map(mapping => Int(mapping[pin]))
+    == if is_in_same_graph { some(target) } else { none }
 }

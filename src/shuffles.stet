@@ -3,6 +3,8 @@
 // A table turns one byte of a bitboard into the bits that it sets in the result. A few shuffles get
 // tables of their own, which is fastest. Many have to share them, to stay in the cache.
 
+import ./bits { turned }
+import ./factors { Factored }
 import ./own_tables { OwnTables }
 import ./position { Position }
 import ./shared_tables { SharedTables }
@@ -14,16 +16,11 @@ type Tables<words> = own(OwnTables) | shared(SharedTables<words>)
 
 pub type Shuffles<words> { tables: Tables<words>, spare_bits: [u64; words] }
 
-// Shuffle s sends each cell n to images[s * cell_count + n]. Returns none if the tables would take
-// more than max_bytes.
-pub fn Shuffles.new(
-  count: Size,
-  cell_count: Size,
-  images: [u32],
-  max_bytes: Int,
-) -> Shuffles<words>? {
-  require cell_count <= 64 * words
+// Builds tables for the bases. Returns none if they'd take more than max_bytes.
+pub fn Shuffles.new(factored: Factored, max_bytes: Int) -> Shuffles<words>? {
+  require factored.cell_count <= 64 * words
 
+  (cell_count, images) = (factored.cell_count, factored.base_images[..])
   var spare_bits = [u64.max_value(); words]
   for cell in 0..cell_count { spare_bits[cell / 64] ^= u64(1) << (cell % 64) }
   if OwnTables.new(words, cell_count, images, min(max_bytes, max_own_bytes)) is some(own) {
@@ -31,8 +28,8 @@ pub fn Shuffles.new(
   }
 
   var tables = SharedTables<words>.new()
-  for shuffle in 0..count {
-    tables.add(images[shuffle * cell_count..(shuffle + 1) * cell_count])
+  for base in 0..factored.base_count {
+    tables.add(images.chunk(base, cell_count))
     if tables.size_in_bytes() > max_bytes { return none }
   }
 
@@ -42,12 +39,15 @@ pub fn Shuffles.new(
 // Moves the cells of every color by one of the shuffles. A spare bit stays where it is.
 pub inline fn Shuffles.apply<words, colors>(
   self,
+  factored: Factored,
   shuffle: u32,
   position: Position<colors, words>,
 ) -> Position<colors, words> {
-  var moved = match @tables {
-    :own(tables) => tables.apply(shuffle, position)
-    :shared(tables) => tables.apply(shuffle, position)
+  var moved = if factored.stride == factored.cell_count {
+    @apply_base(shuffle, position)
+  } else {
+    factors = factored.factors[shuffle]
+    @apply_base(factors.base, @turn(position, factored.cell_count, factors.turn))
   }
 
   for color in 0..colors {
@@ -57,4 +57,30 @@ pub inline fn Shuffles.apply<words, colors>(
   }
 
   moved
+}
+
+inline fn Shuffles.turn<words, colors>(
+  self,
+  position: Position<colors, words>,
+  cell_count: Size,
+  turn: Size,
+) -> Position<colors, words> {
+  var moved = position
+  for color in 0..colors {
+    for word in 0..words { moved.bits[color][word] &= ~@spare_bits[word] }
+    moved.bits[color] = turned(moved.bits[color], cell_count, turn)
+  }
+
+  moved
+}
+
+inline fn Shuffles.apply_base<words, colors>(
+  self,
+  base: u32,
+  position: Position<colors, words>,
+) -> Position<colors, words> {
+  match @tables {
+    :own(tables) => tables.apply(base, position)
+    :shared(tables) => tables.apply(base, position)
+  }
 }

@@ -4,11 +4,11 @@ import ../tests/samples
 
 fn check_shuffles<words>(orders: [List<Size>], max_bytes: Size, edit rng: Rng) -> Shuffles<words> {
   cell_count = orders[0].size
-  images = orders.flat_map(cells => cells.map(cell => u32(cell)))
-  shuffles = Shuffles<words>.new(orders.size, cell_count, images, max_bytes) else panic("they fit")
+  factored = samples.as_bases(orders)
+  shuffles = Shuffles<words>.new(factored, max_bytes) else panic("they fit")
   position = samples.random_bits<2, words>(edit rng)
   for shuffle, cells in orders {
-    moved = shuffles.apply(u32(shuffle), position)
+    moved = shuffles.apply(factored, u32(shuffle), position)
     for cell in 0..64 * words {
       target = if cell < cell_count { cells[cell] } else { cell }
       for color in 0..2 { expect moved.has(color, target) == position.has(color, cell) }

@@ -1,5 +1,6 @@
 // Finds the finalists among any number of shuffles.
 
+import ./factors { Factored }
 import ./keys { key_of, least_of, scrambled }
 import ./position { Position }
 
@@ -12,9 +13,10 @@ pub type WidePrints<lanes> {
   rows: List<[u16; lanes]>,
 }
 
-pub fn WidePrints.new(cell_count: Size, shuffles: [List<Size>]) -> WidePrints<lanes> {
+pub fn WidePrints.new(factored: Factored) -> WidePrints<lanes> {
+  (cell_count, shuffle_count) = (factored.cell_count, factored.factors.size)
   byte_count = cell_count.ceil_div(8)
-  block_count = shuffles.size.ceil_div(lanes)
+  block_count = shuffle_count.ceil_div(lanes)
   var rows = List.filled(byte_count * 256 * block_count, [u16(0); lanes])
   for cell in 0..8 * byte_count {
     (first, bit) = (cell / 8 * 256, 1 << (cell % 8))
@@ -23,7 +25,8 @@ pub fn WidePrints.new(cell_count: Size, shuffles: [List<Size>]) -> WidePrints<la
       var keys = [u16(0); lanes]
       if cell < cell_count {
         for lane in 0..lanes {
-          keys[lane] = key_of(shuffles[min(block * lanes + lane, shuffles.size - 1)][cell])
+          keys[lane] =
+            key_of(factored.image(u32(min(block * lanes + lane, shuffle_count - 1)), cell))
         }
       }
 
@@ -35,7 +38,7 @@ pub fn WidePrints.new(cell_count: Size, shuffles: [List<Size>]) -> WidePrints<la
     }
   }
 
-  WidePrints { shuffle_count: shuffles.size, byte_count, block_count: u32(block_count), rows }
+  WidePrints { shuffle_count, byte_count, block_count: u32(block_count), rows }
 }
 
 pub inline fn WidePrints.each_finalist<lanes, colors, words>(

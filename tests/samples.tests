@@ -3,6 +3,7 @@
 import random { Rng }
 import symmetry { Board, Link, Move, Position, Special }
 
+import ../src/factors { Factored, Factors }
 import ./model
 
 // A board that's drawn freely seldom has any symmetry. So this draws a permutation first, and
@@ -121,5 +122,18 @@ pub fn random_move(edit rng: Rng, cell_count: Size, color_count: Size) -> Move {
     color: rng.below(color_count),
     from: if rng.chance(0.4) { some(rng.below(cell_count)) } else { none },
     to: if rng.chance(0.8) { some(rng.below(cell_count)) } else { none },
+  }
+}
+
+// Makes each order of the cells a base. They needn't be any board's symmetries, so none has an
+// inverse.
+pub fn as_bases(orders: [List<Size>]) -> Factored {
+  Factored {
+    cell_count: orders[0].size,
+    stride: orders[0].size,
+    base_count: orders.size,
+    base_images: orders.flat_map(cells => cells.map(cell => u32(cell))),
+    factors: List.filled_by(orders.size, base => Factors { base: u32(base), turn: 0 }),
+    inverses: [],
   }
 }

@@ -1,0 +1,34 @@
+import random
+
+import ../tests/samples
+import ./board { Board }
+import ./search { find_symmetries }
+
+// Returns the stride and the number of bases.
+fn check_factors(board: Board, least_stride: Size) -> (Size, Size) {
+  rules = Rules.new(board, 3)
+  group = find_symmetries(rules, 1000) else panic("the board is small")
+  factored = Factored.new(rules, group, stride => stride >= least_stride)
+  for shuffle in 0..group.size {
+    for cell, image in group.symmetry(shuffle).cells {
+      expect factored.image(u32(shuffle), cell) == image
+      expect factored.image(factored.inverses[shuffle], image) == cell
+    }
+  }
+
+  (factored.stride, factored.base_count)
+}
+
+test "a turn and a base do what their shuffle does, and its inverse undoes it" (seed: u64) {
+  var rng = random.new(seed)
+  board = samples.random_board(edit rng, 6, 3)
+  _ = check_factors(board, rng.below(4))
+}
+
+test "a board is turned by the shortest useful stride that's a symmetry" {
+  expect check_factors(Board.torus(5, 7), 1) == (5, 20)
+  expect check_factors(Board.ring(24), 5) == (6, 12)
+  expect check_factors(samples.one_way_ring(7), 1) == (1, 1)
+  expect check_factors(Board.ring(7), 2) == (7, 14)
+  expect check_factors(Board.grid(6, 6), 1) == (36, 8)
+}
