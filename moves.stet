@@ -86,9 +86,7 @@ fn Symmetries.are_ordered_placements(self, moves: [Move]) -> Bool {
 // Is true only if no symmetry leaves the position as it is while it moves a cell. Any
 // that did would give a second shuffle the least fingerprint.
 simd fn Symmetries.is_surely_asymmetric(self, position: Position<colors, words>) -> Bool {
-  var finalists = 0
-  @fingerprints.each_finalist(position, _ => { finalists += 1 })
-  finalists == 1
+  @fingerprints.only_finalist(position) is not none
 }
 
 // Returns the representative, and a transform for each shuffle that can take the position there.

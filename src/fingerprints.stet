@@ -19,7 +19,7 @@ pub type Fingerprints =
   | up_to_8(NarrowPrints<8, 2080>)
   | up_to_32(NarrowPrints<32, 8224>)
   | up_to_64(NarrowPrints<64, 16_416>)
-  | wide(WidePrints<32>)
+  | wide(WidePrints)
 
 pub fn Fingerprints.new(factored: Factored) -> Fingerprints {
   match factored.factors.size {
@@ -51,7 +51,10 @@ pub inline fn Fingerprints.each_finalist<colors, words>(
     :up_to_8(prints) => prints.finalists(position)
     :up_to_32(prints) => prints.finalists(position)
     :up_to_64(prints) => prints.finalists(position)
-    :wide(prints) => return prints.each_finalist(position, visit)
+    :wide(prints) => {
+      for shuffle in prints.finalists(position) { visit(shuffle) }
+      return
+    }
   }
 
   while finalists != 0 {
@@ -60,8 +63,7 @@ pub inline fn Fingerprints.each_finalist<colors, words>(
   }
 }
 
-// Is a quicker way to the usual answer. Returns none if several shuffles tie, or if there are too
-// many to tell in straight code.
+// Is a quicker way to the usual answer. Returns none if several shuffles may tie.
 pub inline fn Fingerprints.only_finalist<colors, words>(
   self,
   position: Position<colors, words>,
@@ -70,7 +72,7 @@ pub inline fn Fingerprints.only_finalist<colors, words>(
     :up_to_8(prints) => prints.finalists(position)
     :up_to_32(prints) => prints.finalists(position)
     :up_to_64(prints) => prints.finalists(position)
-    :wide(_) => return none
+    :wide(prints) => return prints.only_finalist(position)
   }
 
   if (finalists & (finalists -% 1)) == 0 { finalists.trailing_zeros() } else { none }

@@ -1,99 +1,248 @@
 // Finds the finalists among any number of shuffles.
+//
+// A bitboard is cut into chunks of up to 8 cells, and each chunk that isn't empty looks up a row of
+// many vectors. The row has the bases' lanes once for each turn. A chunk that's one stride further
+// on needs the same row, only starting one turn later and wrapping round. So only the chunks of the
+// first stride have rows, which on a torus are few enough to stay in the cache.
 
+import ./bits { window }
 import ./factors { Factored }
 import ./keys { key_of, least_of, scrambled }
 import ./position { Position }
 
-pub type WidePrints<lanes> {
-  shuffle_count: Size,
-  byte_count: Size,
-  // The shuffles are taken in blocks, with one in each lane.
-  block_count: u32,
-  // Is indexed by (256 * byte + value) * block_count + block.
-  rows: List<[u16; lanes]>,
+const lanes = 32
+
+// This many vectors are worked on at a time, which is about as many as fit in registers.
+const tile_size = 8
+
+const max_width = 8
+
+type Vector = [u16; lanes]
+type Tile = [Vector; tile_size]
+
+// Reads the row that starts at vector `row` of the table, from `offset` vectors in.
+type Lookup { row: u32 = 0, offset: u32 = 0 }
+
+// Covers the cells from `start` on that are in the mask. `lookup` is for the value 0.
+type Chunk { start: u32, mask: u8, lookup: Lookup }
+
+pub type WidePrints {
+  chunks: List<Chunk>,
+  vector_count: u32,
+  // A row may repeat its first few vectors at its end, so that a tile never has to wrap.
+  row_size: u32,
+  table: List<Vector>,
+  // Says which shuffle each lane of a row is for, unless the lane is unused.
+  shuffles: List<[u32; lanes]>,
+  // Has all bits set in the lanes that hold no shuffle, so that they can't lower the least.
+  unused: List<Tile>,
 }
 
-pub fn WidePrints.new(factored: Factored) -> WidePrints<lanes> {
-  (cell_count, shuffle_count) = (factored.cell_count, factored.factors.size)
-  byte_count = cell_count.ceil_div(8)
-  block_count = shuffle_count.ceil_div(lanes)
-  var rows = List.filled(byte_count * 256 * block_count, [u16(0); lanes])
-  for cell in 0..8 * byte_count {
-    (first, bit) = (cell / 8 * 256, 1 << (cell % 8))
-    for block in 0..block_count {
-      // The lanes that are left over repeat the last shuffle, so they can't lower the least.
-      var keys = [u16(0); lanes]
-      if cell < cell_count {
-        for lane in 0..lanes {
-          keys[lane] =
-            key_of(factored.image(u32(min(block * lanes + lane, shuffle_count - 1)), cell))
-        }
+pub fn WidePrints.new(factored: Factored) -> WidePrints {
+  stride = factored.stride
+  turn_count = factored.factors.size / factored.base_count
+  vectors_per_turn = factored.base_count.ceil_div(lanes)
+  vector_count = turn_count * vectors_per_turn
+  row_size = if turn_count == 1 { vector_count } else { vector_count + tile_size - 1 }
+  var prints = WidePrints {
+    chunks: [],
+    vector_count: u32(vector_count),
+    row_size: u32(row_size),
+    table: [],
+    shuffles: List.filled(vector_count, [0; lanes]),
+    unused: List.filled(vector_count.ceil_div(tile_size), [[u16.max_value(); lanes]; tile_size]),
+  }
+
+  for shuffle, factors in factored.factors {
+    turns = if factors.turn == 0 { 0 } else { factors.turn / stride }
+    (vector, lane) = (turns * vectors_per_turn + factors.base / lanes, factors.base % lanes)
+    prints.shuffles[vector][lane] = u32(shuffle)
+    prints.unused[vector / tile_size][vector % tile_size][lane] = 0
+  }
+
+  // Chunks of even widths need the fewest rows.
+  chunk_count = stride.ceil_div(max_width)
+  starts = List.filled_by(chunk_count + 1, chunk => chunk * stride / max(chunk_count, 1))
+  var row_count = 0
+  for chunk in 0..chunk_count { row_count += 1 << (starts[chunk + 1] - starts[chunk]) }
+  prints.table.reserve_exact(row_count * row_size + tile_size)
+  for chunk in 0..chunk_count {
+    (start, end, row) = (starts[chunk], starts[chunk + 1], u32(prints.table.size))
+    prints.add_rows(factored, start, end)
+    for turns in 0..turn_count {
+      prints.chunks.push(Chunk {
+        start: u32(turns * stride + start),
+        mask: u8((1 << (end - start)) - 1),
+        lookup: Lookup { row, offset: u32(turns * vectors_per_turn) },
+      })
+    }
+  }
+
+  // The last tile of a row may run past its end.
+  prints.table.grow_by(tile_size, [0; lanes])
+  prints
+}
+
+// Adds a row for each value of the chunk that has these cells.
+fn WidePrints.add_rows(edit self, factored: Factored, start: Size, end: Size) {
+  first = @table.size
+  @table.grow_by(@row_size, [0; lanes])
+  for cell in start..end {
+    keys = List.filled_by(@row_size, vector => {
+      var some_keys = [u16(0); lanes]
+      for lane, shuffle in @shuffles[vector % @vector_count] {
+        some_keys[lane] = key_of(factored.image(shuffle, cell))
       }
 
-      for lower_bits in 0..bit {
-        var row = rows[(first + lower_bits) * block_count + block]
-        for lane in 0..lanes { row[lane] ^= keys[lane] }
-        rows[(first + bit + lower_bits) * block_count + block] = row
+      some_keys
+    })
+
+    for row in first..@table.size by @row_size {
+      for at, some_keys in keys {
+        var vector = @table[row + at]
+        for lane in 0..lanes { vector[lane] ^= some_keys[lane] }
+        @table.push(vector)
+      }
+    }
+  }
+}
+
+// Returns the shuffle whose image of the position has the least fingerprint, or none if that may
+// be a tie.
+pub fn WidePrints.only_finalist<colors, words>(self, position: Position<colors, words>) -> Size? {
+  if @vector_count > u16.max_value() { return none }
+  var few = [Lookup {}; 32]
+  if colors * @chunks.size <= few.size { return @only_finalist_using(edit few, position) }
+  var many = List.filled(colors * @chunks.size, Lookup {})
+  @only_finalist_using(edit many, position)
+}
+
+simd fn WidePrints.only_finalist_using<colors, words>(
+  self,
+  edit lookups: [Lookup],
+  position: Position<colors, words>,
+) -> Size? {
+  ends = @list_lookups(edit lookups, position)
+
+  // Each lane keeps its two least fingerprints, and which vector the least was in.
+  var least = [u16.max_value(); lanes], second = copy least, places = [u16(0); lanes]
+  for tile in 0..@unused.size {
+    prints = @tile_prints(tile, lookups, ends)
+    for at in 0..tile_size {
+      place = u16.wrap(tile * tile_size + at)
+      for lane in 0..lanes {
+        print = prints[at][lane]
+        second[lane] = min(second[lane], max(least[lane], print))
+        places[lane] = if print < least[lane] { place } else { places[lane] }
+        least[lane] = min(least[lane], print)
       }
     }
   }
 
-  WidePrints { shuffle_count, byte_count, block_count: u32(block_count), rows }
+  best = least_of(least)
+  winners = lanes_with(least, best)
+  if (winners & (winners -% 1)) != 0 or lanes_with(second, best) != 0 { return none }
+  lane = winners.trailing_zeros()
+  Size(@shuffles[places[lane]][lane])
 }
 
-pub inline fn WidePrints.each_finalist<lanes, colors, words>(
+// Returns each shuffle whose image of the position has the least fingerprint, in order.
+pub simd fn WidePrints.finalists<colors, words>(
   self,
   position: Position<colors, words>,
-  visit: fn(Size),
-) {
-  var prints = @block_prints(0, position)
-  var least = least_of(prints), first_block = 0, last_block = 0
-  for block in 1..@block_count {
-    others = @block_prints(block, position)
-    other_least = least_of(others)
-    if other_least <= least {
-      if other_least < least { (prints, least, first_block) = (others, other_least, block) }
-      last_block = block
+) -> List<u32> {
+  var lookups = List.filled(colors * @chunks.size, Lookup {})
+  ends = @list_lookups(edit lookups, position)
+  var best = u16.max_value(), finalists = List<u32>()
+  for tile in 0..@unused.size {
+    prints = @tile_prints(tile, lookups, ends)
+    var least = copy prints[0]
+    for at in 1..tile_size {
+      for lane in 0..lanes { least[lane] = min(least[lane], prints[at][lane]) }
+    }
+
+    tile_best = least_of(least)
+    if tile_best > best { continue }
+    if tile_best < best { finalists.clear() }
+    best = tile_best
+    for at in 0..tile_size {
+      var winners = lanes_with(prints[at], best) & lanes_with(@unused[tile][at], 0)
+      while winners != 0 {
+        finalists.push(@shuffles[tile * tile_size + at][winners.trailing_zeros()])
+        winners &= winners - 1
+      }
     }
   }
 
-  for block in first_block..=last_block {
-    if block > first_block { prints = @block_prints(block, position) }
-    var matches: u32 = 0
-    for lane in 0..lanes {
-      matches |= if prints[lane] == least { u32(1) << lane } else { 0 }
-    }
-
-    while matches != 0 {
-      shuffle = block * lanes + matches.trailing_zeros()
-      if shuffle >= @shuffle_count { return }
-      visit(shuffle)
-      matches &= matches - 1
-    }
-  }
+  finalists.sort()
+  finalists
 }
 
-// Returns the fingerprint of the position's image under each shuffle of a block.
-inline fn WidePrints.block_prints<lanes, colors, words>(
+// Lists a lookup for each chunk that isn't empty, and returns where each color's lookups end.
+inline fn WidePrints.list_lookups<colors, words>(
   self,
-  block: Size,
+  edit lookups: [Lookup],
   position: Position<colors, words>,
-) -> [u16; lanes] {
-  var prints = [u16(0); lanes]
+) -> [Size; colors] {
+  var ends: [Size; colors] = [0; colors], count = 0
   for color in 0..colors {
-    var hashes = [u16(0); lanes]
-    for word, bits in position.bits[color] {
-      // A loop of fixed length unrolls, which is up to twice as fast as one that stops at the end.
-      for place in 0..8 {
-        byte = 8 * word + place
-        if byte >= @byte_count { continue }
-        row = @rows[(256 * byte + u8.wrap(bits >> (8 * place))) * @block_count + block]
-        for lane in 0..lanes { hashes[lane] ^= row[lane] }
+    for chunk in @chunks {
+      bits = position.bits[color]
+      from_start = if words == 1 {
+        bits[0] >> (chunk.start % 64)
+      } else {
+        window(bits, chunk.start)
+      }
+
+      value = u32(u8.wrap(from_start) & chunk.mask)
+      lookups[count] = Lookup { ..chunk.lookup, row: chunk.lookup.row + value * @row_size }
+      count += Int(value != 0)
+    }
+
+    ends[color] = count
+  }
+
+  ends
+}
+
+inline fn WidePrints.tile_prints<colors>(
+  self,
+  tile: Size,
+  lookups: [Lookup],
+  ends: [Size; colors],
+) -> Tile {
+  var prints = [[u16(0); lanes]; tile_size], start: Size = 0
+  first = u32(tile * tile_size)
+  for end in ends {
+    var hashes = [[u16(0); lanes]; tile_size]
+    for lookup in lookups[start..end] {
+      ahead = Int(lookup.offset) + first
+      from = lookup.row + ahead - (if ahead < @vector_count { 0 } else { Int(@vector_count) })
+      vectors = @table[from..from + tile_size]
+      for at in 0..tile_size {
+        for lane in 0..lanes { hashes[at][lane] ^= vectors[at][lane] }
       }
     }
 
-    for lane in 0..lanes { prints[lane] +%= scrambled(hashes[lane]) }
+    for at in 0..tile_size {
+      for lane in 0..lanes { prints[at][lane] +%= scrambled(hashes[at][lane]) }
+    }
+
+    start = end
+  }
+
+  for at in 0..tile_size {
+    for lane in 0..lanes { prints[at][lane] |= @unused[tile][at][lane] }
   }
 
   prints
+}
+
+inline fn lanes_with(vector: Vector, wanted: u16) -> u32 {
+  var found: u32 = 0
+  for lane in 0..lanes {
+    found |= if vector[lane] == wanted { u32(1) << lane } else { 0 }
+  }
+
+  found
 }
