@@ -40,6 +40,21 @@ pub inline fn NarrowPrints.finalists<lanes, table_size, colors, words>(
   self,
   position: Position<colors, words>,
 ) -> u64 {
+  if lanes < 32 { @find_finalists(position) } else { @find_finalists_apart(position) }
+}
+
+// Long rows only get the widest vectors in a function that does little else.
+simd fn NarrowPrints.find_finalists_apart<lanes, table_size, colors, words>(
+  self,
+  position: Position<colors, words>,
+) -> u64 {
+  @find_finalists(position)
+}
+
+inline fn NarrowPrints.find_finalists<lanes, table_size, colors, words>(
+  self,
+  position: Position<colors, words>,
+) -> u64 {
   var hashes = [[u16(0); lanes]; colors], prints = [u16(0); lanes]
   @look_up(position, edit hashes)
   for color in 0..colors {
@@ -62,12 +77,13 @@ inline fn NarrowPrints.look_up<lanes, table_size, colors, words>(
   edit hashes: [[u16; lanes]; colors],
 ) {
   for word in 0..words {
+    starts = [0, 8, 16, 24, 32, 40, 48, 56]
     for place in 0..8 {
       byte = 8 * word + place
       if byte >= @tables.size { return }
       for color in 0..colors {
         // One rotation both finds the byte and multiplies it by `lanes`.
-        turn = (64 + 8 * place - lanes.trailing_zeros()) % 64
+        turn = (64 + starts[place] - lanes.trailing_zeros()) % 64
         start = Int(position.bits[color][word].rotate_right(turn) & u64(255 * lanes))
         var row = [u16(0); lanes]
         for lane in 0..lanes { row[lane] = @tables[byte][start + lane] }

@@ -60,6 +60,17 @@ pub inline fn OwnTables.apply<colors, words>(
     return apply_in_lanes<2, colors, words>(tables, masks, position)
   }
 
+  apply_widely(tables, masks, position)
+}
+
+// Long rows only get the widest vectors in a function that does little else.
+simd fn apply_widely<colors, words>(
+  tables: [ByteTable],
+  masks: [[u64; max_words]],
+  position: Position<colors, words>,
+) -> Position<colors, words> {
+  require masks.size == tables.size
+
   apply_in_lanes<max_words, colors, words>(tables, masks, position)
 }
 

@@ -71,7 +71,7 @@ fn SharedTables.table_for(edit self, masks: [u64; 8]) -> u32 {
 }
 
 // Moves the cells of every color by one of the shuffles, and drops the spare bits.
-pub inline fn SharedTables.apply<words, colors>(
+pub simd fn SharedTables.apply<words, colors>(
   self,
   shuffle: u32,
   position: Position<colors, words>,
