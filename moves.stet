@@ -44,18 +44,29 @@ pub fn Symmetries.restore_move(self, transform: Transform<colors>, move: Move) -
 
 // Keeps the first of each set of equivalent moves, in their order. Two moves are equivalent if a
 // symmetry that leaves the position as it is turns one into the other.
+// A move whose color or cell doesn't exist causes a panic. That's checked as the moves are
+// compared, since a `require` would take a pass of its own.
 pub fn Symmetries.distinct_moves(
   self,
   position: Position<colors, words>,
   moves: [Move],
 ) -> List<Move> {
-  require every move in moves { 0 <= move.color < colors }
-
   if @are_ordered_placements(moves) and @is_surely_asymmetric(position) { return copy moves }
 
-  // The moves are compared as they'd be played in the representative. The transforms that lead
-  // there differ by the position's own symmetries, so together they give all of a move's equals.
+  // Every shuffle leaves the empty board as it is.
+  if position == Position {} { return @first_of_each(moves, position, @transforms) }
   (representative, routes) = @routes(position)
+  @first_of_each(moves, representative, routes)
+}
+
+// The moves are compared as they'd be played in the representative. The routes that lead there
+// differ by the position's own symmetries, so together they give all of a move's equals.
+fn Symmetries.first_of_each(
+  self,
+  moves: [Move],
+  representative: Position<colors, words>,
+  routes: [Transform<colors>],
+) -> List<Move> {
   var seen = MoveSet<colors, words> { stand_ins: @stand_in_colors(representative) }
   var kept = List<Move>()
   kept.reserve(moves.size)
@@ -80,7 +91,7 @@ fn Symmetries.are_ordered_placements(self, moves: [Move]) -> Bool {
     previous = cell
   }
 
-  previous < @cell_count
+  0 <= color < colors and previous < @cell_count
 }
 
 // Is true only if no symmetry leaves the position as it is while it moves a cell. Any

@@ -91,9 +91,9 @@ test "a repeat is removed even where the position has no symmetry" {
 test "a list with a move that doesn't exist causes a panic" {
   sim.allow_panics(1)
   symmetries = Symmetries<2, 1>.new(Board.grid(3, 3))
-  position = Position { bits: [[0b1], [each(u64(0), 0b10)]] }
+  position = Position<2, 1> { bits: each([[0], [0]], [[0b1], [0]], [[0b1], [0b10]]) }
   (color, cell) = each((0, 9), (0, -1), (2, 4), (-1, 4))
-  moves: List<Move> = [Move { color, to: cell }]
+  moves: List<Move> = [Move { color: 0, to: 2 }, Move { color, to: cell }].last_items(each(1, 2))
   expect tasks.isolated(() => symmetries.distinct_moves(position, moves)) fails tasks.StopReport {
     reason: :panic,
     ..,
