@@ -27,12 +27,7 @@ pub fn Shuffles.new(factored: Factored, max_bytes: Int) -> Shuffles<words>? {
     return Shuffles { tables: :own(own), spare_bits }
   }
 
-  var tables = SharedTables<words>.new()
-  for base in 0..factored.base_count {
-    tables.add(images.chunk(base, cell_count))
-    if tables.size_in_bytes() > max_bytes { return none }
-  }
-
+  tables = try SharedTables<words>.new(factored.base_count, cell_count, images, max_bytes)
   Shuffles { tables: :shared(tables), spare_bits }
 }
 

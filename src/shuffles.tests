@@ -22,6 +22,16 @@ fn check_random_shuffles<words>(edit rng: Rng) {
   cell_count = rng.below(64 * words + 1)
   orders = List.filled_by(3, _ => samples.shuffled(edit rng, cell_count))
   _ = check_shuffles<words>(orders, 1 << 30, edit rng)
+
+  // With repeats, there are too many for each to have its own tables.
+  if words <= 2 and cell_count > 8 {
+    many = orders.repeat(12)
+    expect check_shuffles<words>(
+      many,
+      2200 * 3 * 2 * cell_count.ceil_div(8) + 20_000,
+      edit rng,
+    ).tables is :shared(_)
+  }
 }
 
 test "the tables move each bit to its place, and leave spare bits alone" (seed: u64) {
@@ -48,5 +58,5 @@ test "shuffles that scatter a byte in the same pattern share a table, if room is
     List.filled_by(8, rows => List.filled_by(64, cell => (cell + 8 * rows) % 64))
 
   shuffles = check_shuffles<1>(orders, 4096, edit rng)
-  expect shuffles.tables is :shared(tables) and tables.size_in_bytes() < 2 * 2048
+  expect shuffles.tables is :shared(tables) and tables.table_count() == 1
 }
