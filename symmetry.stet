@@ -62,15 +62,14 @@ pub fn Symmetries.new(
   if cell_count > 64 * words { fail :too_few_words(cell_count.ceil_div(64)) }
   rules = Rules.new(board, colors)
 
-  // This leaves out the shuffles' tables, since it isn't known how many they'll share.
+  // This is the most that a shuffle may need, apart from the tables that apply it. It isn't known
+  // yet how much the shuffles will share.
   bytes_each = bytes_per_shuffle(cell_count) + 24 * (cell_count + colors) + 128
-  group = find_symmetries(rules, max_bytes / bytes_each) else fail :tables_too_large(max_bytes)
-  factored = Factored.new(rules, group, stride => is_useful_stride(stride, cell_count, group.size))
-  room = max_bytes - group.size * bytes_each
-  shuffles = Shuffles<words>.new(factored, room) else fail :tables_too_large(max_bytes)
+  (factored, transforms) =
+    find_shuffles<colors>(rules, max_bytes / bytes_each) else fail :tables_too_large(max_bytes)
 
-  transforms =
-    List.filled_by(group.size, shuffle => Transform<colors>.new(group, cell_count, shuffle))
+  room = max_bytes - transforms.size * bytes_each
+  shuffles = Shuffles<words>.new(factored, room) else fail :tables_too_large(max_bytes)
   var previous_twins: [Size?; colors] = [none; colors]
   previous_twins[..].copy_from(rules.previous_twins())
   swaps_colors = previous_twins.any(twin => twin is not none)
@@ -85,6 +84,16 @@ pub fn Symmetries.new(
     previous_twins,
     swaps_colors,
   }
+}
+
+// Returns none if there are more than `limit`. The search's memory is free again afterward.
+fn find_shuffles<colors>(rules: Rules, limit: Size) -> (Factored, List<Transform<colors>>)? {
+  group = try find_symmetries(rules, limit)
+  cell_count = rules.board.cell_count
+  (
+    Factored.new(rules, group, stride => is_useful_stride(stride, cell_count, group.size)),
+    List.filled_by(group.size, shuffle => Transform<colors>.new(group, cell_count, shuffle)),
+  )
 }
 
 // Returns the one position that stands for this one and all that are symmetric to it, and the

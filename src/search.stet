@@ -13,6 +13,20 @@ import ./rules { Rules, Symmetry, is_allowed, reverses_no_one_way_link }
 // Says where each vertex goes. The cells come first, and the colors after them.
 type Mapping = List<u32>
 
+// Mappings laid end to end. One large block is given back when it's freed, and many small ones
+// aren't.
+type Mappings { count: Size, vertex_count: Size, images: List<u32> }
+
+inline fn Mappings.image(self, mapping: Size, vertex: Size) -> u32 {
+  @images[mapping * @vertex_count + vertex]
+}
+
+// Adds the mapping that does one of these and then `second`.
+fn Mappings.add_product(edit self, first: Size, second: Mapping) {
+  for vertex in 0..@vertex_count { @images.push(second[@image(first, vertex)]) }
+  @count += 1
+}
+
 // The path has the partition before each pin, and then the one that tells every vertex apart.
 type Search { rules: read Rules, graph: Graph, path: List<Partition> }
 
@@ -22,7 +36,7 @@ pub type Group {
   rules: read Rules,
   pub readonly size: Size,
   // A symmetry applies one mapping from each of these in turn, and its number has a digit for each.
-  levels: List<List<Mapping>>,
+  levels: List<Mappings>,
 }
 
 // Returns none if there are more than `limit`.
@@ -33,8 +47,8 @@ pub fn find_symmetries(rules: Rules, limit: Size) -> Group? {
   for level in reverse 0..search.path.size - 1 {
     // So far, the group has the symmetries that leave this level's pin and the earlier ones alone.
     carriers = try search.carriers(level, edit generators, limit / group.size)
-    group.size *= carriers.size
-    if carriers.size > 1 { group.levels.push(carriers) }
+    group.size *= carriers.count
+    if carriers.count > 1 { group.levels.push(carriers) }
   }
 
   group
@@ -55,8 +69,8 @@ pub fn Group.symmetry(self, number: Size) -> Symmetry {
 pub fn Group.image(self, number: Size, vertex: Size) -> u32 {
   var image = u32(vertex), digits = number
   for carriers in @levels {
-    image = carriers[digits % carriers.size][image]
-    digits /= carriers.size
+    image = carriers.image(digits % carriers.count, image)
+    digits /= carriers.count
   }
 
   image
@@ -77,35 +91,32 @@ fn Search.new(rules: Rules) -> Search {
 
 // Returns a symmetry for each place that this level's pin can go to while the earlier pins stay, or
 // none if there are more than `limit`. Those that had to be searched for join the generators.
-fn Search.carriers(
-  self,
-  level: Size,
-  edit generators: List<Mapping>,
-  limit: Size,
-) -> List<Mapping>? {
+fn Search.carriers(self, level: Size, edit generators: List<Mapping>, limit: Size) -> Mappings? {
   partition = @path[level]
   targets = partition.open_class()
-  pin = targets[0]
-  var carriers = Map.of_pairs([(u32(pin), identity(@graph.size))])
+  var carriers = Mappings { count: 1, vertex_count: @graph.size, images: identity(@graph.size) }
+  carriers.images.reserve(min(targets.size, limit) * @graph.size)
+
+  // Says which carrier takes the pin to each place that's been reached.
+  var reached = Map.of_pairs([(u32(targets[0]), Size(0))])
   for target in targets {
-    if carriers.has(u32(target)) { continue }
+    if reached.has(u32(target)) { continue }
     generators.push(@complete(level + 1, partition.pinning(@graph, target)) else continue)
 
     // Products of the generators reach many more places, with no search.
-    var waiting = carriers.keys()
+    var waiting = reached.keys()
     while waiting.pop() is some(place) {
       for generator in generators {
-        if carriers.has(generator[place]) { continue }
-        if carriers.size >= limit { return none }
-        carriers[generator[place]] = compose(carriers[place], generator)
+        if reached.has(generator[place]) { continue }
+        if carriers.count >= limit { return none }
+        reached[generator[place]] = carriers.count
+        carriers.add_product(reached[place], generator)
         waiting.push(generator[place])
       }
     }
   }
 
-  var found = List<Mapping>()
-  for _, carrier in take carriers { found.push(carrier) }
-  found
+  carriers
 }
 
 // Returns a symmetry that takes the path's partition at this level to the given one, if any does.
@@ -135,8 +146,6 @@ fn symmetry_of(rules: Rules, mapping: Mapping) -> Symmetry {
 }
 
 fn identity(size: Size) -> Mapping { List.filled_by(size, vertex => u32(vertex)) }
-
-fn compose(first: Mapping, second: Mapping) -> Mapping { first.map(vertex => second[vertex]) }
 
 type Role = link_out | link_in | special_square | owned_square
 
