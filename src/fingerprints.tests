@@ -27,7 +27,8 @@ fn plain_fingerprint(cells: [Size], position: Position<2, 2>) -> Int {
 
 test "the finalists are the shuffles with the least fingerprint" (seed: u64) {
   var rng = random.new(seed)
-  count = rng.choice([1, 7, 8, 9, 32, 33, 64, 65, 100, 300]) else panic("the list isn't empty")
+  count =
+    rng.choice([1, 7, 8, 9, 32, 33, 64, 65, 100, 200, 300, 500]) else panic("the list isn't empty")
   cell_count = rng.choice([0, 3, 8, 9, 64, 65, 128]) else panic("the list isn't empty")
   shuffles = List.filled_by(count, _ => samples.shuffled(edit rng, cell_count))
   position = samples.random_position<2, 2>(edit rng, 128)
@@ -50,7 +51,7 @@ test "a full board has as few finalists as any other" {
 
 test "a lone finalist is found the quick way" {
   var rng = random.new(1)
-  shuffles = List.filled_by(each(8, 20, 50, 300), _ => samples.shuffled(edit rng, 100))
+  shuffles = List.filled_by(each(8, 20, 50, 100, 200, 300), _ => samples.shuffled(edit rng, 100))
   position = samples.random_bits<2, 2>(edit rng)
   only = Fingerprints.new(samples.as_bases(shuffles)).only_finalist(position)
   expect only is some(shuffle) and finalists(shuffles, position) == [shuffle]

@@ -12,13 +12,13 @@ import ./position { Position }
 
 const lanes = 32
 
-// This many vectors are worked on at a time, which is about as many as fit in registers.
-const tile_size = 8
+// A tile is the vectors that are worked on at one time. This many fit in registers.
+const max_tile_size = 8
 
+// A chunk has at most this many cells.
 const max_width = 8
 
 type Vector = [u16; lanes]
-type Tile = [Vector; tile_size]
 
 // Reads the row that starts at vector `row` of the table, from `offset` vectors in.
 type Lookup { row: u32 = 0, offset: u32 = 0 }
@@ -35,7 +35,7 @@ pub type WidePrints {
   // Says which shuffle each lane of a row is for, unless the lane is unused.
   shuffles: List<[u32; lanes]>,
   // Has all bits set in the lanes that hold no shuffle, so that they can't lower the least.
-  unused: List<Tile>,
+  unused: List<Vector>,
 }
 
 pub fn WidePrints.new(factored: Factored) -> WidePrints {
@@ -43,21 +43,21 @@ pub fn WidePrints.new(factored: Factored) -> WidePrints {
   turn_count = factored.factors.size / factored.base_count
   vectors_per_turn = factored.base_count.ceil_div(lanes)
   vector_count = turn_count * vectors_per_turn
-  row_size = if turn_count == 1 { vector_count } else { vector_count + tile_size - 1 }
+  row_size = if turn_count == 1 { vector_count } else { vector_count + max_tile_size - 1 }
   var prints = WidePrints {
     chunks: [],
     vector_count: u32(vector_count),
     row_size: u32(row_size),
     table: [],
     shuffles: List.filled(vector_count, [0; lanes]),
-    unused: List.filled(vector_count.ceil_div(tile_size), [[u16.max_value(); lanes]; tile_size]),
+    unused: List.filled(vector_count.round_up(max_tile_size), [u16.max_value(); lanes]),
   }
 
   for shuffle, factors in factored.factors {
     turns = if factors.turn == 0 { 0 } else { factors.turn / stride }
     (vector, lane) = (turns * vectors_per_turn + factors.base / lanes, factors.base % lanes)
     prints.shuffles[vector][lane] = u32(shuffle)
-    prints.unused[vector / tile_size][vector % tile_size][lane] = 0
+    prints.unused[vector][lane] = 0
   }
 
   // Chunks of even widths need the fewest rows.
@@ -65,7 +65,7 @@ pub fn WidePrints.new(factored: Factored) -> WidePrints {
   starts = List.filled_by(chunk_count + 1, chunk => chunk * stride / max(chunk_count, 1))
   var row_count = 0
   for chunk in 0..chunk_count { row_count += 1 << (starts[chunk + 1] - starts[chunk]) }
-  prints.table.reserve_exact(row_count * row_size + tile_size)
+  prints.table.reserve_exact(row_count * row_size + max_tile_size)
   for chunk in 0..chunk_count {
     (start, end, row) = (starts[chunk], starts[chunk + 1], u32(prints.table.size))
     prints.add_rows(factored, start, end)
@@ -79,7 +79,7 @@ pub fn WidePrints.new(factored: Factored) -> WidePrints {
   }
 
   // The last tile of a row may run past its end.
-  prints.table.grow_by(tile_size, [0; lanes])
+  prints.table.grow_by(max_tile_size, [0; lanes])
   prints
 }
 
@@ -117,7 +117,20 @@ pub fn WidePrints.only_finalist<colors, words>(self, position: Position<colors, 
   @only_finalist_using(edit many, position)
 }
 
-simd fn WidePrints.only_finalist_using<colors, words>(
+inline fn WidePrints.only_finalist_using<colors, words>(
+  self,
+  edit lookups: [Lookup],
+  position: Position<colors, words>,
+) -> Size? {
+  // Whole tiles would spend too much of their work past the end of these short rows.
+  if @vector_count is 1..=4 | 9..=12 {
+    return @only_finalist_by_tiles<4, colors, words>(edit lookups, position)
+  }
+
+  @only_finalist_by_tiles<max_tile_size, colors, words>(edit lookups, position)
+}
+
+simd fn WidePrints.only_finalist_by_tiles<tile_size, colors, words>(
   self,
   edit lookups: [Lookup],
   position: Position<colors, words>,
@@ -126,10 +139,10 @@ simd fn WidePrints.only_finalist_using<colors, words>(
 
   // Each lane keeps its two least fingerprints, and which vector the least was in.
   var least = [u16.max_value(); lanes], second = copy least, places = [u16(0); lanes]
-  for tile in 0..@unused.size {
-    prints = @tile_prints(tile, lookups, ends)
+  for first in 0..@vector_count by tile_size {
+    prints = @tile_prints<tile_size, colors>(first, lookups, ends)
     for at in 0..tile_size {
-      place = u16.wrap(tile * tile_size + at)
+      place = u16.wrap(first + at)
       for lane in 0..lanes {
         print = prints[at][lane]
         second[lane] = min(second[lane], max(least[lane], print))
@@ -154,10 +167,10 @@ pub simd fn WidePrints.finalists<colors, words>(
   var lookups = List.filled(colors * @chunks.size, Lookup {})
   ends = @list_lookups(edit lookups, position)
   var best = u16.max_value(), finalists = List<u32>()
-  for tile in 0..@unused.size {
-    prints = @tile_prints(tile, lookups, ends)
+  for first in 0..@vector_count by max_tile_size {
+    prints = @tile_prints<max_tile_size, colors>(first, lookups, ends)
     var least = copy prints[0]
-    for at in 1..tile_size {
+    for at in 1..max_tile_size {
       for lane in 0..lanes { least[lane] = min(least[lane], prints[at][lane]) }
     }
 
@@ -165,10 +178,10 @@ pub simd fn WidePrints.finalists<colors, words>(
     if tile_best > best { continue }
     if tile_best < best { finalists.clear() }
     best = tile_best
-    for at in 0..tile_size {
-      var winners = lanes_with(prints[at], best) & lanes_with(@unused[tile][at], 0)
+    for at in 0..max_tile_size {
+      var winners = lanes_with(prints[at], best) & lanes_with(@unused[first + at], 0)
       while winners != 0 {
-        finalists.push(@shuffles[tile * tile_size + at][winners.trailing_zeros()])
+        finalists.push(@shuffles[first + at][winners.trailing_zeros()])
         winners &= winners - 1
       }
     }
@@ -205,14 +218,14 @@ inline fn WidePrints.list_lookups<colors, words>(
   ends
 }
 
-inline fn WidePrints.tile_prints<colors>(
+// Returns the fingerprints in a tile that starts at this vector of a row.
+inline fn WidePrints.tile_prints<tile_size, colors>(
   self,
-  tile: Size,
+  first: u32,
   lookups: [Lookup],
   ends: [Size; colors],
-) -> Tile {
+) -> [Vector; tile_size] {
   var prints = [[u16(0); lanes]; tile_size], start: Size = 0
-  first = u32(tile * tile_size)
   for end in ends {
     var hashes = [[u16(0); lanes]; tile_size]
     for lookup in lookups[start..end] {
@@ -231,8 +244,9 @@ inline fn WidePrints.tile_prints<colors>(
     start = end
   }
 
+  unused = @unused[first..Int(first) + tile_size]
   for at in 0..tile_size {
-    for lane in 0..lanes { prints[at][lane] |= @unused[tile][at][lane] }
+    for lane in 0..lanes { prints[at][lane] |= unused[at][lane] }
   }
 
   prints
