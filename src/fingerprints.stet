@@ -10,7 +10,7 @@
 // computed changes the representatives, which callers may have saved.
 
 import ./factors { Factored }
-import ./narrow_prints { NarrowPrints }
+import ./narrow_prints { Finalists, NarrowPrints }
 import ./position { Position }
 import ./wide_prints { WidePrints }
 
@@ -19,6 +19,7 @@ pub type Fingerprints =
   | up_to_8(NarrowPrints<8, 2080>)
   | up_to_32(NarrowPrints<32, 8224>)
   | up_to_64(NarrowPrints<64, 16_416>)
+  | up_to_128(NarrowPrints<64, 16_416>, NarrowPrints<64, 16_416>)
   | wide(WidePrints)
 
 pub fn Fingerprints.new(factored: Factored) -> Fingerprints {
@@ -26,6 +27,7 @@ pub fn Fingerprints.new(factored: Factored) -> Fingerprints {
     0..=8 => :up_to_8(NarrowPrints.new(factored))
     9..=32 => :up_to_32(NarrowPrints.new(factored))
     33..=64 => :up_to_64(NarrowPrints.new(factored))
+    65..=128 => :up_to_128(NarrowPrints.new(factored), NarrowPrints.new(factored, 64))
     else => :wide(WidePrints.new(factored))
   }
 }
@@ -35,7 +37,7 @@ pub fn Fingerprints.new(factored: Factored) -> Fingerprints {
 // bases should come close to filling whole vectors.
 pub fn is_useful_stride(stride: Size, cell_count: Size, shuffle_count: Size) -> Bool {
   base_count = shuffle_count * stride / cell_count
-  shuffle_count > 64 and stride >= 6 and 4 * base_count.round_up(32) <= 5 * base_count
+  shuffle_count > 128 and stride >= 6 and 4 * base_count.round_up(32) <= 5 * base_count
 }
 
 pub fn bytes_per_shuffle(cell_count: Size) -> Size { cell_count.ceil_div(8) * 256 * 2 }
@@ -47,19 +49,23 @@ pub inline fn Fingerprints.each_finalist<colors, words>(
   position: Position<colors, words>,
   visit: fn(Size),
 ) {
-  var finalists = match self {
-    :up_to_8(prints) => prints.finalists(position)
-    :up_to_32(prints) => prints.finalists(position)
-    :up_to_64(prints) => prints.finalists(position)
+  (first, second) = match self {
+    :up_to_8(prints) => (prints.finalists(position).lanes, u64(0))
+    :up_to_32(prints) => (prints.finalists(position).lanes, u64(0))
+    :up_to_64(prints) => (prints.finalists(position).lanes, u64(0))
+    :up_to_128(low, high) => play_off(low.finalists(position), high.finalists(position))
     :wide(prints) => {
       for shuffle in prints.finalists(position) { visit(shuffle) }
       return
     }
   }
 
-  while finalists != 0 {
-    visit(finalists.trailing_zeros())
-    finalists &= finalists - 1
+  for half, lanes in [first, second] {
+    var left = lanes
+    while left != 0 {
+      visit(64 * half + left.trailing_zeros())
+      left &= left - 1
+    }
   }
 }
 
@@ -68,12 +74,27 @@ pub inline fn Fingerprints.only_finalist<colors, words>(
   self,
   position: Position<colors, words>,
 ) -> Size? {
-  finalists = match self {
-    :up_to_8(prints) => prints.finalists(position)
-    :up_to_32(prints) => prints.finalists(position)
-    :up_to_64(prints) => prints.finalists(position)
-    :wide(prints) => return prints.only_finalist(position)
+  match self {
+    :up_to_8(prints) => only_lane(prints.finalists(position).lanes)
+    :up_to_32(prints) => only_lane(prints.finalists(position).lanes)
+    :up_to_64(prints) => only_lane(prints.finalists(position).lanes)
+    :up_to_128(low, high) => match play_off(low.finalists(position), high.finalists(position)) {
+      (first, 0) => only_lane(first)
+      (0, second) => only_lane(second).map(lane => 64 + lane)
+      else => none
+    }
+    :wide(prints) => prints.only_finalist(position)
   }
+}
 
-  if (finalists & (finalists -% 1)) == 0 { finalists.trailing_zeros() } else { none }
+inline fn only_lane(lanes: u64) -> Size? {
+  if (lanes & (lanes -% 1)) == 0 { lanes.trailing_zeros() } else { none }
+}
+
+// Returns the lanes of each half that are finalists of the whole.
+inline fn play_off(low: Finalists, high: Finalists) -> (u64, u64) {
+  (
+    if low.least <= high.least { low.lanes } else { 0 },
+    if high.least <= low.least { high.lanes } else { 0 },
+  )
 }

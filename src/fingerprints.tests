@@ -27,8 +27,8 @@ fn plain_fingerprint(cells: [Size], position: Position<2, 2>) -> Int {
 
 test "the finalists are the shuffles with the least fingerprint" (seed: u64) {
   var rng = random.new(seed)
-  count =
-    rng.choice([1, 7, 8, 9, 32, 33, 64, 65, 100, 200, 300, 500]) else panic("the list isn't empty")
+  count = rng.choice([1, 7, 8, 9, 32, 33, 64, 65, 100, 128, 129, 300, 500])
+    else panic("the list isn't empty")
   cell_count = rng.choice([0, 3, 8, 9, 64, 65, 128]) else panic("the list isn't empty")
   shuffles = List.filled_by(count, _ => samples.shuffled(edit rng, cell_count))
   position = samples.random_position<2, 2>(edit rng, 128)
@@ -65,6 +65,6 @@ test "the least fingerprint may be the greatest number" {
     position = samples.random_bits<2, 2>(edit rng)
   }
 
-  numbers: List<Size> = List.filled_by(70, shuffle => shuffle)
-  expect finalists(List.filled(70, cells), position) == numbers
+  numbers: List<Size> = List.filled_by(each(70, 140), shuffle => shuffle)
+  expect finalists(List.filled(numbers.size, cells), position) == numbers
 }

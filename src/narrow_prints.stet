@@ -7,23 +7,27 @@ import ./position { Position }
 // `lanes` is a power of two. `table_size` is 256 times that, and 32 more for a cache line of
 // padding, which is there for the same reason as a ByteTable's.
 pub type NarrowPrints<lanes, table_size> {
-  // Each byte of a bitboard has a table, which is indexed by value * lanes + shuffle.
+  // Each byte of a bitboard has a table, which is indexed by value * lanes + lane.
   tables: List<[u16; table_size]>,
   // Has a bit for each lane that holds a shuffle.
   used_lanes: u64,
 }
 
-pub fn NarrowPrints.new(factored: Factored) -> NarrowPrints<lanes, table_size> {
-  require 1 <= factored.factors.size <= lanes <= 64, table_size >= 256 * lanes
+// The least fingerprint, and a bit for each lane that has it.
+pub data Finalists { least: u16, lanes: u64 }
 
-  (cell_count, shuffle_count) = (factored.cell_count, factored.factors.size)
+// Takes as many shuffles as fit, starting with `first`.
+pub fn NarrowPrints.new(factored: Factored, first: Size = 0) -> NarrowPrints<lanes, table_size> {
+  require first < factored.factors.size, 1 <= lanes <= 64, table_size >= 256 * lanes
+
+  (cell_count, shuffle_count) = (factored.cell_count, min(factored.factors.size - first, lanes))
   var tables = List.filled(cell_count.ceil_div(8), [u16(0); table_size])
   for cell in 0..8 * tables.size {
     // The lanes that are left over repeat the last shuffle, so they can't lower the least.
     var keys = [u16(0); lanes]
     if cell < cell_count {
       for lane in 0..lanes {
-        keys[lane] = key_of(factored.image(u32(min(lane, shuffle_count - 1)), cell))
+        keys[lane] = key_of(factored.image(u32(first + min(lane, shuffle_count - 1)), cell))
       }
     }
 
@@ -35,11 +39,11 @@ pub fn NarrowPrints.new(factored: Factored) -> NarrowPrints<lanes, table_size> {
   NarrowPrints { tables, used_lanes: u64.max_value() >> (64 - shuffle_count) }
 }
 
-// Returns a bit for each shuffle whose image of the position has the least fingerprint.
+// Returns the shuffles whose image of the position has the least fingerprint.
 pub inline fn NarrowPrints.finalists<lanes, table_size, colors, words>(
   self,
   position: Position<colors, words>,
-) -> u64 {
+) -> Finalists {
   if lanes < 32 { @find_finalists(position) } else { @find_finalists_apart(position) }
 }
 
@@ -47,14 +51,14 @@ pub inline fn NarrowPrints.finalists<lanes, table_size, colors, words>(
 simd fn NarrowPrints.find_finalists_apart<lanes, table_size, colors, words>(
   self,
   position: Position<colors, words>,
-) -> u64 {
+) -> Finalists {
   @find_finalists(position)
 }
 
 inline fn NarrowPrints.find_finalists<lanes, table_size, colors, words>(
   self,
   position: Position<colors, words>,
-) -> u64 {
+) -> Finalists {
   var hashes = [[u16(0); lanes]; colors], prints = [u16(0); lanes]
   @look_up(position, edit hashes)
   for color in 0..colors {
@@ -67,7 +71,7 @@ inline fn NarrowPrints.find_finalists<lanes, table_size, colors, words>(
     finalists |= if prints[lane] == least { u64(1) << lane } else { 0 }
   }
 
-  finalists & @used_lanes
+  Finalists { least, lanes: finalists & @used_lanes }
 }
 
 // The loops have fixed lengths so that they unroll, and leave early after the last table.

@@ -123,7 +123,7 @@ inline fn WidePrints.only_finalist_using<colors, words>(
   position: Position<colors, words>,
 ) -> Size? {
   // Whole tiles would spend too much of their work past the end of these short rows.
-  if @vector_count is 1..=4 | 9..=12 {
+  if @vector_count is 9..=12 {
     return @only_finalist_by_tiles<4, colors, words>(edit lookups, position)
   }
 
