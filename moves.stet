@@ -71,6 +71,7 @@ fn Symmetries.first_of_each(
   var kept = List<Move>()
   kept.reserve(moves.size)
   for move in moves {
+    if not 0 <= move.color < colors { panic("a move's color has to exist") }
     if not seen.add(@apply_to_move(routes[0], move)) { continue }
     kept.push(move)
     for route in routes[1..] { _ = seen.add(@apply_to_move(route, move)) }
@@ -83,19 +84,36 @@ fn Symmetries.first_of_each(
 // them. Such a list has no repeats.
 fn Symmetries.are_ordered_placements(self, moves: [Move]) -> Bool {
   color = moves.first()?.color else return true
-  var previous = -1
-  for move in moves {
-    if move.color != color or move.from is not none { return false }
-    cell = move.to else return false
-    if cell <= previous { return false }
-    previous = cell
+  var previous = -1, at = 0
+
+  // Four at a time share the cost of the loop.
+  while at + 4 <= moves.size {
+    four = moves[at..at + 4]
+    previous = placed_after(four[0], color, previous) else return false
+    previous = placed_after(four[1], color, previous) else return false
+    previous = placed_after(four[2], color, previous) else return false
+    previous = placed_after(four[3], color, previous) else return false
+    at += 4
+  }
+
+  for move in moves[at..] {
+    previous = placed_after(move, color, previous) else return false
   }
 
   0 <= color < colors and previous < @cell_count
 }
 
-// Is true only if no symmetry leaves the position as it is while it moves a cell. Any
-// that did would give a second shuffle the least fingerprint.
+// Returns the move's cell, if it's a placement of this color on a cell after `previous`.
+inline fn placed_after(move: Move, color: Int, previous: Int) -> Int? {
+  if move.color == color and move.from is none and move.to is some(cell) and cell > previous {
+    return cell
+  }
+
+  none
+}
+
+// Is true only if no symmetry leaves the position as it is while it moves a cell. Any that did
+// would give a second shuffle the least fingerprint.
 simd fn Symmetries.is_surely_asymmetric(self, position: Position<colors, words>) -> Bool {
   @fingerprints.only_finalist(position) is not none
 }

@@ -62,8 +62,8 @@ pub fn Symmetries.new(
   if cell_count > 64 * words { fail :too_few_words(cell_count.ceil_div(64)) }
   rules = Rules.new(board, colors)
 
-  // This is the most that a shuffle may need, apart from the tables that apply it. It isn't known
-  // yet how much the shuffles will share.
+  // This is about the most that a shuffle may need, apart from the tables that apply it. It isn't
+  // known yet how much the shuffles will share.
   bytes_each = bytes_per_shuffle(cell_count) + 24 * (cell_count + colors) + 128
   (factored, transforms) =
     find_shuffles<colors>(rules, max_bytes / bytes_each) else fail :tables_too_large(max_bytes)

@@ -83,8 +83,12 @@ test "colors that haven't been played yet are one choice" {
 test "a repeat is removed even where the position has no symmetry" {
   symmetries = Symmetries<2, 1>.new(Board.grid(3, 3))
   position = Position { bits: [[0b1], [0b10]] }
-  moves = [3, 4, 4, 5].map(cell => Move { color: 0, to: cell })
-  expect symmetries.distinct_moves(position, moves).filter_map(move => move.to) == [3, 4, 5]
+  moves = List.filled_by(7, at => Move { color: 0, to: at + 2 })
+  var repeating = copy moves
+  at = each(0..7)
+  repeating.insert(at, moves[at])
+  expect symmetries.distinct_moves(position, repeating) == moves
+  expect symmetries.distinct_moves(position, moves + moves) == moves
   expect symmetries.distinct_moves(position, []).is_empty()
 }
 
