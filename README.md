@@ -55,10 +55,11 @@ that your rules can tell apart.
   cell to its next copy.
 
 `Symmetries<colors, words>.new(board)` fails with a `Problem` if the board names a cell or a color
-that doesn't exist, has more than 64 × `words` cells, or needs more memory than its second argument,
-`max_bytes`, which is 1 GiB unless you say otherwise. Each rearrangement of the cells takes about 100
-bytes a cell, or more if it can't share tables with the others. A 32 by 32 torus fits, and nine cells
-with no links at all don't. Swaps of colors that need no cell to move take no memory.
+that doesn't exist, has more than 64 × `words` cells, or may need more memory than its second
+argument, `max_bytes`, which is 1 GiB unless you say otherwise. Each rearrangement of the cells is
+counted as about 100 bytes a cell, or more if it can't share tables with the others. A torus usually
+takes far less than it's counted as. A 32 by 32 torus fits, and nine cells with no links at all
+don't. Swaps of colors that need no cell to move take no memory.
 
 ## Using it
 | Call | What it returns |
@@ -76,19 +77,27 @@ It's the same in every run, so you can save it. Use a transform only with the `S
 came from. A move whose cell or color doesn't exist causes a panic.
 
 ## Speed
-These are from bench/main.stet, on one core of a Xeon server, with random positions.
+These are the best of several runs of bench/main.stet, on one core of a Xeon server, with random
+positions. Without AVX-512, the toruses take about a third longer.
 
 | Board | Symmetries | To compile | Positions a second |
 |-|-:|-:|-:|
-| 8 by 8 | 8 | under 1 ms | 35 million |
-| 8 by 8, with 4 interchangeable colors | 8 × 24 | under 1 ms | 14 million |
-| Ring of 24 | 48 | under 1 ms | 26 million |
-| 8 by 8 torus | 512 | 1 ms | 3.4 million |
-| 19 by 19 | 8 | 1 ms | 4.4 million |
-| 19 by 19 torus | 2,888 | 80 ms | 35 thousand |
+| 8 by 8 | 8 | under 1 ms | 56 million |
+| 8 by 8, with 4 interchangeable colors | 8 × 24 | under 1 ms | 15 million |
+| Ring of 24 | 48 | under 1 ms | 59 million |
+| 8 by 8 torus | 512 | under 1 ms | 5.6 million |
+| 19 by 19 | 8 | 2 ms | 8.7 million |
+| 19 by 19 torus | 2,888 | 5 ms | 190 thousand |
+
+bench/solver.stet plays random games on six boards, and also translates moves and removes equivalent
+ones. Its 21 million positions take about 2 seconds and 4 MB.
 
 The time grows with cells × symmetries × colors. A position that's itself symmetric costs one more
-shuffle for each symmetry that it has, so an empty torus is the slowest case.
+shuffle for each symmetry that it has, though the empty board costs none.
+- **Number a torus row by row, and a ring in order.** Its symmetries can then share most of their
+  tables.
+- **List placements in order of their cells.** `distinct_moves` then only has to copy the list, unless
+  the position is symmetric.
 
 ## What's proved, and what's tested
 **Proved**
@@ -98,11 +107,13 @@ shuffle for each symmetry that it has, so an empty torus is the slowest case.
   those sets from your lists is only tested.
 - A symmetry that passes that check reverses no one-way link.
 
-**Checked at run time.** Every symmetry that the search returns goes through that check, each time
-that a board is compiled.
+**Checked at run time.** Each time that a board is compiled, every symmetry that gets tables goes
+through that check. On most boards that's all of them. On a torus or a ring with more than 128, the
+rest may be one of those after a slide of the whole board. The shortest slide is checked too, but the
+combinations are only tested.
 
 **Only tested.** That the search misses no symmetry, that the tables do what the symmetries say,
 that positions share a representative exactly when they're symmetric, that a transform recovers the
 original, and that moves are translated and removed rightly. The tests compare these with a plain
-version that tries every permutation of a small board, with formulas for squares and toruses of real
-sizes, and with known counts.
+version that tries every permutation of a small board, with a plain version of how a representative
+is chosen, with formulas for squares and toruses of real sizes, and with known counts.

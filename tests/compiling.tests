@@ -45,7 +45,7 @@ test "a faulty description is refused" {
 test "a board whose tables would be too large is refused" {
   expect Symmetries<2, 1>.new(Board { cell_count: 20 }) fails :tables_too_large(1_073_741_824)
 
-  // A chessboard takes about 80 KB. The first limit stops the search, and the second stops the
+  // A chessboard needs about 56 KB. The first limit stops the search, and the second stops the
   // building of the tables.
   expect Symmetries<2, 1>.new(Board.grid(8, 8), 200_000) succeeds
   limit = each(1_000, 50_000)
