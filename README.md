@@ -108,9 +108,9 @@ shuffle for each symmetry that it has, though the empty board costs none.
 - A symmetry that passes that check reverses no one-way link.
 
 **Checked at run time.** Each time that a board is compiled, every symmetry that gets tables goes
-through that check. On most boards that's all of them. On a torus or a ring with more than 128, the
-rest may be one of those after a slide of the whole board. The shortest slide is checked too, but the
-combinations are only tested.
+through that check. On most boards that's all of them. Where there are more than 128, as on a torus,
+the rest may be one of those after the whole board has slid some steps along. One step of that slide
+is checked too, but the combinations are only tested.
 
 **Only tested.** That the search misses no symmetry, that the tables do what the symmetries say,
 that positions share a representative exactly when they're symmetric, that a transform recovers the
