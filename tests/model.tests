@@ -23,6 +23,14 @@ pub fn all_symmetries(board: Board, color_count: Size) -> List<Renaming> {
   found
 }
 
+// Judges one renaming, on a board of any size.
+pub fn allows(board: Board, renaming: Renaming) -> Bool {
+  Renaming { cells, colors } = renaming
+  Set.of(board.links.map(link => moved_link(link, cells))) == Set.of(board.links)
+    and Set.of(board.specials.map(it => moved_special(it, cells, colors))) == Set.of(board.specials)
+    and every color, image in colors { can_become(board, color).has(image) }
+}
+
 pub fn moved_link(link: Link, cells: [Size]) -> Link {
   Link { ..link, from: cells[link.from], to: cells[link.to] }
 }

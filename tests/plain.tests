@@ -9,7 +9,7 @@ import symmetry { Board, Move, Position, Symmetries }
 import ./model { Renaming }
 import ./samples
 
-fn plain_fingerprint<words>(position: Position<2, words>, cell_count: Size) -> Int {
+fn plain_fingerprint<colors, words>(position: Position<colors, words>, cell_count: Size) -> Int {
   var sum = 0
   for bitboard in position.bits {
     var hash = 0
@@ -30,7 +30,7 @@ fn plain_fingerprint<words>(position: Position<2, words>, cell_count: Size) -> I
 
 // Returns the place of the first renaming that gives the greatest of the images that have the least
 // fingerprint.
-fn plain_choice<words>(allowed: [Renaming], position: Position<2, words>) -> Int {
+fn plain_choice<colors, words>(allowed: [Renaming], position: Position<colors, words>) -> Int {
   images = allowed.map(renaming => renaming.of_position(position))
   prints = images.map(image => plain_fingerprint(image, allowed[0].cells.size))
   least = prints.min()
@@ -42,28 +42,34 @@ fn plain_choice<words>(allowed: [Renaming], position: Position<2, words>) -> Int
   best
 }
 
-fn check_board<words>(edit rng: Rng, board: Board, has_twins: Bool = false) {
+// With has_twins, the first color and the last may trade places.
+fn check_board<colors, words>(edit rng: Rng, board: Board, has_twins: Bool = false) {
   var described = copy board
-  if has_twins { described.interchange([0, 1]) }
-  symmetries = Symmetries<2, words>.new(described)
-  allowed = symmetries.transforms().flat_map(transform => {
-    cells = List.filled_by(board.cell_count, cell => symmetries.apply_to_cell(transform, cell))
-    colors = List.filled_by(2, color => symmetries.apply_to_color(transform, color))
-    var renamings: List<Renaming> = [Renaming { cells, colors }]
-    if has_twins {
-      renamings.push(Renaming { cells, colors: colors.reversed() })
+  if has_twins { described.interchange([0, colors - 1]) }
+  symmetries = Symmetries<colors, words>.new(described)
+  var allowed = List<Renaming>()
+  for transform in symmetries.transforms() {
+    var renaming = Renaming {
+      cells: List.filled_by(board.cell_count, cell => symmetries.apply_to_cell(transform, cell)),
+      colors: List.filled_by(colors, color => symmetries.apply_to_color(transform, color)),
     }
 
-    renamings
-  })
+    allowed.push(renaming)
+    if has_twins {
+      renaming.colors.swap(0, colors - 1)
+      allowed.push(renaming)
+    }
+  }
 
-  for position in positions_to_try<words>(edit rng, board.cell_count) {
+  for position in positions_to_try<colors, words>(edit rng, board.cell_count) {
     renaming = allowed[plain_choice(allowed, position)]
     reduced = symmetries.reduce(position)
     expect reduced.representative == renaming.of_position(position)
     expect symmetries.restore(reduced.transform, reduced.representative) == position
+    expect model.allows(described, renaming)
+    expect symmetries.reduce(reduced.representative).transform == symmetries.transforms()[0]
 
-    moves = moves_to_try(edit rng, board.cell_count)
+    moves = moves_to_try(edit rng, board.cell_count, colors)
     expect symmetries.distinct_moves(position, moves)
       == model.distinct_moves(allowed, position, moves)
     for move in moves {
@@ -74,29 +80,37 @@ fn check_board<words>(edit rng: Rng, board: Board, has_twins: Bool = false) {
 }
 
 // These are the start of a game, its middle, a full board, and two positions with spare bits.
-fn positions_to_try<words>(edit rng: Rng, cell_count: Size) -> List<Position<2, words>> {
-  var positions = List<Position<2, words>>(), game = Position<2, words> {}
-  var full = Position<2, words> {}, with_turn = Position<2, words> {}
+fn positions_to_try<colors, words>(
+  edit rng: Rng,
+  cell_count: Size,
+) -> List<Position<colors, words>> {
+  var positions = List<Position<colors, words>>(), game = Position<colors, words> {}
+  var full = Position<colors, words> {}, with_turn = Position<colors, words> {}
   for turn, cell in samples.shuffled(edit rng, cell_count) {
     if turn < 3 or turn == cell_count / 2 { positions.push(game) }
-    game.add(turn % 2, cell)
-    full.add(1, cell)
+    game.add(turn % colors, cell)
+    full.add(colors - 1, cell)
   }
 
-  with_turn.add(rng.below(2), 64 * words - 1)
-  positions.extend([full, with_turn, samples.random_bits<2, words>(edit rng)])
+  with_turn.add(rng.below(colors), 64 * words - 1)
+  positions.extend([full, with_turn, samples.random_bits<colors, words>(edit rng)])
   positions
 }
 
 // Lists placements in order, as a solver would, and sometimes adds a few other moves.
-fn moves_to_try(edit rng: Rng, cell_count: Size) -> List<Move> {
-  color = rng.below(2)
+fn moves_to_try(edit rng: Rng, cell_count: Size, colors: Size) -> List<Move> {
+  color = rng.below(colors)
   cells = samples.shuffled(edit rng, cell_count).first_items(12).sorted()
   var moves = cells.map(cell => Move { color, to: cell })
   if rng.chance(0.5) {
     for _ in 0..3 {
       repeat = moves[rng.below(moves.size)]
-      move = if rng.chance(0.3) { repeat } else { samples.random_move(edit rng, cell_count, 2) }
+      move = if rng.chance(0.3) {
+        repeat
+      } else {
+        samples.random_move(edit rng, cell_count, colors)
+      }
+
       moves.insert(rng.below(moves.size + 1), move)
     }
   }
@@ -109,12 +123,12 @@ test "the usual boards get the plain version's answers" {
 
   var rng = random.new(1)
   match each(0..6) {
-    0 => check_board<1>(edit rng, Board.grid(8, 8))
-    1 => check_board<2>(edit rng, samples.hex(11))
-    2 => check_board<6>(edit rng, Board.grid(19, 19))
-    3 => check_board<1>(edit rng, Board.ring(24))
-    4 => check_board<1>(edit rng, Board.torus(8, 8), has_twins: true)
-    else => check_board<6>(edit rng, Board.torus(19, 19))
+    0 => check_board<2, 1>(edit rng, Board.grid(8, 8))
+    1 => check_board<2, 2>(edit rng, samples.hex(11))
+    2 => check_board<2, 6>(edit rng, Board.grid(19, 19))
+    3 => check_board<2, 1>(edit rng, Board.ring(24))
+    4 => check_board<2, 1>(edit rng, Board.torus(8, 8), has_twins: true)
+    else => check_board<2, 6>(edit rng, Board.torus(19, 19))
   }
 }
 
@@ -137,9 +151,9 @@ test "boards of any shape and numbering get the plain version's answers" (seed: 
 
   has_twins = rng.chance(0.5)
   if board.cell_count <= 64 {
-    check_board<1>(edit rng, board, has_twins)
+    check_board<2, 1>(edit rng, board, has_twins)
   } else {
-    check_board<2>(edit rng, board, has_twins)
+    check_board<2, 2>(edit rng, board, has_twins)
   }
 }
 
@@ -148,9 +162,53 @@ test "boards of many words get the plain version's answers" {
 
   var rng = random.new(1)
   match each(0..4) {
-    0 => check_board<3>(edit rng, Board.torus(5, 5))
-    1 => check_board<4>(edit rng, Board.grid(16, 16), has_twins: true)
-    2 => check_board<11>(edit rng, Board.grid(26, 26))
-    else => check_board<11>(edit rng, samples.one_way_ring(650))
+    0 => check_board<2, 3>(edit rng, Board.torus(5, 5))
+    1 => check_board<2, 4>(edit rng, Board.grid(16, 16), has_twins: true)
+    2 => check_board<2, 11>(edit rng, Board.grid(26, 26))
+    else => check_board<2, 11>(edit rng, samples.one_way_ring(650))
   }
+}
+
+test "games of three or more colors get the plain version's answers" {
+  set_time_limit(120s)
+
+  var rng = random.new(1)
+  match each(0..11) {
+    0 => check_board<3, 1>(edit rng, Board.torus(4, 12))
+    1 => check_board<3, 2>(edit rng, Board.torus(4, 18))
+    2 => check_board<5, 1>(edit rng, Board.torus(8, 8), has_twins: true)
+    3 => check_board<4, 3>(edit rng, Board.torus(9, 16))
+    4 => check_board<3, 6>(edit rng, Board.grid(19, 19), has_twins: true)
+    5 => check_board<5, 4>(edit rng, Board.grid(16, 16))
+    6 => check_board<3, 1>(edit rng, Board.torus(5, 7))
+    7 => check_board<9, 1>(edit rng, Board.ring(12), has_twins: true)
+    8 => check_board<4, 1>(edit rng, Board.ring(30))
+    9 => check_board<3, 1>(edit rng, Board.ring(64))
+    else => check_board<3, 3>(edit rng, Board.ring(136), has_twins: true)
+  }
+}
+
+// The cells belong to interchangeable colors by turns.
+fn owned_by_turns(board: Board, color_count: Size) -> Board {
+  var owned = copy board
+  for cell in 0..board.cell_count { owned.mark(cell, owner: cell % color_count) }
+  owned.interchange(List.filled_by(color_count, color => color))
+  owned
+}
+
+test "a board that slides takes its colors along with their squares" {
+  set_time_limit(120s)
+
+  var rng = random.new(1)
+  match each(0..4) {
+    0 => check_board<2, 3>(edit rng, owned_by_turns(Board.ring(136), 2))
+    1 => check_board<4, 3>(edit rng, owned_by_turns(Board.ring(136), 4))
+    2 => check_board<3, 3>(edit rng, owned_by_turns(samples.one_way_ring(150), 3))
+    else => check_board<4, 1>(edit rng, owned_by_turns(Board.torus(4, 12), 4))
+  }
+}
+
+test "squares that belong to interchangeable colors by turns cost a board no symmetry" {
+  expect Symmetries<2, 3>.new(owned_by_turns(Board.ring(136), 2)).transforms().size == 2 * 136
+  expect Symmetries<4, 1>.new(owned_by_turns(Board.torus(4, 12), 4)).transforms().size == 4 * 48
 }
