@@ -22,6 +22,7 @@ pub fn Symmetries.apply_to_color(self, transform: Transform<colors>, color: Int)
 // Translates a move in the original position into the same move in the transformed one.
 pub fn Symmetries.apply_to_move(self, transform: Transform<colors>, move: Move) -> Move {
   require 0 <= move.color < colors
+  claim never allocates
 
   Move {
     color: @apply_to_color(transform, move.color),
@@ -33,6 +34,7 @@ pub fn Symmetries.apply_to_move(self, transform: Transform<colors>, move: Move) 
 // Translates a move in the transformed position, such as a representative, back to the original.
 pub fn Symmetries.restore_move(self, transform: Transform<colors>, move: Move) -> Move {
   require 0 <= move.color < colors
+  claim never allocates
 
   inverse = @factored.inverses[transform.shuffle]
   Move {

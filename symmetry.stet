@@ -99,6 +99,10 @@ fn find_shuffles<colors>(rules: Rules, limit: Size) -> (Factored, List<Transform
 // Returns the one position that stands for this one and all that are symmetric to it, and the
 // transform that leads there. For a representative, that transform changes nothing.
 pub simd fn Symmetries.reduce(self, position: Position<colors, words>) -> Reduced<colors, words> {
+  claim never allocates
+
+  // Long rows take too much work to go through them again if there's a tie.
+  if @fingerprints is :wide(_) { return @best_finalist(position) }
   shuffle = @fingerprints.only_finalist(position) else return @best_finalist(position)
   @candidate(shuffle, position)
 }
@@ -114,17 +118,26 @@ simd fn Symmetries.best_finalist(
   if position == Position {} { return best }
   @fingerprints.each_finalist(position, shuffle => {
     other = @candidate(shuffle, position)
-    if is_first or other.representative.bits > best.representative.bits { best = other }
+    if is_first or other.beats(best) { best = other }
     is_first = false
   })
 
   best
 }
 
+// Of the shuffles that give the same image, the lowest is chosen. So a representative gets
+// shuffle 0.
+inline fn Reduced.beats(self, other: Reduced<colors, words>) -> Bool {
+  if @representative == other.representative { return @transform.shuffle < other.transform.shuffle }
+  @representative.bits > other.representative.bits
+}
+
 pub fn Symmetries.representative(
   self,
   position: Position<colors, words>,
 ) -> Position<colors, words> {
+  claim never allocates
+
   @reduce(position).representative
 }
 
@@ -169,6 +182,8 @@ pub fn Symmetries.restore(
   transform: Transform<colors>,
   position: Position<colors, words>,
 ) -> Position<colors, words> {
+  claim never allocates
+
   @apply(@inverse(transform), position)
 }
 

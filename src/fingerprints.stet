@@ -42,8 +42,9 @@ pub fn is_useful_stride(stride: Size, cell_count: Size, shuffle_count: Size) -> 
 
 pub fn bytes_per_shuffle(cell_count: Size) -> Size { cell_count.ceil_div(8) * 256 * 2 }
 
-// Calls visit, in order, with each shuffle whose image of the position has the least fingerprint.
-// There's always at least one, and seldom more unless the position is itself symmetric.
+// Calls visit, in any order, with each shuffle whose image of the position has the least
+// fingerprint. There's always at least one, and seldom more unless the position is itself
+// symmetric.
 pub inline fn Fingerprints.each_finalist<colors, words>(
   self,
   position: Position<colors, words>,
@@ -55,7 +56,12 @@ pub inline fn Fingerprints.each_finalist<colors, words>(
     :up_to_64(prints) => (prints.finalists(position).lanes, u64(0))
     :up_to_128(low, high) => play_off(low.finalists(position), high.finalists(position))
     :wide(prints) => {
-      for shuffle in prints.finalists(position) { visit(shuffle) }
+      lead = prints.lead(position)
+      match lead.only {
+        some(shuffle) => visit(shuffle)
+        none => prints.each_with_print(position, lead.least, visit)
+      }
+
       return
     }
   }
@@ -83,7 +89,7 @@ pub inline fn Fingerprints.only_finalist<colors, words>(
       (0, second) => only_lane(second).map(lane => 64 + lane)
       else => none
     }
-    :wide(prints) => prints.only_finalist(position)
+    :wide(prints) => prints.lead(position).only
   }
 }
 

@@ -8,7 +8,7 @@ fn finalists(shuffles: [List<Size>], position: Position<2, 2>) -> List<Size> {
   fingerprints = Fingerprints.new(samples.as_bases(shuffles))
   fingerprints.each_finalist(position, shuffle => found.push(shuffle))
   if fingerprints.only_finalist(position) is some(only) { expect found == [only] }
-  found
+  found.sorted()
 }
 
 fn plain_fingerprint(cells: [Size], position: Position<2, 2>) -> Int {

@@ -18,6 +18,9 @@ const max_tile_size = 8
 // A chunk has at most this many cells.
 const max_width = 8
 
+// Chunks average at least 4 cells, unless the whole board is smaller than that.
+const max_chunks_per_word = 16
+
 type Vector = [u16; lanes]
 
 // Reads the row that starts at vector `row` of the table, from `offset` vectors in.
@@ -25,6 +28,10 @@ type Lookup { row: u32 = 0, offset: u32 = 0 }
 
 // Covers the cells from `start` on that are in the mask. `lookup` is for the value 0.
 type Chunk { start: u32, mask: u8, lookup: Lookup }
+
+// The least fingerprint of a position's images, and the shuffle that has it unless that may be a
+// tie.
+pub data Lead { least: u16, only: Size? }
 
 pub type WidePrints {
   chunks: List<Chunk>,
@@ -107,34 +114,17 @@ fn WidePrints.add_rows(edit self, factored: Factored, start: Size, end: Size) {
   }
 }
 
-// Returns the shuffle whose image of the position has the least fingerprint, or none if that may
-// be a tie.
-pub fn WidePrints.only_finalist<colors, words>(self, position: Position<colors, words>) -> Size? {
-  if @vector_count > u16.max_value() { return none }
-  var few = [Lookup {}; 32]
-  if colors * @chunks.size <= few.size { return @only_finalist_using(edit few, position) }
-  var many = List.filled(colors * @chunks.size, Lookup {})
-  @only_finalist_using(edit many, position)
-}
-
-inline fn WidePrints.only_finalist_using<colors, words>(
-  self,
-  edit lookups: [Lookup],
-  position: Position<colors, words>,
-) -> Size? {
+pub fn WidePrints.lead<colors, words>(self, position: Position<colors, words>) -> Lead {
   // Whole tiles would spend too much of their work past the end of these short rows.
-  if @vector_count is 9..=12 {
-    return @only_finalist_by_tiles<4, colors, words>(edit lookups, position)
-  }
-
-  @only_finalist_by_tiles<max_tile_size, colors, words>(edit lookups, position)
+  if @vector_count is 9..=12 { return @lead_by_tiles<4, colors, words>(position) }
+  @lead_by_tiles<max_tile_size, colors, words>(position)
 }
 
-simd fn WidePrints.only_finalist_by_tiles<tile_size, colors, words>(
+simd fn WidePrints.lead_by_tiles<tile_size, colors, words>(
   self,
-  edit lookups: [Lookup],
   position: Position<colors, words>,
-) -> Size? {
+) -> Lead {
+  var lookups = [Lookup {}; max_chunks_per_word * words * colors]
   ends = @list_lookups(edit lookups, position)
 
   // Each lane keeps its two least fingerprints, and which vector the least was in.
@@ -154,41 +144,49 @@ simd fn WidePrints.only_finalist_by_tiles<tile_size, colors, words>(
 
   best = least_of(least)
   winners = lanes_with(least, best)
-  if (winners & (winners -% 1)) != 0 or lanes_with(second, best) != 0 { return none }
+  may_tie = (winners & (winners -% 1)) != 0 or lanes_with(second, best) != 0
+
+  // The places have wrapped around if a row is this long.
+  if may_tie or @vector_count > u16.max_value() { return Lead { least: best, only: none } }
   lane = winners.trailing_zeros()
-  Size(@shuffles[places[lane]][lane])
+  Lead { least: best, only: Size(@shuffles[places[lane]][lane]) }
 }
 
-// Returns each shuffle whose image of the position has the least fingerprint, in order.
-pub simd fn WidePrints.finalists<colors, words>(
+// Calls visit with each shuffle whose image of the position has this fingerprint.
+pub fn WidePrints.each_with_print<colors, words>(
   self,
   position: Position<colors, words>,
-) -> List<u32> {
-  var lookups = List.filled(colors * @chunks.size, Lookup {})
+  print: u16,
+  visit: fn(Size),
+) {
+  var lookups = [Lookup {}; max_chunks_per_word * words * colors]
   ends = @list_lookups(edit lookups, position)
-  var best = u16.max_value(), finalists = List<u32>()
   for first in 0..@vector_count by max_tile_size {
-    prints = @tile_prints<max_tile_size, colors>(first, lookups, ends)
-    var least = copy prints[0]
-    for at in 1..max_tile_size {
-      for lane in 0..lanes { least[lane] = min(least[lane], prints[at][lane]) }
-    }
-
-    tile_best = least_of(least)
-    if tile_best > best { continue }
-    if tile_best < best { finalists.clear() }
-    best = tile_best
-    for at in 0..max_tile_size {
-      var winners = lanes_with(prints[at], best) & lanes_with(@unused[first + at], 0)
-      while winners != 0 {
-        finalists.push(@shuffles[first + at][winners.trailing_zeros()])
-        winners &= winners - 1
+    for at, found in @find_in_tile(first, lookups, ends, print) {
+      var left = found
+      while left != 0 {
+        visit(@shuffles[first + at][left.trailing_zeros()])
+        left &= left - 1
       }
     }
   }
+}
 
-  finalists.sort()
-  finalists
+// Returns the lanes of each of a tile's vectors that hold a shuffle with this fingerprint.
+simd fn WidePrints.find_in_tile<colors>(
+  self,
+  first: u32,
+  lookups: [Lookup],
+  ends: [Size; colors],
+  print: u16,
+) -> [u32; max_tile_size] {
+  prints = @tile_prints<max_tile_size, colors>(first, lookups, ends)
+  var found = [u32(0); max_tile_size]
+  for at in 0..max_tile_size {
+    found[at] = lanes_with(prints[at], print) & lanes_with(@unused[first + at], 0)
+  }
+
+  found
 }
 
 // Lists a lookup for each chunk that isn't empty, and returns where each color's lookups end.
