@@ -2,10 +2,14 @@
 
 import graph { UnionFind }
 
+import ./allowed { Renaming, are_joined, is_allowed, reverses_no_one_way_link }
 import ./board { Board, Link, Problem, Special, is_valid, validate }
+import ./permutations { is_one_to_one }
 
 // Says where each cell goes, and what each color becomes.
 pub data Symmetry { cells: List<Size>, colors: List<Size> }
+
+pub spec fn Symmetry.renaming(self) -> Renaming { Renaming { cells: @cells, colors: @colors } }
 
 // A valid board, with its links and special squares in a form that's quick to look up.
 pub type Rules {
@@ -16,6 +20,7 @@ pub type Rules {
   specials: Set<Special>,
 }
   claim is_valid(@board, @teams.size)
+  claim are_teams(@teams, @board.interchangeable)
   claim every link: Link { @links.has(link) == @board.links.has(link) }
   claim every special: Special { @specials.has(special) == @board.specials.has(special) }
 
@@ -24,17 +29,66 @@ pub fn Rules.new(board: Board, color_count: Size) -> Rules fails Problem {
   claim if succeeds { result.board == board and result.teams.size == color_count }
 
   validate(board, color_count)
-  var teams = UnionFind.new()
-  for colors in board.interchangeable {
-    for color in colors { _ = teams.union(colors[0], color) }
-  }
-
   Rules {
     board,
-    teams: List.filled_by(color_count, color => teams.find(color)),
+    teams: teams_of(board.interchangeable, color_count),
     links: Set.of(board.links),
     specials: Set.of(board.specials),
   }
+}
+
+spec fn are_teams(teams: [Int], lists: [List<Int>]) -> Bool {
+  every a in 0..teams.size {
+    every b in 0..teams.size { (teams[a] == teams[b]) == are_joined(lists, a, b) }
+  }
+}
+
+fn teams_of(lists: [List<Int>], color_count: Size) -> List<Size> {
+  claim result.size == color_count and are_teams(result, lists)
+
+  var teams = UnionFind.new()
+  for done, colors in lists {
+    invariant every a: Int {
+      every b: Int {
+        (teams.smallest_in_set(a) == teams.smallest_in_set(b)) == are_joined(lists[..done], a, b)
+      }
+    }
+
+    join(edit teams, colors)
+    prove lists[..done + 1][..done] == lists[..done]
+  }
+
+  spec joined = teams
+  List.filled_by(color_count, color => {
+    invariant teams.has_same_roots(joined)
+
+    teams.find(color)
+  })
+}
+
+// Merges the teams of all of these colors.
+fn join(edit teams: UnionFind, colors: [Int]) {
+  claim has_merged(old teams, teams, colors)
+
+  for done, color in colors {
+    invariant has_merged(old teams, teams, colors[..done])
+
+    _ = teams.union(colors[0], color)
+  }
+}
+
+spec fn has_merged(before: UnionFind, after: UnionFind, colors: [Int]) -> Bool {
+  every a: Int {
+    every b: Int {
+      (after.smallest_in_set(a) == after.smallest_in_set(b))
+        == (before.smallest_in_set(a) == before.smallest_in_set(b)
+          or meets(before, a, colors) and meets(before, b, colors))
+    }
+  }
+}
+
+spec fn meets(teams: UnionFind, color: Int, others: [Int]) -> Bool {
+  any other in others { teams.smallest_in_set(other) == teams.smallest_in_set(color) }
 }
 
 // Twins are colors that may trade places while every cell stays where it is: they're
@@ -56,8 +110,8 @@ pub fn Rules.previous_twins(self) -> List<Size?> {
 }
 
 pub fn Rules.allows(self, symmetry: Symmetry) -> Bool {
-  claim result == is_allowed(@board, @teams, symmetry)
-  claim if result { reverses_no_one_way_link(@board, symmetry) }
+  claim result == is_allowed(@board, @teams.size, symmetry.renaming())
+  claim if result { reverses_no_one_way_link(@board, symmetry.cells) }
 
   is_shuffle(symmetry.cells, @board.cell_count)
     and is_shuffle(symmetry.colors, @teams.size)
@@ -90,53 +144,4 @@ fn is_shuffle(images: [Size], count: Size) -> Bool {
   }
 
   true
-}
-
-// The definitions below are only for the claims. They share no code with the check above.
-
-pub spec fn is_allowed(board: Board, teams: [Size], symmetry: Symmetry) -> Bool {
-  is_one_to_one(symmetry.cells, board.cell_count)
-    and is_one_to_one(symmetry.colors, teams.size)
-    and (every color, team in teams { teams[symmetry.colors[color]] == team })
-    and (every link in board.links {
-      any image in board.links {
-        image.kind == link.kind
-          and symmetry.cells.get(link.from) == image.from
-          and symmetry.cells.get(link.to) == image.to
-      }
-    })
-    and every special in board.specials {
-      any image in board.specials {
-        image.kind == special.kind
-          and symmetry.cells.get(special.cell) == image.cell
-          and if special.owner is some(color) {
-            image.owner is some(owner) and symmetry.colors.get(color) == owner
-          } else {
-            image.owner is none
-          }
-      }
-    }
-}
-
-// No link is ever laid backward along a one-way link, whether that's itself or another.
-pub spec fn reverses_no_one_way_link(board: Board, symmetry: Symmetry) -> Bool {
-  every link in board.links {
-    every street in board.links {
-      if street.kind == link.kind and is_one_way(board, street) {
-        symmetry.cells.get(link.from) != street.to or symmetry.cells.get(link.to) != street.from
-      }
-    }
-  }
-}
-
-spec fn is_one_way(board: Board, link: Link) -> Bool {
-  every other in board.links {
-    other.kind != link.kind or other.from != link.to or other.to != link.from
-  }
-}
-
-spec fn is_one_to_one(images: [Size], count: Int) -> Bool {
-  images.size == count and every i in 0..images.size {
-    images[i] < count and every j in 0..i { images[i] != images[j] }
-  }
 }

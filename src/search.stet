@@ -7,8 +7,9 @@
 
 import splitmix
 
+import ./allowed { is_allowed, reverses_no_one_way_link }
 import ./partition { Edge, Graph, Partition }
-import ./rules { Rules, Symmetry, is_allowed, reverses_no_one_way_link }
+import ./rules { Rules, Symmetry }
 
 // Says where each vertex goes. The cells come first, and the colors after them.
 type Mapping = List<u32>
@@ -56,8 +57,8 @@ pub fn find_symmetries(rules: Rules, limit: Size) -> Group? {
 
 // Returns one of the symmetries, once it has passed the check.
 pub fn Group.symmetry(self, number: Size) -> Symmetry {
-  claim is_allowed(@rules.board, @rules.teams, result)
-  claim reverses_no_one_way_link(@rules.board, result)
+  claim is_allowed(@rules.board, @rules.teams.size, result.renaming())
+  claim reverses_no_one_way_link(@rules.board, result.cells)
 
   vertex_count = @rules.board.cell_count + @rules.teams.size
   symmetry = symmetry_of(@rules, List.filled_by(vertex_count, vertex => @image(number, vertex)))

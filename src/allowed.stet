@@ -1,0 +1,78 @@
+// Says what the claims mean by an allowed symmetry. It shares no code with what it judges.
+
+import ./board { Board, Link }
+import ./permutations { is_one_to_one, sent }
+
+// Says where each cell goes, and what each color becomes.
+pub spec data Renaming { cells: List<Int>, colors: List<Int> }
+
+pub spec fn is_allowed(board: Board, color_count: Int, renaming: Renaming) -> Bool {
+  is_one_to_one(renaming.cells, board.cell_count)
+    and is_one_to_one(renaming.colors, color_count)
+    and keeps_teams(board, renaming.colors)
+    and keeps_links(board, renaming.cells)
+    and keeps_specials(board, renaming)
+}
+
+spec fn keeps_teams(board: Board, colors: [Int]) -> Bool {
+  every color in 0..colors.size {
+    are_joined(board.interchangeable, color, sent(colors, color))
+  }
+}
+
+spec fn keeps_links(board: Board, cells: [Int]) -> Bool {
+  opaque
+
+  every link in board.links {
+    any image in board.links {
+      image.kind == link.kind
+        and image.from == sent(cells, link.from)
+        and image.to == sent(cells, link.to)
+    }
+  }
+}
+
+spec fn keeps_specials(board: Board, renaming: Renaming) -> Bool {
+  opaque
+
+  every special in board.specials {
+    any image in board.specials {
+      image.kind == special.kind
+        and image.cell == sent(renaming.cells, special.cell)
+        and image.owner == sent_if_any(renaming.colors, special.owner)
+    }
+  }
+}
+
+pub spec fn sent_if_any(images: [Int], number: Int?) -> Int? {
+  if number is some(n) { sent(images, n) } else { none }
+}
+
+// Whether a chain of these lists leads from one color to the other, each sharing a color with the
+// next. The shortest chain either leaves out the last list, or goes through it once.
+pub spec fn are_joined(lists: [List<Int>], a: Int, b: Int) -> Bool {
+  decreases lists.size
+
+  last = lists.last() else return a == b
+  earlier = lists[..lists.size - 1]
+  are_joined(earlier, a, b)
+    or (any color in last { are_joined(earlier, a, color) })
+      and any color in last { are_joined(earlier, b, color) }
+}
+
+// No link is ever laid backward along a one-way link, whether that's itself or another.
+pub spec fn reverses_no_one_way_link(board: Board, cells: [Int]) -> Bool {
+  every link in board.links {
+    every street in board.links {
+      if street.kind == link.kind and is_one_way(board, street) {
+        sent(cells, link.from) != street.to or sent(cells, link.to) != street.from
+      }
+    }
+  }
+}
+
+pub spec fn is_one_way(board: Board, link: Link) -> Bool {
+  every other in board.links {
+    other.kind != link.kind or other.from != link.to or other.to != link.from
+  }
+}
