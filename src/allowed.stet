@@ -1,10 +1,22 @@
 // Says what the claims mean by an allowed symmetry. It shares no code with what it judges.
 
+part proofs/allowed
+
 import ./board { Board, Link }
-import ./permutations { is_one_to_one, sent }
+import ./permutations {
+  composed, inverse_of, inverse_undoes, is_one_to_one, reaches_every_item, sent, undoes, unmoved,
+}
 
 // Says where each cell goes, and what each color becomes.
 pub spec data Renaming { cells: List<Int>, colors: List<Int> }
+
+pub spec fn Renaming.followed_by(self, second: Renaming) -> Renaming {
+  Renaming { cells: composed(@cells, second.cells), colors: composed(@colors, second.colors) }
+}
+
+pub spec fn Renaming.inverse(self) -> Renaming {
+  Renaming { cells: inverse_of(@cells), colors: inverse_of(@colors) }
+}
 
 pub spec fn is_allowed(board: Board, color_count: Int, renaming: Renaming) -> Bool {
   is_one_to_one(renaming.cells, board.cell_count)

@@ -1,0 +1,82 @@
+// The allowed symmetries form a group, and none of them reverses a one-way link.
+
+part of allowed
+
+pub proof fn doing_nothing_is_allowed(board: Board, color_count: Size) {
+  claim is_allowed(board, color_count, Renaming {
+    cells: unmoved(board.cell_count),
+    colors: unmoved(color_count),
+  })
+
+  prove every color in 0..color_count { are_joined(board.interchangeable, color, color) } by {
+    joining_is_an_equivalence(board.interchangeable)
+  }
+}
+
+pub proof fn product_is_allowed(
+  board: Board,
+  color_count: Size,
+  first: Renaming,
+  second: Renaming,
+) {
+  require is_allowed(board, color_count, first), is_allowed(board, color_count, second)
+  claim is_allowed(board, color_count, first.followed_by(second))
+
+  joining_is_an_equivalence(board.interchangeable)
+}
+
+pub proof fn inverse_is_allowed(board: Board, color_count: Size, renaming: Renaming) {
+  require is_allowed(board, color_count, renaming)
+  claim is_allowed(board, color_count, renaming.inverse())
+
+  inverse_undoes(renaming.cells)
+  inverse_undoes(renaming.colors)
+  joining_is_an_equivalence(board.interchangeable)
+  inverse_keeps_links(board, renaming.cells, inverse_of(renaming.cells))
+  inverse_keeps_specials(board, renaming, renaming.inverse())
+}
+
+proof fn inverse_keeps_links(board: Board, forward: [Int], backward: [Int]) {
+  require keeps_links(board, forward), undoes(backward, forward)
+  claim keeps_links(board, backward)
+
+  reaches_every_item(
+    board.links,
+    link => (link.kind, link.from, link.to),
+    link => (link.kind, sent(forward, link.from), sent(forward, link.to)),
+  )
+}
+
+proof fn inverse_keeps_specials(board: Board, forward: Renaming, backward: Renaming) {
+  require keeps_specials(board, forward)
+  require undoes(backward.cells, forward.cells), undoes(backward.colors, forward.colors)
+  claim keeps_specials(board, backward)
+
+  reaches_every_item(
+    board.specials,
+    it => (it.kind, it.cell, it.owner),
+    it => (it.kind, sent(forward.cells, it.cell), sent_if_any(forward.colors, it.owner)),
+  )
+}
+
+pub proof fn allowed_keeps_directions(board: Board, color_count: Size, renaming: Renaming) {
+  require is_allowed(board, color_count, renaming)
+  claim reverses_no_one_way_link(board, renaming.cells)
+}
+
+proof fn joining_is_an_equivalence(lists: [List<Int>]) {
+  claim every a: Int { are_joined(lists, a, a) }
+  claim every a: Int {
+    every b: Int { are_joined(lists, a, b) == are_joined(lists, b, a) }
+  }
+
+  claim every a: Int {
+    every b: Int {
+      every c: Int {
+        if are_joined(lists, a, b) and are_joined(lists, b, c) { are_joined(lists, a, c) }
+      }
+    }
+  }
+
+  if lists.size > 0 { joining_is_an_equivalence(lists[..lists.size - 1]) }
+}
