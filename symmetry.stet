@@ -12,7 +12,7 @@ import ./src/factors { Factored }
 import ./src/fingerprints { Fingerprints, bytes_per_shuffle, is_useful_stride }
 import ./src/position as positions
 import ./src/rules { Rules }
-import ./src/search { Group, find_symmetries }
+import ./src/search { find_symmetries }
 import ./src/shuffles { Shuffles }
 
 pub type Board = boards.Board
@@ -65,8 +65,9 @@ pub fn Symmetries.new(
   // This is about the most that a shuffle may need, apart from the tables that apply it. It isn't
   // known yet how much the shuffles will share.
   bytes_each = bytes_per_shuffle(cell_count) + 24 * (cell_count + colors) + 128
-  (factored, transforms) =
-    find_shuffles<colors>(rules, max_bytes / bytes_each) else fail :tables_too_large(max_bytes)
+  factored = find_shuffles(rules, max_bytes / bytes_each) else fail :tables_too_large(max_bytes)
+  transforms =
+    List.filled_by(factored.factors.size, shuffle => Transform<colors>.new(factored, u32(shuffle)))
 
   room = max_bytes - transforms.size * bytes_each
   shuffles = Shuffles<words>.new(factored, room) else fail :tables_too_large(max_bytes)
@@ -87,13 +88,9 @@ pub fn Symmetries.new(
 }
 
 // Returns none if there are more than `limit`. The search's memory is free again afterward.
-fn find_shuffles<colors>(rules: Rules, limit: Size) -> (Factored, List<Transform<colors>>)? {
+fn find_shuffles(rules: Rules, limit: Size) -> Factored? {
   group = try find_symmetries(rules, limit)
-  cell_count = rules.board.cell_count
-  (
-    Factored.new(rules, group, stride => is_useful_stride(stride, cell_count, group.size)),
-    List.filled_by(group.size, shuffle => Transform<colors>.new(group, cell_count, shuffle)),
-  )
+  Factored.new(group, stride => is_useful_stride(stride, rules.board.cell_count, group.size))
 }
 
 // Returns the one position that stands for this one and all that are symmetric to it, and the
@@ -198,13 +195,10 @@ pub fn Symmetries.inverse(self, transform: Transform<colors>) -> Transform<color
   inverse
 }
 
-fn Transform.new(group: Group, cell_count: Size, shuffle: Size) -> Transform<colors> {
-  var transform = Transform<colors> { shuffle: u32(shuffle), origins: [0; colors] }
-  for origin in 0..colors {
-    transform.origins[Int(group.image(shuffle, cell_count + origin)) - cell_count] = u32(origin)
-  }
-
-  transform
+fn Transform.new(factored: Factored, shuffle: u32) -> Transform<colors> {
+  var origins = [u32(0); colors]
+  for origin, color in factored.colors(shuffle) { origins[color] = u32(origin) }
+  Transform { shuffle, origins }
 }
 
 inline fn Transform.recolor<colors, words>(

@@ -5,6 +5,11 @@
 // start. On a 19 by 19 torus that slides the rows down, and 152 bases then stand for all 2,888
 // shuffles. Most boards can't be turned, and there each shuffle is its own base.
 
+part proofs/factors
+
+import ./allowed { Renaming, doing_nothing_is_allowed, is_allowed, product_is_allowed }
+import ./board { Board }
+import ./permutations { adding_a_row, composed, rotation, row, undoes, unmoved }
 import ./rules { Rules, Symmetry }
 import ./search { Group }
 
@@ -13,18 +18,70 @@ pub data Factors { base: u32, turn: u32 }
 
 pub data Factored {
   cell_count: Size,
+  color_count: Size,
   // Every turn is a multiple of this. It's cell_count if the board isn't turned.
   stride: Size,
   base_count: Size,
   // Base b sends cell n to base_images[b * cell_count + n].
   base_images: List<u32>,
+  // It turns color c into base_colors[b * color_count + c]. A turn changes no color.
+  base_colors: List<u32>,
   // These have an item for each shuffle.
   factors: List<Factors>,
   inverses: List<u32>,
 }
 
+// Says what a shuffle does to the cells and the colors.
+pub spec fn Factored.renaming(self, shuffle: Int) -> Renaming {
+  factors = @factors.get(shuffle) else Factors { base: 0, turn: 0 }
+  base = @base(factors.base)
+  Renaming { cells: composed(rotation(@cell_count, factors.turn), base.cells), colors: base.colors }
+}
+
+pub spec fn Factored.base(self, base: Int) -> Renaming {
+  Renaming {
+    cells: row(@base_images, base, @cell_count),
+    colors: row(@base_colors, base, @color_count),
+  }
+}
+
+pub spec fn Factored.is_allowed_on(self, board: Board) -> Bool {
+  @has_allowed_bases(board) and every shuffle, factors in @factors {
+    factors.base < @base_count
+      and factors.turn < max(@cell_count, 1)
+      and is_allowed(board, @color_count, @renaming(shuffle))
+  }
+}
+
+spec fn Factored.has_allowed_bases(self, board: Board) -> Bool {
+  @base_images.size == @base_count * @cell_count
+    and @base_colors.size == @base_count * @color_count
+    and every base in 0..@base_count { is_allowed(board, @color_count, @base(base)) }
+}
+
+// Shuffle 0 changes nothing, and each has its inverse. If the board isn't turned, each shuffle has
+// its base's number.
+pub spec fn Factored.is_well_numbered(self) -> Bool {
+  @factors.size > 0
+    and @inverses.size == @factors.size
+    and @renaming(0) == Renaming { cells: unmoved(@cell_count), colors: unmoved(@color_count) }
+    and (every shuffle, inverse in @inverses {
+      inverse < @factors.size and undoes(@renaming(inverse).cells, @renaming(shuffle).cells)
+    })
+    and every shuffle, factors in @factors {
+      @stride != @cell_count or factors.base == shuffle and factors.turn == 0
+    }
+}
+
 // Turns the board by the shortest stride that its rules allow and the caller finds useful.
-pub fn Factored.new(rules: Rules, group: Group, is_useful: fn(Size) -> Bool) -> Factored {
+pub fn Factored.new(group: Group, is_useful: fn(Size) -> Bool) -> Factored {
+  claim result.cell_count == group.rules.board.cell_count
+    and result.color_count == group.rules.teams.size
+  claim result.factors.size == group.size
+  claim result.is_allowed_on(group.rules.board)
+  claim result.is_well_numbered()
+
+  rules = group.rules
   cell_count = rules.board.cell_count
   stride = shortest_stride(rules, is_useful)
   turn_count = if stride == cell_count { 1 } else { cell_count / stride }
@@ -38,9 +95,11 @@ pub fn Factored.new(rules: Rules, group: Group, is_useful: fn(Size) -> Bool) -> 
 
   var factored = Factored {
     cell_count,
+    color_count: rules.teams.size,
     stride,
     base_count: 0,
     base_images: [],
+    base_colors: [],
     factors: List.filled(group.size, Factors { base: 0, turn: 0 }),
     inverses: List.filled(group.size, 0),
   }
@@ -48,27 +107,94 @@ pub fn Factored.new(rules: Rules, group: Group, is_useful: fn(Size) -> Bool) -> 
   factored.base_images.reserve_exact(group.size / turn_count * cell_count)
   var is_done = List.filled(group.size, false)
   for first in 0..group.size {
+    invariant factored.has_allowed_bases(rules.board)
+    invariant factored.has_allowed_turns(rules.board)
+    invariant factored.base_count > 0 or first == 0 and not is_done.has(true)
+
     if is_done[first] { continue }
-    images = group.symmetry(first).cells
+    symmetry = group.symmetry(first)
+    base = u32(factored.base_count)
+    factored.add_base(symmetry)
+    images = symmetry.cells
     origins = inverted(images)
     for turns in 0..turn_count {
+      invariant factored.has_allowed_turns(rules.board)
+
       turn = turns * stride
+      proof turns_are_allowed(rules.board, rules.teams.size, stride, turns)
       forward = landmarks.map(cell => u32(images[(cell + turn) % cell_count]))
       backward = landmarks.map(cell => u32((origins[cell] + cell_count - turn) % cell_count))
       shuffle = numbers.get(forward) else panic("a product of symmetries is a symmetry")
       factored.inverses[shuffle] = numbers.get(backward) else panic("so is a symmetry's inverse")
-      factored.factors[shuffle] = Factors { base: u32(factored.base_count), turn: u32(turn) }
+      factored.factors[shuffle] = Factors { base, turn: u32(turn) }
       is_done[shuffle] = true
     }
+  }
 
-    for image in images { factored.base_images.push(u32(image)) }
-    factored.base_count += 1
+  // The search and the landmarks aren't proved, so the numbers that they led to are checked.
+  if not factored.check_numbers() { panic("the shuffles are well numbered") }
+  prove every shuffle in 0..factored.factors.size {
+    is_allowed(rules.board, factored.color_count, factored.renaming(shuffle))
+  } by {
+    shuffle_is_allowed(factored, rules.board, shuffle)
   }
 
   factored
 }
 
+fn Factored.add_base(edit self, symmetry: Symmetry) {
+  proved require symmetry.cells.size == @cell_count and symmetry.colors.size == @color_count
+  proved require @base_images.size == @base_count * @cell_count
+  proved require @base_colors.size == @base_count * @color_count
+  claim @base_count == old @base_count + 1 and @base(old @base_count) == symmetry.renaming()
+  claim @base_images.size == @base_count * @cell_count
+  claim @base_colors.size == @base_count * @color_count
+  claim every base in 0..old @base_count { @base(base) == (old self).base(base) }
+
+  for image in symmetry.cells { @base_images.push(u32(image)) }
+  for image in symmetry.colors { @base_colors.push(u32(image)) }
+  proof adding_a_row(old @base_images, @base_images, @base_count, symmetry.cells)
+  proof adding_a_row(old @base_colors, @base_colors, @base_count, symmetry.colors)
+  @base_count += 1
+}
+
+fn Factored.check_numbers(self) -> Bool {
+  proved require every factors in @factors { factors.turn < max(@cell_count, 1) }
+  claim if result { @is_well_numbered() }
+
+  @inverses.size == @factors.size
+    and @changes_nothing(0)
+    and (every shuffle, inverse in @inverses { @is_inverse(inverse, u32(shuffle)) })
+    and every shuffle, factors in @factors {
+      @stride != @cell_count or factors.base == shuffle and factors.turn == 0
+    }
+}
+
+fn Factored.changes_nothing(self, shuffle: u32) -> Bool {
+  proved require every factors in @factors { factors.turn < max(@cell_count, 1) }
+  claim shuffle < @factors.size
+  claim if result {
+    @renaming(shuffle) == Renaming { cells: unmoved(@cell_count), colors: unmoved(@color_count) }
+  }
+
+  (every color, image in @colors(shuffle) { image == color })
+    and every cell in 0..@cell_count { @image(shuffle, cell) == cell }
+}
+
+fn Factored.is_inverse(self, inverse: u32, shuffle: u32) -> Bool {
+  proved require every factors in @factors { factors.turn < max(@cell_count, 1) }
+  claim if result {
+    inverse < @factors.size and undoes(@renaming(inverse).cells, @renaming(shuffle).cells)
+  }
+
+  inverse < @factors.size
+    and every cell in 0..@cell_count { @image(inverse, @image(shuffle, cell)) == cell }
+}
+
 fn shortest_stride(rules: Rules, is_useful: fn(Size) -> Bool) -> Size {
+  claim result == rules.board.cell_count or 0 < result < rules.board.cell_count
+  claim result == rules.board.cell_count or can_turn(rules.board, rules.teams.size, result)
+
   cell_count = rules.board.cell_count
   for stride in 1..cell_count {
     if cell_count % stride != 0 or not is_useful(stride) { continue }
@@ -77,6 +203,8 @@ fn shortest_stride(rules: Rules, is_useful: fn(Size) -> Bool) -> Size {
       colors: List.filled_by(rules.teams.size, color => color),
     }
 
+    prove turn.renaming().cells == rotation(cell_count, stride)
+    prove turn.renaming().colors == unmoved(rules.teams.size)
     if rules.allows(turn) { return stride }
   }
 
@@ -104,9 +232,18 @@ fn inverted(images: [Size]) -> List<Size> {
 // Returns where a shuffle sends a cell.
 pub inline fn Factored.image(self, shuffle: u32, cell: Int) -> Size {
   require 0 <= cell < @cell_count
+  claim if @factors[shuffle].turn < @cell_count { result == @renaming(shuffle).cells[cell] }
 
   factors = @factors[shuffle]
   ahead = cell + factors.turn
   turned = if ahead < @cell_count { ahead } else { ahead - @cell_count }
   @base_images[Int(factors.base) * @cell_count + turned]
+}
+
+// Returns what a shuffle turns each color into.
+pub fn Factored.colors(self, shuffle: u32) -> [u32] {
+  claim result.size == @color_count and shuffle < @factors.size
+  claim every color, image in result { image == @renaming(shuffle).colors[color] }
+
+  @base_colors.chunk(@factors[shuffle].base, @color_count)
 }

@@ -34,7 +34,7 @@ type Search { rules: read Rules, graph: Graph, path: List<Partition> }
 // Has one symmetry for each way that the cells can be rearranged, and each keeps twin colors in
 // their order. They're numbered from 0, which is the one that changes nothing.
 pub type Group {
-  rules: read Rules,
+  pub readonly rules: read Rules,
   pub readonly size: Size,
   // A symmetry applies one mapping from each of these in turn, and its number has a digit for each.
   levels: List<Mappings>,

@@ -130,9 +130,11 @@ pub fn random_move(edit rng: Rng, cell_count: Size, color_count: Size) -> Move {
 pub fn as_bases(orders: [List<Size>]) -> Factored {
   Factored {
     cell_count: orders[0].size,
+    color_count: 0,
     stride: orders[0].size,
     base_count: orders.size,
     base_images: orders.flat_map(cells => cells.map(cell => u32(cell))),
+    base_colors: [],
     factors: List.filled_by(orders.size, base => Factors { base: u32(base), turn: 0 }),
     inverses: [],
   }
