@@ -1,5 +1,9 @@
 // Treats a bitboard as one long number.
 
+pub spec fn has_cell(bitboard: [u64], cell: Int) -> Bool {
+  0 <= cell < 64 * bitboard.size and has_bit(bitboard[cell / 64], cell % 64)
+}
+
 // Returns the 64 bits from `start` on. Any that are before the first word or past the last are 0.
 pub inline fn window<words>(bitboard: [u64; words], start: Int) -> u64 {
   (word, shift) = (start >> 6, start & 63)

@@ -12,7 +12,7 @@ import ./shared_tables { SharedTables }
 // This is about half of a core's second-level cache.
 const max_own_bytes = 1 << 20
 
-type Tables<words> = own(OwnTables) | shared(SharedTables<words>)
+type Tables<words> = own(OwnTables<words>) | shared(SharedTables<words>)
 
 pub type Shuffles<words> { tables: Tables<words>, spare_bits: [u64; words] }
 
@@ -23,7 +23,8 @@ pub fn Shuffles.new(factored: Factored, max_bytes: Int) -> Shuffles<words>? {
   (cell_count, images) = (factored.cell_count, factored.base_images[..])
   var spare_bits = [u64.max_value(); words]
   for cell in 0..cell_count { spare_bits[cell / 64] ^= u64(1) << (cell % 64) }
-  if OwnTables.new(words, cell_count, images, min(max_bytes, max_own_bytes)) is some(own) {
+  if OwnTables<words>.new(factored.base_count, cell_count, images, min(max_bytes, max_own_bytes))
+      is some(own) {
     return Shuffles { tables: :own(own), spare_bits }
   }
 

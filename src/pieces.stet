@@ -1,0 +1,93 @@
+// Says what one lookup adds to a shuffled bitboard, for the proofs of both kinds of table.
+//
+// An order says where each cell goes. A lookup reads the byte that starts at some cell, and finds a
+// piece of one word of the result.
+
+import ./bits { has_cell }
+import ./permutations { source }
+
+// Each bit has come from the cell that's sent there. The spare bits are 0.
+pub spec fn is_moved(moved: [u64], bitboard: [u64], order: [Int]) -> Bool {
+  every word, built in moved { is_built(built, bitboard, order, word, order.size) }
+}
+
+// This word of the result has the cells before `done`, and no others.
+pub spec fn is_built(built: u64, bitboard: [u64], order: [Int], word: Int, done: Int) -> Bool {
+  opaque
+
+  every bit in 0..64 {
+    cell = source(order, 64 * word + bit)
+    has_bit(built, bit) == (cell < done and has_cell(bitboard, cell))
+  }
+}
+
+pub spec fn is_piece(piece: u64, order: [Int], word: Int, start: Int, value: u8) -> Bool {
+  opaque
+
+  every bit in 0..64 {
+    cell = source(order, 64 * word + bit)
+    has_bit(piece, bit) == (cell < byte_end(start) and has_bit(value, cell - start))
+  }
+}
+
+// A byte stops at the end of its word.
+pub spec fn byte_end(start: Int) -> Int { min(start + 8, 64 * (start / 64 + 1)) }
+
+pub spec fn byte_at(bitboard: [u64], start: Int) -> u8 {
+  require 0 <= start < 64 * bitboard.size
+
+  u8.wrap(bitboard[start / 64] >> (start % 64))
+}
+
+pub proof fn nothing_is_built_yet(bitboard: [u64], order: [Int], word: Int) {
+  about is_built(0, bitboard, order, word, 0)
+  claim is_built(0, bitboard, order, word, 0)
+}
+
+pub proof fn adding_a_piece(
+  built: u64,
+  piece: u64,
+  bitboard: [u64],
+  order: [Int],
+  word: Int,
+  start: Int,
+) {
+  require 0 <= start < 64 * bitboard.size, is_built(built, bitboard, order, word, start)
+  require is_piece(piece, order, word, start, byte_at(bitboard, start))
+  claim is_built(built | piece, bitboard, order, word, byte_end(start))
+
+  prove every cell in start..byte_end(start) {
+    has_bit(byte_at(bitboard, start), cell - start) == has_cell(bitboard, cell)
+  } by {
+    bits_of_byte(bitboard[start / 64], start % 64, cell - start)
+  }
+
+  bits_of_either(built, piece)
+}
+
+// Cells that go to other words, or aren't on the board, can be passed over.
+pub proof fn passing_over(
+  built: u64,
+  bitboard: [u64],
+  order: [Int],
+  word: Int,
+  done: Int,
+  next: Int,
+) {
+  require is_built(built, bitboard, order, word, done), done >= 0, next >= 0
+  require every cell in min(done, next)..min(max(done, next), order.size) {
+    order[cell] / 64 != word
+  }
+
+  require word >= 0
+  claim is_built(built, bitboard, order, word, next)
+}
+
+proof fn bits_of_byte(bits: u64, start: Int, bit: Int) {
+  require 0 <= start, 0 <= bit < 8, start + bit < 64
+  claim has_bit(u8.wrap(bits >> start), bit) == has_bit(bits, start + bit)
+}
+
+pub proof fn bits_of_either(a: u64, b: u64) {
+  claim every bit in 0..64 { has_bit(a | b, bit) == (has_bit(a, bit) or has_bit(b, bit)) }
+}
