@@ -27,3 +27,11 @@ pub inline fn turned<words>(bitboard: [u64; words], size: Size, turn: Size) -> [
 
   result
 }
+
+// A rotation takes one instruction fewer than a shift, which would need a copy.
+pub inline fn byte_of(bits: u64, byte: Size) -> u8 {
+  require byte < 8
+  claim result == u8.wrap(bits >> (8 * byte))
+
+  u8.wrap(bits.rotate_right(8 * byte))
+}

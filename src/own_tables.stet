@@ -5,6 +5,7 @@
 
 part proofs/own_tables
 
+import ./bits { byte_of }
 import ./byte_table { ByteTable, bits_of_union, bytes_per_table, is_table_of, table_of, union_of }
 import ./permutations { is_one_to_one, rows, source }
 import ./pieces {
@@ -240,12 +241,4 @@ inline fn apply_in_lanes<lanes, colors, words>(
   }
 
   moved
-}
-
-// A rotation takes one instruction fewer than a shift, which would need a copy.
-inline fn byte_of(bits: u64, byte: Size) -> u8 {
-  require byte < 8
-  claim result == u8.wrap(bits >> (8 * byte))
-
-  u8.wrap(bits.rotate_right(8 * byte))
 }
