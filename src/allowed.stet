@@ -21,9 +21,8 @@ pub spec fn Renaming.inverse(self) -> Renaming {
 pub spec fn is_allowed(board: Board, color_count: Int, renaming: Renaming) -> Bool {
   opaque
 
-  claim if result {
-    renaming.cells.size == board.cell_count and renaming.colors.size == color_count
-  }
+  claim if result { is_one_to_one(renaming.cells, board.cell_count) }
+  claim if result { is_one_to_one(renaming.colors, color_count) }
 
   is_one_to_one(renaming.cells, board.cell_count)
     and is_one_to_one(renaming.colors, color_count)

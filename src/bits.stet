@@ -6,8 +6,20 @@ pub spec fn has_cell(bitboard: [u64], cell: Int) -> Bool {
 
 // Returns the 64 bits from `start` on. Any that are before the first word or past the last are 0.
 pub inline fn window<words>(bitboard: [u64; words], start: Int) -> u64 {
+  claim every bit in 0..64 { has_bit(result, bit) == has_cell(bitboard, start + bit) }
+
   (word, shift) = (start >> 6, start & 63)
   (low, high) = (bitboard.get(word) else 0, bitboard.get(word + 1) else 0)
+  prove start == 64 * word + shift
+  straddling(low, high, shift)
+}
+
+inline fn straddling(low: u64, high: u64, shift: Size) -> u64 {
+  require shift < 64
+  claim every bit in 0..64 {
+    has_bit(result, bit) == (has_bit(low, shift + bit) or has_bit(high, shift + bit - 64))
+  }
+
   (low >> shift) | ((high <<% 1) <<% (63 - shift))
 }
 
@@ -15,17 +27,72 @@ pub inline fn window<words>(bitboard: [u64; words], start: Int) -> u64 {
 // start. The other bits have to be 0, and may be anything afterward.
 pub inline fn turned<words>(bitboard: [u64; words], size: Size, turn: Size) -> [u64; words] {
   require turn < size <= 64 * words
-
-  var result = bitboard
-  for word in 0..words {
-    result[word] = if words == 1 {
-      (bitboard[word] <<% turn) | ((bitboard[word] >> 1) >> (size - turn - 1))
-    } else {
-      window(bitboard, 64 * word - turn) | window(bitboard, 64 * word + size - turn)
-    }
+  claim every cell in 0..size {
+    has_cell(result, cell) == is_turned_onto(bitboard, size, turn, cell)
   }
 
-  result
+  var moved = bitboard
+  for word in 0..words {
+    invariant every cell in 0..64 * word {
+      has_cell(moved, cell) == is_turned_onto(bitboard, size, turn, cell)
+    }
+
+    moved[word] = turned_word(bitboard, size, turn, word)
+  }
+
+  moved
+}
+
+inline fn turned_word<words>(bitboard: [u64; words], size: Size, turn: Size, word: Size) -> u64 {
+  require turn < size <= 64 * words, word < words
+  claim every bit in 0..64 {
+    has_bit(result, bit) == is_turned_onto(bitboard, size, turn, 64 * word + bit)
+  }
+
+  (ahead, wrapped) = if words == 1 {
+    (bitboard[word] <<% turn, (bitboard[word] >> 1) >> (size - turn - 1))
+  } else {
+    (window(bitboard, 64 * word - turn), window(bitboard, 64 * word + size - turn))
+  }
+
+  proof if words == 1 { bits_of_shifts(bitboard[word], turn, size - turn - 1) }
+  proof bits_of_either(ahead, wrapped)
+  ahead | wrapped
+}
+
+pub spec fn is_turned_onto(bitboard: [u64], size: Int, turn: Int, cell: Int) -> Bool {
+  has_cell(bitboard, cell - turn) or has_cell(bitboard, cell + size - turn)
+}
+
+pub inline fn without<words>(bitboard: [u64; words], mask: [u64; words]) -> [u64; words] {
+  claim every cell in 0..64 * words {
+    has_cell(result, cell) == (has_cell(bitboard, cell) and not has_cell(mask, cell))
+  } by {
+    bits_of_masked(bitboard[cell / 64], mask[cell / 64])
+  }
+
+  var kept = bitboard
+  for word in 0..words { kept[word] &= ~mask[word] }
+  kept
+}
+
+// Adds the bits of `other` that are in the mask.
+pub inline fn with_masked<words>(
+  bitboard: [u64; words],
+  other: [u64; words],
+  mask: [u64; words],
+) -> [u64; words] {
+  claim every cell in 0..64 * words {
+    has_cell(result, cell)
+      == (has_cell(bitboard, cell) or has_cell(other, cell) and has_cell(mask, cell))
+  } by {
+    bits_of_masked(other[cell / 64], mask[cell / 64])
+    bits_of_either(bitboard[cell / 64], other[cell / 64] & mask[cell / 64])
+  }
+
+  var union = bitboard
+  for word in 0..words { union[word] |= other[word] & mask[word] }
+  union
 }
 
 // A rotation takes one instruction fewer than a shift, which would need a copy.
@@ -34,4 +101,26 @@ pub inline fn byte_of(bits: u64, byte: Size) -> u8 {
   claim result == u8.wrap(bits >> (8 * byte))
 
   u8.wrap(bits.rotate_right(8 * byte))
+}
+
+pub proof fn bits_of_either(a: u64, b: u64) {
+  claim every bit in 0..64 { has_bit(a | b, bit) == (has_bit(a, bit) or has_bit(b, bit)) }
+}
+
+proof fn bits_of_shifts(bits: u64, up: Int, down: Int) {
+  require 0 <= up < 64, 0 <= down < 64
+  claim every bit in 0..64 { has_bit(bits <<% up, bit) == has_bit(bits, bit - up) }
+  claim every bit in 0..64 {
+    has_bit((bits >> 1) >> down, bit) == has_bit(bits, bit + down + 1)
+  }
+}
+
+proof fn bits_of_masked(bits: u64, mask: u64) {
+  claim every bit in 0..64 {
+    has_bit(bits & mask, bit) == (has_bit(bits, bit) and has_bit(mask, bit))
+  }
+
+  claim every bit in 0..64 {
+    has_bit(bits & ~mask, bit) == (has_bit(bits, bit) and not has_bit(mask, bit))
+  }
 }

@@ -9,7 +9,7 @@ part proofs/factors
 
 import ./allowed { Renaming, doing_nothing_is_allowed, is_allowed, product_is_allowed }
 import ./board { Board }
-import ./permutations { adding_a_row, composed, rotation, row, undoes, unmoved }
+import ./permutations { adding_a_row, composed, is_one_to_one, rotation, row, undoes, unmoved }
 import ./rules { Rules, Symmetry }
 import ./search { Group }
 
@@ -46,17 +46,15 @@ pub spec fn Factored.base(self, base: Int) -> Renaming {
 }
 
 pub spec fn Factored.is_allowed_on(self, board: Board) -> Bool {
-  @has_allowed_bases(board) and every shuffle, factors in @factors {
-    factors.base < @base_count
-      and factors.turn < max(@cell_count, 1)
-      and is_allowed(board, @color_count, @renaming(shuffle))
-  }
+  every shuffle in 0..@factors.size { is_allowed(board, @color_count, @renaming(shuffle)) }
 }
 
-spec fn Factored.has_allowed_bases(self, board: Board) -> Bool {
+pub spec fn Factored.is_one_to_one(self) -> Bool {
   @base_images.size == @base_count * @cell_count
-    and @base_colors.size == @base_count * @color_count
-    and every base in 0..@base_count { is_allowed(board, @color_count, @base(base)) }
+    and (every base in 0..@base_count { is_one_to_one(@base(base).cells, @cell_count) })
+    and every factors in @factors {
+      factors.base < @base_count and factors.turn < max(@cell_count, 1)
+    }
 }
 
 // Shuffle 0 changes nothing, and each has its inverse. If the board isn't turned, each shuffle has
@@ -79,7 +77,7 @@ pub fn Factored.new(group: Group, is_useful: fn(Size) -> Bool) -> Factored {
     and result.color_count == group.rules.teams.size
   claim result.factors.size == group.size
   claim result.is_allowed_on(group.rules.board)
-  claim result.is_well_numbered()
+  claim result.is_one_to_one() and result.is_well_numbered()
 
   rules = group.rules
   cell_count = rules.board.cell_count

@@ -3,7 +3,7 @@
 // An order says where each cell goes. A lookup reads the byte that starts at some cell, and finds a
 // piece of one word of the result.
 
-import ./bits { has_cell }
+import ./bits { bits_of_either, has_cell }
 import ./permutations { source }
 
 // Each bit has come from the cell that's sent there. The spare bits are 0.
@@ -86,8 +86,4 @@ pub proof fn passing_over(
 proof fn bits_of_byte(bits: u64, start: Int, bit: Int) {
   require 0 <= start, 0 <= bit < 8, start + bit < 64
   claim has_bit(u8.wrap(bits >> start), bit) == has_bit(bits, start + bit)
-}
-
-pub proof fn bits_of_either(a: u64, b: u64) {
-  claim every bit in 0..64 { has_bit(a | b, bit) == (has_bit(a, bit) or has_bit(b, bit)) }
 }

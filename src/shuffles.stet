@@ -3,9 +3,13 @@
 // A table turns one byte of a bitboard into the bits that it sets in the result. A few shuffles get
 // tables of their own, which is fastest. Many have to share them, to stay in the cache.
 
-import ./bits { turned }
+part proofs/shuffles
+
+import ./bits { has_cell, turned, with_masked, without }
 import ./factors { Factored }
 import ./own_tables { OwnTables }
+import ./permutations { composed, is_one_to_one, rotation, rows, sent, source }
+import ./pieces { is_moved }
 import ./position { Position }
 import ./shared_tables { SharedTables }
 
@@ -16,13 +20,44 @@ type Tables<words> = own(OwnTables<words>) | shared(SharedTables<words>)
 
 pub type Shuffles<words> { tables: Tables<words>, spare_bits: [u64; words] }
 
+pub spec fn Shuffles.is_for(self, factored: Factored) -> Bool {
+  opaque
+
+  factored.is_one_to_one()
+    and factored.is_well_numbered()
+    and factored.cell_count <= 64 * words
+    and @orders() == rows(factored.base_images, factored.base_count, factored.cell_count)
+    and are_spare(@spare_bits, factored.cell_count)
+}
+
+spec fn Shuffles.orders(self) -> [List<Int>] {
+  match @tables {
+    :own(tables) => tables.orders
+    :shared(tables) => tables.orders
+  }
+}
+
+spec fn are_spare(spare_bits: [u64], cell_count: Int) -> Bool {
+  every cell in 0..64 * spare_bits.size { has_cell(spare_bits, cell) == (cell >= cell_count) }
+}
+
+// Each bit has gone where the order sends it, and the spare bits have stayed.
+pub spec fn is_shuffled(moved: [u64], bitboard: [u64], order: [Int]) -> Bool {
+  opaque
+
+  every cell in 0..64 * bitboard.size {
+    has_cell(moved, sent(order, cell)) == has_cell(bitboard, cell)
+  }
+}
+
 // Builds tables for the bases. Returns none if they'd take more than max_bytes.
 pub fn Shuffles.new(factored: Factored, max_bytes: Int) -> Shuffles<words>? {
   require factored.cell_count <= 64 * words
+  proved require factored.is_one_to_one()
+  claim if result is some(shuffles) and factored.is_well_numbered() { shuffles.is_for(factored) }
 
   (cell_count, images) = (factored.cell_count, factored.base_images[..])
-  var spare_bits = [u64.max_value(); words]
-  for cell in 0..cell_count { spare_bits[cell / 64] ^= u64(1) << (cell % 64) }
+  spare_bits = spare_bits_past<words>(cell_count)
   if OwnTables<words>.new(factored.base_count, cell_count, images, min(max_bytes, max_own_bytes))
       is some(own) {
     return Shuffles { tables: :own(own), spare_bits }
@@ -32,6 +67,22 @@ pub fn Shuffles.new(factored: Factored, max_bytes: Int) -> Shuffles<words>? {
   Shuffles { tables: :shared(tables), spare_bits }
 }
 
+fn spare_bits_past<words>(cell_count: Size) -> [u64; words] {
+  claim are_spare(result, cell_count)
+
+  var spare_bits = [u64(0); words]
+  for cell in 0..64 * words {
+    invariant every other in 0..64 * words {
+      has_cell(spare_bits, other) == (cell_count <= other < cell)
+    }
+
+    proof set_bit_if(spare_bits[cell / 64], cell % 64, true)
+    if cell >= cell_count { spare_bits[cell / 64] |= u64(1) << (cell % 64) }
+  }
+
+  spare_bits
+}
+
 // Moves the cells of every color by one of the shuffles. A spare bit stays where it is.
 pub inline fn Shuffles.apply<words, colors>(
   self,
@@ -39,17 +90,46 @@ pub inline fn Shuffles.apply<words, colors>(
   shuffle: u32,
   position: Position<colors, words>,
 ) -> Position<colors, words> {
+  spec order = factored.renaming(shuffle).cells
+
+  proved require @is_for(factored), shuffle < factored.factors.size
+  claim every color in 0..colors { is_shuffled(result.bits[color], position.bits[color], order) }
+
+  spec (number, turn) = (factored.factors[shuffle].base, factored.factors[shuffle].turn)
+  spec base = factored.base(number).cells
+  proof factors_are_sound(self, factored, shuffle)
+  spec var slid = position
   var moved = if factored.stride == factored.cell_count {
     @apply_base(shuffle, position)
   } else {
     factors = factored.factors[shuffle]
-    @apply_base(factors.base, @turn(position, factored.cell_count, factors.turn))
+    after_turn = @turn(position, factored.cell_count, factors.turn)
+    spec slid = after_turn
+    @apply_base(factors.base, after_turn)
   }
 
+  spec bare = moved
+  prove every color in 0..colors {
+    is_turned(slid.bits[color], position.bits[color], base.size, turn)
+  }
+
+  prove every color in 0..colors { is_moved(bare.bits[color], slid.bits[color], base) }
   for color in 0..colors {
-    for word in 0..words {
-      moved.bits[color][word] |= position.bits[color][word] & @spare_bits[word]
+    invariant every other in 0..color {
+      is_shuffled(moved.bits[other], position.bits[other], order)
     }
+
+    invariant every other in color..colors { moved.bits[other] == bare.bits[other] }
+
+    moved.bits[color] = with_masked(moved.bits[color], position.bits[color], @spare_bits)
+    proof turn_and_base_shuffle(
+      position.bits[color],
+      slid.bits[color],
+      bare.bits[color],
+      moved.bits[color],
+      turn,
+      base,
+    )
   }
 
   moved
@@ -61,10 +141,19 @@ inline fn Shuffles.turn<words, colors>(
   cell_count: Size,
   turn: Size,
 ) -> Position<colors, words> {
+  proved require are_spare(@spare_bits, cell_count)
+  claim every color in 0..colors {
+    is_turned(result.bits[color], position.bits[color], cell_count, turn)
+  }
+
   var moved = position
   for color in 0..colors {
-    for word in 0..words { moved.bits[color][word] &= ~@spare_bits[word] }
-    moved.bits[color] = turned(moved.bits[color], cell_count, turn)
+    invariant every other in 0..color {
+      is_turned(moved.bits[other], position.bits[other], cell_count, turn)
+    }
+
+    moved.bits[color] = turned(without(position.bits[color], @spare_bits), cell_count, turn)
+    prove is_turned(moved.bits[color], position.bits[color], cell_count, turn)
   }
 
   moved
@@ -75,6 +164,11 @@ inline fn Shuffles.apply_base<words, colors>(
   base: u32,
   position: Position<colors, words>,
 ) -> Position<colors, words> {
+  proved require base < @orders().size
+  claim every color in 0..colors {
+    is_moved(result.bits[color], position.bits[color], @orders()[base])
+  }
+
   match @tables {
     :own(tables) => tables.apply(base, position)
     :shared(tables) => tables.apply(base, position)

@@ -10,6 +10,12 @@ spec fn turning(board: Board, color_count: Size, turn: Int) -> Renaming {
   Renaming { cells: rotation(board.cell_count, turn), colors: unmoved(color_count) }
 }
 
+spec fn Factored.has_allowed_bases(self, board: Board) -> Bool {
+  @base_images.size == @base_count * @cell_count
+    and @base_colors.size == @base_count * @color_count
+    and every base in 0..@base_count { is_allowed(board, @color_count, @base(base)) }
+}
+
 // A shuffle that hasn't been reached yet has base 0.
 spec fn Factored.has_allowed_turns(self, board: Board) -> Bool {
   every factors in @factors {

@@ -1,0 +1,54 @@
+// Why a turn, a base and putting back the spare bits together make a shuffle.
+
+part of shuffles
+
+// This says nothing of the spare bits.
+spec fn is_turned(slid: [u64], bitboard: [u64], size: Int, turn: Int) -> Bool {
+  opaque
+
+  every cell in 0..size {
+    has_cell(slid, rotation(size, turn)[cell]) == has_cell(bitboard, cell)
+  }
+}
+
+proof fn turn_and_base_shuffle(
+  bitboard: [u64],
+  slid: [u64],
+  bare: [u64],
+  moved: [u64],
+  turn: Int,
+  base: [Int],
+) {
+  spec order = composed(rotation(base.size, turn), base)
+
+  require is_one_to_one(base, base.size), 0 <= turn <= base.size <= 64 * bitboard.size
+  require is_turned(slid, bitboard, base.size, turn),
+    is_moved(bare, slid, base),
+    bare.size == bitboard.size
+  require every cell in 0..64 * bitboard.size {
+    has_cell(moved, cell)
+      == (has_cell(bare, cell) or has_cell(bitboard, cell) and cell >= base.size)
+  }
+
+  claim is_shuffled(moved, bitboard, order)
+
+  prove every cell in 0..64 * bare.size {
+    has_cell(bare, cell) == has_cell(slid, source(base, cell))
+  }
+
+  prove every cell in 0..base.size { source(base, order[cell]) == rotation(base.size, turn)[cell] }
+  prove every cell in 0..base.size { has_cell(moved, order[cell]) == has_cell(bitboard, cell) }
+  prove every cell in base.size..64 * bare.size { not has_cell(bare, cell) }
+}
+
+proof fn factors_are_sound<words>(shuffles: Shuffles<words>, factored: Factored, shuffle: u32) {
+  spec (factors, size) = (factored.factors[shuffle], factored.cell_count)
+  spec base = factored.base(factors.base).cells
+
+  require shuffles.is_for(factored), shuffle < factored.factors.size
+
+  claim factors.base < shuffles.orders().size and shuffles.orders()[factors.base] == base
+  claim is_one_to_one(base, size) and factors.turn < max(size, 1)
+  claim size <= 64 * words and are_spare(shuffles.spare_bits, size)
+  claim factored.stride != size or factors.base == shuffle and factors.turn == 0
+}
