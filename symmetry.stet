@@ -5,21 +5,26 @@
 
 pub module
 
-part moves
+part moves, proofs/symmetry
 
+import ./src/allowed { are_twins, inverse_is_allowed, is_allowed, twins_may_be_swapped }
 import ./src/board as boards
 import ./src/factors { Factored }
 import ./src/fingerprints { Fingerprints, bytes_per_shuffle, is_useful_stride }
+import ./src/permutations {
+  inverse_is_unique, inverse_of, inverse_undoes, is_one_to_one, sent, undoes, unmoved,
+}
 import ./src/position as positions
-import ./src/rules { Rules }
+import ./src/rules { Rules, are_previous_twins }
 import ./src/search { find_symmetries }
-import ./src/shuffles { Shuffles }
+import ./src/shuffles { Shuffles, is_shuffled }
 
 pub type Board = boards.Board
 pub type Link = boards.Link
 pub type Special = boards.Special
 pub type Problem = boards.Problem
 pub type Position<colors, words> = positions.Position<colors, words>
+pub type Renaming = allowed.Renaming
 
 pub const default_max_bytes = 1 << 30
 
@@ -51,6 +56,38 @@ pub type Symmetries<colors, words> {
   previous_twins: [Size?; colors],
   // Is false if every symmetry leaves the colors as they are.
   swaps_colors: Bool,
+  pub readonly board: ProofOnly<Board>,
+}
+  where cell_count == factored.cell_count
+    and cell_count <= 64 * words
+    and 0 < transforms.size <= 1 << 32
+    and transforms.size == factored.factors.size
+    and transforms.size == factored.inverses.size
+    and every color, twin in previous_twins { (twin else -1) < color }
+  claim @shuffles.is_for(@factored) and @factored.is_one_to_one() and @factored.is_well_numbered()
+  claim are_transforms_of(@transforms, @factored, @board)
+  claim are_previous_twins(@board, @previous_twins)
+  claim @swaps_colors
+    or every transform in @transforms { transform.origins == @transforms[0].origins }
+
+// Says where a transform sends each cell, and what it turns each color into.
+pub spec fn Symmetries.renaming(self, transform: Transform<colors>) -> Renaming {
+  transform.renaming(@factored)
+}
+
+// Whether a transform is one of the board's allowed symmetries, as all that come from here are.
+pub spec fn Symmetries.allows(self, transform: Transform<colors>) -> Bool {
+  transform.is_allowed(@factored, @board)
+}
+
+spec fn Transform.renaming(self, factored: Factored) -> Renaming {
+  Renaming { cells: factored.renaming(@shuffle).cells, colors: inverse_of(@origins) }
+}
+
+spec fn Transform.is_allowed(self, factored: Factored, board: Board) -> Bool {
+  @shuffle < factored.factors.size
+    and is_one_to_one(@origins, colors)
+    and is_allowed(board, colors, @renaming(factored))
 }
 
 // Finds the board's symmetries and builds their tables, which may take about max_bytes of memory.
@@ -58,6 +95,14 @@ pub fn Symmetries.new(
   board: Board,
   max_bytes: Size = default_max_bytes,
 ) -> Symmetries<colors, words> fails Problem {
+  claim if succeeds {
+    result.board == board and result.cell_count == board.cell_count
+  }
+
+  claim if succeeds {
+    boards.is_valid(board, colors) and board.cell_count <= 64 * words
+  }
+
   cell_count = board.cell_count
   if cell_count > 64 * words { fail :too_few_words(cell_count.ceil_div(64)) }
   rules = Rules.new(board, colors)
@@ -66,9 +111,7 @@ pub fn Symmetries.new(
   // known yet how much the shuffles will share.
   bytes_each = bytes_per_shuffle(cell_count) + 24 * (cell_count + colors) + 128
   factored = find_shuffles(rules, max_bytes / bytes_each) else fail :tables_too_large(max_bytes)
-  transforms =
-    List.filled_by(factored.factors.size, shuffle => Transform<colors>.new(factored, u32(shuffle)))
-
+  transforms = transforms_of<colors>(factored, proof_only(board))
   room = max_bytes - transforms.size * bytes_each
   shuffles = Shuffles<words>.new(factored, room) else fail :tables_too_large(max_bytes)
   var previous_twins: [Size?; colors] = [none; colors]
@@ -84,11 +127,20 @@ pub fn Symmetries.new(
     shuffles,
     previous_twins,
     swaps_colors,
+    board: proof_only(board),
   }
 }
 
 // Returns none if there are more than `limit`. The search's memory is free again afterward.
 fn find_shuffles(rules: Rules, limit: Size) -> Factored? {
+  claim if result is some(factored) {
+    factored.cell_count == rules.board.cell_count
+      and factored.color_count == rules.teams.size
+      and factored.is_allowed_on(rules.board)
+      and factored.is_one_to_one()
+      and factored.is_well_numbered()
+  }
+
   group = try find_symmetries(rules, limit)
   Factored.new(group, stride => is_useful_stride(stride, rules.board.cell_count, group.size))
 }
@@ -97,6 +149,7 @@ fn find_shuffles(rules: Rules, limit: Size) -> Factored? {
 // transform that leads there. For a representative, that transform changes nothing.
 pub simd fn Symmetries.reduce(self, position: Position<colors, words>) -> Reduced<colors, words> {
   claim never allocates
+  claim @leads_to(position, result)
 
   // Long rows take too much work to go through them again if there's a tie.
   if @fingerprints is :wide(_) { return @best_finalist(position) }
@@ -104,16 +157,31 @@ pub simd fn Symmetries.reduce(self, position: Position<colors, words>) -> Reduce
   @candidate(shuffle, position)
 }
 
+// The transform is allowed, and turns the position into the representative.
+pub spec fn Symmetries.leads_to(
+  self,
+  position: Position<colors, words>,
+  reduced: Reduced<colors, words>,
+) -> Bool {
+  @allows(reduced.transform)
+    and @renaming(reduced.transform).turns(position, reduced.representative)
+}
+
 // The representative is the greatest of the images that have the least fingerprint.
 simd fn Symmetries.best_finalist(
   self,
   position: Position<colors, words>,
 ) -> Reduced<colors, words> {
+  claim @leads_to(position, result)
+
+  proof first_transform_changes_nothing(self, position)
   var best = Reduced { representative: position, transform: @transforms[0] }, is_first = true
 
   // Every game starts from the empty board, where all of the shuffles would tie.
   if position == Position {} { return best }
   @fingerprints.each_finalist(position, shuffle => {
+    invariant @leads_to(position, best)
+
     other = @candidate(shuffle, position)
     if is_first or other.beats(best) { best = other }
     is_first = false
@@ -144,25 +212,47 @@ inline fn Symmetries.candidate(
   shuffle: Size,
   position: Position<colors, words>,
 ) -> Reduced<colors, words> {
+  claim @leads_to(position, result)
+
   var transform = @transforms[shuffle]
   moved = @shuffles.apply(@factored, u32(shuffle), position)
-  if not @swaps_colors { return Reduced { representative: moved, transform } }
+  if not @swaps_colors {
+    proof shuffled_colors_are_turned(self, transform, position, moved)
+    return Reduced { representative: moved, transform }
+  }
+
   var image = transform.recolor(moved)
   for color in 1..colors {
+    invariant @allows(transform)
+      and transform.shuffle == shuffle
+      and transform.recolors(moved, image)
+
     var at = color
     while @previous_twins[at] is some(twin) and image.bits[at] > image.bits[twin] {
+      invariant @allows(transform)
+        and transform.shuffle == shuffle
+        and transform.recolors(moved, image)
+      decreases at
+
+      spec before = transform
       image.bits.swap(at, twin)
       transform.origins.swap(at, twin)
+      proof swapping_twins(@factored, @board, before, transform, at, twin)
       at = twin
     }
   }
 
+  proof shuffled_colors_are_turned(self, transform, position, image)
   Reduced { representative: image, transform }
 }
 
 // Returns a transform for each way that the cells can be rearranged, starting with the one that
 // changes nothing. Swaps of colors that need no cell to move aren't listed, but they are used.
-pub fn Symmetries.transforms(self) -> [Transform<colors>] { @transforms }
+pub fn Symmetries.transforms(self) -> [Transform<colors>] {
+  claim result.size > 0 and every transform in result { @allows(transform) }
+
+  @transforms
+}
 
 // Returns what a transform turns a position into.
 pub simd fn Symmetries.apply(
@@ -170,7 +260,12 @@ pub simd fn Symmetries.apply(
   transform: Transform<colors>,
   position: Position<colors, words>,
 ) -> Position<colors, words> {
-  @shuffles.apply(@factored, transform.shuffle, transform.recolor(position))
+  claim never allocates
+  claim if @allows(transform) { @renaming(transform).turns(position, result) } by {
+    shuffled_colors_are_turned(self, transform, position, result)
+  }
+
+  @shuffles.apply(@factored, @shuffle_of(transform), transform.recolor(position))
 }
 
 // Returns the position that a transform turns into this one.
@@ -180,31 +275,69 @@ pub fn Symmetries.restore(
   position: Position<colors, words>,
 ) -> Position<colors, words> {
   claim never allocates
+  claim if @allows(transform) { @renaming(transform).inverse().turns(position, result) }
 
   @apply(@inverse(transform), position)
 }
 
 // Returns the transform that undoes this one.
 pub fn Symmetries.inverse(self, transform: Transform<colors>) -> Transform<colors> {
-  var inverse = Transform<colors> {
-    shuffle: @factored.inverses[transform.shuffle],
-    origins: [0; colors],
+  claim if @allows(transform) {
+    @allows(result) and @renaming(result) == @renaming(transform).inverse()
+  } by {
+    inverse_transform_is_allowed(@factored, @board, transform, result)
   }
 
-  for color, origin in transform.origins { inverse.origins[origin] = u32(color) }
-  inverse
+  Transform {
+    shuffle: @factored.inverses[@shuffle_of(transform)],
+    origins: origins_of<colors>(transform.origins),
+  }
 }
 
-fn Transform.new(factored: Factored, shuffle: u32) -> Transform<colors> {
+inline fn Symmetries.shuffle_of(self, transform: Transform<colors>) -> u32 {
+  if transform.shuffle >= @transforms.size { panic("this transform is for another board") }
+  transform.shuffle
+}
+
+fn transforms_of<colors>(factored: Factored, board: ProofOnly<Board>) -> List<Transform<colors>> {
+  proved require factored.color_count == colors,
+    factored.is_allowed_on(board),
+    factored.is_well_numbered()
+  claim result.size == factored.factors.size
+  claim are_transforms_of(result, factored, board)
+
+  var transforms = List<Transform<colors>>()
+  transforms.reserve_exact(factored.factors.size)
+  for shuffle in 0..factored.factors.size {
+    invariant transforms.size == shuffle
+    invariant are_transforms_of(transforms, factored, board)
+
+    images = factored.colors(u32(shuffle))
+    origins = origins_of<colors>(images)
+    prove images == factored.renaming(shuffle).colors
+    proof inverse_is_unique(origins, images)
+    transforms.push(Transform { shuffle: u32(shuffle), origins })
+  }
+
+  transforms
+}
+
+// Takes what each color becomes, and returns what each used to be.
+inline fn origins_of<colors>(images: [u32]) -> [u32; colors] {
+  require images.size == colors
+  claim if is_one_to_one(images, colors) { undoes(result, images) }
+
   var origins = [u32(0); colors]
-  for origin, color in factored.colors(shuffle) { origins[color] = u32(origin) }
-  Transform { shuffle, origins }
+  for origin, color in images { origins[color] = u32(origin) }
+  origins
 }
 
 inline fn Transform.recolor<colors, words>(
   self,
   position: Position<colors, words>,
 ) -> Position<colors, words> {
+  claim @recolors(position, result)
+
   var recolored = position
   for color in 0..colors { recolored.bits[color] = position.bits[@origins[color]] }
   recolored

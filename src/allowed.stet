@@ -2,10 +2,11 @@
 
 part proofs/allowed
 
-import ./board { Board, Link }
+import ./board { Board, Link, Special }
 import ./permutations {
   composed, inverse_of, inverse_undoes, is_one_to_one, reaches_every_item, sent, undoes, unmoved,
 }
+import ./position { Position, same_cells_are_equal }
 
 // Says where each cell goes, and what each color becomes.
 pub spec data Renaming { cells: List<Int>, colors: List<Int> }
@@ -16,6 +17,22 @@ pub spec fn Renaming.followed_by(self, second: Renaming) -> Renaming {
 
 pub spec fn Renaming.inverse(self) -> Renaming {
   Renaming { cells: inverse_of(@cells), colors: inverse_of(@colors) }
+}
+
+// Whether it turns the position into the image. A spare bit stays where it is, and goes with its
+// color.
+pub spec fn Renaming.turns<colors, words>(
+  self,
+  position: Position<colors, words>,
+  image: Position<colors, words>,
+) -> Bool {
+  opaque
+
+  every color in 0..colors {
+    every cell in 0..64 * words {
+      image.holds(sent(@colors, color), sent(@cells, cell)) == position.holds(color, cell)
+    }
+  }
 }
 
 pub spec fn is_allowed(board: Board, color_count: Int, renaming: Renaming) -> Bool {
@@ -75,6 +92,27 @@ pub spec fn are_joined(lists: [List<Int>], a: Int, b: Int) -> Bool {
   are_joined(earlier, a, b)
     or (any color in last { are_joined(earlier, a, color) })
       and any color in last { are_joined(earlier, b, color) }
+}
+
+// Twins may trade places while every cell stays where it is.
+pub spec fn are_twins(board: Board, a: Int, b: Int) -> Bool {
+  opaque
+
+  are_joined(board.interchangeable, a, b)
+    and owns_squares_of(board, a, b)
+    and owns_squares_of(board, b, a)
+}
+
+pub spec fn owns_squares_of(board: Board, color: Int, other: Int) -> Bool {
+  every special in board.specials {
+    special.owner != other or owns_square(board.specials, color, special.cell, special.kind)
+  }
+}
+
+pub spec fn owns_square(specials: [Special], color: Int, cell: Int, kind: Int) -> Bool {
+  any special in specials {
+    special.owner == color and special.cell == cell and special.kind == kind
+  }
 }
 
 // No link is ever laid backward along a one-way link, whether that's itself or another.

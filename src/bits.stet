@@ -115,7 +115,7 @@ proof fn bits_of_shifts(bits: u64, up: Int, down: Int) {
   }
 }
 
-proof fn bits_of_masked(bits: u64, mask: u64) {
+pub proof fn bits_of_masked(bits: u64, mask: u64) {
   claim every bit in 0..64 {
     has_bit(bits & mask, bit) == (has_bit(bits, bit) and has_bit(mask, bit))
   }
@@ -123,4 +123,21 @@ proof fn bits_of_masked(bits: u64, mask: u64) {
   claim every bit in 0..64 {
     has_bit(bits & ~mask, bit) == (has_bit(bits, bit) and not has_bit(mask, bit))
   }
+}
+
+pub proof fn same_bits_are_equal(a: [u64], b: [u64]) {
+  require a.size == b.size, every cell in 0..64 * a.size { has_cell(a, cell) == has_cell(b, cell) }
+  claim a == b
+
+  prove every word in 0..a.size { a[word] == b[word] } by {
+    prove every bit in 0..64 { has_bit(a[word], bit) == has_bit(b[word], bit) } by {
+      prove has_cell(a, 64 * word + bit) == has_cell(b, 64 * word + bit)
+    }
+
+    same_words_are_equal(a[word], b[word])
+  }
+}
+
+proof fn same_words_are_equal(a: u64, b: u64) {
+  claim if every bit in 0..64 { has_bit(a, bit) == has_bit(b, bit) } { a == b } by bits
 }

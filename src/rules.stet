@@ -2,7 +2,9 @@
 
 import graph { UnionFind }
 
-import ./allowed { Renaming, are_joined, is_allowed, reverses_no_one_way_link }
+import ./allowed {
+  Renaming, are_joined, are_twins, is_allowed, owns_square, reverses_no_one_way_link,
+}
 import ./board { Board, Link, Problem, Special, is_valid, validate }
 import ./permutations { is_one_to_one }
 
@@ -95,18 +97,75 @@ spec fn meets(teams: UnionFind, color: Int, others: [Int]) -> Bool {
 // interchangeable and own the same squares. Returns each color's nearest twin among the colors
 // before it.
 pub fn Rules.previous_twins(self) -> List<Size?> {
-  var owned = List.filled(@teams.size, Set<(Int, Int)>())
-  for special in @board.specials {
-    if special.owner is some(color) { owned[color].add((special.cell, special.kind)) }
-  }
+  claim result.size == @teams.size
+  claim every color, twin in result { (twin else -1) < color }
+  claim are_previous_twins(@board, result)
 
-  List.filled_by(@teams.size, color => {
+  owned = List.filled_by(@teams.size, color => squares_of(@board.specials, color))
+  var twins = List<Size?>()
+  for color in 0..@teams.size {
+    invariant twins.size == color and are_previous_twins(@board, twins)
+    invariant every other, twin in twins { (twin else -1) < other }
+
+    var twin: Size? = none
     for other in reverse 0..color {
-      if @teams[other] == @teams[color] and owned[other] == owned[color] { return other }
+      if @teams[other] == @teams[color] and owned[other] == owned[color] {
+        proof same_squares_make_twins(@board, color, other, owned[color], owned[other])
+        twin = other
+        break
+      }
     }
 
-    none
-  })
+    twins.push(twin)
+  }
+
+  twins
+}
+
+pub spec fn are_previous_twins(board: Board, twins: [Size?]) -> Bool {
+  every color, previous in twins {
+    if previous is some(twin) {
+      are_twins(board, color, twin) and are_twins(board, twin, color)
+    }
+  }
+}
+
+// Returns the cell and the kind of each special square that belongs to this color.
+fn squares_of(specials: [Special], color: Int) -> Set<(Int, Int)> {
+  claim are_squares_of(result, specials, color)
+
+  var squares = Set<(Int, Int)>()
+  for at, special in specials {
+    invariant are_squares_of(squares, specials[..at], color)
+
+    if special.owner == color { squares.add((special.cell, special.kind)) }
+  }
+
+  squares
+}
+
+spec fn are_squares_of(squares: Set<(Int, Int)>, specials: [Special], color: Int) -> Bool {
+  every cell: Int {
+    every kind: Int {
+      squares.has((cell, kind)) == owns_square(specials, color, cell, kind)
+    }
+  }
+}
+
+proof fn same_squares_make_twins(
+  board: Board,
+  a: Int,
+  b: Int,
+  of_a: Set<(Int, Int)>,
+  of_b: Set<(Int, Int)>,
+) {
+  require are_joined(board.interchangeable, a, b), are_joined(board.interchangeable, b, a)
+  require are_squares_of(of_a, board.specials, a),
+    are_squares_of(of_b, board.specials, b),
+    of_a == of_b
+  claim are_twins(board, a, b) and are_twins(board, b, a)
+
+  prove every it in board.specials { of_a.has((it.cell, it.kind)) == of_b.has((it.cell, it.kind)) }
 }
 
 pub fn Rules.allows(self, symmetry: Symmetry) -> Bool {

@@ -42,6 +42,8 @@ pub type Group {
 
 // Returns none if there are more than `limit`.
 pub fn find_symmetries(rules: Rules, limit: Size) -> Group? {
+  claim if result is some(group) { identical(group.rules, rules) }
+
   if limit == 0 { return none }
   search = Search.new(rules)
   var group = Group { rules, size: 1, levels: [] }, generators = List<Mapping>()

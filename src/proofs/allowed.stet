@@ -59,6 +59,39 @@ proof fn inverse_keeps_specials(board: Board, forward: Renaming, backward: Renam
   )
 }
 
+pub proof fn twins_may_be_swapped(
+  board: Board,
+  color_count: Size,
+  before: Renaming,
+  after: Renaming,
+) {
+  require is_allowed(board, color_count, before), after.cells == before.cells
+  require is_one_to_one(after.colors, color_count)
+  require every color, image in before.colors {
+    after.colors[color] == image or are_twins(board, image, after.colors[color])
+  }
+
+  claim is_allowed(board, color_count, after)
+
+  joining_is_an_equivalence(board.interchangeable)
+}
+
+// Two renamings that undo each other bring any position back.
+pub proof fn going_back<colors, words>(
+  forward: Renaming,
+  backward: Renaming,
+  position: Position<colors, words>,
+  image: Position<colors, words>,
+  restored: Position<colors, words>,
+) {
+  require undoes(backward.cells, forward.cells), forward.cells.size <= 64 * words
+  require undoes(backward.colors, forward.colors), forward.colors.size == colors
+  require forward.turns(position, image), backward.turns(image, restored)
+  claim restored == position
+
+  same_cells_are_equal(restored, position)
+}
+
 pub proof fn allowed_keeps_directions(board: Board, color_count: Size, renaming: Renaming) {
   require is_allowed(board, color_count, renaming)
   claim reverses_no_one_way_link(board, renaming.cells)
