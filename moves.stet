@@ -5,9 +5,17 @@ part of symmetry
 // A placement has only `to`, a removal has only `from`, and a pass has neither.
 pub data Move { color: Int, from: Int? = none, to: Int? = none }
 
+// Whether a renaming turns this move into the other.
+pub spec fn Move.becomes(self, renaming: Renaming, image: Move) -> Bool {
+  image.color == sent(renaming.colors, @color)
+    and image.from == sent_if_any(renaming.cells, @from)
+    and image.to == sent_if_any(renaming.cells, @to)
+}
+
 // Returns where a transform sends a cell, which has to be on the board.
 pub fn Symmetries.apply_to_cell(self, transform: Transform<colors>, cell: Int) -> Size {
   require 0 <= cell < @cell_count
+  claim result == sent(@renaming(transform).cells, cell)
 
   @factored.image(transform.shuffle, cell)
 }
@@ -15,6 +23,7 @@ pub fn Symmetries.apply_to_cell(self, transform: Transform<colors>, cell: Int) -
 // Returns what a transform turns a color into.
 pub fn Symmetries.apply_to_color(self, transform: Transform<colors>, color: Int) -> Size {
   require 0 <= color < colors
+  claim result == sent(@renaming(transform).colors, color)
 
   transform.origins.find(u32(color)) else panic("a transform loses no color")
 }
@@ -23,6 +32,7 @@ pub fn Symmetries.apply_to_color(self, transform: Transform<colors>, color: Int)
 pub fn Symmetries.apply_to_move(self, transform: Transform<colors>, move: Move) -> Move {
   require 0 <= move.color < colors
   claim never allocates
+  claim move.becomes(@renaming(transform), result)
 
   Move {
     color: @apply_to_color(transform, move.color),
@@ -35,8 +45,13 @@ pub fn Symmetries.apply_to_move(self, transform: Transform<colors>, move: Move) 
 pub fn Symmetries.restore_move(self, transform: Transform<colors>, move: Move) -> Move {
   require 0 <= move.color < colors
   claim never allocates
+  claim if @allows(transform) { move.becomes(@renaming(transform).inverse(), result) }
 
-  inverse = @factored.inverses[transform.shuffle]
+  inverse = @factored.inverses[@shuffle_of(transform)]
+  proof if @allows(transform) {
+    inverse_is_listed(@factored, transform.shuffle, transform.origins)
+  }
+
   Move {
     color: transform.origins[move.color],
     from: move.from.map(cell => @factored.image(inverse, cell)),

@@ -7,17 +7,20 @@ pub module
 
 part moves, proofs/symmetry
 
-import ./src/allowed { are_twins, inverse_is_allowed, is_allowed, twins_may_be_swapped }
+import ./src/allowed {
+  are_symmetric, are_twins, doing_nothing_keeps_a_position, inverse_is_allowed, is_allowed,
+  sent_if_any, twins_may_be_swapped,
+}
 import ./src/board as boards
 import ./src/factors { Factored }
 import ./src/fingerprints { Fingerprints, bytes_per_shuffle, is_useful_stride }
 import ./src/permutations {
-  inverse_is_unique, inverse_of, inverse_undoes, is_one_to_one, sent, undoes, unmoved,
+  inverse_is_unique, inverse_of, inverse_undoes, is_one_to_one, sent, undoes,
 }
 import ./src/position as positions
 import ./src/rules { Rules, are_previous_twins }
 import ./src/search { find_symmetries }
-import ./src/shuffles { Shuffles, is_shuffled }
+import ./src/shuffles { Shuffles, shuffled_colors_are_turned }
 
 pub type Board = boards.Board
 pub type Link = boards.Link
@@ -174,7 +177,7 @@ simd fn Symmetries.best_finalist(
 ) -> Reduced<colors, words> {
   claim @leads_to(position, result)
 
-  proof first_transform_changes_nothing(self, position)
+  proof doing_nothing_keeps_a_position(@cell_count, @transforms[0].origins, position)
   var best = Reduced { representative: position, transform: @transforms[0] }, is_first = true
 
   // Every game starts from the empty board, where all of the shuffles would tie.
@@ -202,6 +205,7 @@ pub fn Symmetries.representative(
   position: Position<colors, words>,
 ) -> Position<colors, words> {
   claim never allocates
+  claim are_symmetric(@board, position, result)
 
   @reduce(position).representative
 }
@@ -217,7 +221,7 @@ inline fn Symmetries.candidate(
   var transform = @transforms[shuffle]
   moved = @shuffles.apply(@factored, u32(shuffle), position)
   if not @swaps_colors {
-    proof shuffled_colors_are_turned(self, transform, position, moved)
+    proof shuffled_colors_are_turned(@renaming(transform).cells, transform.origins, position, moved)
     return Reduced { representative: moved, transform }
   }
 
@@ -237,12 +241,19 @@ inline fn Symmetries.candidate(
       spec before = transform
       image.bits.swap(at, twin)
       transform.origins.swap(at, twin)
-      proof swapping_twins(@factored, @board, before, transform, at, twin)
+      proof swapping_twins(
+        @board,
+        @renaming(before).cells,
+        before.origins,
+        transform.origins,
+        at,
+        twin,
+      )
       at = twin
     }
   }
 
-  proof shuffled_colors_are_turned(self, transform, position, image)
+  proof shuffled_colors_are_turned(@renaming(transform).cells, transform.origins, position, image)
   Reduced { representative: image, transform }
 }
 
@@ -262,7 +273,7 @@ pub simd fn Symmetries.apply(
 ) -> Position<colors, words> {
   claim never allocates
   claim if @allows(transform) { @renaming(transform).turns(position, result) } by {
-    shuffled_colors_are_turned(self, transform, position, result)
+    shuffled_colors_are_turned(@renaming(transform).cells, transform.origins, position, result)
   }
 
   @shuffles.apply(@factored, @shuffle_of(transform), transform.recolor(position))
@@ -285,7 +296,9 @@ pub fn Symmetries.inverse(self, transform: Transform<colors>) -> Transform<color
   claim if @allows(transform) {
     @allows(result) and @renaming(result) == @renaming(transform).inverse()
   } by {
-    inverse_transform_is_allowed(@factored, @board, transform, result)
+    inverse_is_listed(@factored, transform.shuffle, transform.origins)
+    inverse_is_unique(result.origins, transform.origins)
+    inverse_is_allowed(@board, colors, @renaming(transform))
   }
 
   Transform {

@@ -24,71 +24,18 @@ spec fn Transform.recolors<colors, words>(
   }
 }
 
-proof fn shuffled_colors_are_turned<colors, words>(
-  symmetries: Symmetries<colors, words>,
-  transform: Transform<colors>,
-  position: Position<colors, words>,
-  image: Position<colors, words>,
-) {
-  spec renaming = symmetries.renaming(transform)
+proof fn swapping_twins(board: Board, cells: [Int], before: [u32], after: [u32], a: Int, b: Int) {
+  spec earlier = Renaming { cells, colors: inverse_of(before) }
+  spec later = Renaming { cells, colors: inverse_of(after) }
 
-  require is_one_to_one(transform.origins, colors)
-  require every color, origin in transform.origins {
-    is_shuffled(image.bits[color], position.bits[origin], renaming.cells)
-  }
+  require is_one_to_one(before, after.size), is_allowed(board, after.size, earlier)
+  require 0 <= a < after.size, 0 <= b < after.size, are_twins(board, a, b), are_twins(board, b, a)
+  require every color, origin in after { origin == before[swapped(color, a, b)] }
 
-  claim renaming.turns(position, image)
+  claim is_one_to_one(after, after.size) and is_allowed(board, after.size, later)
 
-  inverse_undoes(transform.origins)
-  each_color_is_turned(renaming, transform.origins, position, image)
-}
-
-proof fn each_color_is_turned<colors, words>(
-  renaming: Renaming,
-  origins: [Int],
-  position: Position<colors, words>,
-  image: Position<colors, words>,
-) {
-  require undoes(origins, renaming.colors), is_one_to_one(origins, colors)
-  require every color, origin in origins {
-    is_shuffled(image.bits[color], position.bits[origin], renaming.cells)
-  }
-
-  claim renaming.turns(position, image)
-
-  prove every color in 0..colors {
-    is_shuffled(image.bits[renaming.colors[color]], position.bits[color], renaming.cells)
-  }
-}
-
-proof fn first_transform_changes_nothing<colors, words>(
-  symmetries: Symmetries<colors, words>,
-  position: Position<colors, words>,
-) {
-  spec renaming = symmetries.renaming(symmetries.transforms[0])
-
-  claim renaming.turns(position, position)
-
-  inverse_undoes(symmetries.transforms[0].origins)
-  prove every color in 0..colors { sent(renaming.colors, color) == color }
-  prove renaming.cells == unmoved(symmetries.cell_count)
-}
-
-proof fn swapping_twins<colors>(
-  factored: Factored,
-  board: Board,
-  before: Transform<colors>,
-  after: Transform<colors>,
-  a: Int,
-  b: Int,
-) {
-  require before.is_allowed(factored, board), after.shuffle == before.shuffle
-  require 0 <= a < colors, 0 <= b < colors, are_twins(board, a, b), are_twins(board, b, a)
-  require every color in 0..colors { after.origins[color] == before.origins[swapped(color, a, b)] }
-  claim after.is_allowed(factored, board)
-
-  swapping_origins(before.origins, after.origins, a, b)
-  twins_may_be_swapped(board, colors, before.renaming(factored), after.renaming(factored))
+  swapping_origins(before, after, a, b)
+  twins_may_be_swapped(board, after.size, earlier, later)
 }
 
 spec fn swapped(number: Int, a: Int, b: Int) -> Int {
@@ -108,19 +55,18 @@ proof fn swapping_origins(before: [Int], after: [Int], a: Int, b: Int) {
   prove every origin, color in inverse_of(before) { after[swapped(color, a, b)] == origin }
 }
 
-proof fn inverse_transform_is_allowed<colors>(
-  factored: Factored,
-  board: Board,
-  forward: Transform<colors>,
-  backward: Transform<colors>,
-) {
-  require factored.is_well_numbered(), forward.is_allowed(factored, board)
-  require backward.shuffle == factored.inverses[forward.shuffle],
-    undoes(backward.origins, forward.origins)
-  claim backward.renaming(factored) == forward.renaming(factored).inverse()
-  claim backward.is_allowed(factored, board)
+proof fn inverse_is_listed(factored: Factored, shuffle: u32, origins: [Int]) {
+  require factored.is_well_numbered(), shuffle < factored.factors.size
+  require is_one_to_one(origins, origins.size)
+  claim factored.inverses[shuffle] < factored.factors.size
+  claim inverse_of(factored.renaming(shuffle).cells)
+    == factored.renaming(factored.inverses[shuffle]).cells
+  claim inverse_of(inverse_of(origins)) == origins
 
-  inverse_is_unique(backward.origins, forward.origins)
-  inverse_is_unique(backward.renaming(factored).cells, forward.renaming(factored).cells)
-  inverse_is_allowed(board, colors, forward.renaming(factored))
+  inverse_undoes(origins)
+  inverse_is_unique(inverse_of(origins), origins)
+  inverse_is_unique(
+    factored.renaming(factored.inverses[shuffle]).cells,
+    factored.renaming(shuffle).cells,
+  )
 }

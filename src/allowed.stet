@@ -48,6 +48,14 @@ pub spec fn is_allowed(board: Board, color_count: Int, renaming: Renaming) -> Bo
     and keeps_specials(board, renaming)
 }
 
+pub spec fn are_symmetric<colors, words>(
+  board: Board,
+  a: Position<colors, words>,
+  b: Position<colors, words>,
+) -> Bool {
+  any renaming: Renaming { is_allowed(board, colors, renaming) and renaming.turns(a, b) }
+}
+
 spec fn keeps_teams(board: Board, colors: [Int]) -> Bool {
   every color in 0..colors.size {
     are_joined(board.interchangeable, color, sent(colors, color))

@@ -5,10 +5,13 @@
 
 part proofs/shuffles
 
+import ./allowed { Renaming }
 import ./bits { has_cell, turned, with_masked, without }
 import ./factors { Factored }
 import ./own_tables { OwnTables }
-import ./permutations { composed, is_one_to_one, rotation, rows, sent, source }
+import ./permutations {
+  composed, inverse_of, inverse_undoes, is_one_to_one, rotation, rows, sent, source,
+}
 import ./pieces { is_moved }
 import ./position { Position }
 import ./shared_tables { SharedTables }

@@ -61,7 +61,7 @@ proof fn inverse_keeps_specials(board: Board, forward: Renaming, backward: Renam
 
 pub proof fn twins_may_be_swapped(
   board: Board,
-  color_count: Size,
+  color_count: Int,
   before: Renaming,
   after: Renaming,
 ) {
@@ -76,20 +76,95 @@ pub proof fn twins_may_be_swapped(
   joining_is_an_equivalence(board.interchangeable)
 }
 
-// Two renamings that undo each other bring any position back.
-pub proof fn going_back<colors, words>(
-  forward: Renaming,
-  backward: Renaming,
+pub proof fn doing_nothing_keeps_a_position<colors, words>(
+  cell_count: Size,
+  origins: [Int],
+  position: Position<colors, words>,
+) {
+  require every color, origin in origins { origin == color }
+  claim Renaming { cells: unmoved(cell_count), colors: inverse_of(origins) }.turns(
+    position, position,
+  )
+
+  inverse_undoes(origins)
+  prove every color in 0..colors { sent(inverse_of(origins), color) == color }
+}
+
+pub proof fn inverse_turns_back<colors, words>(
+  board: Board,
+  renaming: Renaming,
   position: Position<colors, words>,
   image: Position<colors, words>,
-  restored: Position<colors, words>,
 ) {
-  require undoes(backward.cells, forward.cells), forward.cells.size <= 64 * words
-  require undoes(backward.colors, forward.colors), forward.colors.size == colors
-  require forward.turns(position, image), backward.turns(image, restored)
-  claim restored == position
+  require is_allowed(board, colors, renaming), board.cell_count <= 64 * words
+  require renaming.turns(position, image)
+  claim is_allowed(board, colors, renaming.inverse()) and renaming.inverse().turns(image, position)
 
-  same_cells_are_equal(restored, position)
+  inverse_is_allowed(board, colors, renaming)
+  inverse_undoes(renaming.cells)
+  inverse_undoes(renaming.colors)
+  back = renaming.inverse()
+  prove every color in 0..colors {
+    every cell in 0..64 * words {
+      position.holds(sent(back.colors, color), sent(back.cells, cell)) == image.holds(color, cell)
+    }
+  } by {
+    turning_one_cell(renaming, position, image, sent(back.colors, color), sent(back.cells, cell))
+  }
+}
+
+pub proof fn product_turns_twice<colors, words>(
+  board: Board,
+  first: Renaming,
+  second: Renaming,
+  position: Position<colors, words>,
+  middle: Position<colors, words>,
+  image: Position<colors, words>,
+) {
+  spec both = first.followed_by(second)
+
+  require is_allowed(board, colors, first), is_allowed(board, colors, second)
+  require first.turns(position, middle), second.turns(middle, image), board.cell_count <= 64 * words
+
+  claim is_allowed(board, colors, both) and both.turns(position, image)
+
+  product_is_allowed(board, colors, first, second)
+  prove every color in 0..colors {
+    every cell in 0..64 * words {
+      image.holds(sent(both.colors, color), sent(both.cells, cell)) == position.holds(color, cell)
+    }
+  } by {
+    turning_one_cell(first, position, middle, color, cell)
+    turning_one_cell(second, middle, image, sent(first.colors, color), sent(first.cells, cell))
+  }
+}
+
+pub proof fn image_is_unique<colors, words>(
+  board: Board,
+  renaming: Renaming,
+  position: Position<colors, words>,
+  a: Position<colors, words>,
+  b: Position<colors, words>,
+) {
+  require is_allowed(board, colors, renaming), board.cell_count <= 64 * words
+  require renaming.turns(position, a), renaming.turns(position, b)
+  claim a == b
+
+  inverse_turns_back(board, renaming, position, a)
+  inverse_turns_back(board, renaming, position, b)
+  same_cells_are_equal(a, b)
+}
+
+pub proof fn turning_one_cell<colors, words>(
+  renaming: Renaming,
+  position: Position<colors, words>,
+  image: Position<colors, words>,
+  color: Int,
+  cell: Int,
+) {
+  require renaming.turns(position, image), 0 <= color < colors, 0 <= cell < 64 * words
+  claim image.holds(sent(renaming.colors, color), sent(renaming.cells, cell))
+    == position.holds(color, cell)
 }
 
 pub proof fn allowed_keeps_directions(board: Board, color_count: Size, renaming: Renaming) {

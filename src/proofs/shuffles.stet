@@ -41,7 +41,7 @@ proof fn turn_and_base_shuffle(
   prove every cell in base.size..64 * bare.size { not has_cell(bare, cell) }
 }
 
-proof fn factors_are_sound<words>(shuffles: Shuffles<words>, factored: Factored, shuffle: u32) {
+pub proof fn factors_are_sound<words>(shuffles: Shuffles<words>, factored: Factored, shuffle: u32) {
   spec (factors, size) = (factored.factors[shuffle], factored.cell_count)
   spec base = factored.base(factors.base).cells
 
@@ -51,4 +51,23 @@ proof fn factors_are_sound<words>(shuffles: Shuffles<words>, factored: Factored,
   claim is_one_to_one(base, size) and factors.turn < max(size, 1)
   claim size <= 64 * words and are_spare(shuffles.spare_bits, size)
   claim factored.stride != size or factors.base == shuffle and factors.turn == 0
+}
+
+pub proof fn shuffled_colors_are_turned<colors, words>(
+  cells: [Int],
+  origins: [Int],
+  position: Position<colors, words>,
+  image: Position<colors, words>,
+) {
+  require is_one_to_one(origins, colors)
+  require every color, origin in origins {
+    is_shuffled(image.bits[color], position.bits[origin], cells)
+  }
+
+  claim Renaming { cells, colors: inverse_of(origins) }.turns(position, image)
+
+  inverse_undoes(origins)
+  prove every origin, color in inverse_of(origins) {
+    is_shuffled(image.bits[color], position.bits[origin], cells)
+  }
 }

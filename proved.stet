@@ -1,0 +1,151 @@
+// The rules in NOTES.md that are about several calls. Each is proved of the package's real
+// functions.
+
+import ./src/allowed {
+  allowed_keeps_directions, are_symmetric, image_is_unique, inverse_turns_back, product_turns_twice,
+  reverses_no_one_way_link, turning_one_cell,
+}
+import ./src/permutations { is_one_to_one, sent }
+import ./symmetry { Move, Position, Renaming, Symmetries, Transform }
+
+// Rule 1: two positions get the same representative only if an allowed symmetry turns one into the
+// other.
+pub fn share_a_representative<colors, words>(
+  symmetries: Symmetries<colors, words>,
+  a: Position<colors, words>,
+  b: Position<colors, words>,
+) -> Bool {
+  claim if result { are_symmetric(symmetries.board, a, b) }
+
+  (from_a, from_b) = (symmetries.reduce(a), symmetries.reduce(b))
+  proof if from_a.representative == from_b.representative {
+    (there, back) = (symmetries.renaming(from_a.transform), symmetries.renaming(from_b.transform))
+    inverse_turns_back(symmetries.board, back, b, from_b.representative)
+    product_turns_twice(symmetries.board, there, back.inverse(), a, from_a.representative, b)
+  }
+
+  from_a.representative == from_b.representative
+}
+
+// Rule 2: the transform that comes with a representative recovers the original position.
+pub fn reduced_and_restored<colors, words>(
+  symmetries: Symmetries<colors, words>,
+  position: Position<colors, words>,
+) -> Position<colors, words> {
+  claim result == position
+
+  reduced = symmetries.reduce(position)
+  restored = symmetries.restore(reduced.transform, reduced.representative)
+  proof {
+    renaming = symmetries.renaming(reduced.transform)
+    inverse_turns_back(symmetries.board, renaming, position, reduced.representative)
+    image_is_unique(
+      symmetries.board,
+      renaming.inverse(),
+      reduced.representative,
+      restored,
+      position,
+    )
+  }
+
+  restored
+}
+
+// Rule 3: no transform reverses a one-way link. `reduce`, `transforms` and `inverse` each claim
+// that theirs are allowed.
+pub proof fn no_transform_reverses_a_link<colors, words>(
+  symmetries: Symmetries<colors, words>,
+  transform: Transform<colors>,
+) {
+  require symmetries.allows(transform)
+  claim reverses_no_one_way_link(symmetries.board, symmetries.renaming(transform).cells)
+
+  allowed_keeps_directions(symmetries.board, colors, symmetries.renaming(transform))
+}
+
+// Rule 4: a move that's translated back does to the position what it did to the representative.
+pub fn restored_move_does_the_same<colors, words>(
+  symmetries: Symmetries<colors, words>,
+  position: Position<colors, words>,
+  move: Move,
+) -> Bool {
+  claim result
+
+  reduced = symmetries.reduce(position)
+  own_move = symmetries.restore_move(reduced.transform, move)
+  (next, own_next) = (played(reduced.representative, move), played(position, own_move))
+  restored = symmetries.restore(reduced.transform, next)
+  proof {
+    renaming = symmetries.renaming(reduced.transform)
+    inverse_turns_back(symmetries.board, renaming, position, reduced.representative)
+    playing_in_step(
+      renaming.inverse(),
+      reduced.representative,
+      move,
+      next,
+      position,
+      own_move,
+      own_next,
+    )
+    image_is_unique(symmetries.board, renaming.inverse(), next, own_next, restored)
+  }
+
+  own_next == restored
+}
+
+// The package doesn't know a game's rules, so this only lifts a piece and puts it down.
+fn played<colors, words>(position: Position<colors, words>, move: Move) -> Position<colors, words> {
+  claim is_played(position, move, result)
+
+  var next = position
+  if move.from is some(cell) { next.remove(move.color, cell) }
+  if move.to is some(cell) { next.add(move.color, cell) }
+  next
+}
+
+pub spec fn is_played<colors, words>(
+  position: Position<colors, words>,
+  move: Move,
+  next: Position<colors, words>,
+) -> Bool {
+  every color in 0..colors {
+    every cell in 0..64 * words {
+      was_held = position.holds(color, cell)
+      next.holds(color, cell)
+        == if color == move.color {
+          move.to == cell or was_held and move.from != cell
+        } else {
+          was_held
+        }
+    }
+  }
+}
+
+pub proof fn playing_in_step<colors, words>(
+  renaming: Renaming,
+  position: Position<colors, words>,
+  move: Move,
+  next: Position<colors, words>,
+  image: Position<colors, words>,
+  image_move: Move,
+  image_next: Position<colors, words>,
+) {
+  require is_one_to_one(renaming.colors, colors), is_one_to_one(renaming.cells, renaming.cells.size)
+  require renaming.cells.size <= 64 * words,
+    renaming.turns(position, image),
+    move.becomes(renaming, image_move)
+  require is_played(position, move, next), is_played(image, image_move, image_next)
+  claim renaming.turns(next, image_next)
+
+  prove every color in 0..colors {
+    every cell in 0..64 * words {
+      image_next.holds(sent(renaming.colors, color), sent(renaming.cells, cell))
+        == next.holds(color, cell)
+    }
+  } by {
+    turning_one_cell(renaming, position, image, color, cell)
+    prove (sent(renaming.colors, color) == image_move.color) == (color == move.color)
+    prove (image_move.from == sent(renaming.cells, cell)) == (move.from == cell)
+    prove (image_move.to == sent(renaming.cells, cell)) == (move.to == cell)
+  }
+}
