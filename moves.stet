@@ -2,16 +2,6 @@
 
 part of symmetry
 
-// A placement has only `to`, a removal has only `from`, and a pass has neither.
-pub data Move { color: Int, from: Int? = none, to: Int? = none }
-
-// Whether a renaming turns this move into the other.
-pub spec fn Move.becomes(self, renaming: Renaming, image: Move) -> Bool {
-  image.color == sent(renaming.colors, @color)
-    and image.from == sent_if_any(renaming.cells, @from)
-    and image.to == sent_if_any(renaming.cells, @to)
-}
-
 // Returns where a transform sends a cell, which has to be on the board.
 pub fn Symmetries.apply_to_cell(self, transform: Transform<colors>, cell: Int) -> Size {
   require 0 <= cell < @cell_count
@@ -68,12 +58,35 @@ pub fn Symmetries.distinct_moves(
   position: Position<colors, words>,
   moves: [Move],
 ) -> List<Move> {
-  if @are_ordered_placements(moves) and @is_surely_asymmetric(position) { return copy moves }
+  // No real choice is lost, no move is made up, and none is listed twice.
+  claim every move in moves {
+    has_choice(@board, position, result, Choice { position, move })
+  }
+
+  claim every kept in result { moves.has(kept) }
+  claim result.all_distinct(kept => kept)
+
+  if @are_ordered_placements(moves) and @is_surely_asymmetric(position) {
+    prove every move in moves {
+      has_choice(@board, position, moves, Choice { position, move })
+    } by {
+      alike_colors_are_one_choice(@board, position, move, move)
+    }
+
+    return copy moves
+  }
 
   // Every shuffle leaves the empty board as it is.
-  if position == Position {} { return @first_of_each(moves, position, @transforms) }
+  if position == Position {} {
+    prove every route in @transforms { @renaming(route).turns(position, position) } by {
+      empty_board_stays_empty(@renaming(route), position)
+    }
+
+    return @first_of_each(moves, position, @transforms, proof_only(position))
+  }
+
   (representative, routes) = @routes(position)
-  @first_of_each(moves, representative, routes)
+  @first_of_each(moves, representative, routes, proof_only(position))
 }
 
 // The moves are compared as they'd be played in the representative. The routes that lead there
@@ -83,28 +96,111 @@ fn Symmetries.first_of_each(
   moves: [Move],
   representative: Position<colors, words>,
   routes: [Transform<colors>],
+  position: ProofOnly<Position<colors, words>>,
 ) -> List<Move> {
-  var seen = MoveSet<colors, words> { stand_ins: @stand_in_colors(representative) }
-  var kept = List<Move>()
+  proved require @are_routes(routes, position, representative)
+  claim every move in moves {
+    has_choice(@board, position, result, Choice { position, move })
+  }
+
+  claim every kept in result { moves.has(kept) }
+  claim result.all_distinct(kept => kept)
+
+  stand_ins = @stand_in_colors(representative)
+  var seen = MoveSet<colors, words>.new(), kept = List<Move>()
   kept.reserve(moves.size)
-  for move in moves {
+  for done, move in moves {
+    invariant seen.is_covered_by(kept, @board, position, representative)
+    invariant every earlier in moves[..done] {
+      has_choice(@board, position, kept, Choice { position, move: earlier })
+    }
+
+    invariant every earlier in kept { moves.has(earlier) }
+    invariant kept.all_distinct(earlier => earlier)
+    invariant every earlier in kept {
+      routes.size > 0 and seen.has_form_of(earlier, @renaming(routes[0]), stand_ins)
+    }
+
     if not 0 <= move.color < colors { panic("a move's color has to exist") }
-    if not seen.add(@apply_to_move(routes[0], move)) { continue }
+    form = @form_of(move, routes[0], stand_ins)
+    proof form_is_the_same_choice(
+      @board,
+      @renaming(routes[0]),
+      stand_ins,
+      Choice { position, move },
+      Choice { position: representative, move: form },
+    )
+    spec (seen_before, kept_before) = (seen, kept)
+    if not seen.add(form) {
+      proof having_its_form(
+        @board,
+        kept,
+        Choice { position, move },
+        Choice { position: representative, move: form },
+      )
+      continue
+    }
+
     kept.push(move)
-    for route in routes[1..] { _ = seen.add(@apply_to_move(route, move)) }
+    proof alike_colors_are_one_choice(@board, position, move, move)
+    proof keeping_another(@board, position, kept_before, move)
+    for route in routes[1..] {
+      invariant seen.is_covered_by(kept, @board, position, representative)
+      invariant seen.has(form) and every other: Move {
+        if seen_before.has(other) { seen.has(other) }
+      }
+
+      equal = @form_of(move, route, stand_ins)
+      proof form_is_the_same_choice(
+        @board,
+        @renaming(route),
+        stand_ins,
+        Choice { position, move },
+        Choice { position: representative, move: equal },
+      )
+      _ = seen.add(equal)
+    }
   }
 
   kept
 }
 
+// Returns the move as it's played at the end of a route, by its color's stand-in.
+inline fn Symmetries.form_of(
+  self,
+  move: Move,
+  route: Transform<colors>,
+  stand_ins: [Size; colors],
+) -> Move {
+  claim is_form_of(result, move, @renaming(route), stand_ins)
+
+  image = @apply_to_move(route, move)
+  Move { ..image, color: stand_ins[image.color] }
+}
+
+spec fn Symmetries.are_routes(
+  self,
+  routes: [Transform<colors>],
+  position: Position<colors, words>,
+  representative: Position<colors, words>,
+) -> Bool {
+  every route in routes {
+    @allows(route) and @renaming(route).turns(position, representative)
+  }
+}
+
 // Whether the moves place one color on cells of the board in rising order, as most solvers list
 // them. Such a list has no repeats.
 fn Symmetries.are_ordered_placements(self, moves: [Move]) -> Bool {
+  claim if result { moves.all_distinct(move => move) }
+
   color = moves.first()?.color else return true
   var previous = -1, at = 0
 
   // Four at a time share the cost of the loop.
   while at + 4 <= moves.size {
+    invariant 0 <= at <= moves.size and are_different_up_to(moves[..at], previous)
+
     four = moves[at..at + 4]
     previous = placed_after(four[0], color, previous) else return false
     previous = placed_after(four[1], color, previous) else return false
@@ -113,11 +209,18 @@ fn Symmetries.are_ordered_placements(self, moves: [Move]) -> Bool {
     at += 4
   }
 
-  for move in moves[at..] {
+  for done, move in moves[at..] {
+    invariant are_different_up_to(moves[..at + done], previous)
+
     previous = placed_after(move, color, previous) else return false
   }
 
   0 <= color < colors and previous < @cell_count
+}
+
+spec fn are_different_up_to(moves: [Move], last_cell: Int) -> Bool {
+  moves.all_distinct(move => move)
+    and every move in moves { move.to is some(cell) and cell <= last_cell }
 }
 
 // Returns the move's cell, if it's a placement of this color on a cell after `previous`.
@@ -140,8 +243,12 @@ simd fn Symmetries.routes(
   self,
   position: Position<colors, words>,
 ) -> (Position<colors, words>, List<Transform<colors>>) {
+  claim @are_routes(result.1, position, result.0)
+
   var best = position, routes = List<Transform<colors>>()
   @fingerprints.each_finalist(position, shuffle => {
+    invariant @are_routes(routes, position, best)
+
     candidate = @candidate(shuffle, position)
     if routes.is_empty() or candidate.representative.bits > best.bits {
       best = candidate.representative
@@ -158,8 +265,16 @@ simd fn Symmetries.routes(
 // changing the position. So the first of them stands in for the rest. A representative's twins are
 // sorted, which puts the equal ones next to each other.
 fn Symmetries.stand_in_colors(self, representative: Position<colors, words>) -> [Size; colors] {
+  claim every color, stand_in in result { are_alike(@board, representative, color, stand_in) }
+
   var stand_ins: [Size; colors] = [0; colors]
   for color, bitboard in representative.bits {
+    invariant every other in 0..color { are_alike(@board, representative, other, stand_ins[other]) }
+
+    proof if @previous_twins[color] is some(twin) {
+      twins_are_an_equivalence(@board, color, twin, stand_ins[twin])
+    }
+
     stand_ins[color] = match @previous_twins[color] {
       some(twin) if representative.bits[twin] == bitboard => stand_ins[twin]
       else => color
@@ -167,23 +282,4 @@ fn Symmetries.stand_in_colors(self, representative: Position<colors, words>) -> 
   }
 
   stand_ins
-}
-
-// A set in which a color counts as its stand-in. Placements don't need hashing.
-type MoveSet<colors, words> {
-  stand_ins: [Size; colors],
-  placements: Position<colors, words> = Position {},
-  others: Set<Move> = Set(),
-}
-
-// Returns whether the move is new.
-inline fn MoveSet.add(edit self, move: Move) -> Bool {
-  color = @stand_ins[move.color]
-  if move.from is none and move.to is some(cell) {
-    is_new = not @placements.has(color, cell)
-    @placements.add(color, cell)
-    return is_new
-  }
-
-  @others.add(Move { ..move, color })
 }

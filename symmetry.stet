@@ -8,14 +8,19 @@ pub module
 part moves, proofs/symmetry
 
 import ./src/allowed {
-  are_symmetric, are_twins, doing_nothing_keeps_a_position, inverse_is_allowed, is_allowed,
-  sent_if_any, twins_may_be_swapped,
+  are_symmetric, are_twins, doing_nothing_keeps_a_position, empty_board_stays_empty,
+  inverse_is_allowed, is_allowed, sent_if_any, twins_are_an_equivalence, twins_may_be_swapped,
 }
 import ./src/board as boards
 import ./src/factors { Factored }
 import ./src/fingerprints { Fingerprints, bytes_per_shuffle, is_useful_stride }
+import ./src/move as choices {
+  Choice, alike_colors_are_one_choice, are_alike, form_is_the_same_choice, has_choice,
+  having_its_form, is_form_of, keeping_another,
+}
+import ./src/move_set { MoveSet }
 import ./src/permutations {
-  inverse_is_unique, inverse_of, inverse_undoes, is_one_to_one, sent, undoes,
+  inverse_is_unique, inverse_of, inverse_undoes, is_one_to_one, sent, swapped, undoes,
 }
 import ./src/position as positions
 import ./src/rules { Rules, are_previous_twins }
@@ -27,6 +32,7 @@ pub type Link = boards.Link
 pub type Special = boards.Special
 pub type Problem = boards.Problem
 pub type Position<colors, words> = positions.Position<colors, words>
+pub type Move = choices.Move
 pub type Renaming = allowed.Renaming
 
 pub const default_max_bytes = 1 << 30

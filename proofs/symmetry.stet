@@ -38,10 +38,6 @@ proof fn swapping_twins(board: Board, cells: [Int], before: [u32], after: [u32],
   twins_may_be_swapped(board, after.size, earlier, later)
 }
 
-spec fn swapped(number: Int, a: Int, b: Int) -> Int {
-  if number == a { b } else if number == b { a } else { number }
-}
-
 proof fn swapping_origins(before: [Int], after: [Int], a: Int, b: Int) {
   require is_one_to_one(before, after.size), 0 <= a < after.size, 0 <= b < after.size
   require every color, origin in after { origin == before[swapped(color, a, b)] }

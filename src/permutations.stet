@@ -19,6 +19,10 @@ pub spec fn unmoved(count: Int) -> [Int] {
   range_list(0, count)
 }
 
+pub spec fn swapped(number: Int, a: Int, b: Int) -> Int {
+  if number == a { b } else if number == b { a } else { number }
+}
+
 // Moves each number `turn` places up, and brings the last ones round to the start.
 pub spec fn rotation(count: Int, turn: Int) -> [Int] {
   opaque

@@ -59,6 +59,13 @@ proof fn inverse_keeps_specials(board: Board, forward: Renaming, backward: Renam
   )
 }
 
+pub proof fn twins_are_an_equivalence(board: Board, a: Size, b: Size, c: Size) {
+  claim are_twins(board, a, b) == are_twins(board, b, a)
+  claim if are_twins(board, a, b) and are_twins(board, b, c) { are_twins(board, a, c) }
+
+  joining_is_an_equivalence(board.interchangeable)
+}
+
 pub proof fn twins_may_be_swapped(
   board: Board,
   color_count: Int,
@@ -88,6 +95,14 @@ pub proof fn doing_nothing_keeps_a_position<colors, words>(
 
   inverse_undoes(origins)
   prove every color in 0..colors { sent(inverse_of(origins), color) == color }
+}
+
+pub proof fn empty_board_stays_empty<colors, words>(
+  renaming: Renaming,
+  position: Position<colors, words>,
+) {
+  require position == Position {}
+  claim renaming.turns(position, position)
 }
 
 pub proof fn inverse_turns_back<colors, words>(

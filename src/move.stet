@@ -1,0 +1,53 @@
+// A move, and what the claims mean by two moves being the same choice.
+
+part proofs/move
+
+import ./allowed {
+  Renaming, are_twins, doing_nothing_is_allowed, inverse_turns_back, is_allowed,
+  product_turns_twice, sent_if_any, twins_are_an_equivalence, twins_may_be_swapped,
+}
+import ./board { Board }
+import ./permutations { composed, inverse_undoes, is_one_to_one, sent, swapped, unmoved }
+import ./position { Position }
+
+// A placement has only `to`, a removal has only `from`, and a pass has neither.
+pub data Move { color: Int, from: Int? = none, to: Int? = none }
+
+// Whether a renaming turns this move into the other.
+pub spec fn Move.becomes(self, renaming: Renaming, image: Move) -> Bool {
+  image.color == sent(renaming.colors, @color)
+    and image.from == sent_if_any(renaming.cells, @from)
+    and image.to == sent_if_any(renaming.cells, @to)
+}
+
+// A move, and the position that it's played in.
+pub spec data Choice<colors, words> { position: Position<colors, words>, move: Move }
+
+pub spec fn Choice.is_same_as(self, other: Choice<colors, words>, board: Board) -> Bool {
+  opaque
+
+  any renaming: Renaming { @becomes(board, renaming, other) }
+}
+
+pub spec fn Choice.becomes(
+  self,
+  board: Board,
+  renaming: Renaming,
+  image: Choice<colors, words>,
+) -> Bool {
+  is_allowed(board, colors, renaming)
+    and renaming.turns(@position, image.position)
+    and @move.becomes(renaming, image.move)
+}
+
+// Whether one of these moves, played in this position, is the same as this choice.
+pub spec fn has_choice<colors, words>(
+  board: Board,
+  position: Position<colors, words>,
+  moves: [Move],
+  choice: Choice<colors, words>,
+) -> Bool {
+  opaque
+
+  any move in moves { Choice { position, move }.is_same_as(choice, board) }
+}

@@ -1,0 +1,59 @@
+import ./allowed { Renaming }
+import ./board { Board }
+import ./move { Choice, Move, has_choice, is_form_of }
+import ./position { Position }
+
+// A set of moves, in which placements don't need hashing.
+pub type MoveSet<colors, words> { placements: Position<colors, words>, others: Set<Move> }
+
+pub fn MoveSet.new() -> MoveSet<colors, words> {
+  claim every move: Move { not result.has(move) }
+
+  MoveSet { placements: Position {}, others: Set() }
+}
+
+// Returns whether the move is new.
+pub inline fn MoveSet.add(edit self, move: Move) -> Bool {
+  claim result == not (old self).has(move)
+  claim every other: Move { @has(other) == (other == move or (old self).has(other)) }
+
+  if move.from is none and move.to is some(cell) {
+    is_new = not @placements.has(move.color, cell)
+    @placements.add(move.color, cell)
+    return is_new
+  }
+
+  @others.add(move)
+}
+
+pub spec fn MoveSet.has(self, move: Move) -> Bool {
+  opaque
+
+  if move.from is none and move.to is some(cell) {
+    @placements.holds(move.color, cell)
+  } else {
+    @others.has(move)
+  }
+}
+
+pub spec fn MoveSet.has_form_of(self, move: Move, route: Renaming, stand_ins: [Int]) -> Bool {
+  every form: Move {
+    if is_form_of(form, move, route, stand_ins) { @has(form) }
+  }
+}
+
+// Each of these, played in the representative, is the same choice as one of the position's kept
+// moves.
+pub spec fn MoveSet.is_covered_by(
+  self,
+  kept: [Move],
+  board: Board,
+  position: Position<colors, words>,
+  representative: Position<colors, words>,
+) -> Bool {
+  every move: Move {
+    if @has(move) {
+      has_choice(board, position, kept, Choice { position: representative, move })
+    }
+  }
+}
