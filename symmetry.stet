@@ -73,7 +73,7 @@ pub type Symmetries<colors, words> {
     and transforms.size == factored.factors.size
     and transforms.size == factored.inverses.size
     and every color, twin in previous_twins { (twin else -1) < color }
-  claim @shuffles.is_for(@factored) and @factored.is_one_to_one() and @factored.is_well_numbered()
+  claim @shuffles.is_for(@factored) and @factored.is_in_range() and @factored.is_well_numbered()
   claim are_transforms_of(@transforms, @factored, @board)
   claim are_previous_twins(@board, @previous_twins)
   claim @swaps_colors
@@ -146,7 +146,7 @@ fn find_shuffles(rules: Rules, limit: Size) -> Factored? {
     factored.cell_count == rules.board.cell_count
       and factored.color_count == rules.teams.size
       and factored.is_allowed_on(rules.board)
-      and factored.is_one_to_one()
+      and factored.is_in_range()
       and factored.is_well_numbered()
   }
 

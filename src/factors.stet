@@ -9,7 +9,8 @@ part proofs/factors
 
 import ./allowed { Renaming, doing_nothing_is_allowed, is_allowed, product_is_allowed }
 import ./board { Board }
-import ./permutations { adding_a_row, composed, is_one_to_one, rotation, row, undoes, unmoved }
+import ./orders { Orders }
+import ./permutations { composed, is_one_to_one, rotation, undoes, unmoved }
 import ./rules { Rules, Symmetry }
 import ./search { Group }
 
@@ -21,11 +22,9 @@ pub data Factored {
   color_count: Size,
   // Every turn is a multiple of this. It's cell_count if the board isn't turned.
   stride: Size,
-  base_count: Size,
-  // Base b sends cell n to base_images[b * cell_count + n].
-  base_images: List<u32>,
-  // It turns color c into base_colors[b * color_count + c]. A turn changes no color.
-  base_colors: List<u32>,
+  // These have an order for each base. A turn changes no color.
+  base_cells: Orders,
+  base_colors: Orders,
   // These have an item for each shuffle.
   factors: List<Factors>,
   inverses: List<u32>,
@@ -40,8 +39,8 @@ pub spec fn Factored.renaming(self, shuffle: Int) -> Renaming {
 
 pub spec fn Factored.base(self, base: Int) -> Renaming {
   Renaming {
-    cells: row(@base_images, base, @cell_count),
-    colors: row(@base_colors, base, @color_count),
+    cells: @base_cells.all().get(base) else [],
+    colors: @base_colors.all().get(base) else [],
   }
 }
 
@@ -49,12 +48,16 @@ pub spec fn Factored.is_allowed_on(self, board: Board) -> Bool {
   every shuffle in 0..@factors.size { is_allowed(board, @color_count, @renaming(shuffle)) }
 }
 
-pub spec fn Factored.is_one_to_one(self) -> Bool {
-  @base_images.size == @base_count * @cell_count
-    and (every base in 0..@base_count { is_one_to_one(@base(base).cells, @cell_count) })
-    and every factors in @factors {
-      factors.base < @base_count and factors.turn < max(@cell_count, 1)
-    }
+pub spec fn Factored.is_in_range(self) -> Bool {
+  @has_whole_bases() and every factors in @factors {
+    factors.base < @base_cells.count and factors.turn < max(@cell_count, 1)
+  }
+}
+
+spec fn Factored.has_whole_bases(self) -> Bool {
+  @base_cells.size == @cell_count
+    and @base_colors.size == @color_count
+    and @base_colors.count == @base_cells.count
 }
 
 // Shuffle 0 changes nothing, and each has its inverse. If the board isn't turned, each shuffle has
@@ -77,7 +80,7 @@ pub fn Factored.new(group: Group, is_useful: fn(Size) -> Bool) -> Factored {
     and result.color_count == group.rules.teams.size
   claim result.factors.size == group.size
   claim result.is_allowed_on(group.rules.board)
-  claim result.is_one_to_one() and result.is_well_numbered()
+  claim result.is_in_range() and result.is_well_numbered()
 
   rules = group.rules
   cell_count = rules.board.cell_count
@@ -95,23 +98,21 @@ pub fn Factored.new(group: Group, is_useful: fn(Size) -> Bool) -> Factored {
     cell_count,
     color_count: rules.teams.size,
     stride,
-    base_count: 0,
-    base_images: [],
-    base_colors: [],
+    base_cells: Orders.new(cell_count, group.size / turn_count),
+    base_colors: Orders.new(rules.teams.size),
     factors: List.filled(group.size, Factors { base: 0, turn: 0 }),
     inverses: List.filled(group.size, 0),
   }
 
-  factored.base_images.reserve_exact(group.size / turn_count * cell_count)
   var is_done = List.filled(group.size, false)
   for first in 0..group.size {
     invariant factored.has_allowed_bases(rules.board)
     invariant factored.has_allowed_turns(rules.board)
-    invariant factored.base_count > 0 or first == 0 and not is_done.has(true)
+    invariant factored.base_cells.count > 0 or first == 0 and not is_done.has(true)
 
     if is_done[first] { continue }
     symmetry = group.symmetry(first)
-    base = u32(factored.base_count)
+    base = u32(factored.base_cells.count)
     factored.add_base(symmetry)
     images = symmetry.cells
     origins = inverted(images)
@@ -120,7 +121,7 @@ pub fn Factored.new(group: Group, is_useful: fn(Size) -> Bool) -> Factored {
 
       turn = turns * stride
       proof turns_are_allowed(rules.board, rules.teams.size, stride, turns)
-      forward = landmarks.map(cell => u32(images[(cell + turn) % cell_count]))
+      forward = landmarks.map(cell => images[(cell + turn) % cell_count])
       backward = landmarks.map(cell => u32((origins[cell] + cell_count - turn) % cell_count))
       shuffle = numbers.get(forward) else panic("a product of symmetries is a symmetry")
       factored.inverses[shuffle] = numbers.get(backward) else panic("so is a symmetry's inverse")
@@ -141,23 +142,17 @@ pub fn Factored.new(group: Group, is_useful: fn(Size) -> Bool) -> Factored {
 }
 
 fn Factored.add_base(edit self, symmetry: Symmetry) {
-  proved require symmetry.cells.size == @cell_count and symmetry.colors.size == @color_count
-  proved require @base_images.size == @base_count * @cell_count
-  proved require @base_colors.size == @base_count * @color_count
-  claim @base_count == old @base_count + 1 and @base(old @base_count) == symmetry.renaming()
-  claim @base_images.size == @base_count * @cell_count
-  claim @base_colors.size == @base_count * @color_count
-  claim every base in 0..old @base_count { @base(base) == (old self).base(base) }
+  proved require @has_whole_bases()
+  claim @has_whole_bases() and @base_cells.count == old @base_cells.count + 1
+  claim @base(old @base_cells.count) == symmetry.renaming()
+  claim every base in 0..old @base_cells.count { @base(base) == (old self).base(base) }
 
-  for image in symmetry.cells { @base_images.push(u32(image)) }
-  for image in symmetry.colors { @base_colors.push(u32(image)) }
-  proof adding_a_row(old @base_images, @base_images, @base_count, symmetry.cells)
-  proof adding_a_row(old @base_colors, @base_colors, @base_count, symmetry.colors)
-  @base_count += 1
+  @base_cells.add(symmetry.cells)
+  @base_colors.add(symmetry.colors)
 }
 
 fn Factored.check_numbers(self) -> Bool {
-  proved require every factors in @factors { factors.turn < max(@cell_count, 1) }
+  proved require @is_in_range()
   claim if result { @is_well_numbered() }
 
   @inverses.size == @factors.size
@@ -169,7 +164,7 @@ fn Factored.check_numbers(self) -> Bool {
 }
 
 fn Factored.changes_nothing(self, shuffle: u32) -> Bool {
-  proved require every factors in @factors { factors.turn < max(@cell_count, 1) }
+  proved require @is_in_range()
   claim shuffle < @factors.size
   claim if result {
     @renaming(shuffle) == Renaming { cells: unmoved(@cell_count), colors: unmoved(@color_count) }
@@ -180,7 +175,7 @@ fn Factored.changes_nothing(self, shuffle: u32) -> Bool {
 }
 
 fn Factored.is_inverse(self, inverse: u32, shuffle: u32) -> Bool {
-  proved require every factors in @factors { factors.turn < max(@cell_count, 1) }
+  proved require @is_in_range()
   claim if result {
     inverse < @factors.size and undoes(@renaming(inverse).cells, @renaming(shuffle).cells)
   }
@@ -197,8 +192,8 @@ fn shortest_stride(rules: Rules, is_useful: fn(Size) -> Bool) -> Size {
   for stride in 1..cell_count {
     if cell_count % stride != 0 or not is_useful(stride) { continue }
     turn = Symmetry {
-      cells: List.filled_by(cell_count, cell => (cell + stride) % cell_count),
-      colors: List.filled_by(rules.teams.size, color => color),
+      cells: List.filled_by(cell_count, cell => u32((cell + stride) % cell_count)),
+      colors: List.filled_by(rules.teams.size, color => u32(color)),
     }
 
     prove turn.renaming().cells == rotation(cell_count, stride)
@@ -221,7 +216,7 @@ fn landmarks_of(group: Group, cell_count: Size) -> List<Size> {
   landmarks
 }
 
-fn inverted(images: [Size]) -> List<Size> {
+fn inverted(images: [u32]) -> List<Size> {
   var origins = List.filled(images.size, Size(0))
   for origin, image in images { origins[image] = origin }
   origins
@@ -230,18 +225,18 @@ fn inverted(images: [Size]) -> List<Size> {
 // Returns where a shuffle sends a cell.
 pub inline fn Factored.image(self, shuffle: u32, cell: Int) -> Size {
   require 0 <= cell < @cell_count
-  claim if @factors[shuffle].turn < @cell_count { result == @renaming(shuffle).cells[cell] }
+  claim if @is_in_range() { result == @renaming(shuffle).cells[cell] }
 
   factors = @factors[shuffle]
   ahead = cell + factors.turn
   turned = if ahead < @cell_count { ahead } else { ahead - @cell_count }
-  @base_images[Int(factors.base) * @cell_count + turned]
+  @base_cells.image(factors.base, turned)
 }
 
 // Returns what a shuffle turns each color into.
 pub fn Factored.colors(self, shuffle: u32) -> [u32] {
-  claim result.size == @color_count and shuffle < @factors.size
-  claim every color, image in result { image == @renaming(shuffle).colors[color] }
+  claim result.size == @base_colors.size and shuffle < @factors.size
+  claim result == @renaming(shuffle).colors
 
-  @base_colors.chunk(@factors[shuffle].base, @color_count)
+  @base_colors.get(@factors[shuffle].base)
 }

@@ -16,7 +16,7 @@ fn check_factors(board: Board, least_stride: Size) -> (Size, Size) {
     }
   }
 
-  (factored.stride, factored.base_count)
+  (factored.stride, factored.base_cells.count)
 }
 
 test "a turn and a base do what their shuffle does, and its inverse undoes it" (seed: u64) {

@@ -7,7 +7,8 @@ part proofs/own_tables
 
 import ./bits { byte_of }
 import ./byte_table { ByteTable, bits_of_union, bytes_per_table, is_table_of, table_of, union_of }
-import ./permutations { is_one_to_one, rows, source }
+import ./orders { Orders }
+import ./permutations { is_one_to_one, source }
 import ./pieces {
   adding_a_piece, byte_at, byte_end, is_built, is_moved, is_piece, nothing_is_built_yet,
   passing_over,
@@ -26,24 +27,19 @@ pub type OwnTables<words> {
   pub readonly orders: ProofOnly<List<List<Int>>>,
 }
   claim @tables.size == @orders.size * @byte_count and @masks.size == @tables.size
-  claim words <= max_words and @byte_count <= 8 * words and (words == 1 or @byte_count % 8 == 0)
+  claim words <= max_words and 0 < @byte_count <= 8 * words and (words == 1 or @byte_count % 8 == 0)
   claim every order in @orders { order.size <= 8 * @byte_count }
   claim are_for_orders(@tables, @masks, @byte_count, @orders)
 
-// Shuffle s sends each cell n to images[s * cell_count + n]. Returns none if the tables would take
-// more than max_bytes, or if two cells of a byte land on the same bit of different words.
-pub fn OwnTables.new(
-  count: Size,
-  cell_count: Size,
-  images: [u32],
-  max_bytes: Int,
-) -> OwnTables<words>? {
-  spec orders = rows(images, count, cell_count)
+// Returns none if the tables would take more than max_bytes, or if two cells of a byte land on the
+// same bit of different words.
+pub fn OwnTables.new(shuffles: Orders, max_bytes: Int) -> OwnTables<words>? {
+  spec orders = shuffles.all()
 
-  require cell_count <= 64 * words
-  proved require every order in orders { is_one_to_one(order, cell_count) }
+  require shuffles.size <= 64 * words
   claim if result is some(own) { own.orders == orders }
 
+  (count, cell_count) = (shuffles.count, shuffles.size)
   if words > max_words or cell_count == 0 { return none }
 
   // A bitboard of several words is moved a whole word at a time.
@@ -57,7 +53,7 @@ pub fn OwnTables.new(
     invariant tables.size == shuffle * byte_count and masks.size == tables.size
     invariant are_for_orders(tables, masks, byte_count, orders[..shuffle])
 
-    cells = images.chunk(shuffle, cell_count)
+    cells = shuffles.get(shuffle)
     spec (earlier_tables, earlier_masks) = (tables, masks)
     for byte in 0..byte_count {
       invariant tables.size == earlier_tables.size + byte and masks.size == tables.size
@@ -104,14 +100,14 @@ pub inline fn OwnTables.apply<words, colors>(
   shuffle: u32,
   position: Position<colors, words>,
 ) -> Position<colors, words> {
-  proved require shuffle < @orders.size
+  claim shuffle < @orders.size
   claim every color in 0..colors {
     is_moved(result.bits[color], position.bits[color], @orders[shuffle])
   }
 
   first = Int(shuffle) * @byte_count
-  order: ProofOnly<List<Int>> = proof_only(@orders[shuffle])
   tables = @tables[first..first + @byte_count]
+  order: ProofOnly<List<Int>> = proof_only(@orders[shuffle])
   if words == 1 { return apply_to_one_word(tables, position, order) }
   masks = @masks[first..first + @byte_count]
   if words == 2 {

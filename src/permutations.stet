@@ -36,37 +36,6 @@ pub spec fn rotation(count: Int, turn: Int) -> [Int] {
   range_list(0, count).map(n => if n + turn < count { n + turn } else { n + turn - count })
 }
 
-// Returns one of several lists of the same size that are laid end to end.
-pub spec fn row(images: [u32], number: Int, size: Int) -> [Int] {
-  opaque
-
-  require size >= 0
-  claim result.size == size
-  claim every n in 0..size { result[n] == (images.get(number * size + n) else 0) }
-
-  range_list(0, size).map(n => Int(images.get(number * size + n) else 0))
-}
-
-pub spec fn rows(images: [u32], count: Int, size: Int) -> [List<Int>] {
-  opaque
-
-  require count >= 0, size >= 0
-  claim result.size == count
-  claim every number in 0..count { result[number] == row(images, number, size) }
-
-  range_list(0, count).map(number => row(images, number, size))
-}
-
-pub proof fn adding_a_row(before: [u32], after: [u32], count: Int, added: [Int]) {
-  require count >= 0, before.size == count * added.size, after.size == before.size + added.size
-  require every n in 0..before.size { after[n] == before[n] }
-  require every n in 0..added.size { after[before.size + n] == added[n] }
-  claim row(after, count, added.size) == added
-  claim every number in 0..count {
-    row(after, number, added.size) == row(before, number, added.size)
-  }
-}
-
 pub spec fn composed(first: [Int], second: [Int]) -> [Int] {
   opaque
 

@@ -6,10 +6,10 @@ import ./allowed {
   Renaming, are_joined, are_twins, is_allowed, owns_square, reverses_no_one_way_link,
 }
 import ./board { Board, Link, Problem, Special, is_valid, validate }
-import ./permutations { is_one_to_one }
+import ./orders { is_shuffle }
 
 // Says where each cell goes, and what each color becomes.
-pub data Symmetry { cells: List<Size>, colors: List<Size> }
+pub data Symmetry { cells: List<u32>, colors: List<u32> }
 
 pub spec fn Symmetry.renaming(self) -> Renaming { Renaming { cells: @cells, colors: @colors } }
 
@@ -189,18 +189,4 @@ fn Symmetry.special_image(self, special: Special) -> Special {
     kind: special.kind,
     owner: if special.owner is some(color) { @colors[color] } else { none },
   }
-}
-
-// Whether the list has each number below `count` exactly once.
-fn is_shuffle(images: [Size], count: Size) -> Bool {
-  claim result == is_one_to_one(images, count)
-
-  if images.size != count { return false }
-  var is_taken = List.filled(count, false)
-  for image in images {
-    if image >= count or is_taken[image] { return false }
-    is_taken[image] = true
-  }
-
-  true
 }

@@ -1,4 +1,4 @@
-fn allows(board: Board, cells: [Size], colors: [Size] = [0, 1, 2]) -> Bool {
+fn allows(board: Board, cells: [u32], colors: [u32] = [0, 1, 2]) -> Bool {
   Rules.new(board, 3).allows(Symmetry { cells: copy cells, colors: copy colors })
 }
 

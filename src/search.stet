@@ -143,8 +143,8 @@ fn Search.complete(self, level: Size, partition: Partition) -> Mapping? {
 fn symmetry_of(rules: Rules, mapping: Mapping) -> Symmetry {
   cell_count = rules.board.cell_count
   Symmetry {
-    cells: mapping[..cell_count].map(cell => Size(cell)),
-    colors: mapping[cell_count..].map(vertex => Int(vertex) - cell_count),
+    cells: copy mapping[..cell_count],
+    colors: mapping[cell_count..].map(vertex => u32(Int(vertex) - cell_count)),
   }
 }
 

@@ -4,9 +4,15 @@ import ../tests/model { Renaming }
 import ../tests/samples
 import ./board { Board }
 
-fn list_symmetries(rules: Rules, limit: Size) -> List<Symmetry>? {
+fn list_symmetries(rules: Rules, limit: Size) -> List<Renaming>? {
   group = try find_symmetries(rules, limit)
-  List.filled_by(group.size, number => group.symmetry(number))
+  List.filled_by(group.size, number => {
+    symmetry = group.symmetry(number)
+    Renaming {
+      cells: symmetry.cells.map(it => Size(it)),
+      colors: symmetry.colors.map(it => Size(it)),
+    }
+  })
 }
 
 fn count(board: Board, limit: Size = 100_000) -> Int? {
@@ -19,9 +25,9 @@ test "it finds each rearrangement that trying every permutation does, once" (see
   expected = model.all_symmetries(board, 3)
   found = list_symmetries(Rules.new(board, 3), 720) else panic("6 cells have 720 orders")
   expect found.map(it => it.cells).sorted() == Set.of(expected.map(it => it.cells)).keys().sorted()
-  expect found.all(it => expected.has(Renaming { cells: it.cells, colors: it.colors }))
+  expect found.all(it => expected.has(it))
   expect found[0]
-    == Symmetry { cells: List.filled_by(board.cell_count, cell => cell), colors: [0, 1, 2] }
+    == Renaming { cells: List.filled_by(board.cell_count, cell => cell), colors: [0, 1, 2] }
 }
 
 test "familiar boards have their known numbers of symmetries" {

@@ -8,7 +8,8 @@ part proofs/shared_tables
 
 import ./bits { byte_of }
 import ./byte_table { ByteTable, bits_of_union, bytes_per_table, is_table_of, table_of, union_of }
-import ./permutations { is_one_to_one, rows, source }
+import ./orders { Orders }
+import ./permutations { is_one_to_one, source }
 import ./pieces {
   adding_a_piece, byte_at, byte_end, is_built, is_moved, is_piece, nothing_is_built_yet,
   passing_over,
@@ -45,30 +46,23 @@ pub type SharedTables<words> {
 // The steps of the shuffles so far, before they have tables.
 type Plan { steps: List<Step> = [], starts: List<Size> = [0], patterns: Patterns = Map() }
 
-// Shuffle s sends each cell n to images[s * cell_count + n]. Returns none if the tables would take
-// more than max_bytes.
-pub fn SharedTables.new(
-  count: Size,
-  cell_count: Size,
-  images: [u32],
-  max_bytes: Int,
-) -> SharedTables<words>? {
-  spec orders = rows(images, count, cell_count)
+// Returns none if the tables would take more than max_bytes.
+pub fn SharedTables.new(shuffles: Orders, max_bytes: Int) -> SharedTables<words>? {
+  spec orders = shuffles.all()
 
-  require cell_count <= 64 * words
-  proved require every order in orders { is_one_to_one(order, cell_count) }
+  require shuffles.size <= 64 * words
   claim if result is some(shared) { shared.orders == orders }
 
   var plan = Plan {}
-  for shuffle in 0..count {
+  for shuffle in 0..shuffles.count {
     invariant are_numbered(plan.patterns)
     invariant build_orders(plan.steps, plan.starts, listed(plan.patterns), orders[..shuffle], words)
     invariant if words == 1 {
-      every at, start in plan.starts { start == at * cell_count.ceil_div(8) }
+      every at, start in plan.starts { start == at * shuffles.size.ceil_div(8) }
     }
 
     spec before = plan
-    cells = images.chunk(shuffle, cell_count)
+    cells = shuffles.get(shuffle)
     prove cells == orders[shuffle]
     steps_by_word = steps_for(cells, words, edit plan.patterns)
     plan.add(steps_by_word)
@@ -202,12 +196,10 @@ pub simd fn SharedTables.apply<words, colors>(
   shuffle: u32,
   position: Position<colors, words>,
 ) -> Position<colors, words> {
-  proved require shuffle < @orders.size
-  claim every color in 0..colors {
-    is_moved(result.bits[color], position.bits[color], @orders[shuffle])
-  }
+  spec order = @orders.get(shuffle) else []
 
-  spec order = @orders[shuffle]
+  claim every color in 0..colors { is_moved(result.bits[color], position.bits[color], order) }
+
   var moved = Position<colors, words> {}
   if words == 1 and @starts[1] == 8 {
     // A full word has exactly one step for each byte, so this unrolls into straight code.
@@ -254,14 +246,15 @@ inline fn SharedTables.moved_word<words, colors>(
   word: Size,
   position: Position<colors, words>,
 ) -> [u64; colors] {
-  proved require shuffle < @orders.size, word < words
+  proved require word < words
+  claim shuffle < @orders.size
   claim every color in 0..colors {
     is_built(result[color], position.bits[color], @orders[shuffle], word, @orders[shuffle].size)
   }
 
-  spec order = @orders[shuffle]
   at = Int(shuffle) * words + word
   steps = @steps[@starts[at]..@starts[at + 1]]
+  spec order = @orders[shuffle]
   prove steps == steps_at(@steps, @starts, at)
   prove build_word(steps, @patterns, order, word, order.size)
   var built = [u64(0); colors]

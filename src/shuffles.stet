@@ -10,7 +10,7 @@ import ./bits { has_cell, turned, with_masked, without }
 import ./factors { Factored }
 import ./own_tables { OwnTables }
 import ./permutations {
-  composed, inverse_of, inverse_undoes, is_one_to_one, rotation, rows, sent, source,
+  composed, inverse_of, inverse_undoes, is_one_to_one, rotation, sent, source,
 }
 import ./pieces { is_moved }
 import ./position { Position }
@@ -26,10 +26,10 @@ pub type Shuffles<words> { tables: Tables<words>, spare_bits: [u64; words] }
 pub spec fn Shuffles.is_for(self, factored: Factored) -> Bool {
   opaque
 
-  factored.is_one_to_one()
+  factored.is_in_range()
     and factored.is_well_numbered()
     and factored.cell_count <= 64 * words
-    and @orders() == rows(factored.base_images, factored.base_count, factored.cell_count)
+    and @orders() == factored.base_cells.all()
     and are_spare(@spare_bits, factored.cell_count)
 }
 
@@ -55,18 +55,18 @@ pub spec fn is_shuffled(moved: [u64], bitboard: [u64], order: [Int]) -> Bool {
 
 // Builds tables for the bases. Returns none if they'd take more than max_bytes.
 pub fn Shuffles.new(factored: Factored, max_bytes: Int) -> Shuffles<words>? {
-  require factored.cell_count <= 64 * words
-  proved require factored.is_one_to_one()
-  claim if result is some(shuffles) and factored.is_well_numbered() { shuffles.is_for(factored) }
+  require factored.base_cells.size <= 64 * words
+  claim if result is some(shuffles) and factored.is_in_range() and factored.is_well_numbered() {
+    shuffles.is_for(factored)
+  }
 
-  (cell_count, images) = (factored.cell_count, factored.base_images[..])
-  spare_bits = spare_bits_past<words>(cell_count)
-  if OwnTables<words>.new(factored.base_count, cell_count, images, min(max_bytes, max_own_bytes))
-      is some(own) {
+  bases = factored.base_cells
+  spare_bits = spare_bits_past<words>(bases.size)
+  if OwnTables<words>.new(bases, min(max_bytes, max_own_bytes)) is some(own) {
     return Shuffles { tables: :own(own), spare_bits }
   }
 
-  tables = try SharedTables<words>.new(factored.base_count, cell_count, images, max_bytes)
+  tables = try SharedTables<words>.new(bases, max_bytes)
   Shuffles { tables: :shared(tables), spare_bits }
 }
 
@@ -94,13 +94,12 @@ pub inline fn Shuffles.apply<words, colors>(
   position: Position<colors, words>,
 ) -> Position<colors, words> {
   spec order = factored.renaming(shuffle).cells
+  spec applies = @is_for(factored) and shuffle < factored.factors.size
 
-  proved require @is_for(factored), shuffle < factored.factors.size
-  claim every color in 0..colors { is_shuffled(result.bits[color], position.bits[color], order) }
+  claim if applies {
+    every color in 0..colors { is_shuffled(result.bits[color], position.bits[color], order) }
+  }
 
-  spec (number, turn) = (factored.factors[shuffle].base, factored.factors[shuffle].turn)
-  spec base = factored.base(number).cells
-  proof factors_are_sound(self, factored, shuffle)
   spec var slid = position
   var moved = if factored.stride == factored.cell_count {
     @apply_base(shuffle, position)
@@ -112,27 +111,29 @@ pub inline fn Shuffles.apply<words, colors>(
   }
 
   spec bare = moved
-  prove every color in 0..colors {
-    is_turned(slid.bits[color], position.bits[color], base.size, turn)
-  }
-
-  prove every color in 0..colors { is_moved(bare.bits[color], slid.bits[color], base) }
   for color in 0..colors {
-    invariant every other in 0..color {
-      is_shuffled(moved.bits[other], position.bits[other], order)
+    invariant if applies {
+      every other in 0..color { is_shuffled(moved.bits[other], position.bits[other], order) }
     }
 
     invariant every other in color..colors { moved.bits[other] == bare.bits[other] }
 
     moved.bits[color] = with_masked(moved.bits[color], position.bits[color], @spare_bits)
-    proof turn_and_base_shuffle(
-      position.bits[color],
-      slid.bits[color],
-      bare.bits[color],
-      moved.bits[color],
-      turn,
-      base,
-    )
+    proof if applies {
+      factors = factored.factors[shuffle]
+      base = factored.base(factors.base).cells
+      factors_are_sound(self, factored, shuffle)
+      prove is_turned(slid.bits[color], position.bits[color], base.size, factors.turn)
+      prove is_moved(bare.bits[color], slid.bits[color], base)
+      turn_and_base_shuffle(
+        position.bits[color],
+        slid.bits[color],
+        bare.bits[color],
+        moved.bits[color],
+        factors.turn,
+        base,
+      )
+    }
   }
 
   moved
@@ -144,19 +145,26 @@ inline fn Shuffles.turn<words, colors>(
   cell_count: Size,
   turn: Size,
 ) -> Position<colors, words> {
-  proved require are_spare(@spare_bits, cell_count)
-  claim every color in 0..colors {
-    is_turned(result.bits[color], position.bits[color], cell_count, turn)
+  spec applies = are_spare(@spare_bits, cell_count)
+
+  claim if applies {
+    every color in 0..colors {
+      is_turned(result.bits[color], position.bits[color], cell_count, turn)
+    }
   }
 
   var moved = position
   for color in 0..colors {
-    invariant every other in 0..color {
-      is_turned(moved.bits[other], position.bits[other], cell_count, turn)
+    invariant if applies {
+      every other in 0..color {
+        is_turned(moved.bits[other], position.bits[other], cell_count, turn)
+      }
     }
 
     moved.bits[color] = turned(without(position.bits[color], @spare_bits), cell_count, turn)
-    prove is_turned(moved.bits[color], position.bits[color], cell_count, turn)
+    prove if applies {
+      is_turned(moved.bits[color], position.bits[color], cell_count, turn)
+    }
   }
 
   moved
@@ -167,9 +175,8 @@ inline fn Shuffles.apply_base<words, colors>(
   base: u32,
   position: Position<colors, words>,
 ) -> Position<colors, words> {
-  proved require base < @orders().size
   claim every color in 0..colors {
-    is_moved(result.bits[color], position.bits[color], @orders()[base])
+    is_moved(result.bits[color], position.bits[color], @orders().get(base) else [])
   }
 
   match @tables {

@@ -47,8 +47,8 @@ pub type WidePrints {
 
 pub fn WidePrints.new(factored: Factored) -> WidePrints {
   stride = factored.stride
-  turn_count = factored.factors.size / factored.base_count
-  vectors_per_turn = factored.base_count.ceil_div(lanes)
+  turn_count = factored.factors.size / factored.base_cells.count
+  vectors_per_turn = factored.base_cells.count.ceil_div(lanes)
   vector_count = turn_count * vectors_per_turn
   row_size = if turn_count == 1 { vector_count } else { vector_count + max_tile_size - 1 }
   var prints = WidePrints {

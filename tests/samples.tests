@@ -4,6 +4,7 @@ import random { Rng }
 import symmetry { Board, Link, Move, Position, Special }
 
 import ../src/factors { Factored, Factors }
+import ../src/orders { Orders }
 import ./model
 
 // A board that's drawn freely seldom has any symmetry. So this draws a permutation first, and
@@ -128,13 +129,14 @@ pub fn random_move(edit rng: Rng, cell_count: Size, color_count: Size) -> Move {
 // Makes each order of the cells a base. They needn't be any board's symmetries, so none has an
 // inverse.
 pub fn as_bases(orders: [List<Size>]) -> Factored {
+  var base_cells = Orders.new(orders[0].size)
+  for cells in orders { base_cells.add(cells.map(cell => u32(cell))) }
   Factored {
     cell_count: orders[0].size,
     color_count: 0,
     stride: orders[0].size,
-    base_count: orders.size,
-    base_images: orders.flat_map(cells => cells.map(cell => u32(cell))),
-    base_colors: [],
+    base_cells,
+    base_colors: Orders.new(0),
     factors: List.filled_by(orders.size, base => Factors { base: u32(base), turn: 0 }),
     inverses: [],
   }

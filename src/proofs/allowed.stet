@@ -9,7 +9,7 @@ pub proof fn doing_nothing_is_allowed(board: Board, color_count: Size) {
   })
 
   prove every color in 0..color_count { are_joined(board.interchangeable, color, color) } by {
-    joining_is_an_equivalence(board.interchangeable)
+    joining_is_mutual(board.interchangeable, color, color)
   }
 }
 
@@ -22,7 +22,11 @@ pub proof fn product_is_allowed(
   require is_allowed(board, color_count, first), is_allowed(board, color_count, second)
   claim is_allowed(board, color_count, first.followed_by(second))
 
-  joining_is_an_equivalence(board.interchangeable)
+  prove every color, image in first.colors {
+    are_joined(board.interchangeable, color, sent(second.colors, image))
+  } by {
+    joining_is_transitive(board.interchangeable, color, image, sent(second.colors, image))
+  }
 }
 
 pub proof fn inverse_is_allowed(board: Board, color_count: Size, renaming: Renaming) {
@@ -31,7 +35,12 @@ pub proof fn inverse_is_allowed(board: Board, color_count: Size, renaming: Renam
 
   inverse_undoes(renaming.cells)
   inverse_undoes(renaming.colors)
-  joining_is_an_equivalence(board.interchangeable)
+  prove every color, origin in inverse_of(renaming.colors) {
+    are_joined(board.interchangeable, color, origin)
+  } by {
+    joining_is_mutual(board.interchangeable, origin, color)
+  }
+
   inverse_keeps_links(board, renaming.cells, inverse_of(renaming.cells))
   inverse_keeps_specials(board, renaming, renaming.inverse())
 }
@@ -63,7 +72,8 @@ pub proof fn twins_are_an_equivalence(board: Board, a: Size, b: Size, c: Size) {
   claim are_twins(board, a, b) == are_twins(board, b, a)
   claim if are_twins(board, a, b) and are_twins(board, b, c) { are_twins(board, a, c) }
 
-  joining_is_an_equivalence(board.interchangeable)
+  joining_is_mutual(board.interchangeable, a, b)
+  joining_is_transitive(board.interchangeable, a, b, c)
 }
 
 pub proof fn twins_may_be_swapped(
@@ -80,7 +90,9 @@ pub proof fn twins_may_be_swapped(
 
   claim is_allowed(board, color_count, after)
 
-  joining_is_an_equivalence(board.interchangeable)
+  prove every color, image in after.colors { are_joined(board.interchangeable, color, image) } by {
+    joining_is_transitive(board.interchangeable, color, before.colors[color], image)
+  }
 }
 
 pub proof fn doing_nothing_keeps_a_position<colors, words>(
@@ -187,19 +199,24 @@ pub proof fn allowed_keeps_directions(board: Board, color_count: Size, renaming:
   claim reverses_no_one_way_link(board, renaming.cells)
 }
 
-proof fn joining_is_an_equivalence(lists: [List<Int>]) {
-  claim every a: Int { are_joined(lists, a, a) }
-  claim every a: Int {
-    every b: Int { are_joined(lists, a, b) == are_joined(lists, b, a) }
-  }
+proof fn joining_is_mutual(lists: [List<Int>], a: Int, b: Int) {
+  claim are_joined(lists, a, b) == are_joined(lists, b, a)
+  claim a != b or are_joined(lists, a, b)
 
-  claim every a: Int {
-    every b: Int {
-      every c: Int {
-        if are_joined(lists, a, b) and are_joined(lists, b, c) { are_joined(lists, a, c) }
-      }
+  if lists.size > 0 { joining_is_mutual(lists[..lists.size - 1], a, b) }
+}
+
+proof fn joining_is_transitive(lists: [List<Int>], a: Int, b: Int, c: Int) {
+  decreases lists.size
+  claim if are_joined(lists, a, b) and are_joined(lists, b, c) { are_joined(lists, a, c) }
+
+  if lists.last() is some(last) {
+    earlier = lists[..lists.size - 1]
+    joining_is_transitive(earlier, a, b, c)
+    joining_is_mutual(earlier, b, c)
+    if last.find_where(color => are_joined(earlier, b, color)) is some(at) {
+      joining_is_transitive(earlier, a, b, last[at])
+      joining_is_transitive(earlier, c, b, last[at])
     }
   }
-
-  if lists.size > 0 { joining_is_an_equivalence(lists[..lists.size - 1]) }
 }

@@ -11,15 +11,14 @@ spec fn turning(board: Board, color_count: Size, turn: Int) -> Renaming {
 }
 
 spec fn Factored.has_allowed_bases(self, board: Board) -> Bool {
-  @base_images.size == @base_count * @cell_count
-    and @base_colors.size == @base_count * @color_count
-    and every base in 0..@base_count { is_allowed(board, @color_count, @base(base)) }
+  @has_whole_bases()
+    and every base in 0..@base_cells.count { is_allowed(board, @color_count, @base(base)) }
 }
 
 // A shuffle that hasn't been reached yet has base 0.
 spec fn Factored.has_allowed_turns(self, board: Board) -> Bool {
   every factors in @factors {
-    factors.base < max(@base_count, 1)
+    factors.base < max(@base_cells.count, 1)
       and factors.turn < max(@cell_count, 1)
       and (factors.turn == 0 or can_turn(board, @color_count, factors.turn))
   }
@@ -44,7 +43,7 @@ proof fn turns_are_allowed(board: Board, color_count: Size, stride: Int, turns: 
 }
 
 proof fn shuffle_is_allowed(factored: Factored, board: Board, shuffle: Int) {
-  require 0 <= shuffle < factored.factors.size, factored.base_count > 0
+  require 0 <= shuffle < factored.factors.size, factored.base_cells.count > 0
   require factored.cell_count == board.cell_count
   require factored.has_allowed_bases(board), factored.has_allowed_turns(board)
   claim is_allowed(board, factored.color_count, factored.renaming(shuffle))

@@ -1,0 +1,31 @@
+#!/bin/sh
+# A program that imports the package can claim that its search allocates nothing, and doesn't have to
+# repeat the package's proofs.
+set -eu
+
+package=$PWD
+program=$(mktemp -d)
+trap 'rm -rf "$program"' EXIT
+cd "$program"
+stet new . tool empty
+cat > src/main.stet <<'END'
+import games/symmetry { Board, Move, Position, Symmetries }
+
+fn own_move(symmetries: Symmetries<3, 2>, position: Position<3, 2>) -> Move {
+  claim never allocates
+
+  symmetries.restore_move(symmetries.reduce(position).transform, Move { color: 0, to: 0 })
+}
+
+fn main() {
+  move = own_move(Symmetries<3, 2>.new(Board.torus(9, 9)), Position {})
+  Console.print("{move.color}")
+}
+END
+
+stet add "$package" games/symmetry
+stet prove -v > report 2>&1 || { cat report; exit 1; }
+if grep '^deps/.*: proved' report; then
+  echo "The importer had to prove those claims. Does a pub function have a proved require?"
+  exit 1
+fi
