@@ -32,6 +32,8 @@ pub fn reduced_and_restored<colors, words>(
   symmetries: Symmetries<colors, words>,
   position: Position<colors, words>,
 ) -> Position<colors, words> {
+  claim never panics
+  claim terminates
   claim result == position
 
   reduced = symmetries.reduce(position)

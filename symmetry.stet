@@ -25,7 +25,7 @@ import ./src/permutations {
 import ./src/position as positions
 import ./src/rules { Rules, are_previous_twins }
 import ./src/search { find_symmetries }
-import ./src/shuffles { Shuffles, shuffled_colors_are_turned }
+import ./src/shuffles { Shuffles, factors_are_sound, shuffled_colors_are_turned }
 
 pub type Board = boards.Board
 pub type Link = boards.Link
@@ -44,6 +44,7 @@ pub type Transform<colors> {
   // Says which color each color used to be.
   origins: [u32; colors],
 }
+  claim is_one_to_one(@origins, colors)
 
 pub Transform is Equal
 
@@ -72,6 +73,7 @@ pub type Symmetries<colors, words> {
     and 0 < transforms.size <= 1 << 32
     and transforms.size == factored.factors.size
     and transforms.size == factored.inverses.size
+    and fingerprints.fits(transforms.size, words)
     and every color, twin in previous_twins { (twin else -1) < color }
   claim @shuffles.is_for(@factored) and @factored.is_in_range() and @factored.is_well_numbered()
   claim are_transforms_of(@transforms, @factored, @board)
@@ -94,9 +96,7 @@ spec fn Transform.renaming(self, factored: Factored) -> Renaming {
 }
 
 spec fn Transform.is_allowed(self, factored: Factored, board: Board) -> Bool {
-  @shuffle < factored.factors.size
-    and is_one_to_one(@origins, colors)
-    and is_allowed(board, colors, @renaming(factored))
+  @shuffle < factored.factors.size and is_allowed(board, colors, @renaming(factored))
 }
 
 // Finds the board's symmetries and builds their tables, which may take about max_bytes of memory.
@@ -158,6 +158,8 @@ fn find_shuffles(rules: Rules, limit: Size) -> Factored? {
 // transform that leads there. For a representative, that transform changes nothing.
 pub simd fn Symmetries.reduce(self, position: Position<colors, words>) -> Reduced<colors, words> {
   claim never allocates
+  claim never panics
+  claim terminates
   claim @leads_to(position, result)
 
   // Long rows take too much work to go through them again if there's a tie.
@@ -222,9 +224,12 @@ inline fn Symmetries.candidate(
   shuffle: Size,
   position: Position<colors, words>,
 ) -> Reduced<colors, words> {
+  proved require shuffle < @transforms.size
+  claim never panics
   claim @leads_to(position, result)
 
   var transform = @transforms[shuffle]
+  proof factors_are_sound(@shuffles, @factored, u32(shuffle))
   moved = @shuffles.apply(@factored, u32(shuffle), position)
   if not @swaps_colors {
     proof shuffled_colors_are_turned(@renaming(transform).cells, transform.origins, position, moved)
@@ -278,11 +283,14 @@ pub simd fn Symmetries.apply(
   position: Position<colors, words>,
 ) -> Position<colors, words> {
   claim never allocates
+  claim never panics except [Symmetries.shuffle_of]
   claim if @allows(transform) { @renaming(transform).turns(position, result) } by {
     shuffled_colors_are_turned(@renaming(transform).cells, transform.origins, position, result)
   }
 
-  @shuffles.apply(@factored, @shuffle_of(transform), transform.recolor(position))
+  shuffle = @shuffle_of(transform)
+  proof factors_are_sound(@shuffles, @factored, shuffle)
+  @shuffles.apply(@factored, shuffle, transform.recolor(position))
 }
 
 // Returns the position that a transform turns into this one.
@@ -292,6 +300,7 @@ pub fn Symmetries.restore(
   position: Position<colors, words>,
 ) -> Position<colors, words> {
   claim never allocates
+  claim never panics except [Symmetries.shuffle_of]
   claim if @allows(transform) { @renaming(transform).inverse().turns(position, result) }
 
   @apply(@inverse(transform), position)
@@ -299,6 +308,7 @@ pub fn Symmetries.restore(
 
 // Returns the transform that undoes this one.
 pub fn Symmetries.inverse(self, transform: Transform<colors>) -> Transform<colors> {
+  claim never panics except [Symmetries.shuffle_of]
   claim if @allows(transform) {
     @allows(result) and @renaming(result) == @renaming(transform).inverse()
   } by {
@@ -307,10 +317,9 @@ pub fn Symmetries.inverse(self, transform: Transform<colors>) -> Transform<color
     inverse_is_allowed(@board, colors, @renaming(transform))
   }
 
-  Transform {
-    shuffle: @factored.inverses[@shuffle_of(transform)],
-    origins: origins_of<colors>(transform.origins),
-  }
+  origins = origins_of<colors>(transform.origins)
+  proof inverse_is_unique(origins, transform.origins)
+  Transform { shuffle: @factored.inverses[@shuffle_of(transform)], origins }
 }
 
 inline fn Symmetries.shuffle_of(self, transform: Transform<colors>) -> u32 {

@@ -49,7 +49,7 @@ pub spec fn Factored.is_allowed_on(self, board: Board) -> Bool {
 }
 
 pub spec fn Factored.is_in_range(self) -> Bool {
-  @has_whole_bases() and every factors in @factors {
+  @stride <= @cell_count and @has_whole_bases() and every factors in @factors {
     factors.base < @base_cells.count and factors.turn < max(@cell_count, 1)
   }
 }

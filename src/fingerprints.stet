@@ -32,6 +32,17 @@ pub fn Fingerprints.new(factored: Factored) -> Fingerprints {
   }
 }
 
+// Whether it's safe to use with this many shuffles, and positions of this many words.
+pub fn Fingerprints.fits(self, shuffle_count: Size, words: Size) -> Bool {
+  match self {
+    :up_to_8(prints) => prints.fits(shuffle_count)
+    :up_to_32(prints) => prints.fits(shuffle_count)
+    :up_to_64(prints) => prints.fits(shuffle_count)
+    :up_to_128(low, high) => low.fits(shuffle_count) and high.fits(shuffle_count - 64)
+    :wide(prints) => prints.fits(shuffle_count, words)
+  }
+}
+
 // Whether turning a board by this many cells would be worth it. A few shuffles have small tables
 // anyway. Many would need too many lookups if a stride were much shorter than a byte, and their
 // bases should come close to filling whole vectors.

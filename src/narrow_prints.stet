@@ -11,24 +11,25 @@ pub type NarrowPrints<lanes, table_size> {
   tables: List<[u16; table_size]>,
   // Has a bit for each lane that holds a shuffle.
   used_lanes: u64,
+  // Has all bits set in the other lanes, so that they can't lower the least.
+  unused: [u16; lanes],
 }
+  claim has_bit(@used_lanes, 0)
+  claim every lane, bits in @unused { has_bit(@used_lanes, lane) or bits == u16.max_value() }
 
 // The least fingerprint, and a bit for each lane that has it.
 pub data Finalists { least: u16, lanes: u64 }
 
 // Takes as many shuffles as fit, starting with `first`.
-pub fn NarrowPrints.new(factored: Factored, first: Size = 0) -> NarrowPrints<lanes, table_size> {
+pub fn NarrowPrints.new(factored: Factored, first: u8 = 0) -> NarrowPrints<lanes, table_size> {
   require first < factored.factors.size, 1 <= lanes <= 64, table_size >= 256 * lanes
 
   (cell_count, shuffle_count) = (factored.cell_count, min(factored.factors.size - first, lanes))
   var tables = List.filled(cell_count.ceil_div(8), [u16(0); table_size])
   for cell in 0..8 * tables.size {
-    // The lanes that are left over repeat the last shuffle, so they can't lower the least.
     var keys = [u16(0); lanes]
     if cell < cell_count {
-      for lane in 0..lanes {
-        keys[lane] = key_of(factored.image(u32(first + min(lane, shuffle_count - 1)), cell))
-      }
+      for lane in 0..shuffle_count { keys[lane] = key_of(factored.image(u32(first + lane), cell)) }
     }
 
     edit table = tables[cell / 8]
@@ -36,7 +37,18 @@ pub fn NarrowPrints.new(factored: Factored, first: Size = 0) -> NarrowPrints<lan
     for at in 0..filled { table[filled + at] = table[at] ^ keys[at % lanes] }
   }
 
-  NarrowPrints { tables, used_lanes: u64.max_value() >> (64 - shuffle_count) }
+  var unused = [u16(0); lanes]
+  for lane in shuffle_count..lanes { unused[lane] = u16.max_value() }
+  NarrowPrints { tables, used_lanes: u64.max_value() >> (64 - shuffle_count), unused }
+}
+
+// Whether it only uses lanes below this count.
+pub fn NarrowPrints.fits(self, count: Int) -> Bool {
+  count >= 64 or count > 0 and @used_lanes >> count == 0
+}
+
+pub spec fn NarrowPrints.are_some_used(self, found: u64) -> Bool {
+  found != 0 and (found & ~@used_lanes) == 0
 }
 
 // Returns the shuffles whose image of the position has the least fingerprint.
@@ -59,18 +71,26 @@ inline fn NarrowPrints.find_finalists<lanes, table_size, colors, words>(
   self,
   position: Position<colors, words>,
 ) -> Finalists {
+  claim @are_some_used(result.lanes)
+
   var hashes = [[u16(0); lanes]; colors], prints = [u16(0); lanes]
   @look_up(position, edit hashes)
   for color in 0..colors {
     for lane in 0..lanes { prints[lane] +%= scrambled(hashes[color][lane]) }
   }
 
+  for lane in 0..lanes { prints[lane] |= @unused[lane] }
   least = least_of(prints)
   var finalists: u64 = 0
   for lane in 0..lanes {
+    invariant every other in 0..lane { prints[other] != least or has_bit(finalists, other) }
+
+    proof set_bit_if(finalists, lane, prints[lane] == least)
     finalists |= if prints[lane] == least { u64(1) << lane } else { 0 }
   }
 
+  spec winner = if least == u16.max_value() { 0 } else { prints.find(least) else 0 }
+  prove has_bit(finalists, winner) and has_bit(@used_lanes, winner)
   Finalists { least, lanes: finalists & @used_lanes }
 }
 

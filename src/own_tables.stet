@@ -106,6 +106,7 @@ pub inline fn OwnTables.apply<words, colors>(
   }
 
   first = Int(shuffle) * @byte_count
+  prove if shuffle < @orders.size { first + @byte_count <= @tables.size }
   tables = @tables[first..first + @byte_count]
   order: ProofOnly<List<Int>> = proof_only(@orders[shuffle])
   if words == 1 { return apply_to_one_word(tables, position, order) }

@@ -253,6 +253,10 @@ inline fn SharedTables.moved_word<words, colors>(
   }
 
   at = Int(shuffle) * words + word
+  prove if shuffle < @orders.size {
+    at + 1 < @starts.size and @starts[at] <= @starts[at + 1] <= @steps.size
+  }
+
   steps = @steps[@starts[at]..@starts[at + 1]]
   spec order = @orders[shuffle]
   prove steps == steps_at(@steps, @starts, at)
@@ -263,6 +267,7 @@ inline fn SharedTables.moved_word<words, colors>(
       is_built(built[color], position.bits[color], order, word, reach(steps, taken))
     }
 
+    prove step.table < @tables.size
     table = @tables[step.table]
     from_word = if words == 1 { 0 } else { step.word }
     for color in 0..colors {

@@ -21,6 +21,8 @@ const max_width = 8
 // Chunks average at least 4 cells, unless the whole board is smaller than that.
 const max_chunks_per_word = 16
 
+type Width = Int where 0 <= it <= max_width
+
 type Vector = [u16; lanes]
 
 // Reads the row that starts at vector `row` of the table, from `offset` vectors in.
@@ -44,77 +46,117 @@ pub type WidePrints {
   // Has all bits set in the lanes that hold no shuffle, so that they can't lower the least.
   unused: List<Vector>,
 }
+  where vector_count > 0
+    and shuffles.size == Int(vector_count).round_up(max_tile_size)
+    and unused.size == shuffles.size
+    and table.size <= u32.max_value()
+    and every chunk in chunks {
+      chunk.lookup.offset < vector_count
+        and Int(chunk.lookup.row) + Int(chunk.mask) * row_size + vector_count + max_tile_size
+          <= table.size
+    }
 
 pub fn WidePrints.new(factored: Factored) -> WidePrints {
-  stride = factored.stride
-  turn_count = factored.factors.size / factored.base_cells.count
+  stride = u32(factored.stride)
+  turn_count = Int(u32(factored.factors.size / factored.base_cells.count))
   vectors_per_turn = factored.base_cells.count.ceil_div(lanes)
-  vector_count = turn_count * vectors_per_turn
+  vector_count = u32(turn_count * vectors_per_turn)
   row_size = if turn_count == 1 { vector_count } else { vector_count + max_tile_size - 1 }
-  var prints = WidePrints {
-    chunks: [],
-    vector_count: u32(vector_count),
-    row_size: u32(row_size),
-    table: [],
-    shuffles: List.filled(vector_count, [0; lanes]),
-    unused: List.filled(vector_count.round_up(max_tile_size), [u16.max_value(); lanes]),
-  }
-
+  padded_count = Int(vector_count).round_up(max_tile_size)
+  var shuffles = List.filled(padded_count, [u32(0); lanes])
+  var unused = List.filled(padded_count, [u16.max_value(); lanes])
   for shuffle, factors in factored.factors {
-    turns = if factors.turn == 0 { 0 } else { factors.turn / stride }
+    turns = if factors.turn == 0 { 0 } else { Int(factors.turn / stride) }
     (vector, lane) = (turns * vectors_per_turn + factors.base / lanes, factors.base % lanes)
-    prints.shuffles[vector][lane] = u32(shuffle)
-    prints.unused[vector][lane] = 0
+    shuffles[vector][lane] = u32(shuffle)
+    unused[vector][lane] = 0
   }
 
-  // Chunks of even widths need the fewest rows.
-  chunk_count = stride.ceil_div(max_width)
-  starts = List.filled_by(chunk_count + 1, chunk => chunk * stride / max(chunk_count, 1))
-  var row_count = 0
-  for chunk in 0..chunk_count { row_count += 1 << (starts[chunk + 1] - starts[chunk]) }
-  prints.table.reserve_exact(row_count * row_size + max_tile_size)
-  for chunk in 0..chunk_count {
-    (start, end, row) = (starts[chunk], starts[chunk + 1], u32(prints.table.size))
-    prints.add_rows(factored, start, end)
+  var chunks = List<Chunk>(), table = List<Vector>(), start: Size = 0
+  widths = even_widths(stride)
+  table.reserve_exact(widths.sum(width => 1 << width) * row_size + max_tile_size)
+  for width in widths {
+    row = u32(table.size)
+    table.grow_by(row_size, [0; lanes])
+    for cell in start..start + width {
+      keys = List.filled_by(row_size, at => keys_of(factored, shuffles[at % vector_count], cell))
+      add_rows_with_keys(edit table, row, keys)
+    }
+
     for turns in 0..turn_count {
-      prints.chunks.push(Chunk {
+      chunks.push(Chunk {
         start: u32(turns * stride + start),
-        mask: u8((1 << (end - start)) - 1),
+        mask: u8((1 << width) - 1),
         lookup: Lookup { row, offset: u32(turns * vectors_per_turn) },
       })
     }
+
+    start += width
   }
 
   // The last tile of a row may run past its end.
-  prints.table.grow_by(max_tile_size, [0; lanes])
-  prints
+  table.grow_by(max_tile_size, [0; lanes])
+  WidePrints { chunks, vector_count, row_size, table, shuffles, unused }
 }
 
-// Adds a row for each value of the chunk that has these cells.
-fn WidePrints.add_rows(edit self, factored: Factored, start: Size, end: Size) {
-  first = @table.size
-  @table.grow_by(@row_size, [0; lanes])
-  for cell in start..end {
-    keys = List.filled_by(@row_size, vector => {
-      var some_keys = [u16(0); lanes]
-      for lane, shuffle in @shuffles[vector % @vector_count] {
-        some_keys[lane] = key_of(factored.image(shuffle, cell))
-      }
+// Cuts a stride into chunks. Even widths need the fewest rows.
+fn even_widths(stride: u32) -> List<Width> {
+  count = Int(stride).ceil_div(max_width)
+  var widths = List<Width>(), left = Int(stride)
+  for to_come in reverse 0..count {
+    width = left / (to_come + 1)
+    widths.push(width)
+    left -= width
+  }
 
-      some_keys
-    })
+  widths
+}
 
-    for row in first..@table.size by @row_size {
-      for at, some_keys in keys {
-        var vector = @table[row + at]
-        for lane in 0..lanes { vector[lane] ^= some_keys[lane] }
-        @table.push(vector)
-      }
+fn keys_of(factored: Factored, shuffles: [u32; lanes], cell: Int) -> Vector {
+  var keys = [u16(0); lanes]
+  for lane, shuffle in shuffles { keys[lane] = key_of(factored.image(shuffle, cell)) }
+  keys
+}
+
+// Doubles the rows from `first` on, by adding each again with one more cell.
+fn add_rows_with_keys(edit table: List<Vector>, first: Size, keys: [Vector]) {
+  require keys.size > 0
+
+  for row in first..table.size by keys.size {
+    for at, some_keys in keys {
+      var vector = table[row + at]
+      for lane in 0..lanes { vector[lane] ^= some_keys[lane] }
+      table.push(vector)
     }
   }
 }
 
+// Whether it only names shuffles that exist, and positions of this many words have room for its
+// lookups.
+pub fn WidePrints.fits(self, shuffle_count: Size, words: Size) -> Bool {
+  @chunks.size <= max_chunks_per_word * words
+    and @shuffles.all(vector => vector.all(shuffle => shuffle < shuffle_count))
+}
+
+spec fn WidePrints.are_listed(self, lookups: [Lookup], ends: [Size]) -> Bool {
+  count = ends.last() else 0
+  are_ends(ends, count) and @can_read(lookups, count)
+}
+
+spec fn WidePrints.can_read(self, lookups: [Lookup], count: Int) -> Bool {
+  0 <= count <= lookups.size and every at in 0..count {
+    lookups[at].offset < @vector_count
+      and Int(lookups[at].row) + @vector_count + max_tile_size <= @table.size
+  }
+}
+
+spec fn are_ends(ends: [Size], count: Int) -> Bool {
+  every color, end in ends { end <= count and (color == 0 or ends[color - 1] <= end) }
+}
+
 pub fn WidePrints.lead<colors, words>(self, position: Position<colors, words>) -> Lead {
+  require @chunks.size <= max_chunks_per_word * words
+
   // Whole tiles would spend too much of their work past the end of these short rows.
   if @vector_count is 9..=12 { return @lead_by_tiles<4, colors, words>(position) }
   @lead_by_tiles<max_tile_size, colors, words>(position)
@@ -124,16 +166,31 @@ simd fn WidePrints.lead_by_tiles<tile_size, colors, words>(
   self,
   position: Position<colors, words>,
 ) -> Lead {
+  require @chunks.size <= max_chunks_per_word * words
+  claim never panics
+  claim if result.only is some(shuffle) {
+    any vector in @shuffles {
+      any listed in vector { listed == shuffle }
+    }
+  }
+
   var lookups = [Lookup {}; max_chunks_per_word * words * colors]
   ends = @list_lookups(edit lookups, position)
 
   // Each lane keeps its two least fingerprints, and which vector the least was in.
   var least = [u16.max_value(); lanes], second = copy least, places = [u16(0); lanes]
   for first in 0..@vector_count by tile_size {
+    invariant every place in places { place < @shuffles.size }
+
+    prove first + tile_size <= @shuffles.size
     prints = @tile_prints<tile_size, colors>(first, lookups, ends)
     for at in 0..tile_size {
+      invariant every earlier in places { earlier < @shuffles.size }
+
       place = u16.wrap(first + at)
       for lane in 0..lanes {
+        invariant every earlier in places { earlier < @shuffles.size }
+
         print = prints[at][lane]
         second[lane] = min(second[lane], max(least[lane], print))
         places[lane] = if print < least[lane] { place } else { places[lane] }
@@ -159,6 +216,8 @@ pub fn WidePrints.each_with_print<colors, words>(
   print: u16,
   visit: fn(Size),
 ) {
+  require @chunks.size <= max_chunks_per_word * words
+
   var lookups = [Lookup {}; max_chunks_per_word * words * colors]
   ends = @list_lookups(edit lookups, position)
   for first in 0..@vector_count by max_tile_size {
@@ -180,6 +239,9 @@ simd fn WidePrints.find_in_tile<colors>(
   ends: [Size; colors],
   print: u16,
 ) -> [u32; max_tile_size] {
+  proved require @are_listed(lookups, ends), first < @vector_count, first % max_tile_size == 0
+  claim never panics
+
   prints = @tile_prints<max_tile_size, colors>(first, lookups, ends)
   var found = [u32(0); max_tile_size]
   for at in 0..max_tile_size {
@@ -195,9 +257,19 @@ inline fn WidePrints.list_lookups<colors, words>(
   edit lookups: [Lookup],
   position: Position<colors, words>,
 ) -> [Size; colors] {
+  require colors * @chunks.size <= lookups.size
+  claim never panics
+  claim @are_listed(lookups, result)
+
   var ends: [Size; colors] = [0; colors], count = 0
   for color in 0..colors {
-    for chunk in @chunks {
+    invariant are_ends(ends[..color], count) and count == (ends[..color].last() else 0)
+    invariant @can_read(lookups, count) and count <= color * @chunks.size
+
+    spec before = count
+    for done, chunk in @chunks {
+      invariant @can_read(lookups, count) and before <= count <= before + done
+
       bits = position.bits[color]
       from_start = if words == 1 {
         bits[0] >> (chunk.start % 64)
@@ -206,6 +278,7 @@ inline fn WidePrints.list_lookups<colors, words>(
       }
 
       value = u32(u8.wrap(from_start) & chunk.mask)
+      prove value <= chunk.mask and value * @row_size <= chunk.mask * @row_size
       lookups[count] = Lookup { ..chunk.lookup, row: chunk.lookup.row + value * @row_size }
       count += Int(value != 0)
     }
@@ -223,8 +296,13 @@ inline fn WidePrints.tile_prints<tile_size, colors>(
   lookups: [Lookup],
   ends: [Size; colors],
 ) -> [Vector; tile_size] {
+  proved require @are_listed(lookups, ends), first < @vector_count, first % tile_size == 0
+  claim never panics
+
   var prints = [[u16(0); lanes]; tile_size], start: Size = 0
-  for end in ends {
+  for color, end in ends {
+    invariant start == (ends[..color].last() else 0)
+
     var hashes = [[u16(0); lanes]; tile_size]
     for lookup in lookups[start..end] {
       ahead = Int(lookup.offset) + first
@@ -251,8 +329,12 @@ inline fn WidePrints.tile_prints<tile_size, colors>(
 }
 
 inline fn lanes_with(vector: Vector, wanted: u16) -> u32 {
+  claim if vector.has(wanted) { result != 0 }
+
   var found: u32 = 0
   for lane in 0..lanes {
+    invariant found != 0 or not vector[..lane].has(wanted)
+
     found |= if vector[lane] == wanted { u32(1) << lane } else { 0 }
   }
 

@@ -49,7 +49,7 @@ pub proof fn factors_are_sound<words>(shuffles: Shuffles<words>, factored: Facto
 
   claim factors.base < shuffles.orders().size and shuffles.orders()[factors.base] == base
   claim is_one_to_one(base, size) and factors.turn < max(size, 1)
-  claim size <= 64 * words and are_spare(shuffles.spare_bits, size)
+  claim factored.stride <= size <= 64 * words and are_spare(shuffles.spare_bits, size)
   claim factored.stride != size or factors.base == shuffle and factors.turn == 0
 }
 
