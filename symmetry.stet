@@ -104,6 +104,7 @@ pub fn Symmetries.new(
   board: Board,
   max_bytes: Size = default_max_bytes,
 ) -> Symmetries<colors, words> fails Problem {
+  claim terminates
   claim if succeeds {
     result.board == board and result.cell_count == board.cell_count
   }

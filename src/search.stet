@@ -24,6 +24,8 @@ inline fn Mappings.image(self, mapping: Size, vertex: Size) -> u32 {
 
 // Adds the mapping that does one of these and then `second`.
 fn Mappings.add_product(edit self, first: Size, second: Mapping) {
+  claim @count == old @count + 1
+
   for vertex in 0..@vertex_count { @images.push(second[@image(first, vertex)]) }
   @count += 1
 }
@@ -83,6 +85,9 @@ fn Search.new(rules: Rules) -> Search {
   graph = graph_of(rules)
   var path = List<Partition>(), partition = Partition.new(graph, sorts_of(rules))
   while partition.open_class().first() is some(pin) {
+    decreases graph.size - path.size
+
+    if path.size >= graph.size { panic("no vertex is pinned twice") }
     next = partition.pinning(graph, pin)
     path.push(partition)
     partition = next
@@ -109,7 +114,12 @@ fn Search.carriers(self, level: Size, edit generators: List<Mapping>, limit: Siz
     // Products of the generators reach many more places, with no search.
     var waiting = reached.keys()
     while waiting.pop() is some(place) {
+      decreases max(limit - carriers.count, 0) + waiting.size
+
+      spec work_left = max(limit - carriers.count, 0) + waiting.size
       for generator in generators {
+        invariant max(limit - carriers.count, 0) + waiting.size == work_left
+
         if reached.has(generator[place]) { continue }
         if carriers.count >= limit { return none }
         reached[generator[place]] = carriers.count
