@@ -119,7 +119,7 @@ pub fn Symmetries.new(
 
   // This is about the most that a shuffle may need, apart from the tables that apply it. It isn't
   // known yet how much the shuffles will share.
-  bytes_each = bytes_per_shuffle(cell_count) + 24 * (cell_count + colors) + 128
+  bytes_each = bytes_per_shuffle(u32(cell_count)) + 24 * (cell_count + colors) + 128
   factored = find_shuffles(rules, max_bytes / bytes_each) else fail :tables_too_large(max_bytes)
   transforms = transforms_of<colors>(factored, proof_only(board))
   room = max_bytes - transforms.size * bytes_each
@@ -129,6 +129,7 @@ pub fn Symmetries.new(
   swaps_colors = previous_twins.any(twin => twin is not none)
     or transforms.any(transform => transform.origins != transforms[0].origins)
 
+  // allow(slow-guard): This is checked once, so that reducing can rely on it.
   Symmetries {
     cell_count,
     transforms,
@@ -151,8 +152,8 @@ fn find_shuffles(rules: Rules, limit: Size) -> Factored? {
       and factored.is_well_numbered()
   }
 
-  group = try find_symmetries(rules, limit)
-  Factored.new(group, stride => is_useful_stride(stride, rules.board.cell_count, group.size))
+  group = try find_symmetries(rules, u32(min(limit, u32.max_value())))
+  Factored.new(group, (stride, turn_count) => is_useful_stride(stride, turn_count, u32(group.size)))
 }
 
 // Returns the one position that stands for this one and all that are symmetric to it, and the

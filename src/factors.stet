@@ -74,8 +74,9 @@ pub spec fn Factored.is_well_numbered(self) -> Bool {
     }
 }
 
-// Turns the board by the shortest stride that its rules allow and the caller finds useful.
-pub fn Factored.new(group: Group, is_useful: fn(Size) -> Bool) -> Factored {
+// Turns the board by the shortest stride that its rules allow and the caller finds useful. The
+// caller is given a stride, and the number of turns that it makes.
+pub fn Factored.new(group: Group, is_useful: fn(Size, Size) -> Bool) -> Factored {
   claim result.cell_count == group.rules.board.cell_count
     and result.color_count == group.rules.teams.size
   claim result.factors.size == group.size
@@ -184,13 +185,13 @@ fn Factored.is_inverse(self, inverse: u32, shuffle: u32) -> Bool {
     and every cell in 0..@cell_count { @image(inverse, @image(shuffle, cell)) == cell }
 }
 
-fn shortest_stride(rules: Rules, is_useful: fn(Size) -> Bool) -> Size {
+fn shortest_stride(rules: Rules, is_useful: fn(Size, Size) -> Bool) -> Size {
   claim result == rules.board.cell_count or 0 < result < rules.board.cell_count
   claim result == rules.board.cell_count or can_turn(rules.board, rules.teams.size, result)
 
   cell_count = rules.board.cell_count
   for stride in 1..cell_count {
-    if cell_count % stride != 0 or not is_useful(stride) { continue }
+    if cell_count % stride != 0 or not is_useful(stride, cell_count / stride) { continue }
     turn = Symmetry {
       cells: List.filled_by(cell_count, cell => u32((cell + stride) % cell_count)),
       colors: List.filled_by(rules.teams.size, color => u32(color)),

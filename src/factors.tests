@@ -8,7 +8,7 @@ import ./search { find_symmetries }
 fn check_factors(board: Board, least_stride: Size) -> (Size, Size) {
   rules = Rules.new(board, 3)
   group = find_symmetries(rules, 1000) else panic("the board is small")
-  factored = Factored.new(group, stride => stride >= least_stride)
+  factored = Factored.new(group, (stride, _) => stride >= least_stride)
   for shuffle in 0..group.size {
     for cell, image in group.symmetry(shuffle).cells {
       expect factored.image(u32(shuffle), cell) == image

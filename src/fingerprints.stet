@@ -46,12 +46,14 @@ pub fn Fingerprints.fits(self, shuffle_count: Size, words: Size) -> Bool {
 // Whether turning a board by this many cells would be worth it. A few shuffles have small tables
 // anyway. Many would need too many lookups if a stride were much shorter than a byte, and their
 // bases should come close to filling whole vectors.
-pub fn is_useful_stride(stride: Size, cell_count: Size, shuffle_count: Size) -> Bool {
-  base_count = shuffle_count * stride / cell_count
+pub fn is_useful_stride(stride: Size, turn_count: Size, shuffle_count: u32) -> Bool {
+  require turn_count > 0
+
+  base_count = shuffle_count / turn_count
   shuffle_count > 128 and stride >= 6 and 4 * base_count.round_up(32) <= 5 * base_count
 }
 
-pub fn bytes_per_shuffle(cell_count: Size) -> Size { cell_count.ceil_div(8) * 256 * 2 }
+pub fn bytes_per_shuffle(cell_count: u32) -> Size { Int(cell_count).ceil_div(8) * 256 * 2 }
 
 // Calls visit, in any order, with each shuffle whose image of the position has the least
 // fingerprint. There's always at least one, and seldom more unless the position is itself

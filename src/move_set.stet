@@ -14,6 +14,7 @@ pub fn MoveSet.new() -> MoveSet<colors, words> {
 
 // Returns whether the move is new.
 pub inline fn MoveSet.add(edit self, move: Move) -> Bool {
+  require 0 <= move.color < colors, (move.to else -1) < 64 * words
   claim result == not (old self).has(move)
   claim every other: Move { @has(other) == (other == move or (old self).has(other)) }
 

@@ -47,6 +47,7 @@ pub inline fn Orders.image(self, number: u32, place: Size) -> u32 {
 // Whether the list has each number below `count` exactly once.
 pub fn is_shuffle(images: [u32], count: Size) -> Bool {
   claim result == is_one_to_one(images, count)
+  claim if result { images.size == count }
 
   if images.size != count { return false }
   var is_taken = List.filled(count, false)

@@ -7,24 +7,27 @@
 import splitmix
 
 // An edge as one of its ends sees it. The label stands for its kind and its direction.
-pub data Edge { label: u64, neighbor: Size }
+pub data Edge { label: u64, neighbor: u32 }
 
 // Has the edges at each vertex.
 pub type Graph = List<List<Edge>>
 
 pub type Partition {
   // The vertices, sorted by class.
-  pub readonly order: List<Size>,
+  pub readonly order: List<u32>,
   // Each vertex's class, which is named by where it starts in `order`.
   pub readonly classes: List<Size>,
   // A hash of how the classes were split. No symmetry connects partitions that differ in it.
   pub readonly trace: u64,
 }
+  where classes.size == order.size
+    and order.all(vertex => vertex < classes.size)
+    and classes.all(class => class < order.size)
 
 // Starts with a class for each sort of vertex, and refines those.
 pub fn Partition.new(graph: Graph, sorts: [u64]) -> Partition {
   var partition = Partition {
-    order: List.filled_by(graph.size, vertex => vertex),
+    order: List.filled_by(graph.size, vertex => u32(vertex)),
     classes: List.filled(graph.size, 0),
     trace: 0,
   }
@@ -35,16 +38,16 @@ pub fn Partition.new(graph: Graph, sorts: [u64]) -> Partition {
 }
 
 // Returns the partition that follows from giving this vertex a class of its own.
-pub fn Partition.pinning(self, graph: Graph, pinned: Size) -> Partition {
+pub fn Partition.pinning(self, graph: Graph, pinned: u32) -> Partition {
   var partition = copy self
-  _ = partition.split(List.filled_by(graph.size, vertex => u64(vertex == pinned)))
+  _ = partition.split(List.filled_by(@order.size, vertex => u64(vertex == pinned)))
   partition.refine(graph)
   partition
 }
 
 // Returns the smallest class that has several vertices, which is the cheapest one to branch on.
 // It's empty if every vertex has been told apart.
-pub fn Partition.open_class(self) -> [Size] {
+pub fn Partition.open_class(self) -> [u32] {
   var best_start = 0, best_end = 0, start = 0
   for end in 1..=@order.size {
     if end < @order.size and @classes[@order[end]] == start { continue }
@@ -79,20 +82,26 @@ fn Partition.refine(edit self, graph: Graph) {
 
 // Splits each class by its vertices' keys, and returns whether that made any new class.
 fn Partition.split(edit self, keys: [u64]) -> Bool {
-  var order = copy @order, has_split = false, class = 0
-  order.sort_by(vertex => (@classes[vertex], keys[vertex]))
+  require keys.size == @order.size
+
+  var order = copy @order, classes = copy @classes, trace = @trace
+  var has_split = false, class = 0, previous_key: u64 = 0
+  order.sort_by(vertex => (classes[vertex], keys[vertex]))
   for at, vertex in order {
-    if @classes[vertex] == at {
+    key = keys[vertex]
+    if classes[vertex] == at {
       class = at
-    } else if keys[vertex] != keys[order[at - 1]] {
+    } else if key != previous_key {
       class = at
       has_split = true
     }
 
-    @classes[vertex] = class
-    @trace = splitmix.mix(@trace +% u64(class)) ^ keys[vertex]
+    classes[vertex] = class
+    trace = splitmix.mix(trace +% u64(class)) ^ key
+    previous_key = key
   }
 
-  @order = order
+  // allow(slow-guard): The check costs far less than the sort.
+  self = Partition { order, classes, trace }
   has_split
 }

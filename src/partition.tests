@@ -2,7 +2,9 @@ import ./board { Board }
 
 fn graph_of(board: Board) -> Graph {
   List.filled_by(board.cell_count, cell => {
-    board.links.filter(link => link.from == cell).map(link => Edge { label: 7, neighbor: link.to })
+    board.links
+      .filter(link => link.from == cell)
+      .map(link => Edge { label: 7, neighbor: u32(link.to) })
   })
 }
 

@@ -21,6 +21,15 @@ pub type Rules {
   links: Set<Link>,
   specials: Set<Special>,
 }
+  where board.cell_count + teams.size <= u32.max_value()
+    and teams.all(team => team < teams.size)
+    and board.links.all(
+      link => 0 <= link.from < board.cell_count and 0 <= link.to < board.cell_count
+    )
+    and board.specials.all(special => 0 <= special.cell < board.cell_count)
+    and board.specials.all(
+      special => special.owner is none or 0 <= (special.owner else 0) < teams.size
+    )
   claim is_valid(@board, @teams.size)
   claim are_teams(@teams, @board.interchangeable)
   claim every link: Link { @links.has(link) == @board.links.has(link) }
@@ -31,6 +40,8 @@ pub fn Rules.new(board: Board, color_count: Size) -> Rules fails Problem {
   claim if succeeds { result.board == board and result.teams.size == color_count }
 
   validate(board, color_count)
+
+  // allow(slow-guard): This is checked once, so that the search can rely on it.
   Rules {
     board,
     teams: teams_of(board.interchangeable, color_count),
@@ -56,6 +67,7 @@ fn teams_of(lists: [List<Int>], color_count: Size) -> List<Size> {
       }
     }
 
+    // allow(slow-guard): Each list is checked once.
     join(edit teams, colors)
     prove lists[..done + 1][..done] == lists[..done]
   }
@@ -70,6 +82,7 @@ fn teams_of(lists: [List<Int>], color_count: Size) -> List<Size> {
 
 // Merges the teams of all of these colors.
 fn join(edit teams: UnionFind, colors: [Int]) {
+  require colors.all(color => 0 <= color <= u32.max_value())
   claim has_merged(old teams, teams, colors)
 
   for done, color in colors {
@@ -179,11 +192,11 @@ pub fn Rules.allows(self, symmetry: Symmetry) -> Bool {
     and @board.specials.all(special => @specials.has(symmetry.special_image(special)))
 }
 
-fn Symmetry.link_image(self, link: Link) -> Link {
+inline fn Symmetry.link_image(self, link: Link) -> Link {
   Link { from: @cells[link.from], to: @cells[link.to], kind: link.kind }
 }
 
-fn Symmetry.special_image(self, special: Special) -> Special {
+inline fn Symmetry.special_image(self, special: Special) -> Special {
   Special {
     cell: @cells[special.cell],
     kind: special.kind,

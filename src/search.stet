@@ -8,15 +8,19 @@
 import splitmix
 
 import ./allowed { is_allowed, reverses_no_one_way_link }
+import ./board { Link, Special }
 import ./partition { Edge, Graph, Partition }
 import ./rules { Rules, Symmetry }
 
 // Says where each vertex goes. The cells come first, and the colors after them.
 type Mapping = List<u32>
 
+// Symmetries are numbered in 32 bits, and there's always the one that changes nothing.
+pub type Count = Int where 1 <= it <= u32.max_value()
+
 // Mappings laid end to end. One large block is given back when it's freed, and many small ones
 // aren't.
-type Mappings { count: Size, vertex_count: Size, images: List<u32> }
+type Mappings { count: Count, vertex_count: u32, images: List<u32> }
 
 inline fn Mappings.image(self, mapping: Size, vertex: Size) -> u32 {
   @images[mapping * @vertex_count + vertex]
@@ -37,13 +41,13 @@ type Search { rules: read Rules, graph: Graph, path: List<Partition> }
 // their order. They're numbered from 0, which is the one that changes nothing.
 pub type Group {
   pub readonly rules: read Rules,
-  pub readonly size: Size,
+  pub readonly size: Count,
   // A symmetry applies one mapping from each of these in turn, and its number has a digit for each.
   levels: List<Mappings>,
 }
 
 // Returns none if there are more than `limit`.
-pub fn find_symmetries(rules: Rules, limit: Size) -> Group? {
+pub fn find_symmetries(rules: Rules, limit: u32) -> Group? {
   claim if result is some(group) { identical(group.rules, rules) }
 
   if limit == 0 { return none }
@@ -51,7 +55,7 @@ pub fn find_symmetries(rules: Rules, limit: Size) -> Group? {
   var group = Group { rules, size: 1, levels: [] }, generators = List<Mapping>()
   for level in reverse 0..search.path.size - 1 {
     // So far, the group has the symmetries that leave this level's pin and the earlier ones alone.
-    carriers = try search.carriers(level, edit generators, limit / group.size)
+    carriers = try search.carriers(level, edit generators, u32(limit / group.size))
     group.size *= carriers.count
     if carriers.count > 1 { group.levels.push(carriers) }
   }
@@ -99,16 +103,23 @@ fn Search.new(rules: Rules) -> Search {
 
 // Returns a symmetry for each place that this level's pin can go to while the earlier pins stay, or
 // none if there are more than `limit`. Those that had to be searched for join the generators.
-fn Search.carriers(self, level: Size, edit generators: List<Mapping>, limit: Size) -> Mappings? {
+fn Search.carriers(self, level: Size, edit generators: List<Mapping>, limit: u32) -> Mappings? {
+  require level < @path.size
+
   partition = @path[level]
   targets = partition.open_class()
-  var carriers = Mappings { count: 1, vertex_count: @graph.size, images: identity(@graph.size) }
+  var carriers = Mappings {
+    count: 1,
+    vertex_count: u32(@graph.size),
+    images: identity(u32(@graph.size)),
+  }
+
   carriers.images.reserve(min(targets.size, limit) * @graph.size)
 
   // Says which carrier takes the pin to each place that's been reached.
-  var reached = Map.of_pairs([(u32(targets[0]), Size(0))])
+  var reached = Map.of_pairs([(targets[0], Size(0))])
   for target in targets {
-    if reached.has(u32(target)) { continue }
+    if reached.has(target) { continue }
     generators.push(@complete(level + 1, partition.pinning(@graph, target)) else continue)
 
     // Products of the generators reach many more places, with no search.
@@ -135,11 +146,12 @@ fn Search.carriers(self, level: Size, edit generators: List<Mapping>, limit: Siz
 // Returns a symmetry that takes the path's partition at this level to the given one, if any does.
 // allow(deep-input): It goes one call deeper for each pin, and no vertex is pinned twice.
 fn Search.complete(self, level: Size, partition: Partition) -> Mapping? {
+  require level < @path.size
   decreases @path.size - level
 
   if partition.trace != @path[level].trace { return none }
   if level + 1 == @path.size {
-    mapping = @path[level].classes.map(class => u32(partition.order[class]))
+    mapping = @path[level].classes.map(class => partition.order[class])
     return if @rules.allows(symmetry_of(@rules, mapping)) { mapping } else { none }
   }
 
@@ -150,7 +162,7 @@ fn Search.complete(self, level: Size, partition: Partition) -> Mapping? {
   none
 }
 
-fn symmetry_of(rules: Rules, mapping: Mapping) -> Symmetry {
+inline fn symmetry_of(rules: Rules, mapping: Mapping) -> Symmetry {
   cell_count = rules.board.cell_count
   Symmetry {
     cells: copy mapping[..cell_count],
@@ -158,7 +170,7 @@ fn symmetry_of(rules: Rules, mapping: Mapping) -> Symmetry {
   }
 }
 
-fn identity(size: Size) -> Mapping { List.filled_by(size, vertex => u32(vertex)) }
+fn identity(size: u32) -> Mapping { List.filled_by(size, vertex => u32(vertex)) }
 
 type Role = link_out | link_in | special_square | owned_square
 
@@ -168,21 +180,24 @@ fn graph_of(rules: Rules) -> Graph {
   var graph = List.filled(board.cell_count + rules.teams.size, List<Edge>())
 
   // The sets drop repeats, which would make a cell look unlike its equals.
-  for link in Set.of(board.links) {
-    graph[link.from].push(edge(:link_out, link.kind, link.to))
-    graph[link.to].push(edge(:link_in, link.kind, link.from))
+  var links = Set<Link>(), specials = Set<Special>()
+  for link in board.links {
+    if not links.add(link) { continue }
+    graph[link.from].push(edge(:link_out, link.kind, u32(link.to)))
+    graph[link.to].push(edge(:link_in, link.kind, u32(link.from)))
   }
 
-  for special in Set.of(board.specials) {
+  for special in board.specials {
+    if not specials.add(special) { continue }
     owner = if special.owner is some(color) { board.cell_count + color } else { special.cell }
-    graph[special.cell].push(edge(:special_square, special.kind, owner))
-    graph[owner].push(edge(:owned_square, special.kind, special.cell))
+    graph[special.cell].push(edge(:special_square, special.kind, u32(owner)))
+    graph[owner].push(edge(:owned_square, special.kind, u32(special.cell)))
   }
 
   graph
 }
 
-fn edge(role: Role, kind: Int, neighbor: Size) -> Edge {
+fn edge(role: Role, kind: Int, neighbor: u32) -> Edge {
   Edge { label: splitmix.mix(splitmix.mix(u64.wrap(kind)) +% u64(Int(role))), neighbor }
 }
 

@@ -4,7 +4,7 @@ import ../tests/model { Renaming }
 import ../tests/samples
 import ./board { Board }
 
-fn list_symmetries(rules: Rules, limit: Size) -> List<Renaming>? {
+fn list_symmetries(rules: Rules, limit: u32) -> List<Renaming>? {
   group = try find_symmetries(rules, limit)
   List.filled_by(group.size, number => {
     symmetry = group.symmetry(number)
@@ -15,7 +15,7 @@ fn list_symmetries(rules: Rules, limit: Size) -> List<Renaming>? {
   })
 }
 
-fn count(board: Board, limit: Size = 100_000) -> Int? {
+fn count(board: Board, limit: u32 = 100_000) -> Int? {
   list_symmetries(Rules.new(board, 2), limit)?.size
 }
 
@@ -79,7 +79,7 @@ test "a branch that looks right at first is abandoned, and the next is tried" (s
   search = Search.new(rules)
   pin = search.path[0].open_class()[0]
   target = rng.below(32)
-  found = search.complete(1, search.path[0].pinning(search.graph, target))
+  found = search.complete(1, search.path[0].pinning(search.graph, u32(target)))
   is_in_same_graph = cells[..16].has(pin) == cells[..16].has(target)
   expect found.map(mapping => Int(mapping[pin]))
     == if is_in_same_graph { some(target) } else { none }

@@ -96,6 +96,8 @@ pub fn WidePrints.new(factored: Factored) -> WidePrints {
 
   // The last tile of a row may run past its end.
   table.grow_by(max_tile_size, [0; lanes])
+
+  // allow(slow-guard): This is checked once, so that reducing can rely on it.
   WidePrints { chunks, vector_count, row_size, table, shuffles, unused }
 }
 
