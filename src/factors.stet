@@ -10,7 +10,7 @@ part proofs/factors
 import ./allowed { Renaming, doing_nothing_is_allowed, is_allowed, product_is_allowed }
 import ./board { Board }
 import ./orders { Orders }
-import ./permutations { composed, is_one_to_one, rotation, undoes, unmoved }
+import ./permutations { composed, inverse_is_unique, is_one_to_one, rotation, undoes, unmoved }
 import ./rules { Rules, Symmetry }
 import ./search { Group }
 
@@ -66,12 +66,14 @@ pub spec fn Factored.is_well_numbered(self) -> Bool {
   @factors.size > 0
     and @inverses.size == @factors.size
     and @renaming(0) == Renaming { cells: unmoved(@cell_count), colors: unmoved(@color_count) }
-    and (every shuffle, inverse in @inverses {
-      inverse < @factors.size and undoes(@renaming(inverse).cells, @renaming(shuffle).cells)
-    })
+    and (every shuffle, inverse in @inverses { @is_undone_by(shuffle, inverse) })
     and every shuffle, factors in @factors {
       @stride != @cell_count or factors.base == shuffle and factors.turn == 0
     }
+}
+
+spec fn Factored.is_undone_by(self, shuffle: Int, inverse: Int) -> Bool {
+  inverse < @factors.size and undoes(@renaming(inverse).cells, @renaming(shuffle).cells)
 }
 
 // Turns the board by the shortest stride that its rules allow and the caller finds useful. The
@@ -158,7 +160,7 @@ fn Factored.check_numbers(self) -> Bool {
 
   @inverses.size == @factors.size
     and @changes_nothing(0)
-    and (every shuffle, inverse in @inverses { @is_inverse(inverse, u32(shuffle)) })
+    and @has_right_inverses()
     and every shuffle, factors in @factors {
       @stride != @cell_count or factors.base == shuffle and factors.turn == 0
     }
@@ -175,14 +177,41 @@ fn Factored.changes_nothing(self, shuffle: u32) -> Bool {
     and every cell in 0..@cell_count { @image(shuffle, cell) == cell }
 }
 
-fn Factored.is_inverse(self, inverse: u32, shuffle: u32) -> Bool {
-  proved require @is_in_range()
+fn Factored.has_right_inverses(self) -> Bool {
+  proved require @is_in_range(), @inverses.size == @factors.size
   claim if result {
-    inverse < @factors.size and undoes(@renaming(inverse).cells, @renaming(shuffle).cells)
+    every shuffle, inverse in @inverses { @is_undone_by(shuffle, inverse) }
   }
 
-  inverse < @factors.size
-    and every cell in 0..@cell_count { @image(inverse, @image(shuffle, cell)) == cell }
+  for shuffle, inverse in @inverses {
+    invariant every done in 0..shuffle { @is_undone_by(done, @inverses[done]) }
+
+    // Two shuffles that are each other's inverses only have to be compared once.
+    if inverse < shuffle and @inverses[inverse] == shuffle {
+      proof inverse_is_unique(@renaming(shuffle).cells, @renaming(inverse).cells)
+    } else if not @is_inverse(inverse, u32(shuffle)) {
+      return false
+    }
+  }
+
+  true
+}
+
+fn Factored.is_inverse(self, inverse: u32, shuffle: u32) -> Bool {
+  proved require @is_in_range()
+  claim if result { @is_undone_by(shuffle, inverse) }
+
+  (there, back) = (@factors[shuffle], @factors.get(inverse) else return false)
+  (forward, backward) = (@base_cells.get(there.base), @base_cells.get(back.base))
+  count = forward.size
+  every cell in 0..count {
+    backward[slid(forward[slid(cell, there.turn, count)], back.turn, count)] == cell
+  }
+}
+
+inline fn slid(cell: Size, turn: u32, cell_count: Size) -> Int {
+  ahead = cell + turn
+  if ahead < cell_count { ahead } else { ahead - cell_count }
 }
 
 fn shortest_stride(rules: Rules, is_useful: fn(Size, Size) -> Bool) -> Size {
@@ -229,9 +258,7 @@ pub inline fn Factored.image(self, shuffle: u32, cell: Int) -> Size {
   claim if @is_in_range() { result == @renaming(shuffle).cells[cell] }
 
   factors = @factors[shuffle]
-  ahead = cell + factors.turn
-  turned = if ahead < @cell_count { ahead } else { ahead - @cell_count }
-  @base_cells.image(factors.base, turned)
+  @base_cells.image(factors.base, slid(cell, factors.turn, @cell_count))
 }
 
 // Returns what a shuffle turns each color into.

@@ -32,3 +32,17 @@ test "a board is turned by the shortest useful stride that's a symmetry" {
   expect check_factors(Board.ring(7), 2) == (7, 14)
   expect check_factors(Board.grid(6, 6), 1) == (36, 8)
 }
+
+test "shuffles that are numbered wrongly don't pass the check" {
+  rules = Rules.new(Board.ring(5), 1)
+  var factored = Factored.new(find_symmetries(rules, 10) else panic("it has 10"), (_, _) => false)
+  expect factored.check_numbers()
+  shuffle = each(1..10)
+  match each(0..3) {
+    0 => factored.inverses[shuffle] = factored.inverses[shuffle - 1]
+    1 => factored.inverses[shuffle] = 10
+    else => factored.factors.swap(0, shuffle)
+  }
+
+  expect not factored.check_numbers()
+}
