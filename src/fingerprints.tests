@@ -2,6 +2,8 @@ import random
 
 import ../tests/samples
 import ./keys { key_of }
+import ./rules { Rules }
+import ./search { find_symmetries }
 
 fn finalists(shuffles: [List<Size>], position: Position<2, 2>) -> List<Size> {
   var found = List<Size>()
@@ -55,6 +57,28 @@ test "a lone finalist is found the quick way" {
   position = samples.random_bits<2, 2>(edit rng)
   only = Fingerprints.new(samples.as_bases(shuffles)).only_finalist(position)
   expect only is some(shuffle) and finalists(shuffles, position) == [shuffle]
+}
+
+test "two shuffles that tie are both finalists, in the same lane or the same vector" {
+  var rng = random.new(1)
+  count = each(8, 32, 64, 128, 200, 300, 600)
+  var shuffles = List.filled_by(count, _ => samples.shuffled(edit rng, 24))
+  position = samples.random_bits<2, 2>(edit rng)
+  shuffles.sort_by_int(cells => plain_fingerprint(cells, position))
+  (first, second) = (3, min(3 + each(1, 32, 64, 256), count - 1))
+  shuffles.swap(0, first)
+  shuffles[second] = shuffles[first]
+  expect finalists(shuffles, position) == [first, second]
+}
+
+test "a stride is only used if a position's lookups then fit in their room" {
+  stride = each(1..=12)
+  board = samples.one_way_ring(64 * stride)
+  rules = Rules.new(board, 1)
+  group = find_symmetries(rules, 1000) else panic("it has at most 768")
+  prints = WidePrints.new(Factored.new(group, (other, _) => other == stride))
+  fits = prints.fits(group.size, board.cell_count.ceil_div(64))
+  expect fits or not is_useful_stride(stride, 64, 2048)
 }
 
 // Unused lanes get this fingerprint too, and mustn't be taken for shuffles.

@@ -1,5 +1,7 @@
 import random
+import sim
 import symmetry { Board, Position, Problem, Symmetries }
+import tasks
 
 import ./model
 import ./samples
@@ -15,6 +17,16 @@ test "each transform is an allowed symmetry, and can be undone" (seed: u64) {
     image = symmetries.apply(transform, position)
     expect allowed.has(image)
     expect symmetries.restore(transform, image) == position
+  }
+}
+
+test "a transform that this board doesn't have causes a panic" {
+  sim.allow_panics(1)
+  square = Symmetries<2, 1>.new(Board.grid(8, 8))
+  foreign = Symmetries<2, 1>.new(Board.torus(8, 8)).transforms()[8]
+  expect tasks.isolated(() => square.restore(foreign, Position {})) fails tasks.StopReport {
+    reason: :panic,
+    ..,
   }
 }
 

@@ -1,5 +1,5 @@
 import random { Rng }
-import symmetry { Board, Position, Symmetries }
+import symmetry { Board, Move, Position, Symmetries }
 
 import ./model { Renaming }
 import ./samples
@@ -166,4 +166,31 @@ test "the order of a description doesn't change the representatives" (seed: u64)
   position = samples.random_position<3, 1>(edit rng, board.cell_count)
   expect Symmetries<3, 1>.new(board).representative(position)
     == Symmetries<3, 1>.new(reordered).representative(position)
+}
+
+test "a position that a slide leaves alone has one representative, and fewer choices" {
+  var rng = random.new(each(1..=3)), position = Position<2, 1> {}
+  for edit bitboard in position.bits { bitboard[0] = (rng.next() >> 32) * 0x1_0000_0001 }
+  symmetries = Symmetries<2, 1>.new(Board.torus(8, 8))
+  check_orbit(symmetries, square_symmetries(8, 64, [[0, 1]]), position)
+  moves = List.filled_by(64, cell => Move { color: 0, to: cell })
+  expect symmetries.distinct_moves(position, moves) == moves[..32]
+}
+
+test "eight unlinked cells may be put in any of their 40,320 orders" {
+  set_time_limit(120s)
+
+  var rng = random.new(1)
+  symmetries = Symmetries<3, 1>.new(Board { cell_count: 8 })
+  expect symmetries.transforms().size == 40_320
+
+  // No two cells of the first position have the same colors, and two of the second do.
+  for last in [u64(0b1111_0000), 0b1110_0000] {
+    position = Position<3, 1> { bits: [[0b1010_1010], [0b1100_1100], [last]] }
+    for _ in 0..10 {
+      image =
+        Renaming { cells: samples.shuffled(edit rng, 8), colors: [0, 1, 2] }.of_position(position)
+      expect symmetries.representative(image) == symmetries.representative(position)
+    }
+  }
 }
