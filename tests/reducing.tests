@@ -181,15 +181,17 @@ test "eight unlinked cells may be put in any of their 40,320 orders" {
   set_time_limit(120s)
 
   var rng = random.new(1)
-  symmetries = Symmetries<3, 1>.new(Board { cell_count: 8 })
+  symmetries = Symmetries<4, 1>.new(Board { cell_count: 8 })
   expect symmetries.transforms().size == 40_320
 
-  // No two cells of the first position have the same colors, and two of the second do.
-  for last in [u64(0b1111_0000), 0b1110_0000] {
-    position = Position<3, 1> { bits: [[0b1010_1010], [0b1100_1100], [last]] }
+  // In the first position, no two cells have the same colors and no two colors have as many cells,
+  // so one shuffle can win outright. In the second, many tie.
+  for last in [u64(0b1111_0000), 0] {
+    position = Position<4, 1> { bits: [[0b1010_1110], [0b1000_0100], [0b1100_1000], [last]] }
     for _ in 0..10 {
-      image =
-        Renaming { cells: samples.shuffled(edit rng, 8), colors: [0, 1, 2] }.of_position(position)
+      image = Renaming { cells: samples.shuffled(edit rng, 8), colors: [0, 1, 2, 3] }.of_position(
+        position
+      )
       expect symmetries.representative(image) == symmetries.representative(position)
     }
   }
