@@ -6,7 +6,7 @@ import ./src/allowed {
   reverses_no_one_way_link, turning_one_cell,
 }
 import ./src/permutations { is_one_to_one, sent }
-import ./symmetry { Move, Position, Renaming, Symmetries, Transform }
+import ./symmetry { Board, Move, Position, Problem, Renaming, Symmetries, Transform }
 
 // Rule 1: two positions get the same representative only if an allowed symmetry turns one into the
 // other.
@@ -93,6 +93,27 @@ pub fn restored_move_does_the_same<colors, words>(
   }
 
   own_next == restored
+}
+
+// Stet proves generic code for each size separately. It tries a few by itself, and this adds those
+// of the usual games.
+pub fn at_usual_sizes(board: Board) fails Problem {
+  use_each_rule<2, 1>(board)
+  use_each_rule<2, 2>(board)
+  use_each_rule<2, 6>(board)
+  use_each_rule<4, 1>(board)
+}
+
+fn use_each_rule<colors, words>(board: Board) {
+  symmetries = Symmetries<colors, words>.new(board)
+  position = reduced_and_restored(symmetries, symmetries.representative(Position {}))
+  _ = share_a_representative(symmetries, position, position)
+  _ = restored_move_does_the_same(symmetries, position, Move { color: 0 })
+  _ = symmetries.distinct_moves(position, [])
+  _first = symmetries.transforms()[0]
+
+  // No proof needs this step. It's here to have the lemma proved at this size.
+  proof no_transform_reverses_a_link(symmetries, _first)
 }
 
 // The package doesn't know a game's rules, so this only lifts a piece and puts it down.
