@@ -184,11 +184,10 @@ test "eight unlinked cells may be put in any of their 40,320 orders" {
   symmetries = Symmetries<4, 1>.new(Board { cell_count: 8 })
   expect symmetries.transforms().size == 40_320
 
-  // In the first position, no two cells have the same colors and no two colors have as many cells,
-  // so one shuffle can win outright. In the second, many tie.
-  for last in [u64(0b1111_0000), 0] {
-    position = Position<4, 1> { bits: [[0b1010_1110], [0b1000_0100], [0b1100_1000], [last]] }
-    for _ in 0..10 {
+  // So many fingerprints often tie, so it takes several positions for one shuffle to win outright.
+  for _ in 0..20 {
+    position = samples.random_bits<4, 1>(edit rng)
+    for _ in 0..3 {
       image = Renaming { cells: samples.shuffled(edit rng, 8), colors: [0, 1, 2, 3] }.of_position(
         position
       )
