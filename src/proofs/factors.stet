@@ -54,13 +54,3 @@ proof fn shuffle_is_allowed(factored: Factored, board: Board, shuffle: Int) {
   product_is_allowed(board, factored.color_count, turn, base)
   prove turn.followed_by(base) == factored.renaming(shuffle)
 }
-
-proof fn inverses_come_in_pairs(factored: Factored) {
-  claim every shuffle, inverse in factored.inverses {
-    if undoes(factored.renaming(shuffle).cells, factored.renaming(inverse).cells) {
-      undoes(factored.renaming(inverse).cells, factored.renaming(shuffle).cells)
-    }
-  } by {
-    inverse_is_unique(factored.renaming(shuffle).cells, factored.renaming(inverse).cells)
-  }
-}
