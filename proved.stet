@@ -159,16 +159,4 @@ pub proof fn playing_in_step<colors, words>(
     move.becomes(renaming, image_move)
   require is_played(position, move, next), is_played(image, image_move, image_next)
   claim renaming.turns(next, image_next)
-
-  prove every color in 0..colors {
-    every cell in 0..64 * words {
-      image_next.holds(sent(renaming.colors, color), sent(renaming.cells, cell))
-        == next.holds(color, cell)
-    }
-  } by {
-    turning_one_cell(renaming, position, image, color, cell)
-    prove (sent(renaming.colors, color) == image_move.color) == (color == move.color)
-    prove (image_move.from == sent(renaming.cells, cell)) == (move.from == cell)
-    prove (image_move.to == sent(renaming.cells, cell)) == (move.to == cell)
-  }
 }

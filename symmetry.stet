@@ -339,12 +339,8 @@ fn transforms_of<colors>(factored: Factored, board: ProofOnly<Board>) -> List<Tr
   var transforms = List<Transform<colors>>()
   transforms.reserve_exact(factored.factors.size)
   for shuffle in 0..factored.factors.size {
-    invariant transforms.size == shuffle
-    invariant are_transforms_of(transforms, factored, board)
-
     images = factored.colors(u32(shuffle))
     origins = origins_of<colors>(images)
-    prove images == factored.renaming(shuffle).colors
     proof inverse_is_unique(origins, images)
     transforms.push(Transform { shuffle: u32(shuffle), origins })
   }

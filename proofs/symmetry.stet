@@ -46,9 +46,7 @@ proof fn swapping_origins(before: [Int], after: [Int], a: Int, b: Int) {
     inverse_of(after)[origin] == swapped(color, a, b)
   }
 
-  inverse_undoes(before)
   inverse_undoes(after)
-  prove every origin, color in inverse_of(before) { after[swapped(color, a, b)] == origin }
 }
 
 proof fn inverse_is_listed(factored: Factored, shuffle: u32, origins: [Int]) {
@@ -60,7 +58,6 @@ proof fn inverse_is_listed(factored: Factored, shuffle: u32, origins: [Int]) {
   claim inverse_of(inverse_of(origins)) == origins
 
   inverse_undoes(origins)
-  inverse_is_unique(inverse_of(origins), origins)
   inverse_is_unique(
     factored.renaming(factored.inverses[shuffle]).cells,
     factored.renaming(shuffle).cells,

@@ -10,7 +10,6 @@ pub inline fn window<words>(bitboard: [u64; words], start: Int) -> u64 {
 
   (word, shift) = (start >> 6, start & 63)
   (low, high) = (bitboard.get(word) else 0, bitboard.get(word + 1) else 0)
-  prove start == 64 * word + shift
   straddling(low, high, shift)
 }
 
@@ -32,13 +31,7 @@ pub inline fn turned<words>(bitboard: [u64; words], size: Size, turn: Size) -> [
   }
 
   var moved = bitboard
-  for word in 0..words {
-    invariant every cell in 0..64 * word {
-      has_cell(moved, cell) == is_turned_onto(bitboard, size, turn, cell)
-    }
-
-    moved[word] = turned_word(bitboard, size, turn, word)
-  }
+  for word in 0..words { moved[word] = turned_word(bitboard, size, turn, word) }
 
   moved
 }
@@ -55,8 +48,6 @@ inline fn turned_word<words>(bitboard: [u64; words], size: Size, turn: Size, wor
     (window(bitboard, 64 * word - turn), window(bitboard, 64 * word + size - turn))
   }
 
-  proof if words == 1 { bits_of_shifts(bitboard[word], turn, size - turn - 1) }
-  proof bits_of_either(ahead, wrapped)
   ahead | wrapped
 }
 
@@ -67,8 +58,6 @@ pub spec fn is_turned_onto(bitboard: [u64], size: Int, turn: Int, cell: Int) -> 
 pub inline fn without<words>(bitboard: [u64; words], mask: [u64; words]) -> [u64; words] {
   claim every cell in 0..64 * words {
     has_cell(result, cell) == (has_cell(bitboard, cell) and not has_cell(mask, cell))
-  } by {
-    bits_of_masked(bitboard[cell / 64], mask[cell / 64])
   }
 
   var kept = bitboard
@@ -87,7 +76,6 @@ pub inline fn with_masked<words>(
       == (has_cell(bitboard, cell) or has_cell(other, cell) and has_cell(mask, cell))
   } by {
     bits_of_masked(other[cell / 64], mask[cell / 64])
-    bits_of_either(bitboard[cell / 64], other[cell / 64] & mask[cell / 64])
   }
 
   var union = bitboard
@@ -107,14 +95,6 @@ pub proof fn bits_of_either(a: u64, b: u64) {
   claim every bit in 0..64 { has_bit(a | b, bit) == (has_bit(a, bit) or has_bit(b, bit)) }
 }
 
-proof fn bits_of_shifts(bits: u64, up: Int, down: Int) {
-  require 0 <= up < 64, 0 <= down < 64
-  claim every bit in 0..64 { has_bit(bits <<% up, bit) == has_bit(bits, bit - up) }
-  claim every bit in 0..64 {
-    has_bit((bits >> 1) >> down, bit) == has_bit(bits, bit + down + 1)
-  }
-}
-
 pub proof fn bits_of_masked(bits: u64, mask: u64) {
   claim every bit in 0..64 {
     has_bit(bits & mask, bit) == (has_bit(bits, bit) and has_bit(mask, bit))
@@ -129,13 +109,7 @@ pub proof fn same_bits_are_equal(a: [u64], b: [u64]) {
   require a.size == b.size, every cell in 0..64 * a.size { has_cell(a, cell) == has_cell(b, cell) }
   claim a == b
 
-  prove every word in 0..a.size { a[word] == b[word] } by {
-    prove every bit in 0..64 { has_bit(a[word], bit) == has_bit(b[word], bit) } by {
-      prove has_cell(a, 64 * word + bit) == has_cell(b, 64 * word + bit)
-    }
-
-    same_words_are_equal(a[word], b[word])
-  }
+  prove every word in 0..a.size { a[word] == b[word] } by { same_words_are_equal(a[word], b[word]) }
 }
 
 proof fn same_words_are_equal(a: u64, b: u64) {

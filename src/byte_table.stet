@@ -54,7 +54,7 @@ proof fn top_bit_adds_its_mask(masks: [u64; 8], bit: Int, lower_bits: Int) {
 
   (lower, top) = (u8.wrap(lower_bits), u8(1) <<% bit)
   prove u8.wrap((1 << bit) + lower_bits) == (lower | top)
-  prove union_of(masks, top) == masks[bit] by { cases bit }
+  prove union_of(masks, top) == masks[bit]
   unions_add_up(masks, lower, top)
 }
 

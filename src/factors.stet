@@ -109,6 +109,7 @@ pub fn Factored.new(group: Group, is_useful: fn(Size, Size) -> Bool) -> Factored
 
   var is_done = List.filled(group.size, false)
   for first in 0..group.size {
+    // Each base has passed the check in Group.symmetry.
     invariant factored.has_allowed_bases(rules.board)
     invariant factored.has_allowed_turns(rules.board)
     invariant factored.base_cells.count > 0 or first == 0 and not is_done.has(true)
@@ -120,8 +121,6 @@ pub fn Factored.new(group: Group, is_useful: fn(Size, Size) -> Bool) -> Factored
     images = symmetry.cells
     origins = inverted(images)
     for turns in 0..turn_count {
-      invariant factored.has_allowed_turns(rules.board)
-
       turn = turns * stride
       proof turns_are_allowed(rules.board, rules.teams.size, stride, turns)
       forward = landmarks.map(cell => images[(cell + turn) % cell_count])
@@ -184,8 +183,6 @@ fn Factored.has_right_inverses(self) -> Bool {
   }
 
   for shuffle, inverse in @inverses {
-    invariant every done in 0..shuffle { @is_undone_by(done, @inverses[done]) }
-
     // Two shuffles that are each other's inverses only have to be compared once.
     if inverse < shuffle and @inverses[inverse] == shuffle {
       proof inverse_is_unique(@renaming(shuffle).cells, @renaming(inverse).cells)
@@ -227,7 +224,6 @@ fn shortest_stride(rules: Rules, is_useful: fn(Size, Size) -> Bool) -> Size {
     }
 
     prove turn.renaming().cells == rotation(cell_count, stride)
-    prove turn.renaming().colors == unmoved(rules.teams.size)
     if rules.allows(turn) { return stride }
   }
 

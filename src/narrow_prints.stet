@@ -85,7 +85,6 @@ inline fn NarrowPrints.find_finalists<lanes, table_size, colors, words>(
   for lane in 0..lanes {
     invariant every other in 0..lane { prints[other] != least or has_bit(finalists, other) }
 
-    proof set_bit_if(finalists, lane, prints[lane] == least)
     finalists |= if prints[lane] == least { u64(1) << lane } else { 0 }
   }
 

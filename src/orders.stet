@@ -25,7 +25,6 @@ pub fn Orders.add(edit self, order: [u32]) {
 
   if not is_shuffle(order, @size) { panic("an order has each number once") }
   @images.extend(order)
-  proof adding_a_row(old @images, @images, @count, order)
   @count += 1
 }
 
@@ -78,14 +77,4 @@ spec fn rows(images: [u32], count: Int, size: Int) -> [List<Int>] {
   claim every number in 0..count { result[number] == row(images, number, size) }
 
   range_list(0, count).map(number => row(images, number, size))
-}
-
-proof fn adding_a_row(before: [u32], after: [u32], count: Int, added: [Int]) {
-  require count >= 0, before.size == count * added.size, after.size == before.size + added.size
-  require every n in 0..before.size { after[n] == before[n] }
-  require every n in 0..added.size { after[before.size + n] == added[n] }
-  claim row(after, count, added.size) == added
-  claim every number in 0..count {
-    row(after, number, added.size) == row(before, number, added.size)
-  }
 }

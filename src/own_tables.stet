@@ -87,7 +87,6 @@ fn laid_over(targets: [u32]) -> ([u64; 8], [u64; max_words])? {
     bit = u64(1) << (target % 64)
     if bits.has(bit) { return none }
     bits[at] = bit
-    proof set_bit_if(masks.get(target / 64) else 0, target % 64, true)
     masks[target / 64] |= bit
   }
 
@@ -153,16 +152,6 @@ inline fn apply_to_one_word<colors, words>(
 
     if byte >= tables.size { break }
     for color in 0..colors {
-      invariant every other in 0..colors {
-        is_built(
-          moved.bits[other][0],
-          position.bits[other],
-          order,
-          0,
-          if other < color { done + 8 } else { done },
-        )
-      }
-
       piece = tables[byte][byte_of(position.bits[color][0], byte)]
       proof adding_a_piece(moved.bits[color][0], piece, position.bits[color], order, 0, done)
       moved.bits[color][0] |= piece

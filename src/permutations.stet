@@ -86,9 +86,6 @@ pub proof fn inverse_is_unique(backward: [Int], forward: [Int]) {
   claim backward == inverse_of(forward) and forward == inverse_of(backward)
 
   inverse_undoes(forward)
-  prove every n in 0..forward.size { backward[n] == inverse_of(forward)[n] }
-  prove backward == inverse_of(forward)
-  prove every n in 0..forward.size { forward[n] == inverse_of(backward)[n] }
 }
 
 // If each item is moved onto an item, and no two onto the same one, then every item is reached.

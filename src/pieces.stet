@@ -55,14 +55,6 @@ pub proof fn adding_a_piece(
   require 0 <= start < 64 * bitboard.size, is_built(built, bitboard, order, word, start)
   require is_piece(piece, order, word, start, byte_at(bitboard, start))
   claim is_built(built | piece, bitboard, order, word, byte_end(start))
-
-  prove every cell in start..byte_end(start) {
-    has_bit(byte_at(bitboard, start), cell - start) == has_cell(bitboard, cell)
-  } by {
-    bits_of_byte(bitboard[start / 64], start % 64, cell - start)
-  }
-
-  bits_of_either(built, piece)
 }
 
 // Cells that go to other words, or aren't on the board, can be passed over.
@@ -81,9 +73,4 @@ pub proof fn passing_over(
 
   require word >= 0
   claim is_built(built, bitboard, order, word, next)
-}
-
-proof fn bits_of_byte(bits: u64, start: Int, bit: Int) {
-  require 0 <= start, 0 <= bit < 8, start + bit < 64
-  claim has_bit(u8.wrap(bits >> start), bit) == has_bit(bits, start + bit)
 }

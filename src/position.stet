@@ -22,7 +22,6 @@ pub fn Position.add(edit self, color: Int, cell: Int) {
   require 0 <= color < colors, 0 <= cell < 64 * words
   claim @is_after_setting(old self, color, cell, true)
 
-  proof bits_of_either(@bits[color][cell / 64], bit_of(cell))
   @bits[color][cell / 64] |= bit_of(cell)
 }
 

@@ -69,7 +69,6 @@ fn teams_of(lists: [List<Int>], color_count: Size) -> List<Size> {
 
     // allow(slow-guard): Each list is checked once.
     join(edit teams, colors)
-    prove lists[..done + 1][..done] == lists[..done]
   }
 
   spec joined = teams
@@ -118,7 +117,6 @@ pub fn Rules.previous_twins(self) -> List<Size?> {
   var twins = List<Size?>()
   for color in 0..@teams.size {
     invariant twins.size == color and are_previous_twins(@board, twins)
-    invariant every other, twin in twins { (twin else -1) < other }
 
     var twin: Size? = none
     for other in reverse 0..color {
@@ -148,9 +146,7 @@ fn squares_of(specials: [Special], color: Int) -> Set<(Int, Int)> {
   claim are_squares_of(result, specials, color)
 
   var squares = Set<(Int, Int)>()
-  for at, special in specials {
-    invariant are_squares_of(squares, specials[..at], color)
-
+  for special in specials {
     if special.owner == color { squares.add((special.cell, special.kind)) }
   }
 

@@ -127,10 +127,7 @@ fn Search.carriers(self, level: Size, edit generators: List<Mapping>, limit: u32
     while waiting.pop() is some(place) {
       decreases max(limit - carriers.count, 0) + waiting.size
 
-      spec work_left = max(limit - carriers.count, 0) + waiting.size
       for generator in generators {
-        invariant max(limit - carriers.count, 0) + waiting.size == work_left
-
         if reached.has(generator[place]) { continue }
         if carriers.count >= limit { return none }
         reached[generator[place]] = carriers.count

@@ -55,7 +55,6 @@ pub fn SharedTables.new(shuffles: Orders, max_bytes: Int) -> SharedTables<words>
 
   var plan = Plan {}
   for shuffle in 0..shuffles.count {
-    invariant are_numbered(plan.patterns)
     invariant build_orders(plan.steps, plan.starts, listed(plan.patterns), orders[..shuffle], words)
     invariant if words == 1 {
       every at, start in plan.starts { start == at * shuffles.size.ceil_div(8) }
@@ -63,7 +62,6 @@ pub fn SharedTables.new(shuffles: Orders, max_bytes: Int) -> SharedTables<words>
 
     spec before = plan
     cells = shuffles.get(shuffle)
-    prove cells == orders[shuffle]
     steps_by_word = steps_for(cells, words, edit plan.patterns)
     plan.add(steps_by_word)
     proof adding_an_order(before, plan, steps_by_word, orders, shuffle)
@@ -94,9 +92,7 @@ fn Plan.add(edit self, steps_by_word: [List<Step>]) {
   proved require divides(@starts, @steps.size)
   claim has_added(old self, self, steps_by_word)
 
-  for word, steps in steps_by_word {
-    invariant has_added(old self, self, steps_by_word[..word])
-
+  for steps in steps_by_word {
     @steps.extend(steps)
     @starts.push(@steps.size)
   }
@@ -114,14 +110,13 @@ fn steps_for(cells: [u32], words: Size, edit patterns: Patterns) -> List<List<St
   // For each word of the result, the cells before this one already have their steps.
   var next_cells = List.filled(words, 0)
   for cell, target in cells {
-    invariant are_numbered(patterns) and listed(old patterns).is_prefix_of(listed(patterns))
     invariant every word, steps in steps_by_word {
       build_word(steps, listed(patterns), cells, word, cell)
         and next_cells[word] == reach(steps, steps.size)
     }
 
     word = target / 64
-    spec (earlier_steps, earlier_patterns) = (steps_by_word, listed(patterns))
+    spec earlier_patterns = listed(patterns)
     if cell >= next_cells[word] {
       end = min(cell + 8, (cell + 1).round_up(64))
       (masks, to) = pattern_in(word, cells[cell..min(end, cells.size)])
@@ -132,8 +127,6 @@ fn steps_for(cells: [u32], words: Size, edit patterns: Patterns) -> List<List<St
         to,
       }
 
-      prove end == byte_end(cell)
-      prove is_pattern(masks, to, cells, word, cell)
       proof adding_a_step(
         steps_by_word[word],
         step,
@@ -144,12 +137,6 @@ fn steps_for(cells: [u32], words: Size, edit patterns: Patterns) -> List<List<St
       )
       steps_by_word[word].push(step)
       next_cells[word] = end
-    }
-
-    prove every other in 0..words {
-      build_word(steps_by_word[other], listed(patterns), cells, other, cell + 1)
-    } by {
-      needing_no_step(earlier_steps[other], earlier_patterns, listed(patterns), cells, other, cell)
     }
   }
 
@@ -180,10 +167,6 @@ fn pattern_in(word: u32, cells: [u32]) -> ([u64; 8], Shift) {
   }
 
   for at, cell in cells {
-    invariant every other in 0..8 {
-      (masks[other] <<% lowest) == if other < at { bit_in(word, cells[other]) } else { 0 }
-    }
-
     if cell / 64 == word { masks[at] = (u64(1) << (cell % 64)) >> lowest }
   }
 

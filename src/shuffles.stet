@@ -79,7 +79,6 @@ fn spare_bits_past<words>(cell_count: Size) -> [u64; words] {
       has_cell(spare_bits, other) == (cell_count <= other < cell)
     }
 
-    proof set_bit_if(spare_bits[cell / 64], cell % 64, true)
     if cell >= cell_count { spare_bits[cell / 64] |= u64(1) << (cell % 64) }
   }
 

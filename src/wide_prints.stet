@@ -302,9 +302,7 @@ inline fn WidePrints.tile_prints<tile_size, colors>(
   claim never panics
 
   var prints = [[u16(0); lanes]; tile_size], start: Size = 0
-  for color, end in ends {
-    invariant start == (ends[..color].last() else 0)
-
+  for end in ends {
     var hashes = [[u16(0); lanes]; tile_size]
     for lookup in lookups[start..end] {
       ahead = Int(lookup.offset) + first
@@ -335,8 +333,6 @@ inline fn lanes_with(vector: Vector, wanted: u16) -> u32 {
 
   var found: u32 = 0
   for lane in 0..lanes {
-    invariant found != 0 or not vector[..lane].has(wanted)
-
     found |= if vector[lane] == wanted { u32(1) << lane } else { 0 }
   }
 

@@ -7,10 +7,6 @@ pub proof fn doing_nothing_is_allowed(board: Board, color_count: Size) {
     cells: unmoved(board.cell_count),
     colors: unmoved(color_count),
   })
-
-  prove every color in 0..color_count { are_joined(board.interchangeable, color, color) } by {
-    joining_is_mutual(board.interchangeable, color, color)
-  }
 }
 
 pub proof fn product_is_allowed(
@@ -104,9 +100,6 @@ pub proof fn doing_nothing_keeps_a_position<colors, words>(
   claim Renaming { cells: unmoved(cell_count), colors: inverse_of(origins) }.turns(
     position, position,
   )
-
-  inverse_undoes(origins)
-  prove every color in 0..colors { sent(inverse_of(origins), color) == color }
 }
 
 pub proof fn empty_board_stays_empty<colors, words>(

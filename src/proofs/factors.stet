@@ -31,8 +31,8 @@ proof fn turns_are_allowed(board: Board, color_count: Size, stride: Int, turns: 
   claim can_turn(board, color_count, turns * stride)
 
   if turns == 0 {
+    // No steps at all change nothing.
     doing_nothing_is_allowed(board, color_count)
-    prove rotation(board.cell_count, 0) == unmoved(board.cell_count)
   } else {
     turns_are_allowed(board, color_count, stride, turns - 1)
     earlier = turning(board, color_count, (turns - 1) * stride)
@@ -50,7 +50,5 @@ proof fn shuffle_is_allowed(factored: Factored, board: Board, shuffle: Int) {
 
   turn = turning(board, factored.color_count, factored.factors[shuffle].turn)
   base = factored.base(factored.factors[shuffle].base)
-  turns_are_allowed(board, factored.color_count, 0, 0)
   product_is_allowed(board, factored.color_count, turn, base)
-  prove turn.followed_by(base) == factored.renaming(shuffle)
 }

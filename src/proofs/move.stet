@@ -33,8 +33,6 @@ proof fn there_and_back(from_a: Renaming, from_b: Renaming, a: Move, b: Move, mi
   claim a.becomes(from_a.followed_by(from_b.inverse()), b)
 
   inverse_undoes(from_b.cells)
-  inverse_undoes(from_b.colors)
-  prove middle.becomes(from_b.inverse(), b)
 }
 
 // Whether these are one color, or twins that stand on the same cells.

@@ -79,7 +79,6 @@ proof fn table_moves_its_byte(
   require is_table_of(table, bits), is_byte_of(bits, masks, targets, order, byte)
   claim moves_byte(table, masks, order, byte)
 
-  prove every value: u8 { table[value] == union_of(bits, value) }
   prove every value: u8 {
     every word in 0..max_words {
       is_piece(table[value] & masks[word], order, word, 8 * byte, value)

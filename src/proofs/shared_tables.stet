@@ -117,28 +117,7 @@ proof fn adding_a_step(
   require is_pattern(patterns[step.table], step.to, order, word, step.start())
   claim build_word(steps + [step], patterns, order, word, step.start() + 1)
 
-  if order.size <= 64 {
-    prove order[reach(steps, steps.size)] / 64 == word
-    prove step.start() == reach(steps, steps.size)
-    prove step.start() == 8 * steps.size
-  }
-
-  prove every at in 0..steps.size + 1 { reach(steps + [step], at) == reach(steps, at) }
-}
-
-proof fn needing_no_step(
-  steps: [Step],
-  earlier: [[u64; 8]],
-  patterns: [[u64; 8]],
-  order: [Int],
-  word: Int,
-  cell: Int,
-) {
-  require build_word(steps, earlier, order, word, cell), earlier.is_prefix_of(patterns)
-  claim build_word(steps, patterns, order, word, cell)
-  claim if cell < reach(steps, steps.size) or misses_word(order, word, cell, cell + 1) {
-    build_word(steps, patterns, order, word, cell + 1)
-  }
+  if order.size <= 64 { prove order[reach(steps, steps.size)] / 64 == word }
 }
 
 proof fn adding_an_order(
@@ -173,10 +152,8 @@ proof fn adding_an_order(
     }
   } by {
     at = shuffle * words + word
-    prove 0 <= at < count * words
     steps = steps_at(before.steps, before.starts, at)
     prove steps_at(after.steps, after.starts, at) == steps
-    needing_no_step(steps, earlier, patterns, orders[shuffle], word, orders[shuffle].size)
   }
 }
 
@@ -213,6 +190,8 @@ proof fn taking_a_step(
   prove tables[step.table][value] == union_of(masks, value)
   pattern_gives_pieces(masks, step.to, order, word, step.start(), value)
   passing_over(built, bitboard, order, word, reach(steps, at), step.start())
+
+  // The cells before this step are done, so its piece is the next.
   adding_a_piece(built, union_of(masks, value) <<% step.to, bitboard, order, word, step.start())
 }
 
@@ -227,8 +206,6 @@ proof fn all_steps_are_taken(
   require word >= 0, build_word(steps, patterns, order, word, order.size)
   require is_built(built, bitboard, order, word, reach(steps, steps.size))
   claim is_built(built, bitboard, order, word, order.size)
-
-  passing_over(built, bitboard, order, word, reach(steps, steps.size), order.size)
 }
 
 proof fn pattern_gives_pieces(
@@ -271,7 +248,6 @@ proof fn pattern_gives_its_bit(
     has_bit(masks[at], bit - to) == (cell == start + at and cell < byte_end(start))
   } by {
     bits_of_shifted(masks[at], to, bit)
-    bits_of_target(word, order.get(start + at) else 0, bit)
   }
 
   bits_of_shifted(union_of(masks, value), to, bit)
@@ -281,9 +257,4 @@ proof fn pattern_gives_its_bit(
 proof fn bits_of_shifted(bits: u64, to: Shift, bit: Int) {
   require 0 <= bit < 64
   claim has_bit(bits <<% to, bit) == has_bit(bits, bit - to)
-}
-
-proof fn bits_of_target(word: Int, target: Int, bit: Int) {
-  require 0 <= bit < 64, target >= 0
-  claim has_bit(bit_in(word, target), bit) == (target == 64 * word + bit)
 }

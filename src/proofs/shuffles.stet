@@ -35,10 +35,6 @@ proof fn turn_and_base_shuffle(
   prove every cell in 0..64 * bare.size {
     has_cell(bare, cell) == has_cell(slid, source(base, cell))
   }
-
-  prove every cell in 0..base.size { source(base, order[cell]) == rotation(base.size, turn)[cell] }
-  prove every cell in 0..base.size { has_cell(moved, order[cell]) == has_cell(bitboard, cell) }
-  prove every cell in base.size..64 * bare.size { not has_cell(bare, cell) }
 }
 
 pub proof fn factors_are_sound<words>(shuffles: Shuffles<words>, factored: Factored, shuffle: u32) {
@@ -67,7 +63,4 @@ pub proof fn shuffled_colors_are_turned<colors, words>(
   claim Renaming { cells, colors: inverse_of(origins) }.turns(position, image)
 
   inverse_undoes(origins)
-  prove every origin, color in inverse_of(origins) {
-    is_shuffled(image.bits[color], position.bits[origin], cells)
-  }
 }
