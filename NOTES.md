@@ -17,6 +17,7 @@
 4. A move that I translate back does to my position what it did to the representative.
 5. Removing equivalent moves never costs me a real choice, and never leaves me the same choice twice.
 6. A board that can't be handled exactly is refused with a reason, and never handled in part.
+7. Reducing a position, restoring it and translating a move allocate no memory.
 
 ## Other rules
 - A cell may hold several colors at once.
@@ -29,3 +30,5 @@
 - Moves are equivalent only by a symmetry of the position that they're played in. The package doesn't
   know what a move does, so it keeps two moves that just happen to lead to symmetric positions.
 - A move can't name a spare bit.
+- A transform from another board may cause a panic, or give a meaningless answer.
+- A program that imports the package doesn't have to repeat its proofs.

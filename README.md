@@ -87,7 +87,7 @@ positions. Without AVX-512, the toruses take about a third longer.
 | Ring of 24 | 48 | under 1 ms | 59 million |
 | 8 by 8 torus | 512 | under 1 ms | 5.6 million |
 | 19 by 19 | 8 | 2 ms | 8.7 million |
-| 19 by 19 torus | 2,888 | 5 ms | 190 thousand |
+| 19 by 19 torus | 2,888 | 6 ms | 190 thousand |
 
 bench/solver.stet plays random games on six boards, and also translates moves and removes equivalent
 ones. Its 21 million positions take about 2 seconds and 4 MB.
@@ -100,20 +100,47 @@ shuffle for each symmetry that it has, though the empty board costs none.
   the position is symmetric.
 
 ## What's proved, and what's tested
-**Proved**
-- A description passes its check exactly when every cell and color that it names exists.
-- The check on a symmetry passes it exactly when it's one-to-one, keeps every link and special square
-  as the table above says, and keeps each color within its set of interchangeable ones. Working out
-  those sets from your lists is only tested.
-- A symmetry that passes that check reverses no one-way link.
+src/allowed.stet says what the claims mean by an allowed symmetry. It's one-to-one, keeps every link
+and special square as the table above says, and only swaps colors that your lists join. The claims
+about several calls are in proved.stet.
 
-**Checked at run time.** Each time that a board is compiled, every symmetry that gets tables goes
-through that check. On most boards that's all of them. Where there are more than 128, as on a torus,
-the rest may be one of those after the whole board has slid some steps along. One step of that slide
-is checked too, but the combinations are only tested.
+**Proved,** for any position on any board that compiles, right down to the tables' bits:
+- Two positions get the same representative only if an allowed symmetry turns one into the other.
+- The transform that comes with a representative recovers the original position.
+- Each transform from `reduce` or `transforms` is an allowed symmetry, and so is its inverse. None
+  reverses a one-way link. The calls that apply one to a position, a move, a cell or a color do just
+  what that symmetry does.
+- A move that's translated back does to your position what it did to the representative, if a move
+  lifts a piece from `from` and puts one on `to`.
+- `distinct_moves` loses no choice. Each of your moves is kept, or a symmetry of the position turns
+  a kept move into it. It makes up no move, and doesn't list the very same move twice.
+- `reduce` always returns, without a panic, and so does `restore` with its result. `apply`,
+  `restore` and `inverse` can only panic at a transform from another board.
+- `reduce`, `representative`, `apply`, `restore`, `apply_to_move` and `restore_move` allocate
+  nothing, so your own search can say `claim never allocates`.
+- Compiling a board comes to an end, and never accepts one that has too many cells, or names a cell
+  or a color that doesn't exist.
 
-**Only tested.** That the search misses no symmetry, that the tables do what the symmetries say,
-that positions share a representative exactly when they're symmetric, that a transform recovers the
-original, and that moves are translated and removed rightly. The tests compare these with a plain
-version that tries every permutation of a small board, with a plain version of how a representative
-is chosen, with formulas for squares and toruses of real sizes, and with known counts.
+Stet proves generic code one size at a time. These are proved for `<2, 1>`, `<2, 2>`, `<2, 6>`,
+`<4, 1>` and a few sizes that Stet picks. To add yours, put it in `at_usual_sizes` in proved.stet.
+
+**Checked at run time.** The search isn't proved. So each time that a board is compiled, proved
+checks make sure that each symmetry which gets tables is allowed, that one step of any slide is, and
+that each symmetry has its inverse. The fingerprint tables' bounds are checked too. A bug there would
+make `Symmetries.new` panic, and couldn't give you a wrong symmetry.
+
+**Only tested**
+- That symmetric positions always get the same representative, and that `distinct_moves` never keeps
+  two equivalent moves. Those need the search to miss no symmetry, the fingerprints to be right and
+  interchangeable colors to be sorted. A bug there would make your solver repeat some work.
+- That representatives stay the same from one version to the next.
+- That a valid board which fits is accepted, with the right reason given for any other, and that
+  `grid`, `torus`, `ring` and the other calls that describe a board do what they say.
+- That compiling a board and handling valid moves never panic. `stet add` reports about 100 guards.
+  Those under `reduce`, `apply` and `restore` are proved never to fail, and most of the rest run only
+  while a board is compiled.
+
+The tests compare the package with a plain version that tries every permutation of a small board,
+with a plain version of how a representative is chosen, with formulas for squares and toruses of real
+sizes, and with known counts. They include large boards with up to five colors, and boards that slide
+while their squares belong to colors. No board that they compile has more than 40,320 transforms.

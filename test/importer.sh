@@ -1,6 +1,6 @@
 #!/bin/sh
-# A program that imports the package can claim that its search allocates nothing, and doesn't have to
-# repeat the package's proofs.
+# A program that imports the package can claim that its search allocates nothing, and doesn't
+# have to repeat the package's proofs.
 set -eu
 
 package=$PWD
