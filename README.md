@@ -136,7 +136,7 @@ make `Symmetries.new` panic, and couldn't give you a wrong symmetry.
 - That representatives stay the same from one version to the next.
 - That a valid board which fits is accepted, with the right reason given for any other, and that
   `grid`, `torus`, `ring` and the other calls that describe a board do what they say.
-- That compiling a board and handling valid moves never panic. `stet add` reports about 100 guards.
+- That compiling a board and handling valid moves never panic. `stet add` reports 107 guards.
   Those under `reduce`, `apply` and `restore` are proved never to fail, and most of the rest run only
   while a board is compiled.
 
