@@ -6,7 +6,8 @@ import ./samples
 
 test "gravity keeps a Connect Four board upright" {
   var board = Board.grid(7, 6)
-  for cell in 0..35 { board.link_one_way(cell, cell + 7, 1) }
+  kind = each(0, 1)  // The grid's own links are of kind 0, which is also the default.
+  for cell in 0..35 { board.link_one_way(cell, cell + 7, kind) }
   expect Symmetries<2, 1>.new(board).transforms().size == 2
 }
 
