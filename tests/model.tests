@@ -50,7 +50,7 @@ fn can_become(board: Board, color: Int) -> Set<Int> {
   reached
 }
 
-fn permutations(count: Size) -> List<List<Size>> {
+pub fn permutations(count: Size) -> List<List<Size>> {
   if count == 0 { return [[]] }
   permutations(count - 1).flat_map(shorter => {
     List.filled_by(count, at => {
