@@ -7,6 +7,9 @@
 - **What if a board has too many symmetries to compile?** Twenty unlinked cells have 20! of them.
   Using only some would break rule 1, so such a board is refused, by a memory limit that the caller
   can raise.
+- **What if a one-way link and a two-way link of one kind join the same cells?** Here the one-way
+  link keeps its direction, since that's how gravity is added to a grid. Two one-way links of one
+  kind that oppose each other do count as a two-way link.
 
 ## Rules that must always hold
 1. Two positions get the same representative exactly when an allowed symmetry turns one into the
@@ -22,7 +25,6 @@
 ## Other rules
 - A cell may hold several colors at once.
 - Repeating a link or a special square changes nothing, and a cell may be linked to itself.
-- A link is one-way unless a link of the same kind runs back.
 - Lists of interchangeable colors that share a color count as one list.
 - The same position has the same representative in every version, whatever the order of the board's
   description.

@@ -37,15 +37,15 @@ Start from `Board.grid(width, height)`, `Board.torus(width, height)`, `Board.rin
 
 | Call | What it says | A symmetry has to |
 |-|-|-|
-| `link_one_way(from, to, kind)` | An arrow joins two cells. | send it to an arrow of the same kind and direction |
-| `link(a, b, kind)` | Arrows go both ways. | do that for both |
+| `link(a, b, kind)` | Two cells are joined both ways. | send it to a two-way link of the same kind |
+| `link_one_way(from, to, kind)` | Direction matters here, even if the cells are also joined both ways. | send it to a one-way link of the same kind and direction |
 | `mark(cell, kind, owner)` | A square is special, and may belong to a color. | send it to one of the same kind, which belongs to the color that its owner becomes |
 | `interchange(colors)` | These colors may trade places. | keep any other color as it is |
 
 Kinds and owners are optional. **The package knows only what you describe,** so describe everything
 that your rules can tell apart.
 - **Gravity or forward moves** are one-way links. Without them, a Connect Four board may be turned
-  upside down.
+  upside down. Two opposite ones of the same kind count as a two-way link.
 - **Lines** may need links of their own. `Board.torus(4, 4)` has 384 symmetries, and some bend its
   rows. Link the diagonals with a second kind to get the 128 that don't.
 - **Whose turn it is** matters if colors are interchangeable. A position's bits past the last cell

@@ -45,6 +45,7 @@ pub spec fn is_allowed(board: Board, color_count: Int, renaming: Renaming) -> Bo
     and is_one_to_one(renaming.colors, color_count)
     and keeps_teams(board, renaming.colors)
     and keeps_links(board, renaming.cells)
+    and keeps_one_way_links(board, renaming.cells)
     and keeps_specials(board, renaming)
 }
 
@@ -66,12 +67,24 @@ spec fn keeps_links(board: Board, cells: [Int]) -> Bool {
   opaque
 
   every link in board.links {
-    any image in board.links {
-      image.kind == link.kind
-        and image.from == sent(cells, link.from)
-        and image.to == sent(cells, link.to)
+    any image in board.links { lands_on(cells, link, image) }
+  }
+}
+
+spec fn keeps_one_way_links(board: Board, cells: [Int]) -> Bool {
+  opaque
+
+  every link in board.links {
+    if is_one_way(board, link) {
+      any image in board.links { lands_on(cells, link, image) and is_one_way(board, image) }
     }
   }
+}
+
+spec fn lands_on(cells: [Int], link: Link, image: Link) -> Bool {
+  image.kind == link.kind
+    and image.from == sent(cells, link.from)
+    and image.to == sent(cells, link.to)
 }
 
 spec fn keeps_specials(board: Board, renaming: Renaming) -> Bool {
@@ -123,19 +136,20 @@ pub spec fn owns_square(specials: [Special], color: Int, cell: Int, kind: Int) -
   }
 }
 
-// No link is ever laid backward along a one-way link, whether that's itself or another.
+// No one-way link is ever laid backward along a one-way link, whether that's itself or another.
 pub spec fn reverses_no_one_way_link(board: Board, cells: [Int]) -> Bool {
   every link in board.links {
     every street in board.links {
-      if street.kind == link.kind and is_one_way(board, street) {
+      if street.kind == link.kind and is_one_way(board, link) and is_one_way(board, street) {
         sent(cells, link.from) != street.to or sent(cells, link.to) != street.from
       }
     }
   }
 }
 
+// The board has it as a one-way link, and has no one-way link of its kind that runs back.
 pub spec fn is_one_way(board: Board, link: Link) -> Bool {
-  every other in board.links {
-    other.kind != link.kind or other.from != link.to or other.to != link.from
-  }
+  not link.is_two_way
+    and board.links.has(link)
+    and not board.links.has(Link { ..link, from: link.to, to: link.from })
 }

@@ -1,8 +1,10 @@
 // The caller's description of a board.
 
-// An arrow from one cell to another. A link that goes both ways is two of these.
+import ./allowed { is_one_way }
+
+// An arrow from one cell to another. A two-way link is a pair of these, which both say so.
 // The kind tells sorts of links apart, such as roads and rivers, and may be any number.
-pub data Link { from: Int, to: Int, kind: Int = 0 }
+pub data Link { from: Int, to: Int, kind: Int = 0, is_two_way: Bool = false }
 
 // A special square. The kind tells sorts of squares apart, and may be any number. The owner is the
 // color that the square belongs to, as a home row does. A cell may be special in several ways.
@@ -69,13 +71,21 @@ pub fn Board.torus(width: Size, height: Size) -> Board {
 // A circle of cells, each linked to the next in both directions.
 pub fn Board.ring(cell_count: Size) -> Board { Board.torus(cell_count, 1) }
 
-// Links two cells in both directions.
+// Links two cells in both directions. A one-way link between them stays one-way.
 pub fn Board.link(edit self, a: Int, b: Int, kind: Int = 0) {
-  @link_one_way(a, b, kind)
-  @link_one_way(b, a, kind)
+  claim every link in old @links {
+    @links.has(link) and is_one_way(self, link) == is_one_way(old self, link)
+  }
+
+  @links.push(Link { from: a, to: b, kind, is_two_way: true })
+  @links.push(Link { from: b, to: a, kind, is_two_way: true })
 }
 
+// Adds a link that no symmetry may reverse, even if a two-way link joins the same cells, as on a
+// grid. Two of one kind that run in opposite directions count as a two-way link.
 pub fn Board.link_one_way(edit self, from: Int, to: Int, kind: Int = 0) {
+  claim @links == old @links + [Link { from, to, kind }]
+
   @links.push(Link { from, to, kind })
 }
 

@@ -3,7 +3,7 @@
 import graph { UnionFind }
 
 import ./allowed {
-  Renaming, are_joined, are_twins, is_allowed, owns_square, reverses_no_one_way_link,
+  Renaming, are_joined, are_twins, is_allowed, is_one_way, owns_square, reverses_no_one_way_link,
 }
 import ./board { Board, Link, Problem, Special, is_valid, validate }
 import ./orders { is_shuffle }
@@ -184,12 +184,26 @@ pub fn Rules.allows(self, symmetry: Symmetry) -> Bool {
   is_shuffle(symmetry.cells, @board.cell_count)
     and is_shuffle(symmetry.colors, @teams.size)
     and (every color, team in @teams { @teams[symmetry.colors[color]] == team })
-    and @board.links.all(link => @links.has(symmetry.link_image(link)))
+    and @board.links.all(link => @has_arrow(symmetry.link_image(link)))
+    and @board.links.all(link => not @is_one_way(link) or @is_one_way(symmetry.link_image(link)))
     and @board.specials.all(special => @specials.has(symmetry.special_image(special)))
 }
 
+// Whether the board has this arrow, by itself or as half of a two-way link.
+inline fn Rules.has_arrow(self, link: Link) -> Bool {
+  @links.has(link) or @links.has(Link { ..link, is_two_way: not link.is_two_way })
+}
+
+pub inline fn Rules.is_one_way(self, link: Link) -> Bool {
+  claim result == is_one_way(@board, link)
+
+  not link.is_two_way
+    and @links.has(link)
+    and not @links.has(Link { from: link.to, to: link.from, kind: link.kind })
+}
+
 inline fn Symmetry.link_image(self, link: Link) -> Link {
-  Link { from: @cells[link.from], to: @cells[link.to], kind: link.kind }
+  Link { ..link, from: @cells[link.from], to: @cells[link.to] }
 }
 
 inline fn Symmetry.special_image(self, special: Special) -> Special {

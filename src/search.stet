@@ -169,7 +169,7 @@ inline fn symmetry_of(rules: Rules, mapping: Mapping) -> Symmetry {
 
 fn identity(size: u32) -> Mapping { List.filled_by(size, vertex => u32(vertex)) }
 
-type Role = link_out | link_in | special_square | owned_square
+type Role = link_out | link_in | one_way_out | one_way_in | special_square | owned_square
 
 // A special square has an edge to the color that owns it, or else to itself.
 fn graph_of(rules: Rules) -> Graph {
@@ -177,11 +177,18 @@ fn graph_of(rules: Rules) -> Graph {
   var graph = List.filled(board.cell_count + rules.teams.size, List<Edge>())
 
   // The sets drop repeats, which would make a cell look unlike its equals.
-  var links = Set<Link>(), specials = Set<Special>()
+  var arrows = Set<Link>(), specials = Set<Special>()
   for link in board.links {
-    if not links.add(link) { continue }
-    graph[link.from].push(edge(:link_out, link.kind, u32(link.to)))
-    graph[link.to].push(edge(:link_in, link.kind, u32(link.from)))
+    arrow = Link { ..link, is_two_way: false }
+    if not arrows.add(arrow) { continue }
+    (outward, inward) = if rules.is_one_way(arrow) {
+      (Role.one_way_out, Role.one_way_in)
+    } else {
+      (Role.link_out, Role.link_in)
+    }
+
+    graph[link.from].push(edge(outward, link.kind, u32(link.to)))
+    graph[link.to].push(edge(inward, link.kind, u32(link.from)))
   }
 
   for special in board.specials {

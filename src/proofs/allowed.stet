@@ -38,6 +38,7 @@ pub proof fn inverse_is_allowed(board: Board, color_count: Size, renaming: Renam
   }
 
   inverse_keeps_links(board, renaming.cells, inverse_of(renaming.cells))
+  inverse_keeps_one_way_links(board, renaming.cells, inverse_of(renaming.cells))
   inverse_keeps_specials(board, renaming, renaming.inverse())
 }
 
@@ -46,7 +47,18 @@ proof fn inverse_keeps_links(board: Board, forward: [Int], backward: [Int]) {
   claim keeps_links(board, backward)
 
   reaches_every_item(
-    board.links,
+    board.links.map(link => Link { ..link, is_two_way: false }),
+    link => (link.kind, link.from, link.to),
+    link => (link.kind, sent(forward, link.from), sent(forward, link.to)),
+  )
+}
+
+proof fn inverse_keeps_one_way_links(board: Board, forward: [Int], backward: [Int]) {
+  require keeps_one_way_links(board, forward), undoes(backward, forward)
+  claim keeps_one_way_links(board, backward)
+
+  reaches_every_item(
+    board.links.filter(link => is_one_way(board, link)),
     link => (link.kind, link.from, link.to),
     link => (link.kind, sent(forward, link.from), sent(forward, link.to)),
   )
