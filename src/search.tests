@@ -1,4 +1,5 @@
 import random
+import tasks
 
 import ../tests/model { Renaming }
 import ../tests/samples
@@ -83,4 +84,14 @@ test "a branch that looks right at first is abandoned, and the next is tried" (s
   is_in_same_graph = cells[..16].has(pin) == cells[..16].has(target)
   expect found.map(mapping => Int(mapping[pin]))
     == if is_in_same_graph { some(target) } else { none }
+}
+
+fn count_promptly(board: Board) -> Int? {
+  tasks.isolated(limits: tasks.Limits { cpu: :total(5s) }, () => {
+    find_symmetries(Rules.new(board, 2), u32.max_value()).map(group => Int(group.size))
+  })
+}
+
+test "the 49 points and 56 lines of an affine plane are searched promptly" {
+  expect count_promptly(samples.affine_plane(7)) == 98_784
 }

@@ -141,3 +141,19 @@ pub fn as_bases(orders: [List<Size>]) -> Factored {
     inverses: [],
   }
 }
+
+// The points of a square whose lines, of every slope, wrap around. Each line has a cell too, which
+// its points are linked to. The side has to be a prime.
+pub fn affine_plane(side: Size) -> Board {
+  points = side * side
+  var board = Board { cell_count: 2 * points + side }
+  for point in 0..points {
+    (x, y) = (point / side, point % side)
+    board.link_one_way(point, 2 * points + x)
+    for slope in 0..side {
+      board.link_one_way(point, points + slope * side + (y + slope * x) % side)
+    }
+  }
+
+  board
+}
