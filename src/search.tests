@@ -1,4 +1,4 @@
-import random
+import random { Rng }
 import tasks
 
 import ../tests/model { Renaming }
@@ -94,4 +94,35 @@ fn count_promptly(board: Board) -> Int? {
 
 test "the 49 points and 56 lines of an affine plane are searched promptly" {
   expect count_promptly(samples.affine_plane(7)) == 98_784
+}
+
+// Refining tells little about these boards. Each comes with its number of symmetries.
+fn very_regular_board(edit rng: Rng) -> (Board, Int) {
+  n = rng.choice([3, 5, 7, 11]) else panic("the list isn't empty")
+  shrikhande = samples.stepped_torus(4, [(1, 0), (0, 1), (1, 1)])
+  match rng.below(4) {
+    0 => (samples.affine_plane(n), n * n * (n * n - 1) * (n * n - n))
+    1 => (samples.projective_plane(n), n.pow(3) * (n.pow(3) - 1) * (n * n - 1))
+    2 => (
+      samples.beside(shrikhande, samples.stepped_torus(4, [(1, 0), (2, 0), (0, 1), (0, 2)])),
+      192 * 1152,
+    )
+    else => {
+      // This is a Latin square, whose cells are linked if they share a row, a column or a symbol.
+      steps = [1, 2, 3].flat_map(far => [(far, 0), (0, far), (far, far)])
+      (samples.stepped_torus(7, steps), 1764)
+    }
+  }
+}
+
+test "a very regular board is searched promptly, in any numbering and beside another" (seed: u64) {
+  var rng = random.new(seed)
+  (regular, expected) = very_regular_board(edit rng)
+  ring_size = rng.below(20)
+  board = samples.beside(regular, samples.one_way_ring(ring_size))
+  cells = samples.shuffled(edit rng, board.cell_count)
+  expect count_promptly(Board {
+    ..board,
+    links: board.links.map(it => model.moved_link(it, cells)),
+  }) == expected * max(ring_size, 1)
 }

@@ -157,3 +157,18 @@ pub fn affine_plane(side: Size) -> Board {
 
   board
 }
+
+// Adds a point where each set of an affine plane's parallel lines meet, and a line through those.
+pub fn projective_plane(side: Size) -> Board {
+  var board = affine_plane(side)
+  (first_line, first_new) = (side * side, board.cell_count)
+  board.cell_count += side + 2
+  for slope in 0..=side {
+    board.link_one_way(first_new + slope, board.cell_count - 1)
+    for n in 0..side {
+      board.link_one_way(first_new + slope, first_line + slope * side + n)
+    }
+  }
+
+  board
+}
