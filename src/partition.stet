@@ -45,20 +45,33 @@ pub fn Partition.pinning(self, graph: Graph, pinned: u32) -> Partition {
   partition
 }
 
-// Returns the smallest class that has several vertices, which is the cheapest one to branch on.
-// It's empty if every vertex has been told apart.
-pub fn Partition.open_class(self) -> [u32] {
-  var best_start = 0, best_end = 0, start = 0
-  for end in 1..=@order.size {
-    if end < @order.size and @classes[@order[end]] == start { continue }
-    if end - start > 1 and (best_end == 0 or end - start < best_end - best_start) {
-      (best_start, best_end) = (start, end)
-    }
+pub fn Partition.members(self, class: Size) -> [u32] {
+  start = @order.partition_point(vertex => @classes[vertex] < class)
+  rest = @order[start..]
+  rest[..rest.partition_point(vertex => @classes[vertex] == class)]
+}
 
-    start = end
+pub fn Partition.class_count(self) -> Size { @sizes().count(size => size > 0) }
+
+// Returns the first class of each size, smallest first, apart from those of a single vertex. It's
+// empty if every vertex has been told apart.
+pub fn Partition.open_classes(self) -> List<Size> {
+  sizes = @sizes()
+  var open = List<Size>()
+  for class, size in sizes {
+    if size > 1 { open.push(class) }
   }
 
-  @order[best_start..best_end]
+  open.sort_by_int(class => sizes[class])
+  open.dedup_by(class => sizes[class])
+  open
+}
+
+// Has each class's size where that class starts, and 0 elsewhere.
+fn Partition.sizes(self) -> List<Int> {
+  var sizes = List.filled(@order.size, 0)
+  for class in @classes { sizes[class] += 1 }
+  sizes
 }
 
 // Splits classes until their members can't be told apart by the classes of their neighbors.

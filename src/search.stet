@@ -34,8 +34,11 @@ fn Mappings.add_product(edit self, first: Size, second: Mapping) {
   @count += 1
 }
 
-// The path has the partition before each pin, and then the one that tells every vertex apart.
-type Search { rules: read Rules, graph: Graph, path: List<Partition> }
+// The partition before a pin, and the class whose first vertex is pinned.
+type Level { partition: Partition, class: Size }
+
+// The leaf follows from all of the path's pins, and tells every vertex apart.
+type Search { rules: read Rules, graph: Graph, path: List<Level>, leaf: Partition }
 
 // Has one symmetry for each way that the cells can be rearranged, and each keeps twin colors in
 // their order. They're numbered from 0, which is the one that changes nothing.
@@ -53,7 +56,7 @@ pub fn find_symmetries(rules: Rules, limit: u32) -> Group? {
   if limit == 0 { return none }
   search = Search.new(rules)
   var group = Group { rules, size: 1, levels: [] }, generators = List<Mapping>()
-  for level in reverse 0..search.path.size - 1 {
+  for level in reverse 0..search.path.size {
     // So far, the group has the symmetries that leave this level's pin and the earlier ones alone.
     carriers = try search.carriers(level, edit generators, u32(limit / group.size))
     group.size *= carriers.count
@@ -87,18 +90,30 @@ pub fn Group.image(self, number: Size, vertex: Size) -> u32 {
 
 fn Search.new(rules: Rules) -> Search {
   graph = graph_of(rules)
-  var path = List<Partition>(), partition = Partition.new(graph, sorts_of(rules))
-  while partition.open_class().first() is some(pin) {
+  var path = List<Level>(), partition = Partition.new(graph, sorts_of(rules))
+  while best_pin(graph, partition) is some((class, next)) {
     decreases graph.size - path.size
 
     if path.size >= graph.size { panic("no vertex is pinned twice") }
-    next = partition.pinning(graph, pin)
-    path.push(partition)
+    path.push(Level { partition, class })
     partition = next
   }
 
-  path.push(partition)
-  Search { rules, graph, path }
+  Search { rules, graph, path, leaf: partition }
+}
+
+// Returns the open class whose pin tells the most vertices apart, and the partition that follows.
+// The smallest would have the fewest branches. But if its pins tell little, as those of one line in
+// a plane do, a wrong one isn't found out until every order of the rest has been tried.
+fn best_pin(graph: Graph, partition: Partition) -> (Size, Partition)? {
+  var best: (Size, Partition)? = none, most = 0
+  for class in partition.open_classes() {
+    next = partition.pinning(graph, partition.members(class)[0])
+    count = next.class_count()
+    if count > most { (best, most) = (some((class, next)), count) }
+  }
+
+  best
 }
 
 // Returns a symmetry for each place that this level's pin can go to while the earlier pins stay, or
@@ -106,8 +121,8 @@ fn Search.new(rules: Rules) -> Search {
 fn Search.carriers(self, level: Size, edit generators: List<Mapping>, limit: u32) -> Mappings? {
   require level < @path.size
 
-  partition = @path[level]
-  targets = partition.open_class()
+  Level { partition, class } = @path[level]
+  targets = partition.members(class)
   var carriers = Mappings {
     count: 1,
     vertex_count: u32(@graph.size),
@@ -143,16 +158,16 @@ fn Search.carriers(self, level: Size, edit generators: List<Mapping>, limit: u32
 // Returns a symmetry that takes the path's partition at this level to the given one, if any does.
 // allow(deep-input): It goes one call deeper for each pin, and no vertex is pinned twice.
 fn Search.complete(self, level: Size, partition: Partition) -> Mapping? {
-  require level < @path.size
   decreases @path.size - level
 
-  if partition.trace != @path[level].trace { return none }
-  if level + 1 == @path.size {
-    mapping = @path[level].classes.map(class => partition.order[class])
+  if level >= @path.size {
+    if partition.trace != @leaf.trace { return none }
+    mapping = @leaf.classes.map(class => partition.order[class])
     return if @rules.allows(symmetry_of(@rules, mapping)) { mapping } else { none }
   }
 
-  for target in partition.open_class() {
+  if partition.trace != @path[level].partition.trace { return none }
+  for target in partition.members(@path[level].class) {
     if @complete(level + 1, partition.pinning(@graph, target)) is some(mapping) { return mapping }
   }
 

@@ -78,9 +78,10 @@ test "a branch that looks right at first is abandoned, and the next is tried" (s
   cells = samples.shuffled(edit rng, 32)
   rules = Rules.new(Board { ..both, links: both.links.map(it => model.moved_link(it, cells)) }, 0)
   search = Search.new(rules)
-  pin = search.path[0].open_class()[0]
+  Level { partition, class } = search.path[0]
+  pin = partition.members(class)[0]
   target = rng.below(32)
-  found = search.complete(1, search.path[0].pinning(search.graph, u32(target)))
+  found = search.complete(1, partition.pinning(search.graph, u32(target)))
   is_in_same_graph = cells[..16].has(pin) == cells[..16].has(target)
   expect found.map(mapping => Int(mapping[pin]))
     == if is_in_same_graph { some(target) } else { none }
