@@ -64,6 +64,21 @@ test "a board whose tables would be too large is refused" {
   expect Symmetries<2, 1>.new(Board.grid(8, 8), limit) fails :tables_too_large(limit)
 }
 
+// The test fails if this takes more than `memory`, even for a moment.
+fn compile_within(memory: Int, board: Board, max_bytes: Size) {
+  tasks.isolated(limits: tasks.Limits { memory }, () => {
+    _ = Symmetries<2, 32>.new(board, max_bytes)
+  })
+}
+
+test "a large board with no links is refused before it has passed its limit" {
+  expect compile_within(
+    4_000_000,
+    Board { cell_count: 2000 },
+    4_000_000,
+  ) fails Problem.tables_too_large(4_000_000)
+}
+
 test "a problem says what's wrong" {
   expect "{Problem.no_such_cell(9)}" == "the board has no cell 9"
   expect "{Problem.no_such_color(2)}" == "the game has no color 2"
