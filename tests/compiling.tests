@@ -79,6 +79,36 @@ test "a large board with no links is refused before it has passed its limit" {
   ) fails Problem.tables_too_large(4_000_000)
 }
 
+test "compiling takes at most max_bytes, and some room for the description" (seed: u64) {
+  var rng = random.new(seed)
+  (width, height) = (1 + rng.below(12), 1 + rng.below(12))
+  var board = match rng.below(4) {
+    0 => Board.grid(width, height)
+    1 => Board.torus(width, height)
+    2 => samples.one_way_ring(width * height)
+    else => Board { cell_count: 4 * width * height }
+  }
+
+  board = samples.beside(board, samples.one_way_ring(rng.below(4)))
+  for cell in 0..rng.below(2) * rng.below(400) {
+    board.mark(board.cell_count, cell)
+    board.cell_count += 1
+  }
+
+  description = 20_000 + 400 * (board.cell_count + board.links.size + board.specials.size)
+
+  // The tightest limit that a board fits in is the likeliest to be passed.
+  var max_bytes = 10_000
+  while max_bytes < 4_000_000 {
+    compile_within(max_bytes + description, board, max_bytes) catch :tables_too_large(_) {
+      max_bytes += max_bytes / 2
+      continue
+    }
+
+    break
+  }
+}
+
 test "a problem says what's wrong" {
   expect "{Problem.no_such_cell(9)}" == "the board has no cell 9"
   expect "{Problem.no_such_color(2)}" == "the game has no color 2"
