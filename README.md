@@ -59,7 +59,8 @@ that doesn't exist, has more than 64 × `words` cells, or may need more memory t
 argument, `max_bytes`, which is 1 GiB unless you say otherwise. Each rearrangement of the cells is
 counted as about 100 bytes a cell, or more if it can't share tables with the others. A torus usually
 takes far less than it's counted as. A 32 by 32 torus fits, and nine cells with no links at all
-don't. Swaps of colors that need no cell to move take no memory.
+don't. Swaps of colors that need no cell to move take no memory. Compiling also takes up to 400 bytes
+for each cell, link and special square, which the limit doesn't count.
 
 ## Using it
 | Call | What it returns |

@@ -13,7 +13,7 @@ import ./src/allowed {
 }
 import ./src/board as boards
 import ./src/factors { Factored }
-import ./src/fingerprints { Fingerprints, bytes_per_shuffle, is_useful_stride }
+import ./src/fingerprints { Fingerprints, bytes_per_lane, is_useful_stride, spare_lanes }
 import ./src/move as choices {
   Choice, alike_colors_are_one_choice, are_alike, form_is_the_same_choice, has_choice,
   having_its_form, is_form_of, keeping_another,
@@ -116,13 +116,14 @@ pub fn Symmetries.new(
   cell_count = board.cell_count
   if cell_count > 64 * words { fail :too_few_words(cell_count.ceil_div(64)) }
   rules = Rules.new(board, colors)
+  lane_bytes = bytes_per_lane(u32(cell_count))
 
   // This is about the most that a shuffle may need, apart from the tables that apply it. It isn't
   // known yet how much the shuffles will share.
-  bytes_each = bytes_per_shuffle(u32(cell_count)) + 24 * (cell_count + colors) + 128
+  bytes_each = lane_bytes + 24 * (cell_count + colors) + 128
   factored = find_shuffles(rules, max_bytes / bytes_each) else fail :tables_too_large(max_bytes)
   transforms = transforms_of<colors>(factored, proof_only(board))
-  room = max_bytes - transforms.size * bytes_each
+  room = max_bytes - transforms.size * bytes_each - spare_lanes(transforms.size) * lane_bytes
   shuffles = Shuffles<words>.new(factored, room) else fail :tables_too_large(max_bytes)
   var previous_twins: [Size?; colors] = [none; colors]
   previous_twins[..].copy_from(rules.previous_twins())

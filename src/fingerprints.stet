@@ -53,7 +53,19 @@ pub fn is_useful_stride(stride: Size, turn_count: Size, shuffle_count: u32) -> B
   shuffle_count > 128 and stride >= 6 and 4 * base_count.round_up(32) <= 5 * base_count
 }
 
-pub fn bytes_per_shuffle(cell_count: u32) -> Size { Int(cell_count).ceil_div(8) * 256 * 2 }
+// Each shuffle has a lane of the tables.
+pub fn bytes_per_lane(cell_count: u32) -> Size { Int(cell_count).ceil_div(8) * 256 * 2 }
+
+// Returns the most lanes' worth of padding that the tables for this many shuffles have.
+pub fn spare_lanes(shuffle_count: Size) -> Size {
+  match shuffle_count {
+    0..=8 => 8 - shuffle_count
+    9..=32 => 32 - shuffle_count
+    33..=64 => 64 - shuffle_count
+    65..=128 => 128 - shuffle_count
+    else => 64
+  }
+}
 
 // Calls visit, in any order, with each shuffle whose image of the position has the least
 // fingerprint. There's always at least one, and seldom more unless the position is itself

@@ -49,12 +49,13 @@ pub type Group {
   levels: List<Mappings>,
 }
 
-// Returns none if there are more than `limit`.
+// Returns none if there are more than `limit`, or if it takes more pins than that to find them. A
+// pin needs less memory than a symmetry does, so the limit bounds the search's memory too.
 pub fn find_symmetries(rules: Rules, limit: u32) -> Group? {
   claim if result is some(group) { identical(group.rules, rules) }
 
   if limit == 0 { return none }
-  search = Search.new(rules)
+  search = try Search.new(rules, limit)
   var group = Group { rules, size: 1, levels: [] }, generators = List<Mapping>()
   for level in reverse 0..search.path.size {
     // So far, the group has the symmetries that leave this level's pin and the earlier ones alone.
@@ -88,13 +89,13 @@ pub fn Group.image(self, number: Size, vertex: Size) -> u32 {
   image
 }
 
-fn Search.new(rules: Rules) -> Search {
+fn Search.new(rules: Rules, max_pins: u32) -> Search? {
   graph = graph_of(rules)
   var path = List<Level>(), partition = Partition.new(graph, sorts_of(rules))
   while best_pin(graph, partition) is some((class, next)) {
-    decreases graph.size - path.size
+    decreases max_pins - path.size
 
-    if path.size >= graph.size { panic("no vertex is pinned twice") }
+    if path.size >= max_pins { return none }
     path.push(Level { partition, class })
     partition = next
   }

@@ -77,7 +77,7 @@ test "a branch that looks right at first is abandoned, and the next is tried" (s
   both = samples.beside(shrikhande, samples.stepped_torus(4, [(1, 0), (2, 0), (0, 1), (0, 2)]))
   cells = samples.shuffled(edit rng, 32)
   rules = Rules.new(Board { ..both, links: both.links.map(it => model.moved_link(it, cells)) }, 0)
-  search = Search.new(rules)
+  search = Search.new(rules, 32) else panic("no cell is pinned twice")
   Level { partition, class } = search.path[0]
   pin = partition.members(class)[0]
   target = rng.below(32)
