@@ -45,14 +45,17 @@ Start from `Board.grid(width, height)`, `Board.torus(width, height)`, `Board.rin
 Kinds and owners are optional. **The package knows only what you describe,** so describe everything
 that your rules can tell apart.
 - **Gravity or forward moves** are one-way links. Without them, a Connect Four board may be turned
-  upside down. Two opposite ones of the same kind count as a two-way link.
+  upside down. Two opposite ones of the same kind count as a two-way link, so if the players move in
+  opposite directions, give each player's links their own kind.
 - **Lines** may need links of their own. `Board.torus(4, 4)` has 384 symmetries, and some bend its
   rows. Link the diagonals with a second kind to get the 128 that don't.
 - **Whose turn it is** matters if colors are interchangeable. A position's bits past the last cell
   stay where they are and go with their color, so set one for the player to move. A board that fills
   its words needs one more word for that.
 - **Several kinds of piece** take a copy of the cells for each kind, with a one-way link from each
-  cell to its next copy.
+  cell to its next copy. Give those links a kind of their own.
+- **Holes and walls** need a `mark` each, all of different kinds, or else no cell at all. Cells with
+  no links may be put in any order, which soon makes too many symmetries.
 
 `Symmetries<colors, words>.new(board)` fails with a `Problem` if the board names a cell or a color
 that doesn't exist, has more than 64 × `words` cells, or may need more memory than its second

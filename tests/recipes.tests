@@ -11,6 +11,16 @@ test "gravity keeps a Connect Four board upright" {
   expect Symmetries<2, 1>.new(board).transforms().size == 2
 }
 
+test "players who race in opposite directions keep a track from being mirrored" {
+  var board = Board.grid(5, 1)
+  for cell in 0..4 {
+    board.link_one_way(cell, cell + 1, 1)
+    board.link_one_way(cell + 1, cell, 2)
+  }
+
+  expect Symmetries<2, 1>.new(board).transforms().size == 1
+}
+
 test "diagonals keep the rows of a small torus straight" {
   var board = Board.torus(4, 4)
   for link in samples.stepped_torus(4, [(1, 1), (3, 1)]).links { board.link(link.from, link.to, 1) }
@@ -40,6 +50,22 @@ test "copies of the cells keep kings apart from men" {
   king = symmetries.representative(Position { bits: [[1 << 9]] })
   expect king == symmetries.representative(Position { bits: [[1 << 17]] })
   expect king != symmetries.representative(Position { bits: [[1]] })
+}
+
+test "links of their own kind keep the copies of a one-way track apart from its cells" {
+  var board = Board { cell_count: 9 }
+  for cell in [0, 1, 3, 4, 6, 7] { board.link_one_way(cell, cell + 1) }
+  for cell in 0..6 { board.link_one_way(cell, cell + 3, 1) }
+  expect Symmetries<1, 1>.new(board).transforms().size == 1
+}
+
+test "marks keep the holes in the corners of a peg solitaire board in place" {
+  holes = [0, 1, 5, 6].flat_map(y => [0, 1, 5, 6].map(x => 7 * y + x))
+  var board = Board.grid(7, 7)
+  board.links.retain(link => not holes.has(link.from) and not holes.has(link.to))
+  expect Symmetries<1, 1>.new(board) fails :tables_too_large(_)
+  for hole in holes { board.mark(hole, hole) }
+  expect Symmetries<1, 1>.new(board).transforms().size == 8
 }
 
 // If this fails, the tables that callers have saved no longer match.
