@@ -7,6 +7,8 @@
 - **What if a board has too many symmetries to compile?** Twenty unlinked cells have 20! of them.
   Using only some would break rule 1, so such a board is refused, by a memory limit that the caller
   can raise.
+- **Should that limit count what a board really takes?** It counts the most that a board may take.
+  So a 36 by 36 torus is refused by default, though a 32 by 32 one takes only 20 MB.
 - **What if a one-way link and a two-way link of one kind join the same cells?** Here the one-way
   link keeps its direction, since that's how gravity is added to a grid. Two one-way links of one
   kind that oppose each other do count as a two-way link.
@@ -28,6 +30,8 @@
 - Lists of interchangeable colors that share a color count as one list.
 - The same position has the same representative in every version, whatever the order of the board's
   description.
+- The order of `transforms()` may change between versions, and so may the transform that comes with
+  a position that's itself symmetric.
 - Reducing a representative gives the transform that changes nothing.
 - Moves are equivalent only by a symmetry of the position that they're played in. The package doesn't
   know what a move does, so it keeps two moves that just happen to lead to symmetric positions.

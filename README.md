@@ -130,8 +130,8 @@ Stet proves generic code one size at a time. These are proved for `<2, 1>`, `<2,
 
 **Checked at run time.** The search isn't proved. So each time that a board is compiled, proved
 checks make sure that each symmetry which gets tables is allowed, that one step of any slide is, and
-that each symmetry has its inverse. The fingerprint tables' bounds are checked too. A bug there would
-make `Symmetries.new` panic, and couldn't give you a wrong symmetry.
+that each symmetry has its inverse. The fingerprint tables' bounds are checked too. A bug there could
+make `Symmetries.new` panic or miss a symmetry, but couldn't give you a wrong one.
 
 **Only tested**
 - That symmetric positions always get the same representative, and that `distinct_moves` never keeps
@@ -140,7 +140,9 @@ make `Symmetries.new` panic, and couldn't give you a wrong symmetry.
 - That representatives stay the same from one version to the next.
 - That a valid board which fits is accepted, with the right reason given for any other, and that
   `grid`, `torus`, `ring` and the other calls that describe a board do what they say.
-- That compiling a board and handling valid moves never panic. `stet add` reports 107 guards.
+- That compiling is quick, and stays within `max_bytes`. A board that's built to defeat the search
+  can still take very long, so put a CPU limit on compiling one that you don't trust.
+- That compiling a board and handling valid moves never panic. `stet add` reports 109 guards.
   Those under `reduce`, `apply` and `restore` are proved never to fail, and most of the rest run only
   while a board is compiled.
 
