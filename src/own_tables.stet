@@ -173,6 +173,8 @@ inline fn apply_in_lanes<lanes, colors, words>(
   proved require words <= lanes <= max_words, move_whole_words(tables, masks, order, words)
   claim every color in 0..colors { is_moved(result.bits[color], position.bits[color], order) }
 
+  // The invariants say why this works: each color always has the cells before `done`, and no
+  // others.
   var built = [[u64(0); lanes]; colors]
   spec var done = 0
   for word in 0..words {

@@ -189,6 +189,8 @@ proof fn taking_a_step(
   (masks, value) = (patterns[step.table], byte_at(bitboard, step.start()))
   prove tables[step.table][value] == union_of(masks, value)
   pattern_gives_pieces(masks, step.to, order, word, step.start(), value)
+
+  // Any cells between the last step and this one go to other words.
   passing_over(built, bitboard, order, word, reach(steps, at), step.start())
 
   // The cells before this step are done, so its piece is the next.
