@@ -1,40 +1,57 @@
 # Notes
 
 ## Open questions about the spec
-- **May a special square belong to a color?** The spec doesn't say. Here it may, as Hex's sides do.
-  Such colors are only swapped by a symmetry that swaps their squares too, since a solver would
-  otherwise mistake a win for a loss. Links belong to no color.
-- **What if a board has too many symmetries to compile?** Twenty unlinked cells have 20! of them.
-  Using only some would break rule 1, so such a board is refused, by a memory limit that the caller
-  can raise.
-- **Should that limit count what a board really takes?** It counts the most that a board may take.
-  So a 36 by 36 torus is refused by default, though a 32 by 32 one takes only 20 MB.
-- **What if a one-way link and a two-way link of one kind join the same cells?** Here the one-way
-  link keeps its direction, since that's how gravity is added to a grid. Two one-way links of one
-  kind that oppose each other do count as a two-way link.
+- **May a program that names every case or field need an edit?** The ticket wants new reasons for
+  refusing a board, and also wants old programs to work unedited. Here `Problem` has four new cases,
+  and `Board`, `Link` and `Move` each have a new field with a default. So a `match` on a `Problem`
+  that has no `else`, or a pattern for one of those records that has no `..`, has to add one.
+- **What does a promotion mean on a move that arrives nowhere?** Here a removal or a pass may have
+  one. It's translated and compared like any other, so it makes a different choice.
 
 ## Rules that must always hold
 1. Two positions get the same representative exactly when an allowed symmetry turns one into the
-   other.
+   other, with sides and owned links too.
 2. The transformation that comes with a representative always recovers my original position.
 3. A symmetry that would reverse a one-way link is never used. Nor is one that breaks a link, puts a
-   special square on a different sort of square, or swaps colors that I didn't call interchangeable.
-4. A move that I translate back does to my position what it did to the representative.
+   special square on a different sort of square, or swaps colors that I didn't call interchangeable
+   or put in sides.
+4. A move that I translate back does to my position what it did to the representative, even if it's
+   a promotion.
 5. Removing equivalent moves never costs me a real choice, and never leaves me the same choice twice.
 6. A board that can't be handled exactly is refused with a reason, and never handled in part.
 7. Reducing a position, restoring it and translating a move allocate no memory.
+8. No transform ever splits a side, changes a piece's kind within its side, or puts a link on one
+   that belongs to the wrong color.
 
 ## Other rules
 - A cell may hold several colors at once.
+- A special square may belong to a color. Such colors are only swapped by a symmetry that swaps their
+  squares too.
+- A board with too many symmetries is refused, by a memory limit that the caller can raise.
+- That limit counts the most that a board may take. So a 36 by 36 torus is refused by default, though
+  a 32 by 32 one takes only 20 MB.
+- A one-way link keeps its direction beside a two-way link. Two opposed ones of one kind and owner
+  count as a two-way link.
+- A link may belong to any color that exists. Links with different owners, or with an owner and
+  without, never repeat or oppose each other, and direction is judged among the new owner's links.
+- Any sides may trade places, but only whole. Special squares, links and spare bits follow their
+  color. A lone side changes nothing.
+- A board is refused if a side is empty, the sides differ in length, a color appears twice among
+  them, or a side's color is listed as interchangeable or doesn't exist. That holds for a lone side
+  too, and for a side that's listed twice.
 - Repeating a link or a special square changes nothing, and a cell may be linked to itself.
 - Lists of interchangeable colors that share a color count as one list.
 - The same position has the same representative in every version, whatever the order of the board's
-  description.
+  description. That includes the order of the sides, and of the kinds if every side agrees on it.
 - The order of `transforms()` may change between versions, and so may the transform that comes with
   a position that's itself symmetric.
 - Reducing a representative gives the transform that changes nothing.
 - Moves are equivalent only by a symmetry of the position that they're played in. The package doesn't
   know what a move does, so it keeps two moves that just happen to lead to symmetric positions.
+- Moves that differ only in their promotion are different choices, unless such a symmetry turns one
+  into the other. Becoming one's own color is the same choice as not saying, and whichever is listed
+  first is kept as written.
+- A piece may become any color that exists, even one of another side. Any other causes a panic.
 - A move can't name a spare bit.
 - A transform from another board may cause a panic, or give a meaningless answer.
 - A program that imports the package doesn't have to repeat its proofs.
