@@ -60,7 +60,7 @@ pub proof fn no_transform_reverses_a_link<colors, words>(
   transform: Transform<colors>,
 ) {
   require symmetries.allows(transform)
-  claim reverses_no_one_way_link(symmetries.board, symmetries.renaming(transform).cells)
+  claim reverses_no_one_way_link(symmetries.board, symmetries.renaming(transform))
 
   allowed_keeps_directions(symmetries.board, colors, symmetries.renaming(transform))
 }

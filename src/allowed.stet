@@ -44,8 +44,8 @@ pub spec fn is_allowed(board: Board, color_count: Int, renaming: Renaming) -> Bo
   is_one_to_one(renaming.cells, board.cell_count)
     and is_one_to_one(renaming.colors, color_count)
     and keeps_teams(board, renaming.colors)
-    and keeps_links(board, renaming.cells)
-    and keeps_one_way_links(board, renaming.cells)
+    and keeps_links(board, renaming)
+    and keeps_one_way_links(board, renaming)
     and keeps_specials(board, renaming)
 }
 
@@ -63,28 +63,29 @@ spec fn keeps_teams(board: Board, colors: [Int]) -> Bool {
   }
 }
 
-spec fn keeps_links(board: Board, cells: [Int]) -> Bool {
+spec fn keeps_links(board: Board, renaming: Renaming) -> Bool {
   opaque
 
   every link in board.links {
-    any image in board.links { lands_on(cells, link, image) }
+    any image in board.links { lands_on(renaming, link, image) }
   }
 }
 
-spec fn keeps_one_way_links(board: Board, cells: [Int]) -> Bool {
+spec fn keeps_one_way_links(board: Board, renaming: Renaming) -> Bool {
   opaque
 
   every link in board.links {
     if is_one_way(board, link) {
-      any image in board.links { lands_on(cells, link, image) and is_one_way(board, image) }
+      any image in board.links { lands_on(renaming, link, image) and is_one_way(board, image) }
     }
   }
 }
 
-spec fn lands_on(cells: [Int], link: Link, image: Link) -> Bool {
+spec fn lands_on(renaming: Renaming, link: Link, image: Link) -> Bool {
   image.kind == link.kind
-    and image.from == sent(cells, link.from)
-    and image.to == sent(cells, link.to)
+    and image.from == sent(renaming.cells, link.from)
+    and image.to == sent(renaming.cells, link.to)
+    and image.owner == sent_if_any(renaming.colors, link.owner)
 }
 
 spec fn keeps_specials(board: Board, renaming: Renaming) -> Bool {
@@ -119,9 +120,28 @@ pub spec fn are_joined(lists: [List<Int>], a: Int, b: Int) -> Bool {
 pub spec fn are_twins(board: Board, a: Int, b: Int) -> Bool {
   opaque
 
-  are_joined(board.interchangeable, a, b)
-    and owns_squares_of(board, a, b)
+  are_joined(board.interchangeable, a, b) and own_the_same(board, a, b)
+}
+
+pub spec fn own_the_same(board: Board, a: Int, b: Int) -> Bool {
+  opaque
+
+  owns_squares_of(board, a, b)
     and owns_squares_of(board, b, a)
+    and owns_links_of(board, a, b)
+    and owns_links_of(board, b, a)
+}
+
+pub spec fn owns_links_of(board: Board, color: Int, other: Int) -> Bool {
+  every link in board.links {
+    link.owner != other or has_match(board, link, Link { ..link, owner: color })
+  }
+}
+
+// The board has the image's arrow, and that's one-way if the link is.
+pub spec fn has_match(board: Board, link: Link, image: Link) -> Bool {
+  (board.links.has(image) or board.links.has(Link { ..image, is_two_way: not image.is_two_way }))
+    and (not is_one_way(board, link) or is_one_way(board, image))
 }
 
 pub spec fn owns_squares_of(board: Board, color: Int, other: Int) -> Bool {
@@ -136,18 +156,22 @@ pub spec fn owns_square(specials: [Special], color: Int, cell: Int, kind: Int) -
   }
 }
 
-// No one-way link is ever laid backward along a one-way link, whether that's itself or another.
-pub spec fn reverses_no_one_way_link(board: Board, cells: [Int]) -> Bool {
+// No one-way link is ever laid backward along a one-way link of its new owner, whether that's
+// itself or another.
+pub spec fn reverses_no_one_way_link(board: Board, renaming: Renaming) -> Bool {
   every link in board.links {
     every street in board.links {
-      if street.kind == link.kind and is_one_way(board, link) and is_one_way(board, street) {
-        sent(cells, link.from) != street.to or sent(cells, link.to) != street.from
+      if street.kind == link.kind
+          and street.owner == sent_if_any(renaming.colors, link.owner)
+          and is_one_way(board, link)
+          and is_one_way(board, street) {
+        sent(renaming.cells, link.from) != street.to or sent(renaming.cells, link.to) != street.from
       }
     }
   }
 }
 
-// The board has it as a one-way link, and has no one-way link of its kind that runs back.
+// The board has it as a one-way link, and has no one-way link of its kind and owner that runs back.
 pub spec fn is_one_way(board: Board, link: Link) -> Bool {
   not link.is_two_way
     and board.links.has(link)

@@ -3,8 +3,9 @@
 import ./allowed { is_one_way }
 
 // An arrow from one cell to another. A two-way link is a pair of these, which both say so.
-// The kind tells sorts of links apart, such as roads and rivers, and may be any number.
-pub data Link { from: Int, to: Int, kind: Int = 0, is_two_way: Bool = false }
+// The kind tells sorts of links apart, such as roads and rivers, and may be any number. The owner
+// is the color that the link belongs to, as a pawn's step does.
+pub data Link { from: Int, to: Int, kind: Int = 0, is_two_way: Bool = false, owner: Int? = none }
 
 // A special square. The kind tells sorts of squares apart, and may be any number. The owner is the
 // color that the square belongs to, as a home row does. A cell may be special in several ways.
@@ -72,21 +73,21 @@ pub fn Board.torus(width: Size, height: Size) -> Board {
 pub fn Board.ring(cell_count: Size) -> Board { Board.torus(cell_count, 1) }
 
 // Links two cells in both directions. A one-way link between them stays one-way.
-pub fn Board.link(edit self, a: Int, b: Int, kind: Int = 0) {
+pub fn Board.link(edit self, a: Int, b: Int, kind: Int = 0, owner: Int? = none) {
   claim every link in old @links {
     @links.has(link) and is_one_way(self, link) == is_one_way(old self, link)
   }
 
-  @links.push(Link { from: a, to: b, kind, is_two_way: true })
-  @links.push(Link { from: b, to: a, kind, is_two_way: true })
+  @links.push(Link { from: a, to: b, kind, is_two_way: true, owner })
+  @links.push(Link { from: b, to: a, kind, is_two_way: true, owner })
 }
 
 // Adds a link that no symmetry may reverse, even if a two-way link joins the same cells, as on a
-// grid. Two of one kind that run in opposite directions count as a two-way link.
-pub fn Board.link_one_way(edit self, from: Int, to: Int, kind: Int = 0) {
-  claim @links == old @links + [Link { from, to, kind }]
+// grid. Two of one kind and owner that run in opposite directions count as a two-way link.
+pub fn Board.link_one_way(edit self, from: Int, to: Int, kind: Int = 0, owner: Int? = none) {
+  claim @links == old @links + [Link { from, to, kind, owner }]
 
-  @links.push(Link { from, to, kind })
+  @links.push(Link { from, to, kind, owner })
 }
 
 // Makes a cell a special square.
@@ -104,6 +105,7 @@ pub fn validate(board: Board, color_count: Size) fails Problem {
   for link in board.links {
     if not 0 <= link.from < board.cell_count { fail :no_such_cell(link.from) }
     if not 0 <= link.to < board.cell_count { fail :no_such_cell(link.to) }
+    if link.owner is some(color) and not 0 <= color < color_count { fail :no_such_color(color) }
   }
 
   for special in board.specials {
@@ -122,6 +124,9 @@ pub spec fn is_valid(board: Board, color_count: Int) -> Bool {
   (every link in board.links {
     0 <= link.from < board.cell_count and 0 <= link.to < board.cell_count
   })
+    and (every link in board.links {
+      if link.owner is some(color) { 0 <= color < color_count }
+    })
     and (every special in board.specials { 0 <= special.cell < board.cell_count })
     and (every special in board.specials {
       if special.owner is some(color) { 0 <= color < color_count }

@@ -40,6 +40,12 @@ test "a cell that doesn't exist is refused" {
 test "a color that doesn't exist is refused" {
   color = each(-1, 2)
   var board = Board.ring(3)
-  if each(true, false) { board.mark(0, owner: color) } else { board.interchange([0, color]) }
+  match each(0..4) {
+    0 => board.mark(0, owner: color)
+    1 => board.link(0, 1, owner: color)
+    2 => board.link_one_way(0, 1, owner: color)
+    else => board.interchange([0, color])
+  }
+
   expect validate(board, 2) fails Problem.no_such_color(color)
 }

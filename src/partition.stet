@@ -6,8 +6,9 @@
 
 import splitmix
 
-// An edge as one of its ends sees it. The label stands for its kind and its direction.
-pub data Edge { label: u64, neighbor: u32 }
+// An edge as one of its ends sees it. The label stands for its kind and its direction. An edge
+// that joins three vertices, as a link and its owner do, has a third.
+pub data Edge { label: u64, neighbor: u32, third: u32? = none }
 
 // Has the edges at each vertex.
 pub type Graph = List<List<Edge>>
@@ -83,7 +84,9 @@ fn Partition.refine(edit self, graph: Graph) {
     for vertex, edges in graph {
       var sum: u64 = 0
       for edge in edges {
-        sum +%= splitmix.mix(edge.label +% u64(@classes[edge.neighbor]))
+        var seen = splitmix.mix(edge.label +% u64(@classes[edge.neighbor]))
+        if edge.third is some(third) { seen = splitmix.mix(seen +% u64(@classes[third])) }
+        sum +%= seen
       }
 
       surroundings[vertex] = sum

@@ -3,7 +3,8 @@
 import graph { UnionFind }
 
 import ./allowed {
-  Renaming, are_joined, are_twins, is_allowed, is_one_way, owns_square, reverses_no_one_way_link,
+  Renaming, are_joined, are_twins, is_allowed, has_match, is_one_way, own_the_same, owns_links_of,
+  owns_square, reverses_no_one_way_link,
 }
 import ./board { Board, Link, Problem, Special, is_valid, validate }
 import ./orders { is_shuffle }
@@ -26,6 +27,7 @@ pub type Rules {
     and board.links.all(
       link => 0 <= link.from < board.cell_count and 0 <= link.to < board.cell_count
     )
+    and board.links.all(link => link.owner is none or 0 <= (link.owner else 0) < teams.size)
     and board.specials.all(special => 0 <= special.cell < board.cell_count)
     and board.specials.all(
       special => special.owner is none or 0 <= (special.owner else 0) < teams.size
@@ -106,8 +108,8 @@ spec fn meets(teams: UnionFind, color: Int, others: [Int]) -> Bool {
 }
 
 // Twins are colors that may trade places while every cell stays where it is: they're
-// interchangeable and own the same squares. Returns each color's nearest twin among the colors
-// before it.
+// interchangeable and own the same squares and links. Returns each color's nearest twin among the
+// colors before it.
 pub fn Rules.previous_twins(self) -> List<Size?> {
   claim result.size == @teams.size
   claim every color, twin in result { (twin else -1) < color }
@@ -120,8 +122,7 @@ pub fn Rules.previous_twins(self) -> List<Size?> {
 
     var twin: Size? = none
     for other in reverse 0..color {
-      if @teams[other] == @teams[color] and owned[other] == owned[color] {
-        proof same_squares_make_twins(@board, color, other, owned[color], owned[other])
+      if @teams[other] == @teams[color] and @own_the_same(owned, color, other) {
         twin = other
         break
       }
@@ -139,6 +140,26 @@ pub spec fn are_previous_twins(board: Board, twins: [Size?]) -> Bool {
       are_twins(board, color, twin) and are_twins(board, twin, color)
     }
   }
+}
+
+// Takes each color's special squares.
+fn Rules.own_the_same(self, squares: [Set<(Int, Int)>], a: Int, b: Int) -> Bool {
+  proved require every color, owned in squares { are_squares_of(owned, @board.specials, color) }
+  claim if result { own_the_same(@board, a, b) }
+
+  prove if squares[a] == squares[b] {
+    every it in @board.specials {
+      squares[a].has((it.cell, it.kind)) == squares[b].has((it.cell, it.kind))
+    }
+  }
+
+  squares[a] == squares[b] and @owns_links_of(a, b) and @owns_links_of(b, a)
+}
+
+fn Rules.owns_links_of(self, color: Int, other: Int) -> Bool {
+  claim result == owns_links_of(@board, color, other)
+
+  @board.links.all(link => link.owner != other or @has_match(link, Link { ..link, owner: color }))
 }
 
 // Returns the cell and the kind of each special square that belongs to this color.
@@ -161,32 +182,21 @@ spec fn are_squares_of(squares: Set<(Int, Int)>, specials: [Special], color: Int
   }
 }
 
-proof fn same_squares_make_twins(
-  board: Board,
-  a: Int,
-  b: Int,
-  of_a: Set<(Int, Int)>,
-  of_b: Set<(Int, Int)>,
-) {
-  require are_joined(board.interchangeable, a, b), are_joined(board.interchangeable, b, a)
-  require are_squares_of(of_a, board.specials, a),
-    are_squares_of(of_b, board.specials, b),
-    of_a == of_b
-  claim are_twins(board, a, b) and are_twins(board, b, a)
-
-  prove every it in board.specials { of_a.has((it.cell, it.kind)) == of_b.has((it.cell, it.kind)) }
-}
-
 pub fn Rules.allows(self, symmetry: Symmetry) -> Bool {
   claim result == is_allowed(@board, @teams.size, symmetry.renaming())
-  claim if result { reverses_no_one_way_link(@board, symmetry.cells) }
+  claim if result { reverses_no_one_way_link(@board, symmetry.renaming()) }
 
   is_shuffle(symmetry.cells, @board.cell_count)
     and is_shuffle(symmetry.colors, @teams.size)
     and (every color, team in @teams { @teams[symmetry.colors[color]] == team })
-    and @board.links.all(link => @has_arrow(symmetry.link_image(link)))
-    and @board.links.all(link => not @is_one_way(link) or @is_one_way(symmetry.link_image(link)))
+    and @board.links.all(link => @has_match(link, symmetry.link_image(link)))
     and @board.specials.all(special => @specials.has(symmetry.special_image(special)))
+}
+
+inline fn Rules.has_match(self, link: Link, image: Link) -> Bool {
+  claim result == has_match(@board, link, image)
+
+  @has_arrow(image) and (not @is_one_way(link) or @is_one_way(image))
 }
 
 // Whether the board has this arrow, by itself or as half of a two-way link.
@@ -199,17 +209,17 @@ pub inline fn Rules.is_one_way(self, link: Link) -> Bool {
 
   not link.is_two_way
     and @links.has(link)
-    and not @links.has(Link { from: link.to, to: link.from, kind: link.kind })
+    and not @links.has(Link { ..link, from: link.to, to: link.from })
 }
 
 inline fn Symmetry.link_image(self, link: Link) -> Link {
-  Link { ..link, from: @cells[link.from], to: @cells[link.to] }
+  Link { ..link, from: @cells[link.from], to: @cells[link.to], owner: @owner_image(link.owner) }
 }
 
 inline fn Symmetry.special_image(self, special: Special) -> Special {
-  Special {
-    cell: @cells[special.cell],
-    kind: special.kind,
-    owner: if special.owner is some(color) { @colors[color] } else { none },
-  }
+  Special { ..special, cell: @cells[special.cell], owner: @owner_image(special.owner) }
+}
+
+inline fn Symmetry.owner_image(self, owner: Int?) -> Int? {
+  if owner is some(color) { @colors[color] } else { none }
 }

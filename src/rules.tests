@@ -51,3 +51,12 @@ test "colors are twins if they're interchangeable and own the same squares" {
   board.mark(0, owner: 1)
   expect Rules.new(board, 5).previous_twins() == [none, none, 0, 2, none]
 }
+
+test "twins own the same links, however those were described" {
+  var board = Board.ring(2)
+  board.interchange([0, 1, 2, 3, 4])
+  for owner in [0, 2] { board.link(0, 1, owner: owner) }
+  for owner in [1, 2, 3] { board.link_one_way(0, 1, owner: owner) }
+  board.link_one_way(1, 0, owner: 1)
+  expect Rules.new(board, 5).previous_twins() == [none, 0, none, none, none]
+}

@@ -70,7 +70,7 @@ pub fn find_symmetries(rules: Rules, limit: u32) -> Group? {
 // Returns one of the symmetries, once it has passed the check.
 pub fn Group.symmetry(self, number: Size) -> Symmetry {
   claim is_allowed(@rules.board, @rules.teams.size, result.renaming())
-  claim reverses_no_one_way_link(@rules.board, result.cells)
+  claim reverses_no_one_way_link(@rules.board, result.renaming())
 
   vertex_count = @rules.board.cell_count + @rules.teams.size
   symmetry = symmetry_of(@rules, List.filled_by(vertex_count, vertex => @image(number, vertex)))
@@ -187,7 +187,8 @@ fn identity(size: u32) -> Mapping { List.filled_by(size, vertex => u32(vertex)) 
 
 type Role = link_out | link_in | one_way_out | one_way_in | special_square | owned_square
 
-// A special square has an edge to the color that owns it, or else to itself.
+// A special square has an edge to the color that owns it, or else to itself. A link's owner is
+// in the same edge as both of its cells, or else refining couldn't tell whose link goes where.
 fn graph_of(rules: Rules) -> Graph {
   board = rules.board
   var graph = List.filled(board.cell_count + rules.teams.size, List<Edge>())
@@ -203,8 +204,12 @@ fn graph_of(rules: Rules) -> Graph {
       (Role.link_out, Role.link_in)
     }
 
-    graph[link.from].push(edge(outward, link.kind, u32(link.to)))
-    graph[link.to].push(edge(inward, link.kind, u32(link.from)))
+    third = link.owner.map(color => u32(board.cell_count + color))
+    graph[link.from].push(edge(outward, link.kind, u32(link.to), third))
+    graph[link.to].push(edge(inward, link.kind, u32(link.from), third))
+    if third is some(owner) {
+      graph[owner].push(edge(outward, link.kind, u32(link.to), u32(link.from)))
+    }
   }
 
   for special in board.specials {
@@ -217,8 +222,8 @@ fn graph_of(rules: Rules) -> Graph {
   graph
 }
 
-fn edge(role: Role, kind: Int, neighbor: u32) -> Edge {
-  Edge { label: splitmix.mix(splitmix.mix(u64.wrap(kind)) +% u64(Int(role))), neighbor }
+fn edge(role: Role, kind: Int, neighbor: u32, third: u32? = none) -> Edge {
+  Edge { label: splitmix.mix(splitmix.mix(u64.wrap(kind)) +% u64(Int(role))), neighbor, third }
 }
 
 // All cells are of one sort. A color's sort is its team and its place among its twins, so the

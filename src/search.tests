@@ -127,3 +127,16 @@ test "a very regular board is searched promptly, in any numbering and beside ano
     links: board.links.map(it => model.moved_link(it, cells)),
   }) == expected * max(ring_size, 1)
 }
+
+// Every cell is linked to every other, so only whose link goes where tells them apart.
+test "a board whose links differ only in their owners is searched promptly" {
+  var board = Board { cell_count: 31 }
+  for cell in 0..31 {
+    for step in 1..31 {
+      board.link_one_way(cell, (cell + step) % 31, owner: Int(step > 15))
+    }
+  }
+
+  board.interchange([0, 1])
+  expect count_promptly(board) == 62
+}

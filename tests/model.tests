@@ -10,12 +10,20 @@ pub fn all_symmetries(board: Board, color_count: Size) -> List<Renaming> {
     every color, image in colors { can_become(board, color).has(image) }
   })
 
+  links = plain_links(board)
   var found = List<Renaming>()
   for cells in permutations(board.cell_count) {
-    if not board.links.all(link => board.links.has(moved_link(link, cells))) { continue }
+    if not links.all(link => link.owner is not none or links.has(moved_link(link, cells))) {
+      continue
+    }
+
     for colors in color_orders {
-      if board.specials.all(special => board.specials.has(moved_special(special, cells, colors))) {
-        found.push(Renaming { cells, colors })
+      renaming = Renaming { cells, colors }
+      if links.all(link => links.has(renaming.of_link(link)))
+          and board.specials.all(
+            special => board.specials.has(moved_special(special, cells, colors))
+          ) {
+        found.push(renaming)
       }
     }
   }
@@ -26,9 +34,27 @@ pub fn all_symmetries(board: Board, color_count: Size) -> List<Renaming> {
 // Judges one renaming, on a board of any size.
 pub fn allows(board: Board, renaming: Renaming) -> Bool {
   Renaming { cells, colors } = renaming
-  Set.of(board.links.map(link => moved_link(link, cells))) == Set.of(board.links)
+  links = plain_links(board)
+  Set.of(links.map(link => renaming.of_link(link))) == links
     and Set.of(board.specials.map(it => moved_special(it, cells, colors))) == Set.of(board.specials)
     and every color, image in colors { can_become(board, color).has(image) }
+}
+
+// Has each arrow as half of a two-way link, and again as a one-way link if it's an unopposed one.
+// So boards that say the same thing in different ways get the same set.
+fn plain_links(board: Board) -> Set<Link> {
+  described = Set.of(board.links)
+  var links = Set<Link>()
+  for link in board.links {
+    links.add(Link { ..link, is_two_way: true })
+    if not described.has(Link { ..link, from: link.to, to: link.from }) { links.add(link) }
+  }
+
+  links
+}
+
+pub fn Renaming.of_link(self, link: Link) -> Link {
+  Link { ..moved_link(link, @cells), owner: link.owner.map(color => Int(@colors[color])) }
 }
 
 pub fn moved_link(link: Link, cells: [Size]) -> Link {

@@ -100,7 +100,7 @@ test "squares and toruses of real sizes agree with their formulas" {
 }
 
 // Counts the representatives of all the ways to leave each cell empty or give it one color.
-fn count_forms<colors>(board: Board) -> Int {
+pub fn count_forms<colors>(board: Board) -> Int {
   symmetries = Symmetries<colors, 1>.new(board)
   var forms = Set<Position<colors, 1>>()
   for number in 0..(colors + 1).pow(board.cell_count) {

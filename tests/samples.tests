@@ -5,7 +5,7 @@ import symmetry { Board, Link, Move, Position, Special }
 
 import ../src/factors { Factored, Factors }
 import ../src/orders { Orders }
-import ./model
+import ./model { Renaming }
 
 // A board that's drawn freely seldom has any symmetry. So this draws a permutation first, and
 // usually repeats each link and special square wherever that takes it.
@@ -15,14 +15,19 @@ pub fn random_board(edit rng: Rng, max_cells: Size, color_count: Size) -> Board 
   colors = shuffled(edit rng, color_count)
   for _ in 0..rng.below(4) {
     var link = Link { from: rng.below(cells.size), to: rng.below(cells.size), kind: rng.below(2) }
+    if rng.chance(0.4) { link.owner = rng.below(color_count) }
     is_two_way = rng.chance(0.5)
     for _ in 0..repeats(edit rng) {
-      board.links.push(link)
-      if is_two_way {
-        board.links.push(Link { ..link, from: link.to, to: link.from })
+      if is_two_way and rng.chance(0.5) {
+        board.link(link.from, link.to, link.kind, link.owner)
+      } else {
+        board.link_one_way(link.from, link.to, link.kind, link.owner)
+        if is_two_way {
+          board.link_one_way(link.to, link.from, link.kind, link.owner)
+        }
       }
 
-      link = model.moved_link(link, cells)
+      link = Renaming { cells, colors }.of_link(link)
     }
   }
 
@@ -66,6 +71,24 @@ pub fn hex(side: Size) -> Board {
 
   board.interchange([0, 1])
   board
+}
+
+// A square on which one color steps from each row to the next, and another steps back.
+pub fn opposed_steps(side: Size, forward: Int, backward: Int) -> Board {
+  var board = Board.grid(side, side)
+  for cell in 0..side * side - side {
+    board.link_one_way(cell, cell + side, owner: forward)
+    board.link_one_way(cell + side, cell, owner: backward)
+  }
+
+  board
+}
+
+// Takes each piece's color and cell.
+pub fn placed<colors>(pieces: [(Int, Int)]) -> Position<colors, 1> {
+  var position = Position<colors, 1> {}
+  for (color, cell) in pieces { position.add(color, cell) }
+  position
 }
 
 pub fn one_way_ring(cell_count: Size) -> Board {

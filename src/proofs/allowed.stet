@@ -37,30 +37,42 @@ pub proof fn inverse_is_allowed(board: Board, color_count: Size, renaming: Renam
     joining_is_mutual(board.interchangeable, origin, color)
   }
 
-  inverse_keeps_links(board, renaming.cells, inverse_of(renaming.cells))
-  inverse_keeps_one_way_links(board, renaming.cells, inverse_of(renaming.cells))
+  inverse_keeps_links(board, renaming, renaming.inverse())
+  inverse_keeps_one_way_links(board, renaming, renaming.inverse())
   inverse_keeps_specials(board, renaming, renaming.inverse())
 }
 
-proof fn inverse_keeps_links(board: Board, forward: [Int], backward: [Int]) {
-  require keeps_links(board, forward), undoes(backward, forward)
+proof fn inverse_keeps_links(board: Board, forward: Renaming, backward: Renaming) {
+  require keeps_links(board, forward)
+  require undoes(backward.cells, forward.cells), undoes(backward.colors, forward.colors)
   claim keeps_links(board, backward)
 
   reaches_every_item(
     board.links.map(link => Link { ..link, is_two_way: false }),
-    link => (link.kind, link.from, link.to),
-    link => (link.kind, sent(forward, link.from), sent(forward, link.to)),
+    link => (link.kind, link.from, link.to, link.owner),
+    link => (
+      link.kind,
+      sent(forward.cells, link.from),
+      sent(forward.cells, link.to),
+      sent_if_any(forward.colors, link.owner),
+    ),
   )
 }
 
-proof fn inverse_keeps_one_way_links(board: Board, forward: [Int], backward: [Int]) {
-  require keeps_one_way_links(board, forward), undoes(backward, forward)
+proof fn inverse_keeps_one_way_links(board: Board, forward: Renaming, backward: Renaming) {
+  require keeps_one_way_links(board, forward)
+  require undoes(backward.cells, forward.cells), undoes(backward.colors, forward.colors)
   claim keeps_one_way_links(board, backward)
 
   reaches_every_item(
     board.links.filter(link => is_one_way(board, link)),
-    link => (link.kind, link.from, link.to),
-    link => (link.kind, sent(forward, link.from), sent(forward, link.to)),
+    link => (link.kind, link.from, link.to, link.owner),
+    link => (
+      link.kind,
+      sent(forward.cells, link.from),
+      sent(forward.cells, link.to),
+      sent_if_any(forward.colors, link.owner),
+    ),
   )
 }
 
@@ -201,7 +213,7 @@ pub proof fn turning_one_cell<colors, words>(
 
 pub proof fn allowed_keeps_directions(board: Board, color_count: Size, renaming: Renaming) {
   require is_allowed(board, color_count, renaming)
-  claim reverses_no_one_way_link(board, renaming.cells)
+  claim reverses_no_one_way_link(board, renaming)
 }
 
 proof fn joining_is_mutual(lists: [List<Int>], a: Int, b: Int) {
