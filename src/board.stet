@@ -12,13 +12,15 @@ pub data Link { from: Int, to: Int, kind: Int = 0, is_two_way: Bool = false, own
 pub data Special { cell: Int, kind: Int = 0, owner: Int? = none }
 
 // Cells and colors are numbered from 0. The order of a list's items doesn't matter, and nor do
-// repeats.
+// repeats, except in the sides.
 pub data Board {
   cell_count: Size,
   links: List<Link> = [],
   specials: List<Special> = [],
   // The colors in each list may trade places. Lists that share a color count as one list.
   interchangeable: List<List<Int>> = [],
+  // Each side has a color for each kind of piece, and every side has the kinds in the same order.
+  sides: List<List<Int>> = [],
 }
 
 // Why a board was refused.
@@ -29,6 +31,13 @@ pub type Problem =
   | too_few_words(Int)
   // The tables would take more memory than was allowed. This has that limit, in bytes.
   | tables_too_large(Int)
+  // This has the side's place in the list, counting from 0.
+  | empty_side(Int)
+  // This has the first side's length, and a length that differs from it.
+  | uneven_sides(Int, Int)
+  // These two have the color.
+  | color_twice_in_sides(Int)
+  | interchangeable_side_color(Int)
 
 Problem is Shown {
   fn text(self) -> Text {
@@ -37,6 +46,10 @@ Problem is Shown {
       :no_such_color(color) => "the game has no color {color}"
       :too_few_words(needed) => "the board needs {needed} words for each color"
       :tables_too_large(limit) => "the board's symmetries need more than max_bytes ({limit})"
+      :empty_side(side) => "side {side} has no colors"
+      :uneven_sides(first, other) => "the sides differ in length ({first} and {other})"
+      :color_twice_in_sides(color) => "color {color} appears twice among the sides"
+      :interchangeable_side_color(color) => "color {color} is both in a side and interchangeable"
     }
   }
 }
@@ -98,7 +111,11 @@ pub fn Board.mark(edit self, cell: Int, kind: Int = 0, owner: Int? = none) {
 // Lets these colors trade places with one another.
 pub fn Board.interchange(edit self, colors: [Int]) { @interchangeable.push(copy colors) }
 
-// Fails if the description names a cell or a color that doesn't exist.
+// Adds a side, which may trade places with any other, but only whole. It has a color for each kind
+// of piece, in the same order as the other sides.
+pub fn Board.add_side(edit self, colors: [Int]) { @sides.push(copy colors) }
+
+// Fails if the description names a cell or a color that doesn't exist, or its sides are faulty.
 pub fn validate(board: Board, color_count: Size) fails Problem {
   claim succeeds == is_valid(board, color_count)
 
@@ -118,6 +135,27 @@ pub fn validate(board: Board, color_count: Size) fails Problem {
       if not 0 <= color < color_count { fail :no_such_color(color) }
     }
   }
+
+  validate_sides(board, color_count)
+}
+
+fn validate_sides(board: Board, color_count: Size) fails Problem {
+  claim succeeds == has_valid_sides(board, color_count)
+
+  for number, side in board.sides {
+    if side.is_empty() { fail :empty_side(number) }
+    if side.size != board.sides[0].size { fail :uneven_sides(board.sides[0].size, side.size) }
+    for kind, color in side {
+      if not 0 <= color < color_count { fail :no_such_color(color) }
+      if side[..kind].has(color) or board.sides[..number].any(earlier => earlier.has(color)) {
+        fail :color_twice_in_sides(color)
+      }
+
+      if board.interchangeable.any(colors => colors.has(color)) {
+        fail :interchangeable_side_color(color)
+      }
+    }
+  }
 }
 
 pub spec fn is_valid(board: Board, color_count: Int) -> Bool {
@@ -131,7 +169,21 @@ pub spec fn is_valid(board: Board, color_count: Int) -> Bool {
     and (every special in board.specials {
       if special.owner is some(color) { 0 <= color < color_count }
     })
-    and every colors in board.interchangeable {
+    and (every colors in board.interchangeable {
       every color in colors { 0 <= color < color_count }
+    })
+    and has_valid_sides(board, color_count)
+}
+
+pub spec fn has_valid_sides(board: Board, color_count: Int) -> Bool {
+  opaque
+
+  every number, side in board.sides {
+    side.size > 0 and side.size == board.sides[0].size and every kind, color in side {
+      0 <= color < color_count
+        and (every earlier in 0..kind { side[earlier] != color })
+        and (every earlier in 0..number { not board.sides[earlier].has(color) })
+        and every colors in board.interchangeable { not colors.has(color) }
     }
+  }
 }

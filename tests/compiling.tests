@@ -114,4 +114,9 @@ test "a problem says what's wrong" {
   expect "{Problem.no_such_color(2)}" == "the game has no color 2"
   expect "{Problem.too_few_words(6)}" == "the board needs 6 words for each color"
   expect "{Problem.tables_too_large(10)}" == "the board's symmetries need more than max_bytes (10)"
+  expect "{Problem.empty_side(1)}" == "side 1 has no colors"
+  expect "{Problem.uneven_sides(2, 1)}" == "the sides differ in length (2 and 1)"
+  expect "{Problem.color_twice_in_sides(1)}" == "color 1 appears twice among the sides"
+  expect "{Problem.interchangeable_side_color(0)}"
+    == "color 0 is both in a side and interchangeable"
 }

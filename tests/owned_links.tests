@@ -1,4 +1,4 @@
-import symmetry { Board, Symmetries }
+import symmetry { Board, Problem, Symmetries }
 
 import ./reducing { count_forms }
 import ./samples { placed }
@@ -30,4 +30,10 @@ test "a link with an owner doesn't repeat one without" {
   var board = Board.grid(3, 1)
   board.link(0, 1, owner: 0)
   expect Symmetries<2, 1>.new(board).transforms().size == 1
+}
+
+test "a link's owner has to exist" {
+  var board = Board.grid(3, 3)
+  board.link(0, 1, owner: 4)
+  expect Symmetries<4, 1>.new(board) fails Problem.no_such_color(4)
 }
