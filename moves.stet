@@ -70,7 +70,7 @@ pub fn Symmetries.distinct_moves(
     prove every move in moves {
       has_choice(@board, position, moves, Choice { position, move })
     } by {
-      alike_colors_are_one_choice(@board, position, move, move)
+      same_move_is_one_choice(@board, Choice { position, move })
     }
 
     return copy moves
@@ -106,7 +106,7 @@ fn Symmetries.first_of_each(
   claim every kept in result { moves.has(kept) }
   claim result.all_distinct(kept => kept)
 
-  stand_ins = @stand_in_colors(representative)
+  stand_ins = @twins.stand_ins(representative)
   var seen = MoveSet<colors, words>.new(), kept = List<Move>()
   kept.reserve(moves.size)
   for done, move in moves {
@@ -118,18 +118,11 @@ fn Symmetries.first_of_each(
     invariant every earlier in kept { moves.has(earlier) }
     invariant kept.all_distinct(earlier => earlier)
     invariant every earlier in kept {
-      routes.size > 0 and seen.has_form_of(earlier, @renaming(routes[0]), stand_ins)
+      routes.size > 0 and seen.has(@form_of(earlier, routes[0], stand_ins))
     }
 
     if not 0 <= move.color < colors { panic("a move's color has to exist") }
     form = @form_of(move, routes[0], stand_ins)
-    proof form_is_the_same_choice(
-      @board,
-      @renaming(routes[0]),
-      stand_ins,
-      Choice { position, move },
-      Choice { position: representative, move: form },
-    )
     spec (seen_before, kept_before) = (seen, kept)
     if not seen.add(form) {
       proof having_its_form(
@@ -142,7 +135,7 @@ fn Symmetries.first_of_each(
     }
 
     kept.push(move)
-    proof alike_colors_are_one_choice(@board, position, move, move)
+    proof same_move_is_one_choice(@board, Choice { position, move })
     proof keeping_another(@board, position, kept_before, move)
     for route in routes[1..] {
       invariant seen.is_covered_by(kept, @board, position, representative)
@@ -151,13 +144,6 @@ fn Symmetries.first_of_each(
       }
 
       equal = @form_of(move, route, stand_ins)
-      proof form_is_the_same_choice(
-        @board,
-        @renaming(route),
-        stand_ins,
-        Choice { position, move },
-        Choice { position: representative, move: equal },
-      )
       _ = seen.add(equal)
     }
   }
@@ -165,17 +151,14 @@ fn Symmetries.first_of_each(
   kept
 }
 
-// Returns the move as it's played at the end of a route, by its color's stand-in.
+// Returns the move as it's played at the end of a route, by its player's stand-in.
 inline fn Symmetries.form_of(
   self,
   move: Move,
   route: Transform<colors>,
   stand_ins: [Size; colors],
 ) -> Move {
-  claim is_form_of(result, move, @renaming(route), stand_ins)
-
-  image = @apply_to_move(route, move)
-  Move { ..image, color: stand_ins[image.color] }
+  @twins.by_stand_in(@apply_to_move(route, move), stand_ins)
 }
 
 spec fn Symmetries.are_routes(
@@ -259,27 +242,4 @@ simd fn Symmetries.routes(
   })
 
   (best, routes)
-}
-
-// Twins that stand on the same cells, as two that haven't played yet do, can be swapped without
-// changing the position. So the first of them stands in for the rest. A representative's twins are
-// sorted, which puts the equal ones next to each other.
-fn Symmetries.stand_in_colors(self, representative: Position<colors, words>) -> [Size; colors] {
-  claim every color, stand_in in result { are_alike(@board, representative, color, stand_in) }
-
-  var stand_ins: [Size; colors] = [0; colors]
-  for color, bitboard in representative.bits {
-    invariant every other in 0..color { are_alike(@board, representative, other, stand_ins[other]) }
-
-    proof if @previous_twins[color] is some(twin) {
-      twins_are_an_equivalence(@board, color, twin, stand_ins[twin])
-    }
-
-    stand_ins[color] = match @previous_twins[color] {
-      some(twin) if representative.bits[twin] == bitboard => stand_ins[twin]
-      else => color
-    }
-  }
-
-  stand_ins
 }

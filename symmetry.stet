@@ -9,23 +9,24 @@ part moves, proofs/symmetry
 
 import ./src/allowed {
   are_symmetric, are_twins, doing_nothing_keeps_a_position, empty_board_stays_empty,
-  inverse_is_allowed, is_allowed, sent_if_any, twins_are_an_equivalence, twins_may_be_swapped,
+  inverse_is_allowed, is_allowed, sent_if_any, product_is_allowed, trade, twins_may_trade,
 }
 import ./src/board as boards
 import ./src/factors { Factored }
 import ./src/fingerprints { Fingerprints, bytes_per_lane, is_useful_stride, spare_lanes }
 import ./src/move as choices {
-  Choice, alike_colors_are_one_choice, are_alike, form_is_the_same_choice, has_choice,
-  having_its_form, is_form_of, keeping_another,
+  Choice, has_choice, having_its_form, keeping_another, meeting_in_the_middle,
+  same_move_is_one_choice,
 }
 import ./src/move_set { MoveSet }
 import ./src/permutations {
-  inverse_is_unique, inverse_of, inverse_undoes, is_one_to_one, sent, swapped, undoes,
+  inverse_is_unique, inverse_of, inverse_undoes, is_one_to_one, sent, traded, undoes,
 }
 import ./src/position as positions
-import ./src/rules { Rules, are_previous_twins }
+import ./src/rules { Rules }
 import ./src/search { find_symmetries }
 import ./src/shuffles { Shuffles, factors_are_sound, shuffled_colors_are_turned }
+import ./src/twins { Twins }
 
 pub type Board = boards.Board
 pub type Link = boards.Link
@@ -62,8 +63,7 @@ pub type Symmetries<colors, words> {
   factored: Factored,
   shuffles: Shuffles<words>,
   fingerprints: Fingerprints,
-  // Twins are the colors that may trade places while no cell moves.
-  previous_twins: [Size?; colors],
+  twins: Twins<colors>,
   // Is false if every symmetry leaves the colors as they are.
   swaps_colors: Bool,
   pub readonly board: ProofOnly<Board>,
@@ -74,10 +74,9 @@ pub type Symmetries<colors, words> {
     and transforms.size == factored.factors.size
     and transforms.size == factored.inverses.size
     and fingerprints.fits(transforms.size, words)
-    and every color, twin in previous_twins { (twin else -1) < color }
   claim @shuffles.is_for(@factored) and @factored.is_in_range() and @factored.is_well_numbered()
   claim are_transforms_of(@transforms, @factored, @board)
-  claim are_previous_twins(@board, @previous_twins)
+  claim boards.has_valid_sides(@board, colors) and @twins.are_of(@board)
   claim @swaps_colors
     or every transform in @transforms { transform.origins == @transforms[0].origins }
 
@@ -125,10 +124,9 @@ pub fn Symmetries.new(
   transforms = transforms_of<colors>(factored, proof_only(board))
   room = max_bytes - transforms.size * bytes_each - spare_lanes(transforms.size) * lane_bytes
   shuffles = Shuffles<words>.new(factored, room) else fail :tables_too_large(max_bytes)
-  var previous_twins: [Size?; colors] = [none; colors]
-  previous_twins[..].copy_from(rules.previous_twins())
-  swaps_colors = previous_twins.any(twin => twin is not none)
-    or transforms.any(transform => transform.origins != transforms[0].origins)
+  twins = Twins<colors>.new(rules)
+  swaps_colors =
+    twins.exist() or transforms.any(transform => transform.origins != transforms[0].origins)
 
   // allow(slow-guard): This is checked once, so that reducing can rely on it.
   Symmetries {
@@ -137,7 +135,7 @@ pub fn Symmetries.new(
     fingerprints: Fingerprints.new(factored),
     factored,
     shuffles,
-    previous_twins,
+    twins,
     swaps_colors,
     board: proof_only(board),
   }
@@ -221,7 +219,7 @@ pub fn Symmetries.representative(
   @reduce(position).representative
 }
 
-// Returns the greatest image that a shuffle can give, by sorting each set of twin colors.
+// Applies a shuffle, and then sorts each set of twins, greatest first.
 inline fn Symmetries.candidate(
   self,
   shuffle: Size,
@@ -239,6 +237,11 @@ inline fn Symmetries.candidate(
     return Reduced { representative: moved, transform }
   }
 
+  if @twins.are_some_sides {
+    return @with_sides_sorted(transform, moved, proof_only(position))
+  }
+
+  // Each twin is one color, which is much quicker to sort.
   var image = transform.recolor(moved)
   for color in 1..colors {
     invariant @allows(transform)
@@ -246,7 +249,7 @@ inline fn Symmetries.candidate(
       and transform.recolors(moved, image)
 
     var at = color
-    while @previous_twins[at] is some(twin) and image.bits[at] > image.bits[twin] {
+    while @twins.previous_colors[at] is some(twin) and image.bits[at] > image.bits[twin] {
       invariant @allows(transform)
         and transform.shuffle == shuffle
         and transform.recolors(moved, image)
@@ -260,14 +263,40 @@ inline fn Symmetries.candidate(
         @renaming(before).cells,
         before.origins,
         transform.origins,
-        at,
-        twin,
+        [at],
+        [twin],
       )
       at = twin
     }
   }
 
   proof shuffled_colors_are_turned(@renaming(transform).cells, transform.origins, position, image)
+  Reduced { representative: image, transform }
+}
+
+// Finishes a candidate whose cells have been moved, where twins may have several colors.
+fn Symmetries.with_sides_sorted(
+  self,
+  shuffled_by: Transform<colors>,
+  moved: Position<colors, words>,
+  position: ProofOnly<Position<colors, words>>,
+) -> Reduced<colors, words> {
+  var transform = shuffled_by, image = transform.recolor(moved)
+  for player in 0..@twins.players.size {
+    var at: Size = player
+    while @twins.previous[at] is some(twin) and @twins.outranks(image, at, twin) {
+      decreases at
+
+      (own, other) = (@twins.players[at], @twins.players[twin])
+      for kind, color in own {
+        image.bits.swap(color, other[kind])
+        transform.origins.swap(color, other[kind])
+      }
+
+      at = twin
+    }
+  }
+
   Reduced { representative: image, transform }
 }
 

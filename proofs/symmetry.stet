@@ -24,29 +24,25 @@ spec fn Transform.recolors<colors, words>(
   }
 }
 
-proof fn swapping_twins(board: Board, cells: [Int], before: [u32], after: [u32], a: Int, b: Int) {
+proof fn swapping_twins(
+  board: Board,
+  cells: [Int],
+  before: [u32],
+  after: [u32],
+  a: [Int],
+  b: [Int],
+) {
   spec earlier = Renaming { cells, colors: inverse_of(before) }
   spec later = Renaming { cells, colors: inverse_of(after) }
 
   require is_one_to_one(before, after.size), is_allowed(board, after.size, earlier)
-  require 0 <= a < after.size, 0 <= b < after.size, are_twins(board, a, b), are_twins(board, b, a)
-  require every color, origin in after { origin == before[swapped(color, a, b)] }
+  require boards.has_valid_sides(board, after.size), are_twins(board, after.size, a, b)
+  require every color, origin in after { before.get(traded(color, a, b)) == origin }
 
   claim is_one_to_one(after, after.size) and is_allowed(board, after.size, later)
 
-  swapping_origins(before, after, a, b)
-  twins_may_be_swapped(board, after.size, earlier, later)
-}
-
-proof fn swapping_origins(before: [Int], after: [Int], a: Int, b: Int) {
-  require is_one_to_one(before, after.size), 0 <= a < after.size, 0 <= b < after.size
-  require every color, origin in after { origin == before[swapped(color, a, b)] }
-  claim is_one_to_one(after, after.size) and is_one_to_one(inverse_of(after), after.size)
-  claim every origin, color in inverse_of(before) {
-    inverse_of(after)[origin] == swapped(color, a, b)
-  }
-
-  inverse_undoes(after)
+  twins_may_trade(board, after.size, a, b)
+  product_is_allowed(board, after.size, earlier, trade(board, after.size, a, b))
 }
 
 proof fn inverse_is_listed(factored: Factored, shuffle: u32, origins: [Int]) {

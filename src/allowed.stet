@@ -2,9 +2,10 @@
 
 part proofs/allowed
 
-import ./board { Board, Link, Special }
+import ./board { Board, Link, Special, has_valid_sides }
 import ./permutations {
-  composed, inverse_of, inverse_undoes, is_one_to_one, reaches_every_item, sent, undoes, unmoved,
+  composed, inverse_of, inverse_undoes, is_one_to_one, reaches_every_item, sent, traded, undoes,
+  unmoved,
 }
 import ./position { Position, same_cells_are_equal }
 
@@ -44,6 +45,7 @@ pub spec fn is_allowed(board: Board, color_count: Int, renaming: Renaming) -> Bo
   is_one_to_one(renaming.cells, board.cell_count)
     and is_one_to_one(renaming.colors, color_count)
     and keeps_teams(board, renaming.colors)
+    and keeps_sides(board, renaming.colors)
     and keeps_links(board, renaming)
     and keeps_one_way_links(board, renaming)
     and keeps_specials(board, renaming)
@@ -58,9 +60,26 @@ pub spec fn are_symmetric<colors, words>(
 }
 
 spec fn keeps_teams(board: Board, colors: [Int]) -> Bool {
-  every color in 0..colors.size {
-    are_joined(board.interchangeable, color, sent(colors, color))
-  }
+  opaque
+
+  every color in 0..colors.size { are_teammates(board, color, sent(colors, color)) }
+}
+
+// Both colors are in sides, or neither is and they're interchangeable.
+pub spec fn are_teammates(board: Board, a: Int, b: Int) -> Bool {
+  is_in_a_side(board, a) == is_in_a_side(board, b)
+    and (is_in_a_side(board, a) or are_joined(board.interchangeable, a, b))
+}
+
+pub spec fn is_in_a_side(board: Board, color: Int) -> Bool {
+  any side in board.sides { side.has(color) }
+}
+
+// Each side's colors become those of one side, in order.
+spec fn keeps_sides(board: Board, colors: [Int]) -> Bool {
+  opaque
+
+  every side in board.sides { board.sides.has(composed(side, colors)) }
 }
 
 spec fn keeps_links(board: Board, renaming: Renaming) -> Bool {
@@ -116,11 +135,36 @@ pub spec fn are_joined(lists: [List<Int>], a: Int, b: Int) -> Bool {
       and any color in last { are_joined(earlier, b, color) }
 }
 
-// Twins may trade places while every cell stays where it is.
-pub spec fn are_twins(board: Board, a: Int, b: Int) -> Bool {
+// A player is a side, or a color that's in no side.
+pub spec fn is_player(board: Board, color_count: Int, player: [Int]) -> Bool {
+  player.size > 0
+    and (every color in player { 0 <= color < color_count })
+    and (board.sides.has(player) or player.size == 1 and not is_in_a_side(board, player[0]))
+}
+
+// Twins are players that may trade places while every cell stays where it is.
+pub spec fn are_twins(board: Board, color_count: Int, a: [Int], b: [Int]) -> Bool {
   opaque
 
-  are_joined(board.interchangeable, a, b) and own_the_same(board, a, b)
+  claim if result {
+    is_player(board, color_count, a) and is_player(board, color_count, b)
+  }
+
+  claim if result { a.size == b.size }
+
+  is_player(board, color_count, a)
+    and is_player(board, color_count, b)
+    and a.size == b.size
+    and are_teammates(board, a[0], b[0])
+    and every kind, color in a { own_the_same(board, color, b[kind]) }
+}
+
+// Two twins trade places, and no cell moves.
+pub spec fn trade(board: Board, color_count: Size, a: [Int], b: [Int]) -> Renaming {
+  Renaming {
+    cells: unmoved(board.cell_count),
+    colors: unmoved(color_count).map(color => traded(color, a, b)),
+  }
 }
 
 pub spec fn own_the_same(board: Board, a: Int, b: Int) -> Bool {

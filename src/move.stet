@@ -4,10 +4,10 @@ part proofs/move
 
 import ./allowed {
   Renaming, are_twins, doing_nothing_is_allowed, inverse_turns_back, is_allowed,
-  product_turns_twice, sent_if_any, twins_are_an_equivalence, twins_may_be_swapped,
+  product_turns_twice, sent_if_any, trade, twins_may_trade,
 }
 import ./board { Board }
-import ./permutations { composed, inverse_undoes, is_one_to_one, sent, swapped, unmoved }
+import ./permutations { composed, inverse_undoes, is_one_to_one, sent, traded, unmoved }
 import ./position { Position }
 
 // A placement has only `to`, a removal has only `from`, and a pass has neither.

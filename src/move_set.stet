@@ -1,6 +1,5 @@
-import ./allowed { Renaming }
 import ./board { Board }
-import ./move { Choice, Move, has_choice, is_form_of }
+import ./move { Choice, Move, has_choice }
 import ./position { Position }
 
 // A set of moves, in which placements don't need hashing.
@@ -34,12 +33,6 @@ pub spec fn MoveSet.has(self, move: Move) -> Bool {
     @placements.holds(move.color, cell)
   } else {
     @others.has(move)
-  }
-}
-
-pub spec fn MoveSet.has_form_of(self, move: Move, route: Renaming, stand_ins: [Int]) -> Bool {
-  every form: Move {
-    if is_form_of(form, move, route, stand_ins) { @has(form) }
   }
 }
 

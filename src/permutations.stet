@@ -19,8 +19,9 @@ pub spec fn unmoved(count: Int) -> [Int] {
   range_list(0, count)
 }
 
-pub spec fn swapped(number: Int, a: Int, b: Int) -> Int {
-  if number == a { b } else if number == b { a } else { number }
+// Swaps each number in one list with the number at the same place in the other.
+pub spec fn traded(number: Int, a: [Int], b: [Int]) -> Int {
+  b.get(source(a, number)) else a.get(source(b, number)) else number
 }
 
 // Moves each number `turn` places up, and brings the last ones round to the start.

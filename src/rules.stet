@@ -3,8 +3,8 @@
 import graph { UnionFind }
 
 import ./allowed {
-  Renaming, are_joined, are_twins, is_allowed, has_match, is_one_way, own_the_same, owns_links_of,
-  owns_square, reverses_no_one_way_link,
+  Renaming, are_joined, are_teammates, are_twins, is_in_a_side, is_player, is_allowed, has_match,
+  is_one_way, own_the_same, owns_links_of, owns_square, reverses_no_one_way_link,
 }
 import ./board { Board, Link, Problem, Special, is_valid, validate }
 import ./orders { is_shuffle }
@@ -17,8 +17,9 @@ pub spec fn Symmetry.renaming(self) -> Renaming { Renaming { cells: @cells, colo
 // A valid board, with its links and special squares in a form that's quick to look up.
 pub type Rules {
   pub readonly board: Board,
-  // Two colors may trade places if they have the same number here.
+  // Two colors are interchangeable if they have the same number here.
   pub readonly teams: List<Size>,
+  side_colors: Set<Int>,
   links: Set<Link>,
   specials: Set<Special>,
 }
@@ -34,6 +35,7 @@ pub type Rules {
     )
   claim is_valid(@board, @teams.size)
   claim are_teams(@teams, @board.interchangeable)
+  claim every color: Int { @side_colors.has(color) == is_in_a_side(@board, color) }
   claim every link: Link { @links.has(link) == @board.links.has(link) }
   claim every special: Special { @specials.has(special) == @board.specials.has(special) }
 
@@ -47,6 +49,7 @@ pub fn Rules.new(board: Board, color_count: Size) -> Rules fails Problem {
   Rules {
     board,
     teams: teams_of(board.interchangeable, color_count),
+    side_colors: Set.of(board.sides.flat_map(side => side)),
     links: Set.of(board.links),
     specials: Set.of(board.specials),
   }
@@ -107,37 +110,53 @@ spec fn meets(teams: UnionFind, color: Int, others: [Int]) -> Bool {
   any other in others { teams.smallest_in_set(other) == teams.smallest_in_set(color) }
 }
 
-// Twins are colors that may trade places while every cell stays where it is: they're
-// interchangeable and own the same squares and links. Returns each color's nearest twin among the
-// colors before it.
-pub fn Rules.previous_twins(self) -> List<Size?> {
-  claim result.size == @teams.size
-  claim every color, twin in result { (twin else -1) < color }
-  claim are_previous_twins(@board, result)
+// A player is a side, or a color that's in no side. They're listed in the order of their lowest
+// colors, which doesn't depend on the order of the description.
+pub fn Rules.players(self) -> List<List<Int>> {
+  claim every player in result { is_player(@board, @teams.size, player) }
 
+  var players = List<List<Int>>()
+  for color in 0..@teams.size {
+    match @board.sides.first_where(side => side.has(color)) {
+      some(side) => if side.min() == color { players.push(side) }
+      none => players.push([color])
+    }
+  }
+
+  players
+}
+
+// Twins are players that may trade places while every cell stays where it is: they're both sides or
+// are interchangeable, and own the same squares and links. Returns each player's nearest twin among
+// the players before it.
+pub fn Rules.previous_twins(self) -> List<Size?> {
+  claim result.size == @players().size
+  claim are_previous_twins(@board, @teams.size, @players(), result)
+
+  players = @players()
   owned = List.filled_by(@teams.size, color => squares_of(@board.specials, color))
   var twins = List<Size?>()
-  for color in 0..@teams.size {
-    invariant twins.size == color and are_previous_twins(@board, twins)
+  for number, player in players {
+    invariant twins.size == number and are_previous_twins(@board, @teams.size, players, twins)
 
-    var twin: Size? = none
-    for other in reverse 0..color {
-      if @teams[other] == @teams[color] and @own_the_same(owned, color, other) {
-        twin = other
-        break
-      }
-    }
-
-    twins.push(twin)
+    twins.push(players[..number].find_last_where(other => {
+      @are_teammates(player[0], other[0])
+        and every kind, color in player { @own_the_same(owned, color, other[kind]) }
+    }))
   }
 
   twins
 }
 
-pub spec fn are_previous_twins(board: Board, twins: [Size?]) -> Bool {
-  every color, previous in twins {
+pub spec fn are_previous_twins(
+  board: Board,
+  color_count: Int,
+  players: [List<Int>],
+  twins: [Size?],
+) -> Bool {
+  twins.size <= players.size and every number, previous in twins {
     if previous is some(twin) {
-      are_twins(board, color, twin) and are_twins(board, twin, color)
+      twin < number and are_twins(board, color_count, players[number], players[twin])
     }
   }
 }
@@ -188,9 +207,17 @@ pub fn Rules.allows(self, symmetry: Symmetry) -> Bool {
 
   is_shuffle(symmetry.cells, @board.cell_count)
     and is_shuffle(symmetry.colors, @teams.size)
-    and (every color, team in @teams { @teams[symmetry.colors[color]] == team })
+    and (every color, image in symmetry.colors { @are_teammates(color, image) })
+    and @board.sides.all(side => @board.sides.has(side.map(color => Int(symmetry.colors[color]))))
     and @board.links.all(link => @has_match(link, symmetry.link_image(link)))
     and @board.specials.all(special => @specials.has(symmetry.special_image(special)))
+}
+
+fn Rules.are_teammates(self, a: Int, b: Int) -> Bool {
+  claim result == are_teammates(@board, a, b)
+
+  if @side_colors.has(a) { return @side_colors.has(b) }
+  @teams[a] == @teams[b] and not @side_colors.has(b)
 }
 
 inline fn Rules.has_match(self, link: Link, image: Link) -> Bool {

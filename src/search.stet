@@ -40,7 +40,7 @@ type Level { partition: Partition, class: Size }
 // The leaf follows from all of the path's pins, and tells every vertex apart.
 type Search { rules: read Rules, graph: Graph, path: List<Level>, leaf: Partition }
 
-// Has one symmetry for each way that the cells can be rearranged, and each keeps twin colors in
+// Has one symmetry for each way that the cells can be rearranged, and each keeps twins in
 // their order. They're numbered from 0, which is the one that changes nothing.
 pub type Group {
   pub readonly rules: read Rules,
@@ -185,7 +185,14 @@ inline fn symmetry_of(rules: Rules, mapping: Mapping) -> Symmetry {
 
 fn identity(size: u32) -> Mapping { List.filled_by(size, vertex => u32(vertex)) }
 
-type Role = link_out | link_in | one_way_out | one_way_in | special_square | owned_square
+type Role =
+  | link_out
+  | link_in
+  | one_way_out
+  | one_way_in
+  | special_square
+  | owned_square
+  | same_side
 
 // A special square has an edge to the color that owns it, or else to itself. A link's owner is
 // in the same edge as both of its cells, or else refining couldn't tell whose link goes where.
@@ -219,6 +226,16 @@ fn graph_of(rules: Rules) -> Graph {
     graph[owner].push(edge(:owned_square, special.kind, u32(special.cell)))
   }
 
+  // These keep a side together. Its colors are all of different sorts, so they keep their kinds
+  // too.
+  for side in board.sides {
+    first = board.cell_count + side[0]
+    for color in side[1..] {
+      graph[first].push(edge(:same_side, 0, u32(board.cell_count + color)))
+      graph[board.cell_count + color].push(edge(:same_side, 0, u32(first)))
+    }
+  }
+
   graph
 }
 
@@ -226,16 +243,28 @@ fn edge(role: Role, kind: Int, neighbor: u32, third: u32? = none) -> Edge {
   Edge { label: splitmix.mix(splitmix.mix(u64.wrap(kind)) +% u64(Int(role))), neighbor, third }
 }
 
-// All cells are of one sort. A color's sort is its team and its place among its twins, so the
-// search never swaps twins. That would multiply the symmetries by a factorial, and sorting a
-// position's twin colors does the same job.
+// All cells are of one sort. A color's sort is its team, or its kind if it's in a side, and its
+// player's place among its twins. So the search never swaps twins. That would multiply the
+// symmetries by a factorial, and sorting a position's twins does the same job.
 fn sorts_of(rules: Rules) -> List<u64> {
   var places = List<Int>()
   for twin in rules.previous_twins() {
-    places.push(if twin is some(color) { places[color] + 1 } else { 0 })
+    places.push(if twin is some(number) { places[number] + 1 } else { 0 })
   }
 
-  var sorts = List.filled(rules.board.cell_count, u64(0))
-  for color, team in rules.teams { sorts.push(u64(1 + team * places.size + places[color])) }
+  // A color in a side has a team to itself, so the first side's teams can stand for the kinds.
+  board = rules.board
+  var teams = copy rules.teams
+  for side in board.sides {
+    for kind, color in side { teams[color] = rules.teams[board.sides[0][kind]] }
+  }
+
+  var sorts = List.filled(board.cell_count + teams.size, u64(0))
+  for number, player in rules.players() {
+    for color in player {
+      sorts[board.cell_count + color] = u64(1 + teams[color] * teams.size + places[number])
+    }
+  }
+
   sorts
 }

@@ -6,10 +6,7 @@ import symmetry { Board, Link, Move, Position, Special }
 pub data Renaming { cells: List<Size>, colors: List<Size> }
 
 pub fn all_symmetries(board: Board, color_count: Size) -> List<Renaming> {
-  color_orders = permutations(color_count).filter(colors => {
-    every color, image in colors { can_become(board, color).has(image) }
-  })
-
+  color_orders = permutations(color_count).filter(colors => may_recolor(board, colors))
   links = plain_links(board)
   var found = List<Renaming>()
   for cells in permutations(board.cell_count) {
@@ -37,7 +34,14 @@ pub fn allows(board: Board, renaming: Renaming) -> Bool {
   links = plain_links(board)
   Set.of(links.map(link => renaming.of_link(link))) == links
     and Set.of(board.specials.map(it => moved_special(it, cells, colors))) == Set.of(board.specials)
-    and every color, image in colors { can_become(board, color).has(image) }
+    and may_recolor(board, colors)
+}
+
+fn may_recolor(board: Board, colors: [Size]) -> Bool {
+  board.sides.all(side => board.sides.has(side.map(color => Int(colors[color]))))
+    and every color, image in colors {
+      board.sides.any(side => side.has(color)) or can_become(board, color).has(image)
+    }
 }
 
 // Has each arrow as half of a two-way link, and again as a one-way link if it's an unopposed one.

@@ -48,6 +48,19 @@ test "the first of each set of equivalent moves is kept, and no other" (seed: u6
   }
 }
 
+test "with sides too, the first of each set of equivalent moves is kept" (seed: u64) {
+  var rng = random.new(seed)
+  board = samples.random_board_with_sides(edit rng, 3, 6)
+  symmetries = Symmetries<6, 1>.new(board)
+  allowed = model.all_symmetries(board, 6)
+  for _ in 0..4 {
+    position = samples.random_position<6, 1>(edit rng, board.cell_count)
+    moves = List.filled_by(rng.below(60), _ => samples.random_move(edit rng, board.cell_count, 6))
+    expect symmetries.distinct_moves(position, moves)
+      == model.distinct_moves(allowed, position, moves)
+  }
+}
+
 fn distinct_placements<words>(board: Board, position: Position<2, words>) -> List<Int> {
   empty = List
     .filled_by(board.cell_count, cell => cell)

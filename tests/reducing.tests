@@ -6,7 +6,7 @@ import ./samples
 
 // All of a position's images get one representative, and it's one of them. So no position that
 // isn't an image can get it.
-fn check_orbit<colors, words>(
+pub fn check_orbit<colors, words>(
   symmetries: Symmetries<colors, words>,
   allowed: [Renaming],
   position: Position<colors, words>,

@@ -10,9 +10,31 @@ import ./model { Renaming }
 // A board that's drawn freely seldom has any symmetry. So this draws a permutation first, and
 // usually repeats each link and special square wherever that takes it.
 pub fn random_board(edit rng: Rng, max_cells: Size, color_count: Size) -> Board {
+  board = Board { cell_count: 1 + rng.below(max_cells) }
+  filled_in(edit rng, board, shuffled(edit rng, color_count))
+}
+
+// The sides' colors are scattered, and any that are left over may be interchangeable.
+pub fn random_board_with_sides(edit rng: Rng, max_cells: Size, color_count: Size) -> Board {
   var board = Board { cell_count: 1 + rng.below(max_cells) }
-  cells = shuffled(edit rng, board.cell_count)
-  colors = shuffled(edit rng, color_count)
+  kind_count = 1 + rng.below(color_count / 2)
+  side_count = max(color_count / kind_count - rng.below(3), 2)
+  all = shuffled(edit rng, color_count).map(color => Int(color))
+  for side in all[..side_count * kind_count].chunks(kind_count) { board.add_side(side) }
+
+  var colors = List.filled(color_count, Size(0))
+  for side, image in shuffled(edit rng, side_count) {
+    for kind, color in board.sides[side] { colors[color] = board.sides[image][kind] }
+  }
+
+  others = all[side_count * kind_count..]
+  for at, image in shuffled(edit rng, others.size) { colors[others[at]] = others[image] }
+  filled_in(edit rng, board, colors)
+}
+
+fn filled_in(edit rng: Rng, take bare: Board, colors: [Size]) -> Board {
+  var board = bare
+  (cells, color_count) = (shuffled(edit rng, board.cell_count), colors.size)
   for _ in 0..rng.below(4) {
     var link = Link { from: rng.below(cells.size), to: rng.below(cells.size), kind: rng.below(2) }
     if rng.chance(0.4) { link.owner = rng.below(color_count) }
@@ -41,6 +63,7 @@ pub fn random_board(edit rng: Rng, max_cells: Size, color_count: Size) -> Board 
   }
 
   for color, image in colors {
+    if board.sides.any(side => side.has(color)) { continue }
     if rng.chance(0.7) { board.interchange([color, image]) }
   }
 
@@ -82,6 +105,26 @@ pub fn opposed_steps(side: Size, forward: Int, backward: Int) -> Board {
   }
 
   board
+}
+
+// Has the dark squares, and each side has a man and a king.
+pub fn checkers() -> Board {
+  var board = Board { cell_count: 32, sides: [[0, 1], [2, 3]] }
+  for cell in 0..28 {
+    (x, y) = (2 * (cell % 4) + cell / 4 % 2, cell / 4)
+    for next in [x - 1, x + 1] {
+      if not 0 <= next < 8 { continue }
+      board.link_one_way(cell, 4 * (y + 1) + next / 2, owner: 0)
+      board.link_one_way(4 * (y + 1) + next / 2, cell, owner: 2)
+    }
+  }
+
+  board
+}
+
+// Each side has a pawn, a knight, a bishop, a rook, a queen and a king.
+pub fn chess() -> Board {
+  Board { ..opposed_steps(8, 0, 6), sides: [[0, 1, 2, 3, 4, 5], [6, 7, 8, 9, 10, 11]] }
 }
 
 // Takes each piece's color and cell.

@@ -1,4 +1,9 @@
-import symmetry { Board, Problem, Symmetries }
+import random
+import symmetry { Board, Move, Position, Problem, Symmetries }
+
+import ./model
+import ./reducing { check_orbit, count_forms }
+import ./samples { placed }
 
 fn square(sides: [List<Int>]) -> Board {
   var board = Board.grid(3, 3)
@@ -25,4 +30,88 @@ test "faulty sides are refused, each with its reason" {
     == Problem.interchangeable_side_color(0)
   expect refusal(Board { ..square([[0, 1]]), interchangeable: [[2, 3], [1]] })
     == Problem.interchangeable_side_color(1)
+}
+
+test "sides trade places whole, where interchangeable pairs trade separately" {
+  set_time_limit(120s)
+
+  board = square([[0, 1], [2, 3]])
+  expect Symmetries<4, 1>.new(board).transforms().size == 8
+  expect count_forms<4>(board) == 126_261
+  expect count_forms<4>(Board { ..Board.grid(3, 3), interchangeable: [[0, 2], [1, 3]] }) == 65_331
+}
+
+test "a checkers board is turned round as the sides trade places, and the turn goes along" {
+  checkers = Symmetries<4, 1>.new(samples.checkers())
+  [_, turn] = checkers.transforms() else panic("it has two transforms")
+  expect every cell in 0..32 { checkers.apply_to_cell(turn, cell) == 31 - cell }
+  expect [0, 1, 2, 3].map(color => checkers.apply_to_color(turn, color)) == [2, 3, 0, 1]
+
+  position = placed<4>([(0, 0), (1, 5), (0, 32)])
+  other = placed<4>([(2, 31), (3, 26), (2, 32)])
+  expect checkers.apply(turn, position) == other
+  expect checkers.representative(position) == checkers.representative(other)
+  expect checkers.representative(position)
+    != checkers.representative(placed([(2, 31), (3, 26), (0, 32)]))
+}
+
+test "sides that stand alike are one choice, for each kind of piece" {
+  symmetries = Symmetries<6, 1>.new(square([[0, 1], [2, 3], [4, 5]]))
+  expect symmetries.transforms().size == 8
+  center = List.filled_by(6, color => Move { color, to: 4 })
+  corner = List.filled_by(6, color => Move { color, to: 0 })
+  expect symmetries.distinct_moves(Position {}, center) == center[..2]
+  expect symmetries.distinct_moves(placed([(0, 4)]), corner) == corner[..4]
+}
+
+test "sides take their homes along, and a neutral piece keeps its color" {
+  var board = Board { ..Board.ring(6), sides: [[0, 1], [2, 3], [4, 5]] }
+  for home in [0, 2, 4] { board.mark(home, owner: home) }
+  symmetries = Symmetries<7, 1>.new(board)
+  expect symmetries.transforms().size == 6
+
+  representative = symmetries.representative(placed([(1, 1), (6, 0)]))
+  pieces = List.filled_by(42, n => (n / 6, n % 6))
+  forms = pieces
+    .flat_map(first => pieces.filter(second => first < second).map(second => [first, second]))
+    .filter(pair => symmetries.representative(placed(pair)) == representative)
+  expect forms == [
+    [(1, 1), (6, 0)],
+    [(1, 5), (6, 0)],
+    [(3, 1), (6, 2)],
+    [(3, 3), (6, 2)],
+    [(5, 3), (6, 4)],
+    [(5, 5), (6, 4)],
+  ]
+}
+
+test "with sides, positions share a representative exactly when they're symmetric" (seed: u64) {
+  var rng = random.new(seed)
+  board = samples.random_board_with_sides(edit rng, 4, 6)
+  symmetries = Symmetries<6, 1>.new(board)
+  allowed = model.all_symmetries(board, 6)
+  expect symmetries.transforms().size == Set.of(allowed.map(renaming => renaming.cells)).size
+  for spare_bits in [0, 2] {
+    position = samples.random_position<6, 1>(edit rng, board.cell_count + spare_bits)
+    check_orbit(symmetries, allowed, position)
+  }
+}
+
+test "the order of the sides, and of their kinds, doesn't change the representatives" (seed: u64) {
+  var rng = random.new(seed)
+  board = samples.random_board_with_sides(edit rng, 5, 9)
+  kinds = samples.shuffled(edit rng, board.sides[0].size)
+  var reordered = Board { ..board, sides: board.sides.map(side => kinds.map(kind => side[kind])) }
+  rng.shuffle(edit reordered.sides)
+  position = samples.random_position<9, 1>(edit rng, board.cell_count)
+  expect Symmetries<9, 1>.new(board).representative(position)
+    == Symmetries<9, 1>.new(reordered).representative(position)
+}
+
+test "a lone side changes nothing" (seed: u64) {
+  var rng = random.new(seed)
+  board = samples.random_board(edit rng, 5, 3)
+  position = samples.random_position<5, 1>(edit rng, board.cell_count)
+  expect Symmetries<5, 1>.new(Board { ..board, sides: [[4, 3]] }).reduce(position)
+    == Symmetries<5, 1>.new(board).reduce(position)
 }

@@ -19,7 +19,7 @@ pub proof fn product_is_allowed(
   claim is_allowed(board, color_count, first.followed_by(second))
 
   prove every color, image in first.colors {
-    are_joined(board.interchangeable, color, sent(second.colors, image))
+    are_teammates(board, color, sent(second.colors, image))
   } by {
     joining_is_transitive(board.interchangeable, color, image, sent(second.colors, image))
   }
@@ -32,7 +32,7 @@ pub proof fn inverse_is_allowed(board: Board, color_count: Size, renaming: Renam
   inverse_undoes(renaming.cells)
   inverse_undoes(renaming.colors)
   prove every color, origin in inverse_of(renaming.colors) {
-    are_joined(board.interchangeable, color, origin)
+    are_teammates(board, color, origin)
   } by {
     joining_is_mutual(board.interchangeable, origin, color)
   }
@@ -88,31 +88,23 @@ proof fn inverse_keeps_specials(board: Board, forward: Renaming, backward: Renam
   )
 }
 
-pub proof fn twins_are_an_equivalence(board: Board, a: Size, b: Size, c: Size) {
-  claim are_twins(board, a, b) == are_twins(board, b, a)
-  claim if are_twins(board, a, b) and are_twins(board, b, c) { are_twins(board, a, c) }
-
-  joining_is_mutual(board.interchangeable, a, b)
-  joining_is_transitive(board.interchangeable, a, b, c)
-}
-
-pub proof fn twins_may_be_swapped(
+pub proof fn twins_are_an_equivalence(
   board: Board,
   color_count: Int,
-  before: Renaming,
-  after: Renaming,
+  a: [Int],
+  b: [Int],
+  c: [Int],
 ) {
-  require is_allowed(board, color_count, before), after.cells == before.cells
-  require is_one_to_one(after.colors, color_count)
-  require every color, image in before.colors {
-    after.colors[color] == image or are_twins(board, image, after.colors[color])
-  }
+  require are_twins(board, color_count, a, b), are_twins(board, color_count, c, b)
+  claim are_twins(board, color_count, a, c)
 
-  claim is_allowed(board, color_count, after)
+  joining_is_mutual(board.interchangeable, c[0], b[0])
+  joining_is_transitive(board.interchangeable, a[0], b[0], c[0])
+}
 
-  prove every color, image in after.colors { are_joined(board.interchangeable, color, image) } by {
-    joining_is_transitive(board.interchangeable, color, before.colors[color], image)
-  }
+pub proof fn twins_may_trade(board: Board, color_count: Size, a: [Int], b: [Int]) {
+  require has_valid_sides(board, color_count), are_twins(board, color_count, a, b)
+  claim is_allowed(board, color_count, trade(board, color_count, a, b))
 }
 
 pub proof fn doing_nothing_keeps_a_position<colors, words>(

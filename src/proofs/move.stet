@@ -35,71 +35,23 @@ proof fn there_and_back(from_a: Renaming, from_b: Renaming, a: Move, b: Move, mi
   inverse_undoes(from_b.cells)
 }
 
-// Whether these are one color, or twins that stand on the same cells.
+// Whether these are twins that stand on the same cells.
 pub spec fn are_alike<colors, words>(
   board: Board,
   position: Position<colors, words>,
-  a: Int,
-  b: Int,
+  a: [Int],
+  b: [Int],
 ) -> Bool {
-  0 <= a < colors
-    and 0 <= b < colors
-    and position.bits[a] == position.bits[b]
-    and (a == b or are_twins(board, a, b))
+  are_twins(board, colors, a, b)
+    and every kind, color in a { position.bits[color] == position.bits[b[kind]] }
 }
 
-pub proof fn alike_colors_are_one_choice<colors, words>(
-  board: Board,
-  position: Position<colors, words>,
-  move: Move,
-  other: Move,
-) {
-  require other.from == move.from, other.to == move.to
-  require other.color == move.color or are_alike(board, position, move.color, other.color)
-  claim Choice { position, move }.is_same_as(Choice { position, move: other }, board)
+pub proof fn same_move_is_one_choice<colors, words>(board: Board, choice: Choice<colors, words>) {
+  claim choice.is_same_as(choice, board)
 
   nothing = Renaming { cells: unmoved(board.cell_count), colors: unmoved(colors) }
-  swap = Renaming {
-    ..nothing,
-    colors: nothing.colors.map(color => swapped(color, move.color, other.color)),
-  }
-
   doing_nothing_is_allowed(board, colors)
-  if move.color != other.color {
-    twins_are_an_equivalence(board, move.color, other.color, other.color)
-  }
-
-  twins_may_be_swapped(board, colors, nothing, swap)
-  prove swap.turns(position, position)
-  prove Choice { position, move }.becomes(board, swap, Choice { position, move: other })
-}
-
-// The form is what the route turns the move into, only with its color's stand-in.
-pub spec fn is_form_of(form: Move, move: Move, route: Renaming, stand_ins: [Int]) -> Bool {
-  stand_ins.get(sent(route.colors, move.color)) == form.color
-    and form.from == sent_if_any(route.cells, move.from)
-    and form.to == sent_if_any(route.cells, move.to)
-}
-
-pub proof fn form_is_the_same_choice<colors, words>(
-  board: Board,
-  route: Renaming,
-  stand_ins: [Int],
-  choice: Choice<colors, words>,
-  form: Choice<colors, words>,
-) {
-  require is_allowed(board, colors, route), route.turns(choice.position, form.position)
-  require is_form_of(form.move, choice.move, route, stand_ins), board.cell_count <= 64 * words
-  require every color, stand_in in stand_ins { are_alike(board, form.position, color, stand_in) }
-  claim choice.is_same_as(form, board)
-
-  color = sent(route.colors, choice.move.color)
-  prove are_alike(board, form.position, color, stand_ins[color])
-  image = Choice { ..form, move: Move { ..form.move, color } }
-  prove choice.becomes(board, route, image)
-  twins_are_an_equivalence(board, color, form.move.color, color)
-  alike_colors_are_one_choice(board, form.position, form.move, image.move)
-  meeting_in_the_middle(board, choice, form, image)
+  prove choice.becomes(board, nothing, choice)
 }
 
 pub proof fn having_its_form<colors, words>(
