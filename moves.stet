@@ -20,7 +20,7 @@ pub fn Symmetries.apply_to_color(self, transform: Transform<colors>, color: Int)
 
 // Translates a move in the original position into the same move in the transformed one.
 pub fn Symmetries.apply_to_move(self, transform: Transform<colors>, move: Move) -> Move {
-  require 0 <= move.color < colors
+  require 0 <= move.color < colors, 0 <= (move.promotion else 0) < colors
   claim never allocates
   claim move.becomes(@renaming(transform), result)
 
@@ -28,12 +28,13 @@ pub fn Symmetries.apply_to_move(self, transform: Transform<colors>, move: Move) 
     color: @apply_to_color(transform, move.color),
     from: move.from.map(cell => @apply_to_cell(transform, cell)),
     to: move.to.map(cell => @apply_to_cell(transform, cell)),
+    promotion: move.promotion.map(color => @apply_to_color(transform, color)),
   }
 }
 
 // Translates a move in the transformed position, such as a representative, back to the original.
 pub fn Symmetries.restore_move(self, transform: Transform<colors>, move: Move) -> Move {
-  require 0 <= move.color < colors
+  require 0 <= move.color < colors, 0 <= (move.promotion else 0) < colors
   claim never allocates
   claim if @allows(transform) { move.becomes(@renaming(transform).inverse(), result) }
 
@@ -46,6 +47,7 @@ pub fn Symmetries.restore_move(self, transform: Transform<colors>, move: Move) -
     color: transform.origins[move.color],
     from: move.from.map(cell => @factored.image(inverse, cell)),
     to: move.to.map(cell => @factored.image(inverse, cell)),
+    promotion: move.promotion.map(color => transform.origins[color]),
   }
 }
 

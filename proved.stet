@@ -116,13 +116,14 @@ fn use_each_rule<colors, words>(board: Board) {
   proof no_transform_reverses_a_link(symmetries, _first)
 }
 
-// The package doesn't know a game's rules, so this only lifts a piece and puts it down.
+// The package doesn't know a game's rules, so this only lifts a piece and puts it down, as its
+// promotion if it has one.
 fn played<colors, words>(position: Position<colors, words>, move: Move) -> Position<colors, words> {
   claim is_played(position, move, result)
 
   var next = position
   if move.from is some(cell) { next.remove(move.color, cell) }
-  if move.to is some(cell) { next.add(move.color, cell) }
+  if move.to is some(cell) { next.add(move.promotion else move.color, cell) }
   next
 }
 
@@ -133,13 +134,9 @@ pub spec fn is_played<colors, words>(
 ) -> Bool {
   every color in 0..colors {
     every cell in 0..64 * words {
-      was_held = position.holds(color, cell)
-      next.holds(color, cell)
-        == if color == move.color {
-          move.to == cell or was_held and move.from != cell
-        } else {
-          was_held
-        }
+      arrives = color == (move.promotion else move.color) and move.to == cell
+      leaves = color == move.color and move.from == cell
+      next.holds(color, cell) == (arrives or position.holds(color, cell) and not leaves)
     }
   }
 }

@@ -10,14 +10,16 @@ import ./board { Board }
 import ./permutations { composed, inverse_undoes, is_one_to_one, sent, traded, unmoved }
 import ./position { Position }
 
-// A placement has only `to`, a removal has only `from`, and a pass has neither.
-pub data Move { color: Int, from: Int? = none, to: Int? = none }
+// A placement has only `to`, a removal has only `from`, and a pass has neither. The promotion is
+// the color that the piece becomes as it arrives.
+pub data Move { color: Int, from: Int? = none, to: Int? = none, promotion: Int? = none }
 
 // Whether a renaming turns this move into the other.
 pub spec fn Move.becomes(self, renaming: Renaming, image: Move) -> Bool {
   image.color == sent(renaming.colors, @color)
     and image.from == sent_if_any(renaming.cells, @from)
     and image.to == sent_if_any(renaming.cells, @to)
+    and image.promotion == sent_if_any(renaming.colors, @promotion)
 }
 
 // A move, and the position that it's played in.

@@ -116,6 +116,7 @@ pub fn Renaming.of_move(self, move: Move) -> Move {
     color: @colors[move.color],
     from: move.from.map(cell => Int(@cells[cell])),
     to: move.to.map(cell => Int(@cells[cell])),
+    promotion: move.promotion.map(color => Int(@colors[color])),
   }
 }
 

@@ -6,10 +6,13 @@ import tasks
 import ./model
 import ./samples
 
-fn played<colors, words>(position: Position<colors, words>, move: Move) -> Position<colors, words> {
+pub fn played<colors, words>(
+  position: Position<colors, words>,
+  move: Move,
+) -> Position<colors, words> {
   var next = position
   if move.from is some(cell) { next.remove(move.color, cell) }
-  if move.to is some(cell) { next.add(move.color, cell) }
+  if move.to is some(cell) { next.add(move.promotion else move.color, cell) }
   next
 }
 
