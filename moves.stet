@@ -53,8 +53,8 @@ pub fn Symmetries.restore_move(self, transform: Transform<colors>, move: Move) -
 
 // Keeps the first of each set of equivalent moves, in their order. Two moves are equivalent if a
 // symmetry that leaves the position as it is turns one into the other.
-// A move whose color or cell doesn't exist causes a panic. That's checked as the moves are
-// compared, since a `require` would take a pass of its own.
+// A move whose color, promotion or cell doesn't exist causes a panic. That's checked as the moves
+// are compared, since a `require` would take a pass of its own.
 pub fn Symmetries.distinct_moves(
   self,
   position: Position<colors, words>,
@@ -208,9 +208,13 @@ spec fn are_different_up_to(moves: [Move], last_cell: Int) -> Bool {
     and every move in moves { move.to is some(cell) and cell <= last_cell }
 }
 
-// Returns the move's cell, if it's a placement of this color on a cell after `previous`.
+// Returns the move's cell, if it's a plain placement of this color on a cell after `previous`.
 inline fn placed_after(move: Move, color: Int, previous: Int) -> Int? {
-  if move.color == color and move.from is none and move.to is some(cell) and cell > previous {
+  if move.color == color
+      and move.from is none
+      and move.promotion is none
+      and move.to is some(cell)
+      and cell > previous {
     return cell
   }
 

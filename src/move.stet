@@ -14,6 +14,11 @@ import ./position { Position }
 // the color that the piece becomes as it arrives.
 pub data Move { color: Int, from: Int? = none, to: Int? = none, promotion: Int? = none }
 
+// Becoming one's own color is the same choice as not saying.
+pub spec fn Move.plainly(self) -> Move {
+  if @promotion == @color { Move { ..self, promotion: none } } else { self }
+}
+
 // Whether a renaming turns this move into the other.
 pub spec fn Move.becomes(self, renaming: Renaming, image: Move) -> Bool {
   image.color == sent(renaming.colors, @color)
@@ -39,7 +44,7 @@ pub spec fn Choice.becomes(
 ) -> Bool {
   is_allowed(board, colors, renaming)
     and renaming.turns(@position, image.position)
-    and @move.becomes(renaming, image.move)
+    and @move.plainly().becomes(renaming, image.move.plainly())
 }
 
 // Whether one of these moves, played in this position, is the same as this choice.

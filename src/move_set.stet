@@ -2,7 +2,7 @@ import ./board { Board }
 import ./move { Choice, Move, has_choice }
 import ./position { Position }
 
-// A set of moves, in which placements don't need hashing.
+// A set of moves, in which plain placements don't need hashing.
 pub type MoveSet<colors, words> { placements: Position<colors, words>, others: Set<Move> }
 
 pub fn MoveSet.new() -> MoveSet<colors, words> {
@@ -17,7 +17,7 @@ pub inline fn MoveSet.add(edit self, move: Move) -> Bool {
   claim result == not (old self).has(move)
   claim every other: Move { @has(other) == (other == move or (old self).has(other)) }
 
-  if move.from is none and move.to is some(cell) {
+  if move.from is none and move.promotion is none and move.to is some(cell) {
     is_new = not @placements.has(move.color, cell)
     @placements.add(move.color, cell)
     return is_new
@@ -29,7 +29,7 @@ pub inline fn MoveSet.add(edit self, move: Move) -> Bool {
 pub spec fn MoveSet.has(self, move: Move) -> Bool {
   opaque
 
-  if move.from is none and move.to is some(cell) {
+  if move.from is none and move.promotion is none and move.to is some(cell) {
     @placements.holds(move.color, cell)
   } else {
     @others.has(move)

@@ -120,15 +120,39 @@ fn Twins.stand_alike<colors, words>(
   every kind, color in @players[a] { position.bits[color] == position.bits[@players[b][kind]] }
 }
 
-// Returns the move as its player's stand-in would make it.
+// Returns the move as its player's stand-in would make it. Moves that trades of equal twins turn
+// into one another all give the same one.
 pub inline fn Twins.by_stand_in(self, move: Move, stand_ins: [Size; colors]) -> Move {
   mover = @player_numbers[move.color]
-  @after_trade(move, mover, stand_ins[mover])
+  form = @after_trade(move, mover, stand_ins[mover])
+  if form.promotion is none or form.promotion == form.color {
+    return Move { ..form, promotion: none }
+  }
+
+  @promoting_to_stand_in(form, stand_ins)
+}
+
+// A piece may become another player's. That player has a stand-in too, but it can't be the mover,
+// since joining a twin isn't the same choice as staying with one's own side.
+fn Twins.promoting_to_stand_in(self, move: Move, stand_ins: [Size; colors]) -> Move {
+  (mover, owner) = (@player_numbers[move.color], @player_numbers[move.promotion else move.color])
+  if owner == mover { return move }
+  for other in 0..owner {
+    if other != mover and stand_ins[other] == stand_ins[owner] {
+      return @after_trade(move, owner, other)
+    }
+  }
+
+  move
 }
 
 inline fn Twins.after_trade(self, move: Move, a: Size, b: Size) -> Move {
   if a == b { return move }
-  Move { ..move, color: @traded(move.color, a, b) }
+  Move {
+    ..move,
+    color: @traded(move.color, a, b),
+    promotion: move.promotion.map(color => @traded(color, a, b)),
+  }
 }
 
 fn Twins.traded(self, color: Int, a: Size, b: Size) -> Int {

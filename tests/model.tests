@@ -127,9 +127,12 @@ pub fn distinct_moves<colors, words>(
   moves: [Move],
 ) -> List<Move> {
   own = allowed.filter(renaming => renaming.of_position(position) == position)
+  spelled_out = moves.map(move => Move { ..move, promotion: move.promotion else move.color })
   var kept = List<Move>()
   for at, move in moves {
-    if not own.any(renaming => moves[..at].has(renaming.of_move(move))) { kept.push(move) }
+    if not own.any(renaming => spelled_out[..at].has(renaming.of_move(spelled_out[at]))) {
+      kept.push(move)
+    }
   }
 
   kept

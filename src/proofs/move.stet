@@ -21,7 +21,7 @@ pub proof fn meeting_in_the_middle<colors, words>(
   } by {
     inverse_turns_back(board, from_b, b.position, middle.position)
     product_turns_twice(board, from_a, from_b.inverse(), a.position, middle.position, b.position)
-    there_and_back(from_a, from_b, a.move, b.move, middle.move)
+    there_and_back(from_a, from_b, a.move.plainly(), b.move.plainly(), middle.move.plainly())
     prove a.becomes(board, from_a.followed_by(from_b.inverse()), b)
   }
 }
