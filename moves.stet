@@ -19,7 +19,7 @@ pub fn Symmetries.apply_to_color(self, transform: Transform<colors>, color: Int)
 }
 
 // Translates a move in the original position into the same move in the transformed one.
-pub fn Symmetries.apply_to_move(self, transform: Transform<colors>, move: Move) -> Move {
+pub inline fn Symmetries.apply_to_move(self, transform: Transform<colors>, move: Move) -> Move {
   require 0 <= move.color < colors, 0 <= (move.promotion else 0) < colors
   claim never allocates
   claim move.becomes(@renaming(transform), result)
@@ -28,7 +28,7 @@ pub fn Symmetries.apply_to_move(self, transform: Transform<colors>, move: Move) 
     color: @apply_to_color(transform, move.color),
     from: move.from.map(cell => @apply_to_cell(transform, cell)),
     to: move.to.map(cell => @apply_to_cell(transform, cell)),
-    promotion: move.promotion.map(color => @apply_to_color(transform, color)),
+    promotion: move.promotion.map(color => i32(@apply_to_color(transform, color))),
   }
 }
 
@@ -47,7 +47,7 @@ pub fn Symmetries.restore_move(self, transform: Transform<colors>, move: Move) -
     color: transform.origins[move.color],
     from: move.from.map(cell => @factored.image(inverse, cell)),
     to: move.to.map(cell => @factored.image(inverse, cell)),
-    promotion: move.promotion.map(color => transform.origins[color]),
+    promotion: move.promotion.map(color => i32(transform.origins[color])),
   }
 }
 
@@ -124,33 +124,31 @@ fn Symmetries.first_of_each(
     }
 
     if not 0 <= move.color < colors { panic("a move's color has to exist") }
-    form = @form_of(move, routes[0], stand_ins)
-    spec (seen_before, kept_before) = (seen, kept)
-    if not seen.add(form) {
-      proof having_its_form(
-        @board,
-        kept,
-        Choice { position, move },
-        Choice { position: representative, move: form },
-      )
-      continue
+
+    // The first call is built with no code for promotions, which would slow its loop by a third.
+    is_new = if move.promotion is none {
+      @add_forms(edit seen, Move { ..move, promotion: none }, routes, stand_ins)
+    } else {
+      @add_forms(edit seen, move, routes, stand_ins)
     }
 
-    kept.push(move)
-    proof same_move_is_one_choice(@board, Choice { position, move })
-    proof keeping_another(@board, position, kept_before, move)
-    for route in routes[1..] {
-      invariant seen.is_covered_by(kept, @board, position, representative)
-      invariant seen.has(form) and every other: Move {
-        if seen_before.has(other) { seen.has(other) }
-      }
-
-      equal = @form_of(move, route, stand_ins)
-      _ = seen.add(equal)
-    }
+    if is_new { kept.push(move) }
   }
 
   kept
+}
+
+// Adds a move's form at the end of each route, and returns whether they're new.
+inline fn Symmetries.add_forms(
+  self,
+  edit seen: MoveSet<colors, words>,
+  move: Move,
+  routes: [Transform<colors>],
+  stand_ins: StandIns<colors>,
+) -> Bool {
+  if not seen.add(@form_of(move, routes[0], stand_ins)) { return false }
+  for route in routes[1..] { _ = seen.add(@form_of(move, route, stand_ins)) }
+  true
 }
 
 // Returns the move as it's played at the end of a route, by its player's stand-in.
@@ -158,7 +156,7 @@ inline fn Symmetries.form_of(
   self,
   move: Move,
   route: Transform<colors>,
-  stand_ins: [Size; colors],
+  stand_ins: StandIns<colors>,
 ) -> Move {
   @twins.by_stand_in(@apply_to_move(route, move), stand_ins)
 }

@@ -26,7 +26,7 @@ import ./src/position as positions
 import ./src/rules { Rules }
 import ./src/search { find_symmetries }
 import ./src/shuffles { Shuffles, factors_are_sound, shuffled_colors_are_turned }
-import ./src/twins { Twins }
+import ./src/twins { StandIns, Twins }
 
 pub type Board = boards.Board
 pub type Link = boards.Link
@@ -237,11 +237,7 @@ inline fn Symmetries.candidate(
     return Reduced { representative: moved, transform }
   }
 
-  if @twins.are_some_sides {
-    return @with_sides_sorted(transform, moved, proof_only(position))
-  }
-
-  // Each twin is one color, which is much quicker to sort.
+  // Twins of one color have a loop of their own, which is much quicker.
   var image = transform.recolor(moved)
   for color in 1..colors {
     invariant @allows(transform)
@@ -270,18 +266,26 @@ inline fn Symmetries.candidate(
     }
   }
 
+  if @twins.are_some_sides {
+    (transform, image) = @with_twins_sorted(transform, image, proof_only(moved))
+  }
+
   proof shuffled_colors_are_turned(@renaming(transform).cells, transform.origins, position, image)
   Reduced { representative: image, transform }
 }
 
-// Finishes a candidate whose cells have been moved, where twins may have several colors.
-fn Symmetries.with_sides_sorted(
+// Sorts the twins of a recolored position, however many colors they have. The transform follows.
+fn Symmetries.with_twins_sorted(
   self,
-  shuffled_by: Transform<colors>,
-  moved: Position<colors, words>,
-  position: ProofOnly<Position<colors, words>>,
-) -> Reduced<colors, words> {
-  var transform = shuffled_by, image = transform.recolor(moved)
+  take transform: Transform<colors>,
+  take image: Position<colors, words>,
+  moved: ProofOnly<Position<colors, words>>,
+) -> (Transform<colors>, Position<colors, words>) {
+  proved require @allows(transform), transform.recolors(moved, image)
+  claim @allows(result.0)
+    and result.0.shuffle == (old transform).shuffle
+    and result.0.recolors(moved, result.1)
+
   for player in 0..@twins.players.size {
     var at: Size = player
     while @twins.previous[at] is some(twin) and @twins.outranks(image, at, twin) {
@@ -297,7 +301,7 @@ fn Symmetries.with_sides_sorted(
     }
   }
 
-  Reduced { representative: image, transform }
+  (transform, image)
 }
 
 // Returns a transform for each way that the cells can be rearranged, starting with the one that

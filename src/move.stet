@@ -10,9 +10,15 @@ import ./board { Board }
 import ./permutations { composed, inverse_undoes, is_one_to_one, sent, traded, unmoved }
 import ./position { Position }
 
-// A placement has only `to`, a removal has only `from`, and a pass has neither. The promotion is
-// the color that the piece becomes as it arrives.
-pub data Move { color: Int, from: Int? = none, to: Int? = none, promotion: Int? = none }
+// A placement has only `to`, a removal has only `from`, and a pass has neither.
+pub data Move {
+  color: Int,
+  from: Int? = none,
+  to: Int? = none,
+  // The color that the piece becomes as it arrives. An Int would take a move from 32 bytes to 40,
+  // which slows down every solver's lists, whether or not it has promotions.
+  promotion: i32? = none,
+}
 
 // Becoming one's own color is the same choice as not saying.
 pub spec fn Move.plainly(self) -> Move {

@@ -3,12 +3,17 @@ import ./move { Choice, Move, has_choice }
 import ./position { Position }
 
 // A set of moves, in which plain placements don't need hashing.
-pub type MoveSet<colors, words> { placements: Position<colors, words>, others: Set<Move> }
+pub type MoveSet<colors, words> {
+  placements: Position<colors, words>,
+  // These have no promotion, and are quicker to hash without that field.
+  others: Set<(Int, Int?, Int?)>,
+  promotions: Set<Move>,
+}
 
 pub fn MoveSet.new() -> MoveSet<colors, words> {
   claim every move: Move { not result.has(move) }
 
-  MoveSet { placements: Position {}, others: Set() }
+  MoveSet { placements: Position {}, others: Set(), promotions: Set() }
 }
 
 // Returns whether the move is new.
@@ -17,22 +22,25 @@ pub inline fn MoveSet.add(edit self, move: Move) -> Bool {
   claim result == not (old self).has(move)
   claim every other: Move { @has(other) == (other == move or (old self).has(other)) }
 
-  if move.from is none and move.promotion is none and move.to is some(cell) {
+  if move.promotion is not none { return @promotions.add(move) }
+  if move.from is none and move.to is some(cell) {
     is_new = not @placements.has(move.color, cell)
     @placements.add(move.color, cell)
     return is_new
   }
 
-  @others.add(move)
+  @others.add((move.color, move.from, move.to))
 }
 
 pub spec fn MoveSet.has(self, move: Move) -> Bool {
   opaque
 
-  if move.from is none and move.promotion is none and move.to is some(cell) {
+  if move.promotion is not none {
+    @promotions.has(move)
+  } else if move.from is none and move.to is some(cell) {
     @placements.holds(move.color, cell)
   } else {
-    @others.has(move)
+    @others.has((move.color, move.from, move.to))
   }
 }
 

@@ -25,6 +25,7 @@ pub type Twins<colors> {
   where players.size <= colors
     and previous.size == players.size
     and keys.size == players.size
+    and (every number in player_numbers { number < players.size })
     and (every number, key in keys { key.size == players[number].size })
     and (every key in keys {
       every color in key { color < colors }
@@ -46,11 +47,12 @@ pub fn Twins.new(rules: Rules) -> Twins<colors> {
   (players, previous) = (rules.players(), rules.previous_twins())
   var player_numbers: [Size; colors] = [0; colors]
   var previous_colors: [Size?; colors] = [none; colors], are_some_sides = false
-  for number, player in players {
-    for color in player { player_numbers[color] = number }
+  for color in 0..colors {
+    number = players.find_where(player => player.has(color)) else panic("each color has a player")
+    player_numbers[color] = number
     twin = previous[number] else continue
-    if player.size == 1 {
-      previous_colors[player[0]] = players[twin][0]
+    if players[number].size == 1 {
+      previous_colors[color] = players[twin][0]
     } else {
       are_some_sides = true
     }
@@ -94,21 +96,28 @@ pub inline fn Twins.outranks<colors, words>(
 }
 
 // Twins that stand on the same cells, as two that haven't played yet do, can trade places without
-// changing the position. So the first of them stands in for the rest. This returns each player's
-// stand-in. A representative's twins are sorted, which puts the equal ones next to each other.
+// changing the position. So the first of them stands in for the rest. This has each player's
+// stand-in, and what that makes of each color.
+pub type StandIns<colors> { of_players: [Size; colors], of_colors: [Size; colors] }
+
+// A representative's twins are sorted, which puts the equal ones next to each other.
 pub fn Twins.stand_ins<colors, words>(
   self,
   representative: Position<colors, words>,
-) -> [Size; colors] {
-  var stand_ins: [Size; colors] = [0; colors]
+) -> StandIns<colors> {
+  var of_players: [Size; colors] = [0; colors], of_colors: [Size; colors] = [0; colors]
   for number, previous in @previous {
-    stand_ins[number] = match previous {
-      some(twin) if @stand_alike(representative, number, twin) => stand_ins[twin]
+    of_players[number] = match previous {
+      some(twin) if @stand_alike(representative, number, twin) => of_players[twin]
       else => number
     }
   }
 
-  stand_ins
+  for color, player in @player_numbers {
+    of_colors[color] = @traded(color, player, of_players[player])
+  }
+
+  StandIns { of_players, of_colors }
 }
 
 fn Twins.stand_alike<colors, words>(
@@ -117,45 +126,48 @@ fn Twins.stand_alike<colors, words>(
   a: Size,
   b: Size,
 ) -> Bool {
+  require a < @players.size, b < @players.size
+
   every kind, color in @players[a] { position.bits[color] == position.bits[@players[b][kind]] }
 }
 
 // Returns the move as its player's stand-in would make it. Moves that trades of equal twins turn
 // into one another all give the same one.
-pub inline fn Twins.by_stand_in(self, move: Move, stand_ins: [Size; colors]) -> Move {
-  mover = @player_numbers[move.color]
-  form = @after_trade(move, mover, stand_ins[mover])
-  if form.promotion is none or form.promotion == form.color {
-    return Move { ..form, promotion: none }
+pub inline fn Twins.by_stand_in(self, move: Move, stand_ins: StandIns<colors>) -> Move {
+  require 0 <= move.color < colors
+
+  var promotion: i32? = none
+  if move.promotion is some(color) and color != move.color {
+    promotion = i32(@promotion_by_stand_in(move.color, color, stand_ins))
   }
 
-  @promoting_to_stand_in(form, stand_ins)
+  Move { color: stand_ins.of_colors[move.color], from: move.from, to: move.to, promotion }
 }
 
-// A piece may become another player's. That player has a stand-in too, but it can't be the mover,
+// A piece may become another player's. That player has a stand-in too, but it can't be the mover's,
 // since joining a twin isn't the same choice as staying with one's own side.
-fn Twins.promoting_to_stand_in(self, move: Move, stand_ins: [Size; colors]) -> Move {
-  (mover, owner) = (@player_numbers[move.color], @player_numbers[move.promotion else move.color])
-  if owner == mover { return move }
+fn Twins.promotion_by_stand_in(
+  self,
+  color: Int,
+  promotion: Int,
+  stand_ins: StandIns<colors>,
+) -> Int {
+  require 0 <= color < colors
+
+  firsts = stand_ins.of_players
+  mover = firsts[@player_numbers[color]]
+  arrival = @traded(promotion, @player_numbers[color], mover)
+  owner = @player_numbers[arrival]
+  if owner == mover { return arrival }
   for other in 0..owner {
-    if other != mover and stand_ins[other] == stand_ins[owner] {
-      return @after_trade(move, owner, other)
-    }
+    if other != mover and firsts[other] == firsts[owner] { return @traded(arrival, owner, other) }
   }
 
-  move
+  arrival
 }
 
-inline fn Twins.after_trade(self, move: Move, a: Size, b: Size) -> Move {
-  if a == b { return move }
-  Move {
-    ..move,
-    color: @traded(move.color, a, b),
-    promotion: move.promotion.map(color => @traded(color, a, b)),
-  }
-}
-
-fn Twins.traded(self, color: Int, a: Size, b: Size) -> Int {
+inline fn Twins.traded(self, color: Int, a: Size, b: Size) -> Int {
+  if a == b { return color }
   if @players[a].find(color) is some(kind) { return @players[b][kind] }
   if @players[b].find(color) is some(kind) { return @players[a][kind] }
   color

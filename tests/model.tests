@@ -116,7 +116,7 @@ pub fn Renaming.of_move(self, move: Move) -> Move {
     color: @colors[move.color],
     from: move.from.map(cell => Int(@cells[cell])),
     to: move.to.map(cell => Int(@cells[cell])),
-    promotion: move.promotion.map(color => Int(@colors[color])),
+    promotion: move.promotion.map(color => i32(@colors[color])),
   }
 }
 
@@ -127,7 +127,7 @@ pub fn distinct_moves<colors, words>(
   moves: [Move],
 ) -> List<Move> {
   own = allowed.filter(renaming => renaming.of_position(position) == position)
-  spelled_out = moves.map(move => Move { ..move, promotion: move.promotion else move.color })
+  spelled_out = moves.map(move => Move { ..move, promotion: move.promotion else i32(move.color) })
   var kept = List<Move>()
   for at, move in moves {
     if not own.any(renaming => spelled_out[..at].has(renaming.of_move(spelled_out[at]))) {

@@ -34,7 +34,11 @@ test "a promotion that's translated back does what it did to the representative"
   position = samples.random_position<6, 1>(edit rng, board.cell_count)
   reduced = symmetries.reduce(position)
   for _ in 0..10 {
-    move = Move { ..samples.random_move(edit rng, board.cell_count, 6), promotion: rng.below(6) }
+    move = Move {
+      ..samples.random_move(edit rng, board.cell_count, 6),
+      promotion: i32(rng.below(6)),
+    }
+
     original = symmetries.restore_move(reduced.transform, move)
     expect played(position, original)
       == symmetries.restore(reduced.transform, played(reduced.representative, move))
@@ -45,7 +49,8 @@ test "a promotion that's translated back does what it did to the representative"
 test "translating a promotion to a color that doesn't exist causes a panic" {
   sim.allow_panics(1)
   symmetries = Symmetries<2, 1>.new(Board.grid(3, 3))
-  (transform, move) = (symmetries.transforms()[0], Move { color: 0, to: 4, promotion: each(-1, 2) })
+  (transform, move) =
+    (symmetries.transforms()[0], Move { color: 0, to: 4, promotion: i32(each(-1, 2)) })
   is_forward = each(true, false)
   expect tasks.isolated(() => {
     if is_forward {
@@ -59,7 +64,7 @@ test "translating a promotion to a color that doesn't exist causes a panic" {
 test "promotions are different choices, unless a symmetry turns one into another" {
   chess = Symmetries<12, 1>.new(samples.chess())
   moves = [48, 55].flat_map(from => {
-    [4, 3, 2, 1].map(promotion => Move { color: 0, from, to: from + 8, promotion })
+    [4, 3, 2, 1].map(piece => Move { color: 0, from, to: from + 8, promotion: i32(piece) })
   })
 
   expect chess.distinct_moves(placed([(0, 48), (0, 55)]), moves) == moves[..4]
@@ -76,8 +81,12 @@ test "becoming one's own color is the same choice as not saying, and the first i
 
 test "joining a twin isn't the same choice as staying with one's own side" {
   symmetries = Symmetries<6, 1>.new(Board { ..Board.ring(1), sides: [[0, 1], [2, 3], [4, 5]] })
-  moves =
-    [4, 2, 0].flat_map(color => List.filled_by(6, other => Move { color, to: 0, promotion: other }))
+  moves = [4, 2, 0].flat_map(color => List.filled_by(6, other => Move {
+    color,
+    to: 0,
+    promotion: i32(other),
+  }))
+
   expect symmetries.distinct_moves(Position {}, moves) == [moves[0], moves[1], moves[4], moves[5]]
 }
 
@@ -97,7 +106,7 @@ test "the first of each set of equivalent promotions is kept, and no other" (see
     // Moves on the same few cells differ only in their colors, so many are equivalent.
     few = List.filled_by(2, _ => samples.random_move(edit rng, board.cell_count, 6))
     moves = List.filled_by(rng.below(40), _ => {
-      promotion = if rng.chance(0.8) { some(rng.below(6)) } else { none }
+      promotion = if rng.chance(0.8) { some(i32(rng.below(6))) } else { none }
       Move { ..few[rng.below(2)], color: rng.below(6), promotion }
     })
 
@@ -110,7 +119,7 @@ test "a list with a promotion to a color that doesn't exist causes a panic" {
   sim.allow_panics(1)
   symmetries = Symmetries<2, 1>.new(Board.grid(3, 3))
   position = Position<2, 1> { bits: each([[0], [0]], [[0b1], [0]], [[0b1], [0b10]]) }
-  moves = [Move { color: 0, to: 2 }, Move { color: 0, to: 4, promotion: each(-1, 2) }]
+  moves = [Move { color: 0, to: 2 }, Move { color: 0, to: 4, promotion: i32(each(-1, 2)) }]
   expect tasks.isolated(() => symmetries.distinct_moves(position, moves)) fails tasks.StopReport {
     reason: :panic,
     ..,
