@@ -12,6 +12,13 @@ fn main() {
   time<2, 1>("8x8, 3 stones", Board.grid(8, 8), 3)
   time<2, 1>("8x8, 2 swapping colors", with_swaps(Board.grid(8, 8), [0, 1]), 32)
   time<4, 1>("8x8, 4 swapping colors", with_swaps(Board.grid(8, 8), [0, 1, 2, 3]), 32)
+  time<4, 1>("checkers", checkers(), 16)
+  time<12, 1>("chess", chess(), 24)
+  time<6, 1>(
+    "8x8, 3 swapping sides",
+    Board { ..Board.grid(8, 8), sides: [[0, 1], [2, 3], [4, 5]] },
+    32,
+  )
   time<2, 1>("ring of 24", Board.ring(24), 12)
   time<2, 1>("6x6 torus", Board.torus(6, 6), 18)
   time<2, 1>("8x8 torus", Board.torus(8, 8), 32)
@@ -23,6 +30,30 @@ fn main() {
 
 fn with_swaps(board: Board, colors: [Int]) -> Board {
   Board { ..board, interchangeable: [copy colors] }
+}
+
+fn checkers() -> Board {
+  var board = Board { cell_count: 32, sides: [[0, 1], [2, 3]] }
+  for cell in 0..28 {
+    (x, y) = (2 * (cell % 4) + cell / 4 % 2, cell / 4)
+    for next in [x - 1, x + 1] {
+      if 0 <= next < 8 { add_steps(edit board, cell, 4 * (y + 1) + next / 2) }
+    }
+  }
+
+  board
+}
+
+fn chess() -> Board {
+  var board = Board { ..Board.grid(8, 8), sides: [[0, 1, 2, 3, 4, 5], [6, 7, 8, 9, 10, 11]] }
+  for cell in 0..56 { add_steps(edit board, cell, cell + 8) }
+  board
+}
+
+// The first side's first kind of piece steps one way, and the second side's steps back.
+fn add_steps(edit board: Board, from: Int, to: Int) {
+  board.link_one_way(from, to, owner: board.sides[0][0])
+  board.link_one_way(to, from, owner: board.sides[1][0])
 }
 
 fn time<colors, words>(name: Str, board: Board, stones: Size) {
