@@ -108,7 +108,7 @@ fn Symmetries.first_of_each(
   claim every kept in result { moves.has(kept) }
   claim result.all_distinct(kept => kept)
 
-  stand_ins = @twins.stand_ins(representative)
+  stand_ins = StandIns.new(@twins, representative)
   var seen = MoveSet<colors, words>.new(), kept = List<Move>()
   kept.reserve(moves.size)
   for done, move in moves {
@@ -127,12 +127,23 @@ fn Symmetries.first_of_each(
 
     // The first call is built with no code for promotions, which would slow its loop by a third.
     is_new = if move.promotion is none {
-      @add_forms(edit seen, Move { ..move, promotion: none }, routes, stand_ins)
+      @add_forms(edit seen, Move { ..move, promotion: none }, routes, stand_ins, position)
     } else {
-      @add_forms(edit seen, move, routes, stand_ins)
+      @add_forms(edit seen, move, routes, stand_ins, position)
     }
 
-    if is_new { kept.push(move) }
+    if is_new {
+      proof same_move_is_one_choice(@board, Choice { position, move })
+      proof keeping_another(@board, position, kept, move)
+      kept.push(move)
+    } else {
+      proof having_its_form(
+        @board,
+        kept,
+        Choice { position, move },
+        Choice { position: representative, move: @form_of(move, routes[0], stand_ins) },
+      )
+    }
   }
 
   kept
@@ -144,10 +155,29 @@ inline fn Symmetries.add_forms(
   edit seen: MoveSet<colors, words>,
   move: Move,
   routes: [Transform<colors>],
-  stand_ins: StandIns<colors>,
+  stand_ins: StandIns<colors, words>,
+  position: ProofOnly<Position<colors, words>>,
 ) -> Bool {
-  if not seen.add(@form_of(move, routes[0], stand_ins)) { return false }
-  for route in routes[1..] { _ = seen.add(@form_of(move, route, stand_ins)) }
+  spec choice = Choice { position, move }
+
+  proved require @are_routes(routes, position, stand_ins.position), stand_ins.twins.board == @board
+  claim routes.size > 0 and seen.has(@form_of(move, routes[0], stand_ins))
+  claim result == not (old seen).has(@form_of(move, routes[0], stand_ins))
+  claim choice.is_same_as(
+    Choice { position: stand_ins.position, move: @form_of(move, routes[0], stand_ins) },
+    @board,
+  )
+  claim seen.has_grown_from(old seen, @board, choice, stand_ins.position)
+  claim result or every other: Move { seen.has(other) == (old seen).has(other) }
+
+  first = @form_of(move, routes[0], stand_ins)
+  if not seen.add(first) { return false }
+  for route in routes[1..] {
+    invariant seen.has(first) and seen.has_grown_from(old seen, @board, choice, stand_ins.position)
+
+    _ = seen.add(@form_of(move, route, stand_ins))
+  }
+
   true
 }
 
@@ -156,9 +186,25 @@ inline fn Symmetries.form_of(
   self,
   move: Move,
   route: Transform<colors>,
-  stand_ins: StandIns<colors>,
+  stand_ins: StandIns<colors, words>,
 ) -> Move {
-  @twins.by_stand_in(@apply_to_move(route, move), stand_ins)
+  claim every position: Position<colors, words> {
+    if @are_routes([route], position, stand_ins.position) and stand_ins.twins.board == @board {
+      Choice { position, move }.is_same_as(
+        Choice { position: stand_ins.position, move: result },
+        @board,
+      )
+    }
+  } by {
+    image = Choice { position: stand_ins.position, move: @apply_to_move(route, move) }
+    prove Choice { position, move }.becomes(@board, @renaming(route), image)
+    one_step_after_another(@board, Choice { position, move }, image, Choice {
+      ..image,
+      move: result,
+    })
+  }
+
+  stand_ins.form_of(@apply_to_move(route, move))
 }
 
 spec fn Symmetries.are_routes(

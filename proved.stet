@@ -2,7 +2,8 @@
 // functions.
 
 import ./src/allowed {
-  allowed_keeps_directions, are_symmetric, image_is_unique, inverse_turns_back, product_turns_twice,
+  allowed_keeps_directions, allowed_keeps_owners, allowed_keeps_sides_whole, gives_no_link_away,
+  splits_no_side, are_symmetric, image_is_unique, inverse_turns_back, product_turns_twice,
   reverses_no_one_way_link, turning_one_cell,
 }
 import ./src/permutations { is_one_to_one, sent }
@@ -95,6 +96,19 @@ pub fn restored_move_does_the_same<colors, words>(
   own_next == restored
 }
 
+// Rule 8: no transform splits a side, changes a piece's kind, or gives a link to the wrong color.
+pub proof fn no_transform_mixes_the_players<colors, words>(
+  symmetries: Symmetries<colors, words>,
+  transform: Transform<colors>,
+) {
+  require symmetries.allows(transform)
+  claim splits_no_side(symmetries.board, symmetries.renaming(transform).colors)
+  claim gives_no_link_away(symmetries.board, symmetries.renaming(transform))
+
+  allowed_keeps_sides_whole(symmetries.board, colors, symmetries.renaming(transform))
+  allowed_keeps_owners(symmetries.board, colors, symmetries.renaming(transform))
+}
+
 // Stet proves generic code for each size separately. It tries a few by itself, and this adds those
 // of the usual games.
 pub fn at_usual_sizes(board: Board) fails Problem {
@@ -102,6 +116,7 @@ pub fn at_usual_sizes(board: Board) fails Problem {
   use_each_rule<2, 2>(board)
   use_each_rule<2, 6>(board)
   use_each_rule<4, 1>(board)
+  use_each_rule<12, 1>(board)
 }
 
 fn use_each_rule<colors, words>(board: Board) {
@@ -112,8 +127,11 @@ fn use_each_rule<colors, words>(board: Board) {
   _ = symmetries.distinct_moves(position, [])
   _first = symmetries.transforms()[0]
 
-  // No proof needs this step. It's here to have the lemma proved at this size.
-  proof no_transform_reverses_a_link(symmetries, _first)
+  // No proof needs these steps. They're here to have the lemmas proved at this size.
+  proof {
+    no_transform_reverses_a_link(symmetries, _first)
+    no_transform_mixes_the_players(symmetries, _first)
+  }
 }
 
 // The package doesn't know a game's rules, so this only lifts a piece and puts it down, as its

@@ -9,18 +9,19 @@ part moves, proofs/symmetry
 
 import ./src/allowed {
   are_symmetric, are_twins, doing_nothing_keeps_a_position, empty_board_stays_empty,
-  inverse_is_allowed, is_allowed, sent_if_any, product_is_allowed, trade, twins_may_trade,
+  inverse_is_allowed, is_allowed, sent_if_any, product_is_allowed, trade, trading_swaps_each_kind,
+  players_are_apart, twins_may_trade,
 }
 import ./src/board as boards
 import ./src/factors { Factored }
 import ./src/fingerprints { Fingerprints, bytes_per_lane, is_useful_stride, spare_lanes }
 import ./src/move as choices {
-  Choice, has_choice, having_its_form, keeping_another, meeting_in_the_middle,
+  Choice, has_choice, having_its_form, keeping_another, one_step_after_another,
   same_move_is_one_choice,
 }
 import ./src/move_set { MoveSet }
 import ./src/permutations {
-  inverse_is_unique, inverse_of, inverse_undoes, is_one_to_one, sent, traded, undoes,
+  composed, inverse_is_unique, inverse_of, inverse_undoes, is_one_to_one, sent, traded, undoes,
 }
 import ./src/position as positions
 import ./src/rules { Rules }
@@ -76,7 +77,7 @@ pub type Symmetries<colors, words> {
     and fingerprints.fits(transforms.size, words)
   claim @shuffles.is_for(@factored) and @factored.is_in_range() and @factored.is_well_numbered()
   claim are_transforms_of(@transforms, @factored, @board)
-  claim boards.has_valid_sides(@board, colors) and @twins.are_of(@board)
+  claim @twins.board == @board and boards.has_valid_sides(@board, colors)
   claim @swaps_colors
     or every transform in @transforms { transform.origins == @transforms[0].origins }
 
@@ -282,21 +283,50 @@ fn Symmetries.with_twins_sorted(
   moved: ProofOnly<Position<colors, words>>,
 ) -> (Transform<colors>, Position<colors, words>) {
   proved require @allows(transform), transform.recolors(moved, image)
+  claim never panics
   claim @allows(result.0)
     and result.0.shuffle == (old transform).shuffle
     and result.0.recolors(moved, result.1)
 
   for player in 0..@twins.players.size {
+    invariant @allows(transform)
+      and transform.shuffle == (old transform).shuffle
+      and transform.recolors(moved, image)
+
     var at: Size = player
     while @twins.previous[at] is some(twin) and @twins.outranks(image, at, twin) {
+      invariant @allows(transform)
+        and transform.shuffle == (old transform).shuffle
+        and transform.recolors(moved, image)
+      invariant at < @twins.players.size
       decreases at
 
       (own, other) = (@twins.players[at], @twins.players[twin])
+      spec before = transform
+      proof trading_swaps_each_kind(@board, colors, own, other)
+      proof players_are_apart(@board, colors, own, own)
+      proof players_are_apart(@board, colors, own, other)
+      proof players_are_apart(@board, colors, other, other)
       for kind, color in own {
+        invariant transform.shuffle == before.shuffle and transform.recolors(moved, image)
+        invariant every any_color, origin in transform.origins {
+          is_done = own[..kind].has(any_color) or other[..kind].has(any_color)
+          before.origins.get(if is_done { traded(any_color, own, other) } else { any_color })
+            == origin
+        }
+
         image.bits.swap(color, other[kind])
         transform.origins.swap(color, other[kind])
       }
 
+      proof swapping_twins(
+        @board,
+        @renaming(before).cells,
+        before.origins,
+        transform.origins,
+        own,
+        other,
+      )
       at = twin
     }
   }

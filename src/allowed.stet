@@ -200,6 +200,36 @@ pub spec fn owns_square(specials: [Special], color: Int, cell: Int, kind: Int) -
   }
 }
 
+// No piece leaves the sides or joins them. One that goes to a side keeps its kind, and takes the
+// rest of its own side along.
+pub spec fn splits_no_side(board: Board, colors: [Int]) -> Bool {
+  (every color, image in colors { is_in_a_side(board, color) == is_in_a_side(board, image) })
+    and every side in board.sides {
+      every other in board.sides {
+        every kind, color in side {
+          if other.has(sent(colors, color)) {
+            other.get(kind) == sent(colors, color)
+              and every fellow in side { other.has(sent(colors, fellow)) }
+          }
+        }
+      }
+    }
+}
+
+// Wherever a link goes, its new owner has one like it. A link with no owner finds one with none.
+pub spec fn gives_no_link_away(board: Board, renaming: Renaming) -> Bool {
+  every link in board.links {
+    any image in board.links {
+      (image.from, image.to) == (sent(renaming.cells, link.from), sent(renaming.cells, link.to))
+        and image.kind == link.kind
+        and match link.owner {
+          some(color) => image.owner == sent(renaming.colors, color)
+          none => image.owner is none
+        }
+    }
+  }
+}
+
 // No one-way link is ever laid backward along a one-way link of its new owner, whether that's
 // itself or another.
 pub spec fn reverses_no_one_way_link(board: Board, renaming: Renaming) -> Bool {

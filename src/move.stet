@@ -4,9 +4,9 @@ part proofs/move
 
 import ./allowed {
   Renaming, are_twins, doing_nothing_is_allowed, inverse_turns_back, is_allowed,
-  product_turns_twice, sent_if_any, trade, twins_may_trade,
+  product_turns_twice, sent_if_any, trade, twins_are_an_equivalence, twins_may_trade,
 }
-import ./board { Board }
+import ./board { Board, has_valid_sides }
 import ./permutations { composed, inverse_undoes, is_one_to_one, sent, traded, unmoved }
 import ./position { Position }
 
@@ -21,9 +21,7 @@ pub data Move {
 }
 
 // Becoming one's own color is the same choice as not saying.
-pub spec fn Move.plainly(self) -> Move {
-  if @promotion == @color { Move { ..self, promotion: none } } else { self }
-}
+pub spec fn Move.arrival(self) -> Int { @promotion else @color }
 
 // Whether a renaming turns this move into the other.
 pub spec fn Move.becomes(self, renaming: Renaming, image: Move) -> Bool {
@@ -31,6 +29,14 @@ pub spec fn Move.becomes(self, renaming: Renaming, image: Move) -> Bool {
     and image.from == sent_if_any(renaming.cells, @from)
     and image.to == sent_if_any(renaming.cells, @to)
     and image.promotion == sent_if_any(renaming.colors, @promotion)
+}
+
+// This is `becomes`, except that it doesn't matter how a move that keeps its color is written.
+pub spec fn Move.amounts_to(self, renaming: Renaming, image: Move) -> Bool {
+  image.color == sent(renaming.colors, @color)
+    and image.from == sent_if_any(renaming.cells, @from)
+    and image.to == sent_if_any(renaming.cells, @to)
+    and image.arrival() == sent(renaming.colors, @arrival())
 }
 
 // A move, and the position that it's played in.
@@ -50,7 +56,7 @@ pub spec fn Choice.becomes(
 ) -> Bool {
   is_allowed(board, colors, renaming)
     and renaming.turns(@position, image.position)
-    and @move.plainly().becomes(renaming, image.move.plainly())
+    and @move.amounts_to(renaming, image.move)
 }
 
 // Whether one of these moves, played in this position, is the same as this choice.

@@ -59,3 +59,21 @@ pub spec fn MoveSet.is_covered_by(
     }
   }
 }
+
+// It has lost nothing, and each move that it has gained is this choice, played in the
+// representative.
+pub spec fn MoveSet.has_grown_from(
+  self,
+  before: MoveSet<colors, words>,
+  board: Board,
+  choice: Choice<colors, words>,
+  representative: Position<colors, words>,
+) -> Bool {
+  every move: Move {
+    if before.has(move) {
+      @has(move)
+    } else {
+      not @has(move) or choice.is_same_as(Choice { position: representative, move }, board)
+    }
+  }
+}

@@ -139,10 +139,7 @@ pub fn Rules.previous_twins(self) -> List<Size?> {
   for number, player in players {
     invariant twins.size == number and are_previous_twins(@board, @teams.size, players, twins)
 
-    twins.push(players[..number].find_last_where(other => {
-      @are_teammates(player[0], other[0])
-        and every kind, color in player { @own_the_same(owned, color, other[kind]) }
-    }))
+    twins.push(players[..number].find_last_where(other => @are_twins(owned, player, other)))
   }
 
   twins
@@ -162,17 +159,25 @@ pub spec fn are_previous_twins(
 }
 
 // Takes each color's special squares.
+fn Rules.are_twins(self, squares: [Set<(Int, Int)>], a: [Int], b: [Int]) -> Bool {
+  proved require every color, owned in squares { are_squares_of(owned, @board.specials, color) }
+  claim if result and is_player(@board, @teams.size, a) and is_player(@board, @teams.size, b) {
+    are_twins(@board, @teams.size, a, b)
+  }
+
+  a.size == b.size
+    and @are_teammates(a[0], b[0])
+    and every kind, color in a { @own_the_same(squares, color, b[kind]) }
+}
+
 fn Rules.own_the_same(self, squares: [Set<(Int, Int)>], a: Int, b: Int) -> Bool {
   proved require every color, owned in squares { are_squares_of(owned, @board.specials, color) }
   claim if result { own_the_same(@board, a, b) }
 
-  prove if squares[a] == squares[b] {
-    every it in @board.specials {
-      squares[a].has((it.cell, it.kind)) == squares[b].has((it.cell, it.kind))
-    }
-  }
-
-  squares[a] == squares[b] and @owns_links_of(a, b) and @owns_links_of(b, a)
+  (of_a, of_b) = (squares[a], squares[b])
+  if of_a != of_b { return false }
+  prove every it in @board.specials { of_a.has((it.cell, it.kind)) == of_b.has((it.cell, it.kind)) }
+  @owns_links_of(a, b) and @owns_links_of(b, a)
 }
 
 fn Rules.owns_links_of(self, color: Int, other: Int) -> Bool {

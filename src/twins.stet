@@ -1,9 +1,14 @@
 // Twins are players that may trade places while no cell moves. The search leaves those trades out,
 // so they're made as a position or a move is reduced.
 
+part proofs/twins
+
 import ./allowed { are_twins, is_player, twins_are_an_equivalence }
-import ./board { Board }
-import ./move { Move, are_alike }
+import ./board { Board, has_valid_sides }
+import ./move {
+  Choice, Move, are_alike, being_alike_is_transitive, one_step_after_another,
+  trading_keeps_the_choice,
+}
 import ./permutations { traded }
 import ./position { Position }
 import ./rules { Rules, are_previous_twins }
@@ -21,6 +26,7 @@ pub type Twins<colors> {
   pub readonly previous_colors: [Size?; colors],
   // Is true if some twins have several colors.
   pub readonly are_some_sides: Bool,
+  pub readonly board: ProofOnly<Board>,
 }
   where players.size <= colors
     and previous.size == players.size
@@ -31,18 +37,16 @@ pub type Twins<colors> {
       every color in key { color < colors }
     })
     and every color, twin in previous_colors { (twin else -1) < color }
-
-pub spec fn Twins.are_of(self, board: Board) -> Bool {
-  (every player in @players { is_player(board, colors, player) })
-    and are_previous_twins(board, colors, @players, @previous)
-    and every color, previous in @previous_colors {
-      if previous is some(twin) { are_twins(board, colors, [color], [twin]) }
-    }
-}
+  claim has_valid_sides(@board, colors)
+  claim every player in @players { is_player(@board, colors, player) }
+  claim are_previous_twins(@board, colors, @players, @previous)
+  claim every color, previous in @previous_colors {
+    if previous is some(twin) { are_twins(@board, colors, [color], [twin]) }
+  }
 
 pub fn Twins.new(rules: Rules) -> Twins<colors> {
   require rules.teams.size == colors
-  claim result.are_of(rules.board)
+  claim result.board == rules.board
 
   (players, previous) = (rules.players(), rules.previous_twins())
   var player_numbers: [Size; colors] = [0; colors]
@@ -64,7 +68,15 @@ pub fn Twins.new(rules: Rules) -> Twins<colors> {
   })
 
   // allow(slow-guard): This is checked once, so that reducing can rely on it.
-  Twins { players, previous, keys, player_numbers, previous_colors, are_some_sides }
+  Twins {
+    players,
+    previous,
+    keys,
+    player_numbers,
+    previous_colors,
+    are_some_sides,
+    board: proof_only(rules.board),
+  }
 }
 
 // Puts the kinds in the order of their lowest colors, which doesn't depend on the order of the
@@ -98,26 +110,51 @@ pub inline fn Twins.outranks<colors, words>(
 // Twins that stand on the same cells, as two that haven't played yet do, can trade places without
 // changing the position. So the first of them stands in for the rest. This has each player's
 // stand-in, and what that makes of each color.
-pub type StandIns<colors> { of_players: [Size; colors], of_colors: [Size; colors] }
+pub type StandIns<colors, words> {
+  pub readonly twins: read Twins<colors>,
+  of_players: [Size; colors],
+  of_colors: [Size; colors],
+  pub readonly position: ProofOnly<Position<colors, words>>,
+}
+  claim every number in 0..@twins.players.size {
+    @twins.are_alike(@position, number, @of_players[number])
+  }
+  claim every color, number in @twins.player_numbers {
+    @of_colors[color] == @twins.after_trade(color, number, @of_players[number])
+  }
 
 // A representative's twins are sorted, which puts the equal ones next to each other.
-pub fn Twins.stand_ins<colors, words>(
-  self,
+pub fn StandIns.new(
+  twins: Twins<colors>,
   representative: Position<colors, words>,
-) -> StandIns<colors> {
+) -> StandIns<colors, words> {
+  claim identical(result.twins, twins) and result.position == representative
+
   var of_players: [Size; colors] = [0; colors], of_colors: [Size; colors] = [0; colors]
-  for number, previous in @previous {
-    of_players[number] = match previous {
-      some(twin) if @stand_alike(representative, number, twin) => of_players[twin]
-      else => number
+  for number, previous in twins.previous {
+    invariant every other in 0..number { twins.are_alike(representative, other, of_players[other]) }
+
+    if previous is some(twin) and twins.stand_alike(representative, number, twin) {
+      proof being_alike_is_transitive(
+        twins.board,
+        representative,
+        twins.players[number],
+        twins.players[twin],
+        twins.players[of_players[twin]],
+      )
+      of_players[number] = of_players[twin]
+    } else {
+      spec player = twins.players[number]
+      proof twins_are_an_equivalence(twins.board, colors, player, player, player)
+      of_players[number] = number
     }
   }
 
-  for color, player in @player_numbers {
-    of_colors[color] = @traded(color, player, of_players[player])
+  for color, number in twins.player_numbers {
+    of_colors[color] = twins.traded(color, number, of_players[number])
   }
 
-  StandIns { of_players, of_colors }
+  StandIns { twins, of_players, of_colors, position: proof_only(representative) }
 }
 
 fn Twins.stand_alike<colors, words>(
@@ -131,44 +168,70 @@ fn Twins.stand_alike<colors, words>(
   every kind, color in @players[a] { position.bits[color] == position.bits[@players[b][kind]] }
 }
 
+spec fn Twins.are_alike<colors, words>(
+  self,
+  position: Position<colors, words>,
+  a: Int,
+  b: Int,
+) -> Bool {
+  0 <= a < @players.size
+    and 0 <= b < @players.size
+    and are_alike(@board, position, @players[a], @players[b])
+}
+
+pub spec fn StandIns.are_one_choice(self, move: Move, other: Move) -> Bool {
+  Choice { position: @position, move }.is_same_as(
+    Choice { position: @position, move: other },
+    @twins.board,
+  )
+}
+
 // Returns the move as its player's stand-in would make it. Moves that trades of equal twins turn
 // into one another all give the same one.
-pub inline fn Twins.by_stand_in(self, move: Move, stand_ins: StandIns<colors>) -> Move {
+pub inline fn StandIns.form_of(self, move: Move) -> Move {
   require 0 <= move.color < colors
+  claim if @twins.board.cell_count <= 64 * words { @are_one_choice(move, result) }
 
   var promotion: i32? = none
   if move.promotion is some(color) and color != move.color {
-    promotion = i32(@promotion_by_stand_in(move.color, color, stand_ins))
+    promotion = @promotion_of(move.color, color)
   }
 
-  Move { color: stand_ins.of_colors[move.color], from: move.from, to: move.to, promotion }
+  form = Move { color: @of_colors[move.color], from: move.from, to: move.to, promotion }
+  proof if @twins.board.cell_count <= 64 * words { form_is_the_same_choice(self, move, form) }
+  form
 }
 
 // A piece may become another player's. That player has a stand-in too, but it can't be the mover's,
 // since joining a twin isn't the same choice as staying with one's own side.
-fn Twins.promotion_by_stand_in(
-  self,
-  color: Int,
-  promotion: Int,
-  stand_ins: StandIns<colors>,
-) -> Int {
+fn StandIns.promotion_of(self, color: Int, promotion: Int) -> i32 {
   require 0 <= color < colors
+  claim @may_end_as(color, promotion, result)
 
-  firsts = stand_ins.of_players
-  mover = firsts[@player_numbers[color]]
-  arrival = @traded(promotion, @player_numbers[color], mover)
-  owner = @player_numbers[arrival]
-  if owner == mover { return arrival }
+  (mover, stand_in) = (@twins.player_numbers[color], @of_colors[color])
+  arrival = @twins.traded(promotion, mover, @of_players[mover])
+  owner = @twins.player_numbers[arrival]
+  if @twins.players[owner].has(stand_in) { return i32(arrival) }
   for other in 0..owner {
-    if other != mover and firsts[other] == firsts[owner] { return @traded(arrival, owner, other) }
+    if @of_players[other] == @of_players[owner] and not @twins.players[other].has(stand_in) {
+      return i32(@twins.traded(arrival, owner, other))
+    }
   }
 
-  arrival
+  i32(arrival)
 }
 
 inline fn Twins.traded(self, color: Int, a: Size, b: Size) -> Int {
+  claim if a < @players.size and b < @players.size and @players[a].size == @players[b].size {
+    result == @after_trade(color, a, b)
+  }
+
   if a == b { return color }
   if @players[a].find(color) is some(kind) { return @players[b][kind] }
   if @players[b].find(color) is some(kind) { return @players[a][kind] }
   color
+}
+
+spec fn Twins.after_trade(self, color: Int, a: Int, b: Int) -> Int {
+  traded(color, @players.get(a) else [], @players.get(b) else [])
 }

@@ -7,6 +7,8 @@ pub proof fn doing_nothing_is_allowed(board: Board, color_count: Size) {
     cells: unmoved(board.cell_count),
     colors: unmoved(color_count),
   })
+
+  prove every side in board.sides { composed(side, unmoved(color_count)) == side }
 }
 
 pub proof fn product_is_allowed(
@@ -23,6 +25,11 @@ pub proof fn product_is_allowed(
   } by {
     joining_is_transitive(board.interchangeable, color, image, sent(second.colors, image))
   }
+
+  prove every side in board.sides {
+    composed(side, composed(first.colors, second.colors))
+      == composed(composed(side, first.colors), second.colors)
+  }
 }
 
 pub proof fn inverse_is_allowed(board: Board, color_count: Size, renaming: Renaming) {
@@ -37,9 +44,19 @@ pub proof fn inverse_is_allowed(board: Board, color_count: Size, renaming: Renam
     joining_is_mutual(board.interchangeable, origin, color)
   }
 
+  inverse_keeps_sides(board, renaming.colors, inverse_of(renaming.colors))
   inverse_keeps_links(board, renaming, renaming.inverse())
   inverse_keeps_one_way_links(board, renaming, renaming.inverse())
   inverse_keeps_specials(board, renaming, renaming.inverse())
+}
+
+proof fn inverse_keeps_sides(board: Board, forward: [Int], backward: [Int]) {
+  require keeps_sides(board, forward), undoes(backward, forward)
+  claim keeps_sides(board, backward)
+
+  prove every side in board.sides { composed(composed(side, forward), backward) == side }
+
+  reaches_every_item(board.sides, side => side, side => composed(side, forward))
 }
 
 proof fn inverse_keeps_links(board: Board, forward: Renaming, backward: Renaming) {
@@ -95,16 +112,94 @@ pub proof fn twins_are_an_equivalence(
   b: [Int],
   c: [Int],
 ) {
-  require are_twins(board, color_count, a, b), are_twins(board, color_count, c, b)
-  claim are_twins(board, color_count, a, c)
+  require is_player(board, color_count, a),
+    is_player(board, color_count, b),
+    is_player(board, color_count, c)
+  claim are_twins(board, color_count, a, a)
+  claim are_twins(board, color_count, a, b) == are_twins(board, color_count, b, a)
+  claim if are_twins(board, color_count, a, b) and are_twins(board, color_count, b, c) {
+    are_twins(board, color_count, a, c)
+  }
 
-  joining_is_mutual(board.interchangeable, c[0], b[0])
+  joining_is_mutual(board.interchangeable, a[0], a[0])
+  joining_is_mutual(board.interchangeable, a[0], b[0])
   joining_is_transitive(board.interchangeable, a[0], b[0], c[0])
+  prove every kind, color in a {
+    (second, third) = (b.get(kind) else color, c.get(kind) else color)
+    own_the_same(board, color, color)
+      and own_the_same(board, color, second) == own_the_same(board, second, color)
+      and if own_the_same(board, color, second) and own_the_same(board, second, third) {
+        own_the_same(board, color, third)
+      } else {
+        true
+      }
+  } by {
+    owning_is_an_equivalence(board, color, b.get(kind) else color, c.get(kind) else color)
+  }
+}
+
+proof fn owning_is_an_equivalence(board: Board, a: Int, b: Int, c: Int) {
+  claim own_the_same(board, a, a) and own_the_same(board, a, b) == own_the_same(board, b, a)
+  claim if own_the_same(board, a, b) and own_the_same(board, b, c) { own_the_same(board, a, c) }
+}
+
+// No color has two places among the players.
+pub proof fn players_are_apart(board: Board, color_count: Int, a: [Int], b: [Int]) {
+  require has_valid_sides(board, color_count),
+    is_player(board, color_count, a),
+    is_player(board, color_count, b)
+  claim every kind, color in a {
+    every place, other in b { color != other or a == b and kind == place }
+  }
+}
+
+pub proof fn trading_swaps_each_kind(board: Board, color_count: Int, a: [Int], b: [Int]) {
+  require has_valid_sides(board, color_count), are_twins(board, color_count, a, b)
+  claim every kind, color in a {
+    traded(color, a, b) == b[kind] and traded(b[kind], a, b) == color
+  }
+
+  players_are_apart(board, color_count, a, a)
+  players_are_apart(board, color_count, b, b)
+  players_are_apart(board, color_count, a, b)
 }
 
 pub proof fn twins_may_trade(board: Board, color_count: Size, a: [Int], b: [Int]) {
+  spec swap = trade(board, color_count, a, b)
+
   require has_valid_sides(board, color_count), are_twins(board, color_count, a, b)
-  claim is_allowed(board, color_count, trade(board, color_count, a, b))
+
+  claim is_allowed(board, color_count, swap) and undoes(swap.colors, swap.colors)
+  claim every color: Int { sent(swap.colors, color) == traded(color, a, b) }
+
+  trading_swaps_each_kind(board, color_count, a, b)
+  twins_are_an_equivalence(board, color_count, a, b, a)
+  prove every color: Int { sent(swap.colors, color) == traded(color, a, b) }
+  prove undoes(swap.colors, swap.colors)
+  prove every color in 0..color_count { are_teammates(board, color, traded(color, a, b)) } by {
+    joining_is_mutual(board.interchangeable, color, color)
+  }
+
+  prove every side in board.sides { board.sides.has(composed(side, swap.colors)) } by {
+    players_are_apart(board, color_count, side, a)
+    players_are_apart(board, color_count, side, b)
+    prove composed(side, swap.colors) == if side == a { b } else if side == b { a } else { side }
+  }
+
+  prove every color: Int { own_the_same(board, color, sent(swap.colors, color)) } by {
+    owning_is_an_equivalence(board, color, color, color)
+  }
+
+  recoloring_keeps_what_is_owned(board, swap.colors)
+}
+
+proof fn recoloring_keeps_what_is_owned(board: Board, colors: [Int]) {
+  spec renaming = Renaming { cells: unmoved(board.cell_count), colors }
+
+  require every color: Int { own_the_same(board, color, sent(colors, color)) }
+
+  claim keeps_links(board, renaming) and keeps_one_way_links(board, renaming)
+  claim keeps_specials(board, renaming)
 }
 
 pub proof fn doing_nothing_keeps_a_position<colors, words>(
@@ -206,6 +301,26 @@ pub proof fn turning_one_cell<colors, words>(
 pub proof fn allowed_keeps_directions(board: Board, color_count: Size, renaming: Renaming) {
   require is_allowed(board, color_count, renaming)
   claim reverses_no_one_way_link(board, renaming)
+}
+
+pub proof fn allowed_keeps_owners(board: Board, color_count: Size, renaming: Renaming) {
+  require is_allowed(board, color_count, renaming)
+  claim gives_no_link_away(board, renaming)
+}
+
+pub proof fn allowed_keeps_sides_whole(board: Board, color_count: Size, renaming: Renaming) {
+  require has_valid_sides(board, color_count), is_allowed(board, color_count, renaming)
+  claim splits_no_side(board, renaming.colors)
+
+  prove every side in board.sides {
+    every other in board.sides {
+      every color in side {
+        not other.has(sent(renaming.colors, color)) or other == composed(side, renaming.colors)
+      }
+    }
+  } by {
+    players_are_apart(board, color_count, composed(side, renaming.colors), other)
+  }
 }
 
 proof fn joining_is_mutual(lists: [List<Int>], a: Int, b: Int) {

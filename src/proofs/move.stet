@@ -21,7 +21,7 @@ pub proof fn meeting_in_the_middle<colors, words>(
   } by {
     inverse_turns_back(board, from_b, b.position, middle.position)
     product_turns_twice(board, from_a, from_b.inverse(), a.position, middle.position, b.position)
-    there_and_back(from_a, from_b, a.move.plainly(), b.move.plainly(), middle.move.plainly())
+    there_and_back(from_a, from_b, a.move, b.move, middle.move)
     prove a.becomes(board, from_a.followed_by(from_b.inverse()), b)
   }
 }
@@ -29,8 +29,8 @@ pub proof fn meeting_in_the_middle<colors, words>(
 proof fn there_and_back(from_a: Renaming, from_b: Renaming, a: Move, b: Move, middle: Move) {
   require is_one_to_one(from_b.cells, from_a.cells.size),
     is_one_to_one(from_b.colors, from_a.colors.size)
-  require a.becomes(from_a, middle), b.becomes(from_b, middle)
-  claim a.becomes(from_a.followed_by(from_b.inverse()), b)
+  require a.amounts_to(from_a, middle), b.amounts_to(from_b, middle)
+  claim a.amounts_to(from_a.followed_by(from_b.inverse()), b)
 
   inverse_undoes(from_b.cells)
 }
@@ -46,12 +46,74 @@ pub spec fn are_alike<colors, words>(
     and every kind, color in a { position.bits[color] == position.bits[b[kind]] }
 }
 
+pub proof fn being_alike_is_transitive<colors, words>(
+  board: Board,
+  position: Position<colors, words>,
+  a: [Int],
+  b: [Int],
+  c: [Int],
+) {
+  require are_alike(board, position, a, b), are_alike(board, position, b, c)
+  claim are_alike(board, position, a, c)
+
+  twins_are_an_equivalence(board, colors, a, b, c)
+  prove every kind, color in a {
+    position.bits[color] == position.bits[b[kind]]
+      and position.bits[b[kind]] == position.bits[c[kind]]
+  }
+}
+
 pub proof fn same_move_is_one_choice<colors, words>(board: Board, choice: Choice<colors, words>) {
   claim choice.is_same_as(choice, board)
 
   nothing = Renaming { cells: unmoved(board.cell_count), colors: unmoved(colors) }
   doing_nothing_is_allowed(board, colors)
   prove choice.becomes(board, nothing, choice)
+}
+
+pub proof fn same_choice_is_mutual<colors, words>(
+  board: Board,
+  a: Choice<colors, words>,
+  b: Choice<colors, words>,
+) {
+  require board.cell_count <= 64 * words, a.is_same_as(b, board)
+  claim b.is_same_as(a, board)
+
+  same_move_is_one_choice(board, b)
+  meeting_in_the_middle(board, b, a, b)
+}
+
+pub proof fn one_step_after_another<colors, words>(
+  board: Board,
+  a: Choice<colors, words>,
+  b: Choice<colors, words>,
+  c: Choice<colors, words>,
+) {
+  require board.cell_count <= 64 * words, a.is_same_as(b, board), b.is_same_as(c, board)
+  claim a.is_same_as(c, board)
+
+  same_choice_is_mutual(board, b, c)
+  meeting_in_the_middle(board, a, c, b)
+}
+
+pub proof fn trading_keeps_the_choice<colors, words>(
+  board: Board,
+  position: Position<colors, words>,
+  a: [Int],
+  b: [Int],
+  move: Move,
+  image: Move,
+) {
+  require has_valid_sides(board, colors), are_alike(board, position, a, b)
+  require image.from == move.from, image.to == move.to
+  require image.color == traded(move.color, a, b), image.arrival() == traded(move.arrival(), a, b)
+  claim Choice { position, move }.is_same_as(Choice { position, move: image }, board)
+
+  swap = trade(board, colors, a, b)
+  twins_may_trade(board, colors, a, b)
+  prove every color in 0..colors { position.bits[traded(color, a, b)] == position.bits[color] }
+  prove swap.turns(position, position)
+  prove Choice { position, move }.becomes(board, swap, Choice { position, move: image })
 }
 
 pub proof fn having_its_form<colors, words>(

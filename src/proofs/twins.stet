@@ -1,0 +1,68 @@
+// Why a move is the same choice as the one that its stand-ins make.
+
+part of twins
+
+// The arrival's color once the mover has traded places with its stand-in.
+spec fn StandIns.after_first_trade(self, color: Int, arrival: Int) -> Int {
+  mover = @twins.player_numbers.get(color) else 0
+  @twins.after_trade(arrival, mover, @of_players.get(mover) else 0)
+}
+
+// After that, two more players with one stand-in may trade places, if the mover stays as it is.
+spec fn StandIns.may_end_as(self, color: Int, arrival: Int, last: Int) -> Bool {
+  opaque
+
+  middle = @after_first_trade(color, arrival)
+  stand_in = @of_colors.get(color) else 0
+  last == middle
+    or 0 <= middle < colors and any a in 0..@twins.players.size {
+      any b in 0..@twins.players.size {
+        @of_players[a] == @of_players[b]
+          and last == @twins.after_trade(middle, a, b)
+          and stand_in == @twins.after_trade(stand_in, a, b)
+      }
+    }
+}
+
+proof fn form_is_the_same_choice<colors, words>(
+  stand_ins: StandIns<colors, words>,
+  move: Move,
+  form: Move,
+) {
+  require stand_ins.twins.board.cell_count <= 64 * words, 0 <= move.color < colors
+  require form.color == stand_ins.of_colors[move.color], form.from == move.from, form.to == move.to
+  require stand_ins.may_end_as(move.color, move.arrival(), form.arrival())
+  claim stand_ins.are_one_choice(move, form)
+
+  (board, players, position) = (stand_ins.twins.board, stand_ins.twins.players, stand_ins.position)
+  mover = stand_ins.twins.player_numbers[move.color]
+  (own, first) = (players[mover], players[stand_ins.of_players[mover]])
+  arrival = stand_ins.after_first_trade(move.color, move.arrival())
+  if form.arrival() == arrival {
+    trading_keeps_the_choice(board, position, own, first, move, form)
+  } else {
+    middle = Move { ..form, promotion: i32(arrival) }
+    trading_keeps_the_choice(board, position, own, first, move, middle)
+    prove every a in 0..players.size {
+      every b in 0..players.size {
+        if stand_ins.of_players[a] == stand_ins.of_players[b]
+            and form.arrival() == traded(arrival, players[a], players[b])
+            and form.color == traded(form.color, players[a], players[b]) {
+          stand_ins.are_one_choice(middle, form)
+        }
+      }
+    } by {
+      shared = players[stand_ins.of_players[a]]
+      twins_are_an_equivalence(board, colors, players[b], shared, shared)
+      twins_are_an_equivalence(board, colors, players[a], shared, players[b])
+      trading_keeps_the_choice(board, position, players[a], players[b], middle, form)
+    }
+
+    one_step_after_another(
+      board,
+      Choice { position, move },
+      Choice { position, move: middle },
+      Choice { position, move: form },
+    )
+  }
+}
