@@ -9,8 +9,8 @@ part moves, proofs/symmetry
 
 import ./src/allowed {
   are_symmetric, are_twins, doing_nothing_keeps_a_position, empty_board_stays_empty,
-  inverse_is_allowed, is_allowed, sent_if_any, product_is_allowed, trade, trading_swaps_each_kind,
-  players_are_apart, twins_may_trade,
+  inverse_is_allowed, is_allowed, players_are_apart, product_is_allowed, trade,
+  trading_swaps_each_kind, twins_may_trade,
 }
 import ./src/board as boards
 import ./src/factors { Factored }
@@ -295,10 +295,6 @@ fn Symmetries.with_twins_sorted(
 
     var at: Size = player
     while @twins.previous[at] is some(twin) and @twins.outranks(image, at, twin) {
-      invariant @allows(transform)
-        and transform.shuffle == (old transform).shuffle
-        and transform.recolors(moved, image)
-      invariant at < @twins.players.size
       decreases at
 
       (own, other) = (@twins.players[at], @twins.players[twin])

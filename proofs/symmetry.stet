@@ -50,9 +50,6 @@ proof fn swapping_origins(before: [Int], after: [Int], swap: [Int]) {
   require is_one_to_one(before, after.size), swap.size == after.size, undoes(swap, swap)
   require every color, origin in after { origin == before[swap[color]] }
   claim is_one_to_one(after, after.size) and inverse_of(after) == composed(inverse_of(before), swap)
-
-  inverse_undoes(before)
-  inverse_is_unique(composed(inverse_of(before), swap), after)
 }
 
 proof fn inverse_is_listed(factored: Factored, shuffle: u32, origins: [Int]) {

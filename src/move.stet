@@ -7,7 +7,7 @@ import ./allowed {
   product_turns_twice, sent_if_any, trade, twins_are_an_equivalence, twins_may_trade,
 }
 import ./board { Board, has_valid_sides }
-import ./permutations { composed, inverse_undoes, is_one_to_one, sent, traded, unmoved }
+import ./permutations { inverse_undoes, is_one_to_one, sent, traded, unmoved }
 import ./position { Position }
 
 // A placement has only `to`, a removal has only `from`, and a pass has neither.

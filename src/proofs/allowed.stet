@@ -7,8 +7,6 @@ pub proof fn doing_nothing_is_allowed(board: Board, color_count: Size) {
     cells: unmoved(board.cell_count),
     colors: unmoved(color_count),
   })
-
-  prove every side in board.sides { composed(side, unmoved(color_count)) == side }
 }
 
 pub proof fn product_is_allowed(
@@ -121,7 +119,6 @@ pub proof fn twins_are_an_equivalence(
     are_twins(board, color_count, a, c)
   }
 
-  joining_is_mutual(board.interchangeable, a[0], a[0])
   joining_is_mutual(board.interchangeable, a[0], b[0])
   joining_is_transitive(board.interchangeable, a[0], b[0], c[0])
   prove every kind, color in a {
@@ -133,14 +130,7 @@ pub proof fn twins_are_an_equivalence(
       } else {
         true
       }
-  } by {
-    owning_is_an_equivalence(board, color, b.get(kind) else color, c.get(kind) else color)
   }
-}
-
-proof fn owning_is_an_equivalence(board: Board, a: Int, b: Int, c: Int) {
-  claim own_the_same(board, a, a) and own_the_same(board, a, b) == own_the_same(board, b, a)
-  claim if own_the_same(board, a, b) and own_the_same(board, b, c) { own_the_same(board, a, c) }
 }
 
 // No color has two places among the players.
@@ -159,8 +149,6 @@ pub proof fn trading_swaps_each_kind(board: Board, color_count: Int, a: [Int], b
     traded(color, a, b) == b[kind] and traded(b[kind], a, b) == color
   }
 
-  players_are_apart(board, color_count, a, a)
-  players_are_apart(board, color_count, b, b)
   players_are_apart(board, color_count, a, b)
 }
 
@@ -175,7 +163,6 @@ pub proof fn twins_may_trade(board: Board, color_count: Size, a: [Int], b: [Int]
   trading_swaps_each_kind(board, color_count, a, b)
   twins_are_an_equivalence(board, color_count, a, b, a)
   prove every color: Int { sent(swap.colors, color) == traded(color, a, b) }
-  prove undoes(swap.colors, swap.colors)
   prove every color in 0..color_count { are_teammates(board, color, traded(color, a, b)) } by {
     joining_is_mutual(board.interchangeable, color, color)
   }
@@ -184,10 +171,6 @@ pub proof fn twins_may_trade(board: Board, color_count: Size, a: [Int], b: [Int]
     players_are_apart(board, color_count, side, a)
     players_are_apart(board, color_count, side, b)
     prove composed(side, swap.colors) == if side == a { b } else if side == b { a } else { side }
-  }
-
-  prove every color: Int { own_the_same(board, color, sent(swap.colors, color)) } by {
-    owning_is_an_equivalence(board, color, color, color)
   }
 
   recoloring_keeps_what_is_owned(board, swap.colors)
