@@ -20,7 +20,7 @@ pub type Rules {
   // Two colors are interchangeable if they have the same number here.
   pub readonly teams: List<Size>,
   side_colors: Set<Int>,
-  links: Set<Link>,
+  pub readonly links: Set<Link>,
   specials: Set<Special>,
 }
   where board.cell_count + teams.size <= u32.max_value()

@@ -201,10 +201,10 @@ fn graph_of(rules: Rules) -> Graph {
   var graph = List.filled(board.cell_count + rules.teams.size, List<Edge>())
 
   // The sets drop repeats, which would make a cell look unlike its equals.
-  var arrows = Set<Link>(), specials = Set<Special>()
-  for link in board.links {
+  var specials = Set<Special>()
+  for link in rules.links {
     arrow = Link { ..link, is_two_way: false }
-    if not arrows.add(arrow) { continue }
+    if link.is_two_way and rules.links.has(arrow) { continue }
     (outward, inward) = if rules.is_one_way(arrow) {
       (Role.one_way_out, Role.one_way_in)
     } else {

@@ -109,6 +109,20 @@ test "compiling takes at most max_bytes, and some room for the description" (see
   }
 }
 
+test "links with owners take no more than their room in the description" {
+  var board = Board { cell_count: each(65, 100, 129), sides: [[0], [1]] }
+  steps = each(16, 17, 32, 33)
+  for cell in 0..board.cell_count {
+    board.mark(cell, cell)
+    for step in 1..=steps {
+      board.link_one_way(cell, (cell + step) % board.cell_count, owner: step % 2)
+    }
+  }
+
+  description = 20_000 + 400 * (board.cell_count + board.links.size + board.specials.size)
+  compile_within(200_000 + description, board, 200_000)
+}
+
 test "a problem says what's wrong" {
   expect "{Problem.no_such_cell(9)}" == "the board has no cell 9"
   expect "{Problem.no_such_color(2)}" == "the game has no color 2"
