@@ -1,7 +1,7 @@
 import random
 import symmetry { Board, Move, Position, Problem, Symmetries }
 
-import ./model
+import ./model { Renaming }
 import ./reducing { check_orbit, count_forms }
 import ./samples { placed }
 
@@ -114,4 +114,64 @@ test "a lone side changes nothing" (seed: u64) {
   position = samples.random_position<5, 1>(edit rng, board.cell_count)
   expect Symmetries<5, 1>.new(Board { ..board, sides: [[4, 3]] }).reduce(position)
     == Symmetries<5, 1>.new(board).reduce(position)
+}
+
+// Lists each of a board's transforms, followed by each order of these sides.
+fn with_each_order<colors, words>(
+  symmetries: Symmetries<colors, words>,
+  sides: [List<Int>],
+) -> List<Renaming> {
+  symmetries.transforms().flat_map(transform => {
+    cells: List<Size> =
+      List.filled_by(symmetries.cell_count, cell => symmetries.apply_to_cell(transform, cell))
+    model.permutations(sides.size).map(order => {
+      var images: List<Size> = List.filled_by(colors, color => color)
+      for number, side in sides {
+        for kind, color in side { images[color] = sides[order[number]][kind] }
+      }
+
+      Renaming { cells, colors: images }
+    })
+  })
+}
+
+test "four sides with scattered colors trade places on large boards, and on those that slide" {
+  set_time_limit(120s)
+
+  var rng = random.new(1)
+  sides: List<List<Int>> = [[7, 0], [1, 6], [5, 3], [2, 8]]
+  board = Board { ..each(Board.grid(10, 10), samples.one_way_ring(136), Board.torus(5, 5)), sides }
+  symmetries = Symmetries<9, 3>.new(board)
+  allowed = with_each_order(symmetries, sides)
+  expect allowed.size == 24 * Symmetries<1, 3>.new(Board { ..board, sides: [] }).transforms().size
+
+  // The sides tie in the kind that's compared first, so the other has to decide.
+  var position = Position<9, 3> {}
+  for color in [7, 1, 5, 2, 4] { position.add(color, rng.below(board.cell_count)) }
+  check_orbit(symmetries, allowed, position)
+  position.add(6, 191)
+  position.add(3, 0)
+  check_orbit(symmetries, allowed, position)
+}
+
+test "twenty sides don't need 20! symmetries" {
+  var rng = random.new(1), board = Board.grid(8, 8)
+  for side in 0..20 { board.add_side([side, 20 + side]) }
+  symmetries = Symmetries<40, 1>.new(board)
+  position = samples.random_bits<40, 1>(edit rng)
+  order = samples.shuffled(edit rng, 20)
+  image =
+    Renaming { cells: [], colors: order + order.map(side => Size(20 + side)) }.of_position(position)
+  reduced = symmetries.reduce(image)
+  expect reduced.representative == symmetries.representative(position)
+  expect symmetries.restore(reduced.transform, reduced.representative) == image
+}
+
+// If this fails, the tables that callers have saved no longer match.
+test "representatives with sides stay the same from one version to the next" {
+  symmetries = Symmetries<6, 1>.new(Board { ..Board.ring(1), sides: [[5, 1], [4, 0], [2, 3]] })
+
+  // The side with the lowest color gets the greatest pieces, starting with that color's kind.
+  expect symmetries.representative(Position { bits: [[2], [4], [8], [4], [16], [6]] }).bits
+    == [[4], [4], [16], [2], [8], [6]]
 }
