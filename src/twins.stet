@@ -30,6 +30,7 @@ pub type Twins<colors> {
 }
   where players.size <= colors
     and previous.size == players.size
+    and (every number, twin in previous { (twin else -1) < number })
     and keys.size == players.size
     and (every number in player_numbers { number < players.size })
     and (every number, key in keys { key.size == players[number].size })

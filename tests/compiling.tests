@@ -120,7 +120,7 @@ test "links with owners take no more than their room in the description" {
   }
 
   description = 20_000 + 400 * (board.cell_count + board.links.size + board.specials.size)
-  compile_within(200_000 + description, board, 200_000)
+  expect compile_within(200_000 + description, board, 200_000) succeeds
 }
 
 test "a problem says what's wrong" {
