@@ -37,33 +37,74 @@ Start from `Board.grid(width, height)`, `Board.torus(width, height)`, `Board.rin
 
 | Call | What it says | A symmetry has to |
 |-|-|-|
-| `link(a, b, kind)` | Two cells are joined both ways. | send it to a two-way link of the same kind |
-| `link_one_way(from, to, kind)` | Direction matters here, even if the cells are also joined both ways. | send it to a one-way link of the same kind and direction |
-| `mark(cell, kind, owner)` | A square is special, and may belong to a color. | send it to one of the same kind, which belongs to the color that its owner becomes |
-| `interchange(colors)` | These colors may trade places. | keep any other color as it is |
+| `link(a, b, kind, owner)` | Two cells are joined both ways. | send it to a two-way link of the same kind |
+| `link_one_way(from, to, kind, owner)` | Direction matters here, even if the cells are also joined both ways. | send it to a one-way link of the same kind and direction |
+| `mark(cell, kind, owner)` | A square is special. | send it to one of the same kind |
+| `interchange(colors)` | These colors may trade places. | keep any other color as it is, unless it's in a side |
+| `add_side(colors)` | These are one player's kinds of piece, in the same order as the other sides'. | turn the whole side into one side, and keep each piece's kind |
 
-Kinds and owners are optional. **The package knows only what you describe,** so describe everything
-that your rules can tell apart.
+Kinds and owners are optional. An owner is a color. A symmetry has to send a link or a square to one
+that belongs to the color that its owner becomes, or to one with no owner if it has none.
+
+**The package knows only what you describe,** so describe everything that your rules can tell apart.
 - **Gravity or forward moves** are one-way links. Without them, a Connect Four board may be turned
-  upside down. Two opposite ones of the same kind count as a two-way link, so if the players move in
-  opposite directions, give each player's links their own kind.
+  upside down. Two opposite ones of the same kind and owner count as a two-way link, so if the
+  players move in opposite directions, give each link its owner.
 - **Lines** may need links of their own. `Board.torus(4, 4)` has 384 symmetries, and some bend its
   rows. Link the diagonals with a second kind to get the 128 that don't.
-- **Whose turn it is** matters if colors are interchangeable. A position's bits past the last cell
-  stay where they are and go with their color, so set one for the player to move. A board that fills
-  its words needs one more word for that.
-- **Several kinds of piece** take a copy of the cells for each kind, with a one-way link from each
-  cell to its next copy. Give those links a kind of their own.
+- **Whose turn it is** matters if colors or sides may trade places. A position's bits past the last
+  cell stay where they are and go with their color, so set one for the player to move, in the same
+  kind of piece for every side. A board that fills its words, as chess does, needs one more for
+  that.
+- **Several kinds of piece** take a color each, and a side for each player, as in checkers below.
+  Interchangeable pairs would swap the men without the kings.
 - **Holes and walls** need a `mark` each, all of different kinds, or else no cell at all. Cells with
   no links may be put in any order, which soon makes too many symmetries.
 
 `Symmetries<colors, words>.new(board)` fails with a `Problem` if the board names a cell or a color
 that doesn't exist, has more than 64 × `words` cells, or may need more memory than its second
-argument, `max_bytes`, which is 1 GiB unless you say otherwise. Each rearrangement of the cells is
-counted as about 100 bytes a cell, or more if it can't share tables with the others. A torus usually
-takes far less than it's counted as. A 32 by 32 torus fits, and nine cells with no links at all
-don't. Swaps of colors that need no cell to move take no memory. Compiling also takes up to 400 bytes
-for each cell, link and special square, which the limit doesn't count.
+argument, `max_bytes`, which is 1 GiB unless you say otherwise. It also fails if a side is empty,
+the sides differ in length, or a side's color appears twice or is interchangeable. Each
+rearrangement of the cells is counted as about 100 bytes a cell, or more if it can't share tables
+with the others. A torus usually takes far less than it's counted as. A 32 by 32 torus fits, and
+nine cells with no links at all don't. Swaps of colors that need no cell to move take no memory.
+Compiling also takes up to 400 bytes for each cell, link and special square, which the limit doesn't
+count.
+
+## Checkers
+Colors 0 and 1 are one player's men and kings, and 2 and 3 are the other's. The cells are the 32 dark
+squares, and a man's steps belong to its color.
+
+```stet
+var board = Board { cell_count: 32 }
+board.add_side([0, 1])
+board.add_side([2, 3])
+for cell in 0..28 {
+  (x, y) = (2 * (cell % 4) + cell / 4 % 2, cell / 4)
+  for next_x in [x - 1, x + 1] {
+    if not 0 <= next_x < 8 { continue }
+    ahead = 4 * (y + 1) + next_x / 2
+    board.link_one_way(cell, ahead, owner: 0)
+    board.link_one_way(ahead, cell, owner: 2)
+  }
+}
+
+// There are two transforms. The second turns the board round as the players trade places.
+checkers = Symmetries<4, 1>.new(board)
+
+var position = Position<4, 1> {}
+position.add(0, 24)  // A man is about to be crowned.
+position.add(3, 5)   // The other player has a king.
+position.add(0, 32)  // This spare bit says that it's the first player's turn.
+
+reduced = checkers.reduce(position)
+crowning = Move { color: 0, from: 24, to: 28, promotion: 1 }
+stored = checkers.apply_to_move(reduced.transform, crowning)  // It's now the representative's move.
+Console.print("{checkers.restore_move(reduced.transform, stored) == crowning}")  // true
+```
+
+A move's `promotion` is the color that its piece becomes, and is translated with the rest of it. It's
+an `i32`, which keeps a move small, so write `i32(color)` for a color that you've worked out.
 
 ## Using it
 | Call | What it returns |
@@ -78,7 +119,9 @@ for each cell, link and special square, which the limit doesn't count.
 
 A representative is picked by a fingerprint, so it needn't be the smallest of its forms as a number.
 It's the same in every run, so you can save it. Use a transform only with the `Symmetries` that it
-came from. A move whose cell or color doesn't exist causes a panic.
+came from. A move whose cell, color or promotion doesn't exist causes a panic. Moves that differ
+only in their promotion are different choices, unless a symmetry of the position turns one into the
+other. Becoming one's own color is the same choice as not saying.
 
 ## Speed
 These are the best of several runs of bench/main.stet, on one core of a Xeon server, with random
@@ -86,12 +129,15 @@ positions. Without AVX-512, the toruses take about a third longer.
 
 | Board | Symmetries | To compile | Positions a second |
 |-|-:|-:|-:|
-| 8 by 8 | 8 | under 1 ms | 56 million |
-| 8 by 8, with 4 interchangeable colors | 8 × 24 | under 1 ms | 15 million |
-| Ring of 24 | 48 | under 1 ms | 59 million |
-| 8 by 8 torus | 512 | under 1 ms | 5.6 million |
-| 19 by 19 | 8 | 2 ms | 8.7 million |
-| 19 by 19 torus | 2,888 | 6 ms | 190 thousand |
+| 8 by 8 | 8 | under 1 ms | 59 million |
+| 8 by 8, with 4 interchangeable colors | 8 × 24 | under 1 ms | 16 million |
+| Checkers | 2 | under 1 ms | 47 million |
+| Chess | 4 | under 1 ms | 11 million |
+| 8 by 8, with 3 sides of 2 kinds | 8 × 6 | under 1 ms | 14 million |
+| Ring of 24 | 48 | under 1 ms | 61 million |
+| 8 by 8 torus | 512 | under 1 ms | 6.6 million |
+| 19 by 19 | 8 | 1 ms | 9.3 million |
+| 19 by 19 torus | 2,888 | 5 ms | 210 thousand |
 
 bench/solver.stet plays random games on six boards, and also translates moves and removes equivalent
 ones. Its 21 million positions take about 2 seconds and 4 MB.
@@ -104,29 +150,32 @@ shuffle for each symmetry that it has, though the empty board costs none.
   the position is symmetric.
 
 ## What's proved, and what's tested
-src/allowed.stet says what the claims mean by an allowed symmetry. It's one-to-one, keeps every link
-and special square as the table above says, and only swaps colors that your lists join. The claims
-about several calls are in proved.stet.
+src/allowed.stet says what the claims mean by an allowed symmetry. It's one-to-one, keeps every link,
+special square and side as the table above says, and otherwise only swaps colors that your
+interchangeable lists join. The claims about several calls are in proved.stet.
 
 **Proved,** for any position on any board that compiles, right down to the tables' bits:
 - Two positions get the same representative only if an allowed symmetry turns one into the other.
 - The transform that comes with a representative recovers the original position.
 - Each transform from `reduce` or `transforms` is an allowed symmetry, and so is its inverse. None
-  reverses a one-way link. The calls that apply one to a position, a move, a cell or a color do just
-  what that symmetry does.
+  lays a one-way link backward along one of its new owner's. None splits a side, changes a piece's
+  kind within its side, or sends a link where its new owner has none. The calls that apply one to a
+  position, a move, a cell or a color do just what that symmetry does.
 - A move that's translated back does to your position what it did to the representative, if a move
-  lifts a piece from `from` and puts one on `to`.
+  lifts a piece from `from` and puts one on `to`, in its promotion's color if it has one.
 - `distinct_moves` loses no choice. Each of your moves is kept, or a symmetry of the position turns
-  a kept move into it. It makes up no move, and doesn't list the very same move twice.
+  a kept move into it, where becoming one's own color counts as not saying. It makes up no move, and
+  doesn't list the very same move twice.
 - `reduce` always returns, without a panic, and so does `restore` with its result. `apply`,
   `restore` and `inverse` can only panic at a transform from another board.
 - `reduce`, `representative`, `apply`, `restore`, `apply_to_move` and `restore_move` allocate
   nothing, so your own search can say `claim never allocates`.
-- Compiling a board comes to an end, and never accepts one that has too many cells, or names a cell
-  or a color that doesn't exist.
+- Compiling a board comes to an end, and never accepts one that has too many cells or faulty sides,
+  or names a cell or a color that doesn't exist.
 
 Stet proves generic code one size at a time. These are proved for `<2, 1>`, `<2, 2>`, `<2, 6>`,
-`<4, 1>` and a few sizes that Stet picks. To add yours, put it in `at_usual_sizes` in proved.stet.
+`<4, 1>`, `<12, 1>` and a few sizes that Stet picks. To add yours, put it in `at_usual_sizes` in
+proved.stet.
 
 **Checked at run time.** The search isn't proved. So each time that a board is compiled, proved
 checks make sure that each symmetry which gets tables is allowed, that one step of any slide is, and
@@ -136,17 +185,21 @@ make `Symmetries.new` panic or miss a symmetry, but couldn't give you a wrong on
 **Only tested**
 - That symmetric positions always get the same representative, and that `distinct_moves` never keeps
   two equivalent moves. Those need the search to miss no symmetry, the fingerprints to be right and
-  interchangeable colors to be sorted. A bug there would make your solver repeat some work.
-- That representatives stay the same from one version to the next.
+  interchangeable colors and sides to be sorted. A bug there would make your solver repeat some work.
+- That the first of several equivalent moves is the one that's kept, and that a promotion to a color
+  that doesn't exist makes `distinct_moves` panic.
+- That representatives stay the same from one version to the next, and in any order of the sides.
 - That a valid board which fits is accepted, with the right reason given for any other, and that
   `grid`, `torus`, `ring` and the other calls that describe a board do what they say.
 - That compiling is quick, and stays within `max_bytes`. A board that's built to defeat the search
   can still take very long, so put a CPU limit on compiling one that you don't trust.
-- That compiling a board and handling valid moves never panic. `stet add` reports 109 guards.
+- That compiling a board and handling valid moves never panic. `stet add` reports 154 guards.
   Those under `reduce`, `apply` and `restore` are proved never to fail, and most of the rest run only
   while a board is compiled.
 
 The tests compare the package with a plain version that tries every permutation of a small board,
-with a plain version of how a representative is chosen, with formulas for squares and toruses of real
-sizes, and with known counts. They include large boards with up to five colors, and boards that slide
-while their squares belong to colors. No board that they compile has more than 40,320 transforms.
+with a plain version of how a representative is chosen, with formulas for squares and toruses of
+real sizes, and with known counts. They include large boards with up to five colors, and boards that
+slide while their squares belong to colors. Boards with sides and owned links are drawn at random
+with up to six cells and nine colors, and the larger ones are chosen by hand. No board that they
+compile has more than 40,320 transforms.

@@ -1,6 +1,6 @@
 // The advice and the promises in README.md.
 
-import symmetry { Board, Position, Symmetries }
+import symmetry { Board, Move, Position, Symmetries }
 
 import ./samples
 
@@ -40,6 +40,18 @@ test "a spare bit keeps the turn with its player" {
   own_corner = symmetries.representative(Position { bits: [[1 | turn], [0]] })
   expect own_corner == symmetries.representative(Position { bits: [[0], [4 | turn]] })
   expect own_corner != symmetries.representative(Position { bits: [[1], [turn]] })
+}
+
+test "a man in checkers is crowned in either form of its position" {
+  checkers = Symmetries<4, 1>.new(samples.checkers())
+  reduced = checkers.reduce(samples.placed([(0, 24), (3, 5), (0, 32)]))
+  other = checkers.reduce(samples.placed([(2, 7), (1, 26), (2, 32)]))
+  crowning = Move { color: 0, from: 24, to: 28, promotion: 1 }
+  stored = checkers.apply_to_move(reduced.transform, crowning)
+  expect other.representative == reduced.representative
+  expect checkers.restore_move(reduced.transform, stored) == crowning
+  expect checkers.restore_move(other.transform, stored)
+    == Move { color: 2, from: 7, to: 3, promotion: 3 }
 }
 
 test "copies of the cells keep kings apart from men" {
