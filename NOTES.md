@@ -1,16 +1,16 @@
 # Notes
 
 ## Open questions about the spec
-- **May a program that names every case or field need an edit?** The ticket wants new reasons for
-  refusing a board, and also wants old programs to work unedited. Here `Problem` has four new cases,
-  and `Board`, `Link` and `Move` each have a new field with a default. So a `match` on a `Problem`
-  that has no `else`, or a pattern for one of those records that has no `..`, has to add one.
-- **What does a promotion mean on a move that arrives nowhere?** Here a removal or a pass may have
-  one. It's translated and compared like any other, so it makes a different choice.
+- **What if no symmetry turns the mover into the first player?** That's so for a neutral piece, for
+  colors that aren't interchangeable, and for sides with unlike homes. The ticket wants the first
+  player to move in every representative, but rule 3 forbids the swap. Here `reduce_for_mover` fails
+  with `NeverFirst` for such a mover, in every position. It could instead leave the turn with another
+  player, but a table that's kept for the first player would then give wrong answers unnoticed.
 
 ## Rules that must always hold
 1. Two positions get the same representative exactly when an allowed symmetry turns one into the
-   other, with sides and owned links too.
+   other, with sides and owned links too. If they're reduced for their movers, that symmetry also has
+   to turn one's mover into the other's.
 2. The transformation that comes with a representative always recovers my original position.
 3. A symmetry that would reverse a one-way link is never used. Nor is one that breaks a link, puts a
    special square on a different sort of square, or swaps colors that I didn't call interchangeable
@@ -19,9 +19,11 @@
    a promotion.
 5. Removing equivalent moves never costs me a real choice, and never leaves me the same choice twice.
 6. A board that can't be handled exactly is refused with a reason, and never handled in part.
-7. Reducing a position, restoring it and translating a move allocate no memory.
+7. Reducing a position, with or without a mover, restoring it and translating a move allocate no
+   memory.
 8. No transform ever splits a side, changes a piece's kind within its side, or puts a link on one
    that belongs to the wrong color.
+9. The transform that I get by reducing for a mover turns that mover into the first player.
 
 ## Other rules
 - A cell may hold several colors at once.
@@ -41,17 +43,26 @@
   too, and for a side that's listed twice.
 - Repeating a link or a special square changes nothing, and a cell may be linked to itself.
 - Lists of interchangeable colors that share a color count as one list.
+- A player is a side, or a color in no side. Any of a side's colors names it as the mover, and a color
+  that doesn't exist causes a panic. The first player is the one that has color 0.
+- Reducing for a mover sets no bit for the turn, and may give another representative than plain
+  reducing does.
 - The same position has the same representative in every version, whatever the order of the board's
-  description. That includes the order of the sides, and of the kinds if every side agrees on it.
+  description. That includes the order of the sides, and of the kinds if every side agrees on it. So
+  does the same position with the same mover.
 - The order of `transforms()` may change between versions, and so may the transform that comes with
   a position that's itself symmetric.
-- Reducing a representative gives the transform that changes nothing.
+- Reducing a representative gives the transform that changes nothing. So does reducing a mover's
+  representative with the first player to move.
 - Moves are equivalent only by a symmetry of the position that they're played in. The package doesn't
   know what a move does, so it keeps two moves that just happen to lead to symmetric positions.
 - Moves that differ only in their promotion are different choices, unless such a symmetry turns one
   into the other. Becoming one's own color is the same choice as not saying, and whichever is listed
   first is kept as written.
 - A piece may become any color that exists, even one of another side. Any other causes a panic.
+- A removal or a pass may carry a promotion, which is translated and compared like any other.
 - A move can't name a spare bit.
 - A transform from another board may cause a panic, or give a meaningless answer.
 - A program that imports the package doesn't have to repeat its proofs.
+- A program that names every reason for a refusal, or every field of a record, may need an edit when
+  one is added.
