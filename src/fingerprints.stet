@@ -118,6 +118,47 @@ pub inline fn Fingerprints.only_finalist<colors, words>(
   }
 }
 
+// This is `each_finalist`, as if the only shuffles were those that qualify.
+pub inline fn Fingerprints.each_finalist_among<colors, words>(
+  self,
+  position: Position<colors, words>,
+  qualifies: fn(Size) -> Bool,
+  visit: fn(Size),
+) {
+  var least = Int(u16.max_value()) + 1, only: Size? = none
+  @each_print(position, (shuffle, print) => {
+    if print <= least and qualifies(shuffle) {
+      only = if print < least { shuffle } else { none }
+      least = print
+    }
+  })
+
+  match only {
+    some(shuffle) => visit(shuffle)
+    none => @each_print(position, (shuffle, print) => {
+      if print == least and qualifies(shuffle) { visit(shuffle) }
+    })
+  }
+}
+
+// Calls visit with each shuffle, and the fingerprint of its image of the position.
+inline fn Fingerprints.each_print<colors, words>(
+  self,
+  position: Position<colors, words>,
+  visit: fn(Size, u16),
+) {
+  match self {
+    :up_to_8(prints) => prints.each_print(position, visit)
+    :up_to_32(prints) => prints.each_print(position, visit)
+    :up_to_64(prints) => prints.each_print(position, visit)
+    :up_to_128(low, high) => {
+      low.each_print(position, visit)
+      high.each_print(position, (lane, print) => visit(64 + lane, print))
+    }
+    :wide(prints) => prints.each_print(position, visit)
+  }
+}
+
 inline fn only_lane(lanes: u64) -> Size? {
   if (lanes & (lanes -% 1)) == 0 { lanes.trailing_zeros() } else { none }
 }

@@ -13,6 +13,17 @@ fn finalists(shuffles: [List<Size>], position: Position<2, 2>) -> List<Size> {
   found.sorted()
 }
 
+fn finalists_among(shuffles: [List<Size>], position: Position<2, 2>, chosen: [Size]) -> List<Size> {
+  var found = List<Size>()
+  fingerprints = Fingerprints.new(samples.as_bases(shuffles))
+  fingerprints.each_finalist_among(
+    position,
+    shuffle => chosen.has(shuffle),
+    shuffle => found.push(shuffle),
+  )
+  found.sorted()
+}
+
 fn plain_fingerprint(cells: [Size], position: Position<2, 2>) -> Int {
   var sum = 0
   for color in 0..2 {
@@ -37,6 +48,13 @@ test "the finalists are the shuffles with the least fingerprint" (seed: u64) {
   prints = shuffles.map(cells => plain_fingerprint(cells, position))
   numbers: List<Size> = List.filled_by(count, shuffle => shuffle)
   expect finalists(shuffles, position) == numbers.filter(shuffle => prints[shuffle] == prints.min())
+
+  for chance in [0.0, 0.1, 0.5, 1.0] {
+    chosen = numbers.filter(_ => rng.chance(chance))
+    least = chosen.map(shuffle => prints[shuffle]).min()
+    expect finalists_among(shuffles, position, chosen)
+      == chosen.filter(shuffle => prints[shuffle] == least)
+  }
 }
 
 test "a full board has as few finalists as any other" {
@@ -69,6 +87,8 @@ test "two shuffles that tie are both finalists, in the same lane or the same vec
   shuffles.swap(0, first)
   shuffles[second] = shuffles[first]
   expect finalists(shuffles, position) == [first, second]
+  expect finalists_among(shuffles, position, [0, first, second]) == [first, second]
+  expect finalists_among(shuffles, position, [0, second]) == [second]
 }
 
 test "a stride is only used if a position's lookups then fit in their room" {
@@ -91,4 +111,5 @@ test "the least fingerprint may be the greatest number" {
 
   numbers: List<Size> = List.filled_by(each(70, 140), shuffle => shuffle)
   expect finalists(List.filled(numbers.size, cells), position) == numbers
+  expect finalists_among(List.filled(numbers.size, cells), position, numbers) == numbers
 }

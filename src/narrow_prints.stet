@@ -73,12 +73,7 @@ inline fn NarrowPrints.find_finalists<lanes, table_size, colors, words>(
 ) -> Finalists {
   claim @are_some_used(result.lanes)
 
-  var hashes = [[u16(0); lanes]; colors], prints = [u16(0); lanes]
-  @look_up(position, edit hashes)
-  for color in 0..colors {
-    for lane in 0..lanes { prints[lane] +%= scrambled(hashes[color][lane]) }
-  }
-
+  var prints = @prints(position)
   for lane in 0..lanes { prints[lane] |= @unused[lane] }
   least = least_of(prints)
   var finalists: u64 = 0
@@ -91,6 +86,30 @@ inline fn NarrowPrints.find_finalists<lanes, table_size, colors, words>(
   spec winner = if least == u16.max_value() { 0 } else { prints.find(least) else 0 }
   prove has_bit(finalists, winner) and has_bit(@used_lanes, winner)
   Finalists { least, lanes: finalists & @used_lanes }
+}
+
+// Calls visit with each lane that holds a shuffle, and the fingerprint of that shuffle's image.
+pub inline fn NarrowPrints.each_print<lanes, table_size, colors, words>(
+  self,
+  position: Position<colors, words>,
+  visit: fn(Size, u16),
+) {
+  for lane, print in @prints(position) {
+    if ((@used_lanes >> lane) & 1) != 0 { visit(lane, print) }
+  }
+}
+
+inline fn NarrowPrints.prints<lanes, table_size, colors, words>(
+  self,
+  position: Position<colors, words>,
+) -> [u16; lanes] {
+  var hashes = [[u16(0); lanes]; colors], prints = [u16(0); lanes]
+  @look_up(position, edit hashes)
+  for color in 0..colors {
+    for lane in 0..lanes { prints[lane] +%= scrambled(hashes[color][lane]) }
+  }
+
+  prints
 }
 
 // The loops have fixed lengths so that they unroll, and leave early after the last table.

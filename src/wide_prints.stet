@@ -233,6 +233,25 @@ pub fn WidePrints.each_with_print<colors, words>(
   }
 }
 
+// Calls visit with each shuffle, and the fingerprint of its image of the position.
+pub inline fn WidePrints.each_print<colors, words>(
+  self,
+  position: Position<colors, words>,
+  visit: fn(Size, u16),
+) {
+  require @chunks.size <= max_chunks_per_word * words
+
+  var lookups = [Lookup {}; max_chunks_per_word * words * colors]
+  ends = @list_lookups(edit lookups, position)
+  for first in 0..@vector_count by max_tile_size {
+    for at, prints in @tile_prints<max_tile_size, colors>(first, lookups, ends) {
+      for lane, print in prints {
+        if @unused[first + at][lane] == 0 { visit(@shuffles[first + at][lane], print) }
+      }
+    }
+  }
+}
+
 // Returns the lanes of each of a tile's vectors that hold a shuffle with this fingerprint.
 simd fn WidePrints.find_in_tile<colors>(
   self,
