@@ -297,37 +297,55 @@ fn Symmetries.with_twins_sorted(
     while @twins.previous[at] is some(twin) and @twins.outranks(image, at, twin) {
       decreases at
 
-      (own, other) = (@twins.players[at], @twins.players[twin])
-      spec before = transform
-      proof trading_swaps_each_kind(@board, colors, own, other)
-      proof players_are_apart(@board, colors, own, own)
-      proof players_are_apart(@board, colors, own, other)
-      proof players_are_apart(@board, colors, other, other)
-      for kind, color in own {
-        invariant transform.shuffle == before.shuffle and transform.recolors(moved, image)
-        invariant every any_color, origin in transform.origins {
-          is_done = own[..kind].has(any_color) or other[..kind].has(any_color)
-          before.origins.get(if is_done { traded(any_color, own, other) } else { any_color })
-            == origin
-        }
-
-        image.bits.swap(color, other[kind])
-        transform.origins.swap(color, other[kind])
-      }
-
-      proof swapping_twins(
-        @board,
-        @renaming(before).cells,
-        before.origins,
-        transform.origins,
-        own,
-        other,
-      )
+      @trade_twins(edit transform, edit image, @twins.players[at], @twins.players[twin], moved)
       at = twin
     }
   }
 
   (transform, image)
+}
+
+// Makes two twins trade places in a recolored position. The transform follows.
+inline fn Symmetries.trade_twins(
+  self,
+  edit transform: Transform<colors>,
+  edit image: Position<colors, words>,
+  own: [Int],
+  other: [Int],
+  moved: ProofOnly<Position<colors, words>>,
+) {
+  proved require @allows(transform),
+    transform.recolors(moved, image),
+    are_twins(@board, colors, own, other)
+  claim never panics
+  claim @allows(transform)
+    and transform.shuffle == (old transform).shuffle
+    and transform.recolors(moved, image)
+
+  spec before = transform
+  proof trading_swaps_each_kind(@board, colors, own, other)
+  proof players_are_apart(@board, colors, own, own)
+  proof players_are_apart(@board, colors, own, other)
+  proof players_are_apart(@board, colors, other, other)
+  for kind, color in own {
+    invariant transform.shuffle == before.shuffle and transform.recolors(moved, image)
+    invariant every any_color, origin in transform.origins {
+      is_done = own[..kind].has(any_color) or other[..kind].has(any_color)
+      before.origins.get(if is_done { traded(any_color, own, other) } else { any_color }) == origin
+    }
+
+    image.bits.swap(color, other[kind])
+    transform.origins.swap(color, other[kind])
+  }
+
+  proof swapping_twins(
+    @board,
+    @renaming(before).cells,
+    before.origins,
+    transform.origins,
+    own,
+    other,
+  )
 }
 
 // Returns a transform for each way that the cells can be rearranged, starting with the one that
