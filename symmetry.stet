@@ -5,7 +5,7 @@
 
 pub module
 
-part moves, proofs/symmetry
+part movers, moves, proofs/symmetry
 
 import ./src/allowed {
   are_symmetric, are_twins, doing_nothing_keeps_a_position, empty_board_stays_empty,
@@ -276,11 +276,13 @@ inline fn Symmetries.candidate(
 }
 
 // Sorts the twins of a recolored position, however many colors they have. The transform follows.
+// The players before `start` stay as they are.
 fn Symmetries.with_twins_sorted(
   self,
   take transform: Transform<colors>,
   take image: Position<colors, words>,
   moved: ProofOnly<Position<colors, words>>,
+  start: Size = 0,
 ) -> (Transform<colors>, Position<colors, words>) {
   proved require @allows(transform), transform.recolors(moved, image)
   claim never panics
@@ -294,7 +296,7 @@ fn Symmetries.with_twins_sorted(
       and transform.recolors(moved, image)
 
     var at: Size = player
-    while @twins.previous[at] is some(twin) and @twins.outranks(image, at, twin) {
+    while @twins.previous[at] is some(twin) and twin >= start and @twins.outranks(image, at, twin) {
       decreases at
 
       @trade_twins(edit transform, edit image, @twins.players[at], @twins.players[twin], moved)

@@ -21,7 +21,9 @@ pub type Twins<colors> {
   // Has each player's colors again, in the order that they're compared.
   keys: List<List<Size>>,
   // Says which player each color belongs to.
-  player_numbers: [Size; colors],
+  pub readonly player_numbers: [Size; colors],
+  // Says of each player whether it's player 0 or one of its twins.
+  are_like_first: [Bool; colors],
   // Says what `previous` does, by color, for the players that have only one.
   pub readonly previous_colors: [Size?; colors],
   // Is true if some twins have several colors.
@@ -63,6 +65,15 @@ pub fn Twins.new(rules: Rules) -> Twins<colors> {
     }
   }
 
+  var are_like_first = [false; colors]
+  for number, twin in previous {
+    are_like_first[number] = if twin is some(earlier) {
+      are_like_first[earlier]
+    } else {
+      number == 0
+    }
+  }
+
   kinds = ranked_kinds(rules.board.sides)
   keys: List<List<Size>> = players.map(player => {
     if player.size == 1 { [Size(player[0])] } else { kinds.map(kind => Size(player[kind])) }
@@ -74,6 +85,7 @@ pub fn Twins.new(rules: Rules) -> Twins<colors> {
     previous,
     keys,
     player_numbers,
+    are_like_first,
     previous_colors,
     are_some_sides,
     board: proof_only(rules.board),
@@ -88,6 +100,11 @@ fn ranked_kinds(sides: [List<Int>]) -> List<Size> {
 }
 
 pub fn Twins.exist(self) -> Bool { @previous.any(twin => twin is not none) }
+
+// Whether this color's player is the first, or may trade places with it.
+pub inline fn Twins.can_be_first(self, color: Size) -> Bool {
+  @are_like_first[@player_numbers[color]]
+}
 
 // Whether one player's bitboards are greater than its twin's.
 pub inline fn Twins.outranks<colors, words>(

@@ -104,13 +104,7 @@ pub fn count_forms<colors>(board: Board) -> Int {
   symmetries = Symmetries<colors, 1>.new(board)
   var forms = Set<Position<colors, 1>>()
   for number in 0..(colors + 1).pow(board.cell_count) {
-    var position = Position<colors, 1> {}, digits = number
-    for cell in 0..board.cell_count {
-      if digits % (colors + 1) < colors { position.add(digits % (colors + 1), cell) }
-      digits /= colors + 1
-    }
-
-    forms.add(symmetries.representative(position))
+    forms.add(symmetries.representative(samples.numbered(number, board.cell_count)))
   }
 
   forms.size

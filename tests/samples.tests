@@ -134,6 +134,17 @@ pub fn placed<colors>(pieces: [(Int, Int)]) -> Position<colors, 1> {
   position
 }
 
+// The number has a digit for each cell, which gives it one color or leaves it empty.
+pub fn numbered<colors>(number: Int, cell_count: Size) -> Position<colors, 1> {
+  var position = Position<colors, 1> {}, digits = number
+  for cell in 0..cell_count {
+    if digits % (colors + 1) < colors { position.add(digits % (colors + 1), cell) }
+    digits /= colors + 1
+  }
+
+  position
+}
+
 pub fn one_way_ring(cell_count: Size) -> Board {
   var board = Board { cell_count }
   for cell in 0..cell_count { board.link_one_way(cell, (cell + 1) % cell_count) }
