@@ -80,6 +80,16 @@ fn can_become(board: Board, color: Int) -> Set<Int> {
   reached
 }
 
+// A player is a side, or a color in no side.
+pub fn player_of(board: Board, color: Int) -> List<Int> {
+  if board.sides.first_where(side => side.has(color)) is some(side) { side } else { [color] }
+}
+
+// Keeps the renamings that turn the mover into the player that has color 0.
+pub fn putting_first(board: Board, allowed: [Renaming], mover: Int) -> List<Renaming> {
+  allowed.filter(renaming => player_of(board, 0).has(renaming.colors[mover]))
+}
+
 pub fn permutations(count: Size) -> List<List<Size>> {
   if count == 0 { return [[]] }
   permutations(count - 1).flat_map(shorter => {

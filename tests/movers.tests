@@ -1,7 +1,9 @@
+import random { Rng }
 import sim
 import symmetry { Board, Move, NeverFirst, Position, Reduced, Symmetries }
 import tasks
 
+import ./model { Renaming }
 import ./samples { placed }
 
 fn square(interchangeable: [Int]) -> Board {
@@ -140,4 +142,98 @@ test "a mover that no symmetry turns into the first player is refused" {
   }
 
   expect "{NeverFirst { mover: 6 }}" == "no symmetry turns color 6 into the first player"
+}
+
+// All of the images of a position and its mover get one representative, which is an image with the
+// first player to move. So nothing that isn't an image can get it.
+fn check_orbit<colors>(
+  board: Board,
+  symmetries: Symmetries<colors, 1>,
+  allowed: [Renaming],
+  position: Position<colors, 1>,
+  mover: Int,
+) {
+  wanted = model.putting_first(board, allowed, mover)
+  if wanted.is_empty() {
+    expect symmetries.reduce_for_mover(position, mover) fails NeverFirst { mover }
+    return
+  }
+
+  Reduced { representative, transform } = symmetries.reduce_for_mover(position, mover)
+  used = samples.renaming_of(symmetries, transform)
+  expect wanted.has(used) and used.of_position(position) == representative
+  for color in model.player_of(board, 0) {
+    expect symmetries.reduce_for_mover(representative, color)
+      == Reduced { representative, transform: symmetries.transforms()[0] }
+  }
+
+  orbit = Set.of(allowed.map(renaming => (renaming.of_position(position), renaming.colors[mover])))
+  for (image, image_mover) in orbit {
+    reduced = symmetries.reduce_for_mover(image, image_mover)
+    expect reduced.representative == representative
+    expect symmetries.apply(reduced.transform, image) == representative
+    expect symmetries.restore(reduced.transform, representative) == image
+    expect model.player_of(board, 0).has(symmetries.apply_to_color(reduced.transform, image_mover))
+  }
+}
+
+fn check_board<colors>(edit rng: Rng, board: Board) {
+  symmetries = Symmetries<colors, 1>.new(board)
+  allowed = model.all_symmetries(board, colors)
+  position = samples.random_position<colors, 1>(edit rng, board.cell_count + 2 * rng.below(2))
+  for mover in 0..colors { check_orbit(board, symmetries, allowed, position, mover) }
+}
+
+test "positions and movers share a representative exactly when they're symmetric" (seed: u64) {
+  set_time_limit(120s)
+
+  var rng = random.new(seed)
+  board = samples.random_board(edit rng, 5, 4)
+  check_board<4>(edit rng, board)
+  with_sides = samples.random_board_with_sides(edit rng, 4, 6)
+  check_board<6>(edit rng, with_sides)
+}
+
+test "a mover may need both a shuffle and a trade of twins to become first" (seed: u64) {
+  var rng = random.new(seed), board = Board.grid(3, 1)
+  for color in [0, 3] { board.mark(0, owner: color) }
+  for color in [1, 2] { board.mark(2, owner: color) }
+  board.interchange([0, 1, 2, 3])
+  check_board<4>(edit rng, board)
+}
+
+fn form_if_any(board: Board, position: Position<9, 1>, mover: Int) -> Position<9, 1>? {
+  symmetries = Symmetries<9, 1>.new(board)
+  reduced = symmetries.reduce_for_mover(position, mover) catch _ { return none }
+  reduced.representative
+}
+
+test "the order of a description doesn't change a mover's representative" (seed: u64) {
+  var rng = random.new(seed)
+  board = samples.random_board_with_sides(edit rng, 5, 9)
+  kinds = samples.shuffled(edit rng, board.sides[0].size)
+  var reordered = Board { ..board, sides: board.sides.map(side => kinds.map(kind => side[kind])) }
+  rng.shuffle(edit reordered.sides)
+  rng.shuffle(edit reordered.links)
+  rng.shuffle(edit reordered.specials)
+  rng.shuffle(edit reordered.interchangeable)
+  position = samples.random_position<9, 1>(edit rng, board.cell_count)
+  for mover in 0..9 {
+    expect form_if_any(board, position, mover) == form_if_any(reordered, position, mover)
+  }
+}
+
+// If this fails, the tables that callers have saved no longer match.
+test "a mover's representatives stay the same from one version to the next" {
+  symmetries = Symmetries<6, 1>.new(Board { ..Board.ring(1), sides: [[5, 1], [4, 0], [2, 3]] })
+  position = Position<6, 1> { bits: [[2], [4], [8], [4], [16], [6]] }
+
+  // The mover becomes [4, 0], and the other sides are sorted as they are without a mover.
+  expect symmetries.reduce_for_mover(position, 5).representative.bits
+    == [[4], [4], [16], [2], [6], [8]]
+
+  // Each of these is the one of two images that has the lesser fingerprint.
+  expect form(Symmetries<2, 1>.new(samples.hex(3)), [(0, 1)], 1) == placed([(1, 5)])
+  expect form(Symmetries<7, 1>.new(ring_with_homes()), [(1, 1), (6, 0)], 2)
+    == placed([(5, 5), (6, 4)])
 }

@@ -4,7 +4,7 @@
 
 import random { Rng }
 import splitmix
-import symmetry { Board, Move, Position, Symmetries }
+import symmetry { Board, Move, NeverFirst, Position, Symmetries }
 
 import ./model { Renaming }
 import ./samples
@@ -49,11 +49,7 @@ fn check_board<colors, words>(edit rng: Rng, board: Board, has_twins: Bool = fal
   symmetries = Symmetries<colors, words>.new(described)
   var allowed = List<Renaming>()
   for transform in symmetries.transforms() {
-    var renaming = Renaming {
-      cells: List.filled_by(board.cell_count, cell => symmetries.apply_to_cell(transform, cell)),
-      colors: List.filled_by(colors, color => symmetries.apply_to_color(transform, color)),
-    }
-
+    var renaming = samples.renaming_of(symmetries, transform)
     allowed.push(renaming)
     if has_twins {
       renaming.colors.swap(0, colors - 1)
@@ -76,7 +72,31 @@ fn check_board<colors, words>(edit rng: Rng, board: Board, has_twins: Bool = fal
       expect symmetries.apply_to_move(reduced.transform, move) == renaming.of_move(move)
       expect symmetries.restore_move(reduced.transform, renaming.of_move(move)) == move
     }
+
+    for mover in [0, colors - 1] {
+      check_mover(symmetries, model.putting_first(described, allowed, mover), position, mover)
+    }
   }
+}
+
+// A mover's representative is chosen in the same way, by the renamings that put it first.
+fn check_mover<colors, words>(
+  symmetries: Symmetries<colors, words>,
+  allowed: [Renaming],
+  position: Position<colors, words>,
+  mover: Int,
+) {
+  if allowed.is_empty() {
+    expect symmetries.reduce_for_mover(position, mover) fails NeverFirst { mover }
+    return
+  }
+
+  renaming = allowed[plain_choice(allowed, position)]
+  reduced = symmetries.reduce_for_mover(position, mover)
+  expect reduced.representative == renaming.of_position(position)
+  expect samples.renaming_of(symmetries, reduced.transform) == renaming
+  expect symmetries.reduce_for_mover(reduced.representative, 0).transform
+    == symmetries.transforms()[0]
 }
 
 // These are the start of a game, its middle, a full board, and two positions with spare bits.

@@ -1,7 +1,7 @@
 // Boards and positions for the tests.
 
 import random { Rng }
-import symmetry { Board, Link, Move, Position, Special }
+import symmetry { Board, Link, Move, Position, Special, Symmetries, Transform }
 
 import ../src/factors { Factored, Factors }
 import ../src/orders { Orders }
@@ -200,6 +200,16 @@ pub fn random_move(edit rng: Rng, cell_count: Size, color_count: Size) -> Move {
     color: rng.below(color_count),
     from: if rng.chance(0.4) { some(rng.below(cell_count)) } else { none },
     to: if rng.chance(0.8) { some(rng.below(cell_count)) } else { none },
+  }
+}
+
+pub fn renaming_of<colors, words>(
+  symmetries: Symmetries<colors, words>,
+  transform: Transform<colors>,
+) -> Renaming {
+  Renaming {
+    cells: List.filled_by(symmetries.cell_count, cell => symmetries.apply_to_cell(transform, cell)),
+    colors: List.filled_by(colors, color => symmetries.apply_to_color(transform, color)),
   }
 }
 
