@@ -1,7 +1,7 @@
 // Times compiling and reducing on several boards, on one core.
 
 import random { Rng }
-import symmetry { Board, Position, Symmetries }
+import symmetry { Board, Position, Reduced, Symmetries }
 
 // There are too many different positions for the processor to learn their branches.
 const batch_size = 100_000
@@ -57,17 +57,42 @@ fn add_steps(edit board: Board, from: Int, to: Int) {
 }
 
 fn time<colors, words>(name: Str, board: Board, stones: Size) {
-  var start = Clock.monotonic()
+  start = Clock.monotonic()
   symmetries = Symmetries<colors, words>.new(board)
   compile_time = Clock.monotonic() - start
 
-  var rng = random.new(1), count = 0, checksum: u64 = 0
+  var rng = random.new(1), checksum: u64 = 0
   positions = List.filled_by(batch_size, _ => scatter<colors, words>(edit rng, board, stones))
+  players: List<Int> = [0] + (board.sides + board.interchangeable).flat_map(listed => listed)
+  movers = List.filled_by(batch_size, _ => players[rng.below(players.size)])
+  plain = rate(edit checksum, positions, (_, position) => symmetries.reduce(position))
+  for_mover = rate(edit checksum, positions, (at, position) => {
+    symmetries.reduce_for_mover(position, movers[at]) catch _ { panic("these players are alike") }
+  })
+
+  columns = [
+    "{symmetries.transforms().size} symmetries".pad_start(16),
+    "{compile_time.ms()} ms to compile".pad_start(19),
+    "{plain.with_commas()} a second".pad_start(22),
+    "{for_mover.with_commas()} with a mover".pad_start(26),
+    "  ({u8.wrap(checksum).hex(2)})",  // Printing this keeps the work from being optimized away.
+  ]
+
+  Console.print(name.pad_end(23) + columns.join(""))
+}
+
+// Returns how many positions are reduced in a second.
+fn rate<colors, words>(
+  edit checksum: u64,
+  positions: [Position<colors, words>],
+  reduce: fn(Int, Position<colors, words>) -> Reduced<colors, words>,
+) -> Int {
   start = Clock.monotonic()
+  var count = 0
   while Clock.monotonic() - start < 1s {
-    at = count % batch_size
-    for position in positions[at..at + 1000] {
-      for bitboard in symmetries.reduce(position).representative.bits {
+    first = count % batch_size
+    for at, position in positions[first..first + 1000] {
+      for bitboard in reduce(first + at, position).representative.bits {
         for word in bitboard { checksum +%= word }
       }
     }
@@ -75,15 +100,7 @@ fn time<colors, words>(name: Str, board: Board, stones: Size) {
     count += 1000
   }
 
-  rate = count * 1_000_000 / (Clock.monotonic() - start).micros()
-  columns = [
-    "{symmetries.transforms().size} symmetries".pad_start(16),
-    "{compile_time.ms()} ms to compile".pad_start(19),
-    "{rate.with_commas()} a second".pad_start(22),
-    "  ({u8.wrap(checksum).hex(2)})",  // Printing this keeps the work from being optimized away.
-  ]
-
-  Console.print(name.pad_end(23) + columns.join(""))
+  count * 1_000_000 / (Clock.monotonic() - start).micros()
 }
 
 // The colors take turns to put stones on different cells.
