@@ -67,6 +67,6 @@ inline fn Symmetries.candidate_for_mover(
     )
   }
 
-  (transform, image) = @with_twins_sorted(transform, image, proof_only(moved), start: 1)
+  (transform, image) = @with_twins_sorted<1>(transform, image, proof_only(moved))
   Reduced { representative: image, transform }
 }

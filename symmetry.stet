@@ -268,7 +268,7 @@ inline fn Symmetries.candidate(
   }
 
   if @twins.are_some_sides {
-    (transform, image) = @with_twins_sorted(transform, image, proof_only(moved))
+    (transform, image) = @with_twins_sorted<0>(transform, image, proof_only(moved))
   }
 
   proof shuffled_colors_are_turned(@renaming(transform).cells, transform.origins, position, image)
@@ -276,13 +276,12 @@ inline fn Symmetries.candidate(
 }
 
 // Sorts the twins of a recolored position, however many colors they have. The transform follows.
-// The players before `start` stay as they are.
-fn Symmetries.with_twins_sorted(
+// The players before `start` stay as they are. It's a constant so that `reduce` doesn't test it.
+fn Symmetries.with_twins_sorted<colors, words, start>(
   self,
   take transform: Transform<colors>,
   take image: Position<colors, words>,
   moved: ProofOnly<Position<colors, words>>,
-  start: Size = 0,
 ) -> (Transform<colors>, Position<colors, words>) {
   proved require @allows(transform), transform.recolors(moved, image)
   claim never panics
