@@ -18,12 +18,41 @@ pub simd fn Symmetries.reduce_for_mover(
   mover: Int,
 ) -> Reduced<colors, words> fails NeverFirst {
   require 0 <= mover < colors
+  claim never allocates
+  claim never panics
+  claim terminates
+  claim if succeeds {
+    @leads_to(position, result) and @puts_first(result.transform, mover)
+  }
+
+  claim if are_one_player(@board, mover, 0) { succeeds }
 
   // Every game starts from the empty board, where all of the shuffles would tie.
-  if position == Position {} {
-    for shuffle in 0..@transforms.size {
-      if @can_put_first(shuffle, mover) { return @candidate_for_mover(shuffle, position, mover) }
-    }
+  if position != Position {} and @best_for_mover(position, mover) is some(best) { return best }
+  for shuffle in 0..@transforms.size {
+    invariant shuffle == 0 or not are_one_player(@board, mover, 0)
+
+    if @can_put_first(shuffle, mover) { return @candidate_for_mover(shuffle, position, mover) }
+  }
+
+  fail NeverFirst { mover }
+}
+
+// Whether a transform turns this color into one of the first player's.
+pub spec fn Symmetries.puts_first(self, transform: Transform<colors>, mover: Int) -> Bool {
+  are_one_player(@board, sent(@renaming(transform).colors, mover), 0)
+}
+
+// This is `best_finalist`, among the shuffles that can put the mover first, if any can.
+inline fn Symmetries.best_for_mover(
+  self,
+  position: Position<colors, words>,
+  mover: Int,
+) -> Reduced<colors, words>? {
+  proved require 0 <= mover < colors
+  claim never panics
+  claim if result is some(reduced) {
+    @leads_to(position, reduced) and @puts_first(reduced.transform, mover)
   }
 
   var best: Reduced<colors, words>? = none
@@ -31,33 +60,49 @@ pub simd fn Symmetries.reduce_for_mover(
     position,
     shuffle => @can_put_first(shuffle, mover),
     shuffle => {
+      invariant if best is some(reduced) {
+        @leads_to(position, reduced) and @puts_first(reduced.transform, mover)
+      }
+
       other = @candidate_for_mover(shuffle, position, mover)
       if best is some(earlier) and earlier.beats(other) { return }
       best = other
     },
   )
 
-  best else fail NeverFirst { mover }
+  best
 }
 
 // Whether a shuffle turns the mover into the first player, or into one of its twins.
 inline fn Symmetries.can_put_first(self, shuffle: Size, mover: Int) -> Bool {
+  proved require shuffle < @transforms.size, 0 <= mover < colors
+  claim never panics
+  claim if shuffle == 0 and are_one_player(@board, mover, 0) { result }
+
   @twins.can_be_first(@apply_to_color(@transforms[shuffle], mover))
 }
 
 // Applies a shuffle, gives the mover the first player's place, and sorts the other twins. Callers
 // save the representatives that this leads to, so it can't change.
-inline fn Symmetries.candidate_for_mover(
+simd fn Symmetries.candidate_for_mover(
   self,
   shuffle: Size,
   position: Position<colors, words>,
   mover: Int,
 ) -> Reduced<colors, words> {
+  require 0 <= mover < colors
+  proved require shuffle < @transforms.size, @can_put_first(shuffle, mover)
+  claim never panics
+  claim @leads_to(position, result) and @puts_first(result.transform, mover)
+
   var transform = @transforms[shuffle]
+  proof inverse_undoes(transform.origins)
+  proof factors_are_sound(@shuffles, @factored, u32(shuffle))
   moved = @shuffles.apply(@factored, u32(shuffle), position)
   var image = transform.recolor(moved)
   player = @twins.player_numbers[@apply_to_color(transform, mover)]
   if player != 0 {
+    proof trading_swaps_each_kind(@board, colors, @twins.players[player], @twins.players[0])
     @trade_twins(
       edit transform,
       edit image,
@@ -67,6 +112,8 @@ inline fn Symmetries.candidate_for_mover(
     )
   }
 
+  prove any color in @twins.players[0] { transform.origins[color] == mover }
   (transform, image) = @with_twins_sorted<1>(transform, image, proof_only(moved))
+  proof shuffled_colors_are_turned(@renaming(transform).cells, transform.origins, position, image)
   Reduced { representative: image, transform }
 }

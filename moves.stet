@@ -13,8 +13,11 @@ pub fn Symmetries.apply_to_cell(self, transform: Transform<colors>, cell: Int) -
 // Returns what a transform turns a color into.
 pub fn Symmetries.apply_to_color(self, transform: Transform<colors>, color: Int) -> Size {
   require 0 <= color < colors
+  claim never panics
   claim result == sent(@renaming(transform).colors, color)
 
+  proof inverse_undoes(transform.origins)
+  prove transform.origins[inverse_of(transform.origins)[color]] == color
   transform.origins.find(u32(color)) else panic("a transform loses no color")
 }
 

@@ -4,10 +4,13 @@
 import ./src/allowed {
   allowed_keeps_directions, allowed_keeps_owners, allowed_keeps_sides_whole, gives_no_link_away,
   splits_no_side, are_symmetric, image_is_unique, inverse_turns_back, product_turns_twice,
-  reverses_no_one_way_link, turning_one_cell,
+  are_symmetric_with_movers, meeting_at_the_first_player, reverses_no_one_way_link,
+  turning_one_cell,
 }
 import ./src/permutations { is_one_to_one, sent }
-import ./symmetry { Board, Move, Position, Problem, Renaming, Symmetries, Transform }
+import ./symmetry {
+  Board, Move, NeverFirst, Position, Problem, Reduced, Renaming, Symmetries, Transform,
+}
 
 // Rule 1: two positions get the same representative only if an allowed symmetry turns one into the
 // other.
@@ -28,6 +31,30 @@ pub fn share_a_representative<colors, words>(
   from_a.representative == from_b.representative
 }
 
+// With movers, that symmetry also turns one's mover into the other's.
+pub fn share_a_representative_with_movers<colors, words>(
+  symmetries: Symmetries<colors, words>,
+  a: Position<colors, words>,
+  a_mover: Int,
+  b: Position<colors, words>,
+  b_mover: Int,
+) -> Bool fails NeverFirst {
+  claim if succeeds and result {
+    are_symmetric_with_movers(symmetries.board, a, a_mover, b, b_mover)
+  }
+
+  from_a = symmetries.reduce_for_mover(a, a_mover)
+  from_b = symmetries.reduce_for_mover(b, b_mover)
+  proof if from_a.representative == from_b.representative {
+    (there, back) = (symmetries.renaming(from_a.transform), symmetries.renaming(from_b.transform))
+    inverse_turns_back(symmetries.board, back, b, from_b.representative)
+    product_turns_twice(symmetries.board, there, back.inverse(), a, from_a.representative, b)
+    meeting_at_the_first_player(symmetries.board, colors, there, a_mover, back, b_mover)
+  }
+
+  from_a.representative == from_b.representative
+}
+
 // Rule 2: the transform that comes with a representative recovers the original position.
 pub fn reduced_and_restored<colors, words>(
   symmetries: Symmetries<colors, words>,
@@ -37,7 +64,31 @@ pub fn reduced_and_restored<colors, words>(
   claim terminates
   claim result == position
 
-  reduced = symmetries.reduce(position)
+  restored_from(symmetries, proof_only(position), symmetries.reduce(position))
+}
+
+pub fn reduced_for_mover_and_restored<colors, words>(
+  symmetries: Symmetries<colors, words>,
+  position: Position<colors, words>,
+  mover: Int,
+) -> Position<colors, words> fails NeverFirst {
+  require 0 <= mover < colors
+  claim never panics
+  claim terminates
+  claim if succeeds { result == position }
+
+  restored_from(symmetries, proof_only(position), symmetries.reduce_for_mover(position, mover))
+}
+
+fn restored_from<colors, words>(
+  symmetries: Symmetries<colors, words>,
+  position: ProofOnly<Position<colors, words>>,
+  reduced: Reduced<colors, words>,
+) -> Position<colors, words> {
+  proved require symmetries.leads_to(position, reduced)
+  claim never panics
+  claim result == position
+
   restored = symmetries.restore(reduced.transform, reduced.representative)
   proof {
     renaming = symmetries.renaming(reduced.transform)
@@ -54,8 +105,8 @@ pub fn reduced_and_restored<colors, words>(
   restored
 }
 
-// Rule 3: no transform reverses a one-way link. `reduce`, `transforms` and `inverse` each claim
-// that theirs are allowed.
+// Rule 3: no transform reverses a one-way link. `reduce`, `reduce_for_mover`, `transforms` and
+// `inverse` each claim that theirs are allowed.
 pub proof fn no_transform_reverses_a_link<colors, words>(
   symmetries: Symmetries<colors, words>,
   transform: Transform<colors>,
@@ -74,7 +125,29 @@ pub fn restored_move_does_the_same<colors, words>(
 ) -> Bool {
   claim result
 
-  reduced = symmetries.reduce(position)
+  does_the_same(symmetries, position, symmetries.reduce(position), move)
+}
+
+pub fn restored_move_does_the_same_for_mover<colors, words>(
+  symmetries: Symmetries<colors, words>,
+  position: Position<colors, words>,
+  mover: Int,
+  move: Move,
+) -> Bool fails NeverFirst {
+  claim if succeeds { result }
+
+  does_the_same(symmetries, position, symmetries.reduce_for_mover(position, mover), move)
+}
+
+fn does_the_same<colors, words>(
+  symmetries: Symmetries<colors, words>,
+  position: Position<colors, words>,
+  reduced: Reduced<colors, words>,
+  move: Move,
+) -> Bool {
+  proved require symmetries.leads_to(position, reduced)
+  claim result
+
   own_move = symmetries.restore_move(reduced.transform, move)
   (next, own_next) = (played(reduced.representative, move), played(position, own_move))
   restored = symmetries.restore(reduced.transform, next)
@@ -111,7 +184,7 @@ pub proof fn no_transform_mixes_the_players<colors, words>(
 
 // Stet proves generic code for each size separately. It tries a few by itself, and this adds those
 // of the usual games.
-pub fn at_usual_sizes(board: Board) fails Problem {
+pub fn at_usual_sizes(board: Board) fails Problem | NeverFirst {
   use_each_rule<2, 1>(board)
   use_each_rule<2, 2>(board)
   use_each_rule<2, 6>(board)
@@ -124,6 +197,9 @@ fn use_each_rule<colors, words>(board: Board) {
   position = reduced_and_restored(symmetries, symmetries.representative(Position {}))
   _ = share_a_representative(symmetries, position, position)
   _ = restored_move_does_the_same(symmetries, position, Move { color: 0 })
+  _ = share_a_representative_with_movers(symmetries, position, 0, position, 0)
+  _ = reduced_for_mover_and_restored(symmetries, position, 0)
+  _ = restored_move_does_the_same_for_mover(symmetries, position, 0, Move { color: 0 })
   _ = symmetries.distinct_moves(position, [])
   _first = symmetries.transforms()[0]
 

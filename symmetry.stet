@@ -8,7 +8,7 @@ pub module
 part movers, moves, proofs/symmetry
 
 import ./src/allowed {
-  are_symmetric, are_twins, doing_nothing_keeps_a_position, empty_board_stays_empty,
+  are_one_player, are_symmetric, are_twins, doing_nothing_keeps_a_position, empty_board_stays_empty,
   inverse_is_allowed, is_allowed, players_are_apart, product_is_allowed, trade,
   trading_swaps_each_kind, twins_may_trade,
 }
@@ -288,16 +288,20 @@ fn Symmetries.with_twins_sorted<colors, words, start>(
   claim @allows(result.0)
     and result.0.shuffle == (old transform).shuffle
     and result.0.recolors(moved, result.1)
+  claim start == 0 or @agree_on_first_player(old transform, result.0)
 
   for player in 0..@twins.players.size {
     invariant @allows(transform)
       and transform.shuffle == (old transform).shuffle
       and transform.recolors(moved, image)
+    invariant start == 0 or @agree_on_first_player(old transform, transform)
 
     var at: Size = player
     while @twins.previous[at] is some(twin) and twin >= start and @twins.outranks(image, at, twin) {
       decreases at
 
+      proof players_are_apart(@board, colors, @twins.players[0], @twins.players[at])
+      proof players_are_apart(@board, colors, @twins.players[0], @twins.players[twin])
       @trade_twins(edit transform, edit image, @twins.players[at], @twins.players[twin], moved)
       at = twin
     }
@@ -322,6 +326,9 @@ inline fn Symmetries.trade_twins(
   claim @allows(transform)
     and transform.shuffle == (old transform).shuffle
     and transform.recolors(moved, image)
+  claim every color, origin in transform.origins {
+    (old transform).origins.get(traded(color, own, other)) == origin
+  }
 
   spec before = transform
   proof trading_swaps_each_kind(@board, colors, own, other)

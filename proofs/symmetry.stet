@@ -24,6 +24,14 @@ spec fn Transform.recolors<colors, words>(
   }
 }
 
+spec fn Symmetries.agree_on_first_player(self, a: Transform<colors>, b: Transform<colors>) -> Bool {
+  if @twins.players.first() is some(first) {
+    every color in first { a.origins.get(color) == b.origins.get(color) }
+  } else {
+    true
+  }
+}
+
 proof fn swapping_twins(
   board: Board,
   cells: [Int],

@@ -142,6 +142,25 @@ pub spec fn is_player(board: Board, color_count: Int, player: [Int]) -> Bool {
     and (board.sides.has(player) or player.size == 1 and not is_in_a_side(board, player[0]))
 }
 
+pub spec fn are_one_player(board: Board, a: Int, b: Int) -> Bool {
+  a == b or any side in board.sides { side.has(a) and side.has(b) }
+}
+
+// Whether one allowed symmetry turns a position into another, and its mover into the other's mover.
+pub spec fn are_symmetric_with_movers<colors, words>(
+  board: Board,
+  a: Position<colors, words>,
+  a_mover: Int,
+  b: Position<colors, words>,
+  b_mover: Int,
+) -> Bool {
+  any renaming: Renaming {
+    is_allowed(board, colors, renaming)
+      and renaming.turns(a, b)
+      and are_one_player(board, sent(renaming.colors, a_mover), b_mover)
+  }
+}
+
 // Twins are players that may trade places while every cell stays where it is.
 pub spec fn are_twins(board: Board, color_count: Int, a: [Int], b: [Int]) -> Bool {
   opaque

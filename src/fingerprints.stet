@@ -127,6 +127,8 @@ pub inline fn Fingerprints.each_finalist_among<colors, words>(
 ) {
   var least = Int(u16.max_value()) + 1, only: Size? = none
   @each_print(position, (shuffle, print) => {
+    invariant if only is some(leader) { qualifies(leader) }
+
     if print <= least and qualifies(shuffle) {
       only = if print < least { shuffle } else { none }
       least = print

@@ -114,6 +114,7 @@ spec fn meets(teams: UnionFind, color: Int, others: [Int]) -> Bool {
 // colors, which doesn't depend on the order of the description.
 pub fn Rules.players(self) -> List<List<Int>> {
   claim every player in result { is_player(@board, @teams.size, player) }
+  claim every number, player in result { player.has(0) == (number == 0) }
 
   var players = List<List<Int>>()
   for color in 0..@teams.size {

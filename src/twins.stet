@@ -46,6 +46,15 @@ pub type Twins<colors> {
   claim every color, previous in @previous_colors {
     if previous is some(twin) { are_twins(@board, colors, [color], [twin]) }
   }
+  claim every color, number in @player_numbers { @players[number].has(color) }
+  claim every number, player in @players { player.has(0) == (number == 0) }
+  claim every number, player in @players {
+    if @are_like_first[number] {
+      are_twins(@board, colors, player, @players[0])
+    } else {
+      number > 0
+    }
+  }
 
 pub fn Twins.new(rules: Rules) -> Twins<colors> {
   require rules.teams.size == colors
@@ -65,15 +74,6 @@ pub fn Twins.new(rules: Rules) -> Twins<colors> {
     }
   }
 
-  var are_like_first = [false; colors]
-  for number, twin in previous {
-    are_like_first[number] = if twin is some(earlier) {
-      are_like_first[earlier]
-    } else {
-      number == 0
-    }
-  }
-
   kinds = ranked_kinds(rules.board.sides)
   keys: List<List<Size>> = players.map(player => {
     if player.size == 1 { [Size(player[0])] } else { kinds.map(kind => Size(player[kind])) }
@@ -85,11 +85,37 @@ pub fn Twins.new(rules: Rules) -> Twins<colors> {
     previous,
     keys,
     player_numbers,
-    are_like_first,
+    are_like_first: like_the_first<colors>(previous, proof_only(players), proof_only(rules.board)),
     previous_colors,
     are_some_sides,
     board: proof_only(rules.board),
   }
+}
+
+// Says of each player whether its chain of previous twins ends at player 0.
+fn like_the_first<colors>(
+  previous: [Size?],
+  players: ProofOnly<List<List<Int>>>,
+  board: ProofOnly<Board>,
+) -> [Bool; colors] {
+  require previous.size <= colors
+  proved require previous.size == players.size, are_previous_twins(board, colors, players, previous)
+  proved require every player in players { is_player(board, colors, player) }
+  claim every number, player in players {
+    if result[number] { are_twins(board, colors, player, players[0]) } else { number > 0 }
+  }
+
+  var found = [false; colors]
+  for number, twin in previous {
+    invariant every done in 0..number {
+      if found[done] { are_twins(board, colors, players[done], players[0]) } else { done > 0 }
+    }
+
+    proof twins_are_an_equivalence(board, colors, players[number], players[twin else 0], players[0])
+    found[number] = if twin is some(earlier) { found[earlier] } else { number == 0 }
+  }
+
+  found
 }
 
 // Puts the kinds in the order of their lowest colors, which doesn't depend on the order of the
@@ -103,6 +129,8 @@ pub fn Twins.exist(self) -> Bool { @previous.any(twin => twin is not none) }
 
 // Whether this color's player is the first, or may trade places with it.
 pub inline fn Twins.can_be_first(self, color: Size) -> Bool {
+  require color < colors
+
   @are_like_first[@player_numbers[color]]
 }
 

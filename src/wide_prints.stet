@@ -244,12 +244,24 @@ pub inline fn WidePrints.each_print<colors, words>(
   var lookups = [Lookup {}; max_chunks_per_word * words * colors]
   ends = @list_lookups(edit lookups, position)
   for first in 0..@vector_count by max_tile_size {
-    for at, prints in @tile_prints<max_tile_size, colors>(first, lookups, ends) {
+    for at, prints in @whole_tile_prints(first, lookups, ends) {
       for lane, print in prints {
         if @unused[first + at][lane] == 0 { visit(@shuffles[first + at][lane], print) }
       }
     }
   }
+}
+
+simd fn WidePrints.whole_tile_prints<colors>(
+  self,
+  first: u32,
+  lookups: [Lookup],
+  ends: [Size; colors],
+) -> [Vector; max_tile_size] {
+  proved require @are_listed(lookups, ends), first < @vector_count, first % max_tile_size == 0
+  claim never panics
+
+  @tile_prints<max_tile_size, colors>(first, lookups, ends)
 }
 
 // Returns the lanes of each of a tile's vectors that hold a shuffle with this fingerprint.

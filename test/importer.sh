@@ -24,9 +24,16 @@ fn own_promotion(symmetries: Symmetries<4, 1>, position: Position<4, 1>) -> Move
   symmetries.restore_move(transform, symmetries.apply_to_move(transform, Move { color: 0, to: 0, promotion: 1 }))
 }
 
+fn movers_move(symmetries: Symmetries<4, 1>, position: Position<4, 1>) -> Move {
+  claim never allocates
+
+  symmetries.restore_move(symmetries.reduce_for_mover(position, 2).transform, Move { color: 0, to: 0 })
+}
+
 fn main() {
   sided = Symmetries<4, 1>.new(Board { ..Board.grid(8, 8), sides: [[0, 1], [2, 3]] })
   Console.print("{own_promotion(sided, Position {}).color}")
+  Console.print("{movers_move(sided, Position {}).color}")
   move = own_move(Symmetries<3, 2>.new(Board.torus(9, 9)), Position {})
   Console.print("{move.color}")
 }

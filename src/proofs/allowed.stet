@@ -306,6 +306,40 @@ pub proof fn allowed_keeps_sides_whole(board: Board, color_count: Size, renaming
   }
 }
 
+// If two symmetries each turn a color into the first player, then going there by one and back by
+// the other turns the first color into the second's player.
+pub proof fn meeting_at_the_first_player(
+  board: Board,
+  color_count: Size,
+  there: Renaming,
+  a: Int,
+  back: Renaming,
+  b: Int,
+) {
+  require has_valid_sides(board, color_count), 0 <= a < color_count, 0 <= b < color_count
+  require is_allowed(board, color_count, there), is_allowed(board, color_count, back)
+  require are_one_player(board, sent(there.colors, a), 0),
+    are_one_player(board, sent(back.colors, b), 0)
+  claim are_one_player(board, sent(there.followed_by(back.inverse()).colors, a), b)
+
+  (from_a, from_b) = (sent(there.colors, a), sent(back.colors, b))
+  prove are_one_player(board, from_a, from_b)
+  inverse_is_allowed(board, color_count, back)
+  inverse_undoes(back.colors)
+  allowed_keeps_a_player_together(board, color_count, back.inverse(), from_a, from_b)
+}
+
+proof fn allowed_keeps_a_player_together(
+  board: Board,
+  color_count: Size,
+  renaming: Renaming,
+  a: Int,
+  b: Int,
+) {
+  require is_allowed(board, color_count, renaming), are_one_player(board, a, b)
+  claim are_one_player(board, sent(renaming.colors, a), sent(renaming.colors, b))
+}
+
 proof fn joining_is_mutual(lists: [List<Int>], a: Int, b: Int) {
   claim are_joined(lists, a, b) == are_joined(lists, b, a)
   claim a != b or are_joined(lists, a, b)
