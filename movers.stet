@@ -100,20 +100,20 @@ simd fn Symmetries.candidate_for_mover(
   proof factors_are_sound(@shuffles, @factored, u32(shuffle))
   moved = @shuffles.apply(@factored, u32(shuffle), position)
   var image = transform.recolor(moved)
-  player = @twins.player_numbers[@apply_to_color(transform, mover)]
+  color = @apply_to_color(transform, mover)
+  player = @twins.player_numbers[color]
+  (own, first) = (@twins.players[player], @twins.players[0])
   if player != 0 {
-    proof trading_swaps_each_kind(@board, colors, @twins.players[player], @twins.players[0])
-    @trade_twins(
-      edit transform,
-      edit image,
-      @twins.players[player],
-      @twins.players[0],
-      proof_only(moved),
-    )
+    @trade_twins(edit transform, edit image, own, first, proof_only(moved))
   }
 
-  prove any color in @twins.players[0] { transform.origins[color] == mover }
+  spec arrival = traded(color, own, first)
+  prove first.has(arrival) and transform.origins[arrival] == mover by {
+    trading_swaps_each_kind(@board, colors, own, first)
+  }
+
   (transform, image) = @with_twins_sorted<1>(transform, image, proof_only(moved))
+  proof joining_the_first_player(@board, transform.origins, first, arrival, mover)
   proof shuffled_colors_are_turned(@renaming(transform).cells, transform.origins, position, image)
   Reduced { representative: image, transform }
 }

@@ -9,7 +9,7 @@ part movers, moves, proofs/symmetry
 
 import ./src/allowed {
   are_one_player, are_symmetric, are_twins, doing_nothing_keeps_a_position, empty_board_stays_empty,
-  inverse_is_allowed, is_allowed, players_are_apart, product_is_allowed, trade,
+  inverse_is_allowed, is_allowed, is_player, players_are_apart, product_is_allowed, trade,
   trading_swaps_each_kind, twins_may_trade,
 }
 import ./src/board as boards

@@ -32,6 +32,20 @@ spec fn Symmetries.agree_on_first_player(self, a: Transform<colors>, b: Transfor
   }
 }
 
+proof fn joining_the_first_player(
+  board: Board,
+  origins: [Int],
+  first: [Int],
+  color: Int,
+  mover: Int,
+) {
+  require is_one_to_one(origins, origins.size), is_player(board, origins.size, first)
+  require first.has(0), first.has(color), origins.get(color) == mover
+  claim are_one_player(board, sent(inverse_of(origins), mover), 0)
+
+  inverse_undoes(origins)
+}
+
 proof fn swapping_twins(
   board: Board,
   cells: [Int],
