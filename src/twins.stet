@@ -210,6 +210,9 @@ fn Twins.stand_alike<colors, words>(
   b: Size,
 ) -> Bool {
   require a < @players.size, b < @players.size
+  claim if result and are_twins(@board, colors, @players[a], @players[b]) {
+    @are_alike(position, a, b)
+  }
 
   every kind, color in @players[a] { position.bits[color] == position.bits[@players[b][kind]] }
 }
