@@ -336,7 +336,6 @@ inline fn Symmetries.trade_twins(
   proof players_are_apart(@board, colors, own, other)
   proof players_are_apart(@board, colors, other, other)
   for kind, color in own {
-    invariant transform.shuffle == before.shuffle and transform.recolors(moved, image)
     invariant every any_color, origin in transform.origins {
       is_done = own[..kind].has(any_color) or other[..kind].has(any_color)
       before.origins.get(if is_done { traded(any_color, own, other) } else { any_color }) == origin

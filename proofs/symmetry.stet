@@ -42,8 +42,6 @@ proof fn joining_the_first_player(
   require is_one_to_one(origins, origins.size), is_player(board, origins.size, first)
   require first.has(0), first.has(color), origins.get(color) == mover
   claim are_one_player(board, sent(inverse_of(origins), mover), 0)
-
-  inverse_undoes(origins)
 }
 
 proof fn swapping_twins(

@@ -107,10 +107,6 @@ fn like_the_first<colors>(
 
   var found = [false; colors]
   for number, twin in previous {
-    invariant every done in 0..number {
-      if found[done] { are_twins(board, colors, players[done], players[0]) } else { done > 0 }
-    }
-
     proof twins_are_an_equivalence(board, colors, players[number], players[twin else 0], players[0])
     found[number] = if twin is some(earlier) { found[earlier] } else { number == 0 }
   }

@@ -323,9 +323,7 @@ pub proof fn meeting_at_the_first_player(
   claim are_one_player(board, sent(there.followed_by(back.inverse()).colors, a), b)
 
   (from_a, from_b) = (sent(there.colors, a), sent(back.colors, b))
-  prove are_one_player(board, from_a, from_b)
   inverse_is_allowed(board, color_count, back)
-  inverse_undoes(back.colors)
   allowed_keeps_a_player_together(board, color_count, back.inverse(), from_a, from_b)
 }
 
