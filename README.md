@@ -52,10 +52,10 @@ that belongs to the color that its owner becomes, or to one with no owner if it 
   players move in opposite directions, give each link its owner.
 - **Lines** may need links of their own. `Board.torus(4, 4)` has 384 symmetries, and some bend its
   rows. Link the diagonals with a second kind to get the 128 that don't.
-- **Whose turn it is** matters if colors or sides may trade places. A position's bits past the last
-  cell stay where they are and go with their color, so set one for the player to move, in the same
-  kind of piece for every side. A board that fills its words, as chess does, needs one more for
-  that.
+- **Whose turn it is** matters if colors or sides may trade places. Tell `reduce_for_mover`, as shown
+  below. Or, since a position's bits past the last cell stay where they are and go with their color,
+  set one for the player to move, in the same kind of piece for every side. A board that fills its
+  words, as chess does, needs one more for that.
 - **Several kinds of piece** take a color each, and a side for each player, as in checkers below.
   Interchangeable pairs would swap the men without the kings.
 - **Holes and walls** need a `mark` each, all of different kinds, or else no cell at all. Cells with
@@ -106,10 +106,37 @@ Console.print("{checkers.restore_move(reduced.transform, stored) == crowning}") 
 A move's `promotion` is the color that its piece becomes, and is translated with the rest of it. It's
 an `i32`, which keeps a move small, so write `i32(color)` for a color that you've worked out.
 
+### The player to move
+If you keep a table for one player to move, leave out the spare bit and name the mover. In the
+representative it's then the first player's turn.
+
+```stet
+var ending = Position<4, 1> {}
+ending.add(2, 5)   // The second player's man is about to be crowned.
+ending.add(1, 20)  // The first player has a king.
+
+// It's the second player's turn, so the board is turned round.
+entry = checkers.reduce_for_mover(ending, 2)
+Console.print("{entry.representative.has(0, 26) and entry.representative.has(3, 11)}")  // true
+
+// Your table has the first player's best move, which becomes the second player's.
+best = checkers.restore_move(entry.transform, Move { color: 0, from: 26, to: 30, promotion: 1 })
+Console.print("{best == Move { color: 2, from: 5, to: 1, promotion: 3 }}")  // true
+```
+
+A player is a side, or a color in no side. Any of a side's colors names it, and a color that doesn't
+exist causes a panic. The first player is the one that has color 0. The representative needn't be the
+one that `reduce` gives, so use just one of the two calls for a table.
+
+**The call fails with `NeverFirst` if no symmetry turns the mover into the first player,** as for a
+neutral piece, or for colors that you didn't call interchangeable. That depends only on the board and
+the mover. If your players aren't all alike, use `reduce` with a spare bit.
+
 ## Using it
 | Call | What it returns |
 |-|-|
 | `reduce(position)` | The `representative`, and the `transform` that leads there |
+| `reduce_for_mover(position, mover)` | The same, by a transform that turns the mover into the first player |
 | `representative(position)` | Just the representative |
 | `apply(transform, position)`, `restore(transform, position)` | The position, taken forward or back |
 | `apply_to_move(transform, move)`, `restore_move(transform, move)` | The move, taken forward or back |
@@ -139,6 +166,10 @@ positions. Without AVX-512, the toruses take about a third longer.
 | 19 by 19 | 8 | 1 ms | 9.3 million |
 | 19 by 19 torus | 2,888 | 5 ms | 210 thousand |
 
+On a machine that gets about half of those rates, `reduce_for_mover` handles 3 million chess positions
+a second, and 12 million of checkers. It takes about 1.5 times as long as `reduce` on those boards,
+3 times on the 8 by 8 torus and 6 times on the ring.
+
 bench/solver.stet plays random games on six boards, and also translates moves and removes equivalent
 ones. Its 21 million positions take about 2 seconds and 4 MB.
 
@@ -156,20 +187,24 @@ interchangeable lists join. The claims about several calls are in proved.stet.
 
 **Proved,** for any position on any board that compiles, right down to the tables' bits:
 - Two positions get the same representative only if an allowed symmetry turns one into the other.
-- The transform that comes with a representative recovers the original position.
-- Each transform from `reduce` or `transforms` is an allowed symmetry, and so is its inverse. None
-  lays a one-way link backward along one of its new owner's. None splits a side, changes a piece's
-  kind within its side, or sends a link where its new owner has none. The calls that apply one to a
-  position, a move, a cell or a color do just what that symmetry does.
+  With `reduce_for_mover`, that symmetry also turns one's mover into the other's.
+- The transform that comes with a representative, from either call, recovers the original position.
+- A transform from `reduce_for_mover` turns the mover into the first player. The first player is never
+  refused as the mover.
+- Each transform from `reduce`, `reduce_for_mover` or `transforms` is an allowed symmetry, and so is
+  its inverse. None lays a one-way link backward along one of its new owner's. None splits a side,
+  changes a piece's kind within its side, or sends a link where its new owner has none. The calls that
+  apply one to a position, a move, a cell or a color do just what that symmetry does.
 - A move that's translated back does to your position what it did to the representative, if a move
   lifts a piece from `from` and puts one on `to`, in its promotion's color if it has one.
 - `distinct_moves` loses no choice. Each of your moves is kept, or a symmetry of the position turns
   a kept move into it, where becoming one's own color counts as not saying. It makes up no move, and
   doesn't list the very same move twice.
 - `reduce` always returns, without a panic, and so does `restore` with its result. `apply`,
-  `restore` and `inverse` can only panic at a transform from another board.
-- `reduce`, `representative`, `apply`, `restore`, `apply_to_move` and `restore_move` allocate
-  nothing, so your own search can say `claim never allocates`.
+  `restore` and `inverse` can only panic at a transform from another board. `reduce_for_mover` always
+  ends, and can only panic at a color that doesn't exist.
+- `reduce`, `reduce_for_mover`, `representative`, `apply`, `restore`, `apply_to_move` and
+  `restore_move` allocate nothing, so your own search can say `claim never allocates`.
 - Compiling a board comes to an end, and never accepts one that has too many cells or faulty sides,
   or names a cell or a color that doesn't exist.
 
@@ -186,6 +221,10 @@ make `Symmetries.new` panic or miss a symmetry, but couldn't give you a wrong on
 - That symmetric positions always get the same representative, and that `distinct_moves` never keeps
   two equivalent moves. Those need the search to miss no symmetry, the fingerprints to be right and
   interchangeable colors and sides to be sorted. A bug there would make your solver repeat some work.
+- That symmetric positions whose movers correspond always get the same representative, and that a
+  mover is refused only if no symmetry turns it into the first player.
+- That reducing a representative gives the transform that changes nothing, as does reducing a mover's
+  representative with the first player to move.
 - That the first of several equivalent moves is the one that's kept, and that a promotion to a color
   that doesn't exist makes `distinct_moves` panic.
 - That representatives stay the same from one version to the next, and in any order of the sides.
@@ -193,9 +232,9 @@ make `Symmetries.new` panic or miss a symmetry, but couldn't give you a wrong on
   `grid`, `torus`, `ring` and the other calls that describe a board do what they say.
 - That compiling is quick, and stays within `max_bytes`. A board that's built to defeat the search
   can still take very long, so put a CPU limit on compiling one that you don't trust.
-- That compiling a board and handling valid moves never panic. `stet add` reports 154 guards.
-  Those under `reduce`, `apply` and `restore` are proved never to fail, and most of the rest run only
-  while a board is compiled.
+- That compiling a board and handling valid moves never panic. `stet add` reports 161 guards.
+  Those under `reduce`, `apply` and `restore` are proved never to fail, as are those under
+  `reduce_for_mover` if its color exists. Most of the rest run only while a board is compiled.
 
 The tests compare the package with a plain version that tries every permutation of a small board,
 with a plain version of how a representative is chosen, with formulas for squares and toruses of
