@@ -132,6 +132,10 @@ one that `reduce` gives, so use just one of the two calls for a table.
 neutral piece, or for colors that you didn't call interchangeable. That depends only on the board and
 the mover. If your players aren't all alike, use `reduce` with a spare bit.
 
+**`distinct_moves` knows whose turn it is only by a spare bit.** So if you list moves of a color that
+isn't the mover's, such as a neutral piece, set that bit in the position that you give it. Otherwise
+it may drop a winning move, as equivalent to one that would win for the other player.
+
 ## Using it
 | Call | What it returns |
 |-|-|
@@ -181,25 +185,31 @@ shuffle for each symmetry that it has, though the empty board costs none.
   the position is symmetric.
 
 ## What's proved, and what's tested
-src/allowed.stet says what the claims mean by an allowed symmetry. It's one-to-one, keeps every link,
-special square and side as the table above says, and otherwise only swaps colors that your
-interchangeable lists join. The claims about several calls are in proved.stet.
+An *allowed symmetry* rearranges the cells and the colors, and keeps every link, special square and
+side as the table under "Describing a board" says. Outside the sides, it only swaps colors that you
+called interchangeable. src/allowed.stet defines it, and the claims about several calls are in
+proved.stet.
 
-**Proved,** for any position on any board that compiles, right down to the tables' bits:
+**The proofs cover only some sizes:** `<2, 1>`, `<2, 2>`, `<2, 6>`, `<4, 1>`, `<12, 1>` and a few that
+Stet picks. Other sizes run the same code, unproved. To prove yours, put it in `at_usual_sizes` in
+proved.stet and run `stet prove`.
+
+**Proved** at those sizes, for any position on any board that compiles, right down to the tables' bits:
 - Two positions get the same representative only if an allowed symmetry turns one into the other.
   With `reduce_for_mover`, that symmetry also turns one's mover into the other's.
 - The transform that comes with a representative, from either call, recovers the original position.
 - A transform from `reduce_for_mover` turns the mover into the first player. The first player is never
   refused as the mover.
 - Each transform from `reduce`, `reduce_for_mover` or `transforms` is an allowed symmetry, and so is
-  its inverse. None lays a one-way link backward along one of its new owner's. None splits a side,
-  changes a piece's kind within its side, or sends a link where its new owner has none. The calls that
-  apply one to a position, a move, a cell or a color do just what that symmetry does.
-- A move that's translated back does to your position what it did to the representative, if a move
-  lifts a piece from `from` and puts one on `to`, in its promotion's color if it has one.
-- `distinct_moves` loses no choice. Each of your moves is kept, or a symmetry of the position turns
-  a kept move into it, where becoming one's own color counts as not saying. It makes up no move, and
-  doesn't list the very same move twice.
+  its inverse. So none reverses a one-way link, splits a side, changes a piece's kind or gives a link
+  to the wrong color. A player's link may still turn round as it becomes another's, as in checkers.
+- Applying a transform to a position, a move, a cell or a color does just what its symmetry does.
+- A move that's translated back does to your position what it did to the representative. Here a move
+  only lifts a piece from `from` and puts it on `to`, promoted if it says so. Captures and your game's
+  other rules aren't covered.
+- `distinct_moves` drops a move only if a symmetry of the position turns a kept move into it. That
+  symmetry may swap the players, unless a spare bit marks the turn (see "The player to move"). The
+  call makes up no move, and doesn't list the very same move twice.
 - `reduce` always returns, without a panic, and so does `restore` with its result. `apply`,
   `restore` and `inverse` can only panic at a transform from another board. `reduce_for_mover` always
   ends, and can only panic at a color that doesn't exist.
@@ -208,21 +218,16 @@ interchangeable lists join. The claims about several calls are in proved.stet.
 - Compiling a board comes to an end, and never accepts one that has too many cells or faulty sides,
   or names a cell or a color that doesn't exist.
 
-Stet proves generic code one size at a time. These are proved for `<2, 1>`, `<2, 2>`, `<2, 6>`,
-`<4, 1>`, `<12, 1>` and a few sizes that Stet picks. To add yours, put it in `at_usual_sizes` in
-proved.stet.
-
 **Checked at run time.** The search isn't proved. So each time that a board is compiled, proved
 checks make sure that each symmetry which gets tables is allowed, that one step of any slide is, and
 that each symmetry has its inverse. The fingerprint tables' bounds are checked too. A bug there could
 make `Symmetries.new` panic or miss a symmetry, but couldn't give you a wrong one.
 
 **Only tested**
-- That symmetric positions always get the same representative, and that `distinct_moves` never keeps
-  two equivalent moves. Those need the search to miss no symmetry, the fingerprints to be right and
-  interchangeable colors and sides to be sorted. A bug there would make your solver repeat some work.
-- That symmetric positions whose movers correspond always get the same representative, and that a
-  mover is refused only if no symmetry turns it into the first player.
+- That symmetric positions always get the same representative, with or without movers, and that
+  `distinct_moves` never keeps two equivalent moves. A bug there would make your solver repeat some
+  work, or miss an entry that's in your table.
+- That a mover is refused only if no symmetry turns it into the first player.
 - That reducing a representative gives the transform that changes nothing, as does reducing a mover's
   representative with the first player to move.
 - That the first of several equivalent moves is the one that's kept, and that a promotion to a color
