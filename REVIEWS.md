@@ -71,3 +71,8 @@ All of this went through programs that import the package, and none of it is com
   3,628,800 transforms. They shared their representatives.
 - **The tightest `max_bytes`** that each of five boards fits in. Peak memory stayed under it.
 - **README.md's three examples,** which print what they say.
+- **Proving another size,** as README.md says to. With `<7, 3>` added to `at_usual_sizes` in a scratch
+  copy, `stet prove` passed.
+
+Each thing that README.md calls proved has its claims. Its words now say that `distinct_moves` doesn't
+know the mover, that the rule about moves leaves out captures, and that other sizes are unproved.
