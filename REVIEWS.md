@@ -76,3 +76,67 @@ All of this went through programs that import the package, and none of it is com
 
 Each thing that README.md calls proved has its claims. Its words now say that `distinct_moves` doesn't
 know the mover, that the rule about moves leaves out captures, and that other sizes are unproved.
+
+## 2027-01-08, a second review, at 3550467
+
+This one looked where the first didn't. The code hasn't changed, so the bug above is still open. I
+found no new wrong answer that breaks a rule, and one case that's far too slow.
+
+### Bug
+**1. On a torus, reducing takes 35 to 100 times as long when each piece has a color of its own,** as
+in a puzzle with numbered tiles. This is Loopover, whose 25 tiles slide round a torus.
+
+```stet
+symmetries = Symmetries<25, 1>.new(Board.torus(5, 5))  // It has 200 transforms.
+
+var position = Position<25, 1> {}
+for cell, tile in shuffled_tiles { position.add(tile, cell) }  // Any order of 0 to 24 will do.
+reduced = symmetries.reduce(position)
+```
+
+- **Right answer:** seconds for 10 million positions. SPEC.md promises millions a second. README.md
+  says that the time grows with cells × symmetries × colors, and that a position costs more if it's
+  itself symmetric. None of these is. With the same board and size, but the tiles colored in pairs
+  (`tile / 2`), 10 million took 5.8 s.
+- **What it did:** 10 million took 207 s, which is 48 thousand a second.
+- **It's worse if the tiles have homes.** With all of them interchangeable, and `mark(tile, owner: tile)`
+  for each, one million took 59 s, against 0.6 s in pairs.
+- **On other boards,** it took about 50 times as long as pairs on a 4 by 4 torus, 70 to 100 times on
+  an 8 by 8 one, 14 times on a ring of 20 and 4 times on a 4 by 4 grid.
+
+### For the owner to decide
+- **With three or more players, the order of their turns is lost, and the guide doesn't say so.** Its
+  advice is to name the mover or set a spare bit, and neither says who moves next. Take three in a row
+  on `Board.grid(4, 4)`, with `interchange([0, 1, 2])` and turns going 0, 1, 2. Color 0 has cells 4
+  and 7, color 1 has 2 and 6, and color 2 has 1 and 5. Color 0 is to move, and has the spare bit.
+  - Only cell 10 stops color 1 from winning at once. Of the ten placements, `distinct_moves` keeps 0,
+    8, 9, 12 and 13, and drops 10.
+  - Without the bit, `reduce_for_mover` gives this position the same representative as the one with
+    colors 1 and 2 swapped, where the move that's needed is 9.
+  - The ticket's case 6 asks for such swaps, so I don't call it a bug. But a solver that follows the
+    guide gets wrong answers with no warning.
+  - There's a way round that the guide could give. Add a cell for each player, mark it as theirs, and
+    link each one way to the next player's. All ten moves were then kept.
+- **A program with very many colors is slow to build.** `stet build` took 26 s for one call of `reduce`
+  at `<100, 2>`, and 74 s at `<225, 4>`. A caller of most of the package took 109 s at `<144, 3>`, and
+  I stopped it after 200 s at `<256, 4>`. `--dev` builds are quick.
+
+### Tried, with nothing wrong
+All of this went through programs that import the package, and none of it is committed.
+- **Earlier versions.** On 595 random grids, rings, cylinders and toruses, with 30 positions each,
+  `reduce` and `distinct_moves` gave the same answers as at fa1f67a. The half with no sides or owned
+  links also matched a089aaa, c36533e and f82656b.
+- **Other machines and sizes.** A fifth of those boards gave the same answers without AVX-512, and
+  those with two colors did so in 1,024 words. Ten boards gave the same as JavaScript and WebAssembly.
+- **Many colors.** On 400 boards with 16 to 81 colors, scattered among sides and interchangeable
+  lists, known images shared their representatives, with and without a mover, and kept as many moves.
+- **Compiling about 90 more boards,** such as maps with holes, mazes, Nim heaps, queens on toruses,
+  Klein bottles, Dobble, SET and a 256 by 256 grid. Each was compiled or refused within about 6 s,
+  except a ring of 30,000, which I stopped after 40 s.
+- **Limits.** 148 boards gave the same representatives as `max_bytes` was lowered to where they're
+  refused. Limits of 0, 1 and 2^56 caused no panic.
+- **Bad moves.** `distinct_moves` panicked at each cell or color that doesn't exist, in empty,
+  symmetric and asymmetric positions.
+- **Sixteen tasks** that shared one `Symmetries` got the answers that one task does, up to `<81, 2>`
+  and `<2, 1024>`.
+- **`stet release`** of README.md's first example passes, and the program prints what it says.
