@@ -1,11 +1,7 @@
 # Notes
 
 ## Open questions about the spec
-- **What if no symmetry turns the mover into the first player?** That's so for a neutral piece, for
-  colors that aren't interchangeable, and for sides with unlike homes. The ticket wants the first
-  player to move in every representative, but rule 3 forbids the swap. Here `reduce_for_mover` fails
-  with `NeverFirst` for such a mover, in every position. It could instead leave the turn with another
-  player, but a table that's kept for the first player would then give wrong answers unnoticed.
+None.
 
 ## Rules that must always hold
 1. Two positions get the same representative exactly when an allowed symmetry turns one into the
@@ -37,7 +33,7 @@
 - A link may belong to any color that exists. Links with different owners, or with an owner and
   without, never repeat or oppose each other, and direction is judged among the new owner's links.
 - Any sides may trade places, but only whole. Special squares, links and spare bits follow their
-  color. A lone side changes nothing.
+  color. A lone side changes no symmetry, but its colors are one player.
 - A board is refused if a side is empty, the sides differ in length, a color appears twice among
   them, or a side's color is listed as interchangeable or doesn't exist. That holds for a lone side
   too, and for a side that's listed twice.
@@ -45,6 +41,8 @@
 - Lists of interchangeable colors that share a color count as one list.
 - A player is a side, or a color in no side. Any of a side's colors names it as the mover, and a color
   that doesn't exist causes a panic. The first player is the one that has color 0.
+- Reducing for a mover that no symmetry turns into the first player is refused with `NeverFirst`, in
+  every position.
 - Reducing for a mover sets no bit for the turn, and may give another representative than plain
   reducing does.
 - The same position has the same representative in every version, whatever the order of the board's
