@@ -62,7 +62,10 @@ pub fn Symmetries.distinct_moves(
   self,
   position: Position<colors, words>,
   moves: [Move],
+  mover: Int? = none,
 ) -> List<Move> {
+  require 0 <= (mover else 0) < colors
+
   // No real choice is lost, no move is made up, and none is listed twice.
   claim every move in moves {
     has_choice(@board, position, result, Choice { position, move })

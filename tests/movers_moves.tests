@@ -1,0 +1,64 @@
+// Removing equivalent moves for the player to move.
+
+import sim
+import symmetry { Board, Move, Position, Symmetries }
+import tasks
+
+import ./samples { placed }
+
+test "both pushes of a neutral stone are kept for a player, since only one of them wins" {
+  var board = Board.grid(3, 1)
+  board.interchange([0, 1])
+  board.mark(2, owner: 0)
+  board.mark(0, owner: 1)
+  (symmetries, position) = (Symmetries<3, 1>.new(board), placed<3>([(2, 1)]))
+  pushes = [0, 2].map(to => Move { color: 2, from: 1, to })
+  expect symmetries.distinct_moves(position, pushes, mover: each(0, 1)) == pushes
+  expect symmetries.distinct_moves(position, pushes, mover: 2) == pushes[..1]
+  expect symmetries.distinct_moves(position, pushes) == pushes[..1]
+}
+
+test "Neutron has five openings" {
+  var board = Board.grid(5, 5), position = placed<3>([(2, 12)])
+  board.interchange([0, 1])
+  for x in 0..5 {
+    for color, cell in [x, 20 + x] {
+      board.mark(cell, owner: color)
+      position.add(color, cell)
+    }
+  }
+
+  neutron = Symmetries<3, 1>.new(board)
+  moves = [6, 7, 8, 10, 14, 16, 17, 18].map(to => Move { color: 2, from: 12, to })
+  expect neutron.distinct_moves(position, moves, mover: each(0, 1)).filter_map(move => move.to)
+    == [6, 7, 10, 16, 17]
+  expect neutron.distinct_moves(position, moves).filter_map(move => move.to) == [6, 7, 10]
+}
+
+fn kept_colors<colors>(board: Board, mover: Int?) -> List<Int> {
+  moves = List.filled_by(colors, color => Move { color, to: 4 })
+  Symmetries<colors, 1>.new(board).distinct_moves(Position {}, moves, mover).map(move => move.color)
+}
+
+test "on the empty board, only the players who wait are one choice" {
+  board = Board { ..Board.grid(3, 3), interchangeable: [[0, 1, 2]] }
+  expect kept_colors<3>(board, each(0, 1)) == [0, 1]
+  expect kept_colors<3>(board, 2) == [0, 2]
+}
+
+test "any of a side's colors names it as the mover" {
+  board = Board { ..Board.grid(3, 3), sides: [[0, 1], [2, 3]] }
+  expect kept_colors<4>(board, each(0..4)) == [0, 1, 2, 3]
+  expect kept_colors<4>(board, none) == [0, 1]
+}
+
+test "a mover that doesn't exist causes a panic, even with no moves" {
+  sim.allow_panics(1)
+  symmetries = Symmetries<3, 1>.new(Board { ..Board.grid(3, 3), interchangeable: [[0, 1, 2]] })
+  position = each(placed<3>([]), placed<3>([(0, 0), (1, 1)]))
+  moves = List.filled_by(each(0, 1, 3), color => Move { color, to: 4 })
+  mover = each(3, -1)
+  expect tasks.isolated(
+    () => symmetries.distinct_moves(position, moves, mover)
+  ) fails tasks.StopReport { reason: :panic, .. }
+}
