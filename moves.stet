@@ -64,11 +64,13 @@ pub fn Symmetries.distinct_moves(
   moves: [Move],
   mover: Int? = none,
 ) -> List<Move> {
+  spec situation = Situation { position, mover }
+
   require 0 <= (mover else 0) < colors
 
   // No real choice is lost, no move is made up, and none is listed twice.
   claim every move in moves {
-    has_choice(@board, position, result, Choice { position, move })
+    has_choice(@board, situation, result, Choice { situation, move })
   }
 
   claim every kept in result { moves.has(kept) }
@@ -76,9 +78,9 @@ pub fn Symmetries.distinct_moves(
 
   if @are_ordered_placements(moves) and @is_surely_asymmetric(position) {
     prove every move in moves {
-      has_choice(@board, position, moves, Choice { position, move })
+      has_choice(@board, situation, moves, Choice { situation, move })
     } by {
-      same_move_is_one_choice(@board, Choice { position, move })
+      same_move_is_one_choice(@board, Choice { situation, move })
     }
 
     return copy moves
@@ -90,11 +92,16 @@ pub fn Symmetries.distinct_moves(
       empty_board_stays_empty(@renaming(route), position)
     }
 
-    return @first_of_each(moves, position, @transforms, proof_only(position))
+    return @first_of_each(moves, Situation { position, mover }, @transforms, proof_only(situation))
   }
 
   (representative, routes) = @routes(position)
-  @first_of_each(moves, representative, routes, proof_only(position))
+  @first_of_each(
+    moves,
+    Situation { position: representative, mover },
+    routes,
+    proof_only(situation),
+  )
 }
 
 // The moves are compared as they'd be played in the representative. The routes that lead there
@@ -102,13 +109,13 @@ pub fn Symmetries.distinct_moves(
 fn Symmetries.first_of_each(
   self,
   moves: [Move],
-  representative: Position<colors, words>,
+  representative: Situation<colors, words>,
   routes: [Transform<colors>],
-  position: ProofOnly<Position<colors, words>>,
+  situation: ProofOnly<Situation<colors, words>>,
 ) -> List<Move> {
-  proved require @are_routes(routes, position, representative)
+  proved require @are_routes(routes, situation, representative)
   claim every move in moves {
-    has_choice(@board, position, result, Choice { position, move })
+    has_choice(@board, situation, result, Choice { situation, move })
   }
 
   claim every kept in result { moves.has(kept) }
@@ -118,9 +125,9 @@ fn Symmetries.first_of_each(
   var seen = MoveSet<colors, words>.new(), kept = List<Move>()
   kept.reserve(moves.size)
   for done, move in moves {
-    invariant seen.is_covered_by(kept, @board, position, representative)
+    invariant seen.is_covered_by(kept, @board, situation, representative)
     invariant every earlier in moves[..done] {
-      has_choice(@board, position, kept, Choice { position, move: earlier })
+      has_choice(@board, situation, kept, Choice { situation, move: earlier })
     }
 
     invariant every earlier in kept { moves.has(earlier) }
@@ -133,21 +140,21 @@ fn Symmetries.first_of_each(
 
     // The first call is built with no code for promotions, which would slow its loop by a third.
     is_new = if move.promotion is none {
-      @add_forms(edit seen, Move { ..move, promotion: none }, routes, stand_ins, position)
+      @add_forms(edit seen, Move { ..move, promotion: none }, routes, stand_ins, situation)
     } else {
-      @add_forms(edit seen, move, routes, stand_ins, position)
+      @add_forms(edit seen, move, routes, stand_ins, situation)
     }
 
     if is_new {
-      proof same_move_is_one_choice(@board, Choice { position, move })
-      proof keeping_another(@board, position, kept, move)
+      proof same_move_is_one_choice(@board, Choice { situation, move })
+      proof keeping_another(@board, situation, kept, move)
       kept.push(move)
     } else {
       proof having_its_form(
         @board,
         kept,
-        Choice { position, move },
-        Choice { position: representative, move: @form_of(move, routes[0], stand_ins) },
+        Choice { situation, move },
+        Choice { situation: representative, move: @form_of(move, routes[0], stand_ins) },
       )
     }
   }
@@ -162,24 +169,25 @@ inline fn Symmetries.add_forms(
   move: Move,
   routes: [Transform<colors>],
   stand_ins: StandIns<colors, words>,
-  position: ProofOnly<Position<colors, words>>,
+  situation: ProofOnly<Situation<colors, words>>,
 ) -> Bool {
-  spec choice = Choice { position, move }
+  spec choice = Choice { situation, move }
 
-  proved require @are_routes(routes, position, stand_ins.position), stand_ins.twins.board == @board
+  proved require @are_routes(routes, situation, stand_ins.situation),
+    stand_ins.twins.board == @board
   claim routes.size > 0 and seen.has(@form_of(move, routes[0], stand_ins))
   claim result == not (old seen).has(@form_of(move, routes[0], stand_ins))
   claim choice.is_same_as(
-    Choice { position: stand_ins.position, move: @form_of(move, routes[0], stand_ins) },
+    Choice { situation: stand_ins.situation, move: @form_of(move, routes[0], stand_ins) },
     @board,
   )
-  claim seen.has_grown_from(old seen, @board, choice, stand_ins.position)
+  claim seen.has_grown_from(old seen, @board, choice, stand_ins.situation)
   claim result or every other: Move { seen.has(other) == (old seen).has(other) }
 
   first = @form_of(move, routes[0], stand_ins)
   if not seen.add(first) { return false }
   for route in routes[1..] {
-    invariant seen.has(first) and seen.has_grown_from(old seen, @board, choice, stand_ins.position)
+    invariant seen.has(first) and seen.has_grown_from(old seen, @board, choice, stand_ins.situation)
 
     _ = seen.add(@form_of(move, route, stand_ins))
   }
@@ -194,17 +202,17 @@ inline fn Symmetries.form_of(
   route: Transform<colors>,
   stand_ins: StandIns<colors, words>,
 ) -> Move {
-  claim every position: Position<colors, words> {
-    if @are_routes([route], position, stand_ins.position) and stand_ins.twins.board == @board {
-      Choice { position, move }.is_same_as(
-        Choice { position: stand_ins.position, move: result },
+  claim every situation: Situation<colors, words> {
+    if @are_routes([route], situation, stand_ins.situation) and stand_ins.twins.board == @board {
+      Choice { situation, move }.is_same_as(
+        Choice { situation: stand_ins.situation, move: result },
         @board,
       )
     }
   } by {
-    image = Choice { position: stand_ins.position, move: @apply_to_move(route, move) }
-    prove Choice { position, move }.becomes(@board, @renaming(route), image)
-    one_step_after_another(@board, Choice { position, move }, image, Choice {
+    image = Choice { situation: stand_ins.situation, move: @apply_to_move(route, move) }
+    prove Choice { situation, move }.becomes(@board, @renaming(route), image)
+    one_step_after_another(@board, Choice { situation, move }, image, Choice {
       ..image,
       move: result,
     })
@@ -213,7 +221,7 @@ inline fn Symmetries.form_of(
   stand_ins.form_of(@apply_to_move(route, move))
 }
 
-spec fn Symmetries.are_routes(
+spec fn Symmetries.lead_to(
   self,
   routes: [Transform<colors>],
   position: Position<colors, words>,
@@ -221,6 +229,17 @@ spec fn Symmetries.are_routes(
 ) -> Bool {
   every route in routes {
     @allows(route) and @renaming(route).turns(position, representative)
+  }
+}
+
+spec fn Symmetries.are_routes(
+  self,
+  routes: [Transform<colors>],
+  situation: Situation<colors, words>,
+  representative: Situation<colors, words>,
+) -> Bool {
+  every route in routes {
+    @allows(route) and situation.becomes(@renaming(route), representative)
   }
 }
 
@@ -282,11 +301,11 @@ simd fn Symmetries.routes(
   self,
   position: Position<colors, words>,
 ) -> (Position<colors, words>, List<Transform<colors>>) {
-  claim @are_routes(result.1, position, result.0)
+  claim @lead_to(result.1, position, result.0)
 
   var best = position, routes = List<Transform<colors>>()
   @fingerprints.each_finalist(position, shuffle => {
-    invariant @are_routes(routes, position, best)
+    invariant @lead_to(routes, position, best)
 
     candidate = @candidate(shuffle, position)
     if routes.is_empty() or candidate.representative.bits > best.bits {

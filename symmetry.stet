@@ -16,7 +16,7 @@ import ./src/board as boards
 import ./src/factors { Factored }
 import ./src/fingerprints { Fingerprints, bytes_per_lane, is_useful_stride, spare_lanes }
 import ./src/move as choices {
-  Choice, has_choice, having_its_form, keeping_another, one_step_after_another,
+  Choice, Situation, has_choice, having_its_form, keeping_another, one_step_after_another,
   same_move_is_one_choice,
 }
 import ./src/move_set { MoveSet }

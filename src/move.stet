@@ -7,7 +7,7 @@ import ./allowed {
   product_turns_twice, sent_if_any, trade, twins_are_an_equivalence, twins_may_trade,
 }
 import ./board { Board, has_valid_sides }
-import ./permutations { inverse_undoes, is_one_to_one, sent, traded, unmoved }
+import ./permutations { composed, inverse_of, inverse_undoes, is_one_to_one, sent, traded, unmoved }
 import ./position { Position }
 
 // A placement has only `to`, a removal has only `from`, and a pass has neither.
@@ -39,8 +39,16 @@ pub spec fn Move.amounts_to(self, renaming: Renaming, image: Move) -> Bool {
     and image.arrival() == sent(renaming.colors, @arrival())
 }
 
-// A move, and the position that it's played in.
-pub spec data Choice<colors, words> { position: Position<colors, words>, move: Move }
+// A position, and a color of the player who's to move in it, if one is named.
+pub data Situation<colors, words> { position: Position<colors, words>, mover: Int? }
+
+// A piece keeps its kind, so an allowed symmetry keeps a player just when it keeps that color.
+pub spec fn Situation.becomes(self, renaming: Renaming, image: Situation<colors, words>) -> Bool {
+  renaming.turns(@position, image.position) and image.mover == sent_if_any(renaming.colors, @mover)
+}
+
+// A move, and the situation that it's played in.
+pub spec data Choice<colors, words> { situation: Situation<colors, words>, move: Move }
 
 pub spec fn Choice.is_same_as(self, other: Choice<colors, words>, board: Board) -> Bool {
   opaque
@@ -55,18 +63,18 @@ pub spec fn Choice.becomes(
   image: Choice<colors, words>,
 ) -> Bool {
   is_allowed(board, colors, renaming)
-    and renaming.turns(@position, image.position)
+    and @situation.becomes(renaming, image.situation)
     and @move.amounts_to(renaming, image.move)
 }
 
-// Whether one of these moves, played in this position, is the same as this choice.
+// Whether one of these moves, played in this situation, is the same as this choice.
 pub spec fn has_choice<colors, words>(
   board: Board,
-  position: Position<colors, words>,
+  situation: Situation<colors, words>,
   moves: [Move],
   choice: Choice<colors, words>,
 ) -> Bool {
   opaque
 
-  any move in moves { Choice { position, move }.is_same_as(choice, board) }
+  any move in moves { Choice { situation, move }.is_same_as(choice, board) }
 }

@@ -1,5 +1,5 @@
 import ./board { Board }
-import ./move { Choice, Move, has_choice }
+import ./move { Choice, Move, Situation, has_choice }
 import ./position { Position }
 
 // A set of moves, in which plain placements don't need hashing.
@@ -44,18 +44,18 @@ pub spec fn MoveSet.has(self, move: Move) -> Bool {
   }
 }
 
-// Each of these, played in the representative, is the same choice as one of the position's kept
+// Each of these, played in the representative, is the same choice as one of the situation's kept
 // moves.
 pub spec fn MoveSet.is_covered_by(
   self,
   kept: [Move],
   board: Board,
-  position: Position<colors, words>,
-  representative: Position<colors, words>,
+  situation: Situation<colors, words>,
+  representative: Situation<colors, words>,
 ) -> Bool {
   every move: Move {
     if @has(move) {
-      has_choice(board, position, kept, Choice { position: representative, move })
+      has_choice(board, situation, kept, Choice { situation: representative, move })
     }
   }
 }
@@ -67,13 +67,13 @@ pub spec fn MoveSet.has_grown_from(
   before: MoveSet<colors, words>,
   board: Board,
   choice: Choice<colors, words>,
-  representative: Position<colors, words>,
+  representative: Situation<colors, words>,
 ) -> Bool {
   every move: Move {
     if before.has(move) {
       @has(move)
     } else {
-      not @has(move) or choice.is_same_as(Choice { position: representative, move }, board)
+      not @has(move) or choice.is_same_as(Choice { situation: representative, move }, board)
     }
   }
 }

@@ -6,7 +6,7 @@ part proofs/twins
 import ./allowed { are_twins, is_player, twins_are_an_equivalence }
 import ./board { Board, has_valid_sides }
 import ./move {
-  Choice, Move, are_alike, being_alike_is_transitive, one_step_after_another,
+  Choice, Move, Situation, are_alike, being_alike_is_transitive, one_step_after_another,
   trading_keeps_the_choice,
 }
 import ./permutations { traded }
@@ -156,10 +156,10 @@ pub type StandIns<colors, words> {
   pub readonly twins: read Twins<colors>,
   of_players: [Size; colors],
   of_colors: [Size; colors],
-  pub readonly position: ProofOnly<Position<colors, words>>,
+  pub readonly situation: ProofOnly<Situation<colors, words>>,
 }
   claim every number in 0..@twins.players.size {
-    @twins.are_alike(@position, number, @of_players[number])
+    @twins.are_alike(@situation.position, number, @of_players[number])
   }
   claim every color, number in @twins.player_numbers {
     @of_colors[color] == @twins.after_trade(color, number, @of_players[number])
@@ -168,10 +168,11 @@ pub type StandIns<colors, words> {
 // A representative's twins are sorted, which puts the equal ones next to each other.
 pub fn StandIns.new(
   twins: Twins<colors>,
-  representative: Position<colors, words>,
+  situation: Situation<colors, words>,
 ) -> StandIns<colors, words> {
-  claim identical(result.twins, twins) and result.position == representative
+  claim identical(result.twins, twins) and result.situation == situation
 
+  representative = situation.position
   var of_players: [Size; colors] = [0; colors], of_colors: [Size; colors] = [0; colors]
   for number, previous in twins.previous {
     invariant every other in 0..number { twins.are_alike(representative, other, of_players[other]) }
@@ -196,7 +197,7 @@ pub fn StandIns.new(
     of_colors[color] = twins.traded(color, number, of_players[number])
   }
 
-  StandIns { twins, of_players, of_colors, position: proof_only(representative) }
+  StandIns { twins, of_players, of_colors, situation: proof_only(situation) }
 }
 
 fn Twins.stand_alike<colors, words>(
@@ -225,8 +226,8 @@ spec fn Twins.are_alike<colors, words>(
 }
 
 pub spec fn StandIns.are_one_choice(self, move: Move, other: Move) -> Bool {
-  Choice { position: @position, move }.is_same_as(
-    Choice { position: @position, move: other },
+  Choice { situation: @situation, move }.is_same_as(
+    Choice { situation: @situation, move: other },
     @twins.board,
   )
 }
@@ -247,14 +248,14 @@ pub inline fn StandIns.form_of(self, move: Move) -> Move {
   form
 }
 
-// A piece may become another player's. That player has a stand-in too, but it can't be the mover's,
-// since joining a twin isn't the same choice as staying with one's own side.
+// A piece may become another player's. That player has a stand-in too, but it can't be that of
+// the piece's own, since joining a twin isn't the same choice as staying with one's own side.
 fn StandIns.promotion_of(self, color: Int, promotion: Int) -> i32 {
   require 0 <= color < colors
   claim @may_end_as(color, promotion, result)
 
-  (mover, stand_in) = (@twins.player_numbers[color], @of_colors[color])
-  arrival = @twins.traded(promotion, mover, @of_players[mover])
+  (player, stand_in) = (@twins.player_numbers[color], @of_colors[color])
+  arrival = @twins.traded(promotion, player, @of_players[player])
   owner = @twins.player_numbers[arrival]
   if @twins.players[owner].has(stand_in) { return i32(arrival) }
   for other in 0..owner {

@@ -90,6 +90,11 @@ pub fn putting_first(board: Board, allowed: [Renaming], mover: Int) -> List<Rena
   allowed.filter(renaming => player_of(board, 0).has(renaming.colors[mover]))
 }
 
+// Keeps the renamings that leave the mover the same player.
+pub fn keeping_mover(board: Board, allowed: [Renaming], mover: Int) -> List<Renaming> {
+  allowed.filter(renaming => player_of(board, mover).has(renaming.colors[mover]))
+}
+
 pub fn permutations(count: Size) -> List<List<Size>> {
   if count == 0 { return [[]] }
   permutations(count - 1).flat_map(shorter => {

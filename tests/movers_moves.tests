@@ -1,9 +1,11 @@
 // Removing equivalent moves for the player to move.
 
+import random { Rng }
 import sim
 import symmetry { Board, Move, Position, Symmetries }
 import tasks
 
+import ./model
 import ./samples { placed }
 
 test "both pushes of a neutral stone are kept for a player, since only one of them wins" {
@@ -61,4 +63,53 @@ test "a mover that doesn't exist causes a panic, even with no moves" {
   expect tasks.isolated(
     () => symmetries.distinct_moves(position, moves, mover)
   ) fails tasks.StopReport { reason: :panic, .. }
+}
+
+// Unless players stand alike, few symmetries of a position would change the mover. So the position
+// is usually made symmetric, by adding its images under one renaming.
+fn check_board<colors>(edit rng: Rng, board: Board) {
+  symmetries = Symmetries<colors, 1>.new(board)
+  allowed = model.all_symmetries(board, colors)
+  var position = Position<colors, 1> {}
+  for _ in 0..rng.below(3) {
+    position.add(rng.below(colors), rng.below(board.cell_count + 1))
+  }
+
+  renaming = allowed[rng.below(allowed.size)]
+  for _ in 0..if rng.chance(0.8) { 12 } else { 0 } {
+    for color, bits in renaming.of_position(position).bits { position.bits[color][0] |= bits[0] }
+  }
+
+  // Each of a few moves comes with some of its images, which may or may not be the same choice.
+  var moves = List<Move>()
+  for _ in 0..4 {
+    var move = samples.random_move(edit rng, board.cell_count, colors)
+    if rng.chance(0.4) { move.promotion = i32(rng.below(colors)) }
+    for _ in 0..6 { moves.push(allowed[rng.below(allowed.size)].of_move(move)) }
+  }
+
+  rng.shuffle(edit moves)
+  for mover in 0..colors {
+    expect symmetries.distinct_moves(position, moves, mover)
+      == model.distinct_moves(model.keeping_mover(board, allowed, mover), position, moves)
+  }
+}
+
+test "the mover keeps the first of each real choice, and no other" (seed: u64) {
+  set_time_limit(120s)
+
+  var rng = random.new(seed)
+  board = samples.random_board(edit rng, 5, 4)
+  check_board<4>(edit rng, board)
+  with_sides = samples.random_board_with_sides(edit rng, 3, 6)
+  check_board<6>(edit rng, with_sides)
+}
+
+test "a shuffle may keep the mover only together with a trade of twins" (seed: u64) {
+  var rng = random.new(seed), board = Board.grid(3, 1)
+  for color in [0, 3, 4] { board.mark(0, owner: color) }
+  for color in [1, 2, 5] { board.mark(2, owner: color) }
+  board.interchange([0, 1, 2, 3, 4, 5])
+  if rng.chance(0.5) { board.specials.clear() }
+  check_board<6>(edit rng, board)
 }

@@ -75,6 +75,8 @@ fn check_board<colors, words>(edit rng: Rng, board: Board, has_twins: Bool = fal
 
     for mover in [0, colors - 1] {
       check_mover(symmetries, model.putting_first(described, allowed, mover), position, mover)
+      expect symmetries.distinct_moves(position, moves, mover)
+        == model.distinct_moves(model.keeping_mover(described, allowed, mover), position, moves)
     }
   }
 }

@@ -19,9 +19,17 @@ pub proof fn meeting_in_the_middle<colors, words>(
       }
     }
   } by {
-    inverse_turns_back(board, from_b, b.position, middle.position)
-    product_turns_twice(board, from_a, from_b.inverse(), a.position, middle.position, b.position)
+    inverse_turns_back(board, from_b, b.situation.position, middle.situation.position)
+    product_turns_twice(
+      board,
+      from_a,
+      from_b.inverse(),
+      a.situation.position,
+      middle.situation.position,
+      b.situation.position,
+    )
     there_and_back(from_a, from_b, a.move, b.move, middle.move)
+    mover_there_and_back(from_a.colors, from_b.colors, a.situation.mover, b.situation.mover)
     prove a.becomes(board, from_a.followed_by(from_b.inverse()), b)
   }
 }
@@ -33,6 +41,13 @@ proof fn there_and_back(from_a: Renaming, from_b: Renaming, a: Move, b: Move, mi
   claim a.amounts_to(from_a.followed_by(from_b.inverse()), b)
 
   inverse_undoes(from_b.cells)
+}
+
+proof fn mover_there_and_back(from_a: [Int], from_b: [Int], a: Int?, b: Int?) {
+  require is_one_to_one(from_b, from_a.size), sent_if_any(from_a, a) == sent_if_any(from_b, b)
+  claim sent_if_any(composed(from_a, inverse_of(from_b)), a) == b
+
+  inverse_undoes(from_b)
 }
 
 // Whether these are twins that stand on the same cells.
@@ -98,22 +113,26 @@ pub proof fn one_step_after_another<colors, words>(
 
 pub proof fn trading_keeps_the_choice<colors, words>(
   board: Board,
-  position: Position<colors, words>,
+  situation: Situation<colors, words>,
   a: [Int],
   b: [Int],
   move: Move,
   image: Move,
 ) {
+  spec position = situation.position
+
   require has_valid_sides(board, colors), are_alike(board, position, a, b)
+  require if situation.mover is some(mover) { traded(mover, a, b) == mover }
   require image.from == move.from, image.to == move.to
   require image.color == traded(move.color, a, b), image.arrival() == traded(move.arrival(), a, b)
-  claim Choice { position, move }.is_same_as(Choice { position, move: image }, board)
+
+  claim Choice { situation, move }.is_same_as(Choice { situation, move: image }, board)
 
   swap = trade(board, colors, a, b)
   twins_may_trade(board, colors, a, b)
   prove every color in 0..colors { position.bits[traded(color, a, b)] == position.bits[color] }
   prove swap.turns(position, position)
-  prove Choice { position, move }.becomes(board, swap, Choice { position, move: image })
+  prove Choice { situation, move }.becomes(board, swap, Choice { situation, move: image })
 }
 
 pub proof fn having_its_form<colors, words>(
@@ -123,8 +142,8 @@ pub proof fn having_its_form<colors, words>(
   form: Choice<colors, words>,
 ) {
   require board.cell_count <= 64 * words, choice.is_same_as(form, board)
-  require has_choice(board, choice.position, moves, form)
-  claim has_choice(board, choice.position, moves, choice)
+  require has_choice(board, choice.situation, moves, form)
+  claim has_choice(board, choice.situation, moves, choice)
 
   if moves.find_where(move => Choice { ..choice, move }.is_same_as(form, board)) is some(at) {
     meeting_in_the_middle(board, Choice { ..choice, move: moves[at] }, choice, form)
@@ -133,14 +152,14 @@ pub proof fn having_its_form<colors, words>(
 
 pub proof fn keeping_another<colors, words>(
   board: Board,
-  position: Position<colors, words>,
+  situation: Situation<colors, words>,
   moves: [Move],
   move: Move,
 ) {
   claim every choice: Choice<colors, words> {
-    if has_choice(board, position, moves, choice)
-        or Choice { position, move }.is_same_as(choice, board) {
-      has_choice(board, position, moves + [move], choice)
+    if has_choice(board, situation, moves, choice)
+        or Choice { situation, move }.is_same_as(choice, board) {
+      has_choice(board, situation, moves + [move], choice)
     }
   }
 }

@@ -2,13 +2,13 @@
 
 part of twins
 
-// The arrival's color once the mover has traded places with its stand-in.
+// The arrival's color once the piece's player has traded places with its stand-in.
 spec fn StandIns.after_first_trade(self, color: Int, arrival: Int) -> Int {
-  mover = @twins.player_numbers.get(color) else 0
-  @twins.after_trade(arrival, mover, @of_players.get(mover) else 0)
+  player = @twins.player_numbers.get(color) else 0
+  @twins.after_trade(arrival, player, @of_players.get(player) else 0)
 }
 
-// After that, two more players with one stand-in may trade places, if the mover stays as it is.
+// After that, two more players with one stand-in may trade places, if that player stays as it is.
 spec fn StandIns.may_end_as(self, color: Int, arrival: Int, last: Int) -> Bool {
   opaque
 
@@ -34,15 +34,16 @@ proof fn form_is_the_same_choice<colors, words>(
   require stand_ins.may_end_as(move.color, move.arrival(), form.arrival())
   claim stand_ins.are_one_choice(move, form)
 
-  (board, players, position) = (stand_ins.twins.board, stand_ins.twins.players, stand_ins.position)
-  mover = stand_ins.twins.player_numbers[move.color]
-  (own, first) = (players[mover], players[stand_ins.of_players[mover]])
+  (board, players) = (stand_ins.twins.board, stand_ins.twins.players)
+  situation = stand_ins.situation
+  player = stand_ins.twins.player_numbers[move.color]
+  (own, first) = (players[player], players[stand_ins.of_players[player]])
   arrival = stand_ins.after_first_trade(move.color, move.arrival())
   if form.arrival() == arrival {
-    trading_keeps_the_choice(board, position, own, first, move, form)
+    trading_keeps_the_choice(board, situation, own, first, move, form)
   } else {
     middle = Move { ..form, promotion: i32(arrival) }
-    trading_keeps_the_choice(board, position, own, first, move, middle)
+    trading_keeps_the_choice(board, situation, own, first, move, middle)
     prove every a in 0..players.size {
       every b in 0..players.size {
         if stand_ins.of_players[a] == stand_ins.of_players[b]
@@ -55,14 +56,14 @@ proof fn form_is_the_same_choice<colors, words>(
       shared = players[stand_ins.of_players[a]]
       twins_are_an_equivalence(board, colors, players[b], shared, shared)
       twins_are_an_equivalence(board, colors, players[a], shared, players[b])
-      trading_keeps_the_choice(board, position, players[a], players[b], middle, form)
+      trading_keeps_the_choice(board, situation, players[a], players[b], middle, form)
     }
 
     one_step_after_another(
       board,
-      Choice { position, move },
-      Choice { position, move: middle },
-      Choice { position, move: form },
+      Choice { situation, move },
+      Choice { situation, move: middle },
+      Choice { situation, move: form },
     )
   }
 }
