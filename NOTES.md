@@ -14,6 +14,7 @@ None.
 4. A move that I translate back does to my position what it did to the representative, even if it's
    a promotion.
 5. Removing equivalent moves never costs me a real choice, and never leaves me the same choice twice.
+   If I name the mover, those are that player's choices.
 6. A board that can't be handled exactly is refused with a reason, and never handled in part.
 7. Reducing a position, with or without a mover, restoring it and translating a move allocate no
    memory.
@@ -52,8 +53,9 @@ None.
   a position that's itself symmetric.
 - Reducing a representative gives the transform that changes nothing. So does reducing a mover's
   representative with the first player to move.
-- Moves are equivalent only by a symmetry of the position that they're played in. The package doesn't
-  know what a move does, so it keeps two moves that just happen to lead to symmetric positions.
+- Moves are equivalent only by a symmetry of the position that they're played in, which keeps the mover
+  the same player if one is named. The package doesn't know what a move does, so it keeps two moves
+  that just happen to lead to symmetric positions.
 - Moves that differ only in their promotion are different choices, unless such a symmetry turns one
   into the other. Becoming one's own color is the same choice as not saying, and whichever is listed
   first is kept as written.

@@ -52,10 +52,10 @@ that belongs to the color that its owner becomes, or to one with no owner if it 
   players move in opposite directions, give each link its owner.
 - **Lines** may need links of their own. `Board.torus(4, 4)` has 384 symmetries, and some bend its
   rows. Link the diagonals with a second kind to get the 128 that don't.
-- **Whose turn it is** matters if colors or sides may trade places. Tell `reduce_for_mover`, as shown
-  below. Or, since a position's bits past the last cell stay where they are and go with their color,
-  set one for the player to move, in the same kind of piece for every side. A board that fills its
-  words, as chess does, needs one more for that.
+- **Whose turn it is** matters if colors or sides may trade places. Tell `reduce_for_mover` and
+  `distinct_moves`, as shown below. Or, since a position's bits past the last cell stay where they are
+  and go with their color, set one for the player to move, in the same kind of piece for every side. A
+  board that fills its words, as chess does, needs one more for that.
 - **Several kinds of piece** take a color each, and a side for each player, as in checkers below.
   Interchangeable pairs would swap the men without the kings.
 - **Holes and walls** need a `mark` each, all of different kinds, or else no cell at all. Cells with
@@ -132,9 +132,31 @@ one that `reduce` gives, so use just one of the two calls for a table.
 neutral piece, or for colors that you didn't call interchangeable. That depends only on the board and
 the mover. If your players aren't all alike, use `reduce` with a spare bit.
 
-**`distinct_moves` knows whose turn it is only by a spare bit.** So if you list moves of a color that
-isn't the mover's, such as a neutral piece, set that bit in the position that you give it. Otherwise
-it may drop a winning move, as equivalent to one that would win for the other player.
+**Name the mover to `distinct_moves` too.** Otherwise it may drop a winning move, as equivalent to one
+that would win for the other player. Here each player wins by pushing a neutral stone to its own
+square.
+
+```stet
+import games/symmetry { Board, Move, Position, Symmetries }
+
+fn main() {
+  var board = Board.grid(3, 1)
+  board.interchange([0, 1])
+  board.mark(2, owner: 0)
+  board.mark(0, owner: 1)
+  symmetries = Symmetries<3, 1>.new(board)
+
+  var position = Position<3, 1> {}
+  position.add(2, 1)  // The stone is color 2.
+  pushes = [Move { color: 2, from: 1, to: 0 }, Move { color: 2, from: 1, to: 2 }]
+  Console.print("{symmetries.distinct_moves(position, pushes, mover: 0).size}")  // 2
+  Console.print("{symmetries.distinct_moves(position, pushes).size}")  // 1
+}
+```
+
+Two moves are then equivalent only by a symmetry that leaves the position as it is and keeps the mover
+the same player. Every color that exists is accepted here, even one that can't become the first
+player. If the position came from `reduce_for_mover`, its mover is color 0.
 
 ## Using it
 | Call | What it returns |
@@ -146,6 +168,7 @@ it may drop a winning move, as equivalent to one that would win for the other pl
 | `apply_to_move(transform, move)`, `restore_move(transform, move)` | The move, taken forward or back |
 | `apply_to_cell`, `apply_to_color`, `inverse` | The parts for translating a move type of your own |
 | `distinct_moves(position, moves)` | The first of each set of moves that the position's own symmetries turn into one another |
+| `distinct_moves(position, moves, mover)` | The same, by just those symmetries that keep the mover the same player |
 | `transforms()` | A transform for each way that the cells can be rearranged |
 
 A representative is picked by a fingerprint, so it needn't be the smallest of its forms as a number.
@@ -207,9 +230,9 @@ proved.stet and run `stet prove`.
 - A move that's translated back does to your position what it did to the representative. Here a move
   only lifts a piece from `from` and puts it on `to`, promoted if it says so. Captures and your game's
   other rules aren't covered.
-- `distinct_moves` drops a move only if a symmetry of the position turns a kept move into it. That
-  symmetry may swap the players, unless a spare bit marks the turn (see "The player to move"). The
-  call makes up no move, and doesn't list the very same move twice.
+- `distinct_moves` drops a move only if a symmetry of the position turns a kept move into it. If you
+  name a mover, that symmetry keeps it the same player. If not, it may swap the players, unless a spare
+  bit marks the turn. The call makes up no move, and doesn't list the very same move twice.
 - `reduce` always returns, without a panic, and so does `restore` with its result. `apply`,
   `restore` and `inverse` can only panic at a transform from another board. `reduce_for_mover` always
   ends, and can only panic at a color that doesn't exist.
@@ -230,8 +253,8 @@ make `Symmetries.new` panic or miss a symmetry, but couldn't give you a wrong on
 - That a mover is refused only if no symmetry turns it into the first player.
 - That reducing a representative gives the transform that changes nothing, as does reducing a mover's
   representative with the first player to move.
-- That the first of several equivalent moves is the one that's kept, and that a promotion to a color
-  that doesn't exist makes `distinct_moves` panic.
+- That the first of several equivalent moves is the one that's kept, and that a mover or a promotion
+  whose color doesn't exist makes `distinct_moves` panic.
 - That representatives stay the same from one version to the next, and in any order of the sides.
 - That a valid board which fits is accepted, with the right reason given for any other, and that
   `grid`, `torus`, `ring` and the other calls that describe a board do what they say.

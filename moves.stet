@@ -55,7 +55,8 @@ pub fn Symmetries.restore_move(self, transform: Transform<colors>, move: Move) -
 }
 
 // Keeps the first of each set of equivalent moves, in their order. Two moves are equivalent if a
-// symmetry that leaves the position as it is turns one into the other.
+// symmetry that leaves the position as it is turns one into the other. If a mover is named, by any
+// of its colors, that symmetry also has to keep it the same player.
 // A move whose color, promotion or cell doesn't exist causes a panic. That's checked as the moves
 // are compared, since a `require` would take a pass of its own.
 pub fn Symmetries.distinct_moves(
@@ -66,7 +67,7 @@ pub fn Symmetries.distinct_moves(
 ) -> List<Move> {
   spec situation = Situation { position, mover }
 
-  require 0 <= (mover else 0) < colors
+  require if mover is some(color) { 0 <= color < colors }
 
   // No real choice is lost, no move is made up, and none is listed twice.
   claim every move in moves {
@@ -92,16 +93,83 @@ pub fn Symmetries.distinct_moves(
       empty_board_stays_empty(@renaming(route), position)
     }
 
-    return @first_of_each(moves, Situation { position, mover }, @transforms, proof_only(situation))
+    return @first_for_mover(moves, mover, position, @transforms, proof_only(position))
   }
 
   (representative, routes) = @routes(position)
-  @first_of_each(
-    moves,
-    Situation { position: representative, mover },
-    routes,
-    proof_only(situation),
+  @first_for_mover(moves, mover, representative, routes, proof_only(position))
+}
+
+// This is `first_of_each`, by just those routes that agree on what the mover becomes, if one is
+// named.
+inline fn Symmetries.first_for_mover(
+  self,
+  moves: [Move],
+  mover: Int?,
+  representative: Position<colors, words>,
+  routes: [Transform<colors>],
+  position: ProofOnly<Position<colors, words>>,
+) -> List<Move> {
+  spec situation = Situation { position, mover }
+
+  proved require @lead_to(routes, position, representative)
+  claim every move in moves {
+    has_choice(@board, situation, result, Choice { situation, move })
+  }
+
+  claim every kept in result { moves.has(kept) }
+  claim result.all_distinct(kept => kept)
+
+  unnamed = Situation { position: representative, mover: none }
+  color = mover else return @first_of_each(moves, unnamed, routes, proof_only(situation))
+
+  // A route that takes the mover to an equal twin still counts, once the two have traded places.
+  stand_ins = StandIns.new(@twins, unnamed)
+  var agreeing = List<Transform<colors>>()
+  arrival = @apply_to_color(@to_stand_in(routes[0], color, stand_ins), color)
+  named = Situation { position: representative, mover: arrival }
+  for route in routes {
+    invariant @are_routes(agreeing, situation, named)
+
+    longer = @to_stand_in(route, color, stand_ins)
+    if @apply_to_color(longer, color) == arrival { agreeing.push(longer) }
+  }
+
+  @first_of_each(moves, named, agreeing, proof_only(situation))
+}
+
+// Follows a route with the trade that takes this color's player on to its stand-in.
+fn Symmetries.to_stand_in(
+  self,
+  route: Transform<colors>,
+  color: Int,
+  stand_ins: StandIns<colors, words>,
+) -> Transform<colors> {
+  spec representative = stand_ins.situation.position
+
+  require 0 <= color < colors
+  proved require @allows(route), stand_ins.twins.board == @board
+  claim every position: Position<colors, words> {
+    if @lead_to([route], position, representative) { @lead_to([result], position, representative) }
+  }
+
+  player = stand_ins.twins.player_numbers[@apply_to_color(route, color)]
+  stand_in = stand_ins.of_players[player]
+  var origins = route.origins
+  for other in 0..colors {
+    origins[other] = route.origins[stand_ins.twins.traded(other, player, stand_in)]
+  }
+
+  proof trading_equal_twins(
+    @board,
+    @renaming(route).cells,
+    route.origins,
+    origins,
+    stand_ins.twins.players[player],
+    stand_ins.twins.players[stand_in],
+    representative,
   )
+  Transform { shuffle: route.shuffle, origins }
 }
 
 // The moves are compared as they'd be played in the representative. The routes that lead there

@@ -151,21 +151,22 @@ pub inline fn Twins.outranks<colors, words>(
 
 // Twins that stand on the same cells, as two that haven't played yet do, can trade places without
 // changing the position. So the first of them stands in for the rest. This has each player's
-// stand-in, and what that makes of each color.
+// stand-in, and what that makes of each color. A mover that's named is like nobody else.
 pub type StandIns<colors, words> {
   pub readonly twins: read Twins<colors>,
-  of_players: [Size; colors],
+  pub readonly of_players: [Size; colors],
   of_colors: [Size; colors],
   pub readonly situation: ProofOnly<Situation<colors, words>>,
 }
   claim every number in 0..@twins.players.size {
-    @twins.are_alike(@situation.position, number, @of_players[number])
+    @twins.may_stand_in(@situation, number, @of_players[number])
   }
   claim every color, number in @twins.player_numbers {
     @of_colors[color] == @twins.after_trade(color, number, @of_players[number])
   }
 
-// A representative's twins are sorted, which puts the equal ones next to each other.
+// A representative's twins are sorted, which puts the equal ones next to each other. Those after
+// the mover get a new stand-in, so it should be the first of its equals.
 pub fn StandIns.new(
   twins: Twins<colors>,
   situation: Situation<colors, words>,
@@ -175,9 +176,12 @@ pub fn StandIns.new(
   representative = situation.position
   var of_players: [Size; colors] = [0; colors], of_colors: [Size; colors] = [0; colors]
   for number, previous in twins.previous {
-    invariant every other in 0..number { twins.are_alike(representative, other, of_players[other]) }
+    invariant every other in 0..number { twins.may_stand_in(situation, other, of_players[other]) }
 
-    if previous is some(twin) and twins.stand_alike(representative, number, twin) {
+    if previous is some(twin)
+        and twins.stand_alike(representative, number, twin)
+        and twins.waits(number, situation.mover)
+        and twins.waits(twin, situation.mover) {
       proof being_alike_is_transitive(
         twins.board,
         representative,
@@ -198,6 +202,23 @@ pub fn StandIns.new(
   }
 
   StandIns { twins, of_players, of_colors, situation: proof_only(situation) }
+}
+
+inline fn Twins.waits(self, player: Size, mover: Int?) -> Bool {
+  require player < @players.size
+
+  color = mover else return true
+  not @players[player].has(color)
+}
+
+spec fn Twins.may_stand_in<colors, words>(
+  self,
+  situation: Situation<colors, words>,
+  a: Int,
+  b: Int,
+) -> Bool {
+  @are_alike(situation.position, a, b)
+    and (a == b or @waits(a, situation.mover) and @waits(b, situation.mover))
 }
 
 fn Twins.stand_alike<colors, words>(
@@ -267,7 +288,7 @@ fn StandIns.promotion_of(self, color: Int, promotion: Int) -> i32 {
   i32(arrival)
 }
 
-inline fn Twins.traded(self, color: Int, a: Size, b: Size) -> Int {
+pub inline fn Twins.traded(self, color: Int, a: Size, b: Size) -> Int {
   claim if a < @players.size and b < @players.size and @players[a].size == @players[b].size {
     result == @after_trade(color, a, b)
   }

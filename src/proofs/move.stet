@@ -111,6 +111,19 @@ pub proof fn one_step_after_another<colors, words>(
   meeting_in_the_middle(board, a, c, b)
 }
 
+pub proof fn trading_keeps_the_position<colors, words>(
+  board: Board,
+  position: Position<colors, words>,
+  a: [Int],
+  b: [Int],
+) {
+  require has_valid_sides(board, colors), are_alike(board, position, a, b)
+  claim trade(board, colors, a, b).turns(position, position)
+
+  twins_may_trade(board, colors, a, b)
+  prove every color in 0..colors { position.bits[traded(color, a, b)] == position.bits[color] }
+}
+
 pub proof fn trading_keeps_the_choice<colors, words>(
   board: Board,
   situation: Situation<colors, words>,
@@ -130,8 +143,7 @@ pub proof fn trading_keeps_the_choice<colors, words>(
 
   swap = trade(board, colors, a, b)
   twins_may_trade(board, colors, a, b)
-  prove every color in 0..colors { position.bits[traded(color, a, b)] == position.bits[color] }
-  prove swap.turns(position, position)
+  trading_keeps_the_position(board, position, a, b)
   prove Choice { situation, move }.becomes(board, swap, Choice { situation, move: image })
 }
 
