@@ -56,6 +56,8 @@ that belongs to the color that its owner becomes, or to one with no owner if it 
   `distinct_moves`, as shown below. Or, since a position's bits past the last cell stay where they are
   and go with their color, set one for the player to move, in the same kind of piece for every side. A
   board that fills its words, as chess does, needs one more for that.
+- **The order of turns** is forgotten if three or more players may trade places, even if you say whose
+  turn it is. Describe it as under "The order of turns" below.
 - **Several kinds of piece** take a color each, and a side for each player, as in checkers below.
   Interchangeable pairs would swap the men without the kings.
 - **Holes and walls** need a `mark` each, all of different kinds, or else no cell at all. Cells with
@@ -157,6 +159,60 @@ fn main() {
 Two moves are then equivalent only by a symmetry that leaves the position as it is and keeps the mover
 the same player. Every color that exists is accepted here, even one that can't become the first
 player. If the position came from `reduce_for_mover`, its mover is color 0.
+
+## The order of turns
+Interchangeable colors and sides trade places in any order. **With three or more players, that forgets
+who moves next,** whether you name the mover or set a spare bit. A threat by the next player then looks
+like one by the last, so positions that differ share a representative, and `distinct_moves` may drop
+the only move that blocks it.
+
+To describe the order, add a cell for each player. Link it one way to the next player's cell, with a
+kind that no other link has, and make the player that link's owner. The players then only trade places
+by all moving round, in their order.
+
+```stet
+import games/symmetry { Board, Move, Position, Symmetries }
+
+// Takes a color of each player, in the order of their turns.
+fn add_turns(edit board: Board, order: [Int]) {
+  first = board.cell_count
+  board.cell_count += order.size
+  for at, color in order {
+    board.link_one_way(first + at, first + (at + 1) % order.size, kind: 1, owner: color)
+  }
+}
+
+fn main() {
+  // This is three in a row, for three colors. Only cell 10 stops color 1 from winning.
+  var board = Board.grid(4, 4)
+  board.interchange([0, 1, 2])
+  add_turns(edit board, [0, 1, 2])
+  symmetries = Symmetries<3, 1>.new(board)
+
+  var position = Position<3, 1> {}
+  for (color, cell) in [(0, 4), (0, 7), (1, 2), (1, 6), (2, 1), (2, 5)] { position.add(color, cell) }
+  moves = [0, 3, 8, 9, 10, 11, 12, 13, 14, 15].map(cell => Move { color: 0, to: cell })
+  Console.print("{symmetries.distinct_moves(position, moves, mover: 0).size}")  // 10
+
+  // For sides, give the same kind of piece of each, such as its first color.
+  var sided = Board.grid(4, 4)
+  for side in [[0, 1], [2, 3], [4, 5]] { sided.add_side(side) }
+  add_turns(edit sided, [0, 2, 4])
+  sides = Symmetries<6, 1>.new(sided)
+
+  // The first side is to move, and a king in the corner is the next side's or the last side's.
+  var next = Position<6, 1> {}, last = Position<6, 1> {}
+  next.add(3, 0)
+  last.add(5, 0)
+  entry = sides.reduce_for_mover(next, 0).representative
+  Console.print("{entry == sides.reduce_for_mover(last, 0).representative}")  // false
+  Console.print("{entry == sides.reduce_for_mover(last, 2).representative}")  // true
+}
+```
+
+Leave the new cells empty, and list no moves to them. They count toward `cell_count`, so any spare bits
+come after them, and a board that fills its words needs one more. You still have to say whose turn it
+is.
 
 ## Using it
 | Call | What it returns |
@@ -264,9 +320,9 @@ make `Symmetries.new` panic or miss a symmetry, but couldn't give you a wrong on
   Those under `reduce`, `apply` and `restore` are proved never to fail, as are those under
   `reduce_for_mover` if its color exists. Most of the rest run only while a board is compiled.
 
-The tests compare the package with a plain version that tries every permutation of a small board,
-with a plain version of how a representative is chosen, with formulas for squares and toruses of
-real sizes, and with known counts. They include large boards with up to five colors, and boards that
-slide while their squares belong to colors. Boards with sides and owned links are drawn at random
-with up to six cells and nine colors, and the larger ones are chosen by hand. No board that they
-compile has more than 40,320 transforms.
+test/guide.sh runs this page's examples. The tests compare the package with a plain version that
+tries every permutation of a small board, with a plain version of how a representative is chosen,
+with formulas for squares and toruses of real sizes, and with known counts. They include large boards
+with up to five colors, and boards that slide while their squares belong to colors. Boards with sides
+and owned links are drawn at random with up to six cells and nine colors, and the larger ones are
+chosen by hand. No board that they compile has more than 40,320 transforms.

@@ -7,7 +7,16 @@ import ./model { Renaming }
 import ./samples { placed }
 
 // Describes the order of turns as README.md says to. It takes a color of each player.
-fn with_turns(board: Board, _order: [Int]) -> Board { copy board }
+fn with_turns(board: Board, order: [Int]) -> Board {
+  var described = copy board
+  first = board.cell_count
+  described.cell_count += order.size
+  for at, color in order {
+    described.link_one_way(first + at, first + (at + 1) % order.size, kind: 1, owner: color)
+  }
+
+  described
+}
 
 fn three_in_a_row() -> Board { Board { ..Board.grid(4, 4), interchangeable: [[0, 1, 2]] } }
 
