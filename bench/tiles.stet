@@ -7,41 +7,64 @@ import symmetry { Board, Position, Symmetries }
 // This leaves room for a busy machine.
 const max_ratio = 8
 
-const batch_size = 1000
-const batch_count = 20
+const batch_size = 500
+const batch_count = 10
+
+// These are the ways that a puzzle's positions may differ from a board that's full of numbered
+// tiles.
+type Layout = full | one_blank | two_blanks | first_color_everywhere | spare_bit
 
 fn main() -> u8 {
   results = [
-    compare<25>("5x5 torus", Board.torus(5, 5)),
-    compare<25>("5x5 torus, homes", with_homes(Board.torus(5, 5))),
-    compare<16>("4x4 torus", Board.torus(4, 4)),
-    compare<20>("ring of 20", Board.ring(20)),
+    compare_all<25>("5x5 torus", Board.torus(5, 5)),
+    compare_all<25>("5x5 grid", Board.grid(5, 5)),
+    compare_all<16>("4x4 torus", Board.torus(4, 4)),
+    compare_all<20>("ring of 20", Board.ring(20)),
+    compare_all<25>("ring of 24 in 25 colors", Board.ring(24)),
+    compare_all<20>("4x4 torus in 20 colors", Board.torus(4, 4)),
   ]
 
   if results.has(false) { 1 } else { 0 }
 }
 
+fn compare_all<colors>(name: Str, board: Board) -> Bool {
+  var is_quick = true
+  twins = Board { ..board, interchangeable: [[colors - 2, colors - 1]] }
+  for layout in Layout.all {
+    results = [
+      compare<colors>("{name}, {layout.name}", board, layout),
+      compare<colors>("{name}, {layout.name}, homes", with_homes(board, colors), layout),
+      compare<colors>("{name}, {layout.name}, twins", twins, layout),
+    ]
+
+    if results.has(false) { is_quick = false }
+  }
+
+  is_quick
+}
+
 // The tiles are all interchangeable, and each owns a square.
-fn with_homes(board: Board) -> Board {
+fn with_homes(board: Board, color_count: Size) -> Board {
   var owned = copy board
-  for cell in 0..board.cell_count { owned.mark(cell, owner: cell) }
-  owned.interchange(List.filled_by(board.cell_count, color => color))
+  tiles = List.filled_by(board.cell_count, tile => color_count - board.cell_count + tile)
+  for cell, owner in tiles { owned.mark(cell, owner: owner) }
+  owned.interchange(tiles)
   owned
 }
 
 // Returns whether the numbered tiles are quick enough, both with a mover and without.
-fn compare<colors>(name: Str, board: Board) -> Bool {
+fn compare<colors>(name: Str, board: Board, layout: Layout) -> Bool {
   symmetries = Symmetries<colors, 1>.new(board)
   var rng = random.new(1), checksum: u64 = 0
   var cells = List.filled_by(board.cell_count, cell => cell)
   var numbered = List<Position<colors, 1>>(), paired = List<Position<colors, 1>>()
   for _ in 0..batch_size * batch_count {
     rng.shuffle(edit cells)
-    numbered.push(tiled(cells, 1))
-    paired.push(tiled(cells, 2))
+    numbered.push(tiled(cells, 1, layout))
+    paired.push(tiled(cells, 2, layout))
   }
 
-  var line = name.pad_end(34), is_quick = true
+  var line = name.pad_end(56), is_quick = true
   for has_mover in [false, true] {
     // The two take turns, and the best batch of each counts, so other programs matter little.
     var slow = Int.max_value(), quick = Int.max_value()
@@ -62,10 +85,20 @@ fn compare<colors>(name: Str, board: Board) -> Bool {
   is_quick
 }
 
-// Puts a tile on each of the cells, and gives this many in a row the same color.
-fn tiled<colors>(cells: [Int], per_color: Int) -> Position<colors, 1> {
+// Puts a tile on each of the cells, and gives this many in a row the same color. Any colors that
+// the numbered tiles don't need come first.
+fn tiled<colors>(cells: [Int], per_color: Int, layout: Layout) -> Position<colors, 1> {
   var position = Position<colors, 1> {}
-  for tile, cell in cells { position.add(tile / per_color, cell) }
+  first = colors - cells.size
+  for tile, cell in cells { position.add(first + tile / per_color, cell) }
+  match layout {
+    :full => {}
+    :one_blank => position.remove(first, cells[0])
+    :two_blanks => for tile in [3, 7] { position.remove(first + tile / per_color, cells[tile]) }
+    :first_color_everywhere => for cell in cells { position.add(0, cell) }
+    :spare_bit => position.add(first, cells.size)
+  }
+
   position
 }
 

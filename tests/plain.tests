@@ -57,7 +57,19 @@ fn check_board<colors, words>(edit rng: Rng, board: Board, has_twins: Bool = fal
     }
   }
 
-  for position in positions_to_try<colors, words>(edit rng, board.cell_count) {
+  positions = positions_to_try<colors, words>(edit rng, board.cell_count)
+  check_positions(edit rng, described, symmetries, allowed, positions)
+}
+
+// Takes all of the board's symmetries.
+pub fn check_positions<colors, words>(
+  edit rng: Rng,
+  described: Board,
+  symmetries: Symmetries<colors, words>,
+  allowed: [Renaming],
+  positions: [Position<colors, words>],
+) {
+  for position in positions {
     renaming = allowed[plain_choice(allowed, position)]
     reduced = symmetries.reduce(position)
     expect reduced.representative == renaming.of_position(position)
@@ -65,7 +77,7 @@ fn check_board<colors, words>(edit rng: Rng, board: Board, has_twins: Bool = fal
     expect model.allows(described, renaming)
     expect symmetries.reduce(reduced.representative).transform == symmetries.transforms()[0]
 
-    moves = moves_to_try(edit rng, board.cell_count, colors)
+    moves = moves_to_try(edit rng, described.cell_count, colors)
     expect symmetries.distinct_moves(position, moves)
       == model.distinct_moves(allowed, position, moves)
     for move in moves {
@@ -211,7 +223,7 @@ test "games of three or more colors get the plain version's answers" {
 }
 
 // The cells belong to interchangeable colors by turns.
-fn owned_by_turns(board: Board, color_count: Size) -> Board {
+pub fn owned_by_turns(board: Board, color_count: Size) -> Board {
   var owned = copy board
   for cell in 0..board.cell_count { owned.mark(cell, owner: cell % color_count) }
   owned.interchange(List.filled_by(color_count, color => color))
