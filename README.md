@@ -263,6 +263,19 @@ shuffle for each symmetry that it has, though the empty board costs none.
 - **List placements in order of their cells.** `distinct_moves` then only has to copy the list, unless
   the position is symmetric.
 
+### Numbered tiles
+Pieces that each have a color of their own take 2 to 4 times as long as the same pieces colored in
+pairs, with or without a mover. That's 1 or 2 microseconds on a 5 by 5 torus. The same goes for tiles
+that are interchangeable and each own a home square, though on a 4 by 4 torus those take 5 or 6 times as
+long. bench/tiles.stet times all of these. Two kinds of position stay slower:
+- **The lowest colors may trade places while no cell moves,** as interchangeable colors with no homes
+  can, or sides that own the same. On that torus, two such tiles or two sides of tiles take about 10
+  times as long as pairs, and six such tiles about 20 times. Give those colors the highest numbers if
+  you can. If all of the tiles may trade places, a full board is itself as symmetric as an empty one.
+- **One of the lowest colors has several pieces, in a symmetric pattern,** such as a whole row, while
+  tiles fill the other cells. That costs one more shuffle for each symmetry of the pattern. Again, give
+  that color a high number.
+
 ## What's proved, and what's tested
 An *allowed symmetry* rearranges the cells and the colors, and keeps every link, special square and
 side as the table under "Describing a board" says. Outside the sides, it only swaps colors that you

@@ -28,7 +28,14 @@ pub simd fn Symmetries.reduce_for_mover(
   claim if are_one_player(@board, mover, 0) { succeeds }
 
   // Every game starts from the empty board, where all of the shuffles would tie.
-  if position != Position {} and @best_for_mover(position, mover) is some(best) { return best }
+  if position != Position {} {
+    if @may_be_tiles(position) and @best_contender_for_mover(position, mover) is some(best) {
+      return best
+    }
+
+    if @best_for_mover(position, mover) is some(best) { return best }
+  }
+
   for shuffle in 0..@transforms.size {
     invariant shuffle == 0 or not are_one_player(@board, mover, 0)
 

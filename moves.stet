@@ -372,10 +372,10 @@ simd fn Symmetries.routes(
   claim @lead_to(result.1, position, result.0)
 
   var best = position, routes = List<Transform<colors>>()
-  @fingerprints.each_finalist(position, shuffle => {
+  @each_contender(position, shuffle => {
     invariant @lead_to(routes, position, best)
 
-    candidate = @candidate(shuffle, position)
+    candidate = @candidate_apart(shuffle, position)
     if routes.is_empty() or candidate.representative.bits > best.bits {
       best = candidate.representative
       routes.clear()

@@ -5,13 +5,14 @@
 
 pub module
 
-part movers, moves, proofs/symmetry
+part movers, moves, ties, proofs/symmetry
 
 import ./src/allowed {
   are_one_player, are_symmetric, are_twins, doing_nothing_keeps_a_position, empty_board_stays_empty,
   inverse_is_allowed, is_allowed, is_player, players_are_apart, product_is_allowed,
   product_turns_twice, trade, trading_swaps_each_kind, twins_may_trade,
 }
+import ./src/bits { only_cell, without }
 import ./src/board as boards
 import ./src/factors { Factored }
 import ./src/fingerprints { Fingerprints, bytes_per_lane, is_useful_stride, spare_lanes }
@@ -67,6 +68,8 @@ pub type Symmetries<colors, words> {
   twins: Twins<colors>,
   // Is false if every symmetry leaves the colors as they are.
   swaps_colors: Bool,
+  // Says of each color whether every shuffle leaves it as it is.
+  fixed_colors: [Bool; colors],
   pub readonly board: ProofOnly<Board>,
 }
   where cell_count == factored.cell_count
@@ -128,6 +131,10 @@ pub fn Symmetries.new(
   twins = Twins<colors>.new(rules)
   swaps_colors =
     twins.exist() or transforms.any(transform => transform.origins != transforms[0].origins)
+  var fixed_colors = [false; colors]
+  for color in 0..colors {
+    fixed_colors[color] = transforms.all(it => it.origins[color] == color)
+  }
 
   // allow(slow-guard): This is checked once, so that reducing can rely on it.
   Symmetries {
@@ -138,6 +145,7 @@ pub fn Symmetries.new(
     shuffles,
     twins,
     swaps_colors,
+    fixed_colors,
     board: proof_only(board),
   }
 }
@@ -185,6 +193,8 @@ simd fn Symmetries.best_finalist(
   self,
   position: Position<colors, words>,
 ) -> Reduced<colors, words> {
+  claim never panics
+  claim terminates
   claim @leads_to(position, result)
 
   proof doing_nothing_keeps_a_position(@cell_count, @transforms[0].origins, position)
@@ -192,10 +202,10 @@ simd fn Symmetries.best_finalist(
 
   // Every game starts from the empty board, where all of the shuffles would tie.
   if position == Position {} { return best }
-  @fingerprints.each_finalist(position, shuffle => {
+  @each_contender(position, shuffle => {
     invariant @leads_to(position, best)
 
-    other = @candidate(shuffle, position)
+    other = @candidate_apart(shuffle, position)
     if is_first or other.beats(best) { best = other }
     is_first = false
   })
@@ -273,6 +283,19 @@ inline fn Symmetries.candidate(
 
   proof shuffled_colors_are_turned(@renaming(transform).cells, transform.origins, position, image)
   Reduced { representative: image, transform }
+}
+
+// Ties are visited from several places, and a copy of `candidate` at each would be slow to build.
+simd fn Symmetries.candidate_apart(
+  self,
+  shuffle: Size,
+  position: Position<colors, words>,
+) -> Reduced<colors, words> {
+  proved require shuffle < @transforms.size
+  claim never panics
+  claim @leads_to(position, result)
+
+  @candidate(shuffle, position)
 }
 
 // Sorts the twins of a recolored position, however many colors they have. The transform follows.

@@ -7,8 +7,8 @@ import symmetry { Board, Position, Symmetries }
 // This leaves room for a busy machine.
 const max_ratio = 8
 
-const batch_size = 500
-const batch_count = 10
+const batch_size = 250
+const batch_count = 80
 
 // These are the ways that a puzzle's positions may differ from a board that's full of numbered
 // tiles.

@@ -83,6 +83,22 @@ pub inline fn with_masked<words>(
   union
 }
 
+// Returns the cell of a bitboard that has exactly one.
+pub inline fn only_cell<words>(bitboard: [u64; words]) -> Size? {
+  claim if result is some(cell) { has_cell(bitboard, cell) }
+
+  var count = 0, cell: Size = 0
+  for word in 0..words {
+    invariant count == 0 or has_cell(bitboard, cell)
+
+    if bitboard[word] == 0 { continue }
+    count += bitboard[word].count_ones()
+    cell = 64 * word + bitboard[word].trailing_zeros()
+  }
+
+  if count == 1 { cell } else { none }
+}
+
 // A rotation takes one instruction fewer than a shift, which would need a copy.
 pub inline fn byte_of(bits: u64, byte: Size) -> u8 {
   require byte < 8

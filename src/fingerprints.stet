@@ -144,7 +144,7 @@ pub inline fn Fingerprints.each_finalist_among<colors, words>(
 }
 
 // Calls visit with each shuffle, and the fingerprint of its image of the position.
-inline fn Fingerprints.each_print<colors, words>(
+pub inline fn Fingerprints.each_print<colors, words>(
   self,
   position: Position<colors, words>,
   visit: fn(Size, u16),

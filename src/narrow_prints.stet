@@ -64,6 +64,9 @@ simd fn NarrowPrints.find_finalists_apart<lanes, table_size, colors, words>(
   self,
   position: Position<colors, words>,
 ) -> Finalists {
+  claim never panics
+  claim @are_some_used(result.lanes)
+
   @find_finalists(position)
 }
 

@@ -21,7 +21,7 @@ const max_own_bytes = 1 << 20
 
 type Tables<words> = own(OwnTables<words>) | shared(SharedTables<words>)
 
-pub type Shuffles<words> { tables: Tables<words>, spare_bits: [u64; words] }
+pub type Shuffles<words> { tables: Tables<words>, pub readonly spare_bits: [u64; words] }
 
 pub spec fn Shuffles.is_for(self, factored: Factored) -> Bool {
   opaque
@@ -83,6 +83,12 @@ fn spare_bits_past<words>(cell_count: Size) -> [u64; words] {
   }
 
   spare_bits
+}
+
+// Whether a bitboard has none of the board's cells or all of them, so that no shuffle changes it.
+pub inline fn Shuffles.is_uniform(self, bitboard: [u64; words]) -> Bool {
+  pieces = without(bitboard, @spare_bits)
+  pieces == [0; words] or pieces == without([u64.max_value(); words], @spare_bits)
 }
 
 // Moves the cells of every color by one of the shuffles. A spare bit stays where it is.

@@ -28,6 +28,11 @@ pub type Twins<colors> {
   pub readonly previous_colors: [Size?; colors],
   // Is true if some twins have several colors.
   pub readonly are_some_sides: Bool,
+  // Sorting twins leaves the colors below this one as they are.
+  pub readonly unsorted_count: Size,
+  // It gives that color the greatest bitboard of these colors. There are none if it isn't that
+  // simple.
+  pub readonly rivals: List<Size>,
   pub readonly board: ProofOnly<Board>,
 }
   where players.size <= colors
@@ -39,6 +44,8 @@ pub type Twins<colors> {
     and (every key in keys {
       every color in key { color < colors }
     })
+    and unsorted_count <= colors
+    and (every color in rivals { color < colors })
     and every color, twin in previous_colors { (twin else -1) < color }
   claim has_valid_sides(@board, colors)
   claim every player in @players { is_player(@board, colors, player) }
@@ -79,6 +86,8 @@ pub fn Twins.new(rules: Rules) -> Twins<colors> {
     if player.size == 1 { [Size(player[0])] } else { kinds.map(kind => Size(player[kind])) }
   })
 
+  (unsorted_count, rivals) = first_sorted(previous, keys, colors)
+
   // allow(slow-guard): This is checked once, so that reducing can rely on it.
   Twins {
     players,
@@ -88,6 +97,8 @@ pub fn Twins.new(rules: Rules) -> Twins<colors> {
     are_like_first: like_the_first<colors>(previous, proof_only(players), proof_only(rules.board)),
     previous_colors,
     are_some_sides,
+    unsorted_count,
+    rivals,
     board: proof_only(rules.board),
   }
 }
@@ -112,6 +123,23 @@ fn like_the_first<colors>(
   }
 
   found
+}
+
+// Returns the lowest color that has twins, or `color_count` if none has. If its player is sorted by
+// that color first, it also returns the color of that kind that each of those twins has.
+fn first_sorted(previous: [Size?], keys: [List<Size>], color_count: Size) -> (Size, List<Size>) {
+  first = previous.filter_map(twin => twin).min() else return (color_count, [])
+  color = keys[first].min() else panic("a player has a color")
+  if keys[first][0] != color { return (color, []) }
+  var rivals: List<Size> = [color], last = first
+  for number, twin in previous {
+    if twin == last {
+      rivals.push(keys[number][0])
+      last = number
+    }
+  }
+
+  (color, rivals)
 }
 
 // Puts the kinds in the order of their lowest colors, which doesn't depend on the order of the

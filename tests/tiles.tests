@@ -95,11 +95,12 @@ test "numbered tiles get the plain version's answers where many shuffles tie" {
   set_time_limit(120s)
 
   var rng = random.new(each(0, 1, 2))
-  match each(0..5) {
+  match each(0..6) {
     0 => check_tiles<16, 1>(edit rng, Board.torus(4, 4))
     1 => check_tiles<16, 1>(edit rng, owned_by_turns(Board.torus(4, 4), 16))
     2 => check_tiles<25, 1>(edit rng, owned_by_turns(Board.torus(5, 5), 25))
     3 => check_tiles<6, 1>(edit rng, Board { cell_count: 6 })
+    4 => check_tiles<6, 1>(edit rng, Board { cell_count: 6, interchangeable: [[0, 1]] }, [[0], [1]])
     else => check_tiles<66, 2>(edit rng, Board.ring(66))
   }
 }

@@ -1,0 +1,268 @@
+// Narrows down finalists that tie, by comparing their images one color at a time.
+//
+// A fingerprint ignores which color is which, so on a board that's full of numbered tiles every
+// shuffle is a finalist. The greatest image wins, and the first color or two nearly always say
+// which that is. Only finalists that would lose are dropped, so no representative depends on this.
+
+part of symmetry
+
+// With no more colors than this, a whole candidate costs little more than one of its colors.
+const few_colors = 4
+
+// Reducing allocates nothing, so it narrows down at most this many finalists at a time.
+const batch_size = 256
+
+type Batch = [u32; batch_size]
+
+// Calls visit with each finalist whose candidate is the greatest, and perhaps with some others.
+inline fn Symmetries.each_contender(self, position: Position<colors, words>, visit: fn(Size)) {
+  if @may_be_tiles(position) {
+    var batch: Batch = [0; batch_size]
+    if @list_contenders(edit batch, position, none) is some(count) {
+      for contender in batch[..count] { visit(contender) }
+      return
+    }
+  }
+
+  @fingerprints.each_finalist(position, visit)
+}
+
+// This is `best_for_mover`, by narrowing. It also returns none if too many finalists still tie.
+simd fn Symmetries.best_contender_for_mover(
+  self,
+  position: Position<colors, words>,
+  mover: Int,
+) -> Reduced<colors, words>? {
+  require 0 <= mover < colors
+  claim never panics
+  claim if result is some(reduced) {
+    @leads_to(position, reduced) and @puts_first(reduced.transform, mover)
+  }
+
+  var batch: Batch = [0; batch_size], best: Reduced<colors, words>? = none
+  count = try @list_contenders(edit batch, position, mover)
+  for contender in batch[..count] {
+    invariant if best is some(reduced) {
+      @leads_to(position, reduced) and @puts_first(reduced.transform, mover)
+    }
+
+    other = @candidate_for_mover(contender, position, mover)
+    if best is some(earlier) and earlier.beats(other) { continue }
+    best = other
+  }
+
+  best
+}
+
+// Is a quick test that spares other positions any cost. Narrowing would stop at once if the first
+// color had several pieces.
+inline fn Symmetries.may_be_tiles(self, position: Position<colors, words>) -> Bool {
+  if colors <= few_colors { return false }
+  first = position.bits[0]
+  only_cell(without(first, @shuffles.spare_bits)) is not none or @shuffles.is_uniform(first)
+}
+
+spec fn Symmetries.take_part(self, shuffles: [u32], mover: Int?) -> Bool {
+  every shuffle in shuffles { @takes_part(shuffle, mover) }
+}
+
+// With a mover, only the shuffles that can put it first take part.
+spec fn Symmetries.takes_part(self, shuffle: Size, mover: Int?) -> Bool {
+  shuffle < @transforms.size and match mover {
+    some(color) => 0 <= color < colors and @can_put_first(shuffle, color)
+    none => true
+  }
+}
+
+// Has the first `count` shuffles of the batch, unless too many have tied and the count is none.
+spec fn Symmetries.is_listed(self, batch: Batch, count: Size?, mover: Int?) -> Bool {
+  opaque
+
+  (count else 0) <= batch_size and @take_part(batch[..count else 0], mover)
+}
+
+// Puts the finalists that may win in the batch, and returns how many they are. Returns none if too
+// many still tie.
+simd fn Symmetries.list_contenders(
+  self,
+  edit batch: Batch,
+  position: Position<colors, words>,
+  mover: Int?,
+) -> Size? {
+  proved require if mover is some(color) { 0 <= color < colors }
+  claim never panics
+  claim terminates
+  claim if result is some(count) { count <= batch_size and @take_part(batch[..count], mover) }
+
+  var listed: Size? = 0
+  if @is_full_of_tiles(position) {
+    for shuffle in 0..@transforms.size {
+      invariant @is_listed(batch, listed, mover)
+
+      if mover is some(color) and not @can_put_first(shuffle, color) { continue }
+      listed = @add_finalist(edit batch, listed, shuffle, position, mover)
+    }
+  } else if mover is some(color) {
+    var least = u16.max_value()
+    @fingerprints.each_print(position, (shuffle, print) => {
+      invariant @is_listed(batch, listed, mover)
+
+      if print > least or not @can_put_first(shuffle, color) { return }
+      if print < least { (least, listed) = (print, some(0)) }
+      listed = @add_finalist(edit batch, listed, shuffle, position, mover)
+    })
+  } else {
+    @fingerprints.each_finalist(position, shuffle => {
+      invariant @is_listed(batch, listed, mover)
+
+      // The search needs this as a goal of its own.
+      prove shuffle < @transforms.size
+      listed = @add_finalist(edit batch, listed, shuffle, position, mover)
+    })
+  }
+
+  // Two finalists are often a position and its mirror image, which no color would tell apart.
+  count = try listed
+  if count <= 2 { count } else { @narrow(edit batch[..count], position, mover) }
+}
+
+// Adds a shuffle after the first `count`, and returns the new count.
+inline fn Symmetries.add_finalist(
+  self,
+  edit batch: Batch,
+  count: Size?,
+  shuffle: Size,
+  position: Position<colors, words>,
+  mover: Int?,
+) -> Size? {
+  proved require @is_listed(batch, count, mover), @takes_part(shuffle, mover)
+  claim never panics
+  claim @is_listed(batch, result, mover)
+
+  var at = try count
+  if at == batch_size {
+    at = @narrow(edit batch, position, mover)
+
+    // With less room than this, the same shuffles would be compared again and again.
+    if at > batch_size / 2 { return none }
+  }
+
+  batch[at] = u32(shuffle)
+  at + 1
+}
+
+// Whether each cell has one tile, which is a color's only piece, and no other color tells the cells
+// apart. Every image then has the same bitboards in another order, and so the same fingerprint.
+inline fn Symmetries.is_full_of_tiles(self, position: Position<colors, words>) -> Bool {
+  if colors < @cell_count { return false }
+  var covered = Position<1, words> {}, count = 0
+  for bitboard in position.bits {
+    if only_cell(without(bitboard, @shuffles.spare_bits)) is some(cell) {
+      if covered.has(0, cell) { return false }
+      covered.add(0, cell)
+      count += 1
+    } else if not @shuffles.is_uniform(bitboard) {
+      return false
+    }
+  }
+
+  count == @cell_count
+}
+
+// Moves the shuffles that may still win to the front, and returns how many they are. It stops at a
+// color that has several pieces, since comparing those would cost as much as the candidates do.
+fn Symmetries.narrow(
+  self,
+  edit shuffles: [u32],
+  position: Position<colors, words>,
+  mover: Int?,
+) -> Size {
+  proved require @take_part(shuffles, mover)
+  require if mover is some(color) { 0 <= color < colors }
+  claim never panics
+  claim result <= shuffles.size and @take_part(shuffles, mover)
+
+  var count = shuffles.size
+  for color in 0..@twins.unsorted_count {
+    invariant count <= shuffles.size and @take_part(shuffles, mover)
+
+    if @fixed_colors[color] and @shuffles.is_uniform(position.bits[color]) { continue }
+    for word in 0..words {
+      count = @narrow_by_word(edit shuffles[..count], position, color, word) else return count
+      if count <= 1 { return count }
+    }
+  }
+
+  // Sorting gives the next color the greatest of its rivals' bitboards, but the first player has to
+  // get the mover's. The colors after that would depend on the whole sort.
+  player = mover.map(color => @twins.player_numbers[color])
+  is_movers = player is not none and @twins.unsorted_count == 0
+  left = keep_greatest(edit shuffles[..count], shuffle => {
+    var greatest: u64 = 0
+    for rival in @twins.rivals {
+      origin = @transforms[shuffle].origins[rival]
+      if is_movers and player != @twins.player_numbers[origin] { continue }
+      greatest = max(greatest, try @shuffled_word(shuffle, position.bits[origin], 0))
+    }
+
+    greatest
+  })
+
+  left else count
+}
+
+// This is `keep_greatest`, by one word of a color that has no twins.
+simd fn Symmetries.narrow_by_word(
+  self,
+  edit shuffles: [u32],
+  position: Position<colors, words>,
+  color: Size,
+  word: Size,
+) -> Size? {
+  require color < colors, word < words
+  proved require @take_part(shuffles, none)
+  claim never panics
+  claim (result else 0) <= shuffles.size
+  claim every shuffle in shuffles { (old shuffles).has(shuffle) }
+
+  // This loop is quicker, since it needn't look up each shuffle's colors.
+  if @fixed_colors[color] {
+    bitboard = position.bits[color]
+    return keep_greatest(edit shuffles, shuffle => @shuffled_word(shuffle, bitboard, word))
+  }
+
+  keep_greatest(edit shuffles, shuffle => {
+    @shuffled_word(shuffle, position.bits[@transforms[shuffle].origins[color]], word)
+  })
+}
+
+// Returns one word of a bitboard's image, or none if that would take the tables.
+inline fn Symmetries.shuffled_word(self, shuffle: u32, bitboard: [u64; words], word: Size) -> u64? {
+  require word < words
+  proved require shuffle < @transforms.size
+  claim never panics
+
+  pieces = without(bitboard, @shuffles.spare_bits)
+  cell = only_cell(pieces)
+    else return if @shuffles.is_uniform(bitboard) { bitboard[word] } else { none }
+  target = @factored.image(shuffle, cell)
+  spare = bitboard[word] ^ pieces[word]
+  if words == 1 or word == target >> 6 { spare | (u64(1) << (target & 63)) } else { spare }
+}
+
+// Moves the shuffles that have the greatest key to the front, and returns how many they are.
+// Returns none if one has no key.
+inline fn keep_greatest(edit shuffles: [u32], key_of: fn(u32) -> u64?) -> Size? {
+  var greatest: u64 = 0, count: Size = 0
+  for at in 0..shuffles.size {
+    invariant count <= at and every shuffle in shuffles { (old shuffles).has(shuffle) }
+
+    key = try key_of(shuffles[at])
+    if key < greatest { continue }
+    if key > greatest { (greatest, count) = (key, 0) }
+    shuffles.swap(count, at)
+    count += 1
+  }
+
+  count
+}
