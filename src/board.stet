@@ -173,6 +173,16 @@ pub spec fn is_valid(board: Board, color_count: Int) -> Bool {
       every color in colors { 0 <= color < color_count }
     })
     and has_valid_sides(board, color_count)
+    and has_whole_links(board)
+}
+
+// Each link that says it's two-way can be followed back, by one that's like it in every other way.
+spec fn has_whole_links(board: Board) -> Bool {
+  opaque
+
+  every link in board.links {
+    not link.is_two_way or board.links.has(Link { ..link, from: link.to, to: link.from })
+  }
 }
 
 pub spec fn has_valid_sides(board: Board, color_count: Int) -> Bool {

@@ -1,6 +1,9 @@
 // Lists of links that are written by hand.
 
+import random
 import symmetry { Board, Link, Symmetries }
+
+import ./samples
 
 const forth = Link { from: 0, to: 1, is_two_way: true }
 const back = Link { from: 1, to: 0, is_two_way: true }
@@ -30,4 +33,30 @@ test "a whole link is accepted, even with a repeat, and a link to itself is whol
   expect transform_count([forth, back]) == 2
   expect transform_count([forth, back, each(forth, back)]) == 2
   expect transform_count([Link { ..forth, to: 0 }]) == 1
+}
+
+test "a list of links is accepted just when it says all that the calls would" (seed: u64) {
+  var rng = random.new(seed)
+  var board = samples.random_board(edit rng, 4, 2)
+  board.link(0, rng.below(board.cell_count), rng.below(2))
+  for _ in 0..rng.below(3) {
+    if board.links.is_empty() { break }
+    link = board.links[rng.below(board.links.size)]
+    if rng.chance(0.7) { board.links.retain(other => other != link) }
+    match rng.below(5) {
+      0 => board.links.push(Link { ..link, is_two_way: not link.is_two_way })
+      1 => board.links.push(Link { ..link, kind: 1 - link.kind })
+      2 => board.links.push(Link { ..link, owner: rng.below(2) })
+      3 => board.links.push(Link { ..link, to: link.from })
+      else => {}
+    }
+  }
+
+  var meant = copy board
+  for link in board.links {
+    if link.is_two_way { meant.link(link.from, link.to, link.kind, link.owner) }
+  }
+
+  expect refusal(meant) is none
+  expect (refusal(board) is none) == (Set.of(board.links) == Set.of(meant.links))
 }
