@@ -38,6 +38,8 @@ None.
 - A board is refused if a side is empty, the sides differ in length, a color appears twice among
   them, or a side's color is listed as interchangeable or doesn't exist. That holds for a lone side
   too, and for a side that's listed twice.
+- Half of a two-way link is only reported if the board's cells, colors and sides are all in order. The
+  reason names the first such link in the list.
 - Repeating a link or a special square changes nothing, and a cell may be linked to itself.
 - Lists of interchangeable colors that share a color count as one list.
 - A player is a side, or a color in no side. Any of a side's colors names it as the mover, and a color

@@ -66,10 +66,13 @@ that belongs to the color that its owner becomes, or to one with no owner if it 
 `Symmetries<colors, words>.new(board)` fails with a `Problem` if the board names a cell or a color
 that doesn't exist, has more than 64 × `words` cells, or may need more memory than its second
 argument, `max_bytes`, which is 1 GiB unless you say otherwise. It also fails if a side is empty,
-the sides differ in length, or a side's color appears twice or is interchangeable. Each
-rearrangement of the cells is counted as about 100 bytes a cell, or more if it can't share tables
-with the others. A torus usually takes far less than it's counted as. A 32 by 32 torus fits, and
-nine cells with no links at all don't. Swaps of colors that need no cell to move take no memory.
+the sides differ in length, or a side's color appears twice or is interchangeable. If you write
+the list of `links` yourself, a `Link` that's flagged `is_two_way` needs its reverse, with the same flag,
+kind and owner, or it fails with `half_link`. A cell's link to itself is its own reverse.
+
+Each rearrangement of the cells is counted as about 100 bytes a cell, or more if it can't share
+tables with the others. A torus usually takes far less than it's counted as. A 32 by 32 torus fits,
+and nine cells with no links at all don't. Swaps of colors that need no cell to move take no memory.
 Compiling also takes up to 400 bytes for each cell, link and special square, which the limit doesn't
 count.
 
@@ -307,8 +310,8 @@ proved.stet and run `stet prove`.
   ends, and can only panic at a color that doesn't exist.
 - `reduce`, `reduce_for_mover`, `representative`, `apply`, `restore`, `apply_to_move` and
   `restore_move` allocate nothing, so your own search can say `claim never allocates`.
-- Compiling a board comes to an end, and never accepts one that has too many cells or faulty sides,
-  or names a cell or a color that doesn't exist.
+- Compiling a board comes to an end, and never accepts one that has too many cells, faulty sides or
+  half of a two-way link, or names a cell or a color that doesn't exist.
 
 **Checked at run time.** The search isn't proved. So each time that a board is compiled, proved
 checks make sure that each symmetry which gets tables is allowed, that one step of any slide is, and

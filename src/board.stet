@@ -2,9 +2,9 @@
 
 import ./allowed { is_one_way }
 
-// An arrow from one cell to another. A two-way link is a pair of these, which both say so.
-// The kind tells sorts of links apart, such as roads and rivers, and may be any number. The owner
-// is the color that the link belongs to, as a pawn's step does.
+// An arrow from one cell to another. A two-way link is a pair of these, which both say so, and
+// half of a pair is refused. The kind tells sorts of links apart, such as roads and rivers, and may
+// be any number. The owner is the color that the link belongs to, as a pawn's step does.
 pub data Link { from: Int, to: Int, kind: Int = 0, is_two_way: Bool = false, owner: Int? = none }
 
 // A special square. The kind tells sorts of squares apart, and may be any number. The owner is the
@@ -38,6 +38,8 @@ pub type Problem =
   // These two have the color.
   | color_twice_in_sides(Int)
   | interchangeable_side_color(Int)
+  // A link says that it's two-way, but its reverse isn't listed. This has its `from` and its `to`.
+  | half_link(Int, Int)
 
 Problem is Shown {
   fn text(self) -> Text {
@@ -50,6 +52,9 @@ Problem is Shown {
       :uneven_sides(first, other) => "the sides differ in length ({first} and {other})"
       :color_twice_in_sides(color) => "color {color} appears twice among the sides"
       :interchangeable_side_color(color) => "color {color} is both in a side and interchangeable"
+      :half_link(from, to) => {
+        "the two-way link from cell {from} to cell {to} has no two-way reverse of its kind and owner"
+      }
     }
   }
 }
@@ -115,7 +120,8 @@ pub fn Board.interchange(edit self, colors: [Int]) { @interchangeable.push(copy 
 // of piece, in the same order as the other sides.
 pub fn Board.add_side(edit self, colors: [Int]) { @sides.push(copy colors) }
 
-// Fails if the description names a cell or a color that doesn't exist, or its sides are faulty.
+// Fails if the description names a cell or a color that doesn't exist, or its sides are faulty,
+// or it has half of a two-way link.
 pub fn validate(board: Board, color_count: Size) fails Problem {
   claim succeeds == is_valid(board, color_count)
 
@@ -137,6 +143,18 @@ pub fn validate(board: Board, color_count: Size) fails Problem {
   }
 
   validate_sides(board, color_count)
+  validate_halves(board)
+}
+
+fn validate_halves(board: Board) fails Problem {
+  claim succeeds == has_whole_links(board)
+
+  links = Set.of(board.links)
+  for link in board.links {
+    if link.is_two_way and not links.has(Link { ..link, from: link.to, to: link.from }) {
+      fail :half_link(link.from, link.to)
+    }
+  }
 }
 
 fn validate_sides(board: Board, color_count: Size) fails Problem {
