@@ -60,8 +60,13 @@ that belongs to the color that its owner becomes, or to one with no owner if it 
   turn it is. Describe it as under "The order of turns" below.
 - **Several kinds of piece** take a color each, and a side for each player, as in checkers below.
   Interchangeable pairs would swap the men without the kings.
-- **Holes and walls** need a `mark` each, all of different kinds, or else no cell at all. Cells with
-  no links may be put in any order, which soon makes too many symmetries.
+- **Holes and walls** need a `mark` each, of a kind that no other sort of square has, or else no cell at
+  all.
+  - If they **keep their links,** give them all **the same kind,** as in `board.mark(wall, kind: 1)`. A
+    symmetry can then take one wall to another. A kind for each would pin the whole board.
+  - If they have **no links,** give each **its own kind,** as in `board.mark(wall, kind: 1 + wall)`, and
+    make sure that no link leads to or from one. They then stay where they are as the rest of the board
+    turns. Cells with no links could otherwise be put in any order, which soon makes too many symmetries.
 
 `Symmetries<colors, words>.new(board)` fails with a `Problem` if the board names a cell or a color
 that doesn't exist, has more than 64 × `words` cells, or may need more memory than its second

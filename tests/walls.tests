@@ -12,7 +12,10 @@ fn with_walls(board: Board, walls: [Int], keeps_links: Bool) -> Board {
     walled.links.retain(link => not walls.has(link.from) and not walls.has(link.to))
   }
 
-  for wall in walls { walled.mark(wall, kind: 1 + wall) }
+  for wall in walls {
+    walled.mark(wall, kind: if keeps_links { 1 } else { 1 + wall })
+  }
+
   walled
 }
 
