@@ -375,6 +375,8 @@ simd fn Symmetries.routes(
   @each_contender(position, shuffle => {
     invariant @lead_to(routes, position, best)
 
+    // The search needs this as a goal of its own.
+    prove shuffle < @transforms.size
     candidate = @candidate_apart(shuffle, position)
     if routes.is_empty() or candidate.representative.bits > best.bits {
       best = candidate.representative

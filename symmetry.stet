@@ -205,6 +205,8 @@ simd fn Symmetries.best_finalist(
   @each_contender(position, shuffle => {
     invariant @leads_to(position, best)
 
+    // The search needs this as a goal of its own.
+    prove shuffle < @transforms.size
     other = @candidate_apart(shuffle, position)
     if is_first or other.beats(best) { best = other }
     is_first = false
