@@ -324,9 +324,9 @@ that each symmetry has its inverse. The fingerprint tables' bounds are checked t
 make `Symmetries.new` panic or miss a symmetry, but couldn't give you a wrong one.
 
 **Only tested**
-- That symmetric positions always get the same representative, with or without movers, and that
-  `distinct_moves` never keeps two equivalent moves. A bug there would make your solver repeat some
-  work, or miss an entry that's in your table.
+- That symmetric positions always get the same representative, and that `distinct_moves` never keeps
+  two equivalent moves, with or without movers. A bug there would make your solver repeat some work,
+  or miss an entry that's in your table.
 - That a mover is refused only if no symmetry turns it into the first player.
 - That reducing a representative gives the transform that changes nothing, as does reducing a mover's
   representative with the first player to move.
@@ -335,15 +335,17 @@ make `Symmetries.new` panic or miss a symmetry, but couldn't give you a wrong on
 - That representatives stay the same from one version to the next, and in any order of the sides.
 - That a valid board which fits is accepted, with the right reason given for any other, and that
   `grid`, `torus`, `ring` and the other calls that describe a board do what they say.
+- That the advice on the order of turns and on walls works, and that numbered tiles are quick.
 - That compiling is quick, and stays within `max_bytes`. A board that's built to defeat the search
   can still take very long, so put a CPU limit on compiling one that you don't trust.
-- That compiling a board and handling valid moves never panic. `stet add` reports 161 guards.
+- That compiling a board and handling valid moves never panic. `stet add` reports 180 guards.
   Those under `reduce`, `apply` and `restore` are proved never to fail, as are those under
   `reduce_for_mover` if its color exists. Most of the rest run only while a board is compiled.
 
 test/guide.sh runs this page's examples. The tests compare the package with a plain version that
 tries every permutation of a small board, with a plain version of how a representative is chosen,
 with formulas for squares and toruses of real sizes, and with known counts. They include large boards
-with up to five colors, and boards that slide while their squares belong to colors. Boards with sides
-and owned links are drawn at random with up to six cells and nine colors, and the larger ones are
-chosen by hand. No board that they compile has more than 40,320 transforms.
+with up to five colors, numbered tiles in up to 66 colors, and boards that slide while their squares
+belong to colors. Boards with sides and owned links are drawn at random with up to six cells and nine
+colors, and the larger ones are chosen by hand. No board that they compile has more than 40,320
+transforms.
