@@ -61,6 +61,22 @@ fn check_board<colors, words>(edit rng: Rng, board: Board, has_twins: Bool = fal
   check_positions(edit rng, described, symmetries, allowed, positions)
 }
 
+// Returns the plain version's renaming. Twins that stand alike may trade places without changing
+// the image, so if `allowed` doesn't list their trades in the package's order, any such trade will
+// do.
+fn expected_renaming<colors, words>(
+  allowed: [Renaming],
+  position: Position<colors, words>,
+  used: Renaming,
+  is_in_order: Bool,
+) -> Renaming {
+  plain = allowed[plain_choice(allowed, position)]
+  is_a_trade_away = used.cells == plain.cells
+    and allowed.has(used)
+    and used.of_position(position) == plain.of_position(position)
+  if is_a_trade_away and not is_in_order { used } else { plain }
+}
+
 // Takes all of the board's symmetries.
 pub fn check_positions<colors, words>(
   edit rng: Rng,
@@ -68,10 +84,12 @@ pub fn check_positions<colors, words>(
   symmetries: Symmetries<colors, words>,
   allowed: [Renaming],
   positions: [Position<colors, words>],
+  is_in_order: Bool = true,
 ) {
   for position in positions {
-    renaming = allowed[plain_choice(allowed, position)]
     reduced = symmetries.reduce(position)
+    used = samples.renaming_of(symmetries, reduced.transform)
+    renaming = expected_renaming(allowed, position, used, is_in_order)
     expect reduced.representative == renaming.of_position(position)
     expect symmetries.restore(reduced.transform, reduced.representative) == position
     expect model.allows(described, renaming)
@@ -86,7 +104,8 @@ pub fn check_positions<colors, words>(
     }
 
     for mover in [0, colors - 1] {
-      check_mover(symmetries, model.putting_first(described, allowed, mover), position, mover)
+      putting_first = model.putting_first(described, allowed, mover)
+      check_mover(symmetries, putting_first, position, mover, is_in_order)
       expect symmetries.distinct_moves(position, moves, mover)
         == model.distinct_moves(model.keeping_mover(described, allowed, mover), position, moves)
     }
@@ -99,16 +118,18 @@ fn check_mover<colors, words>(
   allowed: [Renaming],
   position: Position<colors, words>,
   mover: Int,
+  is_in_order: Bool,
 ) {
   if allowed.is_empty() {
     expect symmetries.reduce_for_mover(position, mover) fails NeverFirst { mover }
     return
   }
 
-  renaming = allowed[plain_choice(allowed, position)]
   reduced = symmetries.reduce_for_mover(position, mover)
+  used = samples.renaming_of(symmetries, reduced.transform)
+  renaming = expected_renaming(allowed, position, used, is_in_order)
   expect reduced.representative == renaming.of_position(position)
-  expect samples.renaming_of(symmetries, reduced.transform) == renaming
+  expect used == renaming
   expect symmetries.reduce_for_mover(reduced.representative, 0).transform
     == symmetries.transforms()[0]
 }

@@ -56,7 +56,7 @@ fn check_tiles<colors, words>(edit rng: Rng, board: Board, twins: [List<Int>] = 
   })
 
   position = random_tiles<colors, words>(edit rng, board.cell_count)
-  check_positions(edit rng, board, symmetries, allowed, [position])
+  check_positions(edit rng, board, symmetries, allowed, [position], is_in_order: twins.is_empty())
 }
 
 test "numbered tiles get the plain version's answers, with homes, twins or sides" (seed: u64) {
