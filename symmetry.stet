@@ -203,6 +203,7 @@ simd fn Symmetries.best_finalist(
   // Every game starts from the empty board, where all of the shuffles would tie.
   if position == Position {} { return best }
   @each_contender(position, shuffle => {
+    // Whichever candidate wins, its transform leads to it.
     invariant @leads_to(position, best)
 
     // The search needs this as a goal of its own.

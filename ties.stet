@@ -42,10 +42,6 @@ simd fn Symmetries.best_contender_for_mover(
   var batch: Batch = [0; batch_size], best: Reduced<colors, words>? = none
   count = try @list_contenders(edit batch, position, mover)
   for contender in batch[..count] {
-    invariant if best is some(reduced) {
-      @leads_to(position, reduced) and @puts_first(reduced.transform, mover)
-    }
-
     other = @candidate_for_mover(contender, position, mover)
     if best is some(earlier) and earlier.beats(other) { continue }
     best = other
@@ -97,24 +93,18 @@ simd fn Symmetries.list_contenders(
   var listed: Size? = 0
   if @is_full_of_tiles(position) {
     for shuffle in 0..@transforms.size {
-      invariant @is_listed(batch, listed, mover)
-
       if mover is some(color) and not @can_put_first(shuffle, color) { continue }
       listed = @add_finalist(edit batch, listed, shuffle, position, mover)
     }
   } else if mover is some(color) {
     var least = u16.max_value()
     @fingerprints.each_print(position, (shuffle, print) => {
-      invariant @is_listed(batch, listed, mover)
-
       if print > least or not @can_put_first(shuffle, color) { return }
       if print < least { (least, listed) = (print, some(0)) }
       listed = @add_finalist(edit batch, listed, shuffle, position, mover)
     })
   } else {
     @fingerprints.each_finalist(position, shuffle => {
-      invariant @is_listed(batch, listed, mover)
-
       // The search needs this as a goal of its own.
       prove shuffle < @transforms.size
       listed = @add_finalist(edit batch, listed, shuffle, position, mover)

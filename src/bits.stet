@@ -89,8 +89,6 @@ pub inline fn only_cell<words>(bitboard: [u64; words]) -> Size? {
 
   var count = 0, cell: Size = 0
   for word in 0..words {
-    invariant count == 0 or has_cell(bitboard, cell)
-
     if bitboard[word] == 0 { continue }
     count += bitboard[word].count_ones()
     cell = 64 * word + bitboard[word].trailing_zeros()

@@ -46,8 +46,6 @@ proof fn there_and_back(from_a: Renaming, from_b: Renaming, a: Move, b: Move, mi
 proof fn mover_there_and_back(from_a: [Int], from_b: [Int], a: Int?, b: Int?) {
   require is_one_to_one(from_b, from_a.size), sent_if_any(from_a, a) == sent_if_any(from_b, b)
   claim sent_if_any(composed(from_a, inverse_of(from_b)), a) == b
-
-  inverse_undoes(from_b)
 }
 
 // Whether these are twins that stand on the same cells.
