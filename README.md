@@ -77,7 +77,8 @@ kind and owner, or it fails with `half_link`. A cell's link to itself is its own
 
 Each rearrangement of the cells is counted as about 100 bytes a cell, or more if it can't share
 tables with the others. A torus usually takes far less than it's counted as. A 32 by 32 torus fits,
-and nine cells with no links at all don't. Swaps of colors that need no cell to move take no memory.
+and takes only 20 MB, but a 36 by 36 one is refused unless you raise the limit. So are nine cells with
+no links at all. Swaps of colors that need no cell to move take no memory.
 Compiling also takes up to 400 bytes for each cell, link and special square, which the limit doesn't
 count.
 
@@ -236,10 +237,12 @@ is.
 | `transforms()` | A transform for each way that the cells can be rearranged |
 
 A representative is picked by a fingerprint, so it needn't be the smallest of its forms as a number.
-It's the same in every run, so you can save it. Use a transform only with the `Symmetries` that it
-came from. A move whose cell, color or promotion doesn't exist causes a panic. Moves that differ
+It's the same in every run and every version, with or without a mover, so you can save it. Use a
+transform only with the `Symmetries` that it came from, since another may panic or give a meaningless
+answer. A move whose cell, color or promotion doesn't exist causes a panic. Moves that differ
 only in their promotion are different choices, unless a symmetry of the position turns one into the
-other. Becoming one's own color is the same choice as not saying.
+other. Becoming one's own color is the same choice as not saying, and whichever is listed first is kept
+as written.
 
 ## Speed
 These are the best of several runs of bench/main.stet, on one core of a Xeon server, with random

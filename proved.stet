@@ -117,6 +117,19 @@ pub proof fn no_transform_reverses_a_link<colors, words>(
   allowed_keeps_directions(symmetries.board, colors, symmetries.renaming(transform))
 }
 
+// Nor does any split a side, change a piece's kind, or give a link to the wrong color.
+pub proof fn no_transform_mixes_the_players<colors, words>(
+  symmetries: Symmetries<colors, words>,
+  transform: Transform<colors>,
+) {
+  require symmetries.allows(transform)
+  claim splits_no_side(symmetries.board, symmetries.renaming(transform).colors)
+  claim gives_no_link_away(symmetries.board, symmetries.renaming(transform))
+
+  allowed_keeps_sides_whole(symmetries.board, colors, symmetries.renaming(transform))
+  allowed_keeps_owners(symmetries.board, colors, symmetries.renaming(transform))
+}
+
 // Rule 4: a move that's translated back does to the position what it did to the representative.
 pub fn restored_move_does_the_same<colors, words>(
   symmetries: Symmetries<colors, words>,
@@ -167,19 +180,6 @@ fn does_the_same<colors, words>(
   }
 
   own_next == restored
-}
-
-// Rule 8: no transform splits a side, changes a piece's kind, or gives a link to the wrong color.
-pub proof fn no_transform_mixes_the_players<colors, words>(
-  symmetries: Symmetries<colors, words>,
-  transform: Transform<colors>,
-) {
-  require symmetries.allows(transform)
-  claim splits_no_side(symmetries.board, symmetries.renaming(transform).colors)
-  claim gives_no_link_away(symmetries.board, symmetries.renaming(transform))
-
-  allowed_keeps_sides_whole(symmetries.board, colors, symmetries.renaming(transform))
-  allowed_keeps_owners(symmetries.board, colors, symmetries.renaming(transform))
 }
 
 // Stet proves generic code for each size separately. It tries a few by itself, and this adds those
