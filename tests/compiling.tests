@@ -134,3 +134,11 @@ test "a problem says what's wrong" {
   expect "{Problem.interchangeable_side_color(0)}"
     == "color 0 is both in a side and interchangeable"
 }
+
+test "a board that's refused as too large fits once the limit is raised" {
+  set_time_limit(120s)
+
+  board = Board.torus(36, 36)
+  expect Symmetries<2, 21>.new(board) fails :tables_too_large(1_073_741_824)
+  expect Symmetries<2, 21>.new(board, max_bytes: 2 << 30).transforms().size == 10_368
+}

@@ -60,3 +60,13 @@ test "a list of links is accepted just when it says all that the calls would" (s
   expect refusal(meant) is none
   expect (refusal(board) is none) == (Set.of(board.links) == Set.of(meant.links))
 }
+
+test "half of a link is the last reason that's given, and the first such link is named" {
+  links: List<Link> = [Link { ..back, from: 2, to: 1 }, forth]
+  var board = Board { cell_count: 3, links }
+  expect Symmetries<3, 1>.new(board) fails :half_link(2, 1)
+  expect Symmetries<3, 1>.new(Board { ..board, sides: [[0, 1], [2]] }) fails :uneven_sides(2, 1)
+  expect Symmetries<3, 1>.new(Board { ..board, cell_count: 65 }) fails :too_few_words(2)
+  board.mark(3)
+  expect Symmetries<3, 1>.new(board) fails :no_such_cell(3)
+}

@@ -237,3 +237,11 @@ test "a mover's representatives stay the same from one version to the next" {
   expect form(Symmetries<7, 1>.new(ring_with_homes()), [(1, 1), (6, 0)], 2)
     == placed([(5, 5), (6, 4)])
 }
+
+test "a lone side is one player" {
+  symmetries = Symmetries<3, 1>.new(Board { ..Board.grid(3, 3), sides: [[0, 1]] })
+  position = placed<3>([(0, 1), (1, 0)])
+  expect symmetries.reduce_for_mover(position, each(0, 1)).representative
+    == symmetries.reduce(position).representative
+  expect symmetries.reduce_for_mover(position, 2) fails NeverFirst { mover: 2 }
+}

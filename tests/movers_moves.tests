@@ -113,3 +113,23 @@ test "a shuffle may keep the mover only together with a trade of twins" (seed: u
   if rng.chance(0.5) { board.specials.clear() }
   check_board<6>(edit rng, board)
 }
+
+test "passes and removals are compared like any other move, even with a promotion" {
+  symmetries = Symmetries<3, 1>.new(Board { ..Board.grid(3, 3), interchangeable: [[0, 1, 2]] })
+  var position = placed<3>([(0, 0), (1, 2), (2, 1)])
+  moves: List<Move> = [
+    Move { color: 0 },
+    Move { color: 1 },
+    Move { color: 2 },
+    Move { color: 0, from: 0 },
+    Move { color: 1, from: 2 },
+    Move { color: 0, promotion: 2 },
+    Move { color: 1, promotion: 2 },
+  ]
+
+  expect symmetries.distinct_moves(position, moves, each(some(2), none))
+    == [moves[0], moves[2], moves[3], moves[5]]
+  expect symmetries.distinct_moves(position, moves, each(0, 1)) == moves
+  position.add(0, 9)
+  expect symmetries.distinct_moves(position, moves, 2) == moves
+}

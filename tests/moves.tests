@@ -119,3 +119,17 @@ test "a list with a move that doesn't exist causes a panic" {
     ..,
   }
 }
+
+test "translating a move that names a spare bit causes a panic" {
+  sim.allow_panics(2)
+  symmetries = Symmetries<3, 1>.new(Board { ..Board.grid(3, 3), interchangeable: [[0, 1, 2]] })
+  transform = symmetries.transforms()[0]
+  (placement, removal) = (Move { color: 0, to: 9 }, Move { color: 0, from: 9 })
+  expect tasks.isolated(
+    () => symmetries.apply_to_move(transform, placement)
+  ) fails tasks.StopReport { reason: :panic, .. }
+  expect tasks.isolated(() => symmetries.restore_move(transform, removal)) fails tasks.StopReport {
+    reason: :panic,
+    ..,
+  }
+}

@@ -104,3 +104,16 @@ test "numbered tiles get the plain version's answers where many shuffles tie" {
     else => check_tiles<66, 2>(edit rng, Board.ring(66))
   }
 }
+
+// Takes each tile's cell.
+fn tiles_on<colors>(cells: [Int]) -> Position<colors, 1> {
+  placed(List.filled_by(colors, tile => (Int(tile), cells[tile])))
+}
+
+test "numbered tiles with twins keep their representative, for each mover" {
+  symmetries = Symmetries<7, 1>.new(Board { ..Board.ring(7), interchangeable: [[0, 1]] })
+  position = tiles_on<7>(List.filled_by(7, tile => 3 * tile % 7))
+  expect symmetries.reduce(position).representative == tiles_on([6, 3, 2, 5, 1, 4, 0])
+  expect symmetries.reduce_for_mover(position, 1).representative == tiles_on([6, 3, 2, 5, 1, 4, 0])
+  expect symmetries.reduce_for_mover(position, 0).representative == tiles_on([6, 3, 0, 4, 1, 5, 2])
+}

@@ -90,3 +90,20 @@ test "any players in any order keep just the symmetries that keep their order" (
   expect symmetries.distinct_moves(position, moves, mover)
     == model.distinct_moves(model.keeping_mover(board, allowed, mover), position, moves)
 }
+
+test "two players or four only trade places by all moving round" {
+  moves = List.filled_by(4, color => Move { color, to: 4 })
+  two = Symmetries<4, 1>.new(with_turns(Board { ..Board.grid(3, 3), interchangeable: [[0, 1]] }, [
+    0, 1,
+  ]))
+  expect two.transforms().size == 16
+  expect two.distinct_moves(Position {}, moves).map(move => move.color) == [0, 2, 3]
+  expect two.distinct_moves(Position {}, moves, mover: 0) == moves
+
+  order: List<Int> = [0, 1, 2, 3]
+  four =
+    Symmetries<4, 1>.new(with_turns(Board { ..Board.grid(3, 3), interchangeable: [order] }, order))
+  expect four.transforms().size == 32
+  expect four.distinct_moves(Position {}, moves) == moves[..1]
+  expect four.distinct_moves(Position {}, moves, mover: 0) == moves
+}
