@@ -121,6 +121,6 @@ simd fn Symmetries.candidate_for_mover(
 
   (transform, image) = @with_twins_sorted<1>(transform, image, proof_only(moved))
   proof joining_the_first_player(@board, transform.origins, first, arrival, mover)
-  proof shuffled_colors_are_turned(@renaming(transform).cells, transform.origins, position, image)
+  proof shuffling_each_color(@renaming(transform).cells, transform.origins, position, image)
   Reduced { representative: image, transform }
 }

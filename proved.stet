@@ -5,9 +5,8 @@ import ./src/allowed {
   allowed_keeps_directions, allowed_keeps_owners, allowed_keeps_sides_whole, gives_no_link_away,
   splits_no_side, are_symmetric, image_is_unique, inverse_turns_back, product_turns_twice,
   are_symmetric_with_movers, meeting_at_the_first_player, reverses_no_one_way_link,
-  turning_one_cell,
 }
-import ./src/permutations { is_one_to_one, sent }
+import ./src/permutations { is_one_to_one }
 import ./symmetry {
   Board, Move, NeverFirst, Position, Problem, Reduced, Renaming, Symmetries, Transform,
 }

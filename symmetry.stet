@@ -27,7 +27,7 @@ import ./src/permutations {
 import ./src/position as positions
 import ./src/rules { Rules }
 import ./src/search { find_symmetries }
-import ./src/shuffles { Shuffles, factors_are_sound, shuffled_colors_are_turned }
+import ./src/shuffles { Shuffles, factors_are_sound, shuffling_each_color }
 import ./src/twins { StandIns, Twins }
 
 pub type Board = boards.Board
@@ -161,7 +161,10 @@ fn find_shuffles(rules: Rules, limit: Size) -> Factored? {
   }
 
   group = try find_symmetries(rules, u32(min(limit, u32.max_value())))
-  Factored.new(group, (stride, turn_count) => is_useful_stride(stride, turn_count, u32(group.size)))
+  Factored.new(
+    group,
+    (stride, slide_count) => is_useful_stride(stride, slide_count, u32(group.size)),
+  )
 }
 
 // Returns the one position that stands for this one and all that are symmetric to it, and the
@@ -247,7 +250,7 @@ inline fn Symmetries.candidate(
   proof factors_are_sound(@shuffles, @factored, u32(shuffle))
   moved = @shuffles.apply(@factored, u32(shuffle), position)
   if not @swaps_colors {
-    proof shuffled_colors_are_turned(@renaming(transform).cells, transform.origins, position, moved)
+    proof shuffling_each_color(@renaming(transform).cells, transform.origins, position, moved)
     return Reduced { representative: moved, transform }
   }
 
@@ -284,7 +287,7 @@ inline fn Symmetries.candidate(
     (transform, image) = @with_twins_sorted<0>(transform, image, proof_only(moved))
   }
 
-  proof shuffled_colors_are_turned(@renaming(transform).cells, transform.origins, position, image)
+  proof shuffling_each_color(@renaming(transform).cells, transform.origins, position, image)
   Reduced { representative: image, transform }
 }
 
@@ -398,7 +401,7 @@ pub simd fn Symmetries.apply(
   claim never allocates
   claim never panics except [Symmetries.shuffle_of]
   claim if @allows(transform) { @renaming(transform).turns(position, result) } by {
-    shuffled_colors_are_turned(@renaming(transform).cells, transform.origins, position, result)
+    shuffling_each_color(@renaming(transform).cells, transform.origins, position, result)
   }
 
   shuffle = @shuffle_of(transform)

@@ -22,37 +22,37 @@ inline fn straddling(low: u64, high: u64, shift: Size) -> u64 {
   (low >> shift) | ((high <<% 1) <<% (63 - shift))
 }
 
-// Moves each of the first `size` bits `turn` places up, and brings the last ones round to the
+// Moves each of the first `size` bits `slide` places up, and brings the last ones round to the
 // start. The other bits have to be 0, and may be anything afterward.
-pub inline fn turned<words>(bitboard: [u64; words], size: Size, turn: Size) -> [u64; words] {
-  require turn < size <= 64 * words
+pub inline fn slid<words>(bitboard: [u64; words], size: Size, slide: Size) -> [u64; words] {
+  require slide < size <= 64 * words
   claim every cell in 0..size {
-    has_cell(result, cell) == is_turned_onto(bitboard, size, turn, cell)
+    has_cell(result, cell) == is_slid_onto(bitboard, size, slide, cell)
   }
 
   var moved = bitboard
-  for word in 0..words { moved[word] = turned_word(bitboard, size, turn, word) }
+  for word in 0..words { moved[word] = slid_word(bitboard, size, slide, word) }
 
   moved
 }
 
-inline fn turned_word<words>(bitboard: [u64; words], size: Size, turn: Size, word: Size) -> u64 {
-  require turn < size <= 64 * words, word < words
+inline fn slid_word<words>(bitboard: [u64; words], size: Size, slide: Size, word: Size) -> u64 {
+  require slide < size <= 64 * words, word < words
   claim every bit in 0..64 {
-    has_bit(result, bit) == is_turned_onto(bitboard, size, turn, 64 * word + bit)
+    has_bit(result, bit) == is_slid_onto(bitboard, size, slide, 64 * word + bit)
   }
 
   (ahead, wrapped) = if words == 1 {
-    (bitboard[word] <<% turn, (bitboard[word] >> 1) >> (size - turn - 1))
+    (bitboard[word] <<% slide, (bitboard[word] >> 1) >> (size - slide - 1))
   } else {
-    (window(bitboard, 64 * word - turn), window(bitboard, 64 * word + size - turn))
+    (window(bitboard, 64 * word - slide), window(bitboard, 64 * word + size - slide))
   }
 
   ahead | wrapped
 }
 
-pub spec fn is_turned_onto(bitboard: [u64], size: Int, turn: Int, cell: Int) -> Bool {
-  has_cell(bitboard, cell - turn) or has_cell(bitboard, cell + size - turn)
+pub spec fn is_slid_onto(bitboard: [u64], size: Int, slide: Int, cell: Int) -> Bool {
+  has_cell(bitboard, cell - slide) or has_cell(bitboard, cell + size - slide)
 }
 
 pub inline fn without<words>(bitboard: [u64; words], mask: [u64; words]) -> [u64; words] {
@@ -103,10 +103,6 @@ pub inline fn byte_of(bits: u64, byte: Size) -> u8 {
   claim result == u8.wrap(bits >> (8 * byte))
 
   u8.wrap(bits.rotate_right(8 * byte))
-}
-
-pub proof fn bits_of_either(a: u64, b: u64) {
-  claim every bit in 0..64 { has_bit(a | b, bit) == (has_bit(a, bit) or has_bit(b, bit)) }
 }
 
 pub proof fn bits_of_masked(bits: u64, mask: u64) {

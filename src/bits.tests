@@ -12,17 +12,19 @@ test "a window has the bits from its start on, and zeros outside the bitboard" (
   }
 }
 
-fn check_turn<words>(edit rng: Rng) {
+fn check_slide<words>(edit rng: Rng) {
   size = if rng.chance(0.3) { 64 * words } else { 1 + rng.below(64 * words) }
-  turn = if rng.chance(0.2) { 0 } else { rng.below(size) }
+  slide = if rng.chance(0.2) { 0 } else { rng.below(size) }
   var bitboard = [u64(0); words]
   for bit in 0..size { bitboard[bit / 64] |= u64(rng.below(2)) << (bit % 64) }
-  moved = turned(bitboard, size, turn)
-  for bit in 0..size { expect has(moved, (bit + turn) % size) == has(bitboard, bit) }
+  moved = slid(bitboard, size, slide)
+  for bit in 0..size {
+    expect has(moved, (bit + slide) % size) == has(bitboard, bit)
+  }
 }
 
-test "a turn moves each bit along, and brings the last ones round" (seed: u64) {
+test "a slide moves each bit along, and brings the last ones round" (seed: u64) {
   var rng = random.new(seed)
-  check_turn<1>(edit rng)
-  check_turn<3>(edit rng)
+  check_slide<1>(edit rng)
+  check_slide<3>(edit rng)
 }

@@ -1,28 +1,28 @@
-// Writes each of a board's shuffles as a turn followed by a base, so that only the bases need
+// Writes each of a board's shuffles as a slide followed by a base, so that only the bases need
 // tables.
 //
-// A turn moves every cell the same number of places along, and the last cells come round to the
-// start. On a 19 by 19 torus that slides the rows down, and 152 bases then stand for all 2,888
-// shuffles. Most boards can't be turned, and there each shuffle is its own base.
+// A slide moves every cell the same number of places along, and the last cells come round to the
+// start. On a 19 by 19 torus that moves the rows down, and 152 bases then stand for all 2,888
+// shuffles. Most boards can't slide, and there each shuffle is its own base.
 
 part proofs/factors
 
 import ./allowed { Renaming, doing_nothing_is_allowed, is_allowed, product_is_allowed }
 import ./board { Board }
 import ./orders { Orders }
-import ./permutations { composed, inverse_is_unique, is_one_to_one, rotation, undoes, unmoved }
+import ./permutations { composed, inverse_is_unique, rotation, undoes, unmoved }
 import ./rules { Rules, Symmetry }
 import ./search { Group }
 
-// A shuffle moves each cell `turn` places along, and then to wherever the base sends that cell.
-pub data Factors { base: u32, turn: u32 }
+// A shuffle moves each cell `slide` places along, and then to wherever the base sends that cell.
+pub data Factors { base: u32, slide: u32 }
 
 pub data Factored {
   cell_count: Size,
   color_count: Size,
-  // Every turn is a multiple of this. It's cell_count if the board isn't turned.
+  // Every slide is a multiple of this. It's cell_count if the board doesn't slide.
   stride: Size,
-  // These have an order for each base. A turn changes no color.
+  // These have an order for each base. A slide changes no color.
   base_cells: Orders,
   base_colors: Orders,
   // These have an item for each shuffle.
@@ -32,9 +32,12 @@ pub data Factored {
 
 // Says what a shuffle does to the cells and the colors.
 pub spec fn Factored.renaming(self, shuffle: Int) -> Renaming {
-  factors = @factors.get(shuffle) else Factors { base: 0, turn: 0 }
+  factors = @factors.get(shuffle) else Factors { base: 0, slide: 0 }
   base = @base(factors.base)
-  Renaming { cells: composed(rotation(@cell_count, factors.turn), base.cells), colors: base.colors }
+  Renaming {
+    cells: composed(rotation(@cell_count, factors.slide), base.cells),
+    colors: base.colors,
+  }
 }
 
 pub spec fn Factored.base(self, base: Int) -> Renaming {
@@ -50,7 +53,7 @@ pub spec fn Factored.is_allowed_on(self, board: Board) -> Bool {
 
 pub spec fn Factored.is_in_range(self) -> Bool {
   @stride <= @cell_count and @has_whole_bases() and every factors in @factors {
-    factors.base < @base_cells.count and factors.turn < max(@cell_count, 1)
+    factors.base < @base_cells.count and factors.slide < max(@cell_count, 1)
   }
 }
 
@@ -60,7 +63,7 @@ spec fn Factored.has_whole_bases(self) -> Bool {
     and @base_colors.count == @base_cells.count
 }
 
-// Shuffle 0 changes nothing, and each has its inverse. If the board isn't turned, each shuffle has
+// Shuffle 0 changes nothing, and each has its inverse. If the board doesn't slide, each shuffle has
 // its base's number.
 pub spec fn Factored.is_well_numbered(self) -> Bool {
   @factors.size > 0
@@ -68,7 +71,7 @@ pub spec fn Factored.is_well_numbered(self) -> Bool {
     and @renaming(0) == Renaming { cells: unmoved(@cell_count), colors: unmoved(@color_count) }
     and (every shuffle, inverse in @inverses { @is_undone_by(shuffle, inverse) })
     and every shuffle, factors in @factors {
-      @stride != @cell_count or factors.base == shuffle and factors.turn == 0
+      @stride != @cell_count or factors.base == shuffle and factors.slide == 0
     }
 }
 
@@ -76,8 +79,8 @@ spec fn Factored.is_undone_by(self, shuffle: Int, inverse: Int) -> Bool {
   inverse < @factors.size and undoes(@renaming(inverse).cells, @renaming(shuffle).cells)
 }
 
-// Turns the board by the shortest stride that its rules allow and the caller finds useful. The
-// caller is given a stride, and the number of turns that it makes.
+// Slides the board by the shortest stride that its rules allow and the caller finds useful. The
+// caller is given a stride, and the number of slides that it makes.
 pub fn Factored.new(group: Group, is_useful: fn(Size, Size) -> Bool) -> Factored {
   claim result.cell_count == group.rules.board.cell_count
     and result.color_count == group.rules.teams.size
@@ -88,7 +91,7 @@ pub fn Factored.new(group: Group, is_useful: fn(Size, Size) -> Bool) -> Factored
   rules = group.rules
   cell_count = rules.board.cell_count
   stride = shortest_stride(rules, is_useful)
-  turn_count = if stride == cell_count { 1 } else { cell_count / stride }
+  slide_count = if stride == cell_count { 1 } else { cell_count / stride }
 
   // A shuffle is known by where it sends a few cells.
   landmarks = landmarks_of(group, cell_count)
@@ -101,9 +104,9 @@ pub fn Factored.new(group: Group, is_useful: fn(Size, Size) -> Bool) -> Factored
     cell_count,
     color_count: rules.teams.size,
     stride,
-    base_cells: Orders.new(cell_count, group.size / turn_count),
+    base_cells: Orders.new(cell_count, group.size / slide_count),
     base_colors: Orders.new(rules.teams.size),
-    factors: List.filled(group.size, Factors { base: 0, turn: 0 }),
+    factors: List.filled(group.size, Factors { base: 0, slide: 0 }),
     inverses: List.filled(group.size, 0),
   }
 
@@ -111,7 +114,7 @@ pub fn Factored.new(group: Group, is_useful: fn(Size, Size) -> Bool) -> Factored
   for first in 0..group.size {
     // Each base has passed the check in Group.symmetry.
     invariant factored.has_allowed_bases(rules.board)
-    invariant factored.has_allowed_turns(rules.board)
+    invariant factored.has_allowed_slides(rules.board)
     invariant factored.base_cells.count > 0 or first == 0 and not is_done.has(true)
 
     if is_done[first] { continue }
@@ -120,14 +123,14 @@ pub fn Factored.new(group: Group, is_useful: fn(Size, Size) -> Bool) -> Factored
     factored.add_base(symmetry)
     images = symmetry.cells
     origins = inverted(images)
-    for turns in 0..turn_count {
-      turn = turns * stride
-      proof turns_are_allowed(rules.board, rules.teams.size, stride, turns)
-      forward = landmarks.map(cell => images[(cell + turn) % cell_count])
-      backward = landmarks.map(cell => u32((origins[cell] + cell_count - turn) % cell_count))
+    for steps in 0..slide_count {
+      slide = steps * stride
+      proof slides_are_allowed(rules.board, rules.teams.size, stride, steps)
+      forward = landmarks.map(cell => images[(cell + slide) % cell_count])
+      backward = landmarks.map(cell => u32((origins[cell] + cell_count - slide) % cell_count))
       shuffle = numbers.get(forward) else panic("a product of symmetries is a symmetry")
       factored.inverses[shuffle] = numbers.get(backward) else panic("so is a symmetry's inverse")
-      factored.factors[shuffle] = Factors { base, turn: u32(turn) }
+      factored.factors[shuffle] = Factors { base, slide: u32(slide) }
       is_done[shuffle] = true
     }
   }
@@ -161,7 +164,7 @@ fn Factored.check_numbers(self) -> Bool {
     and @changes_nothing(0)
     and @has_right_inverses()
     and every shuffle, factors in @factors {
-      @stride != @cell_count or factors.base == shuffle and factors.turn == 0
+      @stride != @cell_count or factors.base == shuffle and factors.slide == 0
     }
 }
 
@@ -202,29 +205,29 @@ fn Factored.is_inverse(self, inverse: u32, shuffle: u32) -> Bool {
   (forward, backward) = (@base_cells.get(there.base), @base_cells.get(back.base))
   count = forward.size
   every cell in 0..count {
-    backward[slid(forward[slid(cell, there.turn, count)], back.turn, count)] == cell
+    backward[slid_cell(forward[slid_cell(cell, there.slide, count)], back.slide, count)] == cell
   }
 }
 
-inline fn slid(cell: Size, turn: u32, cell_count: Size) -> Int {
-  ahead = cell + turn
+inline fn slid_cell(cell: Size, slide: u32, cell_count: Size) -> Int {
+  ahead = cell + slide
   if ahead < cell_count { ahead } else { ahead - cell_count }
 }
 
 fn shortest_stride(rules: Rules, is_useful: fn(Size, Size) -> Bool) -> Size {
   claim result == rules.board.cell_count or 0 < result < rules.board.cell_count
-  claim result == rules.board.cell_count or can_turn(rules.board, rules.teams.size, result)
+  claim result == rules.board.cell_count or can_slide(rules.board, rules.teams.size, result)
 
   cell_count = rules.board.cell_count
   for stride in 1..cell_count {
     if cell_count % stride != 0 or not is_useful(stride, cell_count / stride) { continue }
-    turn = Symmetry {
+    slide = Symmetry {
       cells: List.filled_by(cell_count, cell => u32((cell + stride) % cell_count)),
       colors: List.filled_by(rules.teams.size, color => u32(color)),
     }
 
-    prove turn.renaming().cells == rotation(cell_count, stride)
-    if rules.allows(turn) { return stride }
+    prove slide.renaming().cells == rotation(cell_count, stride)
+    if rules.allows(slide) { return stride }
   }
 
   cell_count
@@ -254,7 +257,7 @@ pub inline fn Factored.image(self, shuffle: u32, cell: Int) -> Size {
   claim if @is_in_range() { result == @renaming(shuffle).cells[cell] }
 
   factors = @factors[shuffle]
-  @base_cells.image(factors.base, slid(cell, factors.turn, @cell_count))
+  @base_cells.image(factors.base, slid_cell(cell, factors.slide, @cell_count))
 }
 
 // Returns what a shuffle turns each color into.

@@ -19,13 +19,13 @@ fn check_factors(board: Board, least_stride: Size) -> (Size, Size) {
   (factored.stride, factored.base_cells.count)
 }
 
-test "a turn and a base do what their shuffle does, and its inverse undoes it" (seed: u64) {
+test "a slide and a base do what their shuffle does, and its inverse undoes it" (seed: u64) {
   var rng = random.new(seed)
   board = samples.random_board(edit rng, 6, 3)
   _ = check_factors(board, rng.below(4))
 }
 
-test "a board is turned by the shortest useful stride that's a symmetry" {
+test "a board slides by the shortest useful stride that's a symmetry" {
   expect check_factors(Board.torus(5, 7), 1) == (5, 20)
   expect check_factors(Board.ring(24), 5) == (6, 12)
   expect check_factors(samples.one_way_ring(7), 1) == (1, 1)

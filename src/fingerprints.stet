@@ -43,13 +43,13 @@ pub fn Fingerprints.fits(self, shuffle_count: Size, words: Size) -> Bool {
   }
 }
 
-// Whether turning a board by this many cells would be worth it. A few shuffles have small tables
+// Whether sliding a board by this many cells would be worth it. A few shuffles have small tables
 // anyway. Many would need too many lookups if a stride were much shorter than a byte, and their
 // bases should come close to filling whole vectors.
-pub fn is_useful_stride(stride: Size, turn_count: Size, shuffle_count: u32) -> Bool {
-  require turn_count > 0
+pub fn is_useful_stride(stride: Size, slide_count: Size, shuffle_count: u32) -> Bool {
+  require slide_count > 0
 
-  base_count = shuffle_count / turn_count
+  base_count = shuffle_count / slide_count
   shuffle_count > 128 and stride >= 6 and 4 * base_count.round_up(32) <= 5 * base_count
 }
 

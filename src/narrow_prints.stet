@@ -128,8 +128,8 @@ inline fn NarrowPrints.look_up<lanes, table_size, colors, words>(
       if byte >= @tables.size { return }
       for color in 0..colors {
         // One rotation both finds the byte and multiplies it by `lanes`.
-        turn = (64 + starts[place] - lanes.trailing_zeros()) % 64
-        start = Int(position.bits[color][word].rotate_right(turn) & u64(255 * lanes))
+        shift = (64 + starts[place] - lanes.trailing_zeros()) % 64
+        start = Int(position.bits[color][word].rotate_right(shift) & u64(255 * lanes))
         var row = [u16(0); lanes]
         for lane in 0..lanes { row[lane] = @tables[byte][start + lane] }
         for lane in 0..lanes { hashes[color][lane] ^= row[lane] }

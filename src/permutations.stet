@@ -24,17 +24,17 @@ pub spec fn traded(number: Int, a: [Int], b: [Int]) -> Int {
   b.get(source(a, number)) else a.get(source(b, number)) else number
 }
 
-// Moves each number `turn` places up, and brings the last ones round to the start.
-pub spec fn rotation(count: Int, turn: Int) -> [Int] {
+// Moves each number `slide` places up, and brings the last ones round to the start.
+pub spec fn rotation(count: Int, slide: Int) -> [Int] {
   opaque
 
   require count >= 0
   claim result.size == count
   claim every n in 0..count {
-    result[n] == if n + turn < count { n + turn } else { n + turn - count }
+    result[n] == if n + slide < count { n + slide } else { n + slide - count }
   }
 
-  range_list(0, count).map(n => if n + turn < count { n + turn } else { n + turn - count })
+  range_list(0, count).map(n => if n + slide < count { n + slide } else { n + slide - count })
 }
 
 pub spec fn composed(first: [Int], second: [Int]) -> [Int] {

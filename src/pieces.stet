@@ -3,7 +3,7 @@
 // An order says where each cell goes. A lookup reads the byte that starts at some cell, and finds a
 // piece of one word of the result.
 
-import ./bits { bits_of_either, has_cell }
+import ./bits { has_cell }
 import ./permutations { source }
 
 // Each bit has come from the cell that's sent there. The spare bits are 0.

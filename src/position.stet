@@ -1,6 +1,6 @@
 // Which colors stand on which cells.
 
-import ./bits { bits_of_either, bits_of_masked, has_cell, same_bits_are_equal }
+import ./bits { bits_of_masked, has_cell, same_bits_are_equal }
 
 // A bitboard for each color. Cell n is bit n % 64 of word n / 64. Any bits past the board's last
 // cell are spare: they stay where they are, and go with their color.

@@ -10,7 +10,7 @@ test "a row may be mirrored, but not torn or folded" {
   expect not allows(row, [0, 1]) and not allows(row, [0, 1, 3])
 }
 
-test "a one-way ring may be turned, but not mirrored" {
+test "a one-way ring may be rotated, but not mirrored" {
   var board = Board { cell_count: 3 }
   for cell in 0..3 { board.link_one_way(cell, (cell + 1) % 3) }
   expect allows(board, [1, 2, 0])

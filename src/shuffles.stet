@@ -6,7 +6,7 @@
 part proofs/shuffles
 
 import ./allowed { Renaming }
-import ./bits { has_cell, turned, with_masked, without }
+import ./bits { has_cell, slid, with_masked, without }
 import ./factors { Factored }
 import ./own_tables { OwnTables }
 import ./permutations {
@@ -105,14 +105,14 @@ pub inline fn Shuffles.apply<words, colors>(
     every color in 0..colors { is_shuffled(result.bits[color], position.bits[color], order) }
   }
 
-  spec var slid = position
+  spec var shifted = position
   var moved = if factored.stride == factored.cell_count {
     @apply_base(shuffle, position)
   } else {
     factors = factored.factors[shuffle]
-    after_turn = @turn(position, factored.cell_count, factors.turn)
-    spec slid = after_turn
-    @apply_base(factors.base, after_turn)
+    after_slide = @slide(position, factored.cell_count, factors.slide)
+    spec shifted = after_slide
+    @apply_base(factors.base, after_slide)
   }
 
   spec bare = moved
@@ -128,14 +128,14 @@ pub inline fn Shuffles.apply<words, colors>(
       factors = factored.factors[shuffle]
       base = factored.base(factors.base).cells
       factors_are_sound(self, factored, shuffle)
-      prove is_turned(slid.bits[color], position.bits[color], base.size, factors.turn)
-      prove is_moved(bare.bits[color], slid.bits[color], base)
-      turn_and_base_shuffle(
+      prove is_slid(shifted.bits[color], position.bits[color], base.size, factors.slide)
+      prove is_moved(bare.bits[color], shifted.bits[color], base)
+      slide_and_base_shuffle(
         position.bits[color],
-        slid.bits[color],
+        shifted.bits[color],
         bare.bits[color],
         moved.bits[color],
-        factors.turn,
+        factors.slide,
         base,
       )
     }
@@ -144,17 +144,17 @@ pub inline fn Shuffles.apply<words, colors>(
   moved
 }
 
-inline fn Shuffles.turn<words, colors>(
+inline fn Shuffles.slide<words, colors>(
   self,
   position: Position<colors, words>,
   cell_count: Size,
-  turn: Size,
+  slide: Size,
 ) -> Position<colors, words> {
   spec applies = are_spare(@spare_bits, cell_count)
 
   claim if applies {
     every color in 0..colors {
-      is_turned(result.bits[color], position.bits[color], cell_count, turn)
+      is_slid(result.bits[color], position.bits[color], cell_count, slide)
     }
   }
 
@@ -162,13 +162,13 @@ inline fn Shuffles.turn<words, colors>(
   for color in 0..colors {
     invariant if applies {
       every other in 0..color {
-        is_turned(moved.bits[other], position.bits[other], cell_count, turn)
+        is_slid(moved.bits[other], position.bits[other], cell_count, slide)
       }
     }
 
-    moved.bits[color] = turned(without(position.bits[color], @spare_bits), cell_count, turn)
+    moved.bits[color] = slid(without(position.bits[color], @spare_bits), cell_count, slide)
     prove if applies {
-      is_turned(moved.bits[color], position.bits[color], cell_count, turn)
+      is_slid(moved.bits[color], position.bits[color], cell_count, slide)
     }
   }
 

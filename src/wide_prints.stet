@@ -1,9 +1,9 @@
 // Finds the finalists among any number of shuffles.
 //
 // A bitboard is cut into chunks of up to 8 cells, and each chunk that isn't empty looks up a row of
-// many vectors. The row has the bases' lanes once for each turn. A chunk that's one stride further
-// on needs the same row, only starting one turn later and wrapping round. So only the chunks of the
-// first stride have rows, which on a torus are few enough to stay in the cache.
+// many vectors. The row has the bases' lanes once for each slide. A chunk that's one stride further
+// on needs the same row, only starting one slide later and wrapping round. So only the chunks of
+// the first stride have rows, which on a torus are few enough to stay in the cache.
 
 import ./bits { window }
 import ./factors { Factored }
@@ -58,16 +58,16 @@ pub type WidePrints {
 
 pub fn WidePrints.new(factored: Factored) -> WidePrints {
   stride = u32(factored.stride)
-  turn_count = Int(u32(factored.factors.size / factored.base_cells.count))
-  vectors_per_turn = factored.base_cells.count.ceil_div(lanes)
-  vector_count = u32(turn_count * vectors_per_turn)
-  row_size = if turn_count == 1 { vector_count } else { vector_count + max_tile_size - 1 }
+  slide_count = Int(u32(factored.factors.size / factored.base_cells.count))
+  vectors_per_slide = factored.base_cells.count.ceil_div(lanes)
+  vector_count = u32(slide_count * vectors_per_slide)
+  row_size = if slide_count == 1 { vector_count } else { vector_count + max_tile_size - 1 }
   padded_count = Int(vector_count).round_up(max_tile_size)
   var shuffles = List.filled(padded_count, [u32(0); lanes])
   var unused = List.filled(padded_count, [u16.max_value(); lanes])
   for shuffle, factors in factored.factors {
-    turns = if factors.turn == 0 { 0 } else { Int(factors.turn / stride) }
-    (vector, lane) = (turns * vectors_per_turn + factors.base / lanes, factors.base % lanes)
+    steps = if factors.slide == 0 { 0 } else { Int(factors.slide / stride) }
+    (vector, lane) = (steps * vectors_per_slide + factors.base / lanes, factors.base % lanes)
     shuffles[vector][lane] = u32(shuffle)
     unused[vector][lane] = 0
   }
@@ -83,11 +83,11 @@ pub fn WidePrints.new(factored: Factored) -> WidePrints {
       add_rows_with_keys(edit table, row, keys)
     }
 
-    for turns in 0..turn_count {
+    for steps in 0..slide_count {
       chunks.push(Chunk {
-        start: u32(turns * stride + start),
+        start: u32(steps * stride + start),
         mask: u8((1 << width) - 1),
-        lookup: Lookup { row, offset: u32(turns * vectors_per_turn) },
+        lookup: Lookup { row, offset: u32(steps * vectors_per_slide) },
       })
     }
 

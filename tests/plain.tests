@@ -243,8 +243,8 @@ test "games of three or more colors get the plain version's answers" {
   }
 }
 
-// The cells belong to interchangeable colors by turns.
-pub fn owned_by_turns(board: Board, color_count: Size) -> Board {
+// Each cell belongs to the next of some interchangeable colors.
+pub fn with_alternating_owners(board: Board, color_count: Size) -> Board {
   var owned = copy board
   for cell in 0..board.cell_count { owned.mark(cell, owner: cell % color_count) }
   owned.interchange(List.filled_by(color_count, color => color))
@@ -256,14 +256,16 @@ test "a board that slides takes its colors along with their squares" {
 
   var rng = random.new(1)
   match each(0..4) {
-    0 => check_board<2, 3>(edit rng, owned_by_turns(Board.ring(136), 2))
-    1 => check_board<4, 3>(edit rng, owned_by_turns(Board.ring(136), 4))
-    2 => check_board<3, 3>(edit rng, owned_by_turns(samples.one_way_ring(150), 3))
-    else => check_board<4, 1>(edit rng, owned_by_turns(Board.torus(4, 12), 4))
+    0 => check_board<2, 3>(edit rng, with_alternating_owners(Board.ring(136), 2))
+    1 => check_board<4, 3>(edit rng, with_alternating_owners(Board.ring(136), 4))
+    2 => check_board<3, 3>(edit rng, with_alternating_owners(samples.one_way_ring(150), 3))
+    else => check_board<4, 1>(edit rng, with_alternating_owners(Board.torus(4, 12), 4))
   }
 }
 
-test "squares that belong to interchangeable colors by turns cost a board no symmetry" {
-  expect Symmetries<2, 3>.new(owned_by_turns(Board.ring(136), 2)).transforms().size == 2 * 136
-  expect Symmetries<4, 1>.new(owned_by_turns(Board.torus(4, 12), 4)).transforms().size == 4 * 48
+test "squares whose interchangeable owners alternate cost a board no symmetry" {
+  expect Symmetries<2, 3>.new(with_alternating_owners(Board.ring(136), 2)).transforms().size
+    == 2 * 136
+  expect Symmetries<4, 1>.new(with_alternating_owners(Board.torus(4, 12), 4)).transforms().size
+    == 4 * 48
 }

@@ -32,16 +32,16 @@ test "positions share a representative exactly when they're symmetric" (seed: u6
   check_orbit(symmetries, allowed, samples.random_position<4, 1>(edit rng, board.cell_count + 2))
 }
 
-// Lists the turns and mirror images of a square by their formulas, with each of these shifts.
+// Lists the rotations and mirror images of a square by their formulas, with each of these shifts.
 fn square_symmetries(side: Size, shifts: Size, color_orders: [List<Size>]) -> List<Renaming> {
   var found = List<Renaming>()
   for shift in 0..shifts {
-    for turn in 0..8 {
+    for flips in 0..8 {
       cells: List<Size> = List.filled_by(side * side, cell => {
         var x = (cell + shift) % side, y = (cell / side + shift / side) % side
-        if (turn & 1) != 0 { x = side - 1 - x }
-        if (turn & 2) != 0 { y = side - 1 - y }
-        if (turn & 4) != 0 { x * side + y } else { y * side + x }
+        if (flips & 1) != 0 { x = side - 1 - x }
+        if (flips & 2) != 0 { y = side - 1 - y }
+        if (flips & 4) != 0 { x * side + y } else { y * side + x }
       })
 
       for colors in color_orders { found.push(Renaming { cells, colors }) }

@@ -224,7 +224,7 @@ pub fn as_bases(orders: [List<Size>]) -> Factored {
     stride: orders[0].size,
     base_cells,
     base_colors: Orders.new(0),
-    factors: List.filled_by(orders.size, base => Factors { base: u32(base), turn: 0 }),
+    factors: List.filled_by(orders.size, base => Factors { base: u32(base), slide: 0 }),
     inverses: [],
   }
 }

@@ -43,13 +43,13 @@ test "sides trade places whole, where interchangeable pairs trade separately" {
 
 test "a checkers board is turned round as the sides trade places, and the turn goes along" {
   checkers = Symmetries<4, 1>.new(samples.checkers())
-  [_, turn] = checkers.transforms() else panic("it has two transforms")
-  expect every cell in 0..32 { checkers.apply_to_cell(turn, cell) == 31 - cell }
-  expect [0, 1, 2, 3].map(color => checkers.apply_to_color(turn, color)) == [2, 3, 0, 1]
+  [_, rotation] = checkers.transforms() else panic("it has two transforms")
+  expect every cell in 0..32 { checkers.apply_to_cell(rotation, cell) == 31 - cell }
+  expect [0, 1, 2, 3].map(color => checkers.apply_to_color(rotation, color)) == [2, 3, 0, 1]
 
   position = placed<4>([(0, 0), (1, 5), (0, 32)])
   other = placed<4>([(2, 31), (3, 26), (2, 32)])
-  expect checkers.apply(turn, position) == other
+  expect checkers.apply(rotation, position) == other
   expect checkers.representative(position) == checkers.representative(other)
   expect checkers.representative(position)
     != checkers.representative(placed([(2, 31), (3, 26), (0, 32)]))

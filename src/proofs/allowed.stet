@@ -269,7 +269,7 @@ pub proof fn image_is_unique<colors, words>(
   same_cells_are_equal(a, b)
 }
 
-pub proof fn turning_one_cell<colors, words>(
+proof fn turning_one_cell<colors, words>(
   renaming: Renaming,
   position: Position<colors, words>,
   image: Position<colors, words>,

@@ -1,28 +1,28 @@
-// Why a turn, a base and putting back the spare bits together make a shuffle.
+// Why a slide, a base and putting back the spare bits together make a shuffle.
 
 part of shuffles
 
 // This says nothing of the spare bits.
-spec fn is_turned(slid: [u64], bitboard: [u64], size: Int, turn: Int) -> Bool {
+spec fn is_slid(slid: [u64], bitboard: [u64], size: Int, slide: Int) -> Bool {
   opaque
 
   every cell in 0..size {
-    has_cell(slid, rotation(size, turn)[cell]) == has_cell(bitboard, cell)
+    has_cell(slid, rotation(size, slide)[cell]) == has_cell(bitboard, cell)
   }
 }
 
-proof fn turn_and_base_shuffle(
+proof fn slide_and_base_shuffle(
   bitboard: [u64],
   slid: [u64],
   bare: [u64],
   moved: [u64],
-  turn: Int,
+  slide: Int,
   base: [Int],
 ) {
-  spec order = composed(rotation(base.size, turn), base)
+  spec order = composed(rotation(base.size, slide), base)
 
-  require is_one_to_one(base, base.size), 0 <= turn <= base.size <= 64 * bitboard.size
-  require is_turned(slid, bitboard, base.size, turn),
+  require is_one_to_one(base, base.size), 0 <= slide <= base.size <= 64 * bitboard.size
+  require is_slid(slid, bitboard, base.size, slide),
     is_moved(bare, slid, base),
     bare.size == bitboard.size
   require every cell in 0..64 * bitboard.size {
@@ -44,12 +44,12 @@ pub proof fn factors_are_sound<words>(shuffles: Shuffles<words>, factored: Facto
   require shuffles.is_for(factored), shuffle < factored.factors.size
 
   claim factors.base < shuffles.orders().size and shuffles.orders()[factors.base] == base
-  claim is_one_to_one(base, size) and factors.turn < max(size, 1)
+  claim is_one_to_one(base, size) and factors.slide < max(size, 1)
   claim factored.stride <= size <= 64 * words and are_spare(shuffles.spare_bits, size)
-  claim factored.stride != size or factors.base == shuffle and factors.turn == 0
+  claim factored.stride != size or factors.base == shuffle and factors.slide == 0
 }
 
-pub proof fn shuffled_colors_are_turned<colors, words>(
+pub proof fn shuffling_each_color<colors, words>(
   cells: [Int],
   origins: [Int],
   position: Position<colors, words>,
