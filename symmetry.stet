@@ -28,7 +28,8 @@ import ./src/position as positions
 import ./src/rules { Rules }
 import ./src/search { find_symmetries }
 import ./src/shuffles { Shuffles, factors_are_sound, shuffling_each_color }
-import ./src/twins { StandIns, Twins }
+import ./src/stand_ins { StandIns }
+import ./src/twins { Twins }
 
 pub type Board = boards.Board
 pub type Link = boards.Link

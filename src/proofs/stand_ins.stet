@@ -1,6 +1,6 @@
 // Why a move is the same choice as the one that its stand-ins make.
 
-part of twins
+part of stand_ins
 
 // The arrival's color once the piece's player has traded places with its stand-in.
 spec fn StandIns.after_first_trade(self, color: Int, arrival: Int) -> Int {
