@@ -39,7 +39,7 @@ pub simd fn Symmetries.reduce_for_mover(
   for shuffle in 0..@transforms.size {
     invariant shuffle == 0 or not are_one_player(@board, mover, 0)
 
-    if @can_put_first(shuffle, mover) { return @candidate_for_mover(shuffle, position, mover) }
+    if @can_put_first(shuffle, mover) { return @movers_candidate(shuffle, position, mover) }
   }
 
   fail NeverFirst { mover }
@@ -71,7 +71,7 @@ inline fn Symmetries.best_for_mover(
         @leads_to(position, reduced) and @puts_first(reduced.transform, mover)
       }
 
-      other = @candidate_for_mover(shuffle, position, mover)
+      other = @movers_candidate(shuffle, position, mover)
       if best is some(earlier) and earlier.beats(other) { return }
       best = other
     },
@@ -87,40 +87,4 @@ inline fn Symmetries.can_put_first(self, shuffle: Size, mover: Int) -> Bool {
   claim if shuffle == 0 and are_one_player(@board, mover, 0) { result }
 
   @twins.can_be_first(@apply_to_color(@transforms[shuffle], mover))
-}
-
-// Applies a shuffle, gives the mover the first player's place, and sorts the other twins. Callers
-// save the representatives that this leads to, so it can't change.
-simd fn Symmetries.candidate_for_mover(
-  self,
-  shuffle: Size,
-  position: Position<colors, words>,
-  mover: Int,
-) -> Reduced<colors, words> {
-  require 0 <= mover < colors
-  proved require shuffle < @transforms.size, @can_put_first(shuffle, mover)
-  claim never panics
-  claim @leads_to(position, result) and @puts_first(result.transform, mover)
-
-  var transform = @transforms[shuffle]
-  proof inverse_undoes(transform.origins)
-  proof factors_are_sound(@shuffles, @factored, u32(shuffle))
-  moved = @shuffles.apply(@factored, u32(shuffle), position)
-  var image = transform.recolor(moved)
-  color = @apply_to_color(transform, mover)
-  player = @twins.player_numbers[color]
-  (own, first) = (@twins.players[player], @twins.players[0])
-  if player != 0 {
-    @trade_twins(edit transform, edit image, own, first, proof_only(moved))
-  }
-
-  spec arrival = traded(color, own, first)
-  prove first.has(arrival) and transform.origins[arrival] == mover by {
-    trading_swaps_each_kind(@board, colors, own, first)
-  }
-
-  (transform, image) = @with_twins_sorted<1>(transform, image, proof_only(moved))
-  proof joining_the_first_player(@board, transform.origins, first, arrival, mover)
-  proof shuffling_each_color(@renaming(transform).cells, transform.origins, position, image)
-  Reduced { representative: image, transform }
 }

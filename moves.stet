@@ -377,7 +377,7 @@ simd fn Symmetries.routes(
 
     // The search needs this as a goal of its own.
     prove shuffle < @transforms.size
-    candidate = @candidate_apart(shuffle, position)
+    candidate = @plain_candidate(shuffle, position)
     if routes.is_empty() or candidate.representative.bits > best.bits {
       best = candidate.representative
       routes.clear()

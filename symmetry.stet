@@ -5,7 +5,7 @@
 
 pub module
 
-part movers, moves, ties, proofs/symmetry
+part candidates, movers, moves, ties, proofs/symmetry
 
 import ./src/allowed {
   are_one_player, are_symmetric, are_twins, doing_nothing_keeps_a_position, empty_board_stays_empty,
@@ -67,7 +67,7 @@ pub type Symmetries<colors, words> {
   shuffles: Shuffles<words>,
   fingerprints: Fingerprints,
   twins: Twins<colors>,
-  // Is false if every symmetry leaves the colors as they are.
+  // Is false if every shuffle leaves the colors as they are.
   swaps_colors: Bool,
   // Says of each color whether every shuffle leaves it as it is.
   fixed_colors: [Bool; colors],
@@ -130,8 +130,7 @@ pub fn Symmetries.new(
   room = max_bytes - transforms.size * bytes_each - spare_lanes(transforms.size) * lane_bytes
   shuffles = Shuffles<words>.new(factored, room) else fail :tables_too_large(max_bytes)
   twins = Twins<colors>.new(rules)
-  swaps_colors =
-    twins.exist() or transforms.any(transform => transform.origins != transforms[0].origins)
+  swaps_colors = transforms.any(transform => transform.origins != transforms[0].origins)
   var fixed_colors = [false; colors]
   for color in 0..colors {
     fixed_colors[color] = transforms.all(it => it.origins[color] == color)
@@ -179,7 +178,7 @@ pub simd fn Symmetries.reduce(self, position: Position<colors, words>) -> Reduce
   // Long rows take too much work to go through them again if there's a tie.
   if @fingerprints is :wide(_) { return @best_finalist(position) }
   shuffle = @fingerprints.only_finalist(position) else return @best_finalist(position)
-  @candidate(shuffle, position)
+  @candidate(shuffle, position, none)
 }
 
 // The transform is allowed, and turns the position into the representative.
@@ -212,7 +211,7 @@ simd fn Symmetries.best_finalist(
 
     // The search needs this as a goal of its own.
     prove shuffle < @transforms.size
-    other = @candidate_apart(shuffle, position)
+    other = @plain_candidate(shuffle, position)
     if is_first or other.beats(best) { best = other }
     is_first = false
   })
@@ -235,154 +234,6 @@ pub fn Symmetries.representative(
   claim are_symmetric(@board, position, result)
 
   @reduce(position).representative
-}
-
-// Applies a shuffle, and then sorts each set of twins, greatest first.
-inline fn Symmetries.candidate(
-  self,
-  shuffle: Size,
-  position: Position<colors, words>,
-) -> Reduced<colors, words> {
-  proved require shuffle < @transforms.size
-  claim never panics
-  claim @leads_to(position, result)
-
-  var transform = @transforms[shuffle]
-  proof factors_are_sound(@shuffles, @factored, u32(shuffle))
-  moved = @shuffles.apply(@factored, u32(shuffle), position)
-  if not @swaps_colors {
-    proof shuffling_each_color(@renaming(transform).cells, transform.origins, position, moved)
-    return Reduced { representative: moved, transform }
-  }
-
-  // Twins of one color have a loop of their own, which is much quicker.
-  var image = transform.recolor(moved)
-  for color in 1..colors {
-    invariant @allows(transform)
-      and transform.shuffle == shuffle
-      and transform.recolors(moved, image)
-
-    var at = color
-    while @twins.previous_colors[at] is some(twin) and image.bits[at] > image.bits[twin] {
-      invariant @allows(transform)
-        and transform.shuffle == shuffle
-        and transform.recolors(moved, image)
-      decreases at
-
-      spec before = transform
-      image.bits.swap(at, twin)
-      transform.origins.swap(at, twin)
-      proof swapping_twins(
-        @board,
-        @renaming(before).cells,
-        before.origins,
-        transform.origins,
-        [at],
-        [twin],
-      )
-      at = twin
-    }
-  }
-
-  if @twins.are_some_sides {
-    (transform, image) = @with_twins_sorted<0>(transform, image, proof_only(moved))
-  }
-
-  proof shuffling_each_color(@renaming(transform).cells, transform.origins, position, image)
-  Reduced { representative: image, transform }
-}
-
-// Ties are visited from several places, and a copy of `candidate` at each would be slow to build.
-simd fn Symmetries.candidate_apart(
-  self,
-  shuffle: Size,
-  position: Position<colors, words>,
-) -> Reduced<colors, words> {
-  proved require shuffle < @transforms.size
-  claim never panics
-  claim @leads_to(position, result)
-
-  @candidate(shuffle, position)
-}
-
-// Sorts the twins of a recolored position, however many colors they have. The transform follows.
-// The players before `start` stay as they are. It's a constant so that `reduce` doesn't test it.
-fn Symmetries.with_twins_sorted<colors, words, start>(
-  self,
-  take transform: Transform<colors>,
-  take image: Position<colors, words>,
-  moved: ProofOnly<Position<colors, words>>,
-) -> (Transform<colors>, Position<colors, words>) {
-  proved require @allows(transform), transform.recolors(moved, image)
-  claim never panics
-  claim @allows(result.0)
-    and result.0.shuffle == (old transform).shuffle
-    and result.0.recolors(moved, result.1)
-  claim start == 0 or @agree_on_first_player(old transform, result.0)
-
-  for player in 0..@twins.players.size {
-    invariant @allows(transform)
-      and transform.shuffle == (old transform).shuffle
-      and transform.recolors(moved, image)
-    invariant start == 0 or @agree_on_first_player(old transform, transform)
-
-    var at: Size = player
-    while @twins.previous[at] is some(twin) and twin >= start and @twins.outranks(image, at, twin) {
-      decreases at
-
-      proof players_are_apart(@board, colors, @twins.players[0], @twins.players[at])
-      proof players_are_apart(@board, colors, @twins.players[0], @twins.players[twin])
-      @trade_twins(edit transform, edit image, @twins.players[at], @twins.players[twin], moved)
-      at = twin
-    }
-  }
-
-  (transform, image)
-}
-
-// Makes two twins trade places in a recolored position. The transform follows.
-inline fn Symmetries.trade_twins(
-  self,
-  edit transform: Transform<colors>,
-  edit image: Position<colors, words>,
-  own: [Int],
-  other: [Int],
-  moved: ProofOnly<Position<colors, words>>,
-) {
-  proved require @allows(transform),
-    transform.recolors(moved, image),
-    are_twins(@board, colors, own, other)
-  claim never panics
-  claim @allows(transform)
-    and transform.shuffle == (old transform).shuffle
-    and transform.recolors(moved, image)
-  claim every color, origin in transform.origins {
-    (old transform).origins.get(traded(color, own, other)) == origin
-  }
-
-  spec before = transform
-  proof trading_swaps_each_kind(@board, colors, own, other)
-  proof players_are_apart(@board, colors, own, own)
-  proof players_are_apart(@board, colors, own, other)
-  proof players_are_apart(@board, colors, other, other)
-  for kind, color in own {
-    invariant every any_color, origin in transform.origins {
-      is_done = own[..kind].has(any_color) or other[..kind].has(any_color)
-      before.origins.get(if is_done { traded(any_color, own, other) } else { any_color }) == origin
-    }
-
-    image.bits.swap(color, other[kind])
-    transform.origins.swap(color, other[kind])
-  }
-
-  proof swapping_twins(
-    @board,
-    @renaming(before).cells,
-    before.origins,
-    transform.origins,
-    own,
-    other,
-  )
 }
 
 // Returns a transform for each way that the cells can be rearranged, starting with the one that

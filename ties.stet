@@ -42,7 +42,7 @@ simd fn Symmetries.best_contender_for_mover(
   var batch: Batch = [0; batch_size], best: Reduced<colors, words>? = none
   count = try @list_contenders(edit batch, position, mover)
   for contender in batch[..count] {
-    other = @candidate_for_mover(contender, position, mover)
+    other = @movers_candidate(contender, position, mover)
     if best is some(earlier) and earlier.beats(other) { continue }
     best = other
   }

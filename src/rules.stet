@@ -110,16 +110,18 @@ spec fn meets(teams: UnionFind, color: Int, others: [Int]) -> Bool {
   any other in others { teams.smallest_in_set(other) == teams.smallest_in_set(color) }
 }
 
-// A player is a side, or a color that's in no side. They're listed in the order of their lowest
-// colors, which doesn't depend on the order of the description.
+// Returns each color's player, which is its side, or just itself if it's in no side. A player's
+// number is its lowest color, which doesn't depend on the order of the description.
 pub fn Rules.players(self) -> List<List<Int>> {
-  claim every player in result { is_player(@board, @teams.size, player) }
-  claim every number, player in result { player.has(0) == (number == 0) }
+  claim result.size == @teams.size
+  claim every color, player in result {
+    is_player(@board, @teams.size, player) and player.has(color)
+  }
 
   var players = List<List<Int>>()
   for color in 0..@teams.size {
     match @board.sides.first_where(side => side.has(color)) {
-      some(side) => if side.min() == color { players.push(side) }
+      some(side) => players.push(side)
       none => players.push([color])
     }
   }
@@ -128,19 +130,26 @@ pub fn Rules.players(self) -> List<List<Int>> {
 }
 
 // Twins are players that may trade places while every cell stays where it is: they're both sides or
-// are interchangeable, and own the same squares and links. Returns each player's nearest twin among
-// the players before it.
+// are interchangeable, and own the same squares and links. For each player's number, this returns
+// that of its nearest twin among the players before it. A side's other colors get none.
 pub fn Rules.previous_twins(self) -> List<Size?> {
-  claim result.size == @players().size
+  claim result.size == @teams.size
   claim are_previous_twins(@board, @teams.size, @players(), result)
 
   players = @players()
   owned = List.filled_by(@teams.size, color => squares_of(@board.specials, color))
-  var twins = List<Size?>()
-  for number, player in players {
-    invariant twins.size == number and are_previous_twins(@board, @teams.size, players, twins)
+  var twins = List<Size?>(), numbers = List<Size>()
+  for color, player in players {
+    invariant twins.size == color and are_previous_twins(@board, @teams.size, players, twins)
+    invariant every number in numbers { number < color and is_lowest(number, players[number]) }
 
-    twins.push(players[..number].find_last_where(other => @are_twins(owned, player, other)))
+    if player.any(other => other < color) {
+      twins.push(none)
+      continue
+    }
+
+    twins.push(numbers.last_where(other => @are_twins(owned, player, players[other])))
+    numbers.push(color)
   }
 
   twins
@@ -154,9 +163,16 @@ pub spec fn are_previous_twins(
 ) -> Bool {
   twins.size <= players.size and every number, previous in twins {
     if previous is some(twin) {
-      twin < number and are_twins(board, color_count, players[number], players[twin])
+      twin < number
+        and is_lowest(number, players[number])
+        and is_lowest(twin, players[twin])
+        and are_twins(board, color_count, players[number], players[twin])
     }
   }
+}
+
+spec fn is_lowest(color: Int, player: [Int]) -> Bool {
+  every other in player { color <= other }
 }
 
 // Takes each color's special squares.

@@ -260,10 +260,9 @@ fn sorts_of(rules: Rules) -> List<u64> {
   }
 
   var sorts = List.filled(board.cell_count + teams.size, u64(0))
-  for number, player in rules.players() {
-    for color in player {
-      sorts[board.cell_count + color] = u64(1 + teams[color] * teams.size + places[number])
-    }
+  for color, player in rules.players() {
+    number = player.min() else panic("a player has a color")
+    sorts[board.cell_count + color] = u64(1 + teams[color] * teams.size + places[number])
   }
 
   sorts

@@ -8,21 +8,19 @@ import ./permutations { traded }
 import ./position { Position }
 import ./rules { Rules, are_previous_twins }
 
+// A player is a side, or a color that's in no side, and its number is its lowest color.
 pub type Twins<colors> {
-  // Has each player's colors. A player is a side, or a color that's in no side.
+  // These have each color's player, as a list of colors and as a number.
   pub readonly players: List<List<Int>>,
-  // Has each player's nearest twin among those before it.
-  pub readonly previous: List<Size?>,
-  // Has each player's colors again, in the order that they're compared.
-  keys: List<List<Size>>,
-  // Says which player each color belongs to.
   pub readonly player_numbers: [Size; colors],
+  // Has each player's nearest twin among those before it.
+  pub readonly previous: [Size?; colors],
+  // Is false if no player has a twin.
+  pub readonly exist: Bool,
   // Says of each player whether it's player 0 or one of its twins.
   are_like_first: [Bool; colors],
-  // Says what `previous` does, by color, for the players that have only one.
-  pub readonly previous_colors: [Size?; colors],
-  // Is true if some twins have several colors.
-  pub readonly are_some_sides: Bool,
+  // Has the kinds of piece, in the order that sides are compared by.
+  kinds: List<Size>,
   // Sorting twins leaves the colors below this one as they are.
   pub readonly unsorted_count: Size,
   // It gives that color the greatest bitboard of these colors. There are none if it isn't that
@@ -30,26 +28,22 @@ pub type Twins<colors> {
   pub readonly rivals: List<Size>,
   pub readonly board: ProofOnly<Board>,
 }
-  where players.size <= colors
-    and previous.size == players.size
-    and (every number, twin in previous { (twin else -1) < number })
-    and keys.size == players.size
-    and (every number in player_numbers { number < players.size })
-    and (every number, key in keys { key.size == players[number].size })
-    and (every key in keys {
-      every color in key { color < colors }
+  where players.size == colors
+    and (every player in players { player.size == 1 or player.size == kinds.size })
+    and (every player in players {
+      every color in player { 0 <= color < colors }
     })
+    and (every number in player_numbers { number < colors })
+    and (every number, twin in previous { (twin else -1) < number })
+    and (every kind in kinds { kind < kinds.size })
     and unsorted_count <= colors
-    and (every color in rivals { color < colors })
-    and every color, twin in previous_colors { (twin else -1) < color }
+    and every color in rivals { color < colors }
   claim has_valid_sides(@board, colors)
-  claim every player in @players { is_player(@board, colors, player) }
+  claim every color, player in @players { is_player(@board, colors, player) and player.has(color) }
   claim are_previous_twins(@board, colors, @players, @previous)
-  claim every color, previous in @previous_colors {
-    if previous is some(twin) { are_twins(@board, colors, [color], [twin]) }
+  claim every color, number in @player_numbers {
+    @players[number].has(color) and @players[number].has(0) == (number == 0)
   }
-  claim every color, number in @player_numbers { @players[number].has(color) }
-  claim every number, player in @players { player.has(0) == (number == 0) }
   claim every number, player in @players {
     if @are_like_first[number] {
       are_twins(@board, colors, player, @players[0])
@@ -62,36 +56,26 @@ pub fn Twins.new(rules: Rules) -> Twins<colors> {
   require rules.teams.size == colors
   claim result.board == rules.board
 
-  (players, previous) = (rules.players(), rules.previous_twins())
-  var player_numbers: [Size; colors] = [0; colors]
-  var previous_colors: [Size?; colors] = [none; colors], are_some_sides = false
+  (players, twins) = (rules.players(), rules.previous_twins())
+  var player_numbers: [Size; colors] = [0; colors], previous: [Size?; colors] = [none; colors]
   for color in 0..colors {
-    number = players.find_where(player => player.has(color)) else panic("each color has a player")
-    player_numbers[color] = number
-    twin = previous[number] else continue
-    if players[number].size == 1 {
-      previous_colors[color] = players[twin][0]
-    } else {
-      are_some_sides = true
-    }
+    // A player is first listed at its lowest color.
+    player_numbers[color] =
+      players.find_where(player => player.has(color)) else panic("each color has a player")
+    previous[color] = twins[color]
   }
 
   kinds = ranked_kinds(rules.board.sides)
-  keys: List<List<Size>> = players.map(player => {
-    if player.size == 1 { [Size(player[0])] } else { kinds.map(kind => Size(player[kind])) }
-  })
-
-  (unsorted_count, rivals) = first_sorted(previous, keys, colors)
+  (unsorted_count, rivals) = first_sorted(previous, players, kinds)
 
   // allow(slow-guard): This is checked once, so that reducing can rely on it.
   Twins {
     players,
-    previous,
-    keys,
     player_numbers,
+    previous,
+    exist: twins.any(twin => twin is not none),
     are_like_first: like_the_first<colors>(previous, proof_only(players), proof_only(rules.board)),
-    previous_colors,
-    are_some_sides,
+    kinds,
     unsorted_count,
     rivals,
     board: proof_only(rules.board),
@@ -120,21 +104,21 @@ fn like_the_first<colors>(
   found
 }
 
-// Returns the lowest color that has twins, or `color_count` if none has. If its player is sorted by
-// that color first, it also returns the color of that kind that each of those twins has.
-fn first_sorted(previous: [Size?], keys: [List<Size>], color_count: Size) -> (Size, List<Size>) {
-  first = previous.filter_map(twin => twin).min() else return (color_count, [])
-  color = keys[first].min() else panic("a player has a color")
-  if keys[first][0] != color { return (color, []) }
-  var rivals: List<Size> = [color], last = first
+// Returns the lowest color that has twins, or the number of colors if none has. If its player is
+// sorted by that color first, it also returns the color of that kind that each of those twins has.
+fn first_sorted(previous: [Size?], players: [List<Int>], kinds: [Size]) -> (Size, List<Size>) {
+  first = previous.filter_map(twin => twin).min() else return (players.size, [])
+  kind = if players[first].size == 1 { 0 } else { kinds[0] }
+  if players[first][kind] != first { return (first, []) }
+  var rivals: List<Size> = [first], last = first
   for number, twin in previous {
     if twin == last {
-      rivals.push(keys[number][0])
+      rivals.push(players[number][kind])
       last = number
     }
   }
 
-  (color, rivals)
+  (first, rivals)
 }
 
 // Puts the kinds in the order of their lowest colors, which doesn't depend on the order of the
@@ -144,13 +128,15 @@ fn ranked_kinds(sides: [List<Int>]) -> List<Size> {
   kinds.sorted_by(kind => sides.map(side => side[kind]).min() else panic("there's a side"))
 }
 
-pub fn Twins.exist(self) -> Bool { @previous.any(twin => twin is not none) }
-
 // Whether this color's player is the first, or may trade places with it.
 pub inline fn Twins.can_be_first(self, color: Size) -> Bool {
   require color < colors
 
   @are_like_first[@player_numbers[color]]
+}
+
+pub spec fn Twins.may_trade(self, a: Int, b: Int) -> Bool {
+  0 <= a < colors and 0 <= b < colors and are_twins(@board, colors, @players[a], @players[b])
 }
 
 // Whether one player's bitboards are greater than its twin's.
@@ -160,13 +146,15 @@ pub inline fn Twins.outranks<colors, words>(
   player: Size,
   twin: Size,
 ) -> Bool {
-  require player < @players.size, twin < @players.size, @players[player].size == @players[twin].size
+  require player < colors, twin < colors
 
-  (own, other) = (@keys[player], @keys[twin])
-  for at, color in own {
-    if position.bits[color] != position.bits[other[at]] {
-      return position.bits[color] > position.bits[other[at]]
-    }
+  (own, other) = (@players[player], @players[twin])
+
+  // A player of one color has that color as its number, which is much quicker than a loop.
+  if own.size == 1 { return position.bits[player] > position.bits[twin] }
+  for kind in @kinds {
+    (ours, theirs) = (position.bits[own[kind]], position.bits[other[kind]])
+    if ours != theirs { return ours > theirs }
   }
 
   false

@@ -1,0 +1,175 @@
+// Works out a shuffle's candidate, which is the best that the shuffle and any trades of twins can
+// make of a position. Callers save the representatives that this leads to, so it can't change.
+
+part of symmetry
+
+// Applies a shuffle, gives any mover the first player's place, and sorts the other twins.
+inline fn Symmetries.candidate(
+  self,
+  shuffle: Size,
+  position: Position<colors, words>,
+  mover: Int?,
+) -> Reduced<colors, words> {
+  spec source = Source { shuffle, position }
+
+  proved require @takes_part(shuffle, mover)
+  claim never panics
+  claim @is_reduction(position, mover, result)
+
+  transform = @transforms[shuffle]
+  proof factors_are_sound(@shuffles, @factored, u32(shuffle))
+  recolored = if @swaps_colors { transform.recolor(position) } else { position }
+  var image = @shuffles.apply(@factored, u32(shuffle), recolored)
+  proof shuffling_each_color(@renaming(transform).cells, transform.origins, position, image)
+  if mover is none and not @twins.exist { return Reduced { representative: image, transform } }
+
+  var origins = transform.origins
+  proof inverse_undoes(origins)
+  if mover is some(color) {
+    @put_first(edit image, edit origins, @apply_to_color(transform, color), proof_only(source))
+  }
+
+  spec placed = origins
+  @sort_twins(edit image, edit origins, keeps_first: mover is not none, source: proof_only(source))
+  proof if mover is some(color) {
+    joining_the_first_player(@board, origins, @twins.players[0], placed, color)
+  }
+
+  Reduced { representative: image, transform: Transform { shuffle: u32(shuffle), origins } }
+}
+
+// Ties are visited from several places, and a copy of `candidate` at each would be slow to build.
+// So they share these two, and neither has to test whether there's a mover.
+simd fn Symmetries.plain_candidate(
+  self,
+  shuffle: Size,
+  position: Position<colors, words>,
+) -> Reduced<colors, words> {
+  proved require shuffle < @transforms.size
+  claim never panics
+  claim @leads_to(position, result)
+
+  @candidate(shuffle, position, none)
+}
+
+simd fn Symmetries.movers_candidate(
+  self,
+  shuffle: Size,
+  position: Position<colors, words>,
+  mover: Int,
+) -> Reduced<colors, words> {
+  require 0 <= mover < colors
+  proved require @takes_part(shuffle, mover)
+  claim never panics
+  claim @leads_to(position, result) and @puts_first(result.transform, mover)
+
+  @candidate(shuffle, position, mover)
+}
+
+// Has this color's player trade places with the first player, unless they're the same.
+inline fn Symmetries.put_first(
+  self,
+  edit image: Position<colors, words>,
+  edit origins: [u32; colors],
+  color: Size,
+  source: ProofOnly<Source<colors, words>>,
+) {
+  proved require @is_image(source, image, origins), color < colors, @twins.can_be_first(color)
+  claim never panics
+  claim @is_image(source, image, origins)
+  claim any arrival in @twins.players[0] { origins.get(arrival) == (old origins)[color] }
+
+  player = @twins.player_numbers[color]
+  if player != 0 { @trade_twins(edit image, edit origins, player, 0, source) }
+
+  spec (own, first) = (@twins.players[player], @twins.players[0])
+  spec arrival = traded(color, own, first)
+  prove first.has(arrival) and origins[arrival] == (old origins)[color] by {
+    trading_swaps_each_kind(@board, colors, own, first)
+  }
+}
+
+// Sorts each set of twins, greatest first. With `keeps_first`, the first player stays where it is.
+inline fn Symmetries.sort_twins(
+  self,
+  edit image: Position<colors, words>,
+  edit origins: [u32; colors],
+  keeps_first: Bool,
+  source: ProofOnly<Source<colors, words>>,
+) {
+  proved require @is_image(source, image, origins)
+  claim never panics
+  claim @is_image(source, image, origins)
+  claim if keeps_first { @agree_on_first_player(old origins, origins) }
+
+  for player in 1..colors {
+    invariant @is_image(source, image, origins)
+    invariant if keeps_first { @agree_on_first_player(old origins, origins) }
+
+    var at: Size = player
+    while @twins.previous[at] is some(twin)
+        and (twin > 0 or not keeps_first)
+        and @twins.outranks(image, at, twin) {
+      invariant @is_image(source, image, origins)
+      invariant if keeps_first { @agree_on_first_player(old origins, origins) }
+      decreases at
+
+      proof players_are_apart(@board, colors, @twins.players[0], @twins.players[at])
+      proof players_are_apart(@board, colors, @twins.players[0], @twins.players[twin])
+      @trade_twins(edit image, edit origins, at, twin, source)
+      at = twin
+    }
+  }
+}
+
+// Makes two twins trade places, both in an image and in the list of what each color used to be.
+inline fn Symmetries.trade_twins(
+  self,
+  edit image: Position<colors, words>,
+  edit origins: [u32; colors],
+  player: Size,
+  twin: Size,
+  source: ProofOnly<Source<colors, words>>,
+) {
+  proved require @is_image(source, image, origins), @twins.may_trade(player, twin)
+  claim never panics
+  claim @is_image(source, image, origins)
+  claim is_traded(old origins, origins, @twins.players[player], @twins.players[twin])
+  claim is_traded((old image).bits, image.bits, @twins.players[player], @twins.players[twin])
+
+  (own, other) = (@twins.players[player], @twins.players[twin])
+  proof trading_swaps_each_kind(@board, colors, own, other)
+  proof players_are_apart(@board, colors, own, own)
+  proof players_are_apart(@board, colors, own, other)
+  proof players_are_apart(@board, colors, other, other)
+
+  // A player of one color has that color as its number, which is much quicker than a loop.
+  if own.size == 1 {
+    image.bits.swap(player, twin)
+    origins.swap(player, twin)
+  } else {
+    for kind, color in own {
+      invariant every any_color in 0..colors {
+        is_done = own[..kind].has(any_color) or other[..kind].has(any_color)
+        earlier = if is_done { traded(any_color, own, other) } else { any_color }
+        (old origins).get(earlier) == origins[any_color]
+          and (old image).bits.get(earlier) == image.bits[any_color]
+      }
+
+      image.bits.swap(color, other[kind])
+      origins.swap(color, other[kind])
+    }
+  }
+
+  proof trading_twins(
+    @board,
+    @factored.renaming(source.shuffle).cells,
+    source.position,
+    old image,
+    old origins,
+    image,
+    origins,
+    own,
+    other,
+  )
+}
