@@ -69,8 +69,7 @@ pub type Symmetries<colors, words> {
   twins: Twins<colors>,
   // Is false if every shuffle leaves the colors as they are.
   swaps_colors: Bool,
-  // Says of each color whether every shuffle leaves it as it is.
-  fixed_colors: [Bool; colors],
+  tiebreakers: Tiebreakers<colors>,
   pub readonly board: ProofOnly<Board>,
 }
   where cell_count == factored.cell_count
@@ -131,10 +130,7 @@ pub fn Symmetries.new(
   shuffles = Shuffles<words>.new(factored, room) else fail :tables_too_large(max_bytes)
   twins = Twins<colors>.new(rules)
   swaps_colors = transforms.any(transform => transform.origins != transforms[0].origins)
-  var fixed_colors = [false; colors]
-  for color in 0..colors {
-    fixed_colors[color] = transforms.all(it => it.origins[color] == color)
-  }
+  tiebreakers = Tiebreakers<colors>.new(transforms, twins)
 
   // allow(slow-guard): This is checked once, so that reducing can rely on it.
   Symmetries {
@@ -145,7 +141,7 @@ pub fn Symmetries.new(
     shuffles,
     twins,
     swaps_colors,
-    fixed_colors,
+    tiebreakers,
     board: proof_only(board),
   }
 }

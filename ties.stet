@@ -14,6 +14,39 @@ const batch_size = 256
 
 type Batch = [u32; batch_size]
 
+// Says which of a candidate's bitboards can be worked out without sorting its twins.
+type Tiebreakers<colors> {
+  // Says of each color whether every shuffle leaves it as it is.
+  fixed_colors: [Bool; colors],
+  // Sorting leaves this many of the lowest colors as they are, since none of them has a twin.
+  unsorted_count: Size,
+  // Sorting gives the next color the greatest bitboard among these, which are itself and the same
+  // kind of piece of each of its twins. There are none if no color has a twin, or if its side is
+  // compared by another kind first.
+  rivals: List<Size>,
+} where unsorted_count <= colors and every color in rivals { color < colors }
+
+fn Tiebreakers.new(transforms: [Transform<colors>], twins: Twins<colors>) -> Tiebreakers<colors> {
+  var fixed_colors = [false; colors]
+  for color in 0..colors {
+    fixed_colors[color] = transforms.all(it => it.origins[color] == color)
+  }
+
+  first = twins.previous.filter_map(twin => twin).min() else colors
+  var rivals = List<Size>(), last = first
+  if first < colors and twins.leading_color(first) == first {
+    rivals.push(first)
+    for player, twin in twins.previous {
+      if twin != last { continue }
+      rivals.push(twins.leading_color(player))
+      last = player
+    }
+  }
+
+  // allow(slow-guard): This is checked once, so that reducing can rely on it.
+  Tiebreakers { fixed_colors, unsorted_count: first, rivals }
+}
+
 // Calls visit with each finalist whose candidate is the greatest, and perhaps with some others.
 inline fn Symmetries.each_contender(self, position: Position<colors, words>, visit: fn(Size)) {
   if @may_be_tiles(position) {
@@ -173,10 +206,10 @@ fn Symmetries.narrow(
   claim result <= shuffles.size and @take_part(shuffles, mover)
 
   var count = shuffles.size
-  for color in 0..@twins.unsorted_count {
+  for color in 0..@tiebreakers.unsorted_count {
     invariant count <= shuffles.size and @take_part(shuffles, mover)
 
-    if @fixed_colors[color] and @shuffles.is_uniform(position.bits[color]) { continue }
+    if @tiebreakers.fixed_colors[color] and @shuffles.is_uniform(position.bits[color]) { continue }
     for word in 0..words {
       count = @narrow_by_word(edit shuffles[..count], position, color, word) else return count
       if count <= 1 { return count }
@@ -186,10 +219,10 @@ fn Symmetries.narrow(
   // Sorting gives the next color the greatest of its rivals' bitboards, but the first player has to
   // get the mover's. The colors after that would depend on the whole sort.
   player = mover.map(color => @twins.player_numbers[color])
-  is_movers = player is not none and @twins.unsorted_count == 0
+  is_movers = player is not none and @tiebreakers.unsorted_count == 0
   left = keep_greatest(edit shuffles[..count], shuffle => {
     var greatest: u64 = 0
-    for rival in @twins.rivals {
+    for rival in @tiebreakers.rivals {
       origin = @transforms[shuffle].origins[rival]
       if is_movers and player != @twins.player_numbers[origin] { continue }
       greatest = max(greatest, try @shuffled_word(shuffle, position.bits[origin], 0))
@@ -216,7 +249,7 @@ simd fn Symmetries.narrow_by_word(
   claim every shuffle in shuffles { (old shuffles).has(shuffle) }
 
   // This loop is quicker, since it needn't look up each shuffle's colors.
-  if @fixed_colors[color] {
+  if @tiebreakers.fixed_colors[color] {
     bitboard = position.bits[color]
     return keep_greatest(edit shuffles, shuffle => @shuffled_word(shuffle, bitboard, word))
   }

@@ -21,11 +21,6 @@ pub type Twins<colors> {
   are_like_first: [Bool; colors],
   // Has the kinds of piece, in the order that sides are compared by.
   kinds: List<Size>,
-  // Sorting twins leaves the colors below this one as they are.
-  pub readonly unsorted_count: Size,
-  // It gives that color the greatest bitboard of these colors. There are none if it isn't that
-  // simple.
-  pub readonly rivals: List<Size>,
   pub readonly board: ProofOnly<Board>,
 }
   where players.size == colors
@@ -35,9 +30,7 @@ pub type Twins<colors> {
     })
     and (every number in player_numbers { number < colors })
     and (every number, twin in previous { (twin else -1) < number })
-    and (every kind in kinds { kind < kinds.size })
-    and unsorted_count <= colors
-    and every color in rivals { color < colors }
+    and every kind in kinds { kind < kinds.size }
   claim has_valid_sides(@board, colors)
   claim every color, player in @players { is_player(@board, colors, player) and player.has(color) }
   claim are_previous_twins(@board, colors, @players, @previous)
@@ -65,9 +58,6 @@ pub fn Twins.new(rules: Rules) -> Twins<colors> {
     previous[color] = twins[color]
   }
 
-  kinds = ranked_kinds(rules.board.sides)
-  (unsorted_count, rivals) = first_sorted(previous, players, kinds)
-
   // allow(slow-guard): This is checked once, so that reducing can rely on it.
   Twins {
     players,
@@ -75,9 +65,7 @@ pub fn Twins.new(rules: Rules) -> Twins<colors> {
     previous,
     exist: twins.any(twin => twin is not none),
     are_like_first: like_the_first<colors>(previous, proof_only(players), proof_only(rules.board)),
-    kinds,
-    unsorted_count,
-    rivals,
+    kinds: ranked_kinds(rules.board.sides),
     board: proof_only(rules.board),
   }
 }
@@ -104,23 +92,6 @@ fn like_the_first<colors>(
   found
 }
 
-// Returns the lowest color that has twins, or the number of colors if none has. If its player is
-// sorted by that color first, it also returns the color of that kind that each of those twins has.
-fn first_sorted(previous: [Size?], players: [List<Int>], kinds: [Size]) -> (Size, List<Size>) {
-  first = previous.filter_map(twin => twin).min() else return (players.size, [])
-  kind = if players[first].size == 1 { 0 } else { kinds[0] }
-  if players[first][kind] != first { return (first, []) }
-  var rivals: List<Size> = [first], last = first
-  for number, twin in previous {
-    if twin == last {
-      rivals.push(players[number][kind])
-      last = number
-    }
-  }
-
-  (first, rivals)
-}
-
 // Puts the kinds in the order of their lowest colors, which doesn't depend on the order of the
 // description. Callers save the representatives that this leads to, so it can't change.
 fn ranked_kinds(sides: [List<Int>]) -> List<Size> {
@@ -137,6 +108,12 @@ pub inline fn Twins.can_be_first(self, color: Size) -> Bool {
 
 pub spec fn Twins.may_trade(self, a: Int, b: Int) -> Bool {
   0 <= a < colors and 0 <= b < colors and are_twins(@board, colors, @players[a], @players[b])
+}
+
+// Returns the color that a player is compared by first.
+pub fn Twins.leading_color(self, player: Size) -> Size {
+  own = @players[player]
+  if own.size == 1 { own[0] } else { own[@kinds[0]] }
 }
 
 // Whether one player's bitboards are greater than its twin's.
