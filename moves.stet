@@ -363,28 +363,3 @@ inline fn placed_after(move: Move, color: Int, previous: Int) -> Int? {
 simd fn Symmetries.is_surely_asymmetric(self, position: Position<colors, words>) -> Bool {
   @fingerprints.only_finalist(position) is not none
 }
-
-// Returns the representative, and a transform for each shuffle that can take the position there.
-simd fn Symmetries.routes(
-  self,
-  position: Position<colors, words>,
-) -> (Position<colors, words>, List<Transform<colors>>) {
-  claim @lead_to(result.1, position, result.0)
-
-  var best = position, routes = List<Transform<colors>>()
-  @each_contender(position, shuffle => {
-    invariant @lead_to(routes, position, best)
-
-    // The search needs this as a goal of its own.
-    prove shuffle < @transforms.size
-    candidate = @plain_candidate(shuffle, position)
-    if routes.is_empty() or candidate.representative.bits > best.bits {
-      best = candidate.representative
-      routes.clear()
-    }
-
-    if candidate.representative == best { routes.push(candidate.transform) }
-  })
-
-  (best, routes)
-}

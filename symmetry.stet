@@ -5,7 +5,7 @@
 
 pub module
 
-part candidates, movers, moves, ties, proofs/symmetry
+part reducing, candidates, ties, moves, proofs/symmetry
 
 import ./src/allowed {
   are_one_player, are_symmetric, are_twins, doing_nothing_keeps_a_position, empty_board_stays_empty,
@@ -161,75 +161,6 @@ fn find_shuffles(rules: Rules, limit: Size) -> Factored? {
     group,
     (stride, slide_count) => is_useful_stride(stride, slide_count, u32(group.size)),
   )
-}
-
-// Returns the one position that stands for this one and all that are symmetric to it, and the
-// transform that leads there. For a representative, that transform changes nothing.
-pub simd fn Symmetries.reduce(self, position: Position<colors, words>) -> Reduced<colors, words> {
-  claim never allocates
-  claim never panics
-  claim terminates
-  claim @leads_to(position, result)
-
-  // Long rows take too much work to go through them again if there's a tie.
-  if @fingerprints is :wide(_) { return @best_finalist(position) }
-  shuffle = @fingerprints.only_finalist(position) else return @best_finalist(position)
-  @candidate(shuffle, position, none)
-}
-
-// The transform is allowed, and turns the position into the representative.
-pub spec fn Symmetries.leads_to(
-  self,
-  position: Position<colors, words>,
-  reduced: Reduced<colors, words>,
-) -> Bool {
-  @allows(reduced.transform)
-    and @renaming(reduced.transform).turns(position, reduced.representative)
-}
-
-// The representative is the greatest of the images that have the least fingerprint.
-simd fn Symmetries.best_finalist(
-  self,
-  position: Position<colors, words>,
-) -> Reduced<colors, words> {
-  claim never panics
-  claim terminates
-  claim @leads_to(position, result)
-
-  proof doing_nothing_keeps_a_position(@cell_count, @transforms[0].origins, position)
-  var best = Reduced { representative: position, transform: @transforms[0] }, is_first = true
-
-  // Every game starts from the empty board, where all of the shuffles would tie.
-  if position == Position {} { return best }
-  @each_contender(position, shuffle => {
-    // Whichever candidate wins, its transform leads to it.
-    invariant @leads_to(position, best)
-
-    // The search needs this as a goal of its own.
-    prove shuffle < @transforms.size
-    other = @plain_candidate(shuffle, position)
-    if is_first or other.beats(best) { best = other }
-    is_first = false
-  })
-
-  best
-}
-
-// Of the shuffles that give the same image, the lowest is chosen. So a representative gets
-// shuffle 0.
-inline fn Reduced.beats(self, other: Reduced<colors, words>) -> Bool {
-  if @representative == other.representative { return @transform.shuffle < other.transform.shuffle }
-  @representative.bits > other.representative.bits
-}
-
-pub fn Symmetries.representative(
-  self,
-  position: Position<colors, words>,
-) -> Position<colors, words> {
-  claim never allocates
-  claim are_symmetric(@board, position, result)
-
-  @reduce(position).representative
 }
 
 // Returns a transform for each way that the cells can be rearranged, starting with the one that

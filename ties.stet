@@ -1,4 +1,5 @@
-// Narrows down finalists that tie, by comparing their images one color at a time.
+// Narrows down finalists to contenders, by comparing their images one color at a time. The words
+// are explained in reducing.stet.
 //
 // A fingerprint ignores which color is which, so on a board that's full of numbered tiles every
 // shuffle is a finalist. The greatest image wins, and the first color or two nearly always say
@@ -47,42 +48,6 @@ fn Tiebreakers.new(transforms: [Transform<colors>], twins: Twins<colors>) -> Tie
   Tiebreakers { fixed_colors, unsorted_count: first, rivals }
 }
 
-// Calls visit with each finalist whose candidate is the greatest, and perhaps with some others.
-inline fn Symmetries.each_contender(self, position: Position<colors, words>, visit: fn(Size)) {
-  if @may_be_tiles(position) {
-    var batch: Batch = [0; batch_size]
-    if @list_contenders(edit batch, position, none) is some(count) {
-      for contender in batch[..count] { visit(contender) }
-      return
-    }
-  }
-
-  @fingerprints.each_finalist(position, visit)
-}
-
-// This is `best_for_mover`, by narrowing. It also returns none if too many finalists still tie.
-simd fn Symmetries.best_contender_for_mover(
-  self,
-  position: Position<colors, words>,
-  mover: Int,
-) -> Reduced<colors, words>? {
-  require 0 <= mover < colors
-  claim never panics
-  claim if result is some(reduced) {
-    @leads_to(position, reduced) and @puts_first(reduced.transform, mover)
-  }
-
-  var batch: Batch = [0; batch_size], best: Reduced<colors, words>? = none
-  count = try @list_contenders(edit batch, position, mover)
-  for contender in batch[..count] {
-    other = @movers_candidate(contender, position, mover)
-    if best is some(earlier) and earlier.beats(other) { continue }
-    best = other
-  }
-
-  best
-}
-
 // Is a quick test that spares other positions any cost. Narrowing would stop at once if the first
 // color had several pieces.
 inline fn Symmetries.may_be_tiles(self, position: Position<colors, words>) -> Bool {
@@ -95,14 +60,6 @@ spec fn Symmetries.take_part(self, shuffles: [u32], mover: Int?) -> Bool {
   every shuffle in shuffles { @takes_part(shuffle, mover) }
 }
 
-// With a mover, only the shuffles that can put it first take part.
-spec fn Symmetries.takes_part(self, shuffle: Size, mover: Int?) -> Bool {
-  shuffle < @transforms.size and match mover {
-    some(color) => 0 <= color < colors and @can_put_first(shuffle, color)
-    none => true
-  }
-}
-
 // Has the first `count` shuffles of the batch, unless too many have tied and the count is none.
 spec fn Symmetries.is_listed(self, batch: Batch, count: Size?, mover: Int?) -> Bool {
   opaque
@@ -110,8 +67,7 @@ spec fn Symmetries.is_listed(self, batch: Batch, count: Size?, mover: Int?) -> B
   (count else 0) <= batch_size and @take_part(batch[..count else 0], mover)
 }
 
-// Puts the finalists that may win in the batch, and returns how many they are. Returns none if too
-// many still tie.
+// Puts the contenders in the batch, and returns how many they are. Returns none if they don't fit.
 simd fn Symmetries.list_contenders(
   self,
   edit batch: Batch,
@@ -130,12 +86,16 @@ simd fn Symmetries.list_contenders(
       listed = @add_finalist(edit batch, listed, shuffle, position, mover)
     }
   } else if mover is some(color) {
-    var least = u16.max_value()
-    @fingerprints.each_print(position, (shuffle, print) => {
-      if print > least or not @can_put_first(shuffle, color) { return }
-      if print < least { (least, listed) = (print, some(0)) }
-      listed = @add_finalist(edit batch, listed, shuffle, position, mover)
-    })
+    // Tiles nearly always tie, and `each_finalist_among` would then work out each fingerprint
+    // twice.
+    _ = @fingerprints.each_leader(
+      position,
+      shuffle => @can_put_first(shuffle, color),
+      (shuffle, is_alone) => {
+        if is_alone { listed = 0 }
+        listed = @add_finalist(edit batch, listed, shuffle, position, mover)
+      },
+    )
   } else {
     @fingerprints.each_finalist(position, shuffle => {
       // The search needs this as a goal of its own.

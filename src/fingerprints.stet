@@ -125,14 +125,11 @@ pub inline fn Fingerprints.each_finalist_among<colors, words>(
   qualifies: fn(Size) -> Bool,
   visit: fn(Size),
 ) {
-  var least = Int(u16.max_value()) + 1, only: Size? = none
-  @each_print(position, (shuffle, print) => {
+  var only: Size? = none
+  least = @each_leader(position, qualifies, (shuffle, is_alone) => {
     invariant if only is some(leader) { qualifies(leader) }
 
-    if print <= least and qualifies(shuffle) {
-      only = if print < least { shuffle } else { none }
-      least = print
-    }
+    only = if is_alone { shuffle } else { none }
   })
 
   match only {
@@ -143,8 +140,28 @@ pub inline fn Fingerprints.each_finalist_among<colors, words>(
   }
 }
 
+// Returns the least fingerprint among the shuffles that qualify. On the way, it calls visit with
+// each one that has the least so far, and says whether it's alone in that. So the finalists are the
+// last that's alone, and all that come after it.
+pub inline fn Fingerprints.each_leader<colors, words>(
+  self,
+  position: Position<colors, words>,
+  qualifies: fn(Size) -> Bool,
+  visit: fn(Size, Bool),
+) -> Int {
+  var least = Int(u16.max_value()) + 1
+  @each_print(position, (shuffle, print) => {
+    if print <= least and qualifies(shuffle) {
+      visit(shuffle, print < least)
+      least = print
+    }
+  })
+
+  least
+}
+
 // Calls visit with each shuffle, and the fingerprint of its image of the position.
-pub inline fn Fingerprints.each_print<colors, words>(
+inline fn Fingerprints.each_print<colors, words>(
   self,
   position: Position<colors, words>,
   visit: fn(Size, u16),
