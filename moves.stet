@@ -87,101 +87,99 @@ pub fn Symmetries.distinct_moves(
     return copy moves
   }
 
-  // Every shuffle leaves the empty board as it is.
-  if position == Position {} {
-    prove every route in @transforms { @renaming(route).turns(position, position) } by {
-      empty_board_stays_empty(@renaming(route), position)
-    }
-
-    return @first_for_mover(moves, mover, position, @transforms, proof_only(position))
+  // Every shuffle leaves the empty board as it is, so its routes needn't be listed.
+  is_empty = position == Position {}
+  (representative, listed) = if is_empty {
+    (position, List<Transform<colors>>())
+  } else {
+    @routes(position)
   }
 
-  (representative, routes) = @routes(position)
-  @first_for_mover(moves, mover, representative, routes, proof_only(position))
+  routes: [Transform<colors>] = if is_empty { @transforms } else { listed }
+  prove every route in routes { @renaming(route).turns(position, representative) } by {
+    if is_empty { empty_board_stays_empty(@renaming(route), position) }
+  }
+
+  if mover is some(color) {
+    (goal, agreeing) = @routes_for_mover(routes, representative, color, proof_only(position))
+    return @first_of_each(moves, goal, agreeing, proof_only(situation))
+  }
+
+  @first_of_each(
+    moves,
+    Situation { position: representative, mover: none },
+    routes,
+    proof_only(situation),
+  )
 }
 
-// This is `first_of_each`, by just those routes that agree on what the mover becomes, if one is
-// named.
-inline fn Symmetries.first_for_mover(
+// Keeps the routes that agree with the first on what the mover becomes, and says where they end.
+fn Symmetries.routes_for_mover(
   self,
-  moves: [Move],
-  mover: Int?,
-  representative: Position<colors, words>,
   routes: [Transform<colors>],
+  representative: Position<colors, words>,
+  mover: Int,
   position: ProofOnly<Position<colors, words>>,
-) -> List<Move> {
+) -> (Situation<colors, words>, List<Transform<colors>>) {
   spec situation = Situation { position, mover }
 
-  proved require @lead_to(routes, position, representative)
-  claim every move in moves {
-    has_choice(@board, situation, result, Choice { situation, move })
+  require 0 <= mover < colors
+  proved require every route in routes {
+    @leads_to(position, Reduced { representative, transform: route })
   }
 
-  claim every kept in result { moves.has(kept) }
-  claim result.all_distinct(kept => kept)
-
-  unnamed = Situation { position: representative, mover: none }
-  color = mover else return @first_of_each(moves, unnamed, routes, proof_only(situation))
+  claim @are_routes(result.1, situation, result.0)
 
   // A route that takes the mover to an equal twin still counts, once the two have traded places.
-  stand_ins = StandIns.new(@twins, unnamed)
+  // It's the first of them that's chosen, as `StandIns` needs.
+  arrival = @apply_to_color(@to_first_equal(routes[0], representative, mover, position), mover)
+  goal = Situation { position: representative, mover: arrival }
   var agreeing = List<Transform<colors>>()
-  arrival = @apply_to_color(@to_stand_in(routes[0], color, stand_ins), color)
-  named = Situation { position: representative, mover: arrival }
   for route in routes {
-    invariant @are_routes(agreeing, situation, named)
+    invariant @are_routes(agreeing, situation, goal)
 
-    longer = @to_stand_in(route, color, stand_ins)
-    if @apply_to_color(longer, color) == arrival { agreeing.push(longer) }
+    longer = @to_first_equal(route, representative, mover, position)
+    if @apply_to_color(longer, mover) == arrival { agreeing.push(longer) }
   }
 
-  @first_of_each(moves, named, agreeing, proof_only(situation))
+  (goal, agreeing)
 }
 
-// Follows a route with the trade that takes this color's player on to its stand-in.
-fn Symmetries.to_stand_in(
+// Follows a route with the trade that takes the mover on to the first twin that stands as it does.
+fn Symmetries.to_first_equal(
   self,
   route: Transform<colors>,
-  color: Int,
-  stand_ins: StandIns<colors, words>,
+  representative: Position<colors, words>,
+  mover: Int,
+  position: ProofOnly<Position<colors, words>>,
 ) -> Transform<colors> {
-  spec representative = stand_ins.situation.position
+  spec source = Source { shuffle: route.shuffle, position }
 
-  require 0 <= color < colors
-  proved require @allows(route), stand_ins.twins.board == @board
-  claim every position: Position<colors, words> {
-    if @lead_to([route], position, representative) { @lead_to([result], position, representative) }
-  }
+  require 0 <= mover < colors
+  proved require @leads_to(position, Reduced { representative, transform: route })
+  claim @leads_to(position, Reduced { representative, transform: result })
 
-  player = stand_ins.twins.player_numbers[@apply_to_color(route, color)]
-  stand_in = stand_ins.of_players[player]
-  var origins = route.origins
-  for other in 0..colors {
-    origins[other] = route.origins[stand_ins.twins.traded(other, player, stand_in)]
-  }
+  player = @twins.player_numbers[@apply_to_color(route, mover)]
+  first = @twins.first_equal(representative, player)
+  if first == player { return route }
 
-  proof trading_equal_twins(
-    @board,
-    @renaming(route).cells,
-    route.origins,
-    origins,
-    stand_ins.twins.players[player],
-    stand_ins.twins.players[stand_in],
-    representative,
-  )
+  var image = representative, origins = route.origins
+  @trade_twins(edit image, edit origins, player, first, proof_only(source))
+  proof trading_equals(@board, representative, image, @twins.players[player], @twins.players[first])
   Transform { shuffle: route.shuffle, origins }
 }
 
-// The moves are compared as they'd be played in the representative. The routes that lead there
-// differ by the position's own symmetries, so together they give all of a move's equals.
+// The goal is the representative, with any mover as the routes leave it, and the moves are compared
+// as they'd be played there. The routes differ by the situation's own symmetries, so together they
+// give all of a move's equals.
 fn Symmetries.first_of_each(
   self,
   moves: [Move],
-  representative: Situation<colors, words>,
+  goal: Situation<colors, words>,
   routes: [Transform<colors>],
   situation: ProofOnly<Situation<colors, words>>,
 ) -> List<Move> {
-  proved require @are_routes(routes, situation, representative)
+  proved require @are_routes(routes, situation, goal)
   claim every move in moves {
     has_choice(@board, situation, result, Choice { situation, move })
   }
@@ -189,11 +187,11 @@ fn Symmetries.first_of_each(
   claim every kept in result { moves.has(kept) }
   claim result.all_distinct(kept => kept)
 
-  stand_ins = StandIns.new(@twins, representative)
+  stand_ins = StandIns.new(@twins, goal)
   var seen = MoveSet<colors, words>.new(), kept = List<Move>()
   kept.reserve(moves.size)
   for done, move in moves {
-    invariant seen.is_covered_by(kept, @board, situation, representative)
+    invariant seen.is_covered_by(kept, @board, situation, goal)
     invariant every earlier in moves[..done] {
       has_choice(@board, situation, kept, Choice { situation, move: earlier })
     }
@@ -222,7 +220,7 @@ fn Symmetries.first_of_each(
         @board,
         kept,
         Choice { situation, move },
-        Choice { situation: representative, move: @form_of(move, routes[0], stand_ins) },
+        Choice { situation: goal, move: @form_of(move, routes[0], stand_ins) },
       )
     }
   }
@@ -241,21 +239,20 @@ inline fn Symmetries.add_forms(
 ) -> Bool {
   spec choice = Choice { situation, move }
 
-  proved require @are_routes(routes, situation, stand_ins.situation),
-    stand_ins.twins.board == @board
+  proved require @are_routes(routes, situation, stand_ins.goal), stand_ins.twins.board == @board
   claim routes.size > 0 and seen.has(@form_of(move, routes[0], stand_ins))
   claim result == not (old seen).has(@form_of(move, routes[0], stand_ins))
   claim choice.is_same_as(
-    Choice { situation: stand_ins.situation, move: @form_of(move, routes[0], stand_ins) },
+    Choice { situation: stand_ins.goal, move: @form_of(move, routes[0], stand_ins) },
     @board,
   )
-  claim seen.has_grown_from(old seen, @board, choice, stand_ins.situation)
+  claim seen.has_grown_from(old seen, @board, choice, stand_ins.goal)
   claim result or every other: Move { seen.has(other) == (old seen).has(other) }
 
   first = @form_of(move, routes[0], stand_ins)
   if not seen.add(first) { return false }
   for route in routes[1..] {
-    invariant seen.has(first) and seen.has_grown_from(old seen, @board, choice, stand_ins.situation)
+    invariant seen.has(first) and seen.has_grown_from(old seen, @board, choice, stand_ins.goal)
 
     _ = seen.add(@form_of(move, route, stand_ins))
   }
@@ -271,14 +268,14 @@ inline fn Symmetries.form_of(
   stand_ins: StandIns<colors, words>,
 ) -> Move {
   claim every situation: Situation<colors, words> {
-    if @are_routes([route], situation, stand_ins.situation) and stand_ins.twins.board == @board {
+    if @are_routes([route], situation, stand_ins.goal) and stand_ins.twins.board == @board {
       Choice { situation, move }.is_same_as(
-        Choice { situation: stand_ins.situation, move: result },
+        Choice { situation: stand_ins.goal, move: result },
         @board,
       )
     }
   } by {
-    image = Choice { situation: stand_ins.situation, move: @apply_to_move(route, move) }
+    image = Choice { situation: stand_ins.goal, move: @apply_to_move(route, move) }
     prove Choice { situation, move }.becomes(@board, @renaming(route), image)
     one_step_after_another(@board, Choice { situation, move }, image, Choice {
       ..image,
@@ -289,26 +286,14 @@ inline fn Symmetries.form_of(
   stand_ins.form_of(@apply_to_move(route, move))
 }
 
-spec fn Symmetries.lead_to(
-  self,
-  routes: [Transform<colors>],
-  position: Position<colors, words>,
-  representative: Position<colors, words>,
-) -> Bool {
-  every route in routes {
-    @allows(route) and @renaming(route).turns(position, representative)
-  }
-}
-
+// Whether each transform is allowed, and takes both the position and any mover to the goal's.
 spec fn Symmetries.are_routes(
   self,
   routes: [Transform<colors>],
   situation: Situation<colors, words>,
-  representative: Situation<colors, words>,
+  goal: Situation<colors, words>,
 ) -> Bool {
-  every route in routes {
-    @allows(route) and situation.becomes(@renaming(route), representative)
-  }
+  every route in routes { @allows(route) and situation.becomes(@renaming(route), goal) }
 }
 
 // Whether the moves place one color on cells of the board in rising order, as most solvers list

@@ -104,11 +104,15 @@ simd fn Symmetries.routes(
   self,
   position: Position<colors, words>,
 ) -> (Position<colors, words>, List<Transform<colors>>) {
-  claim @lead_to(result.1, position, result.0)
+  claim every route in result.1 {
+    @leads_to(position, Reduced { representative: result.0, transform: route })
+  }
 
   var representative = position, routes = List<Transform<colors>>()
   _ = @best_candidate(position, none, leader => {
-    invariant @lead_to(routes, position, representative)
+    invariant every route in routes {
+      @leads_to(position, Reduced { representative, transform: route })
+    }
 
     if leader.representative != representative {
       representative = leader.representative

@@ -9,8 +9,8 @@ part reducing, candidates, ties, moves, proofs/symmetry
 
 import ./src/allowed {
   are_one_player, are_symmetric, are_twins, doing_nothing_keeps_a_position, empty_board_stays_empty,
-  inverse_is_allowed, is_allowed, is_player, players_are_apart, product_is_allowed,
-  product_turns_twice, trade, trading_swaps_each_kind, twins_may_trade,
+  inverse_is_allowed, is_allowed, is_player, players_are_apart, product_turns_twice, trade,
+  trading_swaps_each_kind, twins_may_trade,
 }
 import ./src/bits { only_cell, without }
 import ./src/board as boards
@@ -18,7 +18,7 @@ import ./src/factors { Factored }
 import ./src/fingerprints { Fingerprints, bytes_per_lane, is_useful_stride, spare_lanes }
 import ./src/move as choices {
   Choice, Situation, are_alike, has_choice, having_its_form, keeping_another,
-  one_step_after_another, same_move_is_one_choice, trading_keeps_the_position,
+  one_step_after_another, same_move_is_one_choice,
 }
 import ./src/move_set { MoveSet }
 import ./src/permutations {

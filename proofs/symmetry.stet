@@ -114,59 +114,19 @@ proof fn trading_twins<colors, words>(
   prove later == earlier.followed_by(swap)
 }
 
-proof fn swapping_twins(
+// Twins that stand on the same cells trade places without changing the position.
+proof fn trading_equals<colors, words>(
   board: Board,
-  cells: [Int],
-  before: [u32],
-  after: [u32],
+  before: Position<colors, words>,
+  after: Position<colors, words>,
   a: [Int],
   b: [Int],
 ) {
-  spec earlier = Renaming { cells, colors: inverse_of(before) }
-  spec later = Renaming { cells, colors: inverse_of(after) }
+  require boards.has_valid_sides(board, colors), are_alike(board, before, a, b)
+  require is_traded(before.bits, after.bits, a, b)
+  claim after == before
 
-  require is_one_to_one(before, after.size), is_allowed(board, after.size, earlier)
-  require boards.has_valid_sides(board, after.size), are_twins(board, after.size, a, b)
-  require every color, origin in after { before.get(traded(color, a, b)) == origin }
-
-  claim is_one_to_one(after, after.size) and is_allowed(board, after.size, later)
-
-  twins_may_trade(board, after.size, a, b)
-  product_is_allowed(board, after.size, earlier, trade(board, after.size, a, b))
-  swapping_origins(before, after, trade(board, after.size, a, b).colors)
-}
-
-// Twins that stand on the same cells can trade places at the end of a route, and it still ends
-// there.
-proof fn trading_equal_twins<colors, words>(
-  board: Board,
-  cells: [Int],
-  before: [u32],
-  after: [u32],
-  a: [Int],
-  b: [Int],
-  image: Position<colors, words>,
-) {
-  spec earlier = Renaming { cells, colors: inverse_of(before) }
-  spec later = Renaming { cells, colors: inverse_of(after) }
-
-  require after.size == colors, is_one_to_one(before, colors), is_allowed(board, colors, earlier)
-  require boards.has_valid_sides(board, colors), board.cell_count <= 64 * words
-  require are_alike(board, image, a, b)
-  require every color, origin in after { before.get(traded(color, a, b)) == origin }
-
-  claim is_one_to_one(after, colors) and is_allowed(board, colors, later)
-  claim every position: Position<colors, words> {
-    if earlier.turns(position, image) { later.turns(position, image) }
-  } by {
-    product_turns_twice(board, earlier, trade(board, colors, a, b), position, image, image)
-  }
-
-  swapping_twins(board, cells, before, after, a, b)
-  twins_may_trade(board, colors, a, b)
-  trading_keeps_the_position(board, image, a, b)
-  swapping_origins(before, after, trade(board, colors, a, b).colors)
-  prove later == earlier.followed_by(trade(board, colors, a, b))
+  prove every color in 0..colors { before.bits.get(traded(color, a, b)) == before.bits[color] }
 }
 
 proof fn swapping_origins(before: [Int], after: [Int], swap: [Int]) {

@@ -44,36 +44,35 @@ pub spec fn MoveSet.has(self, move: Move) -> Bool {
   }
 }
 
-// Each of these, played in the representative, is the same choice as one of the situation's kept
+// Each of these, played in the goal, is the same choice as one of the situation's kept
 // moves.
 pub spec fn MoveSet.is_covered_by(
   self,
   kept: [Move],
   board: Board,
   situation: Situation<colors, words>,
-  representative: Situation<colors, words>,
+  goal: Situation<colors, words>,
 ) -> Bool {
   every move: Move {
     if @has(move) {
-      has_choice(board, situation, kept, Choice { situation: representative, move })
+      has_choice(board, situation, kept, Choice { situation: goal, move })
     }
   }
 }
 
-// It has lost nothing, and each move that it has gained is this choice, played in the
-// representative.
+// It has lost nothing, and each move that it has gained is this choice, played in the goal.
 pub spec fn MoveSet.has_grown_from(
   self,
   before: MoveSet<colors, words>,
   board: Board,
   choice: Choice<colors, words>,
-  representative: Situation<colors, words>,
+  goal: Situation<colors, words>,
 ) -> Bool {
   every move: Move {
     if before.has(move) {
       @has(move)
     } else {
-      not @has(move) or choice.is_same_as(Choice { situation: representative, move }, board)
+      not @has(move) or choice.is_same_as(Choice { situation: goal, move }, board)
     }
   }
 }

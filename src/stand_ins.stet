@@ -15,12 +15,12 @@ import ./twins { Twins }
 // stand-in, and what that makes of each color. A mover that's named is like nobody else.
 pub type StandIns<colors, words> {
   pub readonly twins: read Twins<colors>,
-  pub readonly of_players: [Size; colors],
+  of_players: [Size; colors],
   of_colors: [Size; colors],
-  pub readonly situation: ProofOnly<Situation<colors, words>>,
+  pub readonly goal: ProofOnly<Situation<colors, words>>,
 }
   claim every number in 0..@twins.players.size {
-    may_stand_in(@twins, @situation, number, @of_players[number])
+    may_stand_in(@twins, @goal, number, @of_players[number])
   }
   claim every color, number in @twins.player_numbers {
     @of_colors[color] == @twins.after_trade(color, number, @of_players[number])
@@ -30,19 +30,19 @@ pub type StandIns<colors, words> {
 // the mover get a new stand-in, so it should be the first of its equals.
 pub fn StandIns.new(
   twins: Twins<colors>,
-  situation: Situation<colors, words>,
+  goal: Situation<colors, words>,
 ) -> StandIns<colors, words> {
-  claim identical(result.twins, twins) and result.situation == situation
+  claim identical(result.twins, twins) and result.goal == goal
 
-  representative = situation.position
+  representative = goal.position
   var of_players: [Size; colors] = [0; colors], of_colors: [Size; colors] = [0; colors]
   for number, previous in twins.previous {
-    invariant every other in 0..number { may_stand_in(twins, situation, other, of_players[other]) }
+    invariant every other in 0..number { may_stand_in(twins, goal, other, of_players[other]) }
 
     if previous is some(twin)
         and twins.stand_alike(representative, number, twin)
-        and waits(twins.players[number], situation.mover)
-        and waits(twins.players[twin], situation.mover) {
+        and waits(twins.players[number], goal.mover)
+        and waits(twins.players[twin], goal.mover) {
       proof being_alike_is_transitive(
         twins.board,
         representative,
@@ -62,7 +62,7 @@ pub fn StandIns.new(
     of_colors[color] = twins.traded(color, number, of_players[number])
   }
 
-  StandIns { twins, of_players, of_colors, situation: proof_only(situation) }
+  StandIns { twins, of_players, of_colors, goal: proof_only(goal) }
 }
 
 // Whether a player isn't the mover.
@@ -83,8 +83,8 @@ spec fn may_stand_in<colors, words>(
 }
 
 pub spec fn StandIns.are_one_choice(self, move: Move, other: Move) -> Bool {
-  Choice { situation: @situation, move }.is_same_as(
-    Choice { situation: @situation, move: other },
+  Choice { situation: @goal, move }.is_same_as(
+    Choice { situation: @goal, move: other },
     @twins.board,
   )
 }

@@ -3,7 +3,7 @@
 
 import ./allowed { are_twins, is_player, twins_are_an_equivalence }
 import ./board { Board, has_valid_sides }
-import ./move { are_alike }
+import ./move { are_alike, being_alike_is_transitive }
 import ./permutations { traded }
 import ./position { Position }
 import ./rules { Rules, are_previous_twins }
@@ -150,6 +150,31 @@ pub fn Twins.stand_alike<colors, words>(
   }
 
   every kind, color in @players[a] { position.bits[color] == position.bits[@players[b][kind]] }
+}
+
+// Returns the first twin that stands on the same cells as this player, which may be itself. The
+// position's twins have to be sorted, which puts the equal ones next to each other.
+pub fn Twins.first_equal<colors, words>(
+  self,
+  position: Position<colors, words>,
+  player: Size,
+) -> Size {
+  require player < colors
+  claim result == player or @are_alike(position, player, result)
+
+  var first = player
+  while @previous[first] is some(twin) and @stand_alike(position, first, twin) {
+    invariant first == player or @are_alike(position, player, first)
+    decreases first
+
+    proof if first != player {
+      being_alike_is_transitive(@board, position, @players[player], @players[first], @players[twin])
+    }
+
+    first = twin
+  }
+
+  first
 }
 
 pub spec fn Twins.are_alike<colors, words>(

@@ -35,7 +35,7 @@ proof fn form_is_the_same_choice<colors, words>(
   claim stand_ins.are_one_choice(move, form)
 
   (board, players) = (stand_ins.twins.board, stand_ins.twins.players)
-  situation = stand_ins.situation
+  situation = stand_ins.goal
   player = stand_ins.twins.player_numbers[move.color]
   (own, first) = (players[player], players[stand_ins.of_players[player]])
   arrival = stand_ins.after_first_trade(move.color, move.arrival())
