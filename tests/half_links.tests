@@ -3,15 +3,11 @@
 import random
 import symmetry { Board, Link, Symmetries }
 
+import ./checks { refusal, transform_count }
 import ./samples
 
 const forth = Link { from: 0, to: 1, is_two_way: true }
 const back = Link { from: 1, to: 0, is_two_way: true }
-
-fn refusal(board: Board) -> Text? {
-  _ = Symmetries<2, 1>.new(board) catch problem { return "{problem}" }
-  none
-}
 
 test "half of a two-way link is refused, with a reason that names its cells" {
   others: List<Link> = match each(0..4) {
@@ -21,18 +17,15 @@ test "half of a two-way link is refused, with a reason that names its cells" {
     else => [Link { ..back, owner: 0 }]
   }
 
-  expect refusal(Board { cell_count: 2, links: [forth] + others })
+  problem = refusal<2>(Board { cell_count: 2, links: [forth] + others })
+  expect problem.map(it => "{it}")
     == "the two-way link from cell 0 to cell 1 has no two-way reverse of its kind and owner"
 }
 
-fn transform_count(links: [Link]) -> Int {
-  Symmetries<2, 1>.new(Board { cell_count: 2, links: copy links }).transforms().size
-}
-
 test "a whole link is accepted, even with a repeat, and a link to itself is whole" {
-  expect transform_count([forth, back]) == 2
-  expect transform_count([forth, back, each(forth, back)]) == 2
-  expect transform_count([Link { ..forth, to: 0 }]) == 1
+  expect transform_count(Board { cell_count: 2, links: [forth, back] }) == 2
+  expect transform_count(Board { cell_count: 2, links: [forth, back, each(forth, back)] }) == 2
+  expect transform_count(Board { cell_count: 2, links: [Link { ..forth, to: 0 }] }) == 1
 }
 
 test "a list of links is accepted just when it says all that the calls would" (seed: u64) {
@@ -57,8 +50,8 @@ test "a list of links is accepted just when it says all that the calls would" (s
     if link.is_two_way { meant.link(link.from, link.to, link.kind, link.owner) }
   }
 
-  expect refusal(meant) is none
-  expect (refusal(board) is none) == (Set.of(board.links) == Set.of(meant.links))
+  expect refusal<2>(meant) is none
+  expect (refusal<2>(board) is none) == (Set.of(board.links) == Set.of(meant.links))
 }
 
 test "half of a link is the last reason that's given, and the first such link is named" {

@@ -1,6 +1,7 @@
 // A plain version, written from the spec's words. It tries every permutation of the cells with
 // every permutation of the colors, and calls none of the package's code.
 
+import splitmix
 import symmetry { Board, Link, Move, Position, Special }
 
 pub data Renaming { cells: List<Size>, colors: List<Size> }
@@ -85,9 +86,10 @@ pub fn player_of(board: Board, color: Int) -> List<Int> {
   if board.sides.first_where(side => side.has(color)) is some(side) { side } else { [color] }
 }
 
-// Keeps the renamings that turn the mover into the player that has color 0.
-pub fn putting_first(board: Board, allowed: [Renaming], mover: Int) -> List<Renaming> {
-  allowed.filter(renaming => player_of(board, 0).has(renaming.colors[mover]))
+// Keeps the renamings that turn any mover into the player that has color 0.
+pub fn putting_first(board: Board, allowed: [Renaming], mover: Int?) -> List<Renaming> {
+  color = mover else return copy allowed
+  allowed.filter(renaming => player_of(board, 0).has(renaming.colors[color]))
 }
 
 // Keeps the renamings that leave the mover the same player.
@@ -151,4 +153,49 @@ pub fn distinct_moves<colors, words>(
   }
 
   kept
+}
+
+// Lifts a piece and puts it down, as its promotion if it has one.
+pub fn played<colors, words>(
+  position: Position<colors, words>,
+  move: Move,
+) -> Position<colors, words> {
+  var next = position
+  if move.from is some(cell) { next.remove(move.color, cell) }
+  if move.to is some(cell) { next.add(move.promotion else move.color, cell) }
+  next
+}
+
+// The spec doesn't say which image is picked, so these two are written from reducing.stet's words.
+fn plain_fingerprint<colors, words>(position: Position<colors, words>, cell_count: Size) -> Int {
+  var sum = 0
+  for bitboard in position.bits {
+    var hash = 0
+    for word, bits in bitboard {
+      var left = bits
+      while left != 0 {
+        cell = 64 * word + left.trailing_zeros()
+        if cell < cell_count { hash ^= Int(splitmix.mix(u64(cell) + 1) % 65_536) }
+        left &= left - 1
+      }
+    }
+
+    sum += hash * (2 * hash + 1)
+  }
+
+  sum % 65_536
+}
+
+// Returns the place of the first renaming that gives the greatest of the images that have the least
+// fingerprint.
+pub fn plain_choice<colors, words>(allowed: [Renaming], position: Position<colors, words>) -> Int {
+  images = allowed.map(renaming => renaming.of_position(position))
+  prints = images.map(image => plain_fingerprint(image, allowed[0].cells.size))
+  least = prints.min()
+  var best = prints.find_where(print => print == least) else panic("one of them is the least")
+  for at, image in images {
+    if prints[at] == least and image.bits > images[best].bits { best = at }
+  }
+
+  best
 }

@@ -3,14 +3,9 @@ import sim
 import symmetry { Board, Move, NeverFirst, Position, Reduced, Symmetries }
 import tasks
 
-import ./model { Renaming }
-import ./samples { placed }
-
-fn square(interchangeable: [Int]) -> Board {
-  var board = Board.grid(3, 3)
-  board.interchange(interchangeable)
-  board
-}
+import ./checks { check_orbit, count_forms, form }
+import ./model
+import ./samples { placed, square }
 
 // Color 6 is in no side.
 fn ring_with_homes() -> Board {
@@ -19,32 +14,11 @@ fn ring_with_homes() -> Board {
   board
 }
 
-fn form<colors>(
-  symmetries: Symmetries<colors, 1>,
-  pieces: [(Int, Int)],
-  mover: Int,
-) -> Position<colors, 1> {
-  symmetries.reduce_for_mover(placed(pieces), mover).representative
-}
-
-// Counts the representatives of all positions with at most one piece on a cell, with every mover.
-fn count_forms<colors>(symmetries: Symmetries<colors, 1>) -> Int {
-  var forms = Set<Position<colors, 1>>()
-  for number in 0..(colors + 1).pow(symmetries.cell_count) {
-    position = samples.numbered<colors>(number, symmetries.cell_count)
-    for mover in 0..colors {
-      forms.add(symmetries.reduce_for_mover(position, mover).representative)
-    }
-  }
-
-  forms.size
-}
-
 test "in tic-tac-toe, the turn goes with the colors" {
   symmetries = Symmetries<2, 1>.new(square([0, 1]))
   expect form(symmetries, [(0, 0), (1, 4)], 0) == form(symmetries, [(1, 8), (0, 4)], 1)
   expect form(symmetries, [(0, 0), (1, 4)], 0) != form(symmetries, [(0, 0), (1, 4)], 1)
-  expect count_forms(symmetries) == 2862
+  expect count_forms<2>(square([0, 1]), movers: [0, 1]) == 2862
 }
 
 test "the mover becomes the first player on the empty board too" {
@@ -93,7 +67,7 @@ test "a hex board is flipped to give the mover the first player's edges" {
   representative = form(hex, [(0, 1)], 1)
   expect representative == placed([(1, 3)]) or representative == placed([(1, 5)])
   expect form(hex, [(1, 3)], 0) == representative and form(hex, [(1, 5)], 0) == representative
-  expect count_forms(hex) == 9963
+  expect count_forms<2>(samples.hex(3), movers: [0, 1]) == 9963
 }
 
 test "of three players, the two who wait may still trade places" {
@@ -104,7 +78,7 @@ test "of three players, the two who wait may still trade places" {
   waiting = form(symmetries, [(0, 4)], 2)
   expect waiting != placed([(0, 4)])
   expect form(symmetries, [(1, 4)], 2) == waiting and form(symmetries, [(2, 4)], 0) == waiting
-  expect count_forms(symmetries) == 17_676
+  expect count_forms<3>(square([0, 1, 2]), movers: [0, 1, 2]) == 17_676
 }
 
 test "the mover gets the home of the side that has color 0, wherever that's listed" {
@@ -132,7 +106,7 @@ test "a mover that no symmetry turns into the first player is refused" {
   for (board, refused, accepted) in [
     (ring_with_homes(), 6, 5),
     (unlike_homes, 5, 3),
-    (square([]), 1, 0),
+    (square(), 1, 0),
     (square([1, 2]), 2, 0),
     (Board { ..Board.ring(6), sides: [[1, 2], [3, 4]] }, 1, 0),
   ] {
@@ -144,40 +118,7 @@ test "a mover that no symmetry turns into the first player is refused" {
   expect "{NeverFirst { mover: 6 }}" == "no symmetry turns color 6 into the first player"
 }
 
-// All of the images of a position and its mover get one representative, which is an image with the
-// first player to move. So nothing that isn't an image can get it.
-fn check_orbit<colors>(
-  board: Board,
-  symmetries: Symmetries<colors, 1>,
-  allowed: [Renaming],
-  position: Position<colors, 1>,
-  mover: Int,
-) {
-  wanted = model.putting_first(board, allowed, mover)
-  if wanted.is_empty() {
-    expect symmetries.reduce_for_mover(position, mover) fails NeverFirst { mover }
-    return
-  }
-
-  Reduced { representative, transform } = symmetries.reduce_for_mover(position, mover)
-  used = samples.renaming_of(symmetries, transform)
-  expect wanted.has(used) and used.of_position(position) == representative
-  for color in model.player_of(board, 0) {
-    expect symmetries.reduce_for_mover(representative, color)
-      == Reduced { representative, transform: symmetries.transforms()[0] }
-  }
-
-  orbit = Set.of(allowed.map(renaming => (renaming.of_position(position), renaming.colors[mover])))
-  for (image, image_mover) in orbit {
-    reduced = symmetries.reduce_for_mover(image, image_mover)
-    expect reduced.representative == representative
-    expect symmetries.apply(reduced.transform, image) == representative
-    expect symmetries.restore(reduced.transform, representative) == image
-    expect model.player_of(board, 0).has(symmetries.apply_to_color(reduced.transform, image_mover))
-  }
-}
-
-fn check_board<colors>(edit rng: Rng, board: Board) {
+fn check_each_mover<colors>(edit rng: Rng, board: Board) {
   symmetries = Symmetries<colors, 1>.new(board)
   allowed = model.all_symmetries(board, colors)
   position = samples.random_position<colors, 1>(edit rng, board.cell_count + 2 * rng.below(2))
@@ -189,9 +130,9 @@ test "positions and movers share a representative exactly when they're symmetric
 
   var rng = random.new(seed)
   board = samples.random_board(edit rng, 5, 4)
-  check_board<4>(edit rng, board)
+  check_each_mover<4>(edit rng, board)
   with_sides = samples.random_board_with_sides(edit rng, 4, 6)
-  check_board<6>(edit rng, with_sides)
+  check_each_mover<6>(edit rng, with_sides)
 }
 
 test "a mover may need both a shuffle and a trade of twins to become first" (seed: u64) {
@@ -199,7 +140,7 @@ test "a mover may need both a shuffle and a trade of twins to become first" (see
   for color in [0, 3] { board.mark(0, owner: color) }
   for color in [1, 2] { board.mark(2, owner: color) }
   board.interchange([0, 1, 2, 3])
-  check_board<4>(edit rng, board)
+  check_each_mover<4>(edit rng, board)
 }
 
 fn form_if_any(board: Board, position: Position<9, 1>, mover: Int) -> Position<9, 1>? {
@@ -239,7 +180,7 @@ test "a mover's representatives stay the same from one version to the next" {
 }
 
 test "a lone side is one player" {
-  symmetries = Symmetries<3, 1>.new(Board { ..Board.grid(3, 3), sides: [[0, 1]] })
+  symmetries = Symmetries<3, 1>.new(square(sides: [[0, 1]]))
   position = placed<3>([(0, 1), (1, 0)])
   expect symmetries.reduce_for_mover(position, each(0, 1)).representative
     == symmetries.reduce(position).representative

@@ -6,7 +6,7 @@ import symmetry { Board, Move, Position, Symmetries }
 import tasks
 
 import ./model
-import ./samples { placed }
+import ./samples { placed, square }
 
 test "both pushes of a neutral stone are kept for a player, since only one of them wins" {
   var board = Board.grid(3, 1)
@@ -43,20 +43,20 @@ fn kept_colors<colors>(board: Board, mover: Int?) -> List<Int> {
 }
 
 test "on the empty board, only the players who wait are one choice" {
-  board = Board { ..Board.grid(3, 3), interchangeable: [[0, 1, 2]] }
+  board = square([0, 1, 2])
   expect kept_colors<3>(board, each(0, 1)) == [0, 1]
   expect kept_colors<3>(board, 2) == [0, 2]
 }
 
 test "any of a side's colors names it as the mover" {
-  board = Board { ..Board.grid(3, 3), sides: [[0, 1], [2, 3]] }
+  board = square(sides: [[0, 1], [2, 3]])
   expect kept_colors<4>(board, each(0..4)) == [0, 1, 2, 3]
   expect kept_colors<4>(board, none) == [0, 1]
 }
 
 test "a mover that doesn't exist causes a panic, even with no moves" {
   sim.allow_panics(1)
-  symmetries = Symmetries<3, 1>.new(Board { ..Board.grid(3, 3), interchangeable: [[0, 1, 2]] })
+  symmetries = Symmetries<3, 1>.new(square([0, 1, 2]))
   position = each(placed<3>([]), placed<3>([(0, 0), (1, 1)]))
   moves = List.filled_by(each(0, 1, 3), color => Move { color, to: 4 })
   mover = each(3, -1)
@@ -67,7 +67,7 @@ test "a mover that doesn't exist causes a panic, even with no moves" {
 
 // Unless players stand alike, few symmetries of a position would change the mover. So the position
 // is usually made symmetric, by adding its images under one renaming.
-fn check_board<colors>(edit rng: Rng, board: Board) {
+fn check_choices<colors>(edit rng: Rng, board: Board) {
   symmetries = Symmetries<colors, 1>.new(board)
   allowed = model.all_symmetries(board, colors)
   var position = Position<colors, 1> {}
@@ -100,9 +100,9 @@ test "the mover keeps the first of each real choice, and no other" (seed: u64) {
 
   var rng = random.new(seed)
   board = samples.random_board(edit rng, 5, 4)
-  check_board<4>(edit rng, board)
+  check_choices<4>(edit rng, board)
   with_sides = samples.random_board_with_sides(edit rng, 3, 6)
-  check_board<6>(edit rng, with_sides)
+  check_choices<6>(edit rng, with_sides)
 }
 
 test "a shuffle may keep the mover only together with a trade of twins" (seed: u64) {
@@ -111,11 +111,11 @@ test "a shuffle may keep the mover only together with a trade of twins" (seed: u
   for color in [1, 2, 5] { board.mark(2, owner: color) }
   board.interchange([0, 1, 2, 3, 4, 5])
   if rng.chance(0.5) { board.specials.clear() }
-  check_board<6>(edit rng, board)
+  check_choices<6>(edit rng, board)
 }
 
 test "passes and removals are compared like any other move, even with a promotion" {
-  symmetries = Symmetries<3, 1>.new(Board { ..Board.grid(3, 3), interchangeable: [[0, 1, 2]] })
+  symmetries = Symmetries<3, 1>.new(square([0, 1, 2]))
   var position = placed<3>([(0, 0), (1, 2), (2, 1)])
   moves: List<Move> = [
     Move { color: 0 },

@@ -4,17 +4,7 @@ import symmetry { Board, Move, Position, Symmetries }
 import tasks
 
 import ./model
-import ./samples
-
-pub fn played<colors, words>(
-  position: Position<colors, words>,
-  move: Move,
-) -> Position<colors, words> {
-  var next = position
-  if move.from is some(cell) { next.remove(move.color, cell) }
-  if move.to is some(cell) { next.add(move.promotion else move.color, cell) }
-  next
-}
+import ./samples { square }
 
 test "a move that's translated back does what it did to the representative" (seed: u64) {
   var rng = random.new(seed)
@@ -25,8 +15,8 @@ test "a move that's translated back does what it did to the representative" (see
   for _ in 0..10 {
     move = samples.random_move(edit rng, board.cell_count, 4)
     original = symmetries.restore_move(reduced.transform, move)
-    expect played(position, original)
-      == symmetries.restore(reduced.transform, played(reduced.representative, move))
+    expect model.played(position, original)
+      == symmetries.restore(reduced.transform, model.played(reduced.representative, move))
     expect symmetries.apply_to_move(reduced.transform, original) == move
   }
 }
@@ -122,7 +112,7 @@ test "a list with a move that doesn't exist causes a panic" {
 
 test "translating a move that names a spare bit causes a panic" {
   sim.allow_panics(2)
-  symmetries = Symmetries<3, 1>.new(Board { ..Board.grid(3, 3), interchangeable: [[0, 1, 2]] })
+  symmetries = Symmetries<3, 1>.new(square([0, 1, 2]))
   transform = symmetries.transforms()[0]
   (placement, removal) = (Move { color: 0, to: 9 }, Move { color: 0, from: 9 })
   expect tasks.isolated(

@@ -1,6 +1,6 @@
 import symmetry { Board, Problem, Symmetries }
 
-import ./reducing { count_forms }
+import ./checks { count_forms }
 import ./samples { placed }
 
 test "a board may be flipped if the owners of its opposed steps trade places" {

@@ -3,44 +3,11 @@
 // mustn't change, however it's computed.
 
 import random { Rng }
-import splitmix
-import symmetry { Board, Move, NeverFirst, Position, Symmetries }
+import symmetry { Board, Position, Symmetries }
 
+import ./checks { check_positions }
 import ./model { Renaming }
 import ./samples
-
-fn plain_fingerprint<colors, words>(position: Position<colors, words>, cell_count: Size) -> Int {
-  var sum = 0
-  for bitboard in position.bits {
-    var hash = 0
-    for word, bits in bitboard {
-      var left = bits
-      while left != 0 {
-        cell = 64 * word + left.trailing_zeros()
-        if cell < cell_count { hash ^= Int(splitmix.mix(u64(cell) + 1) % 65_536) }
-        left &= left - 1
-      }
-    }
-
-    sum += hash * (2 * hash + 1)
-  }
-
-  sum % 65_536
-}
-
-// Returns the place of the first renaming that gives the greatest of the images that have the least
-// fingerprint.
-fn plain_choice<colors, words>(allowed: [Renaming], position: Position<colors, words>) -> Int {
-  images = allowed.map(renaming => renaming.of_position(position))
-  prints = images.map(image => plain_fingerprint(image, allowed[0].cells.size))
-  least = prints.min()
-  var best = prints.find_where(print => print == least) else panic("one of them is the least")
-  for at, image in images {
-    if prints[at] == least and image.bits > images[best].bits { best = at }
-  }
-
-  best
-}
 
 // With has_twins, the first color and the last may trade places.
 fn check_board<colors, words>(edit rng: Rng, board: Board, has_twins: Bool = false) {
@@ -61,79 +28,6 @@ fn check_board<colors, words>(edit rng: Rng, board: Board, has_twins: Bool = fal
   check_positions(edit rng, described, symmetries, allowed, positions)
 }
 
-// Returns the plain version's renaming. Twins that stand alike may trade places without changing
-// the image, so if `allowed` doesn't list their trades in the package's order, any such trade will
-// do.
-fn expected_renaming<colors, words>(
-  allowed: [Renaming],
-  position: Position<colors, words>,
-  used: Renaming,
-  is_in_order: Bool,
-) -> Renaming {
-  plain = allowed[plain_choice(allowed, position)]
-  is_a_trade_away = used.cells == plain.cells
-    and allowed.has(used)
-    and used.of_position(position) == plain.of_position(position)
-  if is_a_trade_away and not is_in_order { used } else { plain }
-}
-
-// Takes all of the board's symmetries.
-pub fn check_positions<colors, words>(
-  edit rng: Rng,
-  described: Board,
-  symmetries: Symmetries<colors, words>,
-  allowed: [Renaming],
-  positions: [Position<colors, words>],
-  is_in_order: Bool = true,
-) {
-  for position in positions {
-    reduced = symmetries.reduce(position)
-    used = samples.renaming_of(symmetries, reduced.transform)
-    renaming = expected_renaming(allowed, position, used, is_in_order)
-    expect reduced.representative == renaming.of_position(position)
-    expect symmetries.restore(reduced.transform, reduced.representative) == position
-    expect model.allows(described, renaming)
-    expect symmetries.reduce(reduced.representative).transform == symmetries.transforms()[0]
-
-    moves = moves_to_try(edit rng, described.cell_count, colors)
-    expect symmetries.distinct_moves(position, moves)
-      == model.distinct_moves(allowed, position, moves)
-    for move in moves {
-      expect symmetries.apply_to_move(reduced.transform, move) == renaming.of_move(move)
-      expect symmetries.restore_move(reduced.transform, renaming.of_move(move)) == move
-    }
-
-    for mover in [0, colors - 1] {
-      putting_first = model.putting_first(described, allowed, mover)
-      check_mover(symmetries, putting_first, position, mover, is_in_order)
-      expect symmetries.distinct_moves(position, moves, mover)
-        == model.distinct_moves(model.keeping_mover(described, allowed, mover), position, moves)
-    }
-  }
-}
-
-// A mover's representative is chosen in the same way, by the renamings that put it first.
-fn check_mover<colors, words>(
-  symmetries: Symmetries<colors, words>,
-  allowed: [Renaming],
-  position: Position<colors, words>,
-  mover: Int,
-  is_in_order: Bool,
-) {
-  if allowed.is_empty() {
-    expect symmetries.reduce_for_mover(position, mover) fails NeverFirst { mover }
-    return
-  }
-
-  reduced = symmetries.reduce_for_mover(position, mover)
-  used = samples.renaming_of(symmetries, reduced.transform)
-  renaming = expected_renaming(allowed, position, used, is_in_order)
-  expect reduced.representative == renaming.of_position(position)
-  expect used == renaming
-  expect symmetries.reduce_for_mover(reduced.representative, 0).transform
-    == symmetries.transforms()[0]
-}
-
 // These are the start of a game, its middle, a full board, and two positions with spare bits.
 fn positions_to_try<colors, words>(
   edit rng: Rng,
@@ -150,27 +44,6 @@ fn positions_to_try<colors, words>(
   with_turn.add(rng.below(colors), 64 * words - 1)
   positions.extend([full, with_turn, samples.random_bits<colors, words>(edit rng)])
   positions
-}
-
-// Lists placements in order, as a solver would, and sometimes adds a few other moves.
-fn moves_to_try(edit rng: Rng, cell_count: Size, colors: Size) -> List<Move> {
-  color = rng.below(colors)
-  cells = samples.shuffled(edit rng, cell_count).first_items(12).sorted()
-  var moves = cells.map(cell => Move { color, to: cell })
-  if rng.chance(0.5) {
-    for _ in 0..3 {
-      repeat = moves[rng.below(moves.size)]
-      move = if rng.chance(0.3) {
-        repeat
-      } else {
-        samples.random_move(edit rng, cell_count, colors)
-      }
-
-      moves.insert(rng.below(moves.size + 1), move)
-    }
-  }
-
-  moves
 }
 
 test "the usual boards get the plain version's answers" {
@@ -243,29 +116,22 @@ test "games of three or more colors get the plain version's answers" {
   }
 }
 
-// Each cell belongs to the next of some interchangeable colors.
-pub fn with_alternating_owners(board: Board, color_count: Size) -> Board {
-  var owned = copy board
-  for cell in 0..board.cell_count { owned.mark(cell, owner: cell % color_count) }
-  owned.interchange(List.filled_by(color_count, color => color))
-  owned
-}
-
 test "a board that slides takes its colors along with their squares" {
   set_time_limit(120s)
 
   var rng = random.new(1)
   match each(0..4) {
-    0 => check_board<2, 3>(edit rng, with_alternating_owners(Board.ring(136), 2))
-    1 => check_board<4, 3>(edit rng, with_alternating_owners(Board.ring(136), 4))
-    2 => check_board<3, 3>(edit rng, with_alternating_owners(samples.one_way_ring(150), 3))
-    else => check_board<4, 1>(edit rng, with_alternating_owners(Board.torus(4, 12), 4))
+    0 => check_board<2, 3>(edit rng, samples.with_alternating_owners(Board.ring(136), 2))
+    1 => check_board<4, 3>(edit rng, samples.with_alternating_owners(Board.ring(136), 4))
+    2 => check_board<3, 3>(edit rng, samples.with_alternating_owners(samples.one_way_ring(150), 3))
+    else => check_board<4, 1>(edit rng, samples.with_alternating_owners(Board.torus(4, 12), 4))
   }
 }
 
 test "squares whose interchangeable owners alternate cost a board no symmetry" {
-  expect Symmetries<2, 3>.new(with_alternating_owners(Board.ring(136), 2)).transforms().size
+  expect Symmetries<2, 3>.new(samples.with_alternating_owners(Board.ring(136), 2)).transforms().size
     == 2 * 136
-  expect Symmetries<4, 1>.new(with_alternating_owners(Board.torus(4, 12), 4)).transforms().size
+  expect Symmetries<4, 1>.new(samples.with_alternating_owners(Board.torus(4, 12), 4))
+      .transforms().size
     == 4 * 48
 }

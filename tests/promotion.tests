@@ -4,7 +4,6 @@ import symmetry { Board, Move, Position, Symmetries }
 import tasks
 
 import ./model
-import ./moves { played }
 import ./samples { placed }
 
 test "a promotion in chess is translated among all four forms of its position" {
@@ -40,8 +39,8 @@ test "a promotion that's translated back does what it did to the representative"
     }
 
     original = symmetries.restore_move(reduced.transform, move)
-    expect played(position, original)
-      == symmetries.restore(reduced.transform, played(reduced.representative, move))
+    expect model.played(position, original)
+      == symmetries.restore(reduced.transform, model.played(reduced.representative, move))
     expect symmetries.apply_to_move(reduced.transform, original) == move
   }
 }

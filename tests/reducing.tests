@@ -1,35 +1,22 @@
 import random { Rng }
 import symmetry { Board, Move, Position, Symmetries }
 
+import ./checks { check_orbit, count_forms }
 import ./model { Renaming }
 import ./samples
-
-// All of a position's images get one representative, and it's one of them. So no position that
-// isn't an image can get it.
-pub fn check_orbit<colors, words>(
-  symmetries: Symmetries<colors, words>,
-  allowed: [Renaming],
-  position: Position<colors, words>,
-) {
-  orbit = Set.of(allowed.map(renaming => renaming.of_position(position)))
-  representative = symmetries.representative(position)
-  expect orbit.has(representative)
-  expect symmetries.reduce(representative).transform == symmetries.transforms()[0]
-  for image in orbit {
-    reduced = symmetries.reduce(image)
-    expect reduced.representative == representative
-    expect symmetries.apply(reduced.transform, image) == representative
-    expect symmetries.restore(reduced.transform, representative) == image
-  }
-}
 
 test "positions share a representative exactly when they're symmetric" (seed: u64) {
   var rng = random.new(seed)
   board = samples.random_board(edit rng, 5, 4)
   symmetries = Symmetries<4, 1>.new(board)
   allowed = model.all_symmetries(board, 4)
-  check_orbit(symmetries, allowed, samples.random_position<4, 1>(edit rng, board.cell_count))
-  check_orbit(symmetries, allowed, samples.random_position<4, 1>(edit rng, board.cell_count + 2))
+  check_orbit(board, symmetries, allowed, samples.random_position<4, 1>(edit rng, board.cell_count))
+  check_orbit(
+    board,
+    symmetries,
+    allowed,
+    samples.random_position<4, 1>(edit rng, board.cell_count + 2),
+  )
 }
 
 // Lists the rotations and mirror images of a square by their formulas, with each of these shifts.
@@ -64,8 +51,8 @@ fn check_square<words>(side: Size, is_torus: Bool, swaps_colors: Bool) {
   allowed = square_symmetries(side, if is_torus { side * side } else { 1 }, color_orders)
   for _ in 0..4 {
     position = samples.random_position<2, words>(edit rng, board.cell_count)
-    check_orbit(symmetries, allowed, position)
-    check_orbit(symmetries, allowed, made_symmetric(edit rng, allowed, position))
+    check_orbit(board, symmetries, allowed, position)
+    check_orbit(board, symmetries, allowed, made_symmetric(edit rng, allowed, position))
   }
 }
 
@@ -97,17 +84,6 @@ test "squares and toruses of real sizes agree with their formulas" {
     3 => check_square<1>(8, true, swaps_colors)
     else => check_square<2>(9, true, swaps_colors)
   }
-}
-
-// Counts the representatives of all the ways to leave each cell empty or give it one color.
-pub fn count_forms<colors>(board: Board) -> Int {
-  symmetries = Symmetries<colors, 1>.new(board)
-  var forms = Set<Position<colors, 1>>()
-  for number in 0..(colors + 1).pow(board.cell_count) {
-    forms.add(symmetries.representative(samples.numbered(number, board.cell_count)))
-  }
-
-  forms.size
 }
 
 test "the numbers of forms are those that Burnside's lemma gives" {
@@ -147,7 +123,7 @@ test "two sets of twin colors trade places along with their squares" (seed: u64)
   for color in [1, 2] { board.mark(2, owner: color) }
   board.interchange([0, 1, 2, 3])
   position = samples.random_position<4, 1>(edit rng, 3)
-  check_orbit(Symmetries<4, 1>.new(board), model.all_symmetries(board, 4), position)
+  check_orbit(board, Symmetries<4, 1>.new(board), model.all_symmetries(board, 4), position)
 }
 
 test "the order of a description doesn't change the representatives" (seed: u64) {
@@ -165,8 +141,9 @@ test "the order of a description doesn't change the representatives" (seed: u64)
 test "a position that a slide leaves alone has one representative, and fewer choices" {
   var rng = random.new(each(1..=3)), position = Position<2, 1> {}
   for edit bitboard in position.bits { bitboard[0] = (rng.next() >> 32) * 0x1_0000_0001 }
-  symmetries = Symmetries<2, 1>.new(Board.torus(8, 8))
-  check_orbit(symmetries, square_symmetries(8, 64, [[0, 1]]), position)
+  board = Board.torus(8, 8)
+  symmetries = Symmetries<2, 1>.new(board)
+  check_orbit(board, symmetries, square_symmetries(8, 64, [[0, 1]]), position)
   moves = List.filled_by(64, cell => Move { color: 0, to: cell })
   expect symmetries.distinct_moves(position, moves) == moves[..32]
 }

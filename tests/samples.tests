@@ -80,6 +80,14 @@ pub fn shuffled(edit rng: Rng, count: Size) -> List<Size> {
   numbers
 }
 
+// A 3 by 3 grid.
+pub fn square(interchangeable: List<Int> = [], sides: List<List<Int>> = []) -> Board {
+  var board = Board.grid(3, 3)
+  if not interchangeable.is_empty() { board.interchange(interchangeable) }
+  for side in sides { board.add_side(side) }
+  board
+}
+
 // The first color joins the top to the bottom, and the second joins the left to the right.
 pub fn hex(side: Size) -> Board {
   var board = Board.grid(side, side)
@@ -258,4 +266,29 @@ pub fn projective_plane(side: Size) -> Board {
   }
 
   board
+}
+
+// Each cell belongs to the next of some interchangeable colors.
+pub fn with_alternating_owners(board: Board, color_count: Size) -> Board {
+  var owned = copy board
+  for cell in 0..board.cell_count { owned.mark(cell, owner: cell % color_count) }
+  owned.interchange(List.filled_by(color_count, color => color))
+  owned
+}
+
+// Lists placements in order, as a solver would, and sometimes adds a few other moves.
+pub fn moves_to_try(edit rng: Rng, cell_count: Size, colors: Size) -> List<Move> {
+  color = rng.below(colors)
+  cells = shuffled(edit rng, cell_count).first_items(12).sorted()
+  var moves = cells.map(cell => Move { color, to: cell })
+  if rng.chance(0.5) {
+    for _ in 0..3 {
+      repeat = moves[rng.below(moves.size)]
+      move = if rng.chance(0.3) { repeat } else { random_move(edit rng, cell_count, colors) }
+
+      moves.insert(rng.below(moves.size + 1), move)
+    }
+  }
+
+  moves
 }

@@ -1,41 +1,30 @@
 import random
 import symmetry { Board, Move, Position, Problem, Symmetries }
 
+import ./checks { check_orbit, count_forms, refusal }
 import ./model { Renaming }
-import ./reducing { check_orbit, count_forms }
-import ./samples { placed }
-
-fn square(sides: [List<Int>]) -> Board {
-  var board = Board.grid(3, 3)
-  for side in sides { board.add_side(side) }
-  board
-}
-
-fn refusal(board: Board) -> Problem? {
-  _ = Symmetries<4, 1>.new(board) catch problem { return problem }
-  none
-}
+import ./samples { placed, square }
 
 test "faulty sides are refused, each with its reason" {
-  expect refusal(square([[0, 1], [2, 3]])) is none
-  expect refusal(square([[0, 1], [2]])) == Problem.uneven_sides(2, 1)
-  expect refusal(square([[0, 1], [1, 2]])) == Problem.color_twice_in_sides(1)
-  expect refusal(square([[0, 1], [0, 1]])) == Problem.color_twice_in_sides(0)
-  expect refusal(square([[3, 3]])) == Problem.color_twice_in_sides(3)
-  expect refusal(square([[], []])) == Problem.empty_side(0)
-  expect refusal(square([[0, 1], []])) == Problem.empty_side(1)
-  expect refusal(square([[0, 1], [2, 4]])) == Problem.no_such_color(4)
-  expect refusal(square([[-1]])) == Problem.no_such_color(-1)
-  expect refusal(Board { ..square([[0, 1], [2, 3]]), interchangeable: [[0, 2]] })
+  expect refusal<4>(square(sides: [[0, 1], [2, 3]])) is none
+  expect refusal<4>(square(sides: [[0, 1], [2]])) == Problem.uneven_sides(2, 1)
+  expect refusal<4>(square(sides: [[0, 1], [1, 2]])) == Problem.color_twice_in_sides(1)
+  expect refusal<4>(square(sides: [[0, 1], [0, 1]])) == Problem.color_twice_in_sides(0)
+  expect refusal<4>(square(sides: [[3, 3]])) == Problem.color_twice_in_sides(3)
+  expect refusal<4>(square(sides: [[], []])) == Problem.empty_side(0)
+  expect refusal<4>(square(sides: [[0, 1], []])) == Problem.empty_side(1)
+  expect refusal<4>(square(sides: [[0, 1], [2, 4]])) == Problem.no_such_color(4)
+  expect refusal<4>(square(sides: [[-1]])) == Problem.no_such_color(-1)
+  expect refusal<4>(Board { ..square(sides: [[0, 1], [2, 3]]), interchangeable: [[0, 2]] })
     == Problem.interchangeable_side_color(0)
-  expect refusal(Board { ..square([[0, 1]]), interchangeable: [[2, 3], [1]] })
+  expect refusal<4>(Board { ..square(sides: [[0, 1]]), interchangeable: [[2, 3], [1]] })
     == Problem.interchangeable_side_color(1)
 }
 
 test "sides trade places whole, where interchangeable pairs trade separately" {
   set_time_limit(120s)
 
-  board = square([[0, 1], [2, 3]])
+  board = square(sides: [[0, 1], [2, 3]])
   expect Symmetries<4, 1>.new(board).transforms().size == 8
   expect count_forms<4>(board) == 126_261
   expect count_forms<4>(Board { ..Board.grid(3, 3), interchangeable: [[0, 2], [1, 3]] }) == 65_331
@@ -56,7 +45,7 @@ test "a checkers board is turned round as the sides trade places, and the turn g
 }
 
 test "sides that stand alike are one choice, for each kind of piece" {
-  symmetries = Symmetries<6, 1>.new(square([[0, 1], [2, 3], [4, 5]]))
+  symmetries = Symmetries<6, 1>.new(square(sides: [[0, 1], [2, 3], [4, 5]]))
   expect symmetries.transforms().size == 8
   center = List.filled_by(6, color => Move { color, to: 4 })
   corner = List.filled_by(6, color => Move { color, to: 0 })
@@ -93,7 +82,7 @@ test "with sides, positions share a representative exactly when they're symmetri
   expect symmetries.transforms().size == Set.of(allowed.map(renaming => renaming.cells)).size
   for spare_bits in [0, 2] {
     position = samples.random_position<6, 1>(edit rng, board.cell_count + spare_bits)
-    check_orbit(symmetries, allowed, position)
+    check_orbit(board, symmetries, allowed, position)
   }
 }
 
@@ -148,10 +137,10 @@ test "four sides with scattered colors trade places on large boards, and on thos
   // The sides tie in the kind that's compared first, so the other has to decide.
   var position = Position<9, 3> {}
   for color in [7, 1, 5, 2, 4] { position.add(color, rng.below(board.cell_count)) }
-  check_orbit(symmetries, allowed, position)
+  check_orbit(board, symmetries, allowed, position)
   position.add(6, 191)
   position.add(3, 0)
-  check_orbit(symmetries, allowed, position)
+  check_orbit(board, symmetries, allowed, position)
 }
 
 test "twenty sides don't need 20! symmetries" {

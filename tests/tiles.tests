@@ -3,8 +3,8 @@
 import random { Rng }
 import symmetry { Board, Position, Symmetries }
 
+import ./checks { check_positions }
 import ./model
-import ./plain { check_positions, with_alternating_owners }
 import ./samples { placed }
 
 test "numbered tiles on a torus keep their representative" {
@@ -73,7 +73,10 @@ test "numbered tiles get the plain version's answers, with homes, twins or sides
   some_colors = samples.shuffled(edit rng, 9).first_items(2 + rng.below(2)).map(color => Int(color))
   match rng.below(4) {
     0 => check_tiles<9, 1>(edit rng, board)
-    1 => check_tiles<9, 1>(edit rng, with_alternating_owners(board, min(board.cell_count, 9)))
+    1 => check_tiles<9, 1>(
+      edit rng,
+      samples.with_alternating_owners(board, min(board.cell_count, 9)),
+    )
     2 => check_tiles<9, 1>(
       edit rng,
       Board { ..board, interchangeable: [some_colors] },
@@ -97,8 +100,8 @@ test "numbered tiles get the plain version's answers where many shuffles tie" {
   var rng = random.new(each(0, 1, 2))
   match each(0..6) {
     0 => check_tiles<16, 1>(edit rng, Board.torus(4, 4))
-    1 => check_tiles<16, 1>(edit rng, with_alternating_owners(Board.torus(4, 4), 16))
-    2 => check_tiles<25, 1>(edit rng, with_alternating_owners(Board.torus(5, 5), 25))
+    1 => check_tiles<16, 1>(edit rng, samples.with_alternating_owners(Board.torus(4, 4), 16))
+    2 => check_tiles<25, 1>(edit rng, samples.with_alternating_owners(Board.torus(5, 5), 25))
     3 => check_tiles<6, 1>(edit rng, Board { cell_count: 6 })
     4 => check_tiles<6, 1>(edit rng, Board { cell_count: 6, interchangeable: [[0, 1]] }, [[0], [1]])
     else => check_tiles<66, 2>(edit rng, Board.ring(66))

@@ -3,8 +3,9 @@
 import random
 import symmetry { Board, Move, Position, Symmetries }
 
+import ./checks { form }
 import ./model { Renaming }
-import ./samples { placed }
+import ./samples { placed, square }
 
 // Describes the order of turns as README.md says to. It takes a color of each player.
 fn with_turns(board: Board, order: [Int]) -> Board {
@@ -38,18 +39,10 @@ test "with the order of turns, the move that blocks the next player is kept" {
     == [0, 3, 8, 9, 10, 11, 12, 13, 14, 15]
 }
 
-fn form<colors>(
-  symmetries: Symmetries<colors, 1>,
-  position: Position<colors, 1>,
-  mover: Int,
-) -> Position<colors, 1> {
-  symmetries.reduce_for_mover(position, mover).representative
-}
-
 test "with the order of turns, the next player's piece isn't the last player's" {
   symmetries = Symmetries<3, 1>.new(with_turns(three_in_a_row(), [0, 1, 2]))
-  expect form(symmetries, placed<3>([(1, 0)]), 0) == form(symmetries, placed<3>([(2, 0)]), 1)
-  expect form(symmetries, placed<3>([(1, 0)]), 0) != form(symmetries, placed<3>([(2, 0)]), 0)
+  expect form(symmetries, [(1, 0)], 0) == form(symmetries, [(2, 0)], 1)
+  expect form(symmetries, [(1, 0)], 0) != form(symmetries, [(2, 0)], 0)
 }
 
 // Whether each player is still followed by the same one, once both have been renamed.
@@ -93,16 +86,13 @@ test "any players in any order keep just the symmetries that keep their order" (
 
 test "two players or four only trade places by all moving round" {
   moves = List.filled_by(4, color => Move { color, to: 4 })
-  two = Symmetries<4, 1>.new(with_turns(Board { ..Board.grid(3, 3), interchangeable: [[0, 1]] }, [
-    0, 1,
-  ]))
+  two = Symmetries<4, 1>.new(with_turns(square([0, 1]), [0, 1]))
   expect two.transforms().size == 16
   expect two.distinct_moves(Position {}, moves).map(move => move.color) == [0, 2, 3]
   expect two.distinct_moves(Position {}, moves, mover: 0) == moves
 
   order: List<Int> = [0, 1, 2, 3]
-  four =
-    Symmetries<4, 1>.new(with_turns(Board { ..Board.grid(3, 3), interchangeable: [order] }, order))
+  four = Symmetries<4, 1>.new(with_turns(square(order), order))
   expect four.transforms().size == 32
   expect four.distinct_moves(Position {}, moves) == moves[..1]
   expect four.distinct_moves(Position {}, moves, mover: 0) == moves

@@ -3,6 +3,7 @@
 import random
 import symmetry { Board, Link, Symmetries }
 
+import ./checks { transform_count }
 import ./samples
 
 // Describes walls as README.md says to.
@@ -18,8 +19,6 @@ fn with_walls(board: Board, walls: [Int], keeps_links: Bool) -> Board {
 
   walled
 }
-
-fn transform_count(board: Board) -> Int { Symmetries<2, 1>.new(board).transforms().size }
 
 test "four walls cost a square no symmetry, with their links or without" {
   expect transform_count(with_walls(Board.grid(5, 5), [6, 8, 16, 18], each(true, false))) == 8
