@@ -92,25 +92,27 @@ pub fn check_orbit<colors, words>(
   }
 }
 
-// Takes all of the board's symmetries.
+// Compares the package with the plain version of how a representative is chosen. The twins are the
+// board's players that may trade places while no cell moves, and they all have to be alike.
 pub fn check_positions<colors, words>(
   edit rng: Rng,
-  described: Board,
-  symmetries: Symmetries<colors, words>,
-  allowed: [Renaming],
+  board: Board,
+  twins: [List<Int>],
   positions: [Position<colors, words>],
-  is_in_order: Bool = true,
 ) {
+  symmetries = Symmetries<colors, words>.new(board)
+  shuffles = samples.shuffles_of(symmetries)
+  in_order = twins.sorted_by(twin => twin.min() else panic("a player has a color"))
+  allowed = model.with_trades(shuffles, in_order)
   for position in positions {
     reduced = symmetries.reduce(position)
-    used = samples.renaming_of(symmetries, reduced.transform)
-    renaming = expected_renaming(allowed, position, used, is_in_order)
+    renaming = allowed[model.plain_choice(allowed, position)]
     expect reduced.representative == renaming.of_position(position)
     expect symmetries.restore(reduced.transform, reduced.representative) == position
-    expect model.allows(described, renaming)
+    expect model.allows(board, renaming)
     expect symmetries.reduce(reduced.representative).transform == symmetries.transforms()[0]
 
-    moves = samples.moves_to_try(edit rng, described.cell_count, colors)
+    moves = samples.moves_to_try(edit rng, board.cell_count, colors)
     expect symmetries.distinct_moves(position, moves)
       == model.distinct_moves(allowed, position, moves)
     for move in moves {
@@ -119,11 +121,15 @@ pub fn check_positions<colors, words>(
     }
 
     for mover in [0, colors - 1] {
-      putting_first = model.putting_first(described, allowed, mover)
-      check_mover(symmetries, putting_first, position, mover, is_in_order)
       expect symmetries.distinct_moves(position, moves, mover)
-        == model.distinct_moves(model.keeping_mover(described, allowed, mover), position, moves)
+        == model.distinct_moves(model.keeping_mover(board, allowed, mover), position, moves)
     }
+  }
+
+  for mover in [0, colors - 1] {
+    traded = model.with_trades(shuffles.map(it => it.then_put_first(in_order, mover)), in_order)
+    wanted = model.putting_first(board, traded, mover)
+    for position in positions { check_mover(symmetries, wanted, position, mover) }
   }
 }
 
@@ -133,7 +139,6 @@ fn check_mover<colors, words>(
   allowed: [Renaming],
   position: Position<colors, words>,
   mover: Int,
-  is_in_order: Bool,
 ) {
   if allowed.is_empty() {
     expect symmetries.reduce_for_mover(position, mover) fails NeverFirst { mover }
@@ -141,26 +146,9 @@ fn check_mover<colors, words>(
   }
 
   reduced = symmetries.reduce_for_mover(position, mover)
-  used = samples.renaming_of(symmetries, reduced.transform)
-  renaming = expected_renaming(allowed, position, used, is_in_order)
+  renaming = allowed[model.plain_choice(allowed, position)]
   expect reduced.representative == renaming.of_position(position)
-  expect used == renaming
+  expect samples.renaming_of(symmetries, reduced.transform) == renaming
   expect symmetries.reduce_for_mover(reduced.representative, 0).transform
     == symmetries.transforms()[0]
-}
-
-// Returns the plain version's renaming. Twins that stand alike may trade places without changing
-// the image, so if `allowed` doesn't list their trades in the package's order, any such trade will
-// do.
-fn expected_renaming<colors, words>(
-  allowed: [Renaming],
-  position: Position<colors, words>,
-  used: Renaming,
-  is_in_order: Bool,
-) -> Renaming {
-  plain = allowed[model.plain_choice(allowed, position)]
-  is_a_trade_away = used.cells == plain.cells
-    and allowed.has(used)
-    and used.of_position(position) == plain.of_position(position)
-  if is_a_trade_away and not is_in_order { used } else { plain }
 }

@@ -40,10 +40,6 @@ test "a one-way link keeps its direction, whatever else joins its cells" (seed: 
   unopposed = one_way.filter(link => not one_way.has(reversed(link)))
   expected = model.permutations(board.cell_count)
     .filter(cells => keeps(cells, arrows) and keeps(cells, unopposed))
-  symmetries = Symmetries<3, 1>.new(board)
-  found = symmetries.transforms().map(transform => {
-    List.filled_by(board.cell_count, cell => symmetries.apply_to_cell(transform, cell))
-  })
-
+  found = samples.shuffles_of(Symmetries<3, 1>.new(board)).map(renaming => renaming.cells)
   expect found.sorted() == expected.sorted()
 }

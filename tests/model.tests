@@ -199,3 +199,31 @@ pub fn plain_choice<colors, words>(allowed: [Renaming], position: Position<color
 
   best
 }
+
+// Follows each renaming with each trade of these twins. The trades are in dictionary order. So if
+// the twins are listed by their lowest colors, the first trade that sorts a position keeps its
+// equal twins in their order, as the package does.
+pub fn with_trades(renamings: [Renaming], twins: [List<Int>]) -> List<Renaming> {
+  orders = permutations(twins.size).sorted()
+  renamings.flat_map(renaming => orders.map(order => renaming.then_trade(twins, order)))
+}
+
+// If the renaming turns the mover into a twin of the first player, this has those two trade places.
+pub fn Renaming.then_put_first(self, twins: [List<Int>], mover: Int) -> Renaming {
+  var order: List<Size> = List.filled_by(twins.size, place => place)
+  if twins.find_where(twin => twin.has(@colors[mover])) is some(place) and twins[0].has(0) {
+    order.swap(0, place)
+  }
+
+  @then_trade(twins, order)
+}
+
+// The order says whose place each twin takes.
+fn Renaming.then_trade(self, twins: [List<Int>], order: [Size]) -> Renaming {
+  var trade: List<Size> = List.filled_by(@colors.size, color => color)
+  for place, twin in twins {
+    for kind, color in twin { trade[color] = twins[order[place]][kind] }
+  }
+
+  Renaming { cells: @cells, colors: @colors.map(color => trade[color]) }
+}

@@ -6,26 +6,19 @@ import random { Rng }
 import symmetry { Board, Position, Symmetries }
 
 import ./checks { check_positions }
-import ./model { Renaming }
+import ./model
 import ./samples
 
 // With has_twins, the first color and the last may trade places.
 fn check_board<colors, words>(edit rng: Rng, board: Board, has_twins: Bool = false) {
-  var described = copy board
-  if has_twins { described.interchange([0, colors - 1]) }
-  symmetries = Symmetries<colors, words>.new(described)
-  var allowed = List<Renaming>()
-  for transform in symmetries.transforms() {
-    var renaming = samples.renaming_of(symmetries, transform)
-    allowed.push(renaming)
-    if has_twins {
-      renaming.colors.swap(0, colors - 1)
-      allowed.push(renaming)
-    }
+  var described = copy board, twins = List<List<Int>>()
+  if has_twins {
+    described.interchange([0, colors - 1])
+    twins = [[0], [colors - 1]]
   }
 
   positions = positions_to_try<colors, words>(edit rng, board.cell_count)
-  check_positions(edit rng, described, symmetries, allowed, positions)
+  check_positions(edit rng, described, twins, positions)
 }
 
 // These are the start of a game, its middle, a full board, and two positions with spare bits.

@@ -221,6 +221,10 @@ pub fn renaming_of<colors, words>(
   }
 }
 
+pub fn shuffles_of<colors, words>(symmetries: Symmetries<colors, words>) -> List<Renaming> {
+  symmetries.transforms().map(transform => renaming_of(symmetries, transform))
+}
+
 // Makes each order of the cells a base. They needn't be any board's symmetries, so none has an
 // inverse.
 pub fn as_bases(orders: [List<Size>]) -> Factored {

@@ -105,25 +105,6 @@ test "a lone side changes nothing" (seed: u64) {
     == Symmetries<5, 1>.new(board).reduce(position)
 }
 
-// Lists each of a board's transforms, followed by each order of these sides.
-fn with_each_order<colors, words>(
-  symmetries: Symmetries<colors, words>,
-  sides: [List<Int>],
-) -> List<Renaming> {
-  symmetries.transforms().flat_map(transform => {
-    cells: List<Size> =
-      List.filled_by(symmetries.cell_count, cell => symmetries.apply_to_cell(transform, cell))
-    model.permutations(sides.size).map(order => {
-      var images: List<Size> = List.filled_by(colors, color => color)
-      for number, side in sides {
-        for kind, color in side { images[color] = sides[order[number]][kind] }
-      }
-
-      Renaming { cells, colors: images }
-    })
-  })
-}
-
 test "four sides with scattered colors trade places on large boards, and on those that slide" {
   set_time_limit(120s)
 
@@ -131,7 +112,9 @@ test "four sides with scattered colors trade places on large boards, and on thos
   sides: List<List<Int>> = [[7, 0], [1, 6], [5, 3], [2, 8]]
   board = Board { ..each(Board.grid(10, 10), samples.one_way_ring(136), Board.torus(5, 5)), sides }
   symmetries = Symmetries<9, 3>.new(board)
-  allowed = with_each_order(symmetries, sides)
+  shuffles = samples.shuffles_of(symmetries)
+  expect shuffles.all(renaming => model.allows(board, renaming))
+  allowed = model.with_trades(shuffles, sides)
   expect allowed.size == 24 * Symmetries<1, 3>.new(Board { ..board, sides: [] }).transforms().size
 
   // The sides tie in the kind that's compared first, so the other has to decide.

@@ -4,7 +4,6 @@ import random { Rng }
 import symmetry { Board, Position, Symmetries }
 
 import ./checks { check_positions }
-import ./model
 import ./samples { placed }
 
 test "numbered tiles on a torus keep their representative" {
@@ -41,22 +40,9 @@ fn random_tiles<colors, words>(edit rng: Rng, cell_count: Size) -> Position<colo
   position
 }
 
-// The twins are players of the board that own nothing, and may trade places.
 fn check_tiles<colors, words>(edit rng: Rng, board: Board, twins: [List<Int>] = []) {
-  symmetries = Symmetries<colors, words>.new(board)
-  allowed = symmetries.transforms().flat_map(transform => {
-    model.permutations(twins.size).map(order => {
-      var renaming = samples.renaming_of(symmetries, transform)
-      for player, image in order {
-        for kind, color in twins[player] { renaming.colors[color] = twins[image][kind] }
-      }
-
-      renaming
-    })
-  })
-
   position = random_tiles<colors, words>(edit rng, board.cell_count)
-  check_positions(edit rng, board, symmetries, allowed, [position], is_in_order: twins.is_empty())
+  check_positions(edit rng, board, twins, [position])
 }
 
 test "numbered tiles get the plain version's answers, with homes, twins or sides" (seed: u64) {

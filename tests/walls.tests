@@ -40,8 +40,7 @@ test "any walls cost a board just the symmetries that they break" (seed: u64) {
   var rng = random.new(seed)
   (width, height) = (3 + rng.below(3), 3 + rng.below(3))
   board = if rng.chance(0.7) { Board.grid(width, height) } else { Board.torus(width, height) }
-  open = Symmetries<2, 1>.new(board)
-  shuffles = open.transforms().map(transform => samples.renaming_of(open, transform).cells)
+  shuffles = samples.shuffles_of(Symmetries<2, 1>.new(board)).map(renaming => renaming.cells)
 
   // Repeating each wall wherever one shuffle takes it leaves the board some symmetry.
   var walls = List<Int>()
