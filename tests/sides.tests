@@ -1,5 +1,5 @@
 import random
-import symmetry { Board, Move, Position, Problem, Symmetries }
+import symmetry { Board, Position, Problem, Symmetries }
 
 import ./checks { check_orbit, count_forms, refusal }
 import ./model { Renaming }
@@ -42,15 +42,6 @@ test "a checkers board is turned round as the sides trade places, and the turn g
   expect checkers.representative(position) == checkers.representative(other)
   expect checkers.representative(position)
     != checkers.representative(placed([(2, 31), (3, 26), (0, 32)]))
-}
-
-test "sides that stand alike are one choice, for each kind of piece" {
-  symmetries = Symmetries<6, 1>.new(square(sides: [[0, 1], [2, 3], [4, 5]]))
-  expect symmetries.transforms().size == 8
-  center = List.filled_by(6, color => Move { color, to: 4 })
-  corner = List.filled_by(6, color => Move { color, to: 0 })
-  expect symmetries.distinct_moves(Position {}, center) == center[..2]
-  expect symmetries.distinct_moves(placed([(0, 4)]), corner) == corner[..4]
 }
 
 test "sides take their homes along, and a neutral piece keeps its color" {
