@@ -2,7 +2,7 @@
 // they can't see anything that's lost on the way there.
 
 import random
-import symmetry { Board, Link, Symmetries }
+import symmetry { Board, Link, Position, Symmetries }
 
 import ./model
 import ./samples
@@ -42,4 +42,21 @@ test "a one-way link keeps its direction, whatever else joins its cells" (seed: 
     .filter(cells => keeps(cells, arrows) and keeps(cells, unopposed))
   found = samples.shuffles_of(Symmetries<3, 1>.new(board)).map(renaming => renaming.cells)
   expect found.sorted() == expected.sorted()
+}
+
+test "one-way links between two layers of cells keep the layers apart" {
+  var board = samples.beside(Board.grid(3, 3), Board.grid(3, 3))
+  for cell in 0..9 { board.link_one_way(cell, cell + 9) }
+  symmetries = Symmetries<1, 1>.new(board)
+  expect symmetries.transforms().size == 8
+  upper = symmetries.representative(Position { bits: [[1 << 9]] })
+  expect upper == symmetries.representative(Position { bits: [[1 << 17]] })
+  expect upper != symmetries.representative(Position { bits: [[1]] })
+}
+
+test "one-way links of different kinds keep a square's rows apart from its columns" {
+  var board = Board { cell_count: 9 }
+  for cell in [0, 1, 3, 4, 6, 7] { board.link_one_way(cell, cell + 1) }
+  for cell in 0..6 { board.link_one_way(cell, cell + 3, 1) }
+  expect Symmetries<1, 1>.new(board).transforms().size == 1
 }

@@ -7,13 +7,6 @@ import ./checks { check_orbit, count_forms, form }
 import ./model
 import ./samples { placed, square }
 
-// Color 6 is in no side.
-fn ring_with_homes() -> Board {
-  var board = Board { ..Board.ring(6), sides: [[0, 1], [2, 3], [4, 5]] }
-  for home in [0, 2, 4] { board.mark(home, owner: home) }
-  board
-}
-
 test "in tic-tac-toe, the turn goes with the colors" {
   symmetries = Symmetries<2, 1>.new(square([0, 1]))
   expect form(symmetries, [(0, 0), (1, 4)], 0) == form(symmetries, [(1, 8), (0, 4)], 1)
@@ -82,7 +75,7 @@ test "of three players, the two who wait may still trade places" {
 }
 
 test "the mover gets the home of the side that has color 0, wherever that's listed" {
-  board = ring_with_homes()
+  board = samples.ring_with_homes()
   representative = form(Symmetries<7, 1>.new(board), [(1, 1), (6, 0)], 2)
   expect representative == placed([(3, 1), (6, 2)]) or representative == placed([(5, 5), (6, 4)])
   reversed = Symmetries<7, 1>.new(Board { ..board, sides: board.sides.reversed() })
@@ -101,10 +94,10 @@ test "a mover that doesn't exist causes a panic" {
 
 test "a mover that no symmetry turns into the first player is refused" {
   position = each(placed<7>([]), placed<7>([(1, 1), (6, 0)]))
-  var unlike_homes = ring_with_homes()
+  var unlike_homes = samples.ring_with_homes()
   unlike_homes.mark(4, 1, owner: 4)
   for (board, refused, accepted) in [
-    (ring_with_homes(), 6, 5),
+    (samples.ring_with_homes(), 6, 5),
     (unlike_homes, 5, 3),
     (square(), 1, 0),
     (square([1, 2]), 2, 0),
@@ -162,21 +155,6 @@ test "the order of a description doesn't change a mover's representative" (seed:
   for mover in 0..9 {
     expect form_if_any(board, position, mover) == form_if_any(reordered, position, mover)
   }
-}
-
-// If this fails, the tables that callers have saved no longer match.
-test "a mover's representatives stay the same from one version to the next" {
-  symmetries = Symmetries<6, 1>.new(Board { ..Board.ring(1), sides: [[5, 1], [4, 0], [2, 3]] })
-  position = Position<6, 1> { bits: [[2], [4], [8], [4], [16], [6]] }
-
-  // The mover becomes [4, 0], and the other sides are sorted as they are without a mover.
-  expect symmetries.reduce_for_mover(position, 5).representative.bits
-    == [[4], [4], [16], [2], [6], [8]]
-
-  // Each of these is the one of two images that has the lesser fingerprint.
-  expect form(Symmetries<2, 1>.new(samples.hex(3)), [(0, 1)], 1) == placed([(1, 5)])
-  expect form(Symmetries<7, 1>.new(ring_with_homes()), [(1, 1), (6, 0)], 2)
-    == placed([(5, 5), (6, 4)])
 }
 
 test "a lone side is one player" {

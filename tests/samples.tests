@@ -296,3 +296,10 @@ pub fn moves_to_try(edit rng: Rng, cell_count: Size, colors: Size) -> List<Move>
 
   moves
 }
+
+// Three sides each own a cell of a ring of six. A seventh color would be in no side.
+pub fn ring_with_homes() -> Board {
+  var board = Board { ..Board.ring(6), sides: [[0, 1], [2, 3], [4, 5]] }
+  for home in [0, 2, 4] { board.mark(home, owner: home) }
+  board
+}

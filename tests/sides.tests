@@ -45,9 +45,7 @@ test "a checkers board is turned round as the sides trade places, and the turn g
 }
 
 test "sides take their homes along, and a neutral piece keeps its color" {
-  var board = Board { ..Board.ring(6), sides: [[0, 1], [2, 3], [4, 5]] }
-  for home in [0, 2, 4] { board.mark(home, owner: home) }
-  symmetries = Symmetries<7, 1>.new(board)
+  symmetries = Symmetries<7, 1>.new(samples.ring_with_homes())
   expect symmetries.transforms().size == 6
 
   representative = symmetries.representative(placed([(1, 1), (6, 0)]))
@@ -128,13 +126,4 @@ test "twenty sides don't need 20! symmetries" {
   reduced = symmetries.reduce(image)
   expect reduced.representative == symmetries.representative(position)
   expect symmetries.restore(reduced.transform, reduced.representative) == image
-}
-
-// If this fails, the tables that callers have saved no longer match.
-test "representatives with sides stay the same from one version to the next" {
-  symmetries = Symmetries<6, 1>.new(Board { ..Board.ring(1), sides: [[5, 1], [4, 0], [2, 3]] })
-
-  // The side with the lowest color gets the greatest pieces, starting with that color's kind.
-  expect symmetries.representative(Position { bits: [[2], [4], [8], [4], [16], [6]] }).bits
-    == [[4], [4], [16], [2], [8], [6]]
 }

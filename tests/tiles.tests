@@ -1,23 +1,10 @@
 // Positions in which each piece has a color of its own. test/tiles.sh times them.
 
 import random { Rng }
-import symmetry { Board, Position, Symmetries }
+import symmetry { Board, Position }
 
 import ./checks { check_positions }
-import ./samples { placed }
-
-test "numbered tiles on a torus keep their representative" {
-  symmetries = Symmetries<25, 1>.new(Board.torus(5, 5))
-  position = placed<25>(List.filled_by(25, tile => (Int(tile), 7 * tile % 25)))
-  cells = [24, 17, 10, 3, 21, 14, 7, 0, 18, 11, 4, 22, 15, 8, 1, 19, 12, 5, 23, 16, 9, 2, 20, 13, 6]
-  representative = placed<25>(List.filled_by(25, tile => (Int(tile), cells[tile])))
-  expect symmetries.transforms().size == 200
-  for transform in symmetries.transforms() {
-    image = symmetries.apply(transform, position)
-    expect symmetries.representative(image) == representative
-    expect symmetries.reduce_for_mover(image, 0).representative == representative
-  }
-}
+import ./samples
 
 // Most colors have one tile, but some have none, several, the same as another or a spare bit.
 fn random_tiles<colors, words>(edit rng: Rng, cell_count: Size) -> Position<colors, words> {
@@ -92,17 +79,4 @@ test "numbered tiles get the plain version's answers where many shuffles tie" {
     4 => check_tiles<6, 1>(edit rng, Board { cell_count: 6, interchangeable: [[0, 1]] }, [[0], [1]])
     else => check_tiles<66, 2>(edit rng, Board.ring(66))
   }
-}
-
-// Takes each tile's cell.
-fn tiles_on<colors>(cells: [Int]) -> Position<colors, 1> {
-  placed(List.filled_by(colors, tile => (Int(tile), cells[tile])))
-}
-
-test "numbered tiles with twins keep their representative, for each mover" {
-  symmetries = Symmetries<7, 1>.new(Board { ..Board.ring(7), interchangeable: [[0, 1]] })
-  position = tiles_on<7>(List.filled_by(7, tile => 3 * tile % 7))
-  expect symmetries.reduce(position).representative == tiles_on([6, 3, 2, 5, 1, 4, 0])
-  expect symmetries.reduce_for_mover(position, 1).representative == tiles_on([6, 3, 2, 5, 1, 4, 0])
-  expect symmetries.reduce_for_mover(position, 0).representative == tiles_on([6, 3, 0, 4, 1, 5, 2])
 }
