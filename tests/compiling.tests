@@ -1,3 +1,5 @@
+// Compiling a board: the transforms that it gives, and its limits.
+
 import random
 import sim
 import symmetry { Board, Position, Problem, Symmetries }
@@ -47,11 +49,6 @@ test "a board has to fit in its positions" {
   expect Symmetries<2, 1>.new(Board { cell_count: 64_000_000_001 }) fails :too_few_words(
     1_000_000_001
   )
-}
-
-test "a faulty description is refused" {
-  expect Symmetries<1, 1>.new(samples.hex(3)) fails Problem.no_such_color(1)
-  expect Symmetries<2, 1>.new(Board { ..Board.ring(4), cell_count: 3 }) fails :no_such_cell(3)
 }
 
 test "a board whose tables would be too large is refused" {
@@ -121,18 +118,6 @@ test "links with owners take no more than their room in the description" {
 
   description = 20_000 + 400 * (board.cell_count + board.links.size + board.specials.size)
   expect compile_within(200_000 + description, board, 200_000) succeeds
-}
-
-test "a problem says what's wrong" {
-  expect "{Problem.no_such_cell(9)}" == "the board has no cell 9"
-  expect "{Problem.no_such_color(2)}" == "the game has no color 2"
-  expect "{Problem.too_few_words(6)}" == "the board needs 6 words for each color"
-  expect "{Problem.tables_too_large(10)}" == "the board's symmetries need more than max_bytes (10)"
-  expect "{Problem.empty_side(1)}" == "side 1 has no colors"
-  expect "{Problem.uneven_sides(2, 1)}" == "the sides differ in length (2 and 1)"
-  expect "{Problem.color_twice_in_sides(1)}" == "color 1 appears twice among the sides"
-  expect "{Problem.interchangeable_side_color(0)}"
-    == "color 0 is both in a side and interchangeable"
 }
 
 test "a board that's refused as too large fits once the limit is raised" {

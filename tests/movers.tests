@@ -1,3 +1,5 @@
+// Reducing a position for the player to move.
+
 import random { Rng }
 import sim
 import symmetry { Board, Move, NeverFirst, Position, Reduced, Symmetries }
