@@ -17,10 +17,7 @@ inline fn Symmetries.candidate(
   claim @is_reduction(position, mover, result)
 
   transform = @transforms[shuffle]
-  proof factors_are_sound(@shuffles, @factored, u32(shuffle))
-  recolored = if @swaps_colors { transform.recolor(position) } else { position }
-  var image = @shuffles.apply(@factored, u32(shuffle), recolored)
-  proof shuffling_each_color(@renaming(transform).cells, transform.origins, position, image)
+  var image = @shuffled(shuffle, position)
   if mover is none and not @twins.exist { return Reduced { representative: image, transform } }
 
   var origins = transform.origins
@@ -64,6 +61,28 @@ simd fn Symmetries.movers_candidate(
   claim @leads_to(position, result) and @puts_first(result.transform, mover)
 
   @candidate(shuffle, position, mover)
+}
+
+// This is `apply`, for a shuffle's own transform.
+inline fn Symmetries.shuffled(
+  self,
+  shuffle: Size,
+  position: Position<colors, words>,
+) -> Position<colors, words> {
+  proved require shuffle < @transforms.size
+  claim never panics
+  claim @renaming(@transforms[shuffle]).turns(position, result) by {
+    shuffling_each_color(
+      @renaming(@transforms[shuffle]).cells,
+      @transforms[shuffle].origins,
+      position,
+      result,
+    )
+  }
+
+  proof factors_are_sound(@shuffles, @factored, u32(shuffle))
+  recolored = if @swaps_colors { @transforms[shuffle].recolor(position) } else { position }
+  @shuffles.apply(@factored, u32(shuffle), recolored)
 }
 
 // Has this color's player trade places with the first player, unless they're the same.

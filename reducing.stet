@@ -137,25 +137,21 @@ inline fn Symmetries.best_candidate(
   on_lead: fn(Reduced<colors, words>),
 ) -> Reduced<colors, words>? {
   proved require if mover is some(color) { 0 <= color < colors }
+  claim if result is some(winner) { @is_reduction(position, mover, winner) }
 
   var best: Reduced<colors, words>? = none
-  @each_contender(position, mover, shuffle => {
+  @each_candidate(position, mover, candidate => {
     // Whichever candidate wins, its transform leads to it.
     invariant if best is some(leader) { @is_reduction(position, mover, leader) }
 
-    // The search needs this as a goal of its own.
-    prove shuffle < @transforms.size
-    candidate = match mover {
-      some(color) => @movers_candidate(shuffle, position, color)
-      none => @plain_candidate(shuffle, position)
+    if best is some(leader) and leader.representative.bits > candidate.representative.bits {
+      return
     }
 
-    image = candidate.representative
-    if best is some(leader) and leader.representative.bits > image.bits { return }
     on_lead(candidate)
     if best is some(leader)
-        and leader.representative == image
-        and leader.transform.shuffle < shuffle {
+        and leader.representative == candidate.representative
+        and leader.transform.shuffle < candidate.transform.shuffle {
       return
     }
 
@@ -165,28 +161,38 @@ inline fn Symmetries.best_candidate(
   best
 }
 
-// Calls visit with each contender, in any order.
-inline fn Symmetries.each_contender(
+// Calls visit with each contender's candidate, in any order.
+inline fn Symmetries.each_candidate(
   self,
   position: Position<colors, words>,
   mover: Int?,
-  visit: fn(Size),
+  visit: fn(Reduced<colors, words>),
 ) {
   proved require if mover is some(color) { 0 <= color < colors }
 
   if @may_be_tiles(position) {
     var batch: Batch = [0; batch_size]
     if @list_contenders(edit batch, position, mover) is some(count) {
-      for contender in batch[..count] { visit(contender) }
+      for shuffle in batch[..count] {
+        visit(match mover {
+          some(color) => @movers_candidate(shuffle, position, color)
+          none => @plain_candidate(shuffle, position)
+        })
+      }
+
       return
     }
   }
 
   // No finalist has been dropped, so they're all contenders.
   match mover {
-    some(color) =>
-      @fingerprints.each_finalist_among(position, shuffle => @can_put_first(shuffle, color), visit)
-    none => @fingerprints.each_finalist(position, visit)
+    some(color) => @fingerprints.each_finalist_among(
+      position,
+      shuffle => @can_put_first(shuffle, color),
+      shuffle => visit(@movers_candidate(shuffle, position, color)),
+    )
+    none =>
+      @fingerprints.each_finalist(position, shuffle => visit(@plain_candidate(shuffle, position)))
   }
 }
 

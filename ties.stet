@@ -88,14 +88,12 @@ simd fn Symmetries.list_contenders(
   } else if mover is some(color) {
     // Tiles nearly always tie, and `each_finalist_among` would then work out each fingerprint
     // twice.
-    _ = @fingerprints.each_leader(
-      position,
-      shuffle => @can_put_first(shuffle, color),
-      (shuffle, is_alone) => {
-        if is_alone { listed = 0 }
-        listed = @add_finalist(edit batch, listed, shuffle, position, mover)
-      },
-    )
+    _ = @fingerprints.each_leader(position, (shuffle, print, to_beat) => {
+      if not @can_put_first(shuffle, color) { return false }
+      if print < to_beat { listed = 0 }
+      listed = @add_finalist(edit batch, listed, shuffle, position, mover)
+      true
+    })
   } else {
     @fingerprints.each_finalist(position, shuffle => {
       // The search needs this as a goal of its own.

@@ -92,10 +92,10 @@ pub inline fn Fingerprints.each_finalist<colors, words>(
   }
 
   for half, lanes in [first, second] {
-    var left = lanes
-    while left != 0 {
-      visit(64 * half + left.trailing_zeros())
-      left &= left - 1
+    var from: Size = 0
+    while next_lane(lanes, from) is some(lane) {
+      visit(64 * half + lane)
+      from = lane + 1
     }
   }
 }
@@ -126,10 +126,12 @@ pub inline fn Fingerprints.each_finalist_among<colors, words>(
   visit: fn(Size),
 ) {
   var only: Size? = none
-  least = @each_leader(position, qualifies, (shuffle, is_alone) => {
+  least = @each_leader(position, (shuffle, print, to_beat) => {
     invariant if only is some(leader) { qualifies(leader) }
 
-    only = if is_alone { shuffle } else { none }
+    if not qualifies(shuffle) { return false }
+    only = if print < to_beat { shuffle } else { none }
+    true
   })
 
   match only {
@@ -140,21 +142,17 @@ pub inline fn Fingerprints.each_finalist_among<colors, words>(
   }
 }
 
-// Returns the least fingerprint among the shuffles that qualify. On the way, it calls visit with
-// each one that has the least so far, and says whether it's alone in that. So the finalists are the
-// last that's alone, and all that come after it.
+// Returns the least fingerprint among the shuffles that `accept` is true of. It's offered each
+// shuffle whose fingerprint beats or equals the least so far, along with those two fingerprints. So
+// the finalists are the last one that beats it, and all that are accepted after that.
 pub inline fn Fingerprints.each_leader<colors, words>(
   self,
   position: Position<colors, words>,
-  qualifies: fn(Size) -> Bool,
-  visit: fn(Size, Bool),
+  accept: fn(Size, u16, Int) -> Bool,
 ) -> Int {
   var least = Int(u16.max_value()) + 1
   @each_print(position, (shuffle, print) => {
-    if print <= least and qualifies(shuffle) {
-      visit(shuffle, print < least)
-      least = print
-    }
+    if print <= least and accept(shuffle, print, least) { least = print }
   })
 
   least
@@ -176,6 +174,14 @@ inline fn Fingerprints.each_print<colors, words>(
     }
     :wide(prints) => prints.each_print(position, visit)
   }
+}
+
+// Returns the first of these lanes from a place on.
+inline fn next_lane(lanes: u64, from: Size) -> Size? {
+  claim if result is some(lane) { from <= lane < 64 and has_bit(lanes, lane) }
+
+  if from >= 64 or lanes >> from == 0 { return none }
+  from + (lanes >> from).trailing_zeros()
 }
 
 inline fn only_lane(lanes: u64) -> Size? {

@@ -44,11 +44,19 @@ pub fn NarrowPrints.new(factored: Factored, first: u8 = 0) -> NarrowPrints<lanes
 
 // Whether it only uses lanes below this count.
 pub fn NarrowPrints.fits(self, count: Int) -> Bool {
+  claim if result {
+    every lane in 0..64 {
+      if has_bit(@used_lanes, lane) { lane < count }
+    }
+  }
+
   count >= 64 or count > 0 and @used_lanes >> count == 0
 }
 
 pub spec fn NarrowPrints.are_some_used(self, found: u64) -> Bool {
-  found != 0 and (found & ~@used_lanes) == 0
+  found != 0 and every lane in 0..64 {
+    if has_bit(found, lane) { has_bit(@used_lanes, lane) }
+  }
 }
 
 // Returns the shuffles whose image of the position has the least fingerprint.

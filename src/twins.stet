@@ -1,7 +1,7 @@
 // Twins are players that may trade places while no cell moves. The search leaves those trades out,
 // so they're made as a position or a move is reduced.
 
-import ./allowed { are_twins, is_player, twins_are_an_equivalence }
+import ./allowed { are_one_player, are_twins, is_player, twins_are_an_equivalence }
 import ./board { Board, has_valid_sides }
 import ./move { are_alike, being_alike_is_transitive }
 import ./permutations { traded }
@@ -102,6 +102,7 @@ fn ranked_kinds(sides: [List<Int>]) -> List<Size> {
 // Whether this color's player is the first, or may trade places with it.
 pub inline fn Twins.can_be_first(self, color: Size) -> Bool {
   require color < colors
+  claim if are_one_player(@board, color, 0) { result }
 
   @are_like_first[@player_numbers[color]]
 }
@@ -112,6 +113,8 @@ pub spec fn Twins.may_trade(self, a: Int, b: Int) -> Bool {
 
 // Returns the color that a player is compared by first.
 pub fn Twins.leading_color(self, player: Size) -> Size {
+  require player < colors
+
   own = @players[player]
   if own.size == 1 { own[0] } else { own[@kinds[0]] }
 }
@@ -190,9 +193,8 @@ pub spec fn Twins.are_alike<colors, words>(
 
 // Returns what a color becomes if these two players trade places.
 pub inline fn Twins.traded(self, color: Int, a: Size, b: Size) -> Int {
-  claim if a < @players.size and b < @players.size and @players[a].size == @players[b].size {
-    result == @after_trade(color, a, b)
-  }
+  require a < colors, b < colors
+  claim if @players[a].size == @players[b].size { result == @after_trade(color, a, b) }
 
   if a == b { return color }
   if @players[a].find(color) is some(kind) { return @players[b][kind] }
