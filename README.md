@@ -1,9 +1,20 @@
 # symmetry
-A Stet package for game solvers. You describe a board, and it finds the board's symmetries, compiles
-them into byte lookup tables and reduces every position to a single representative. It also
-translates moves back, and removes equivalent moves from a list.
+This is a Stet package for programs that solve board games. A solver wastes time on positions that are
+only rotations or reflections of one another. You describe your board once, and the package finds its
+symmetries. It then reduces any position to a *representative*, which is the one position that stands
+for all of those that are symmetric to it. It also translates moves back to your own position, and
+removes equivalent moves from a list.
 
-Add it to a program with `stet add DIR games/symmetry`, where DIR is this folder.
+## Getting started
+Make a program and add the package to it, where DIR is this folder:
+
+```sh
+stet new solver tool empty
+cd solver
+stet add DIR games/symmetry
+```
+
+Put this in src/main.stet, and run it with `stet run`. It prints `true`, `true` and `1`.
 
 ```stet
 import games/symmetry { Board, Move, Position, Symmetries }
@@ -19,6 +30,11 @@ fn main() {
   original = symmetries.restore(reduced.transform, reduced.representative)
   Console.print("{original == position}")  // true
 
+  // On a torus, one stone is the same position wherever it stands.
+  var corner = Position<2, 1> {}
+  corner.add(0, 0)
+  Console.print("{symmetries.representative(corner) == reduced.representative}")  // true
+
   // A move that you found for the representative becomes one for your own position.
   move = symmetries.restore_move(reduced.transform, Move { color: 1, to: 9 })
   position.add(move.color, move.to else panic("a placement stays a placement"))
@@ -28,8 +44,45 @@ fn main() {
 }
 ```
 
-demo/main.stet is a whole solver, for tic-tac-toe. Build it with
-`stet build demo/main.stet -o tmp/demo`.
+There's a whole solver for tic-tac-toe in demo/main.stet. To try it, run `stet run demo/main.stet` in
+this folder.
+
+## The calls
+`Symmetries<colors, words>.new(board)` compiles a board into byte lookup tables, and has the calls
+below. They use these words:
+- A *color* is a sort of piece, and a *position* says which colors stand on which cells.
+- A *transform* is one of the board's symmetries. It says where each cell goes, and what each color
+  becomes.
+- A *shuffle* is the part of a transform that rearranges the cells, such as a reflection of a square.
+  Transforms share a shuffle if they differ only by swapping colors while no cell moves.
+- A *slide* is a shuffle that moves every cell the same number of places along, and brings the last
+  ones round to the start. Moving a torus's rows down by one is a slide, and so is rotating a ring.
+- A *side* is a list of colors that belong to one player, such as a man and a king. A *player* is a
+  side, or a color in no side, and the *mover* is the player whose turn it is.
+
+| Call | What it returns |
+|-|-|
+| `reduce(position)` | The `representative`, and the `transform` that leads there |
+| `reduce_for_mover(position, mover)` | The same, by a transform that turns the mover into the first player |
+| `representative(position)` | Just the representative |
+| `apply(transform, position)`, `restore(transform, position)` | The position, taken forward or back |
+| `apply_to_move(transform, move)`, `restore_move(transform, move)` | The move, taken forward or back |
+| `apply_to_cell`, `apply_to_color`, `inverse` | The parts for translating a move type of your own |
+| `distinct_moves(position, moves)` | The first of each set of moves that the position's own symmetries turn into one another |
+| `distinct_moves(position, moves, mover)` | The same, by just those symmetries that keep the mover the same player |
+| `transforms()` | A transform for each shuffle |
+
+A representative is picked by a fingerprint, which is a short hash, so it needn't be the smallest of its
+forms as a number. It's the same in every run and every version, with or without a mover, so you can
+save it. Reducing a representative gives the transform that changes nothing, and so does reducing a
+mover's representative with the first player to move.
+
+**Use a transform only with the `Symmetries` that it came from.** Another may panic, or give a
+meaningless answer.
+
+A move whose cell, color or promotion doesn't exist causes a panic. Moves that differ only in their
+promotion are different choices, unless a symmetry of the position turns one into the other. Becoming
+one's own color is the same choice as not saying, and whichever is listed first is kept as written.
 
 ## Describing a board
 Start from `Board.grid(width, height)`, `Board.torus(width, height)`, `Board.ring(count)` or
@@ -53,9 +106,10 @@ that belongs to the color that its owner becomes, or to one with no owner if it 
 - **Lines** may need links of their own. `Board.torus(4, 4)` has 384 symmetries, and some bend its
   rows. Link the diagonals with a second kind to get the 128 that don't.
 - **Whose turn it is** matters if colors or sides may trade places. Tell `reduce_for_mover` and
-  `distinct_moves`, as shown below. Or, since a position's bits past the last cell stay where they are
-  and go with their color, set one for the player to move, in the same kind of piece for every side. A
-  board that fills its words, as chess does, needs one more for that.
+  `distinct_moves`, as shown below. Or use a *spare bit*, which is any bit of a position past the last
+  cell. Those stay where they are and go with their color, so set one for the player to move, in the
+  same kind of piece for every side. A board that fills its words, as chess does, needs one more word
+  for that.
 - **The order of turns** is forgotten if three or more players may trade places, even if you say whose
   turn it is. Describe it as under "The order of turns" below.
 - **Several kinds of piece** take a color each, and a side for each player, as in checkers below.
@@ -66,7 +120,7 @@ that belongs to the color that its owner becomes, or to one with no owner if it 
     symmetry can then take one wall to another. A kind for each would pin the whole board.
   - If they have **no links,** give each **its own kind,** as in `board.mark(wall, kind: 1 + wall)`, and
     make sure that no link leads to or from one. They then stay where they are as the rest of the board
-    turns. Cells with no links could otherwise be put in any order, which soon makes too many symmetries.
+    moves. Cells with no links could otherwise be put in any order, which soon makes too many symmetries.
 
 `Symmetries<colors, words>.new(board)` fails with a `Problem` if the board names a cell or a color
 that doesn't exist, has more than 64 × `words` cells, or may need more memory than its second
@@ -75,7 +129,7 @@ the sides differ in length, or a side's color appears twice or is interchangeabl
 the list of `links` yourself, a `Link` that's flagged `is_two_way` needs its reverse, with the same flag,
 kind and owner, or it fails with `half_link`. A cell's link to itself is its own reverse.
 
-Each rearrangement of the cells is counted as about 100 bytes a cell, or more if it can't share
+Each shuffle is counted as about 100 bytes a cell, or more if it can't share
 tables with the others. A torus usually takes far less than it's counted as. A 32 by 32 torus fits,
 and takes only 20 MB, but a 36 by 36 one is refused unless you raise the limit. So are nine cells with
 no links at all. Swaps of colors that need no cell to move take no memory.
@@ -84,7 +138,8 @@ count.
 
 ## Checkers
 Colors 0 and 1 are one player's men and kings, and 2 and 3 are the other's. The cells are the 32 dark
-squares, and a man's steps belong to its color.
+squares, and a man's steps belong to its color. This code goes inside `main`, with the same import as
+above.
 
 ```stet
 var board = Board { cell_count: 32 }
@@ -117,9 +172,9 @@ Console.print("{checkers.restore_move(reduced.transform, stored) == crowning}") 
 A move's `promotion` is the color that its piece becomes, and is translated with the rest of it. It's
 an `i32`, which keeps a move small, so write `i32(color)` for a color that you've worked out.
 
-### The player to move
+## The player to move
 If you keep a table for one player to move, leave out the spare bit and name the mover. In the
-representative it's then the first player's turn.
+representative it's then the first player's turn. This example carries on from the last one.
 
 ```stet
 var ending = Position<4, 1> {}
@@ -135,9 +190,9 @@ best = checkers.restore_move(entry.transform, Move { color: 0, from: 26, to: 30,
 Console.print("{best == Move { color: 2, from: 5, to: 1, promotion: 3 }}")  // true
 ```
 
-A player is a side, or a color in no side. Any of a side's colors names it, and a color that doesn't
-exist causes a panic. The first player is the one that has color 0. The representative needn't be the
-one that `reduce` gives, so use just one of the two calls for a table.
+Any of a side's colors names it as the mover, and a color that doesn't exist causes a panic. The first
+player is the one that has color 0. The representative needn't be the one that `reduce` gives, so use
+just one of the two calls for a table.
 
 **The call fails with `NeverFirst` if no symmetry turns the mover into the first player,** as for a
 neutral piece, or for colors that you didn't call interchangeable. That depends only on the board and
@@ -223,60 +278,36 @@ Leave the new cells empty, and list no moves to them. They count toward `cell_co
 come after them, and a board that fills its words needs one more. You still have to say whose turn it
 is.
 
-## Using it
-| Call | What it returns |
-|-|-|
-| `reduce(position)` | The `representative`, and the `transform` that leads there |
-| `reduce_for_mover(position, mover)` | The same, by a transform that turns the mover into the first player |
-| `representative(position)` | Just the representative |
-| `apply(transform, position)`, `restore(transform, position)` | The position, taken forward or back |
-| `apply_to_move(transform, move)`, `restore_move(transform, move)` | The move, taken forward or back |
-| `apply_to_cell`, `apply_to_color`, `inverse` | The parts for translating a move type of your own |
-| `distinct_moves(position, moves)` | The first of each set of moves that the position's own symmetries turn into one another |
-| `distinct_moves(position, moves, mover)` | The same, by just those symmetries that keep the mover the same player |
-| `transforms()` | A transform for each way that the cells can be rearranged |
-
-A representative is picked by a fingerprint, so it needn't be the smallest of its forms as a number.
-It's the same in every run and every version, with or without a mover, so you can save it. Use a
-transform only with the `Symmetries` that it came from, since another may panic or give a meaningless
-answer. A move whose cell, color or promotion doesn't exist causes a panic. Moves that differ
-only in their promotion are different choices, unless a symmetry of the position turns one into the
-other. Becoming one's own color is the same choice as not saying, and whichever is listed first is kept
-as written.
-
 ## Speed
-These are the best of several runs of bench/main.stet, on one core of a Xeon server, with random
-positions. Without AVX-512, the toruses take about a third longer.
+All of the figures here come from one core of one shared Xeon server. The table has the best of three
+runs of bench/main.stet, which reduces random positions. Without AVX-512, `reduce` takes about a third
+longer on the toruses.
 
-| Board | Symmetries | To compile | Positions a second |
-|-|-:|-:|-:|
-| 8 by 8 | 8 | under 1 ms | 59 million |
-| 8 by 8, with 4 interchangeable colors | 8 × 24 | under 1 ms | 16 million |
-| Checkers | 2 | under 1 ms | 47 million |
-| Chess | 4 | under 1 ms | 11 million |
-| 8 by 8, with 3 sides of 2 kinds | 8 × 6 | under 1 ms | 14 million |
-| Ring of 24 | 48 | under 1 ms | 61 million |
-| 8 by 8 torus | 512 | under 1 ms | 6.6 million |
-| 19 by 19 | 8 | 1 ms | 9.3 million |
-| 19 by 19 torus | 2,888 | 5 ms | 210 thousand |
+| Board | Symmetries | To compile | Positions a second | With a mover |
+|-|-:|-:|-:|-:|
+| 8 by 8 | 8 | under 1 ms | 28 million | 12 million |
+| 8 by 8, with 4 interchangeable colors | 8 × 24 | under 1 ms | 8.8 million | 6.6 million |
+| Checkers | 2 | under 1 ms | 26 million | 14 million |
+| Chess | 4 | under 1 ms | 4.5 million | 3.5 million |
+| 8 by 8, with 3 sides of 2 kinds | 8 × 6 | under 1 ms | 7.8 million | 5.5 million |
+| Ring of 24 | 48 | under 1 ms | 28 million | 4.8 million |
+| 8 by 8 torus | 512 | 1 ms | 3.1 million | 930 thousand |
+| 19 by 19 | 8 | 3 ms | 4.8 million | 4.3 million |
+| 19 by 19 torus | 2,888 | 7 ms | 99 thousand | 67 thousand |
 
-On a machine that gets about half of those rates, `reduce_for_mover` handles 3 million chess positions
-a second, and 12 million of checkers. It takes about 1.5 times as long as `reduce` on those boards,
-3 times on the 8 by 8 torus and 6 times on the ring.
-
-bench/solver.stet plays random games on six boards, and also translates moves and removes equivalent
-ones. Its 21 million positions take about 2 seconds and 4 MB.
+The program in bench/solver.stet plays random games on six boards, and also translates moves and
+removes equivalent ones. Its 21 million positions take about 3.5 seconds and 4 MB.
 
 The time grows with cells × symmetries × colors. A position that's itself symmetric costs one more
 shuffle for each symmetry that it has, though the empty board costs none.
-- **Number a torus row by row, and a ring in order.** Its symmetries can then share most of their
-  tables.
+- **Number a torus row by row, and a ring in order.** It can then slide, and its shuffles share most of
+  their tables.
 - **List placements in order of their cells.** `distinct_moves` then only has to copy the list, unless
   the position is symmetric.
 
 ### Numbered tiles
-Pieces that each have a color of their own take 2 to 4 times as long as the same pieces colored in
-pairs, with or without a mover. That's 1 or 2 microseconds on a 5 by 5 torus. The same goes for tiles
+Pieces that each have a color of their own take up to 4 times as long as the same pieces colored in
+pairs, with or without a mover. That's 1 to 3 microseconds on a 5 by 5 torus. The same goes for tiles
 that are interchangeable and each own a home square, though on a 4 by 4 torus those take 5 or 6 times as
 long. bench/tiles.stet times all of these. Two kinds of position stay slower:
 - **The lowest colors may trade places while no cell moves,** as interchangeable colors with no homes
@@ -297,7 +328,8 @@ proved.stet.
 Stet picks. Other sizes run the same code, unproved. To prove yours, put it in `at_usual_sizes` in
 proved.stet and run `stet prove`.
 
-**Proved** at those sizes, for any position on any board that compiles, right down to the tables' bits:
+**These are proved** at those sizes, for any position on any board that compiles, right down to the
+tables' bits:
 - Two positions get the same representative only if an allowed symmetry turns one into the other.
   With `reduce_for_mover`, that symmetry also turns one's mover into the other's.
 - The transform that comes with a representative, from either call, recovers the original position.
@@ -321,12 +353,12 @@ proved.stet and run `stet prove`.
 - Compiling a board comes to an end, and never accepts one that has too many cells, faulty sides or
   half of a two-way link, or names a cell or a color that doesn't exist.
 
-**Checked at run time.** The search isn't proved. So each time that a board is compiled, proved
+**Some things are checked at run time.** The search for a board's symmetries isn't proved. So each time that a board is compiled, proved
 checks make sure that each symmetry which gets tables is allowed, that one step of any slide is, and
 that each symmetry has its inverse. The fingerprint tables' bounds are checked too. A bug there could
 make `Symmetries.new` panic or miss a symmetry, but couldn't give you a wrong one.
 
-**Only tested**
+**These are only tested:**
 - That symmetric positions always get the same representative, and that `distinct_moves` never keeps
   two equivalent moves, with or without movers. A bug there would make your solver repeat some work,
   or miss an entry that's in your table.
@@ -341,11 +373,11 @@ make `Symmetries.new` panic or miss a symmetry, but couldn't give you a wrong on
 - That the advice on the order of turns and on walls works, and that numbered tiles are quick.
 - That compiling is quick, and stays within `max_bytes`. A board that's built to defeat the search
   can still take very long, so put a CPU limit on compiling one that you don't trust.
-- That compiling a board and handling valid moves never panic. `stet add` reports 180 guards.
+- That compiling a board and handling valid moves never panic. `stet add` reports 166 guards.
   Those under `reduce`, `apply` and `restore` are proved never to fail, as are those under
   `reduce_for_mover` if its color exists. Most of the rest run only while a board is compiled.
 
-test/guide.sh runs this page's examples. The tests compare the package with a plain version that
+The script test/guide.sh runs this page's examples. The tests compare the package with a plain version that
 tries every permutation of a small board, with a plain version of how a representative is chosen,
 with formulas for squares and toruses of real sizes, and with known counts. They include large boards
 with up to five colors, numbered tiles in up to 66 colors, and boards that slide while their squares
