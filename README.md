@@ -72,10 +72,10 @@ below. They use these words:
 | `distinct_moves(position, moves, mover)` | The same, by just those symmetries that keep the mover the same player |
 | `transforms()` | A transform for each shuffle |
 
-A representative is picked by a fingerprint, which is a short hash, so it needn't be the smallest of its
-forms as a number. It's the same in every run and every version, with or without a mover, so you can
-save it. Reducing a representative gives the transform that changes nothing, and so does reducing a
-mover's representative with the first player to move.
+A representative is picked by a fingerprint, which is a short hash, so it needn't be the smallest of
+its forms as a number. Both `reduce` and `reduce_for_mover` give the same ones in every run and every
+version, so you can save them. Reducing a representative gives the transform that changes nothing, and
+so does reducing a mover's representative with the first player to move.
 
 **Use a transform only with the `Symmetries` that it came from.** Another may panic, or give a
 meaningless answer.
@@ -129,12 +129,11 @@ the sides differ in length, or a side's color appears twice or is interchangeabl
 the list of `links` yourself, a `Link` that's flagged `is_two_way` needs its reverse, with the same flag,
 kind and owner, or it fails with `half_link`. A cell's link to itself is its own reverse.
 
-Each shuffle is counted as about 100 bytes a cell, or more if it can't share
-tables with the others. A torus usually takes far less than it's counted as. A 32 by 32 torus fits,
-and takes only 20 MB, but a 36 by 36 one is refused unless you raise the limit. So are nine cells with
-no links at all. Swaps of colors that need no cell to move take no memory.
-Compiling also takes up to 400 bytes for each cell, link and special square, which the limit doesn't
-count.
+Each shuffle is counted as about 100 bytes a cell, or more if it can't share tables with the others. A
+torus usually takes far less than it's counted as. A 32 by 32 torus fits, and takes only 20 MB, but a
+36 by 36 one is refused unless you raise the limit. So are nine cells with no links at all. Swaps of
+colors that need no cell to move take no memory. Compiling also takes up to 400 bytes for each cell,
+link and special square, which the limit doesn't count.
 
 ## Checkers
 Colors 0 and 1 are one player's men and kings, and 2 and 3 are the other's. The cells are the 32 dark
@@ -353,10 +352,11 @@ tables' bits:
 - Compiling a board comes to an end, and never accepts one that has too many cells, faulty sides or
   half of a two-way link, or names a cell or a color that doesn't exist.
 
-**Some things are checked at run time.** The search for a board's symmetries isn't proved. So each time that a board is compiled, proved
-checks make sure that each symmetry which gets tables is allowed, that one step of any slide is, and
-that each symmetry has its inverse. The fingerprint tables' bounds are checked too. A bug there could
-make `Symmetries.new` panic or miss a symmetry, but couldn't give you a wrong one.
+**Some things are checked at run time.** The search for a board's symmetries isn't proved. So each
+time that a board is compiled, proved checks make sure that each symmetry which gets tables is
+allowed, that one step of any slide is, and that each symmetry has its inverse. The fingerprint
+tables' bounds are checked too. A bug there could make `Symmetries.new` panic or miss a symmetry, but
+couldn't give you a wrong one.
 
 **These are only tested:**
 - That symmetric positions always get the same representative, and that `distinct_moves` never keeps
@@ -377,8 +377,8 @@ make `Symmetries.new` panic or miss a symmetry, but couldn't give you a wrong on
   Those under `reduce`, `apply` and `restore` are proved never to fail, as are those under
   `reduce_for_mover` if its color exists. Most of the rest run only while a board is compiled.
 
-The script test/guide.sh runs this page's examples. The tests compare the package with a plain version that
-tries every permutation of a small board, with a plain version of how a representative is chosen,
+The script test/guide.sh runs this page's examples. The tests compare the package with a plain version
+that tries every permutation of a small board, with a plain version of how a representative is chosen,
 with formulas for squares and toruses of real sizes, and with known counts. They include large boards
 with up to five colors, numbered tiles in up to 66 colors, and boards that slide while their squares
 belong to colors. Boards with sides and owned links are drawn at random with up to six cells and nine
