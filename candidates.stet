@@ -20,8 +20,8 @@ inline fn Symmetries.candidate(
   var image = @shuffled(shuffle, position)
   if mover is none and not @twins.exist { return Reduced { representative: image, transform } }
 
+  // Trades are quicker on a bare array than inside a Transform.
   var origins = transform.origins
-  proof inverse_undoes(origins)
   if mover is some(color) {
     @put_first(edit image, edit origins, @apply_to_color(transform, color), proof_only(source))
   }

@@ -107,7 +107,8 @@ proof fn trading_twins<colors, words>(
 
   swap = trade(board, colors, a, b)
   twins_may_trade(board, colors, a, b)
-  prove every color in 0..colors { image.bits[swap.colors[color]] == old_image.bits[color] }
+
+  // The trade is itself a symmetry, which leads from the old image to the new one.
   prove swap.turns(old_image, image)
   product_turns_twice(board, earlier, swap, position, old_image, image)
   swapping_origins(old_origins, origins, swap.colors)

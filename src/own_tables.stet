@@ -178,6 +178,7 @@ inline fn apply_in_lanes<lanes, colors, words>(
   var built = [[u64(0); lanes]; colors]
   spec var done = 0
   for word in 0..words {
+    // Each color's result has the cells of the words before this one.
     invariant done == 64 * word
     invariant every color in 0..colors {
       are_built(built[color], position.bits[color], order, done)
@@ -186,12 +187,14 @@ inline fn apply_in_lanes<lanes, colors, words>(
     if 8 * word + 8 > tables.size { break }
     (word_tables, word_masks) = (tables[8 * word..8 * word + 8], masks[8 * word..8 * word + 8])
     for byte in 0..8 {
+      // It has those of this word's earlier bytes too.
       invariant done == 64 * word + 8 * byte
       invariant every color in 0..colors {
         are_built(built[color], position.bits[color], order, done)
       }
 
       for color in 0..colors {
+        // The colors before this one are a byte ahead.
         invariant every other in 0..colors {
           are_built(
             built[other],
@@ -222,6 +225,7 @@ inline fn apply_in_lanes<lanes, colors, words>(
 
   var moved = Position<colors, words> {}
   for color in 0..colors {
+    // The colors before this one are finished.
     invariant every other in 0..color { is_moved(moved.bits[other], position.bits[other], order) }
 
     for word in 0..min(words, lanes) { moved.bits[color][word] = built[color][word] }

@@ -247,9 +247,6 @@ pub proof fn product_turns_twice<colors, words>(
     every cell in 0..64 * words {
       image.holds(sent(both.colors, color), sent(both.cells, cell)) == position.holds(color, cell)
     }
-  } by {
-    turning_one_cell(first, position, middle, color, cell)
-    turning_one_cell(second, middle, image, sent(first.colors, color), sent(first.cells, cell))
   }
 }
 
