@@ -18,7 +18,6 @@ inline fn Symmetries.candidate(
 
   transform = @transforms[shuffle]
   var image = @shuffled(shuffle, position)
-  if mover is none and not @twins.exist { return Reduced { representative: image, transform } }
 
   // Trades are quicker on a bare array than inside a Transform.
   var origins = transform.origins
@@ -27,7 +26,15 @@ inline fn Symmetries.candidate(
   }
 
   spec placed = origins
-  @sort_twins(edit image, edit origins, keeps_first: mover is not none, source: proof_only(source))
+  if not @twins.followers.is_empty() {
+    @sort_twins(
+      edit image,
+      edit origins,
+      keeps_first: mover is not none,
+      source: proof_only(source),
+    )
+  }
+
   proof if mover is some(color) {
     joining_the_first_player(@board, origins, @twins.players[0], placed, color)
   }
@@ -109,7 +116,8 @@ inline fn Symmetries.put_first(
 }
 
 // Sorts each set of twins, greatest first. With `keeps_first`, the first player stays where it is.
-inline fn Symmetries.sort_twins(
+// It isn't inline, which would slow down the boards that have no twins.
+fn Symmetries.sort_twins(
   self,
   edit image: Position<colors, words>,
   edit origins: [u32; colors],
@@ -121,7 +129,7 @@ inline fn Symmetries.sort_twins(
   claim @is_image(source, image, origins)
   claim if keeps_first { @agree_on_first_player(old origins, origins) }
 
-  for player in 1..colors {
+  for player in @twins.followers {
     invariant @is_image(source, image, origins)
     invariant if keeps_first { @agree_on_first_player(old origins, origins) }
 

@@ -15,8 +15,9 @@ pub type Twins<colors> {
   pub readonly player_numbers: [Size; colors],
   // Has each player's nearest twin among those before it.
   pub readonly previous: [Size?; colors],
-  // Is false if no player has a twin.
-  pub readonly exist: Bool,
+  // Has the players that have such a twin, in order. Sorting goes by this, since a loop over all of
+  // the colors would be unrolled, and slow to build if there are many.
+  pub readonly followers: List<Size>,
   // Says of each player whether it's player 0 or one of its twins.
   are_like_first: [Bool; colors],
   // Has the kinds of piece, in the order that sides are compared by.
@@ -30,6 +31,7 @@ pub type Twins<colors> {
     })
     and (every number in player_numbers { number < colors })
     and (every number, twin in previous { (twin else -1) < number })
+    and (every number in followers { number < colors })
     and every kind in kinds { kind < kinds.size }
   claim has_valid_sides(@board, colors)
   claim every color, player in @players { is_player(@board, colors, player) and player.has(color) }
@@ -51,11 +53,13 @@ pub fn Twins.new(rules: Rules) -> Twins<colors> {
 
   (players, twins) = (rules.players(), rules.previous_twins())
   var player_numbers: [Size; colors] = [0; colors], previous: [Size?; colors] = [none; colors]
+  var followers = List<Size>()
   for color in 0..colors {
     // A player is first listed at its lowest color.
     player_numbers[color] =
       players.find_where(player => player.has(color)) else panic("each color has a player")
     previous[color] = twins[color]
+    if twins[color] is not none { followers.push(color) }
   }
 
   // allow(slow-guard): This is checked once, so that reducing can rely on it.
@@ -63,7 +67,7 @@ pub fn Twins.new(rules: Rules) -> Twins<colors> {
     players,
     player_numbers,
     previous,
-    exist: twins.any(twin => twin is not none),
+    followers,
     are_like_first: like_the_first<colors>(previous, proof_only(players), proof_only(rules.board)),
     kinds: ranked_kinds(rules.board.sides),
     board: proof_only(rules.board),
