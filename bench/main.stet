@@ -10,8 +10,11 @@ fn main() {
   time<2, 1>("3x3", Board.grid(3, 3), 6)
   time<2, 1>("8x8", Board.grid(8, 8), 32)
   time<2, 1>("8x8, 3 stones", Board.grid(8, 8), 3)
-  time<2, 1>("8x8, 2 swapping colors", with_swaps(Board.grid(8, 8), [0, 1]), 32)
-  time<4, 1>("8x8, 4 swapping colors", with_swaps(Board.grid(8, 8), [0, 1, 2, 3]), 32)
+  time<2, 1>("8x8, 2 swapping colors", with_swaps(Board.grid(8, 8), 2), 32)
+  time<4, 1>("8x8, 4 swapping colors", with_swaps(Board.grid(8, 8), 4), 32)
+  time<6, 1>("8x8, 6 swapping colors", with_swaps(Board.grid(8, 8), 6), 32)
+  time<12, 1>("8x8, 12 swapping colors", with_swaps(Board.grid(8, 8), 12), 32)
+  time<9, 2>("9x9, 9 swapping colors", with_swaps(Board.grid(9, 9), 9), 45)
   time<4, 1>("checkers", checkers(), 16)
   time<12, 1>("chess", chess(), 24)
   time<6, 1>(
@@ -28,8 +31,8 @@ fn main() {
   time<2, 6>("19x19 torus", Board.torus(19, 19), 180)
 }
 
-fn with_swaps(board: Board, colors: [Int]) -> Board {
-  Board { ..board, interchangeable: [copy colors] }
+fn with_swaps(board: Board, color_count: Size) -> Board {
+  Board { ..board, interchangeable: [List.filled_by(color_count, color => color)] }
 }
 
 fn checkers() -> Board {
