@@ -128,3 +128,41 @@ test "squares whose interchangeable owners alternate cost a board no symmetry" {
       .transforms().size
     == 4 * 48
 }
+
+// These have too many orders for the model to try. But no cell can move, so reducing only sorts.
+fn check_sorting<colors, words>(edit rng: Rng) {
+  // Two sides and a color with no twin are scattered among the interchangeable colors.
+  all = samples.shuffled(edit rng, colors).map(color => Int(color))
+  sides: List<List<Int>> = [all[0..2].sorted(), all[2..4].sorted()].sorted()
+  twins = all[5..].sorted()
+  board = Board { ..samples.one_way_path(64 * words), sides, interchangeable: [twins] }
+
+  // Few different words make for equal twins, and for twins that differ only in a later word.
+  var position = Position<colors, words> {}
+  for edit bitboard in position.bits {
+    for edit word in bitboard { word = u64(rng.below(4)) << 62 }
+  }
+
+  var sorted = copy position
+  for at, bitboard in twins.map(color => position.bits[color]).sorted().reversed() {
+    sorted.bits[twins[at]] = bitboard
+  }
+
+  for at, side in sides.map(side => side.map(color => position.bits[color])).sorted().reversed() {
+    for kind, bitboard in side { sorted.bits[sides[at][kind]] = bitboard }
+  }
+
+  symmetries = Symmetries<colors, words>.new(board)
+  reduced = symmetries.reduce(position)
+  expect reduced.representative == sorted
+  expect symmetries.restore(reduced.transform, sorted) == position
+  expect symmetries.reduce(sorted).transform == symmetries.transforms()[0]
+}
+
+test "many interchangeable colors are sorted greatest first, and so are the sides among them" (
+  seed: u64,
+) {
+  var rng = random.new(seed)
+  check_sorting<12, 1>(edit rng)
+  check_sorting<40, 2>(edit rng)
+}

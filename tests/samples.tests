@@ -153,6 +153,13 @@ pub fn numbered<colors>(number: Int, cell_count: Size) -> Position<colors, 1> {
   position
 }
 
+// No symmetry of this board moves a cell.
+pub fn one_way_path(cell_count: Size) -> Board {
+  var board = Board { cell_count }
+  for cell in 1..cell_count { board.link_one_way(cell - 1, cell) }
+  board
+}
+
 pub fn one_way_ring(cell_count: Size) -> Board {
   var board = Board { cell_count }
   for cell in 0..cell_count { board.link_one_way(cell, (cell + 1) % cell_count) }

@@ -63,3 +63,27 @@ test "numbered tiles with twins keep their representative, for each mover" {
   expect symmetries.reduce_for_mover(position, 1).representative == tiles_on([6, 3, 2, 5, 1, 4, 0])
   expect symmetries.reduce_for_mover(position, 0).representative == tiles_on([6, 3, 0, 4, 1, 5, 2])
 }
+
+test "eight interchangeable colors keep their representative, with a mover and without" {
+  board = Board { ..samples.one_way_path(8), interchangeable: [[0, 1, 2, 3, 4, 5, 6, 7]] }
+  symmetries = Symmetries<8, 1>.new(board)
+  position = tiles_on<8>(List.filled_by(8, color => 3 * color % 8))
+  (plain, for_mover) = (symmetries.reduce(position), symmetries.reduce_for_mover(position, 2))
+  expect plain.representative == tiles_on([7, 6, 5, 4, 3, 2, 1, 0])
+  expect for_mover.representative == tiles_on([6, 7, 5, 4, 3, 2, 1, 0])
+  expect [plain, for_mover].all(
+    it => symmetries.restore(it.transform, it.representative) == position
+  )
+}
+
+test "two lists of interchangeable colors keep their representative, beside colors in neither" {
+  board = Board { ..samples.one_way_path(8), interchangeable: [[0, 2, 4], [1, 3, 5]] }
+  symmetries = Symmetries<8, 1>.new(board)
+  position = tiles_on<8>([0, 1, 2, 3, 4, 5, 6, 7])
+  (plain, for_mover) = (symmetries.reduce(position), symmetries.reduce_for_mover(position, 2))
+  expect plain.representative == tiles_on([4, 5, 2, 3, 0, 1, 6, 7])
+  expect for_mover.representative == tiles_on([2, 5, 4, 3, 0, 1, 6, 7])
+  expect [plain, for_mover].all(
+    it => symmetries.restore(it.transform, it.representative) == position
+  )
+}
