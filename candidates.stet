@@ -26,13 +26,10 @@ inline fn Symmetries.candidate(
   }
 
   spec placed = origins
-  if not @twins.followers.is_empty() {
-    @sort_twins(
-      edit image,
-      edit origins,
-      keeps_first: mover is not none,
-      source: proof_only(source),
-    )
+  if @twins.exist {
+    keeps_first = mover is not none
+    @sort_colors(edit image, edit origins, keeps_first, proof_only(source))
+    @sort_sides(edit image, edit origins, keeps_first, proof_only(source))
   }
 
   proof if mover is some(color) {
@@ -115,9 +112,13 @@ inline fn Symmetries.put_first(
   }
 }
 
-// Sorts each set of twins, greatest first. With `keeps_first`, the first player stays where it is.
-// It isn't inline, which would slow down the boards that have no twins.
-fn Symmetries.sort_twins(
+// Sorts each set of twins of one color, greatest first. With `keeps_first`, the first player stays
+// where it is.
+//
+// This is a near copy of `sort_sides`, for speed. It's inline and loops over all of the colors so
+// that it's unrolled, or six or more twins would take a tenth longer to reduce. With the code for
+// sides in it, the unrolled loop would be slower, and slow to build if there are many colors.
+inline fn Symmetries.sort_colors(
   self,
   edit image: Position<colors, words>,
   edit origins: [u32; colors],
@@ -129,7 +130,54 @@ fn Symmetries.sort_twins(
   claim @is_image(source, image, origins)
   claim if keeps_first { @agree_on_first_player(old origins, origins) }
 
-  for player in @twins.followers {
+  for color in 1..colors {
+    invariant @is_image(source, image, origins)
+    invariant if keeps_first { @agree_on_first_player(old origins, origins) }
+
+    if @twins.players[color].size > 1 { continue }
+    var at: Size = color
+    while @twins.previous[at] is some(twin)
+        and (twin > 0 or not keeps_first)
+        and image.bits[at] > image.bits[twin] {
+      invariant @is_image(source, image, origins) and @twins.players[at].size == 1
+      invariant if keeps_first { @agree_on_first_player(old origins, origins) }
+      decreases at
+
+      proof players_are_apart(@board, colors, @twins.players[0], @twins.players[at])
+      proof players_are_apart(@board, colors, @twins.players[0], @twins.players[twin])
+      spec (old_image, old_origins) = (image, origins)
+      image.bits.swap(at, twin)
+      origins.swap(at, twin)
+      proof trading_twins(
+        @board,
+        @factored.renaming(source.shuffle).cells,
+        source.position,
+        old_image,
+        old_origins,
+        image,
+        origins,
+        @twins.players[at],
+        @twins.players[twin],
+      )
+      at = twin
+    }
+  }
+}
+
+// Does the same for twins of several colors.
+fn Symmetries.sort_sides(
+  self,
+  edit image: Position<colors, words>,
+  edit origins: [u32; colors],
+  keeps_first: Bool,
+  source: ProofOnly<Source<colors, words>>,
+) {
+  proved require @is_image(source, image, origins)
+  claim never panics
+  claim @is_image(source, image, origins)
+  claim if keeps_first { @agree_on_first_player(old origins, origins) }
+
+  for player in @twins.later_sides {
     invariant @is_image(source, image, origins)
     invariant if keeps_first { @agree_on_first_player(old origins, origins) }
 
@@ -137,7 +185,7 @@ fn Symmetries.sort_twins(
     while @twins.previous[at] is some(twin)
         and (twin > 0 or not keeps_first)
         and @twins.outranks(image, at, twin) {
-      invariant @is_image(source, image, origins)
+      invariant @is_image(source, image, origins) and @twins.players[at].size > 1
       invariant if keeps_first { @agree_on_first_player(old origins, origins) }
       decreases at
 

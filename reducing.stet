@@ -18,6 +18,10 @@
 
 part of symmetry
 
+// With more colors than this, a call costs next to nothing beside working out a candidate, and
+// `reduce` would be slow to build with a copy of its own.
+const max_inline_colors = 32
+
 // No symmetry of the board turns this color's player into the first player.
 pub data NeverFirst { mover: Int }
 
@@ -36,6 +40,7 @@ pub simd fn Symmetries.reduce(self, position: Position<colors, words>) -> Reduce
   // Long rows take too much work to go through them again if there's a tie.
   if @fingerprints is :wide(_) { return @reduce_among_ties(position) }
   shuffle = @fingerprints.only_finalist(position) else return @reduce_among_ties(position)
+  if colors > max_inline_colors { return @plain_candidate(shuffle, position) }
   @candidate(shuffle, position, none)
 }
 

@@ -15,9 +15,10 @@ pub type Twins<colors> {
   pub readonly player_numbers: [Size; colors],
   // Has each player's nearest twin among those before it.
   pub readonly previous: [Size?; colors],
-  // Has the players that have such a twin, in order. Sorting goes by this, since a loop over all of
-  // the colors would be unrolled, and slow to build if there are many.
-  pub readonly followers: List<Size>,
+  // Is false if no player has a twin.
+  pub readonly exist: Bool,
+  // Has the players of several colors that have a previous twin, in order.
+  pub readonly later_sides: List<Size>,
   // Says of each player whether it's player 0 or one of its twins.
   are_like_first: [Bool; colors],
   // Has the kinds of piece, in the order that sides are compared by.
@@ -31,7 +32,7 @@ pub type Twins<colors> {
     })
     and (every number in player_numbers { number < colors })
     and (every number, twin in previous { (twin else -1) < number })
-    and (every number in followers { number < colors })
+    and (every number in later_sides { number < colors and players[number].size > 1 })
     and every kind in kinds { kind < kinds.size }
   claim has_valid_sides(@board, colors)
   claim every color, player in @players { is_player(@board, colors, player) and player.has(color) }
@@ -53,13 +54,13 @@ pub fn Twins.new(rules: Rules) -> Twins<colors> {
 
   (players, twins) = (rules.players(), rules.previous_twins())
   var player_numbers: [Size; colors] = [0; colors], previous: [Size?; colors] = [none; colors]
-  var followers = List<Size>()
+  var later_sides = List<Size>()
   for color in 0..colors {
     // A player is first listed at its lowest color.
     player_numbers[color] =
       players.find_where(player => player.has(color)) else panic("each color has a player")
     previous[color] = twins[color]
-    if twins[color] is not none { followers.push(color) }
+    if twins[color] is not none and players[color].size > 1 { later_sides.push(color) }
   }
 
   // allow(slow-guard): This is checked once, so that reducing can rely on it.
@@ -67,7 +68,8 @@ pub fn Twins.new(rules: Rules) -> Twins<colors> {
     players,
     player_numbers,
     previous,
-    followers,
+    exist: twins.any(twin => twin is not none),
+    later_sides,
     are_like_first: like_the_first<colors>(previous, proof_only(players), proof_only(rules.board)),
     kinds: ranked_kinds(rules.board.sides),
     board: proof_only(rules.board),
@@ -123,7 +125,7 @@ pub fn Twins.leading_color(self, player: Size) -> Size {
   if own.size == 1 { own[0] } else { own[@kinds[0]] }
 }
 
-// Whether one player's bitboards are greater than its twin's.
+// Whether the bitboards of a player of several colors are greater than its twin's.
 pub inline fn Twins.outranks<colors, words>(
   self,
   position: Position<colors, words>,
@@ -133,9 +135,6 @@ pub inline fn Twins.outranks<colors, words>(
   require player < colors, twin < colors
 
   (own, other) = (@players[player], @players[twin])
-
-  // A player of one color has that color as its number, which is much quicker than a loop.
-  if own.size == 1 { return position.bits[player] > position.bits[twin] }
   for kind in @kinds {
     (ours, theirs) = (position.bits[own[kind]], position.bits[other[kind]])
     if ours != theirs { return ours > theirs }
