@@ -279,23 +279,27 @@ is.
 
 ## Speed
 All of the figures here come from one core of one shared Xeon server. The table has the best of three
-runs of bench/main.stet, which reduces random positions. Without AVX-512, `reduce` takes about a third
-longer on the toruses.
+runs of bench/main.stet, which reduces random positions. One run may differ from the next by a third, so
+compare two versions by timing them in turn. Without AVX-512, `reduce` takes about a third longer on the
+toruses.
 
 | Board | Symmetries | To compile | Positions a second | With a mover |
 |-|-:|-:|-:|-:|
-| 8 by 8 | 8 | under 1 ms | 28 million | 12 million |
-| 8 by 8, with 4 interchangeable colors | 8 × 24 | under 1 ms | 8.8 million | 6.6 million |
-| Checkers | 2 | under 1 ms | 26 million | 14 million |
-| Chess | 4 | under 1 ms | 4.5 million | 3.5 million |
-| 8 by 8, with 3 sides of 2 kinds | 8 × 6 | under 1 ms | 7.8 million | 5.5 million |
-| Ring of 24 | 48 | under 1 ms | 28 million | 4.8 million |
-| 8 by 8 torus | 512 | 1 ms | 3.1 million | 930 thousand |
-| 19 by 19 | 8 | 3 ms | 4.8 million | 4.3 million |
-| 19 by 19 torus | 2,888 | 7 ms | 99 thousand | 67 thousand |
+| 8 by 8 | 8 | under 1 ms | 30 million | 12 million |
+| 8 by 8, with 4 interchangeable colors | 8 × 24 | under 1 ms | 11 million | 8.0 million |
+| 8 by 8, with 6 interchangeable colors | 8 × 720 | under 1 ms | 7.3 million | 5.4 million |
+| 8 by 8, with 12 interchangeable colors | 8 × 12! | under 1 ms | 2.4 million | 2.1 million |
+| 9 by 9, with 9 interchangeable colors | 8 × 9! | under 1 ms | 2.5 million | 2.5 million |
+| Checkers | 2 | under 1 ms | 32 million | 16 million |
+| Chess | 4 | under 1 ms | 5.9 million | 4.3 million |
+| 8 by 8, with 3 sides of 2 kinds | 8 × 6 | under 1 ms | 8.8 million | 6.5 million |
+| Ring of 24 | 48 | under 1 ms | 35 million | 5.2 million |
+| 8 by 8 torus | 512 | under 1 ms | 3.8 million | 1.2 million |
+| 19 by 19 | 8 | 3 ms | 5.9 million | 4.7 million |
+| 19 by 19 torus | 2,888 | 8 ms | 120 thousand | 82 thousand |
 
 The program in bench/solver.stet plays random games on six boards, and also translates moves and
-removes equivalent ones. Its 21 million positions take about 3.5 seconds and 4 MB.
+removes equivalent ones. Its 21 million positions take about 3 seconds and 4 MB.
 
 The time grows with cells × symmetries × colors. A position that's itself symmetric costs one more
 shuffle for each symmetry that it has, though the empty board costs none.
@@ -373,7 +377,7 @@ couldn't give you a wrong one.
 - That the advice on the order of turns and on walls works, and that numbered tiles are quick.
 - That compiling is quick, and stays within `max_bytes`. A board that's built to defeat the search
   can still take very long, so put a CPU limit on compiling one that you don't trust.
-- That compiling a board and handling valid moves never panic. `stet add` reports 166 guards.
+- That compiling a board and handling valid moves never panic. `stet add` reports 167 guards.
   Those under `reduce`, `apply` and `restore` are proved never to fail, as are those under
   `reduce_for_mover` if its color exists. Most of the rest run only while a board is compiled.
 
